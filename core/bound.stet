@@ -1,0 +1,84 @@
+// Upper bounds on counts, with arithmetic that never wraps around.
+
+pub type Count = Int where it >= 0
+pub type Divisor = Int where it >= 1
+
+pub type Bound =
+  | at_most(Count)
+  | too_large  // Every input involved has a limit, but the arithmetic went past the largest Int.
+  | unbounded(Text)  // This holds the path of an input that has no limit.
+
+pub Bound is Shown {
+  fn text(self) -> Text {
+    match self {
+      :at_most(count) => count.with_commas()
+      :too_large => "too large to count"
+      :unbounded(input) => "unbounded ({input} has no limit)"
+    }
+  }
+}
+
+// What a bound means. `count` is a whole number of any size, so it may be far past the largest Int.
+pub spec fn Bound.allows(self, count: Int) -> Bool {
+  match self {
+    :at_most(most) => count <= most
+    :too_large | :unbounded(_) => true
+  }
+}
+
+pub fn Bound.is_within(self, limit: Int) -> Bool {
+  claim result == not @allows(limit + 1)
+
+  self is :at_most(count) and count <= limit
+}
+
+// Any number is less than :too_large, which is less than :unbounded.
+internal fn Bound.exceeds(self, other: Bound) -> Bool {
+  match (self, other) {
+    (_, :unbounded(_)) => false
+    (:unbounded(_), _) => true
+    (_, :too_large) => false
+    (:too_large, _) => true
+    (:at_most(a), :at_most(b)) => a > b
+  }
+}
+
+internal fn Bound.larger(self, other: Bound) -> Bound {
+  claim every n: Int { result.allows(n) == (@allows(n) or other.allows(n)) }
+
+  if other.exceeds(self) { other } else { self }
+}
+
+internal fn Bound.smaller(self, other: Bound) -> Bound {
+  claim every n: Int { result.allows(n) == (@allows(n) and other.allows(n)) }
+
+  if @exceeds(other) { other } else { self }
+}
+
+internal fn Bound.plus(self, other: Bound) -> Bound {
+  claim every a: Int, b: Int {
+    if @allows(a) and other.allows(b) { result.allows(a + b) }
+  }
+
+  claim if self is :at_most(a) and other is :at_most(b) { is_exact(result, a + b) }
+
+  (:at_most(a), :at_most(b)) = (self, other) else return @larger(other)
+  if a.checked_add(b) is some(sum) { :at_most(sum) } else { :too_large }
+}
+
+// Zero times anything is zero, since work that's never done costs nothing.
+internal fn Bound.times(self, other: Bound) -> Bound {
+  claim every a: Int, b: Int {
+    if a >= 0 and b >= 0 and @allows(a) and other.allows(b) { result.allows(a * b) }
+  }
+
+  claim if self is :at_most(a) and other is :at_most(b) { is_exact(result, a * b) }
+
+  if self is :at_most(0) or other is :at_most(0) { return :at_most(0) }
+  (:at_most(a), :at_most(b)) = (self, other) else return @larger(other)
+  if a.checked_mul(b) is some(product) { :at_most(product) } else { :too_large }
+}
+
+spec fn is_exact(bound: Bound, count: Int) -> Bool {
+  if count <= Int.max_value() { bound is :at_most(n) and n == count } else { bound is :too_large }
+}
