@@ -1,0 +1,20 @@
+expect parse_path("orders") == [:field("orders")]
+expect parse_path("grid[][].top-left") == [:field("grid"), :item, :item, :field("top-left")]
+
+test "a malformed path is refused" {
+  path = each("", ".", "a.", ".a", "a..b", "[]", "a[", "a]", "a[0]", "a[]b", "a.[]", "a ", "a[][")
+  expect parse_path(path) fails BadPath { .. }
+}
+
+test "a path is written as it's read" {
+  path = each("a", "a[]", "a.b", "a[][].b[].café")
+  var written = ""
+  for step in parse_path(path) { written = extend_path(written, step) }
+  expect written == path
+}
+
+test "a very long path is cut short, and grows no more" {
+  long = extend_path("a", :field("b".repeat(1_000)))
+  expect long == "a.{"b".repeat(254)}…"
+  expect extend_path(long, :item) == long
+}
