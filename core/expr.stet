@@ -1,0 +1,24 @@
+// The tree of a rule. A host gets one from `parse`, or builds it from a syntax of its own.
+
+// Says where a node is in the rule's text, in bytes. It's only passed on to the breakdown.
+pub data Span { start: Size = 0, end: Size = 0 }
+
+pub data Expr { node: Node, span: Span = Span {} }
+
+pub type Node =
+  | literal(Literal)
+  | name(Text)  // The innermost local of that name, or else an input.
+  | field(Expr, Text)
+  | list(List<Expr>)
+  | call(Text, List<Expr>)           // One of the host's operations, which include the operators.
+  | branch(Expr, Expr, Expr)         // The condition, and then the values for true and for false.
+  | let(Text, Expr, Expr)            // The name, its value, which is evaluated once, and the body.
+  | iterate(Loop, Expr, Text, Expr)  // The collection, the name of its item, and the body.
+
+// A number is kept as it was written, so the host decides its range and its precision.
+pub type Literal = number(Text) | text(Text) | boolean(Bool)
+
+pub type Loop = map | filter | any | all
+
+// How deeply a rule may nest. Without a limit, a rule could overflow the stack.
+pub const max_rule_depth = 500

@@ -1,0 +1,68 @@
+// Writes a tree with every node in parentheses.
+fn outline(expr: Expr) -> Text {
+  match expr.node {
+    :literal(:number(number)) => number
+    :literal(:text(text)) => "'{text}'"
+    :literal(:boolean(value)) => "{value}"
+    :name(name) => name
+    :field(record, name) => "(.{name} {outline(record)})"
+    :list(items) => "[{items.map(outline).join(" ")}]"
+    :call(name, arguments) => "({name} {arguments.map(outline).join(" ")})"
+    :branch(a, b, c) => "(if {outline(a)} {outline(b)} {outline(c)})"
+    :let(name, value, body) => "(let {name} {outline(value)} {outline(body)})"
+    :iterate(kind, source, item, body) => "({kind.name} {outline(source)} {item} {outline(body)})"
+  }
+}
+
+fn tree(text: Str) -> Text { outline(parse(text)) }
+
+expect tree("a || b && c <= 1 + 2.5 * d") == "(|| a (&& b (<= c (+ 1 (* 2.5 d)))))"
+expect tree("a - b - (c - d) / e % f") == "(- (- a b) (% (/ (- c d) e) f))"
+expect tree("!a.b != -c * --d") == "(!= (! (.b a)) (* (- c) (- (- d))))"
+expect tree("a.f(b, c)[0].in") == "(.in ([] (f a b c) 0))"
+expect tree("1.f(now())") == "(f 1 (now ))"
+expect tree("[true, false, [],\n iffy, ]") == "[true false [] iffy]"
+expect tree(`"a\"\\\n\té "`) == "'a\"\\\n\té '"
+expect tree("let a = 1 in if a then b else c + 1") == "(let a 1 (if a b (+ c 1)))"
+
+expect tree("xs.filter(x => x.any(y => y)).map(x => 1).all(x => x)")
+  == "(all (map (filter xs x (any x y y)) x 1) x x)"
+
+test "a span covers its node, and no spaces around it" {
+  text = "  (a + b) .size  *  f( c )  "
+  rule = parse(text)
+  :call(_, [left, right]) = rule.node else panic("it's a product")
+  expect [rule, left, right].map(expr => text[expr.span.start..expr.span.end])
+    == ["(a + b) .size  *  f( c )", "(a + b) .size", "f( c )"]
+}
+
+test "a mistake is refused" {
+  text = each("", "a b", "a +", "(a", "[a", "[a b]", "[,]", "a.", "a[]", "a = 1", "1.", "then", "é")
+  expect parse(text) fails ParseError { .. }
+}
+
+expect parse(`"open`) fails ParseError { message: "expected a closing quote", .. }
+expect parse(`"\x"`) fails ParseError { .. }
+expect parse("let if = 1 in 2") fails ParseError { column: 5, .. }
+expect parse("xs.map(x)") fails ParseError { column: 9, .. }
+expect parse("if a\nthen b") fails ParseError { message: "expected \"else\"", line: 2, .. }
+
+test "deep nesting is refused before it can overflow the stack" {
+  expect parse("[".repeat(500) + "]".repeat(500)) succeeds
+  opening = each("(", "[", "-", "f(", "a[", "if ", "let a = ", "a.map(x => ")
+  expect parse(opening.repeat(100_000)) fails ParseError {
+    message: "the rule is nested more than 500 deep",
+    ..,
+  }
+}
+
+test "any run of tokens is read or refused, with no panic" (picks: List<u8>) {
+  tokens = "a 1 . ( ) [ ] , \" \\ é - == => = let in if then else map".words().list()
+  text = picks.map(pick => tokens[Int(pick) % tokens.size]).join(each("", " "))
+  rule = parse(text) catch e {
+    expect e.offset <= text.size
+    return
+  }
+
+  expect rule.span.start < rule.span.end <= text.size
+}
