@@ -79,6 +79,51 @@ internal fn Bound.times(self, other: Bound) -> Bound {
   if a.checked_mul(b) is some(product) { :at_most(product) } else { :too_large }
 }
 
+// Rounds up. A bound that's too large stays so, since nothing says how large it was.
+internal fn Bound.divided_by(self, divisor: Divisor) -> Bound {
+  claim every n: Int {
+    if n >= 0 and @allows(n) { result.allows(n.ceil_div(divisor)) }
+  }
+
+  if self is :at_most(count) { :at_most(count.ceil_div(divisor)) } else { self }
+}
+
+internal fn Bound.log2(self) -> Bound {
+  claim every n: Int {
+    if @allows(n) { result.allows(halvings(n)) }
+  } by {
+    if self is :at_most(count) { halvings_never_fall(n, count) }
+  }
+
+  :at_most(count) = self else return self
+  var left = Int(count), done = 0
+  while left > 1 {
+    invariant done >= 0 and done + halvings(left) == halvings(count)
+
+    left = left.ceil_div(2)
+    done += 1
+  }
+
+  :at_most(done)
+}
+
+// The base-2 logarithm, rounded up, and 0 for 0.
+pub spec fn halvings(n: Int) -> Int {
+  claim result >= 0
+
+  decreases max(n, 0)
+
+  if n <= 1 { 0 } else { 1 + halvings(n.ceil_div(2)) }
+}
+
+proof fn halvings_never_fall(a: Int, b: Int) {
+  claim if a <= b { halvings(a) <= halvings(b) }
+
+  decreases max(a, 0)
+
+  if 1 < a <= b { halvings_never_fall(a.ceil_div(2), b.ceil_div(2)) }
+}
+
 spec fn is_exact(bound: Bound, count: Int) -> Bool {
   if count <= Int.max_value() { bound is :at_most(n) and n == count } else { bound is :too_large }
 }

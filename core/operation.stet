@@ -1,0 +1,78 @@
+// How an operation's cost and result depend on the sizes of its arguments.
+
+import ./bound { Bound, Count, Divisor }
+import ./path { Step }
+import ./shape { Shape }
+
+// An amount that's worked out from the arguments, which are numbered from 0. There's no
+// subtraction, so an amount never falls as a size grows. That's why it's enough to work it out at
+// the largest sizes.
+pub type Formula =
+  | constant(Count)
+  | size(Size)                 // The size of an argument.
+  | size_at(Size, List<Step>)  // The size of the largest value along a path inside an argument.
+  | sum(Formula, Formula)
+  | product(Formula, Formula)
+  | max(Formula, Formula)
+  | min(Formula, Formula)
+  | divided(Formula, Divisor)  // This rounds up.
+  | log2(Formula)              // This rounds up, and is 0 for 0.
+
+// What an operation returns.
+pub type Output =
+  | scalar                  // A value with no size, such as a number or a boolean.
+  | at_most(Formula)        // A value that's no larger than this, and holds nothing larger.
+  | list(Formula, Output)   // A list of at most so many items, and what each of them is.
+  | part(Size, List<Step>)  // A value along a path inside an argument. [] is the argument itself.
+  | either(Output, Output)
+
+pub data Operation { arity: Size, cost: Formula, output: Output }
+
+// Returns how many arguments it takes for all that the operation mentions to exist.
+pub fn Operation.arguments_needed(self) -> Int {
+  max(@cost.arguments_needed(), @output.arguments_needed())
+}
+
+fn Formula.arguments_needed(self) -> Int {
+  match self {
+    :constant(_) => 0
+    :size(argument) | :size_at(argument, _) => argument + 1
+    :sum(a, b) | :product(a, b) | :max(a, b) | :min(a, b) =>
+      max(a.arguments_needed(), b.arguments_needed())
+    :divided(a, _) | :log2(a) => a.arguments_needed()
+  }
+}
+
+fn Output.arguments_needed(self) -> Int {
+  match self {
+    :scalar => 0
+    :at_most(size) => size.arguments_needed()
+    :list(size, item) => max(size.arguments_needed(), item.arguments_needed())
+    :part(argument, _) => argument + 1
+    :either(a, b) => max(a.arguments_needed(), b.arguments_needed())
+  }
+}
+
+internal fn Formula.bound(self, arguments: [Shape]) -> Bound {
+  match self {
+    :constant(count) => :at_most(count)
+    :size(argument) => arguments[argument].size
+    :size_at(argument, path) => arguments[argument].at(path).size
+    :sum(a, b) => a.bound(arguments).plus(b.bound(arguments))
+    :product(a, b) => a.bound(arguments).times(b.bound(arguments))
+    :max(a, b) => a.bound(arguments).larger(b.bound(arguments))
+    :min(a, b) => a.bound(arguments).smaller(b.bound(arguments))
+    :divided(a, divisor) => a.bound(arguments).divided_by(divisor)
+    :log2(a) => a.bound(arguments).log2()
+  }
+}
+
+internal fn Output.shape(self, arguments: [Shape]) -> Shape {
+  match self {
+    :scalar => Shape.uniform(:at_most(0))
+    :at_most(size) => Shape.uniform(size.bound(arguments))
+    :list(size, item) => Shape.list(size.bound(arguments), item.shape(arguments))
+    :part(argument, path) => arguments[argument].at(path)
+    :either(a, b) => a.shape(arguments).either(b.shape(arguments))
+  }
+}
