@@ -4,21 +4,45 @@ pub module
 
 import scan
 import ./core/bound
+import ./core/declarations
+import ./core/estimate as estimates
 import ./core/expr
+import ./core/operation
 import ./core/parse as parser
+import ./core/path
+import ./core/shape
+import ./core/walk
 
+// A rule.
+pub type Expr = expr.Expr
+pub type Node = expr.Node
+pub type Literal = expr.Literal
+pub type Loop = expr.Loop
 pub type Span = expr.Span
 
-pub type Loop = expr.Loop
-
-pub type Literal = expr.Literal
-
-pub type Node = expr.Node
-
-pub type Bound = bound.Bound
+// What the host declares.
+pub type Declarations = declarations.Declarations
+pub type Formula = operation.Formula
+pub type Output = operation.Output
+pub type Step = path.Step
 pub type Count = bound.Count
-pub type Expr = expr.Expr
+pub type Divisor = bound.Divisor
+
+// What it gets back.
+pub type Estimate = estimates.Estimate
+pub type Bound = bound.Bound
+pub type Shape = shape.Shape
+
+// What can go wrong.
 pub type ParseError = scan.ParseError
+pub type RuleError = walk.RuleError
+pub type BadPath = path.BadPath
+pub type NoSuchArgument = declarations.NoSuchArgument
 
 // Reads a rule. The host should evaluate this same tree, since that's what gets bounded.
 pub fn parse(text: Str) -> Expr fails ParseError { parser.parse(text) }
+
+// Bounds the cost and the result of every evaluation of a rule.
+pub fn estimate(host: Declarations, rule: Expr) -> Estimate fails RuleError {
+  estimates.estimate(host, rule)
+}

@@ -18,6 +18,13 @@ pub type Node =
 // A number is kept as it was written, so the host decides its range and its precision.
 pub type Literal = number(Text) | text(Text) | boolean(Bool)
 
+pub fn Literal.size(self) -> Size {
+  match self {
+    :text(text) => text.size
+    :number(_) | :boolean(_) => 0
+  }
+}
+
 pub type Loop = map | filter | any | all
 
 // How deeply a rule may nest. Without a limit, a rule could overflow the stack.

@@ -26,7 +26,7 @@ pub type Output =
   | part(Size, List<Step>)  // A value along a path inside an argument. [] is the argument itself.
   | either(Output, Output)
 
-pub data Operation { arity: Size, cost: Formula, output: Output }
+pub data Operation { cost: Formula, output: Output }
 
 // Returns how many arguments it takes for all that the operation mentions to exist.
 pub fn Operation.arguments_needed(self) -> Int {

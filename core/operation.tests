@@ -36,7 +36,7 @@ test "an output carries the sizes of its items" {
 }
 
 test "an operation needs just the arguments that it says" (cost: Formula, output: Output) {
-  needed = Operation { arity: 0, cost, output }.arguments_needed()
+  needed = Operation { cost, output }.arguments_needed()
   if needed > 100 { return }
   shapes = List.filled(needed, Shape.uniform(:at_most(2)))
   expect cost.bound(shapes) is not :unbounded(_) and output.shape(shapes).size is not :unbounded(_)

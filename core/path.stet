@@ -48,3 +48,9 @@ internal fn extend_path(path: Str, step: Step) -> Text {
   if extended.size <= longest_reported_path { return extended }
   "{extended.first_bytes(longest_reported_path)}…"
 }
+
+internal fn path_text(path: [Step]) -> Text {
+  var text = ""
+  for step in path { text = extend_path(text, step) }
+  text
+}

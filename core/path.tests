@@ -8,9 +8,7 @@ test "a malformed path is refused" {
 
 test "a path is written as it's read" {
   path = each("a", "a[]", "a.b", "a[][].b[].café")
-  var written = ""
-  for step in parse_path(path) { written = extend_path(written, step) }
-  expect written == path
+  expect path_text(parse_path(path)) == path
 }
 
 test "a very long path is cut short, and grows no more" {

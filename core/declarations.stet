@@ -1,0 +1,48 @@
+// What the host promises about its inputs and its operations.
+
+import ./bound { Bound, Count }
+import ./operation { Formula, Operation, Output }
+import ./path { BadPath, Step, parse_path, path_text }
+import ./shape { Shape }
+
+pub type Declarations {
+  internal readonly inputs: Shape,                             // Each input is one of its fields.
+  internal readonly operations: Map<(Text, Size), Operation>,  // The key is a name and an arity.
+}
+
+// An operation's declaration mentions an argument that it doesn't have.
+pub data NoSuchArgument { operation: Text, argument: Int }
+
+pub NoSuchArgument is Shown {
+  fn text(self) -> Text {
+    "{@operation} has no argument {@argument} (they're numbered from 0)"
+  }
+}
+
+pub fn Declarations.new() -> Declarations {
+  Declarations { inputs: Shape.undeclared(""), operations: Map() }
+}
+
+// Declares the largest size of the values at a path, such as "orders" or "orders[].items". With no
+// limit, it only says that the input exists. It replaces any earlier limit on that same path.
+pub fn Declarations.input(edit self, path: Str, limit: Count? = none) fails BadPath {
+  self = @with_limit(parse_path(path), limit)
+}
+
+internal fn Declarations.with_limit(self, path: [Step], limit: Count?) -> Declarations {
+  bound: Bound = if limit is some(most) { :at_most(most) } else { :unbounded(path_text(path)) }
+  Declarations { ..self, inputs: @inputs.with_limit(path, bound) }
+}
+
+// Declares a function or an operator, and replaces any with the same name and arity. Its cost
+// leaves out the cost of evaluating its arguments.
+pub fn Declarations.operation(edit self, name: Str, arity: Size, cost: Formula, output: Output)
+    fails NoSuchArgument {
+  operation = Operation { cost, output }
+  needed = operation.arguments_needed()
+  if needed > arity {
+    fail NoSuchArgument { operation: name, argument: needed - 1 }
+  }
+
+  @operations[(name, arity)] = operation
+}

@@ -1,0 +1,161 @@
+// Walks a rule, and bounds the cost and the result of each of its nodes.
+//
+// Evaluating a node costs one step. A loop costs one more for each pass, and a call costs what its
+// operation declares.
+
+import ./bound { Bound }
+import ./declarations { Declarations }
+import ./expr { Expr, Literal, Loop, Span, max_rule_depth }
+import ./shape { Shape }
+
+// How deeply the lists that a rule builds may nest. Local names let a shallow rule build a very
+// deep value, and each branch on such a value would take a long time to bound.
+const max_list_nesting = 64
+
+pub type RuleError =
+  | unknown_name(Text, Span)
+  | unknown_operation(Text, Size, Span)  // This holds the name and the number of arguments.
+  | lists_too_deep(Span)
+  | rule_too_deep
+
+pub RuleError is Shown {
+  fn text(self) -> Text {
+    match self {
+      :unknown_name(name, _) => "{name} isn't an input or a local name"
+      :unknown_operation(name, arity, _) =>
+        "no operation {name} takes {arity.with_noun("argument", "arguments")}"
+      :lists_too_deep(_) =>
+        "the rule builds lists that are nested more than {max_list_nesting} deep"
+      :rule_too_deep => "the rule is nested more than {max_rule_depth} deep"
+    }
+  }
+}
+
+// The local names, innermost first.
+type Scope = empty | local(Text, Shape, Frozen<Scope>)
+
+// The bounds on one evaluation of a node.
+internal data Walked { cost: Bound, shape: Shape }
+
+const one_step: Bound = :at_most(1)
+
+internal fn walk_rule(host: Declarations, rule: Expr) -> Walked fails RuleError {
+  walk(host, Frozen.of(:empty), rule) catch TooDeep(_) { fail RuleError.rule_too_deep }
+}
+
+fn walk(host: Declarations, scope: Frozen<Scope>, expr: Expr) -> Walked {
+  max_depth max_rule_depth
+
+  walked = match expr.node {
+    :literal(literal) => Walked { cost: one_step, shape: Shape.uniform(:at_most(literal.size())) }
+    :name(name) => {
+      shape = look_up(host, scope.value, name) else fail RuleError.unknown_name(name, expr.span)
+      Walked { cost: one_step, shape }
+    }
+    :field(record, name) => walk_field(host, scope, record, name)
+    :list(items) => walk_list(host, scope, items)
+    :call(name, arguments) => walk_call(host, scope, name, arguments, expr.span)
+    :branch(condition, if_true, if_false) => walk_branch(host, scope, condition, if_true, if_false)
+    :let(name, value, body) => walk_let(host, scope, name, value, body)
+    :iterate(kind, source, item, body) => walk_loop(host, scope, kind, source, item, body)
+  }
+
+  if walked.shape.nesting > max_list_nesting { fail RuleError.lists_too_deep(expr.span) }
+  walked
+}
+
+fn look_up(host: Declarations, scope: Scope, name: Str) -> Shape? {
+  match scope {
+    :local(local, shape, outer) => if local == name {
+      shape
+    } else {
+      look_up(host, outer.value, name)
+    }
+    :empty => if host.inputs.lists(:field(name)) { host.inputs.part(:field(name)) } else { none }
+  }
+}
+
+fn walk_field(host: Declarations, scope: Frozen<Scope>, record: Expr, name: Str) -> Walked {
+  whole = walk(host, scope, record)
+  Walked { cost: one_step.plus(whole.cost), shape: whole.shape.part(:field(name)) }
+}
+
+fn walk_list(host: Declarations, scope: Frozen<Scope>, items: [Expr]) -> Walked {
+  var cost = one_step, any_item = Shape.uniform(:at_most(0))
+  for item in items {
+    walked = walk(host, scope, item)
+    cost = cost.plus(walked.cost)
+    any_item = any_item.either(walked.shape)
+  }
+
+  Walked { cost, shape: Shape.list(:at_most(items.size), any_item) }
+}
+
+fn walk_call(
+  host: Declarations,
+  scope: Frozen<Scope>,
+  name: Str,
+  arguments: [Expr],
+  span: Span,
+) -> Walked {
+  operation = host.operations.get((name, arguments.size))
+    else fail RuleError.unknown_operation(name, arguments.size, span)
+
+  var cost = one_step, shapes = List<Shape>()
+  for argument in arguments {
+    walked = walk(host, scope, argument)
+    cost = cost.plus(walked.cost)
+    shapes.push(walked.shape)
+  }
+
+  Walked { cost: cost.plus(operation.cost.bound(shapes)), shape: operation.output.shape(shapes) }
+}
+
+fn walk_branch(
+  host: Declarations,
+  scope: Frozen<Scope>,
+  condition: Expr,
+  if_true: Expr,
+  if_false: Expr,
+) -> Walked {
+  test = walk(host, scope, condition)
+  yes = walk(host, scope, if_true)
+  no = walk(host, scope, if_false)
+  cost = one_step.plus(test.cost).plus(yes.cost.larger(no.cost))
+  Walked { cost, shape: yes.shape.either(no.shape) }
+}
+
+fn walk_let(
+  host: Declarations,
+  scope: Frozen<Scope>,
+  name: Str,
+  value: Expr,
+  body: Expr,
+) -> Walked {
+  named = walk(host, scope, value)
+  rest = walk(host, Frozen.of(:local(name, named.shape, scope)), body)
+  Walked { cost: one_step.plus(named.cost).plus(rest.cost), shape: rest.shape }
+}
+
+fn walk_loop(
+  host: Declarations,
+  scope: Frozen<Scope>,
+  kind: Loop,
+  source: Expr,
+  name: Str,
+  body: Expr,
+) -> Walked {
+  collection = walk(host, scope, source)
+  passes = collection.shape.size
+  item = collection.shape.part(:item)
+  pass = walk(host, Frozen.of(:local(name, item, scope)), body)
+
+  shape = match kind {
+    :map => Shape.list(passes, pass.shape)
+    :filter => Shape.list(passes, item)
+    :any | :all => Shape.uniform(:at_most(0))
+  }
+
+  cost = one_step.plus(collection.cost).plus(passes.times(one_step.plus(pass.cost)))
+  Walked { cost, shape }
+}

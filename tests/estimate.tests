@@ -1,0 +1,88 @@
+import costlimit { BadPath, Bound, NoSuchArgument, Span, estimate, parse }
+import ./shop { estimated, shop }
+
+fn cost(rule: Str) -> Bound { estimated(rule).cost }
+fn size(rule: Str) -> Bound { estimated(rule).output.size }
+
+test "each node costs a step, and a call adds what it declares" {
+  expect cost("1") == :at_most(1) and cost("orders.first") == :at_most(2)
+  expect cost("[1, 2, 3]") == :at_most(4) and size("[1, 2, 3]") == :at_most(3)
+  expect cost(`"héllo".contains("lo")`) == :at_most(3 + 6 * 2)
+}
+
+test "a branch costs as much as its dearer side, and may return either side" {
+  rule = each("if true then orders else banned + []", "if true then banned + [] else orders")
+  expect cost(rule) == :at_most(2 + 53) and size(rule) == :at_most(100)
+}
+
+test "a local is paid for once, and keeps its size" {
+  expect cost("let both = banned + banned in [both, both]") == :at_most(1 + 103 + 3)
+  expect size("let both = banned + banned in both + both") == :at_most(200)
+}
+
+test "a local hides an input or an outer local, but only in its body" {
+  expect size("let orders = orders + [1] in orders") == :at_most(101)
+  expect size("(let orders = [] in orders) + orders") == :at_most(100)
+  expect size("orders.map(x => x.items.map(x => x.name))[0][0]") == :at_most(80)
+}
+
+test "sizes follow through nested loops" {
+  per_word = 1 + 4 + 80 * 10
+  per_item = 1 + 2 + 50 * per_word
+  per_order = 1 + 3 + 20 * per_item
+  rule = "orders.filter(o => o.items.any(i => banned.any(word => i.name.contains(word))))"
+  expect cost(rule) == :at_most(2 + 100 * per_order)
+}
+
+test "a map's items are its body's results, and a filter's are its source's" {
+  mapped = estimated("orders.map(o => o.items + o.items)").output
+  expect mapped.size == :at_most(100) and mapped.part(:item).size == :at_most(40)
+  expect mapped.at([:item, :item, :field("name")]).size == :at_most(80)
+  expect size("banned.filter(word => orders)[0]") == :at_most(10)
+  expect size("banned.all(word => orders)") == :at_most(0)
+}
+
+test "a loop over an input with no limit is unbounded, and names that input" {
+  expect cost("events.{each("map", "filter", "any", "all")}(e => true)") == :unbounded("events")
+  expect cost("let e = if true then orders else events in e.map(x => 1)") == :unbounded("events")
+  expect cost("orders.map(o => o.notes.map(n => 1))") == :unbounded("orders[].notes")
+  expect cost("[orders[0], events[0]].map(o => o.items.any(i => i))")
+    == :unbounded("events[].items")
+}
+
+test "an input with no limit is harmless until its size matters" {
+  expect cost("events.size() > 3") == :at_most(4)
+  expect cost("events") == :at_most(1) and size("events") == :unbounded("events")
+  expect cost("[].map(x => events.map(e => e))") == :at_most(2)
+}
+
+test "a huge bound is too large, and doesn't wrap around" {
+  expect cost("huge.map(a => a)") == :at_most(2 + (1 << 33))
+  expect cost("huge.map(a => huge.map(b => 1))") == :too_large
+  expect size("let x = banned in {"let x = x + x in ".repeat(200)}x") == :too_large
+}
+
+test "what the host hasn't declared is refused, even where it would never run" {
+  expect estimated("[].map(x => typo)") fails :unknown_name("typo", Span { start: 12, end: 16 })
+  expect estimated("[orders.map(o => 1), o]") fails :unknown_name("o", _)
+  expect estimated("size(1, 2)") fails :unknown_operation("size", 2, _)
+}
+
+test "a rule or a value that nests too deeply is refused" {
+  expect cost("1" + " > 1".repeat(499)) == :at_most(999)
+  expect estimated("1" + " > 1".repeat(each(500, 100_000))) fails :rule_too_deep
+  expect size("let x = 1 in {"let x = [x] in ".repeat(64)}x") == :at_most(1)
+  expect estimated("let x = 1 in {"let x = [x] in ".repeat(65)}x") fails :lists_too_deep(_)
+}
+
+test "a later declaration replaces an earlier one, and a bad one changes nothing" {
+  var host = shop()
+  rule = parse("orders.map(o => size(o))")
+  host.operation("size", 1, :constant(7), :scalar)
+  expect host.operation("size", 1, :size(1), :scalar) fails NoSuchArgument { argument: 1, .. }
+  expect host.operation("size", 1, :size(0), :part(2, [])) fails NoSuchArgument { argument: 2, .. }
+  expect host.input("orders[", 1) fails BadPath { path: "orders[" }
+  expect estimate(host, rule).cost == :at_most(2 + 100 * 10)
+  host.input("orders")
+  expect estimate(host, rule).cost == :unbounded("orders")
+}
