@@ -4,6 +4,7 @@ pub module
 
 import scan
 import ./core/bound
+import ./core/breakdown
 import ./core/declarations
 import ./core/estimate as estimates
 import ./core/expr
@@ -30,6 +31,7 @@ pub type Divisor = bound.Divisor
 
 // What it gets back.
 pub type Estimate = estimates.Estimate
+pub type Part = breakdown.Part
 pub type Bound = bound.Bound
 pub type Shape = shape.Shape
 

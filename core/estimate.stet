@@ -1,6 +1,7 @@
 // What a host learns about a rule.
 
 import ./bound { Bound }
+import ./breakdown { Part, break_down, costliest }
 import ./declarations { Declarations }
 import ./expr { Expr }
 import ./shape { Shape }
@@ -8,10 +9,14 @@ import ./walk { RuleError, walk_rule }
 
 pub type Estimate {
   pub readonly cost: Bound,
-  pub readonly output: Shape,  // The size of the result, and of the values inside it.
+  pub readonly output: Shape,          // The size of the result, and of the values inside it.
+  pub readonly breakdown: List<Part>,  // Every node, each before the ones inside it.
+  pub readonly costliest: Part,        // The counted node whose own cost is highest.
 }
 
 pub fn estimate(host: Declarations, rule: Expr) -> Estimate fails RuleError {
   walked = walk_rule(host, rule)
-  Estimate { cost: walked.cost, output: walked.shape }
+  breakdown = break_down(rule, walked.tally)
+  worst = costliest(breakdown) else panic("the whole rule is always counted")
+  Estimate { cost: walked.tally.cost, output: walked.shape, breakdown, costliest: worst }
 }

@@ -35,8 +35,21 @@ pub RuleError is Shown {
 type Scope = empty | local(Text, Shape, Frozen<Scope>)
 
 // The bounds on one evaluation of a node.
-internal data Walked { cost: Bound, shape: Shape }
+internal data Tally {
+  own: Bound,  // The part of the cost that isn't its children's.
+  cost: Bound,
+  size: Bound,
+  children: List<Tally>,  // They're in the order that the Node holds them.
+}
 
+internal data Walked { tally: Tally, shape: Shape }
+
+// `inner` is what the children cost in all.
+fn walked(own: Bound, inner: Bound, take shape: Shape, take children: List<Tally>) -> Walked {
+  Walked { tally: Tally { own, cost: own.plus(inner), size: shape.size, children }, shape }
+}
+
+const nothing: Bound = :at_most(0)
 const one_step: Bound = :at_most(1)
 
 internal fn walk_rule(host: Declarations, rule: Expr) -> Walked fails RuleError {
@@ -46,11 +59,11 @@ internal fn walk_rule(host: Declarations, rule: Expr) -> Walked fails RuleError 
 fn walk(host: Declarations, scope: Frozen<Scope>, expr: Expr) -> Walked {
   max_depth max_rule_depth
 
-  walked = match expr.node {
-    :literal(literal) => Walked { cost: one_step, shape: Shape.uniform(:at_most(literal.size())) }
+  node = match expr.node {
+    :literal(literal) => walked(one_step, nothing, Shape.uniform(:at_most(literal.size())), [])
     :name(name) => {
       shape = look_up(host, scope.value, name) else fail RuleError.unknown_name(name, expr.span)
-      Walked { cost: one_step, shape }
+      walked(one_step, nothing, shape, [])
     }
     :field(record, name) => walk_field(host, scope, record, name)
     :list(items) => walk_list(host, scope, items)
@@ -60,8 +73,8 @@ fn walk(host: Declarations, scope: Frozen<Scope>, expr: Expr) -> Walked {
     :iterate(kind, source, item, body) => walk_loop(host, scope, kind, source, item, body)
   }
 
-  if walked.shape.nesting > max_list_nesting { fail RuleError.lists_too_deep(expr.span) }
-  walked
+  if node.shape.nesting > max_list_nesting { fail RuleError.lists_too_deep(expr.span) }
+  node
 }
 
 fn look_up(host: Declarations, scope: Scope, name: Str) -> Shape? {
@@ -77,18 +90,19 @@ fn look_up(host: Declarations, scope: Scope, name: Str) -> Shape? {
 
 fn walk_field(host: Declarations, scope: Frozen<Scope>, record: Expr, name: Str) -> Walked {
   whole = walk(host, scope, record)
-  Walked { cost: one_step.plus(whole.cost), shape: whole.shape.part(:field(name)) }
+  walked(one_step, whole.tally.cost, whole.shape.part(:field(name)), [whole.tally])
 }
 
 fn walk_list(host: Declarations, scope: Frozen<Scope>, items: [Expr]) -> Walked {
-  var cost = one_step, any_item = Shape.uniform(:at_most(0))
+  var inner = nothing, any_item = Shape.uniform(nothing), children = List<Tally>()
   for item in items {
-    walked = walk(host, scope, item)
-    cost = cost.plus(walked.cost)
-    any_item = any_item.either(walked.shape)
+    child = walk(host, scope, item)
+    inner = inner.plus(child.tally.cost)
+    any_item = any_item.either(child.shape)
+    children.push(child.tally)
   }
 
-  Walked { cost, shape: Shape.list(:at_most(items.size), any_item) }
+  walked(one_step, inner, Shape.list(:at_most(items.size), any_item), children)
 }
 
 fn walk_call(
@@ -101,14 +115,16 @@ fn walk_call(
   operation = host.operations.get((name, arguments.size))
     else fail RuleError.unknown_operation(name, arguments.size, span)
 
-  var cost = one_step, shapes = List<Shape>()
+  var inner = nothing, shapes = List<Shape>(), children = List<Tally>()
   for argument in arguments {
-    walked = walk(host, scope, argument)
-    cost = cost.plus(walked.cost)
-    shapes.push(walked.shape)
+    child = walk(host, scope, argument)
+    inner = inner.plus(child.tally.cost)
+    shapes.push(child.shape)
+    children.push(child.tally)
   }
 
-  Walked { cost: cost.plus(operation.cost.bound(shapes)), shape: operation.output.shape(shapes) }
+  own = one_step.plus(operation.cost.bound(shapes))
+  walked(own, inner, operation.output.shape(shapes), children)
 }
 
 fn walk_branch(
@@ -121,8 +137,8 @@ fn walk_branch(
   test = walk(host, scope, condition)
   yes = walk(host, scope, if_true)
   no = walk(host, scope, if_false)
-  cost = one_step.plus(test.cost).plus(yes.cost.larger(no.cost))
-  Walked { cost, shape: yes.shape.either(no.shape) }
+  inner = test.tally.cost.plus(yes.tally.cost.larger(no.tally.cost))
+  walked(one_step, inner, yes.shape.either(no.shape), [test.tally, yes.tally, no.tally])
 }
 
 fn walk_let(
@@ -134,7 +150,8 @@ fn walk_let(
 ) -> Walked {
   named = walk(host, scope, value)
   rest = walk(host, Frozen.of(:local(name, named.shape, scope)), body)
-  Walked { cost: one_step.plus(named.cost).plus(rest.cost), shape: rest.shape }
+  inner = named.tally.cost.plus(rest.tally.cost)
+  walked(one_step, inner, rest.shape, [named.tally, rest.tally])
 }
 
 fn walk_loop(
@@ -153,9 +170,9 @@ fn walk_loop(
   shape = match kind {
     :map => Shape.list(passes, pass.shape)
     :filter => Shape.list(passes, item)
-    :any | :all => Shape.uniform(:at_most(0))
+    :any | :all => Shape.uniform(nothing)
   }
 
-  cost = one_step.plus(collection.cost).plus(passes.times(one_step.plus(pass.cost)))
-  Walked { cost, shape }
+  inner = collection.tally.cost.plus(passes.times(pass.tally.cost))
+  walked(one_step.plus(passes), inner, shape, [collection.tally, pass.tally])
 }
