@@ -8,6 +8,7 @@ import ./core/breakdown
 import ./core/declarations
 import ./core/estimate as estimates
 import ./core/expr
+import ./core/limit
 import ./core/operation
 import ./core/parse as parser
 import ./core/path
@@ -23,6 +24,7 @@ pub type Span = expr.Span
 
 // What the host declares.
 pub type Declarations = declarations.Declarations
+pub type Budget = estimates.Budget
 pub type Formula = operation.Formula
 pub type Output = operation.Output
 pub type Step = path.Step
@@ -34,11 +36,13 @@ pub type Estimate = estimates.Estimate
 pub type Part = breakdown.Part
 pub type Bound = bound.Bound
 pub type Shape = shape.Shape
+pub type Limit = limit.Limit
 
 // What can go wrong.
 pub type ParseError = scan.ParseError
 pub type RuleError = walk.RuleError
 pub type BadPath = path.BadPath
+pub type NoSuchInput = limit.NoSuchInput
 pub type NoSuchArgument = declarations.NoSuchArgument
 
 // Reads a rule. The host should evaluate this same tree, since that's what gets bounded.
@@ -47,4 +51,11 @@ pub fn parse(text: Str) -> Expr fails ParseError { parser.parse(text) }
 // Bounds the cost and the result of every evaluation of a rule.
 pub fn estimate(host: Declarations, rule: Expr) -> Estimate fails RuleError {
   estimates.estimate(host, rule)
+}
+
+// Finds the largest limit on an input, such as "orders[].items", with which the rule fits the
+// budget, if the other declarations stay as they are. That may be above its present limit.
+pub fn largest_limit(host: Declarations, rule: Expr, input: Str, budget: Budget) -> Limit
+    fails BadPath | NoSuchInput | RuleError {
+  limit.largest_limit(host, rule, input, budget)
 }

@@ -26,12 +26,12 @@ pub fn Declarations.new() -> Declarations {
 // Declares the largest size of the values at a path, such as "orders" or "orders[].items". With no
 // limit, it only says that the input exists. It replaces any earlier limit on that same path.
 pub fn Declarations.input(edit self, path: Str, limit: Count? = none) fails BadPath {
-  self = @with_limit(parse_path(path), limit)
+  @set_limit(parse_path(path), limit)
 }
 
-internal fn Declarations.with_limit(self, path: [Step], limit: Count?) -> Declarations {
+internal fn Declarations.set_limit(edit self, path: [Step], limit: Count?) {
   bound: Bound = if limit is some(most) { :at_most(most) } else { :unbounded(path_text(path)) }
-  Declarations { ..self, inputs: @inputs.with_limit(path, bound) }
+  @inputs = @inputs.with_limit(path, bound)
 }
 
 // Declares a function or an operator, and replaces any with the same name and arity. Its cost

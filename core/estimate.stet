@@ -1,6 +1,6 @@
 // What a host learns about a rule.
 
-import ./bound { Bound }
+import ./bound { Bound, Count }
 import ./breakdown { Part, break_down, costliest }
 import ./declarations { Declarations }
 import ./expr { Expr }
@@ -20,3 +20,14 @@ pub fn estimate(host: Declarations, rule: Expr) -> Estimate fails RuleError {
   worst = costliest(breakdown) else panic("the whole rule is always counted")
   Estimate { cost: walked.tally.cost, output: walked.shape, breakdown, costliest: worst }
 }
+
+// The most that a rule may cost, and the largest result that it may give.
+pub data Budget { cost: Count, output_size: Count? = none }
+
+internal fn Budget.covers(self, cost: Bound, output_size: Bound) -> Bool {
+  cost.is_within(@cost)
+    and if @output_size is some(most) { output_size.is_within(most) } else { true }
+}
+
+// A bound that's unbounded or too large fits no budget.
+pub fn Estimate.fits(self, budget: Budget) -> Bool { budget.covers(@cost, @output.size) }

@@ -1,0 +1,60 @@
+// Searches for the largest limit on an input that lets a rule pass.
+
+import ./bound { Count }
+import ./declarations { Declarations }
+import ./estimate { Budget }
+import ./expr { Expr }
+import ./path { BadPath, Step, parse_path }
+import ./walk { RuleError, walk_rule }
+
+pub type Limit =
+  | up_to(Count)
+  | not_needed  // The rule passes even if this input has no limit.
+  | impossible  // The rule is over budget even if this input is empty.
+
+// The path doesn't begin with one of the host's inputs.
+pub data NoSuchInput { path: Text }
+
+pub NoSuchInput is Shown {
+  fn text(self) -> Text { "{@path} isn't an input, or inside one" }
+}
+
+pub fn largest_limit(host: Declarations, rule: Expr, input: Str, budget: Budget) -> Limit
+    fails BadPath | NoSuchInput | RuleError {
+  path = parse_path(input)
+  if not host.inputs.lists(path[0]) { fail NoSuchInput { path: input } }
+  search(host, rule, path, budget)
+}
+
+// A bound never falls as a limit rises, so a binary search finds the largest limit that passes.
+fn search(host: Declarations, rule: Expr, path: [Step], budget: Budget) -> Limit {
+  claim if succeeds {
+    match result {
+      :up_to(most) => passes(host, rule, path, most, budget)
+        and (most == Int.max_value() or not passes(host, rule, path, most + 1, budget))
+      :not_needed => passes(host, rule, path, none, budget)
+      :impossible => not passes(host, rule, path, 0, budget)
+    }
+  }
+
+  if passes(host, rule, path, none, budget) { return :not_needed }
+  if not passes(host, rule, path, 0, budget) { return :impossible }
+
+  var low = 0, high = Int.max_value()
+  while low < high {
+    invariant 0 <= low <= high and passes(host, rule, path, low, budget)
+    invariant high == Int.max_value() or not passes(host, rule, path, high + 1, budget)
+
+    middle = high - (high - low) / 2
+    if passes(host, rule, path, middle, budget) { low = middle } else { high = middle - 1 }
+  }
+
+  :up_to(low)
+}
+
+fn passes(host: Declarations, rule: Expr, path: [Step], limit: Count?, budget: Budget) -> Bool {
+  var changed = copy host
+  changed.set_limit(path, limit)
+  walked = walk_rule(changed, rule)
+  budget.covers(walked.tally.cost, walked.shape.size)
+}
