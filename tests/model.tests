@@ -1,0 +1,204 @@
+// A plain interpreter that counts its steps as README.md describes, with random rules and inputs to
+// run it on. It shares only the tree with the package.
+
+import costlimit { Declarations, Expr }
+import random { Rng }
+
+pub type Value = number(Int) | text(Text) | list(List<Value>) | record(List<(Text, Value)>)
+
+pub fn Value.size(self) -> Int {
+  match self {
+    :text(text) => text.size
+    :list(items) => items.size
+    :number(_) | :record(_) => 0
+  }
+}
+
+// Every operation takes any value, so that random rules run to their end.
+pub fn Value.items(self) -> List<Value> {
+  match self {
+    :list(items) => items
+    :number(_) | :text(_) | :record(_) => []
+  }
+}
+
+pub fn Value.field(self, name: Str) -> Value {
+  :record(fields) = self else return :number(0)
+  fields.first_where(((key, _)) => key == name)?.1 else :number(0)
+}
+
+fn Value.is_true(self) -> Bool {
+  if self is :number(n) { n != 0 } else { @size() % 2 == 1 }
+}
+
+// For each node, by its span, how often it ran and the steps that it took itself.
+pub data Meter { runs: Map<(Int, Int), Int> = Map(), steps: Map<(Int, Int), Int> = Map() }
+
+fn Meter.charge(edit self, expr: Expr, steps: Int) {
+  @steps.get_or_insert((expr.span.start, expr.span.end), 0) += steps
+}
+
+pub fn evaluate(expr: Expr, names: [(Text, Value)], edit meter: Meter) -> Value {
+  meter.runs.increment((expr.span.start, expr.span.end))
+  meter.charge(expr, 1)
+  match expr.node {
+    :literal(:number(digits)) =>
+      :number(digits.to_int() else panic("random rules use small numbers"))
+    :literal(:text(text)) => :text(text)
+    :literal(:boolean(value)) => :number(if value { 1 } else { 0 })
+    :name(name) => names.last_where(((key, _)) => key == name)?.1 else panic("it's in scope")
+    :field(record, name) => evaluate(record, names, edit meter).field(name)
+    :list(items) => :list(items.map(item => evaluate(item, names, edit meter)))
+    :call(name, arguments) => {
+      (value, work) = apply(name, arguments.map(argument => evaluate(argument, names, edit meter)))
+      meter.charge(expr, work)
+      value
+    }
+    :branch(condition, if_true, if_false) => {
+      is_true = evaluate(condition, names, edit meter).is_true()
+      evaluate(if is_true { if_true } else { if_false }, names, edit meter)
+    }
+    :let(name, value, body) =>
+      evaluate(body, names + [(name, evaluate(value, names, edit meter))], edit meter)
+    :iterate(kind, source, name, body) => {
+      var results = List<Value>()
+      for item in evaluate(source, names, edit meter).items() {
+        meter.charge(expr, 1)
+        value = evaluate(body, names + [(name, item)], edit meter)
+        match kind {
+          :map => results.push(value)
+          :filter => if value.is_true() { results.push(item) }
+          :any => if value.is_true() { return :number(1) }
+          :all => if not value.is_true() { return :number(0) }
+        }
+      }
+
+      match kind {
+        :map | :filter => :list(results)
+        :any => :number(0)
+        :all => :number(1)
+      }
+    }
+  }
+}
+
+// Returns an operation's result, and the work that it did.
+fn apply(name: Str, arguments: [Value]) -> (Value, Int) {
+  first = arguments[0].items()
+  second = arguments[arguments.size - 1].items()
+  match name {
+    "concat" => (:list(first + second), first.size + second.size)
+    "longer" => (if first.size > second.size { arguments[0] } else { arguments[1] }, 1)
+    "pairs" => {
+      pairs = List.filled_by(min(first.size, second.size), i => Value.list([first[i], second[i]]))
+      (:list(pairs), pairs.size)
+    }
+    "flatten" => {
+      flat = first.flat_map(item => item.items())
+      (:list(flat), flat.size)
+    }
+    "half" => (:list(first[..(first.size + 1) / 2]), (first.size + 1) / 2)
+    "search" => {
+      var reach = 1, probes = 0
+      while reach < first.size {
+        reach *= 2
+        probes += 1
+      }
+
+      (first.last() else :number(0), probes)
+    }
+    "dashes" => (:text("-".repeat(max(first.size, second.size))), 0)
+    else => panic("random rules use no other operation")
+  }
+}
+
+pub const paths: List<Text> = [
+  "rows", "rows[]", "rows[].tags", "rows[].tags[]", "grid", "grid[]", "grid[][]",
+]
+
+// `limits` has an entry for each of `paths`.
+pub fn declare(limits: [Int?]) -> Declarations {
+  var host = Declarations.new()
+  for i, path in paths { host.input(path, limits[i]) }
+
+  host.operation(
+    "concat",
+    2,
+    :sum(:size(0), :size(1)),
+    :list(:sum(:size(0), :size(1)), :either(:part(0, [:item]), :part(1, [:item]))),
+  )
+  host.operation("longer", 2, :constant(1), :either(:part(0, []), :part(1, [])))
+  host.operation(
+    "pairs",
+    2,
+    :min(:size(0), :size(1)),
+    :list(
+      :min(:size(0), :size(1)),
+      :list(:constant(2), :either(:part(0, [:item]), :part(1, [:item]))),
+    ),
+  )
+  host.operation(
+    "flatten",
+    1,
+    :product(:size(0), :size_at(0, [:item])),
+    :list(:product(:size(0), :size_at(0, [:item])), :part(0, [:item, :item])),
+  )
+  host.operation("half", 1, :divided(:size(0), 2), :list(:divided(:size(0), 2), :part(0, [:item])))
+  host.operation("search", 1, :log2(:size(0)), :part(0, [:item]))
+  host.operation("dashes", 2, :constant(0), :at_most(:max(:size(0), :size(1))))
+  host
+}
+
+pub fn random_limits(edit rng: Rng) -> List<Int?> {
+  paths.map(_ => if rng.below(12) == 0 { none } else { some(Int(rng.below(5))) })
+}
+
+// Most sizes are at their limits, where a bound that's too low would show.
+fn random_size(edit rng: Rng, limit: Int?) -> Int {
+  most = limit else 6
+  if rng.below(4) > 0 { most } else { rng.below(most + 1) }
+}
+
+fn random_texts(edit rng: Rng, count: Int?, length: Int?) -> Value {
+  :list(
+    List.filled_by(
+      random_size(edit rng, count),
+      _ => Value.text("x".repeat(random_size(edit rng, length))),
+    )
+  )
+}
+
+pub fn random_inputs(edit rng: Rng, limits: [Int?]) -> List<(Text, Value)> {
+  rows = List.filled_by(random_size(edit rng, limits[0]), _ => Value.record([
+    ("tags", random_texts(edit rng, limits[2], limits[3])),
+  ]))
+  grid = List.filled_by(
+    random_size(edit rng, limits[4]),
+    _ => random_texts(edit rng, limits[5], limits[6]),
+  )
+  [("rows", :list(rows)), ("grid", :list(grid))]
+}
+
+pub fn random_rule(edit rng: Rng, depth: Int = 4, names: [Text] = ["rows", "grid"]) -> Text {
+  if depth == 0 or rng.below(8) == 0 {
+    if rng.below(4) > 0 { return names[rng.below(names.size)] }
+    return pick(edit rng, ["0", "true", `"abc"`, "[]"])
+  }
+
+  local = pick(edit rng, ["x", "y", "rows"])
+  a = random_rule(edit rng, depth - 1, names)
+  b = random_rule(edit rng, depth - 1, names)
+  body = random_rule(edit rng, depth - 1, names + [local, local])
+  match rng.below(10) {
+    0 => "({a}).tags"
+    1 => "[{a}, {b}]"
+    2 => "{pick(edit rng, ["concat", "longer", "pairs", "dashes"])}({a}, {b})"
+    3 => "{pick(edit rng, ["flatten", "half", "search"])}({a})"
+    4 => "(if {random_rule(edit rng, depth - 1, names)} then {a} else {b})"
+    5 => "(let {local} = {a} in {body})"
+    6 | 7 => "({a}).map({local} => {body})"
+    else => "({a}).{pick(edit rng, ["filter", "filter", "any", "all"])}({local} => {body})"
+  }
+}
+
+fn pick(edit rng: Rng, words: [Str]) -> Text { words[rng.below(words.size)] }

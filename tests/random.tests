@@ -1,0 +1,90 @@
+import costlimit { Bound, Budget, Shape, estimate, largest_limit, parse }
+import random
+import ./model { Meter, Value, declare, evaluate, paths, random_inputs, random_limits, random_rule }
+
+fn is_under(count: Int, bound: Bound) -> Bool {
+  if bound is :at_most(most) { count <= most } else { true }
+}
+
+fn has_shape(value: Value, shape: Shape) -> Bool {
+  is_under(value.size(), shape.size)
+    and value.items().all(item => has_shape(item, shape.part(:item)))
+    and (value is not :record(_) or has_shape(value.field("tags"), shape.part(:field("tags"))))
+}
+
+test "no evaluation goes over the bound, for the whole rule or for any node" (seed: u64) {
+  var rng = random.new(seed)
+  limits = random_limits(edit rng)
+  rule = parse(random_rule(edit rng))
+  found = estimate(declare(limits), rule)
+
+  for _ in 0..3 {
+    var meter = Meter {}
+    value = evaluate(rule, random_inputs(edit rng, limits), edit meter)
+    expect is_under(meter.steps.values().sum(), found.cost)
+    expect has_shape(value, found.output)
+    for part in found.breakdown {
+      expect is_under(meter.runs.get((part.span.start, part.span.end)) else 0, part.runs)
+      expect is_under(meter.steps.get((part.span.start, part.span.end)) else 0, part.own_cost)
+    }
+  }
+}
+
+test "the counted parts add up to the bound, or lead to an input with no limit" (seed: u64) {
+  var rng = random.new(seed)
+  limits = random_limits(edit rng)
+  found = estimate(declare(limits), parse(random_rule(edit rng)))
+  expect found.breakdown[0].total_cost == found.cost
+
+  match found.cost {
+    :at_most(cost) => {
+      own_costs = found.breakdown.filter(part => part.is_counted).map(part => {
+        :at_most(own) = part.own_cost else panic("a part of a bounded rule is bounded")
+        Int(own)
+      })
+
+      expect own_costs.sum() == cost
+      expect found.costliest.own_cost is :at_most(worst) and own_costs.max() == worst
+    }
+    :unbounded(input) => {
+      expect input.starts_with("rows") or input.starts_with("grid")
+      if paths.find(input) is some(i) { expect limits[i] is none }
+      expect found.costliest.own_cost == found.cost
+    }
+    :too_large => panic("these rules and limits are small")
+  }
+}
+
+test "the largest limit is the one that trying each limit finds" (seed: u64) {
+  var rng = random.new(seed)
+  var host = declare(random_limits(edit rng))
+  rule = parse(random_rule(edit rng))
+  input = paths[rng.below(paths.size)]
+  budget = Budget { cost: rng.below(300), output_size: if rng.below(3) == 0 { 8 } else { none } }
+  answer = largest_limit(host, rule, input, budget)
+
+  for limit in List.filled_by(20, i => i) + [300, 1 << 32, Int.max_value()] {
+    host.input(input, limit)
+    expect estimate(host, rule).fits(budget) == match answer {
+      :up_to(most) => limit <= most
+      :not_needed => true
+      :impossible => false
+    }
+  }
+}
+
+test "the bound is met exactly when nothing is skipped and every input is full" {
+  row = Value.record([("tags", :list(List.filled(2, Value.text("x"))))])
+  inputs: List<(Text, Value)> = [("rows", :list(List.filled(3, row)))]
+  rule = parse(
+    each(
+      "rows.map(r => r.tags.map(t => [t, r]))",
+      "let tags = flatten(rows.map(r => r.tags)) in pairs(tags, concat(rows, rows)).map(p => half(p))",
+      "if true then rows.filter(r => true).all(r => search(r.tags)) else 0",
+    )
+  )
+
+  var meter = Meter {}
+  _ = evaluate(rule, inputs, edit meter)
+  expect estimate(declare([3, 0, 2, 1, 0, 0, 0]), rule).cost == :at_most(meter.steps.values().sum())
+}
