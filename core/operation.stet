@@ -1,8 +1,9 @@
 // How an operation's cost and result depend on the sizes of its arguments.
 
-import ./bound { Bound, Count, Divisor }
+import ./bound { Bound, Count, Divisor, halvings }
 import ./path { Step }
 import ./shape { Shape }
+import ./value { Value, at_most_more }
 
 // An amount that's worked out from the arguments, which are numbered from 0. There's no
 // subtraction, so an amount never falls as a size grows. That's why it's enough to work it out at
@@ -53,7 +54,49 @@ fn Output.arguments_needed(self) -> Int {
   }
 }
 
+// What a formula means, for the real arguments of one call.
+pub spec fn Formula.amount(self, values: [Value]) -> Int {
+  claim result >= 0
+
+  match self {
+    :constant(count) => count
+    :size(argument) => if argument < values.size { values[argument].largest([]) } else { 0 }
+    :size_at(argument, path) => if argument < values.size {
+      values[argument].largest(path)
+    } else {
+      0
+    }
+    :sum(a, b) => a.amount(values) + b.amount(values)
+    :product(a, b) => a.amount(values) * b.amount(values)
+    :max(a, b) => max(a.amount(values), b.amount(values))
+    :min(a, b) => min(a.amount(values), b.amount(values))
+    :divided(a, divisor) => a.amount(values).ceil_div(divisor)
+    :log2(a) => halvings(a.amount(values))
+  }
+}
+
+// Whether a call with these arguments may return `value`.
+pub spec fn Output.describes(self, values: [Value], value: Value) -> Bool {
+  match self {
+    :scalar => value.is_scalar()
+    :at_most(size) => value.is_at_most(size.amount(values))
+    :list(size, item) => value.is_list(size.amount(values))
+      and every held in value.parts { item.describes(values, held.value) }
+    :part(argument, path) =>
+      value.is_scalar() or (argument < values.size and value.is_from(values[argument], path))
+    :either(a, b) => a.describes(values, value) or b.describes(values, value)
+  }
+}
+
+internal spec fn all_fit(values: [Value], shapes: [Shape]) -> Bool {
+  values.size == shapes.size and every i, value in values { shapes[i].admits(value) }
+}
+
 internal fn Formula.bound(self, arguments: [Shape]) -> Bound {
+  claim every values: [Value] {
+    if all_fit(values, arguments) { result.allows(@amount(values)) }
+  }
+
   match self {
     :constant(count) => :at_most(count)
     :size(argument) => arguments[argument].size
@@ -68,9 +111,22 @@ internal fn Formula.bound(self, arguments: [Shape]) -> Bound {
 }
 
 internal fn Output.shape(self, arguments: [Shape]) -> Shape {
+  claim every values: [Value], value: Value {
+    if all_fit(values, arguments) and @describes(values, value) { result.admits(value) }
+  }
+
   match self {
     :scalar => Shape.uniform(:at_most(0))
-    :at_most(size) => Shape.uniform(size.bound(arguments))
+    :at_most(size) => {
+      bound = size.bound(arguments)
+      prove every values: [Value], value: Value {
+        if all_fit(values, arguments) and @describes(values, value) { value.is_under(bound) }
+      } by {
+        if bound is :at_most(most) { at_most_more(value, size.amount(values), most) }
+      }
+
+      Shape.uniform(bound)
+    }
     :list(size, item) => Shape.list(size.bound(arguments), item.shape(arguments))
     :part(argument, path) => arguments[argument].at(path)
     :either(a, b) => a.shape(arguments).either(b.shape(arguments))
