@@ -14,11 +14,6 @@ import ./core/parse as parser
 import ./core/path
 import ./core/shape
 import ./core/walk
-import ./core/value
-
-pub type Held = value.Held
-
-pub type Value = value.Value
 
 // A rule.
 pub type Expr = expr.Expr

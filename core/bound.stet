@@ -19,7 +19,7 @@ pub Bound is Shown {
 }
 
 // What a bound means. `count` is a whole number of any size, so it may be far past the largest Int.
-pub spec fn Bound.allows(self, count: Int) -> Bool {
+internal spec fn Bound.allows(self, count: Int) -> Bool {
   match self {
     :at_most(most) => count <= most
     :too_large | :unbounded(_) => true
@@ -108,7 +108,7 @@ internal fn Bound.log2(self) -> Bound {
 }
 
 // The base-2 logarithm, rounded up, and 0 for 0.
-pub spec fn halvings(n: Int) -> Int {
+internal spec fn halvings(n: Int) -> Int {
   claim result >= 0
 
   decreases max(n, 0)

@@ -4,10 +4,14 @@ import ./bound { Bound, Count }
 import ./operation { Formula, Operation, Output }
 import ./path { BadPath, Step, parse_path, path_text }
 import ./shape { Shape }
+import ./value { Value }
+
+// The key is a name and an arity.
+internal type Operations = Map<(Text, Size), Operation>
 
 pub type Declarations {
-  internal readonly inputs: Shape,                             // Each input is one of its fields.
-  internal readonly operations: Map<(Text, Size), Operation>,  // The key is a name and an arity.
+  internal readonly inputs: Shape,  // Each input is one of its fields.
+  internal readonly operations: Operations,
 }
 
 // An operation's declaration mentions an argument that it doesn't have.
@@ -19,14 +23,31 @@ pub NoSuchArgument is Shown {
   }
 }
 
+// Whether the declarations are honest about these inputs.
+internal spec fn Declarations.admits(self, inputs: Value) -> Bool { @inputs.admits(inputs) }
+
 pub fn Declarations.new() -> Declarations {
+  claim every inputs: Value { result.admits(inputs) }
+
   Declarations { inputs: Shape.undeclared(""), operations: Map() }
 }
 
 // Declares the largest size of the values at a path, such as "orders" or "orders[].items". With no
 // limit, it only says that the input exists. It replaces any earlier limit on that same path.
 pub fn Declarations.input(edit self, path: Str, limit: Count? = none) fails BadPath {
+  claim if parse_path(path) returns steps {
+    succeeds and every inputs: Value {
+      if (old self).admits(inputs) and keeps_to(inputs, steps, limit) { @admits(inputs) }
+    }
+  }
+
+  claim identical(@operations, old @operations)
+
   @set_limit(parse_path(path), limit)
+}
+
+internal spec fn keeps_to(inputs: Value, path: [Step], limit: Count?) -> Bool {
+  if limit is some(most) { inputs.largest(path) <= most } else { true }
 }
 
 internal fn Declarations.set_limit(edit self, path: [Step], limit: Count?) {
@@ -38,6 +59,14 @@ internal fn Declarations.set_limit(edit self, path: [Step], limit: Count?) {
 // leaves out the cost of evaluating its arguments.
 pub fn Declarations.operation(edit self, name: Str, arity: Size, cost: Formula, output: Output)
     fails NoSuchArgument {
+  claim if succeeds {
+    @operations.get((name, arity)) is some(declared)
+      and declared.cost == cost
+      and declared.output == output
+  }
+
+  claim identical(@inputs, old @inputs)
+
   operation = Operation { cost, output }
   needed = operation.arguments_needed()
   if needed > arity {

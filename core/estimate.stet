@@ -3,8 +3,10 @@
 import ./bound { Bound, Count }
 import ./breakdown { Part, break_down, costliest }
 import ./declarations { Declarations }
+import ./evaluation { Run }
 import ./expr { Expr }
 import ./shape { Shape }
+import ./value { Value }
 import ./walk { RuleError, walk_rule }
 
 pub type Estimate {
@@ -15,6 +17,15 @@ pub type Estimate {
 }
 
 pub fn estimate(host: Declarations, rule: Expr) -> Estimate fails RuleError {
+  // If the declarations are honest, no evaluation costs more, or gives a larger result.
+  claim if succeeds {
+    every inputs: Value, run: Run {
+      if host.admits(inputs) and run.evaluates(rule, host.operations, :inputs(inputs)) {
+        result.cost.allows(run.cost) and result.output.admits(run.value)
+      }
+    }
+  }
+
   walked = walk_rule(host, rule)
   breakdown = break_down(rule, walked.tally)
   worst = costliest(breakdown) else panic("the whole rule is always counted")
@@ -24,10 +35,20 @@ pub fn estimate(host: Declarations, rule: Expr) -> Estimate fails RuleError {
 // The most that a rule may cost, and the largest result that it may give.
 pub data Budget { cost: Count, output_size: Count? = none }
 
+internal spec fn Budget.is_kept_by(self, run: Run) -> Bool {
+  run.cost <= @cost and if @output_size is some(most) { run.value.size <= most } else { true }
+}
+
 internal fn Budget.covers(self, cost: Bound, output_size: Bound) -> Bool {
   cost.is_within(@cost)
     and if @output_size is some(most) { output_size.is_within(most) } else { true }
 }
 
 // A bound that's unbounded or too large fits no budget.
-pub fn Estimate.fits(self, budget: Budget) -> Bool { budget.covers(@cost, @output.size) }
+pub fn Estimate.fits(self, budget: Budget) -> Bool {
+  claim every run: Run {
+    if result and @cost.allows(run.cost) and @output.admits(run.value) { budget.is_kept_by(run) }
+  }
+
+  budget.covers(@cost, @output.size)
+}

@@ -18,7 +18,7 @@ pub type Node =
 // A number is kept as it was written, so the host decides its range and its precision.
 pub type Literal = number(Text) | text(Text) | boolean(Bool)
 
-pub fn Literal.size(self) -> Size {
+internal fn Literal.size(self) -> Size {
   match self {
     :text(text) => text.size
     :number(_) | :boolean(_) => 0

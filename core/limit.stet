@@ -1,10 +1,12 @@
 // Searches for the largest limit on an input that lets a rule pass.
 
 import ./bound { Count }
-import ./declarations { Declarations }
+import ./declarations { Declarations, keeps_to }
 import ./estimate { Budget }
+import ./evaluation { Run }
 import ./expr { Expr }
 import ./path { BadPath, Step, parse_path }
+import ./value { Value }
 import ./walk { RuleError, walk_rule }
 
 pub type Limit =
@@ -21,6 +23,11 @@ pub NoSuchInput is Shown {
 
 pub fn largest_limit(host: Declarations, rule: Expr, input: Str, budget: Budget) -> Limit
     fails BadPath | NoSuchInput | RuleError {
+  // A host that enforces the limit that it's offered never runs over its budget.
+  claim if succeeds and result is :up_to(most) and parse_path(input) returns path {
+    is_safe(host, rule, path, most, budget)
+  }
+
   path = parse_path(input)
   if not host.inputs.lists(path[0]) { fail NoSuchInput { path: input } }
   search(host, rule, path, budget)
@@ -53,8 +60,26 @@ fn search(host: Declarations, rule: Expr, path: [Step], budget: Budget) -> Limit
 }
 
 fn passes(host: Declarations, rule: Expr, path: [Step], limit: Count?, budget: Budget) -> Bool {
+  claim if succeeds and result { is_safe(host, rule, path, limit, budget) }
+
   var changed = copy host
   changed.set_limit(path, limit)
   walked = walk_rule(changed, rule)
   budget.covers(walked.tally.cost, walked.shape.size)
+}
+
+spec fn is_safe(
+  host: Declarations,
+  rule: Expr,
+  path: [Step],
+  limit: Count?,
+  budget: Budget,
+) -> Bool {
+  every inputs: Value, run: Run {
+    if host.admits(inputs)
+        and keeps_to(inputs, path, limit)
+        and run.evaluates(rule, host.operations, :inputs(inputs)) {
+      budget.is_kept_by(run)
+    }
+  }
 }

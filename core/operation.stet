@@ -27,10 +27,10 @@ pub type Output =
   | part(Size, List<Step>)  // A value along a path inside an argument. [] is the argument itself.
   | either(Output, Output)
 
-pub data Operation { cost: Formula, output: Output }
+internal data Operation { cost: Formula, output: Output }
 
 // Returns how many arguments it takes for all that the operation mentions to exist.
-pub fn Operation.arguments_needed(self) -> Int {
+internal fn Operation.arguments_needed(self) -> Int {
   max(@cost.arguments_needed(), @output.arguments_needed())
 }
 
@@ -55,7 +55,7 @@ fn Output.arguments_needed(self) -> Int {
 }
 
 // What a formula means, for the real arguments of one call.
-pub spec fn Formula.amount(self, values: [Value]) -> Int {
+internal spec fn Formula.amount(self, values: [Value]) -> Int {
   claim result >= 0
 
   match self {
@@ -76,7 +76,7 @@ pub spec fn Formula.amount(self, values: [Value]) -> Int {
 }
 
 // Whether a call with these arguments may return `value`.
-pub spec fn Output.describes(self, values: [Value], value: Value) -> Bool {
+internal spec fn Output.describes(self, values: [Value], value: Value) -> Bool {
   match self {
     :scalar => value.is_scalar()
     :at_most(size) => value.is_at_most(size.amount(values))

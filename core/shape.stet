@@ -17,7 +17,7 @@ pub type Shape {
 }
 
 // What a Shape means: whether a value, and everything inside it, is within its limits.
-pub spec fn Shape.admits(self, value: Value) -> Bool {
+internal spec fn Shape.admits(self, value: Value) -> Bool {
   @size.allows(value.size) and every held in value.parts {
     if @parts.get(held.step) is some(part) {
       part.admits(held.value)
@@ -39,7 +39,7 @@ spec fn Rest.admits(self, value: Value) -> Bool {
 }
 
 // The same limits, a path at a time: whether a value that's found along `path` may have this size.
-pub spec fn Shape.allows(self, path: [Step], size: Int) -> Bool {
+internal spec fn Shape.allows(self, path: [Step], size: Int) -> Bool {
   decreases path.size
 
   step = path.first() else return @size.allows(size)

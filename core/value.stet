@@ -5,28 +5,28 @@ import ./path { Step }
 
 // All that matters about a value is its size, and the items and fields that it holds. A size here
 // is a whole number with no upper limit.
-pub spec data Value { size: Int, parts: List<Held> }
-pub spec data Held { step: Step, value: Value }
+internal spec data Value { size: Int, parts: List<Held> }
+internal spec data Held { step: Step, value: Value }
 
 // Such as a number, a boolean, a null or an error.
-pub spec fn Value.is_scalar(self) -> Bool { @size == 0 and @parts.size == 0 }
+internal spec fn Value.is_scalar(self) -> Bool { @size == 0 and @parts.size == 0 }
 
 // Whether it has a size of at most `most`, and holds only items.
-pub spec fn Value.is_list(self, most: Int) -> Bool {
+internal spec fn Value.is_list(self, most: Int) -> Bool {
   @size <= most and every held in @parts { held.step is :item }
 }
 
 // Whether nothing in it, at any depth, is larger than `most`.
-pub spec fn Value.is_at_most(self, most: Int) -> Bool {
+internal spec fn Value.is_at_most(self, most: Int) -> Bool {
   @size <= most and every held in @parts { held.value.is_at_most(most) }
 }
 
-pub spec fn Value.is_under(self, bound: Bound) -> Bool {
+internal spec fn Value.is_under(self, bound: Bound) -> Bool {
   if bound is :at_most(most) { @is_at_most(most) } else { true }
 }
 
 // Whether it's the other value, perhaps cut down or in another order.
-pub spec fn Value.is_within(self, other: Value) -> Bool {
+internal spec fn Value.is_within(self, other: Value) -> Bool {
   @size <= other.size and every held in @parts {
     any original in other.parts {
       held.step == original.step and held.value.is_within(original.value)
@@ -35,7 +35,7 @@ pub spec fn Value.is_within(self, other: Value) -> Bool {
 }
 
 // Whether it's within one of the values along `path` inside `whole`.
-pub spec fn Value.is_from(self, whole: Value, path: [Step]) -> Bool {
+internal spec fn Value.is_from(self, whole: Value, path: [Step]) -> Bool {
   decreases path.size
 
   step = path.first() else return @is_within(whole)
@@ -43,7 +43,7 @@ pub spec fn Value.is_from(self, whole: Value, path: [Step]) -> Bool {
 }
 
 // The size of the largest value along a path, or 0 if there's none.
-pub spec fn Value.largest(self, path: [Step]) -> Int {
+internal spec fn Value.largest(self, path: [Step]) -> Int {
   claim result >= 0
   decreases path.size
 

@@ -5,8 +5,10 @@
 
 import ./bound { Bound }
 import ./declarations { Declarations }
+import ./evaluation { Names, Run }
 import ./expr { Expr, Literal, Loop, Span, max_rule_depth }
 import ./shape { Shape }
+import ./value { Value }
 
 // How deeply the lists that a rule builds may nest. Local names let a shallow rule build a very
 // deep value, and each branch on such a value would take a long time to bound.
@@ -34,6 +36,16 @@ pub RuleError is Shown {
 // The local names, innermost first.
 type Scope = empty | local(Text, Shape, Frozen<Scope>)
 
+spec fn Scope.admits(self, host: Declarations, names: Names) -> Bool {
+  match self {
+    :empty => names is :inputs(inputs) and host.inputs.admits(inputs)
+    :local(name, shape, outer) => names is :local(its_name, value, outer_names)
+      and its_name == name
+      and shape.admits(value)
+      and outer.value.admits(host, outer_names)
+  }
+}
+
 // The bounds on one evaluation of a node.
 internal data Tally {
   own: Bound,  // The part of the cost that isn't its children's.
@@ -44,6 +56,10 @@ internal data Tally {
 
 internal data Walked { tally: Tally, shape: Shape }
 
+internal spec fn Walked.covers(self, run: Run) -> Bool {
+  @tally.cost.allows(run.cost) and @shape.admits(run.value)
+}
+
 // `inner` is what the children cost in all.
 fn walked(own: Bound, inner: Bound, take shape: Shape, take children: List<Tally>) -> Walked {
   Walked { tally: Tally { own, cost: own.plus(inner), size: shape.size, children }, shape }
@@ -53,10 +69,26 @@ const nothing: Bound = :at_most(0)
 const one_step: Bound = :at_most(1)
 
 internal fn walk_rule(host: Declarations, rule: Expr) -> Walked fails RuleError {
+  claim if succeeds {
+    every inputs: Value, run: Run {
+      if host.inputs.admits(inputs) and run.evaluates(rule, host.operations, :inputs(inputs)) {
+        result.covers(run)
+      }
+    }
+  }
+
   walk(host, Frozen.of(:empty), rule) catch TooDeep(_) { fail RuleError.rule_too_deep }
 }
 
 fn walk(host: Declarations, scope: Frozen<Scope>, expr: Expr) -> Walked {
+  claim if succeeds {
+    every names: Names, run: Run {
+      if scope.value.admits(host, names) and run.evaluates(expr, host.operations, names) {
+        result.covers(run)
+      }
+    }
+  }
+
   max_depth max_rule_depth
 
   node = match expr.node {
@@ -78,6 +110,12 @@ fn walk(host: Declarations, scope: Frozen<Scope>, expr: Expr) -> Walked {
 }
 
 fn look_up(host: Declarations, scope: Scope, name: Str) -> Shape? {
+  claim if result is some(shape) {
+    every names: Names, value: Value {
+      if scope.admits(host, names) and names.gives(name, value) { shape.admits(value) }
+    }
+  }
+
   match scope {
     :local(local, shape, outer) => if local == name {
       shape
@@ -89,13 +127,37 @@ fn look_up(host: Declarations, scope: Scope, name: Str) -> Shape? {
 }
 
 fn walk_field(host: Declarations, scope: Frozen<Scope>, record: Expr, name: Str) -> Walked {
+  claim if succeeds {
+    every names: Names, run: Run {
+      if scope.value.admits(host, names)
+          and run.evaluates_field(record, name, host.operations, names) {
+        result.covers(run)
+      }
+    }
+  }
+
   whole = walk(host, scope, record)
   walked(one_step, whole.tally.cost, whole.shape.part(:field(name)), [whole.tally])
 }
 
 fn walk_list(host: Declarations, scope: Frozen<Scope>, items: [Expr]) -> Walked {
+  claim if succeeds {
+    every names: Names, run: Run {
+      if scope.value.admits(host, names) and run.evaluates_list(items, host.operations, names) {
+        result.covers(run)
+      }
+    }
+  }
+
   var inner = nothing, any_item = Shape.uniform(nothing), children = List<Tally>()
-  for item in items {
+  for i, item in items {
+    invariant every names: Names, run: Run {
+      if scope.value.admits(host, names) and run.evaluates_list(items, host.operations, names) {
+        inner.allows(run.inner[..i].sum(done => done.cost))
+          and every j in 0..i { any_item.admits(run.inner[j].value) }
+      }
+    }
+
     child = walk(host, scope, item)
     inner = inner.plus(child.tally.cost)
     any_item = any_item.either(child.shape)
@@ -112,11 +174,29 @@ fn walk_call(
   arguments: [Expr],
   span: Span,
 ) -> Walked {
+  claim if succeeds {
+    every names: Names, run: Run {
+      if scope.value.admits(host, names)
+          and run.evaluates_call(name, arguments, host.operations, names) {
+        result.covers(run)
+      }
+    }
+  }
+
   operation = host.operations.get((name, arguments.size))
     else fail RuleError.unknown_operation(name, arguments.size, span)
 
   var inner = nothing, shapes = List<Shape>(), children = List<Tally>()
-  for argument in arguments {
+  for i, argument in arguments {
+    invariant shapes.size == i
+    invariant every names: Names, run: Run {
+      if scope.value.admits(host, names)
+          and run.evaluates_call(name, arguments, host.operations, names) {
+        inner.allows(run.inner[..i].sum(done => done.cost))
+          and every j in 0..i { shapes[j].admits(run.inner[j].value) }
+      }
+    }
+
     child = walk(host, scope, argument)
     inner = inner.plus(child.tally.cost)
     shapes.push(child.shape)
@@ -134,6 +214,15 @@ fn walk_branch(
   if_true: Expr,
   if_false: Expr,
 ) -> Walked {
+  claim if succeeds {
+    every names: Names, run: Run {
+      if scope.value.admits(host, names)
+          and run.evaluates_branch(condition, if_true, if_false, host.operations, names) {
+        result.covers(run)
+      }
+    }
+  }
+
   test = walk(host, scope, condition)
   yes = walk(host, scope, if_true)
   no = walk(host, scope, if_false)
@@ -148,6 +237,15 @@ fn walk_let(
   value: Expr,
   body: Expr,
 ) -> Walked {
+  claim if succeeds {
+    every names: Names, run: Run {
+      if scope.value.admits(host, names)
+          and run.evaluates_let(name, value, body, host.operations, names) {
+        result.covers(run)
+      }
+    }
+  }
+
   named = walk(host, scope, value)
   rest = walk(host, Frozen.of(:local(name, named.shape, scope)), body)
   inner = named.tally.cost.plus(rest.tally.cost)
@@ -162,10 +260,31 @@ fn walk_loop(
   name: Str,
   body: Expr,
 ) -> Walked {
+  claim if succeeds {
+    every names: Names, run: Run {
+      if scope.value.admits(host, names)
+          and run.evaluates_loop(kind, source, name, body, host.operations, names) {
+        result.covers(run)
+      }
+    }
+  }
+
   collection = walk(host, scope, source)
   passes = collection.shape.size
   item = collection.shape.part(:item)
   pass = walk(host, Frozen.of(:local(name, item, scope)), body)
+
+  prove every names: Names, run: Run {
+    if scope.value.admits(host, names)
+        and run.evaluates_loop(kind, source, name, body, host.operations, names) {
+      collection.covers(run.inner[0])
+        and passes.allows(run.inner.size - 1)
+        and (every held in run.inner[0].value.parts {
+          if held.step is :item { item.admits(held.value) }
+        })
+        and every done in run.inner[1..] { pass.covers(done) }
+    }
+  }
 
   shape = match kind {
     :map => Shape.list(passes, pass.shape)
@@ -173,6 +292,33 @@ fn walk_loop(
     :any | :all => Shape.uniform(nothing)
   }
 
-  inner = collection.tally.cost.plus(passes.times(pass.tally.cost))
+  prove every names: Names, run: Run {
+    if scope.value.admits(host, names)
+        and run.evaluates_loop(kind, source, name, body, host.operations, names) {
+      shape.admits(run.value)
+    }
+  }
+
+  all_passes = passes.times(pass.tally.cost)
+  prove every names: Names, run: Run {
+    if scope.value.admits(host, names)
+        and run.evaluates_loop(kind, source, name, body, host.operations, names) {
+      all_passes.allows(run.inner[1..].sum(done => done.cost))
+    }
+  } by {
+    passes_add_up(run.inner[1..], passes, pass.tally.cost)
+  }
+
+  inner = collection.tally.cost.plus(all_passes)
   walked(one_step.plus(passes), inner, shape, [collection.tally, pass.tally])
+}
+
+proof fn passes_add_up(runs: [Run], passes: Bound, cost: Bound) {
+  claim if passes.allows(runs.size) and every run in runs { cost.allows(run.cost) } {
+    passes.times(cost).allows(runs.sum(run => run.cost))
+  }
+
+  if cost is :at_most(most) and every run in runs { run.cost <= most } {
+    prove runs.sum(run => run.cost) <= runs.size * most
+  }
 }
