@@ -1,0 +1,67 @@
+// Runs hostile rules of about a megabyte through the package, and prints how long each took. If any
+// work were quadratic or exponential in a rule's length, this wouldn't finish.
+
+import costlimit { Bound, Budget, Declarations, Limit, estimate, largest_limit, parse }
+
+data WrongAnswer { rule: Text }
+
+// Two inputs, with a hundred limited fields each.
+fn wide_host() -> Declarations {
+  var host = Declarations.new()
+  for input in ["a", "b"] {
+    host.input(input, 10)
+    for i in 0..100 { host.input("{input}.field{i}", i) }
+  }
+
+  host.operation("+", 2, :constant(0), :either(:part(0, []), :part(1, [])))
+  host
+}
+
+fn check(name: Str, text: Str, expected: Bound) {
+  started = Clock.monotonic()
+  found = estimate(wide_host(), parse(text))
+  Console.print("{name}: {text.size.with_commas()} bytes in {Clock.monotonic() - started}")
+  if found.cost != expected { fail WrongAnswer { rule: "{name}, which cost {found.cost}" } }
+}
+
+fn main() {
+  check("a long list", "[{"1,".repeat(500_000)}]", :at_most(500_001))
+  check(
+    "a long list, deep down",
+    "{"let x = 1 in ".repeat(490)}[{"a.x,".repeat(250_000)}]",
+    :at_most(500_981),
+  )
+  check(
+    "a long list under a chain",
+    "[{"1,".repeat(500_000)}]{".x".repeat(490)}",
+    :at_most(500_491),
+  )
+  check(
+    "a long list in lists and calls",
+    "{"(1 + ".repeat(200)}{"[".repeat(60)}{"1,".repeat(500_000)}{"]".repeat(60)}{")".repeat(200)}",
+    :at_most(500_460),
+  )
+  check(
+    "a long name, used often",
+    "let x = a.{"n".repeat(500_000)} in [{"x.y,".repeat(125_000)}]",
+    :at_most(250_004),
+  )
+  check(
+    "spaces after a deep rule",
+    "{"let x = 1 in ".repeat(490)}1{" ".repeat(1_000_000)}",
+    :at_most(981),
+  )
+  check(
+    "shapes that could double",
+    "let x = a in {"let x = if 1 then [x, b] else [[x], [a]] in ".repeat(30)}1",
+    :at_most(243),
+  )
+  check("wide shapes, joined often", "[{"a,b,".repeat(25_000)}]", :at_most(50_001))
+  check("loops in loops", "{"a.any(x => ".repeat(490)}1{")".repeat(490)}", :too_large)
+
+  started = Clock.monotonic()
+  rule = parse("a.map(x => [{"1,".repeat(50_000)}])")
+  limit = largest_limit(wide_host(), rule, "a", Budget { cost: 200_000 })
+  Console.print("the largest limit for a long rule: {Clock.monotonic() - started}")
+  if limit != Limit.up_to(3) { fail WrongAnswer { rule: "the largest limit" } }
+}
