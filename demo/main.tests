@@ -1,0 +1,18 @@
+import system { FakeStdout }
+
+fn printed(rule: Str) -> List<Text> {
+  var stdout = FakeStdout.new()
+  with Console = edit stdout { review(shop(), rule) }
+  stdout.out.utf8_lossy().lines().map(line => "{line.trim()}")
+}
+
+test "the samples are within budget, over it, and unbounded" {
+  expect printed(samples[0]).last() == "It's within budget."
+  expect printed(samples[1]).has("Costliest part: i.name.contains(word)")
+  expect printed(samples[2]).last_items(4) == [
+    "Cost: unbounded (events has no limit). Result size: 0.",
+    "Costliest part: events.all(e => e.amount > 0)",
+    "It's over the budget of 1,000,000.",
+    "It would pass with events limited to 166,666.",
+  ]
+}
