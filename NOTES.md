@@ -12,3 +12,14 @@
 4. The limit that I'm offered passes, and no larger one does.
 5. The breakdown adds up to the bound, and the part that it blames is one that costs most.
 6. A customer's rule can't crash or stall the estimate itself.
+
+## Other rules
+- An unbounded verdict names one input, the first that the rule's cost meets. The breakdown shows any others.
+- A name in a verdict is cut short with "…" after 256 bytes.
+- A bound that's `:too_large` stays so when it's divided, or its logarithm is taken. Only multiplying by 0, or a `:min` with a number, brings it back.
+- A name or an operation that isn't declared is refused even where it could never run. An undeclared field isn't refused, and has no limit.
+- A local hides an input or an outer local of the same name.
+- Declaring a path, or an operation's name and arity, a second time replaces the first.
+- A path can't have a space in it, or a dot or a bracket inside a field's name.
+- If costs tie, the first side of a branch is the one that's counted, and the first node is the one that's blamed.
+- `largest_limit` takes any path that starts with a declared input, and may answer with more than its present limit.
