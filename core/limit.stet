@@ -49,6 +49,7 @@ fn search(host: Declarations, rule: Expr, path: [Step], budget: Budget) -> Limit
 
   var low = 0, high = Int.max_value()
   while low < high {
+    // `low` passes, and the limit just above `high` doesn't.
     invariant 0 <= low <= high and passes(host, rule, path, low, budget)
     invariant high == Int.max_value() or not passes(host, rule, path, high + 1, budget)
 

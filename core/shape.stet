@@ -158,10 +158,7 @@ internal fn Shape.either(self, other: Shape) -> Shape {
   prove every value: Value {
     if @rest.admits(value) or other.rest.admits(value) { rest.admits(value) }
   } by {
-    if @rest is :all(:at_most(a)) and other.rest is :all(:at_most(b)) {
-      at_most_more(value, a, b)
-      at_most_more(value, b, a)
-    }
+    if @rest is :all(:at_most(a)) and other.rest is :all(:at_most(b)) { at_most_more(value, a, b) }
   }
 
   nesting = max(@nesting, other.nesting)
