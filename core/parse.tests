@@ -28,6 +28,57 @@ expect tree("let a = 1 in if a then b else c + 1") == "(let a 1 (if a b (+ c 1))
 expect tree("xs.filter(x => x.any(y => y)).map(x => 1).all(x => x)")
   == "(all (map (filter xs x (any x y y)) x 1) x x)"
 
+// The levels as README.md gives them, loosest first.
+const levels: List<Text> = ["||", "&&", "== != < <= > >=", "+ -", "* / %"]
+
+// Each operator between two values, with its level.
+fn infixes() -> List<(Text, Int)> {
+  var all = List<(Text, Int)>()
+  for level, symbols in levels {
+    for symbol in symbols.words() { all.push((symbol, level)) }
+  }
+
+  all
+}
+
+test "of any two operators, the tighter one groups first, and else the left one" {
+  for (first, first_level) in infixes() {
+    for (second, second_level) in infixes() {
+      expect tree("a {first} b {second} c")
+        == if second_level > first_level {
+          "({first} a ({second} b c))"
+        } else {
+          "({second} ({first} a b) c)"
+        }
+    }
+  }
+}
+
+test "a prefix is tighter than any operator, and looser than a field or an index" {
+  prefix = each("!", "-")
+  expect tree("{prefix}a[i].b") == "({prefix} (.b ([] a i)))"
+  for (infix, _) in infixes() {
+    expect tree("{prefix}a{infix}{prefix}b[i]") == "({infix} ({prefix} a) ({prefix} ([] b i)))"
+  }
+}
+
+test "any operator can stand in any place that takes an expression" {
+  for (infix, _) in infixes() {
+    text = "a {infix} b"
+    e = "({infix} a b)"
+    expect tree("if {text} then {text} else {text}") == "(if {e} {e} {e})"
+    expect tree("let x = {text} in {text}") == "(let x {e} {e})"
+    expect tree("[{text}][{text}].f({text}).map(x => {text})")
+      == "(map (f ([] [{e}] {e}) {e}) x {e})"
+  }
+}
+
+test "a keyword isn't a name, but a name may begin with one" {
+  keyword = each("let", "in", "if", "then", "else", "true", "false")
+  expect parse("xs.map({keyword} => 1)") fails ParseError { column: 8, .. }
+  expect tree("[{keyword}_, {keyword}1, {keyword}X]") == "[{keyword}_ {keyword}1 {keyword}X]"
+}
+
 test "a span covers its node, and no spaces around it" {
   text = "  (a + b) .size  *  f( c )  "
   rule = parse(text)
