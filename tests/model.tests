@@ -31,40 +31,80 @@ fn Value.is_true(self) -> Bool {
   if self is :number(n) { n != 0 } else { @size() % 2 == 1 }
 }
 
-// For each node, by its span, how often it ran and the steps that it took itself.
-pub data Meter { runs: Map<(Int, Int), Int> = Map(), steps: Map<(Int, Int), Int> = Map() }
+// One evaluation of a node: what it gave, its steps in all, and the evaluations inside it.
+pub data Trace { value: Value, steps: Int, inner: List<Trace> }
+
+pub data Meter {
+  // For each node, by its span, how often it ran and the steps that it took itself.
+  runs: Map<(Int, Int), Int> = Map(),
+  steps: Map<(Int, Int), Int> = Map(),
+  total: Int = 0,
+  error_at: Int? = none,  // There's an error after so many steps, and the rest is skipped.
+}
 
 fn Meter.charge(edit self, expr: Expr, steps: Int) {
   @steps.get_or_insert((expr.span.start, expr.span.end), 0) += steps
+  @total += steps
 }
 
-pub fn evaluate(expr: Expr, names: [(Text, Value)], edit meter: Meter) -> Value {
+fn Meter.has_failed(self) -> Bool { @error_at is some(most) and @total >= most }
+
+const error: Value = :number(-1)
+
+pub fn evaluate(expr: Expr, names: [(Text, Value)], edit meter: Meter) -> Trace {
+  if meter.has_failed() { return Trace { value: error, steps: 0, inner: [] } }
+
+  before = meter.total
   meter.runs.increment((expr.span.start, expr.span.end))
   meter.charge(expr, 1)
+  var inner = List<Trace>()
+  value = value_of(expr, names, edit meter, edit inner)
+  Trace { value, steps: meter.total - before, inner }
+}
+
+fn child(expr: Expr, names: [(Text, Value)], edit meter: Meter, edit inner: List<Trace>) -> Value {
+  inner.push(evaluate(expr, names, edit meter))
+  inner[inner.size - 1].value
+}
+
+fn value_of(
+  expr: Expr,
+  names: [(Text, Value)],
+  edit meter: Meter,
+  edit inner: List<Trace>,
+) -> Value {
   match expr.node {
     :literal(:number(digits)) =>
       :number(digits.to_int() else panic("random rules use small numbers"))
     :literal(:text(text)) => :text(text)
     :literal(:boolean(value)) => :number(if value { 1 } else { 0 })
     :name(name) => names.last_where(((key, _)) => key == name)?.1 else panic("it's in scope")
-    :field(record, name) => evaluate(record, names, edit meter).field(name)
-    :list(items) => :list(items.map(item => evaluate(item, names, edit meter)))
+    :field(record, name) => child(record, names, edit meter, edit inner).field(name)
+    :list(items) => {
+      values = items.map(item => child(item, names, edit meter, edit inner))
+      if meter.has_failed() { error } else { :list(values) }
+    }
     :call(name, arguments) => {
-      (value, work) = apply(name, arguments.map(argument => evaluate(argument, names, edit meter)))
+      values = arguments.map(argument => child(argument, names, edit meter, edit inner))
+      if meter.has_failed() { return error }
+      (value, work) = apply(name, values)
       meter.charge(expr, work)
       value
     }
     :branch(condition, if_true, if_false) => {
-      is_true = evaluate(condition, names, edit meter).is_true()
-      evaluate(if is_true { if_true } else { if_false }, names, edit meter)
+      is_true = child(condition, names, edit meter, edit inner).is_true()
+      child(if is_true { if_true } else { if_false }, names, edit meter, edit inner)
     }
-    :let(name, value, body) =>
-      evaluate(body, names + [(name, evaluate(value, names, edit meter))], edit meter)
+    :let(name, value, body) => {
+      named = child(value, names, edit meter, edit inner)
+      child(body, names + [(name, named)], edit meter, edit inner)
+    }
     :iterate(kind, source, name, body) => {
       var results = List<Value>()
-      for item in evaluate(source, names, edit meter).items() {
+      for item in child(source, names, edit meter, edit inner).items() {
+        if meter.has_failed() { return error }
         meter.charge(expr, 1)
-        value = evaluate(body, names + [(name, item)], edit meter)
+        value = child(body, names + [(name, item)], edit meter, edit inner)
         match kind {
           :map => results.push(value)
           :filter => if value.is_true() { results.push(item) }
@@ -98,6 +138,7 @@ fn apply(name: Str, arguments: [Value]) -> (Value, Int) {
       (:list(flat), flat.size)
     }
     "half" => (:list(first[..(first.size + 1) / 2]), (first.size + 1) / 2)
+    "shuffle" => (:list(first.last_items(2).reversed()), 2)
     "search" => {
       var reach = 1, probes = 0
       while reach < first.size {
@@ -144,6 +185,7 @@ pub fn declare(limits: [Int?]) -> Declarations {
     :list(:product(:size(0), :size_at(0, [:item])), :part(0, [:item, :item])),
   )
   host.operation("half", 1, :divided(:size(0), 2), :list(:divided(:size(0), 2), :part(0, [:item])))
+  host.operation("shuffle", 1, :constant(2), :part(0, []))
   host.operation("search", 1, :log2(:size(0)), :part(0, [:item]))
   host.operation("dashes", 2, :constant(0), :at_most(:max(:size(0), :size(1))))
   host
@@ -193,7 +235,7 @@ pub fn random_rule(edit rng: Rng, depth: Int = 4, names: [Text] = ["rows", "grid
     0 => "({a}).tags"
     1 => "[{a}, {b}]"
     2 => "{pick(edit rng, ["concat", "longer", "pairs", "dashes"])}({a}, {b})"
-    3 => "{pick(edit rng, ["flatten", "half", "search"])}({a})"
+    3 => "{pick(edit rng, ["flatten", "half", "shuffle", "search"])}({a})"
     4 => "(if {random_rule(edit rng, depth - 1, names)} then {a} else {b})"
     5 => "(let {local} = {a} in {body})"
     6 | 7 => "({a}).map({local} => {body})"

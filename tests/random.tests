@@ -20,7 +20,7 @@ test "no evaluation goes over the bound, for the whole rule or for any node" (se
 
   for _ in 0..3 {
     var meter = Meter {}
-    value = evaluate(rule, random_inputs(edit rng, limits), edit meter)
+    value = evaluate(rule, random_inputs(edit rng, limits), edit meter).value
     expect is_under(meter.steps.values().sum(), found.cost)
     expect has_shape(value, found.output)
     for part in found.breakdown {

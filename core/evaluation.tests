@@ -1,0 +1,85 @@
+// The main proof is about every Run that `evaluates` a rule. If a slip made that false of some real
+// evaluation, the proof would still pass, and say nothing about it. So these tests take what a real
+// interpreter did, and try the definition on it.
+
+import random
+import ../tests/model { Meter, Trace, declare, evaluate, paths }
+import ./declarations { Declarations, keeps_to }
+import ./parse { parse }
+import ./path { parse_path }
+import ./value { Held }
+
+spec fn as_value(value: model.Value) -> Value {
+  match value {
+    :number(_) => Value { size: 0, parts: [] }
+    :text(text) => Value { size: text.size, parts: [] }
+    :list(items) => Value {
+      size: items.size,
+      parts: items.map(item => Held { step: :item, value: as_value(item) }),
+    }
+    :record(fields) => Value {
+      size: 0,
+      parts: fields.map(field => Held { step: :field(field.0), value: as_value(field.1) }),
+    }
+  }
+}
+
+spec fn as_run(trace: Trace) -> Run {
+  Run {
+    value: as_value(trace.value),
+    cost: trace.steps,
+    inner: trace.inner.map(inner => as_run(inner)),
+  }
+}
+
+// These two have no code. Each call tries their claims, since only a claim can use a spec function.
+fn check_inputs(host: Declarations, limits: [Int?], inputs: model.Value) {
+  tested claim host.admits(as_value(inputs))
+  tested claim every i, path in paths { keeps_to(as_value(inputs), parse_path(path), limits[i]) }
+}
+
+fn check_trace(host: Declarations, rule: Expr, inputs: model.Value, trace: Trace) {
+  tested claim as_run(trace).evaluates(rule, host.operations, :inputs(as_value(inputs)))
+}
+
+// Evaluates a rule, and returns its steps.
+fn check(text: Str, limits: [Int?], inputs: [(Text, model.Value)], error_at: Int? = none) -> Int {
+  host = declare(limits)
+  rule = parse(text)
+  var meter = Meter { error_at }
+  trace = evaluate(rule, inputs, edit meter)
+  check_inputs(host, limits, :record(inputs))
+  check_trace(host, rule, :record(inputs), trace)
+  trace.steps
+}
+
+test "the proof covers each kind of node and operation, with an error at any step or none" {
+  tags: model.Value = :list([:text("a"), :text("bc"), :text("def")])
+  row: model.Value = :record([("tags", tags), ("undeclared", tags)])
+  inputs: List<(Text, model.Value)> = [("rows", :list([row, row])), ("grid", :list([tags]))]
+  limits: List<Int?> = [2, 0, 3, 3, 1, 3, none]
+  rule = each(
+    `[1, "text", true, [], rows, search(rows).tags, rows.missing]`,
+    "[if true then rows else grid, if false then rows else grid]",
+    "let rows = grid in let x = rows in let rows = 1 in [x, rows, grid]",
+    "rows.map(row => row.tags.filter(tag => tag))",
+    "[search(grid).any(tag => tag), search(grid).any(tag => 0)]",
+    "[search(grid).all(tag => tag), search(grid).all(tag => 1)]",
+    "[concat(rows, grid), longer(rows, grid), longer(grid, rows), pairs(search(grid), rows)]",
+    "[half(flatten(grid)), search(flatten(grid)), dashes(rows, grid), shuffle(search(grid))]",
+  )
+
+  steps = check(rule, limits, inputs)
+  for error_at in 0..steps {
+    expect error_at <= check(rule, limits, inputs, error_at) <= steps
+  }
+}
+
+test "the proof covers what the interpreter does with a random rule" (seed: u64) {
+  var rng = random.new(seed)
+  limits = model.random_limits(edit rng)
+  rule = model.random_rule(edit rng)
+  inputs = model.random_inputs(edit rng, limits)
+  steps = check(rule, limits, inputs)
+  expect check(rule, limits, inputs, error_at: rng.below(steps)) <= steps
+}
