@@ -1,3 +1,6 @@
+import costlimit { Bound, Part, estimate, parse }
+import random
+import ./model { declare, paths, random_rule }
 import ./shop { estimated }
 
 fn blamed(rule: Str) -> Text {
@@ -31,7 +34,16 @@ test "the cheaper side of a branch is listed, but isn't counted or blamed" {
   expect blamed(rule) == "orders + banned"
   left_out = estimated(rule).breakdown.filter(part => not part.is_counted)
   expect left_out.map(part => part.label) == ["+", "orders", "orders"]
-  expect left_out[0].own_cost == :at_most(201)
+  expect left_out.map(part => "{part.runs} {part.own_cost} {part.total_cost} {part.size}")
+    == ["1 201 203 200", "1 1 1 100", "1 1 1 100"]
+}
+
+test "each kind of node has its label" {
+  found = estimated("if orders[0].items.any(i => i) then [1] else let x = 1 in x")
+  expect found.breakdown.map(part => part.label) == [
+    "if", "any", ".items", "[]", "orders", "literal", "i", "list", "literal", "let x", "literal",
+    "x",
+  ]
 }
 
 test "a tie goes to the first side of a branch, and to the first node" {
@@ -43,4 +55,54 @@ test "a tie goes to the first side of a branch, and to the first node" {
 test "the loop that makes a bound unbounded or too large is the one that's blamed" {
   expect blamed("orders.map(o => o.notes.all(n => n > 1))") == "o.notes.all(n => n > 1)"
   expect blamed("huge.map(a => huge.map(b => 1))") == "huge.map(b => 1)"
+}
+
+fn number(bound: Bound) -> Int {
+  :at_most(count) = bound else panic("every input that matters has a small limit")
+  count
+}
+
+// The parts that are directly inside the one at `at`.
+fn children(parts: [Part], at: Int) -> List<Part> {
+  after = parts[at + 1..]
+  end = after.find_where(part => part.depth <= parts[at].depth) else after.size
+  after[..end].filter(part => part.depth == parts[at].depth + 1)
+}
+
+test "each part's figures follow from its children's, on either side of a branch" (seed: u64) {
+  var rng = random.new(seed)
+  var host = declare(paths.map(_ => some(Int(rng.below(5)))))
+  rule = parse(random_rule(edit rng))
+  for _ in 0..100 {
+    :unbounded(input) = estimate(host, rule).cost else break
+    host.input(input, rng.below(5))
+  }
+
+  parts = estimate(host, rule).breakdown
+  expect parts[0].runs == :at_most(1) and parts[0].is_counted
+  for at, part in parts {
+    inside = children(parts, at)
+    costs = inside.map(child => number(child.total_cost))
+    inner = if part.label == "if" { costs[0] + max(costs[1], costs[2]) } else { costs.sum() }
+    expect number(part.total_cost) == number(part.own_cost) + inner
+
+    if part.label == "if" {
+      counted = inside.filter(child => child.is_counted)
+      expect counted.size == if part.is_counted { 2 } else { 0 }
+      expect not part.is_counted or counted.sum(child => number(child.total_cost)) == inner
+    } else {
+      expect inside.all(child => child.is_counted == part.is_counted)
+    }
+
+    is_loop = ["map", "filter", "any", "all"].has(part.label)
+    for i, child in inside {
+      times = if is_loop and i == 1 and part.runs != :at_most(0) {
+        number(inside[0].size)
+      } else {
+        1
+      }
+
+      expect number(child.runs) == number(part.runs) * times
+    }
+  }
 }
