@@ -50,6 +50,20 @@ test "a loop over an input with no limit is unbounded, and names that input" {
     == :unbounded("events[].items")
 }
 
+test "of several inputs with no limit, the verdict names the first whose size matters" {
+  expect cost("[events, orders[0].tags, orders[0].notes.map(n => n), events.map(e => e)]")
+    == :unbounded("orders[].notes")
+  expect cost("events.map(e => e.items.map(i => i))") == :unbounded("events")
+  expect cost("[[].map(x => events.map(e => e)), huge[0].map(x => x)]") == :unbounded("huge[]")
+  expect cost("huge.map(a => huge.map(b => events.map(e => e)))") == :unbounded("events")
+}
+
+test "of two inputs that a value may come from, the verdict names the one with no limit" {
+  value = each("if true then orders else banned", "if true then banned else orders")
+  expect cost("({value})[0].map(x => x)") == :unbounded("orders[]")
+  expect cost("({value})[0].items.map(x => x)") == :unbounded("banned[].items")
+}
+
 test "an input with no limit is harmless until its size matters" {
   expect cost("events.size() > 3") == :at_most(4)
   expect cost("events") == :at_most(1) and size("events") == :unbounded("events")
@@ -73,6 +87,22 @@ test "a rule or a value that nests too deeply is refused" {
   expect estimated("1" + " > 1".repeat(each(500, 100_000))) fails :rule_too_deep
   expect size("let x = 1 in {"let x = [x] in ".repeat(64)}x") == :at_most(1)
   expect estimated("let x = 1 in {"let x = [x] in ".repeat(65)}x") fails :lists_too_deep(_)
+}
+
+test "a list's depth is counted through whatever may return it" {
+  deepen = each(
+    "if true then [x] else 1",
+    "if true then 1 else [x]",
+    "[x, 1]",
+    "[1, x]",
+    "[x] + []",
+    "[] + [x]",
+    "[[x]][0]",
+    "banned.map(word => x)",
+    "[x].filter(item => true)",
+  )
+  expect estimated("let x = 1 in {"let x = {deepen} in ".repeat(63)}x") succeeds
+  expect estimated("let x = 1 in {"let x = {deepen} in ".repeat(65)}x") fails :lists_too_deep(_)
 }
 
 test "a later declaration replaces an earlier one, and a bad one changes nothing" {

@@ -55,6 +55,30 @@ test "the counted parts add up to the bound, or lead to an input with no limit" 
   }
 }
 
+test "a verdict names an input that has no limit, and that the cost depends on" (seed: u64) {
+  var rng = random.new(seed)
+  limits = paths.map(_ => if rng.below(2) == 0 { none } else { some(Int(rng.below(5))) })
+  var host = declare(limits)
+  text = random_rule(edit rng)
+  rule = parse(text)
+
+  // Limit each input that's named, until none is.
+  var named = List<Text>()
+  while estimate(host, rule).cost is :unbounded(input) {
+    if paths.find(input) is some(i) { expect limits[i] is none }
+    expect not named.has(input)
+    host.input(input, 3)
+    named.push(input)
+  }
+
+  // Each was needed. But `pairs` costs a minimum, so there a later limit may do instead.
+  for input in if text.contains("pairs") { named.last_items(1) } else { named } {
+    var without = copy host
+    without.input(input)
+    expect estimate(without, rule).cost == :unbounded(input)
+  }
+}
+
 test "the largest limit is the one that trying each limit finds" (seed: u64) {
   var rng = random.new(seed)
   var host = declare(random_limits(edit rng))
