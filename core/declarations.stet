@@ -1,18 +1,15 @@
 // What the host promises about its inputs and its operations.
 
-import ./bound { Bound, Count }
+import ./bound { Count }
+import ./inputs { Inputs, still_admitted }
 import ./operation { Formula, Operation, Output }
-import ./path { BadPath, Step, parse_path, path_text }
-import ./shape { Shape }
+import ./path { BadPath, Step, parse_path }
 import ./value { Value }
 
 // The key is a name and an arity.
 internal type Operations = Map<(Text, Size), Operation>
 
-pub type Declarations {
-  internal readonly inputs: Shape,  // Each input is one of its fields.
-  internal readonly operations: Operations,
-}
+pub type Declarations { internal readonly inputs: Inputs, internal readonly operations: Operations }
 
 // An operation's declaration mentions an argument that it doesn't have.
 pub data NoSuchArgument { operation: Text, argument: Int }
@@ -24,12 +21,12 @@ pub NoSuchArgument is Shown {
 }
 
 // Whether the declarations are honest about these inputs.
-internal spec fn Declarations.admits(self, inputs: Value) -> Bool { @inputs.admits(inputs) }
+internal spec fn Declarations.admits(self, inputs: Value) -> Bool { @inputs.admits([], inputs) }
 
 pub fn Declarations.new() -> Declarations {
   claim every inputs: Value { result.admits(inputs) }
 
-  Declarations { inputs: Shape.undeclared(""), operations: Map() }
+  Declarations { inputs: Inputs.new(), operations: Map() }
 }
 
 // Declares the largest size of the values at a path, such as "orders" or "orders[].items". With no
@@ -51,8 +48,16 @@ internal spec fn keeps_to(inputs: Value, path: [Step], limit: Count?) -> Bool {
 }
 
 internal fn Declarations.set_limit(edit self, path: [Step], limit: Count?) {
-  bound: Bound = if limit is some(most) { :at_most(most) } else { :unbounded(path_text(path)) }
-  @inputs = @inputs.with_limit(path, bound)
+  claim identical(@operations, old @operations)
+  claim every inputs: Value {
+    if (old self).admits(inputs) and keeps_to(inputs, path, limit) { @admits(inputs) }
+  } by {
+    if (old self).admits(inputs) and keeps_to(inputs, path, limit) {
+      still_admitted(old @inputs, @inputs, [], path, limit, inputs)
+    }
+  }
+
+  @inputs.set_limit(path, limit)
 }
 
 // Declares a function or an operator, and replaces any with the same name and arity. Its cost

@@ -5,13 +5,13 @@ import ./breakdown { Part, break_down, costliest }
 import ./declarations { Declarations }
 import ./evaluation { Run }
 import ./expr { Expr }
-import ./shape { Shape }
+import ./output_shape { OutputShape }
 import ./value { Value }
 import ./walk { RuleError, walk_rule }
 
 pub type Estimate {
   pub readonly cost: Bound,
-  pub readonly output: Shape,          // The size of the result, and of the values inside it.
+  pub readonly output: OutputShape,    // The size of the result, and of the values inside it.
   pub readonly breakdown: List<Part>,  // Every node, each before the ones inside it.
   pub readonly costliest: Part,        // The counted node whose own cost is highest.
 }
@@ -29,7 +29,8 @@ pub fn estimate(host: Declarations, rule: Expr) -> Estimate fails RuleError {
   walked = walk_rule(host, rule)
   breakdown = break_down(rule, walked.tally)
   worst = costliest(breakdown) else panic("the whole rule is always counted")
-  Estimate { cost: walked.tally.cost, output: walked.shape, breakdown, costliest: worst }
+  output = OutputShape.new(host.inputs, walked.shape)
+  Estimate { cost: walked.tally.cost, output, breakdown, costliest: worst }
 }
 
 // The most that a rule may cost, and the largest result that it may give.

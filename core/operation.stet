@@ -1,6 +1,7 @@
 // How an operation's cost and result depend on the sizes of its arguments.
 
 import ./bound { Bound, Count, Divisor, halvings }
+import ./inputs { Inputs }
 import ./path { Step }
 import ./shape { Shape }
 import ./value { Value, at_most_more }
@@ -88,47 +89,51 @@ internal spec fn Output.describes(self, values: [Value], value: Value) -> Bool {
   }
 }
 
-internal spec fn all_fit(values: [Value], shapes: [Shape]) -> Bool {
-  values.size == shapes.size and every i, value in values { shapes[i].admits(value) }
+internal spec fn all_fit(inputs: Inputs, values: [Value], shapes: [Shape]) -> Bool {
+  values.size == shapes.size and every i, value in values { shapes[i].admits(inputs, value) }
 }
 
-internal fn Formula.bound(self, arguments: [Shape]) -> Bound {
+internal fn Formula.bound(self, inputs: Inputs, arguments: [Shape]) -> Bound {
   claim every values: [Value] {
-    if all_fit(values, arguments) { result.allows(@amount(values)) }
+    if all_fit(inputs, values, arguments) { result.allows(@amount(values)) }
   }
 
   match self {
     :constant(count) => :at_most(count)
     :size(argument) => arguments[argument].size
-    :size_at(argument, path) => arguments[argument].at(path).size
-    :sum(a, b) => a.bound(arguments).plus(b.bound(arguments))
-    :product(a, b) => a.bound(arguments).times(b.bound(arguments))
-    :max(a, b) => a.bound(arguments).larger(b.bound(arguments))
-    :min(a, b) => a.bound(arguments).smaller(b.bound(arguments))
-    :divided(a, divisor) => a.bound(arguments).divided_by(divisor)
-    :log2(a) => a.bound(arguments).log2()
+    :size_at(argument, path) => arguments[argument].at(inputs, path).size
+    :sum(a, b) => a.bound(inputs, arguments).plus(b.bound(inputs, arguments))
+    :product(a, b) => a.bound(inputs, arguments).times(b.bound(inputs, arguments))
+    :max(a, b) => a.bound(inputs, arguments).larger(b.bound(inputs, arguments))
+    :min(a, b) => a.bound(inputs, arguments).smaller(b.bound(inputs, arguments))
+    :divided(a, divisor) => a.bound(inputs, arguments).divided_by(divisor)
+    :log2(a) => a.bound(inputs, arguments).log2()
   }
 }
 
-internal fn Output.shape(self, arguments: [Shape]) -> Shape {
+internal fn Output.shape(self, inputs: Inputs, arguments: [Shape]) -> Shape {
   claim every values: [Value], value: Value {
-    if all_fit(values, arguments) and @describes(values, value) { result.admits(value) }
+    if all_fit(inputs, values, arguments) and @describes(values, value) {
+      result.admits(inputs, value)
+    }
   }
 
   match self {
     :scalar => Shape.uniform(:at_most(0))
     :at_most(size) => {
-      bound = size.bound(arguments)
+      bound = size.bound(inputs, arguments)
       prove every values: [Value], value: Value {
-        if all_fit(values, arguments) and @describes(values, value) { value.is_under(bound) }
+        if all_fit(inputs, values, arguments) and @describes(values, value) {
+          value.is_under(bound)
+        }
       } by {
         if bound is :at_most(most) { at_most_more(value, size.amount(values), most) }
       }
 
       Shape.uniform(bound)
     }
-    :list(size, item) => Shape.list(size.bound(arguments), item.shape(arguments))
-    :part(argument, path) => arguments[argument].at(path)
-    :either(a, b) => a.shape(arguments).either(b.shape(arguments))
+    :list(size, item) => Shape.list(size.bound(inputs, arguments), item.shape(inputs, arguments))
+    :part(argument, path) => arguments[argument].at(inputs, path)
+    :either(a, b) => a.shape(inputs, arguments).either(b.shape(inputs, arguments))
   }
 }

@@ -1,34 +1,48 @@
 // What's known about the size of a value, and of every value inside it.
+//
+// A Shape refers to the host's declared records, and doesn't copy their fields. So choosing between
+// two inputs takes no longer if they have thousands of fields.
 
 import ./bound { Bound }
+import ./inputs { Inputs }
 import ./path { Step, extend_path }
 import ./value { Value, at_most_more, within_at_most }
 
-// Covers the parts of a value that its Shape doesn't list, and everything inside them.
-internal type Rest =
+// Covers a value's items or its fields all alike, and everything inside them.
+type Rest =
   | all(Bound)
-  | undeclared(Text)  // They belong to the input at this path, and have no limits.
+  | undeclared(Frozen<Text>)  // They belong to the input at this path, and have no limits.
 
-pub type Shape {
-  pub readonly size: Bound,
-  parts: Frozen<Map<Step, Shape>>,  // It's shared, since each use of a name copies its Shape.
-  rest: Rest,
+type Items =
+  | listed(Frozen<Shape>)  // It's shared, since each use of a name copies its Shape.
+  | unlisted(Rest)
+
+internal type Shape {
+  internal readonly size: Bound,
+  items: Items,
+  fields: Rest,
+  // Its fields may also be those of the Inputs' entries at these positions.
+  records: Set<Int> = Set(),
   internal readonly nesting: Int = 0,  // How many levels of lists the rule has built.
 }
 
 // What a Shape means: whether a value, and everything inside it, is within its limits.
-internal spec fn Shape.admits(self, value: Value) -> Bool {
-  @size.allows(value.size) and every held in value.parts {
-    if @parts.get(held.step) is some(part) {
-      part.admits(held.value)
-    } else {
-      @rest.admits(held.value)
-    }
-  }
+internal spec fn Shape.admits(self, inputs: Inputs, value: Value) -> Bool {
+  @size.allows(value.size)
+    and every held in value.parts { @admits_part(inputs, held.step, held.value) }
 }
 
-spec fn Shape.admits_part(self, step: Step, value: Value) -> Bool {
-  if @parts.get(step) is some(part) { part.admits(value) } else { @rest.admits(value) }
+internal spec fn Shape.admits_part(self, inputs: Inputs, step: Step, value: Value) -> Bool {
+  if step is :item { return @items.admits(inputs, value) }
+  @fields.admits(value)
+    or any record in @records { inputs.admits(inputs.path(record) + [step], value) }
+}
+
+spec fn Items.admits(self, inputs: Inputs, value: Value) -> Bool {
+  match self {
+    :listed(item) => item.admits(inputs, value)
+    :unlisted(rest) => rest.admits(value)
+  }
 }
 
 spec fn Rest.admits(self, value: Value) -> Bool {
@@ -38,188 +52,253 @@ spec fn Rest.admits(self, value: Value) -> Bool {
   }
 }
 
-// The same limits, a path at a time: whether a value that's found along `path` may have this size.
-internal spec fn Shape.allows(self, path: [Step], size: Int) -> Bool {
-  decreases path.size
-
-  step = path.first() else return @size.allows(size)
-  if @parts.get(step) is some(part) { return part.allows(path[1..], size) }
-  @rest.allows(size)
-}
-
-spec fn Rest.allows(self, size: Int) -> Bool {
-  match self {
-    :all(bound) => bound.allows(size)
-    :undeclared(_) => true
-  }
-}
-
 // Nothing in the value, at any depth, is larger than `bound`.
 internal fn Shape.uniform(bound: Bound) -> Shape {
-  claim every path: [Step], n: Int { result.allows(path, n) == bound.allows(n) }
-  claim every value: Value { result.admits(value) == value.is_under(bound) }
+  claim every inputs: Inputs, value: Value { result.admits(inputs, value) == value.is_under(bound) }
 
-  Shape { size: bound, parts: Frozen.of(Map()), rest: :all(bound) }
+  Shape { size: bound, items: :unlisted(:all(bound)), fields: :all(bound) }
 }
 
 // The value is the input at `input`, and nothing is known about it.
-internal fn Shape.undeclared(input: Str) -> Shape {
-  claim every path: [Step], n: Int { result.allows(path, n) }
-  claim every value: Value { result.admits(value) }
+internal fn Shape.undeclared(take input: Text) -> Shape {
+  claim every inputs: Inputs, value: Value { result.admits(inputs, value) }
 
-  Shape { size: :unbounded(input), parts: Frozen.of(Map()), rest: :undeclared(input) }
+  name = Frozen.of(input)
+  Shape {
+    size: :unbounded(name.value),
+    items: :unlisted(:undeclared(name)),
+    fields: :undeclared(name),
+  }
+}
+
+// The value is the input whose entry is at `position`.
+internal fn Shape.input(inputs: Inputs, position: Int) -> Shape {
+  claim every value: Value {
+    if inputs.admits(inputs.path(position), value) { result.admits(inputs, value) }
+  }
+
+  claim terminates
+
+  // Each entry comes after the one that leads to it.
+  decreases inputs.entries.size - position
+
+  entry = inputs.entry(position)
+  size: Bound = if entry.limit is some(most) {
+    :at_most(most)
+  } else {
+    :unbounded(entry.name.value)
+  }
+
+  items: Items = if entry.item is some(item) {
+    // allow(deep-input): it goes as deep as the host's paths, whatever the rule is.
+    :listed(Frozen.of(Shape.input(inputs, item)))
+  } else {
+    :unlisted(:undeclared(entry.name))
+  }
+
+  if entry.fields.is_empty() {
+    return Shape { size, items, fields: :undeclared(entry.name) }
+  }
+
+  Shape { size, items, fields: :all(:at_most(0)), records: Set.of([position]) }
 }
 
 internal fn Shape.list(size: Bound, item: Shape) -> Shape {
   claim result.size == size
-  claim every path: [Step], n: Int {
-    if path.size > 0 {
-      result.allows(path, n) == if path[0] is :item { item.allows(path[1..], n) } else { n <= 0 }
-    }
-  }
-
-  claim every value: Value {
+  claim every inputs: Inputs, value: Value {
     if size.allows(value.size)
-        and every held in value.parts { held.step is :item and item.admits(held.value) } {
-      result.admits(value)
+        and every held in value.parts { held.step is :item and item.admits(inputs, held.value) } {
+      result.admits(inputs, value)
     }
   }
 
-  var parts = Map<Step, Shape>()
-  parts[:item] = item
-  Shape { size, parts: Frozen.of(parts), rest: :all(:at_most(0)), nesting: item.nesting + 1 }
+  Shape {
+    size,
+    items: :listed(Frozen.of(item)),
+    fields: :all(:at_most(0)),
+    nesting: item.nesting + 1,
+  }
 }
 
-internal fn Shape.lists(self, step: Step) -> Bool { @parts.has(step) }
-
-// Returns the Shape of the value's items, or of one of its fields.
-pub fn Shape.part(self, step: Step) -> Shape {
-  claim every path: [Step], n: Int { result.allows(path, n) == @allows([step] + path, n) }
-  claim every value: Value { result.admits(value) == @admits_part(step, value) }
-
-  if @parts.get(step) is some(part) { return part }
-
-  match @rest {
+fn Rest.shape(self, step: Step) -> Shape {
+  match self {
     :all(bound) => Shape.uniform(bound)
-    :undeclared(input) => Shape.undeclared(extend_path(input, step))
+    :undeclared(input) => Shape.undeclared(extend_path(input.value, step))
   }
+}
+
+internal fn Shape.item(self) -> Shape {
+  claim every inputs: Inputs, value: Value {
+    result.admits(inputs, value) == @admits_part(inputs, :item, value)
+  }
+
+  item = match @items {
+    :listed(shape) => shape.value
+    :unlisted(rest) => rest.shape(:item)
+  }
+
+  Shape { ..item, nesting: max(@nesting - 1, 0) }
+}
+
+internal fn Shape.field(self, inputs: Inputs, name: Str) -> Shape {
+  claim every value: Value {
+    if @admits_part(inputs, :field(name), value) { result.admits(inputs, value) }
+  }
+
+  :all(bound) = @fields else return @fields.shape(:field(name))
+  var field = Shape.uniform(bound)
+  for record in @records {
+    invariant every value: Value {
+      if value.is_under(bound) { field.admits(inputs, value) }
+    }
+
+    invariant every done in @records {
+      every value: Value {
+        if not _rest.has(done) and inputs.admits(inputs.path(done) + [:field(name)], value) {
+          field.admits(inputs, value)
+        }
+      }
+    }
+
+    entry = inputs.entry(record)
+    position = entry.fields.get(name)
+      else return Shape.undeclared(extend_path(entry.name.value, :field(name)))
+    field = field.either(Shape.input(inputs, position))
+  }
+
+  field
 }
 
 // Returns the Shape of the values that are found along `path`.
-pub fn Shape.at(self, path: [Step]) -> Shape {
-  claim every more: [Step], n: Int { result.allows(more, n) == @allows(path + more, n) }
+internal fn Shape.at(self, inputs: Inputs, path: [Step]) -> Shape {
   claim every whole: Value, value: Value {
-    if @admits(whole) and value.is_from(whole, path) { result.admits(value) }
+    if @admits(inputs, whole) and value.is_from(whole, path) { result.admits(inputs, value) }
   } by {
-    within_is_admitted(self, value, whole)
+    within_is_admitted(inputs, self, value, whole)
   }
 
   claim every whole: Value {
-    if @admits(whole) { result.size.allows(whole.largest(path)) }
+    if @admits(inputs, whole) { result.size.allows(whole.largest(path)) }
   }
 
   decreases path.size
 
   step = path.first() else return self
+  part = match step {
+    :item => @item()
+    :field(name) => @field(inputs, name)
+  }
 
   // allow(deep-input): the path comes from the host, and not from a rule.
-  @part(step).at(path[1..])
+  part.at(inputs, path[1..])
 }
 
 // Returns a Shape for a value that may have either this Shape or the other.
-internal fn Shape.either(self, other: Shape) -> Shape {
-  claim every path: [Step], n: Int {
-    result.allows(path, n) == (@allows(path, n) or other.allows(path, n))
+internal fn Shape.either(take self, other: Shape) -> Shape {
+  claim every inputs: Inputs, value: Value {
+    if (old self).admits(inputs, value) or other.admits(inputs, value) {
+      result.admits(inputs, value)
+    }
   }
 
+  claim terminates
+  decreases (@items.depth() + other.items.depth(), 1)
+
+  Shape {
+    size: @size.larger(other.size),
+    // allow(deep-input): a Shape is as deep as the host's paths and `max_list_nesting` allow.
+    items: @items.either(other.items),
+    fields: @fields.either(other.fields),
+    nesting: max(@nesting, other.nesting),
+    records: @records.union(other.records),
+  }
+}
+
+fn Items.either(self, other: Items) -> Items {
+  claim every inputs: Inputs, value: Value {
+    if @admits(inputs, value) or other.admits(inputs, value) { result.admits(inputs, value) }
+  }
+
+  decreases (@depth() + other.depth(), 0)
+
+  match (self, other) {
+    (:unlisted(a), :unlisted(b)) => :unlisted(a.either(b))
+    // Stopping here keeps a Shape from listing records at each level of a deep list.
+    (:unlisted(:undeclared(_)), _) => self
+    (_, :unlisted(:undeclared(_))) => other
+    (:unlisted(:all(a)), :listed(b)) => :listed(Frozen.of(Shape.uniform(a).either(b.value)))
+    (:listed(a), :unlisted(:all(b))) => :listed(Frozen.of(a.either(Shape.uniform(b))))
+    (:listed(a), :listed(b)) => :listed(Frozen.of(a.either(b.value)))
+  }
+}
+
+spec fn Items.depth(self) -> Int {
+  claim result >= 0
+
+  if self is :listed(item) { 1 + item.items.depth() } else { 0 }
+}
+
+fn Rest.either(self, other: Rest) -> Rest {
   claim every value: Value {
     if @admits(value) or other.admits(value) { result.admits(value) }
-  }
-
-  // Stopping here keeps a Shape from growing wider than the declarations that it came from.
-  if @is_undeclared() { return self }
-  if other.is_undeclared() { return other }
-
-  var parts = Map<Step, Shape>()
-  for step in @parts.keys() + other.parts.keys() {
-    invariant every done, part in parts { is_either(part, self, other, done) }
-    invariant every done, part in parts { admits_either(part, self, other, done) }
-
-    // allow(may-not-terminate): each call goes a level down in a Shape that lists this step.
-    if not parts.has(step) { parts[step] = @part(step).either(other.part(step)) }
-  }
-
-  rest: Rest = match (@rest, other.rest) {
-    (:all(a), :all(b)) => :all(a.larger(b))
-    (:undeclared(_), _) => @rest
-    (_, :undeclared(_)) => other.rest
-  }
-
-  prove every value: Value {
-    if @rest.admits(value) or other.rest.admits(value) { rest.admits(value) }
   } by {
-    if @rest is :all(:at_most(a)) and other.rest is :all(:at_most(b)) { at_most_more(value, a, b) }
+    if self is :all(:at_most(a)) and other is :all(:at_most(b)) { at_most_more(value, a, b) }
   }
 
-  nesting = max(@nesting, other.nesting)
-  Shape { size: @size.larger(other.size), parts: Frozen.of(parts), rest, nesting }
-}
-
-spec fn is_either(part: Shape, a: Shape, b: Shape, step: Step) -> Bool {
-  every path: [Step], n: Int {
-    part.allows(path, n) == (a.allows([step] + path, n) or b.allows([step] + path, n))
+  match (self, other) {
+    (:all(a), :all(b)) => :all(a.larger(b))
+    (:undeclared(_), _) => self
+    (_, :undeclared(_)) => other
   }
 }
 
-spec fn admits_either(part: Shape, a: Shape, b: Shape, step: Step) -> Bool {
-  every value: Value {
-    if a.admits_part(step, value) or b.admits_part(step, value) { part.admits(value) }
-  }
-}
-
-fn Shape.is_undeclared(self) -> Bool {
-  @size is :unbounded(_) and @parts.is_empty() and @rest is :undeclared(_)
-}
-
-// Sets the limit on the values along `path`, or removes it, and leaves all the others alone.
-internal fn Shape.with_limit(self, path: [Step], limit: Bound) -> Shape {
-  claim every other: [Step], n: Int {
-    result.allows(other, n) == if other == path { limit.allows(n) } else { @allows(other, n) }
-  }
-
-  claim every value: Value {
-    if @admits(value) and limit.allows(value.largest(path)) { result.admits(value) }
-  }
-
-  decreases path.size
-
-  step = path.first() else return Shape { ..self, size: limit }
-  var parts = copy @parts.value
-
-  // allow(deep-input): the path comes from the host, and not from a rule.
-  parts[step] = @part(step).with_limit(path[1..], limit)
-  Shape { ..self, parts: Frozen.of(parts) }
-}
-
-proof fn within_is_admitted(shape: Shape, value: Value, other: Value) {
-  claim if value.is_within(other) and shape.admits(other) { shape.admits(value) }
+proof fn within_is_admitted(inputs: Inputs, shape: Shape, value: Value, other: Value) {
+  claim if value.is_within(other) and shape.admits(inputs, other) { shape.admits(inputs, value) }
 
   prove every held in value.parts {
     every original in other.parts {
-      if held.value.is_within(original.value) and shape.admits_part(held.step, original.value) {
-        shape.admits_part(held.step, held.value)
+      if held.value.is_within(original.value)
+          and shape.admits_part(inputs, held.step, original.value) {
+        shape.admits_part(inputs, held.step, held.value)
       }
     }
   } by {
-    if shape.parts.get(held.step) is some(part) {
-      within_is_admitted(part, held.value, original.value)
+    if shape.items is :listed(item) {
+      within_is_admitted(inputs, item.value, held.value, original.value)
     }
 
-    if shape.rest is :all(:at_most(most)) { within_at_most(held.value, original.value, most) }
+    if shape.items is :unlisted(:all(:at_most(most))) {
+      within_at_most(held.value, original.value, most)
+    }
+
+    if shape.fields is :all(:at_most(most)) { within_at_most(held.value, original.value, most) }
+    prove every record in shape.records {
+      if inputs.admits(inputs.path(record) + [held.step], original.value)
+          and held.value.is_within(original.value) {
+        inputs.admits(inputs.path(record) + [held.step], held.value)
+      }
+    } by {
+      within_input(inputs, inputs.path(record) + [held.step], held.value, original.value)
+    }
   }
 }
 
-internal proof fn scalar_is_admitted(shape: Shape, value: Value) {
-  about shape.admits(value), value.is_scalar()
-  claim if value.is_scalar() { shape.admits(value) }
+proof fn within_input(inputs: Inputs, path: [Step], value: Value, other: Value) {
+  claim if value.is_within(other) and inputs.admits(path, other) { inputs.admits(path, value) }
+
+  prove every held in value.parts {
+    every original in other.parts {
+      if held.value.is_within(original.value)
+          and inputs.admits(path + [held.step], original.value) {
+        inputs.admits(path + [held.step], held.value)
+      }
+    }
+  } by {
+    within_input(inputs, path + [held.step], held.value, original.value)
+  }
+}
+
+internal proof fn scalar_is_admitted(inputs: Inputs, shape: Shape, value: Value) {
+  about shape.admits(inputs, value), value.is_scalar()
+  claim if value.is_scalar() { shape.admits(inputs, value) }
 }

@@ -38,10 +38,10 @@ type Scope = empty | local(Text, Shape, Frozen<Scope>)
 
 spec fn Scope.admits(self, host: Declarations, names: Names) -> Bool {
   match self {
-    :empty => names is :inputs(inputs) and host.inputs.admits(inputs)
+    :empty => names is :inputs(inputs) and host.admits(inputs)
     :local(name, shape, outer) => names is :local(its_name, value, outer_names)
       and its_name == name
-      and shape.admits(value)
+      and shape.admits(host.inputs, value)
       and outer.value.admits(host, outer_names)
   }
 }
@@ -56,8 +56,8 @@ internal data Tally {
 
 internal data Walked { tally: Tally, shape: Shape }
 
-internal spec fn Walked.covers(self, run: Run) -> Bool {
-  @tally.cost.allows(run.cost) and @shape.admits(run.value)
+internal spec fn Walked.covers(self, host: Declarations, run: Run) -> Bool {
+  @tally.cost.allows(run.cost) and @shape.admits(host.inputs, run.value)
 }
 
 // `inner` is what the children cost in all.
@@ -71,8 +71,8 @@ const one_step: Bound = :at_most(1)
 internal fn walk_rule(host: Declarations, rule: Expr) -> Walked fails RuleError {
   claim if succeeds {
     every inputs: Value, run: Run {
-      if host.inputs.admits(inputs) and run.evaluates(rule, host.operations, :inputs(inputs)) {
-        result.covers(run)
+      if host.admits(inputs) and run.evaluates(rule, host.operations, :inputs(inputs)) {
+        result.covers(host, run)
       }
     }
   }
@@ -84,7 +84,7 @@ fn walk(host: Declarations, scope: Frozen<Scope>, expr: Expr) -> Walked {
   claim if succeeds {
     every names: Names, run: Run {
       if scope.value.admits(host, names) and run.evaluates(expr, host.operations, names) {
-        result.covers(run)
+        result.covers(host, run)
       }
     }
   }
@@ -112,7 +112,7 @@ fn walk(host: Declarations, scope: Frozen<Scope>, expr: Expr) -> Walked {
 fn look_up(host: Declarations, scope: Scope, name: Str) -> Shape? {
   claim if result is some(shape) {
     every names: Names, value: Value {
-      if scope.admits(host, names) and names.gives(name, value) { shape.admits(value) }
+      if scope.admits(host, names) and names.gives(name, value) { shape.admits(host.inputs, value) }
     }
   }
 
@@ -122,7 +122,7 @@ fn look_up(host: Declarations, scope: Scope, name: Str) -> Shape? {
     } else {
       look_up(host, outer.value, name)
     }
-    :empty => if host.inputs.lists(:field(name)) { host.inputs.part(:field(name)) } else { none }
+    :empty => Shape.input(host.inputs, try host.inputs.find(name))
   }
 }
 
@@ -131,20 +131,20 @@ fn walk_field(host: Declarations, scope: Frozen<Scope>, record: Expr, name: Str)
     every names: Names, run: Run {
       if scope.value.admits(host, names)
           and run.evaluates_field(record, name, host.operations, names) {
-        result.covers(run)
+        result.covers(host, run)
       }
     }
   }
 
   whole = walk(host, scope, record)
-  walked(one_step, whole.tally.cost, whole.shape.part(:field(name)), [whole.tally])
+  walked(one_step, whole.tally.cost, whole.shape.field(host.inputs, name), [whole.tally])
 }
 
 fn walk_list(host: Declarations, scope: Frozen<Scope>, items: [Expr]) -> Walked {
   claim if succeeds {
     every names: Names, run: Run {
       if scope.value.admits(host, names) and run.evaluates_list(items, host.operations, names) {
-        result.covers(run)
+        result.covers(host, run)
       }
     }
   }
@@ -154,7 +154,7 @@ fn walk_list(host: Declarations, scope: Frozen<Scope>, items: [Expr]) -> Walked 
     invariant every names: Names, run: Run {
       if scope.value.admits(host, names) and run.evaluates_list(items, host.operations, names) {
         inner.allows(run.inner[..i].sum(done => done.cost))
-          and every j in 0..i { any_item.admits(run.inner[j].value) }
+          and every j in 0..i { any_item.admits(host.inputs, run.inner[j].value) }
       }
     }
 
@@ -178,7 +178,7 @@ fn walk_call(
     every names: Names, run: Run {
       if scope.value.admits(host, names)
           and run.evaluates_call(name, arguments, host.operations, names) {
-        result.covers(run)
+        result.covers(host, run)
       }
     }
   }
@@ -193,7 +193,7 @@ fn walk_call(
       if scope.value.admits(host, names)
           and run.evaluates_call(name, arguments, host.operations, names) {
         inner.allows(run.inner[..i].sum(done => done.cost))
-          and every j in 0..i { shapes[j].admits(run.inner[j].value) }
+          and every j in 0..i { shapes[j].admits(host.inputs, run.inner[j].value) }
       }
     }
 
@@ -203,8 +203,8 @@ fn walk_call(
     children.push(child.tally)
   }
 
-  own = one_step.plus(operation.cost.bound(shapes))
-  walked(own, inner, operation.output.shape(shapes), children)
+  own = one_step.plus(operation.cost.bound(host.inputs, shapes))
+  walked(own, inner, operation.output.shape(host.inputs, shapes), children)
 }
 
 fn walk_branch(
@@ -218,7 +218,7 @@ fn walk_branch(
     every names: Names, run: Run {
       if scope.value.admits(host, names)
           and run.evaluates_branch(condition, if_true, if_false, host.operations, names) {
-        result.covers(run)
+        result.covers(host, run)
       }
     }
   }
@@ -241,7 +241,7 @@ fn walk_let(
     every names: Names, run: Run {
       if scope.value.admits(host, names)
           and run.evaluates_let(name, value, body, host.operations, names) {
-        result.covers(run)
+        result.covers(host, run)
       }
     }
   }
@@ -264,25 +264,25 @@ fn walk_loop(
     every names: Names, run: Run {
       if scope.value.admits(host, names)
           and run.evaluates_loop(kind, source, name, body, host.operations, names) {
-        result.covers(run)
+        result.covers(host, run)
       }
     }
   }
 
   collection = walk(host, scope, source)
   passes = collection.shape.size
-  item = collection.shape.part(:item)
+  item = collection.shape.item()
   pass = walk(host, Frozen.of(:local(name, item, scope)), body)
 
   prove every names: Names, run: Run {
     if scope.value.admits(host, names)
         and run.evaluates_loop(kind, source, name, body, host.operations, names) {
-      collection.covers(run.inner[0])
+      collection.covers(host, run.inner[0])
         and passes.allows(run.inner.size - 1)
         and (every held in run.inner[0].value.parts {
-          if held.step is :item { item.admits(held.value) }
+          if held.step is :item { item.admits(host.inputs, held.value) }
         })
-        and every done in run.inner[1..] { pass.covers(done) }
+        and every done in run.inner[1..] { pass.covers(host, done) }
     }
   }
 
@@ -295,7 +295,7 @@ fn walk_loop(
   prove every names: Names, run: Run {
     if scope.value.admits(host, names)
         and run.evaluates_loop(kind, source, name, body, host.operations, names) {
-      shape.admits(run.value)
+      shape.admits(host.inputs, run.value)
     }
   }
 

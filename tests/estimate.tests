@@ -95,6 +95,9 @@ test "a list's depth is counted through whatever may return it" {
     "if true then 1 else [x]",
     "[x, 1]",
     "[1, x]",
+    "if true then [x] else events",
+    "if true then events else [x]",
+    "(if true then orders else [[x]])[0]",
     "[x] + []",
     "[] + [x]",
     "[[x]][0]",

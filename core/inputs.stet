@@ -1,0 +1,169 @@
+// The limits that the host has declared on its inputs, by path.
+
+import ./bound { Count }
+import ./path { Step, extend_path }
+import ./value { Value }
+
+// A path that has been declared, or that leads to one.
+internal data Entry {
+  name: Frozen<Text>,
+  limit: Count? = none,
+  item: Int? = none,               // The position of its items' entry.
+  fields: Map<Text, Int> = Map(),  // The position of each field's entry.
+}
+
+internal spec fn Entry.part(self, step: Step) -> Int? {
+  match step {
+    :item => @item
+    :field(name) => @fields.get(name)
+  }
+}
+
+type Entries = Map<List<Step>, Frozen<Entry>>
+
+// It's shared, since each estimate keeps a copy. The first entry has all the inputs as its fields.
+internal type Inputs { internal readonly entries: Frozen<Entries> }
+  claim is_linked(@entries.value)
+
+// Each entry can be reached from the first, so a search may stop where the entries do.
+spec fn is_linked(entries: Entries) -> Bool {
+  entries.position([]) == 0
+    and (every path, _ in entries { path.size == 0 or entries.has(path[..path.size - 1]) })
+    and (every i in 0..entries.size {
+      if entries.value_at(i).item is some(item) { item > i } else { true }
+    })
+    and every path, entry in entries {
+      every step: Step { entry.part(step) == entries.position(path + [step]) }
+    }
+}
+
+spec fn limit_in(entries: Entries, path: [Step]) -> Count? {
+  if entries.get(path) is some(entry) { entry.limit } else { none }
+}
+
+internal spec fn Inputs.limit(self, path: [Step]) -> Count? { limit_in(@entries.value, path) }
+
+internal spec fn Inputs.path(self, position: Int) -> [Step] {
+  if 0 <= position < @entries.size { @entries.key_at(position) } else { [] }
+}
+
+// What the limits mean: whether a value at `path`, and everything inside it, is within them.
+internal spec fn Inputs.admits(self, path: [Step], value: Value) -> Bool {
+  (if @limit(path) is some(most) { value.size <= most } else { true })
+    and every held in value.parts { @admits(path + [held.step], held.value) }
+}
+
+internal fn Inputs.new() -> Inputs {
+  claim every path: [Step] { result.limit(path) is none }
+  claim every value: Value { result.admits([], value) } by { unlimited_admits(result, [], value) }
+
+  var entries = Entries()
+  entries[[]] = Frozen.of(Entry { name: Frozen.of("") })
+  Inputs { entries: Frozen.of(entries) }
+}
+
+internal fn Inputs.entry(self, position: Int) -> read Entry { @entries.value_at(position).value }
+
+// Returns the position of an input's entry.
+internal fn Inputs.find(self, name: Str) -> Int? {
+  claim result == @entries.position([:field(name)])
+
+  @entry(0).fields.get(name)
+}
+
+// Sets the limit on the values along `path`, or removes it, and leaves all the others alone.
+internal fn Inputs.set_limit(edit self, path: [Step], limit: Count?) {
+  claim is_changed(old self, self, path, limit)
+
+  @entries.edit_value((edit entries) => set_limit_in(edit entries, path, limit))
+}
+
+internal spec fn is_changed(before: Inputs, after: Inputs, path: [Step], limit: Count?) -> Bool {
+  every other: [Step] {
+    after.limit(other) == if other == path { limit } else { before.limit(other) }
+  }
+}
+
+fn set_limit_in(edit entries: Entries, path: [Step], limit: Count?) {
+  proved require is_linked(entries)
+  claim is_linked(entries)
+  claim every other: [Step] {
+    limit_in(entries, other) == if other == path { limit } else { limit_in(old entries, other) }
+  }
+
+  for i, step in path {
+    invariant is_linked(entries) and entries.has(path[..i])
+    invariant every other: [Step] { limit_in(entries, other) == limit_in(old entries, other) }
+
+    if not entries.has(path[..=i]) { add_entry(edit entries, path[..i], step) }
+  }
+
+  entries[path].edit_value((edit entry) => entry.limit = limit)
+}
+
+fn add_entry(edit entries: Entries, outer: [Step], step: Step) {
+  proved require is_linked(entries) and entries.has(outer) and not entries.has(outer + [step])
+  claim is_linked(entries) and entries.has(outer + [step])
+  claim every other: [Step] { limit_in(entries, other) == limit_in(old entries, other) }
+
+  position = entries.size
+  name = Frozen.of(extend_path(entries[outer].name.value, step))
+  entries[outer].edit_value((edit entry) => match step {
+    :item => entry.item = position
+    :field(field) => entry.fields[field] = position
+  })
+
+  entries[outer + [step]] = Frozen.of(Entry { name })
+}
+
+proof fn unlimited_admits(inputs: Inputs, path: [Step], value: Value) {
+  require every _, entry in inputs.entries.value { entry.limit is none }
+  claim inputs.admits(path, value)
+
+  prove every held in value.parts { inputs.admits(path + [held.step], held.value) } by {
+    unlimited_admits(inputs, path + [held.step], held.value)
+  }
+}
+
+// A value that kept to the old limits and keeps to a new one is still admitted.
+internal proof fn still_admitted(
+  before: Inputs,
+  after: Inputs,
+  at: [Step],
+  more: [Step],
+  limit: Count?,
+  value: Value,
+) {
+  require is_changed(before, after, at + more, limit), before.admits(at, value)
+  require if limit is some(most) { value.largest(more) <= most } else { true }
+  claim after.admits(at, value)
+
+  decreases more.size
+
+  prove every held in value.parts { after.admits(at + [held.step], held.value) } by {
+    if more.size > 0 and held.step == more[0] {
+      prove at + [held.step] + more[1..] == at + more
+      still_admitted(before, after, at + [held.step], more[1..], limit, held.value)
+    } else {
+      elsewhere_admitted(before, after, at + more, limit, at + [held.step], held.value)
+    }
+  }
+}
+
+proof fn elsewhere_admitted(
+  before: Inputs,
+  after: Inputs,
+  path: [Step],
+  limit: Count?,
+  at: [Step],
+  value: Value,
+) {
+  require is_changed(before, after, path, limit),
+    before.admits(at, value),
+    not at.is_prefix_of(path)
+  claim after.admits(at, value)
+
+  prove every held in value.parts { after.admits(at + [held.step], held.value) } by {
+    elsewhere_admitted(before, after, path, limit, at + [held.step], held.value)
+  }
+}

@@ -1,0 +1,28 @@
+// The Shape of a rule's result, together with the declarations that it refers to.
+
+import ./bound { Bound }
+import ./inputs { Inputs }
+import ./path { Step }
+import ./shape { Shape }
+import ./value { Value }
+
+pub type OutputShape { pub readonly size: Bound, shape: Shape, inputs: Inputs }
+  claim @size == @shape.size
+
+internal spec fn OutputShape.admits(self, value: Value) -> Bool { @shape.admits(@inputs, value) }
+
+internal fn OutputShape.new(take inputs: Inputs, take shape: Shape) -> OutputShape {
+  OutputShape { size: shape.size, shape, inputs }
+}
+
+// Returns the shape of the value's items, or of one of its fields.
+pub fn OutputShape.part(self, step: Step) -> OutputShape { @at([step]) }
+
+// Returns the shape of the values that are found along `path`.
+pub fn OutputShape.at(self, path: [Step]) -> OutputShape {
+  claim every whole: Value {
+    if @admits(whole) { result.size.allows(whole.largest(path)) }
+  }
+
+  OutputShape.new(@inputs, @shape.at(@inputs, path))
+}
