@@ -53,11 +53,21 @@ fn search(host: Declarations, rule: Expr, path: [Step], budget: Budget) -> Limit
     invariant 0 <= low <= high and passes(host, rule, path, low, budget)
     invariant high == Int.max_value() or not passes(host, rule, path, high + 1, budget)
 
-    middle = high - (high - low) / 2
+    middle = next_try(low, high)
     if passes(host, rule, path, middle, budget) { low = middle } else { high = middle - 1 }
   }
 
   :up_to(low)
+}
+
+// Each try walks the whole rule, and most answers are small. So the search finds how many bits the
+// answer has before it finds what they are.
+fn next_try(low: Count, high: Count) -> Count {
+  require low < high
+  claim low < result <= high
+
+  bits = (low.bit_width() + high.bit_width()) / 2
+  if bits < high.bit_width() and low < 1 << bits { 1 << bits } else { high - (high - low) / 2 }
 }
 
 fn passes(host: Declarations, rule: Expr, path: [Step], limit: Count?, budget: Budget) -> Bool {
