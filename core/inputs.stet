@@ -1,7 +1,8 @@
 // The limits that the host has declared on its inputs, by path.
 
 import ./bound { Count }
-import ./path { Step, extend_path }
+import ./path { Step, extend_path, name_of }
+import ./rank { Route, name_rank, suspected, unlimited }
 import ./value { Value }
 
 // A path that has been declared, or that leads to one.
@@ -30,8 +31,9 @@ spec fn is_linked(entries: Entries) -> Bool {
   entries.position([]) == 0
     and (every path, _ in entries { path.size == 0 or entries.has(path[..path.size - 1]) })
     and (every i in 0..entries.size {
-      if entries.value_at(i).item is some(item) { item > i } else { true }
+      if entries.entry_list()[i].value.item is some(item) { item > i } else { true }
     })
+    and (every path, entry in entries { entry.name.value == name_of(path) })
     and every path, entry in entries {
       every step: Step { entry.part(step) == entries.position(path + [step]) }
     }
@@ -44,13 +46,33 @@ spec fn limit_in(entries: Entries, path: [Step]) -> Count? {
 internal spec fn Inputs.limit(self, path: [Step]) -> Count? { limit_in(@entries.value, path) }
 
 internal spec fn Inputs.path(self, position: Int) -> [Step] {
-  if 0 <= position < @entries.size { @entries.key_at(position) } else { [] }
+  if 0 <= position < @entries.size { @entries.entry_list()[position].key } else { [] }
 }
 
 // What the limits mean: whether a value at `path`, and everything inside it, is within them.
 internal spec fn Inputs.admits(self, path: [Step], value: Value) -> Bool {
   (if @limit(path) is some(most) { value.size <= most } else { true })
     and every held in value.parts { @admits(path + [held.step], held.value) }
+}
+
+// The rank of the limit that's found by following `route` on from `path`.
+internal spec fn Inputs.rank(self, path: [Step], route: Route, suspect: Text) -> Int {
+  claim 0 <= result <= suspected()
+
+  match route {
+    :here => if @limit(path) is some(most) { most } else { name_rank(name_of(path), suspect) }
+    :inside(step, rest) => @rank(path + [step], rest, suspect)
+  }
+}
+
+// The same, inside the input called `name`, where nothing has a limit.
+internal spec fn undeclared_rank(name: Text, route: Route, suspect: Text) -> Int {
+  claim unlimited() <= result <= suspected()
+
+  match route {
+    :here => name_rank(name, suspect)
+    :inside(step, rest) => undeclared_rank(extend_path(name, step), rest, suspect)
+  }
 }
 
 internal fn Inputs.new() -> Inputs {
@@ -114,6 +136,15 @@ fn add_entry(edit entries: Entries, outer: [Step], step: Step) {
   })
 
   entries[outer + [step]] = Frozen.of(Entry { name })
+}
+
+internal proof fn nothing_inside(inputs: Inputs, path: [Step], route: Route, suspect: Text) {
+  about inputs.rank(path, route, suspect)
+  claim if not inputs.entries.has(path) {
+    inputs.rank(path, route, suspect) == undeclared_rank(name_of(path), route, suspect)
+  }
+
+  if route is :inside(step, rest) { nothing_inside(inputs, path + [step], rest, suspect) }
 }
 
 proof fn unlimited_admits(inputs: Inputs, path: [Step], value: Value) {

@@ -38,6 +38,9 @@ const longest_reported_path = 256
 
 // Returns the path of a part of the value at `path`. The path of all the inputs together is empty.
 internal fn extend_path(path: Str, step: Step) -> Text {
+  claim never panics
+  claim terminates
+
   if path.ends_with("…") { return path }
 
   extended = match step {
@@ -49,8 +52,8 @@ internal fn extend_path(path: Str, step: Step) -> Text {
   "{extended.first_bytes(longest_reported_path)}…"
 }
 
-internal fn path_text(path: [Step]) -> Text {
-  var text = ""
-  for step in path { text = extend_path(text, step) }
-  text
+// How a verdict writes a path.
+internal spec fn name_of(path: [Step]) -> Text {
+  last = path.last() else return ""
+  extend_path(name_of(path[..path.size - 1]), last)
 }

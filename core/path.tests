@@ -8,7 +8,9 @@ test "a malformed path is refused" {
 
 test "a path is written as it's read" {
   path = each("a", "a[]", "a.b", "a[][].b[].café")
-  expect path_text(parse_path(path)) == path
+  var text = ""
+  for step in parse_path(path) { text = extend_path(text, step) }
+  expect text == path
 }
 
 test "a very long path is cut short, and grows no more" {

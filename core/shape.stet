@@ -4,8 +4,9 @@
 // two inputs takes no longer if they have thousands of fields.
 
 import ./bound { Bound }
-import ./inputs { Inputs }
+import ./inputs { Inputs, undeclared_rank }
 import ./path { Step, extend_path }
+import ./rank { Route, agrees, along, rank, suspected, unlimited }
 import ./value { Value, at_most_more, within_at_most }
 
 // Covers a value's items or its fields all alike, and everything inside them.
@@ -52,8 +53,54 @@ spec fn Rest.admits(self, value: Value) -> Bool {
   }
 }
 
+// The same limits, a route at a time: the rank of the largest size that may be found along one.
+internal spec fn Shape.rank(self, inputs: Inputs, route: Route, suspect: Text) -> Int {
+  claim 0 <= result <= suspected()
+
+  match route {
+    :here => rank(@size, suspect)
+    :inside(:item, rest) => @items.rank(inputs, rest, suspect)
+    :inside(step, rest) =>
+      max(@fields.rank(step, rest, suspect), records_rank(@records, inputs, route, suspect))
+  }
+}
+
+spec fn Items.rank(self, inputs: Inputs, route: Route, suspect: Text) -> Int {
+  claim 0 <= result <= suspected()
+
+  match self {
+    :listed(item) => item.rank(inputs, route, suspect)
+    :unlisted(rest) => rest.rank(:item, route, suspect)
+  }
+}
+
+spec fn Rest.rank(self, step: Step, route: Route, suspect: Text) -> Int {
+  match self {
+    :all(bound) => rank(bound, suspect)
+    :undeclared(input) => undeclared_rank(input.value, :inside(step, route), suspect)
+  }
+}
+
+spec fn records_rank(records: Set<Int>, inputs: Inputs, route: Route, suspect: Text) -> Int {
+  claim 0 <= result <= suspected()
+  claim every record in records { inputs.rank(inputs.path(record), route, suspect) <= result }
+  claim result == 0
+    or any record in records { inputs.rank(inputs.path(record), route, suspect) == result }
+
+  var most = 0
+  for record in records {
+    most = max(most, inputs.rank(inputs.path(record), route, suspect))
+  }
+
+  most
+}
+
 // Nothing in the value, at any depth, is larger than `bound`.
 internal fn Shape.uniform(bound: Bound) -> Shape {
+  claim every inputs: Inputs, route: Route, suspect: Text {
+    result.rank(inputs, route, suspect) == rank(bound, suspect)
+  }
+
   claim every inputs: Inputs, value: Value { result.admits(inputs, value) == value.is_under(bound) }
 
   Shape { size: bound, items: :unlisted(:all(bound)), fields: :all(bound) }
@@ -61,6 +108,10 @@ internal fn Shape.uniform(bound: Bound) -> Shape {
 
 // The value is the input at `input`, and nothing is known about it.
 internal fn Shape.undeclared(take input: Text) -> Shape {
+  claim every inputs: Inputs, route: Route, suspect: Text {
+    result.rank(inputs, route, suspect) == undeclared_rank(old input, route, suspect)
+  }
+
   claim every inputs: Inputs, value: Value { result.admits(inputs, value) }
 
   name = Frozen.of(input)
@@ -73,6 +124,10 @@ internal fn Shape.undeclared(take input: Text) -> Shape {
 
 // The value is the input whose entry is at `position`.
 internal fn Shape.input(inputs: Inputs, position: Int) -> Shape {
+  claim every route: Route, suspect: Text {
+    result.rank(inputs, route, suspect) == inputs.rank(inputs.path(position), route, suspect)
+  }
+
   claim every value: Value {
     if inputs.admits(inputs.path(position), value) { result.admits(inputs, value) }
   }
@@ -105,6 +160,11 @@ internal fn Shape.input(inputs: Inputs, position: Int) -> Shape {
 
 internal fn Shape.list(size: Bound, item: Shape) -> Shape {
   claim result.size == size
+  claim every inputs: Inputs, step: Step, route: Route, suspect: Text {
+    result.rank(inputs, :inside(step, route), suspect)
+      == if step is :item { item.rank(inputs, route, suspect) } else { 0 }
+  }
+
   claim every inputs: Inputs, value: Value {
     if size.allows(value.size)
         and every held in value.parts { held.step is :item and item.admits(inputs, held.value) } {
@@ -128,6 +188,10 @@ fn Rest.shape(self, step: Step) -> Shape {
 }
 
 internal fn Shape.item(self) -> Shape {
+  claim every inputs: Inputs, route: Route, suspect: Text {
+    result.rank(inputs, route, suspect) == @rank(inputs, :inside(:item, route), suspect)
+  }
+
   claim every inputs: Inputs, value: Value {
     result.admits(inputs, value) == @admits_part(inputs, :item, value)
   }
@@ -141,6 +205,13 @@ internal fn Shape.item(self) -> Shape {
 }
 
 internal fn Shape.field(self, inputs: Inputs, name: Str) -> Shape {
+  claim every route: Route, suspect: Text {
+    agrees(
+      result.rank(inputs, route, suspect),
+      @rank(inputs, :inside(:field(name), route), suspect),
+    )
+  }
+
   claim every value: Value {
     if @admits_part(inputs, :field(name), value) { result.admits(inputs, value) }
   }
@@ -148,6 +219,23 @@ internal fn Shape.field(self, inputs: Inputs, name: Str) -> Shape {
   :all(bound) = @fields else return @fields.shape(:field(name))
   var field = Shape.uniform(bound)
   for record in @records {
+    invariant every route: Route, suspect: Text {
+      rank(bound, suspect) <= field.rank(inputs, route, suspect)
+        or field.rank(inputs, route, suspect) >= unlimited()
+    }
+
+    invariant every route: Route, suspect: Text {
+      field.rank(inputs, route, suspect) <= @rank(inputs, :inside(:field(name), route), suspect)
+    }
+
+    invariant every done in @records {
+      every route: Route, suspect: Text {
+        _rest.has(done)
+          or min(inputs.rank(inputs.path(done), :inside(:field(name), route), suspect), unlimited())
+            <= field.rank(inputs, route, suspect)
+      }
+    }
+
     invariant every value: Value {
       if value.is_under(bound) { field.admits(inputs, value) }
     }
@@ -171,6 +259,10 @@ internal fn Shape.field(self, inputs: Inputs, name: Str) -> Shape {
 
 // Returns the Shape of the values that are found along `path`.
 internal fn Shape.at(self, inputs: Inputs, path: [Step]) -> Shape {
+  claim every route: Route, suspect: Text {
+    agrees(result.rank(inputs, route, suspect), @rank(inputs, along(path, route), suspect))
+  }
+
   claim every whole: Value, value: Value {
     if @admits(inputs, whole) and value.is_from(whole, path) { result.admits(inputs, value) }
   } by {
@@ -195,6 +287,13 @@ internal fn Shape.at(self, inputs: Inputs, path: [Step]) -> Shape {
 
 // Returns a Shape for a value that may have either this Shape or the other.
 internal fn Shape.either(take self, other: Shape) -> Shape {
+  claim every inputs: Inputs, route: Route, suspect: Text {
+    agrees(
+      result.rank(inputs, route, suspect),
+      max((old self).rank(inputs, route, suspect), other.rank(inputs, route, suspect)),
+    )
+  }
+
   claim every inputs: Inputs, value: Value {
     if (old self).admits(inputs, value) or other.admits(inputs, value) {
       result.admits(inputs, value)
@@ -215,6 +314,13 @@ internal fn Shape.either(take self, other: Shape) -> Shape {
 }
 
 fn Items.either(self, other: Items) -> Items {
+  claim every inputs: Inputs, route: Route, suspect: Text {
+    agrees(
+      result.rank(inputs, route, suspect),
+      max(@rank(inputs, route, suspect), other.rank(inputs, route, suspect)),
+    )
+  }
+
   claim every inputs: Inputs, value: Value {
     if @admits(inputs, value) or other.admits(inputs, value) { result.admits(inputs, value) }
   }

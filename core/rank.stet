@@ -1,0 +1,41 @@
+// Puts bounds on one scale of whole numbers, so that proofs can compare them. None of this runs.
+//
+// A number is its own rank. Above the numbers come "too large", and then an input with no limit.
+// One such input, the suspect, ranks above all the others. Its rank carries through the arithmetic
+// below, so an amount that ends up with that rank was worked out from the suspect's size.
+
+import ./bound { Bound }
+import ./path { Step }
+
+internal spec fn too_large() -> Int { Int.max_value() + 1 }
+internal spec fn unlimited() -> Int { too_large() + 1 }
+internal spec fn suspected() -> Int { too_large() + 2 }
+
+internal spec fn name_rank(input: Text, suspect: Text) -> Int {
+  if input == suspect { suspected() } else { unlimited() }
+}
+
+internal spec fn rank(bound: Bound, suspect: Text) -> Int {
+  match bound {
+    :at_most(count) => count
+    :too_large => too_large()
+    :unbounded(input) => name_rank(input, suspect)
+  }
+}
+
+// Whether the code's answer has the rank that it should. It names just one of the inputs that an
+// amount depends on, so it may pass over the suspect, but it may not name one that isn't involved.
+internal spec fn agrees(actual: Int, expected: Int) -> Bool {
+  actual == expected or (actual == unlimited() and expected == suspected())
+}
+
+// Leads from a value to those inside it. Unlike a path in the code, it can be of any length.
+internal spec type Route = here | inside(Step, Route)
+
+// Follows `path`, and then `route`.
+internal spec fn along(path: [Step], route: Route) -> Route {
+  decreases path.size
+
+  step = path.first() else return route
+  :inside(step, along(path[1..], route))
+}
