@@ -41,7 +41,7 @@ internal fn extend_path(path: Str, step: Step) -> Text {
   claim never panics
   claim terminates
 
-  if path.ends_with("…") { return path }
+  if path.size >= longest_reported_path and path.ends_with("…") { return path }
 
   extended = match step {
     :item => "{path}[]"
