@@ -1,5 +1,7 @@
 // Upper bounds on counts, with arithmetic that never wraps around.
 
+import ./rank { add, agrees, divide, logarithm, multiply, rank }
+
 pub type Count = Int where it >= 0
 pub type Divisor = Int where it >= 1
 
@@ -61,6 +63,9 @@ internal fn Bound.plus(self, other: Bound) -> Bound {
   }
 
   claim if self is :at_most(a) and other is :at_most(b) { is_exact(result, a + b) }
+  claim every suspect: Text {
+    agrees(rank(result, suspect), add(rank(self, suspect), rank(other, suspect)))
+  }
 
   (:at_most(a), :at_most(b)) = (self, other) else return @larger(other)
   if a.checked_add(b) is some(sum) { :at_most(sum) } else { :too_large }
@@ -73,6 +78,9 @@ internal fn Bound.times(self, other: Bound) -> Bound {
   }
 
   claim if self is :at_most(a) and other is :at_most(b) { is_exact(result, a * b) }
+  claim every suspect: Text {
+    agrees(rank(result, suspect), multiply(rank(self, suspect), rank(other, suspect)))
+  }
 
   if self is :at_most(0) or other is :at_most(0) { return :at_most(0) }
   (:at_most(a), :at_most(b)) = (self, other) else return @larger(other)
@@ -85,6 +93,10 @@ internal fn Bound.divided_by(self, divisor: Divisor) -> Bound {
     if n >= 0 and @allows(n) { result.allows(n.ceil_div(divisor)) }
   }
 
+  claim every suspect: Text {
+    rank(result, suspect) == divide(rank(self, suspect), divisor)
+  }
+
   if self is :at_most(count) { :at_most(count.ceil_div(divisor)) } else { self }
 }
 
@@ -94,6 +106,8 @@ internal fn Bound.log2(self) -> Bound {
   } by {
     if self is :at_most(count) { halvings_never_fall(n, count) }
   }
+
+  claim every suspect: Text { rank(result, suspect) == logarithm(rank(self, suspect)) }
 
   :at_most(count) = self else return self
   var left = Int(count), done = 0
@@ -109,7 +123,7 @@ internal fn Bound.log2(self) -> Bound {
 
 // The base-2 logarithm, rounded up, and 0 for 0.
 internal spec fn halvings(n: Int) -> Int {
-  claim result >= 0
+  claim 0 <= result <= max(n, 0)
 
   decreases max(n, 0)
 

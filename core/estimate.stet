@@ -6,6 +6,8 @@ import ./declarations { Declarations }
 import ./evaluation { Run }
 import ./expr { Expr }
 import ./output_shape { OutputShape }
+import ./plain { Plain }
+import ./rank { Route, agrees }
 import ./value { Value }
 import ./walk { RuleError, walk_rule }
 
@@ -16,6 +18,12 @@ pub type Estimate {
   pub readonly costliest: Part,        // The counted node whose own cost is highest.
 }
 
+internal spec fn Estimate.is_exact(self, plain: Plain, rule: Expr) -> Bool {
+  plain.has_bound(@cost, plain.cost(rule.node, :empty)) and every route: Route {
+    agrees(@output.rank(route, plain.suspect), plain.size(rule.node, :empty, route))
+  }
+}
+
 pub fn estimate(host: Declarations, rule: Expr) -> Estimate fails RuleError {
   // If the declarations are honest, no evaluation costs more, or gives a larger result.
   claim if succeeds {
@@ -24,6 +32,11 @@ pub fn estimate(host: Declarations, rule: Expr) -> Estimate fails RuleError {
         result.cost.allows(run.cost) and result.output.admits(run.value)
       }
     }
+  }
+
+  // The bounds are no higher than the plain definitions make them.
+  claim if succeeds {
+    every suspect: Text { result.is_exact(Plain { host, suspect }, rule) }
   }
 
   walked = walk_rule(host, rule)

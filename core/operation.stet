@@ -2,7 +2,10 @@
 
 import ./bound { Bound, Count, Divisor, halvings }
 import ./inputs { Inputs }
+import ./expr { Expr }
 import ./path { Step }
+import ./plain { Locals, Plain }
+import ./rank { Route, agrees }
 import ./shape { Shape }
 import ./value { Value, at_most_more }
 
@@ -94,6 +97,12 @@ internal spec fn all_fit(inputs: Inputs, values: [Value], shapes: [Shape]) -> Bo
 }
 
 internal fn Formula.bound(self, inputs: Inputs, arguments: [Shape]) -> Bound {
+  claim every plain: Plain, exprs: [Expr], locals: Locals {
+    if identical(plain.host.inputs, inputs) and plain.has_shapes(arguments, exprs, locals) {
+      plain.has_bound(result, plain.amount(self, exprs, locals))
+    }
+  }
+
   claim every values: [Value] {
     if all_fit(inputs, values, arguments) { result.allows(@amount(values)) }
   }
@@ -112,6 +121,12 @@ internal fn Formula.bound(self, inputs: Inputs, arguments: [Shape]) -> Bound {
 }
 
 internal fn Output.shape(self, inputs: Inputs, arguments: [Shape]) -> Shape {
+  claim every plain: Plain, exprs: [Expr], locals: Locals, route: Route {
+    if identical(plain.host.inputs, inputs) and plain.has_shapes(arguments, exprs, locals) {
+      agrees(plain.rank(result, route), plain.output_size(self, exprs, locals, route))
+    }
+  }
+
   claim every values: [Value], value: Value {
     if all_fit(inputs, values, arguments) and @describes(values, value) {
       result.admits(inputs, value)

@@ -3,6 +3,7 @@
 import ./bound { Bound }
 import ./inputs { Inputs }
 import ./path { Step }
+import ./rank { Route, agrees, along, rank }
 import ./shape { Shape }
 import ./value { Value }
 
@@ -10,6 +11,10 @@ pub type OutputShape { pub readonly size: Bound, shape: Shape, inputs: Inputs }
   claim @size == @shape.size
 
 internal spec fn OutputShape.admits(self, value: Value) -> Bool { @shape.admits(@inputs, value) }
+
+internal spec fn OutputShape.rank(self, route: Route, suspect: Text) -> Int {
+  @shape.rank(@inputs, route, suspect)
+}
 
 internal fn OutputShape.new(take inputs: Inputs, take shape: Shape) -> OutputShape {
   OutputShape { size: shape.size, shape, inputs }
@@ -22,6 +27,10 @@ pub fn OutputShape.part(self, step: Step) -> OutputShape { @at([step]) }
 pub fn OutputShape.at(self, path: [Step]) -> OutputShape {
   claim every whole: Value {
     if @admits(whole) { result.size.allows(whole.largest(path)) }
+  }
+
+  claim every suspect: Text {
+    agrees(rank(result.size, suspect), @rank(along(path, :here), suspect))
   }
 
   OutputShape.new(@inputs, @shape.at(@inputs, path))

@@ -4,7 +4,7 @@
 // One such input, the suspect, ranks above all the others. Its rank carries through the arithmetic
 // below, so an amount that ends up with that rank was worked out from the suspect's size.
 
-import ./bound { Bound }
+import ./bound { Bound, Divisor, halvings }
 import ./path { Step }
 
 internal spec fn too_large() -> Int { Int.max_value() + 1 }
@@ -38,4 +38,30 @@ internal spec fn along(path: [Step], route: Route) -> Route {
 
   step = path.first() else return route
   :inside(step, along(path[1..], route))
+}
+
+internal spec fn add(a: Int, b: Int) -> Int {
+  if max(a, b) > too_large() { max(a, b) } else { min(a + b, too_large()) }
+}
+
+internal spec fn multiply(a: Int, b: Int) -> Int {
+  claim if 0 <= a <= suspected() and 0 <= b <= suspected() {
+    0 <= result <= max(max(a, b), too_large())
+  }
+
+  if a == 0 or b == 0 { return 0 }
+  if max(a, b) > too_large() { max(a, b) } else { min(a * b, too_large()) }
+}
+
+// The lesser of two inputs with no limit depends on both.
+internal spec fn least(a: Int, b: Int) -> Int {
+  if min(a, b) > too_large() { max(a, b) } else { min(a, b) }
+}
+
+internal spec fn divide(a: Int, divisor: Divisor) -> Int {
+  if a >= too_large() { a } else { a.ceil_div(divisor) }
+}
+
+internal spec fn logarithm(a: Int) -> Int {
+  if a >= too_large() { a } else { halvings(a) }
 }

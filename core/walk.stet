@@ -6,7 +6,9 @@
 import ./bound { Bound }
 import ./declarations { Declarations }
 import ./evaluation { Names, Run }
-import ./expr { Expr, Literal, Loop, Span, max_rule_depth }
+import ./expr { Expr, Literal, Loop, Node, Span, max_rule_depth }
+import ./plain { Locals, Plain }
+import ./rank { Route, agrees }
 import ./shape { Shape }
 import ./value { Value }
 
@@ -46,6 +48,23 @@ spec fn Scope.admits(self, host: Declarations, names: Names) -> Bool {
   }
 }
 
+spec fn Scope.stands_for(self, host: Declarations, plain: Plain, locals: Locals) -> Bool {
+  identical(plain.host, host) and @has_sizes(plain, locals)
+}
+
+spec fn Scope.has_sizes(self, plain: Plain, locals: Locals) -> Bool {
+  match (self, locals) {
+    (:empty, :empty) => true
+    (
+      :local(name, shape, outer),
+      :value(its_name, _, outer_locals) | :item(its_name, _, outer_locals),
+    ) => its_name == name
+      and plain.has_shape(shape, :name(name), locals)
+      and outer.value.has_sizes(plain, outer_locals)
+    else => false
+  }
+}
+
 // The bounds on one evaluation of a node.
 internal data Tally {
   own: Bound,  // The part of the cost that isn't its children's.
@@ -58,6 +77,10 @@ internal data Walked { tally: Tally, shape: Shape }
 
 internal spec fn Walked.covers(self, host: Declarations, run: Run) -> Bool {
   @tally.cost.allows(run.cost) and @shape.admits(host.inputs, run.value)
+}
+
+internal spec fn Walked.is_exact(self, plain: Plain, node: Node, locals: Locals) -> Bool {
+  plain.has_bound(@tally.cost, plain.cost(node, locals)) and plain.has_shape(@shape, node, locals)
 }
 
 // `inner` is what the children cost in all.
@@ -77,6 +100,12 @@ internal fn walk_rule(host: Declarations, rule: Expr) -> Walked fails RuleError 
     }
   }
 
+  claim if succeeds {
+    every plain: Plain {
+      if identical(plain.host, host) { result.is_exact(plain, rule.node, :empty) }
+    }
+  }
+
   walk(host, Frozen.of(:empty), rule) catch TooDeep(_) { fail RuleError.rule_too_deep }
 }
 
@@ -86,6 +115,12 @@ fn walk(host: Declarations, scope: Frozen<Scope>, expr: Expr) -> Walked {
       if scope.value.admits(host, names) and run.evaluates(expr, host.operations, names) {
         result.covers(host, run)
       }
+    }
+  }
+
+  claim if succeeds {
+    every plain: Plain, locals: Locals {
+      if scope.value.stands_for(host, plain, locals) { result.is_exact(plain, expr.node, locals) }
     }
   }
 
@@ -116,6 +151,12 @@ fn look_up(host: Declarations, scope: Scope, name: Str) -> Shape? {
     }
   }
 
+  claim if result is some(shape) {
+    every plain: Plain, locals: Locals {
+      if scope.stands_for(host, plain, locals) { plain.has_shape(shape, :name(name), locals) }
+    }
+  }
+
   match scope {
     :local(local, shape, outer) => if local == name {
       shape
@@ -136,6 +177,14 @@ fn walk_field(host: Declarations, scope: Frozen<Scope>, record: Expr, name: Str)
     }
   }
 
+  claim if succeeds {
+    every plain: Plain, locals: Locals {
+      if scope.value.stands_for(host, plain, locals) {
+        result.is_exact(plain, :field(record, name), locals)
+      }
+    }
+  }
+
   whole = walk(host, scope, record)
   walked(one_step, whole.tally.cost, whole.shape.field(host.inputs, name), [whole.tally])
 }
@@ -149,12 +198,27 @@ fn walk_list(host: Declarations, scope: Frozen<Scope>, items: [Expr]) -> Walked 
     }
   }
 
+  claim if succeeds {
+    every plain: Plain, locals: Locals {
+      if scope.value.stands_for(host, plain, locals) {
+        result.is_exact(plain, :list(items), locals)
+      }
+    }
+  }
+
   var inner = nothing, any_item = Shape.uniform(nothing), children = List<Tally>()
   for i, item in items {
     invariant every names: Names, run: Run {
       if scope.value.admits(host, names) and run.evaluates_list(items, host.operations, names) {
         inner.allows(run.inner[..i].sum(done => done.cost))
           and every j in 0..i { any_item.admits(host.inputs, run.inner[j].value) }
+      }
+    }
+
+    invariant every plain: Plain, locals: Locals, route: Route {
+      if scope.value.stands_for(host, plain, locals) {
+        plain.has_bound(inner, plain.total_cost(items[..i], locals))
+          and agrees(plain.rank(any_item, route), plain.largest_size(items[..i], locals, route))
       }
     }
 
@@ -183,6 +247,14 @@ fn walk_call(
     }
   }
 
+  claim if succeeds {
+    every plain: Plain, locals: Locals {
+      if scope.value.stands_for(host, plain, locals) {
+        result.is_exact(plain, :call(name, arguments), locals)
+      }
+    }
+  }
+
   operation = host.operations.get((name, arguments.size))
     else fail RuleError.unknown_operation(name, arguments.size, span)
 
@@ -194,6 +266,13 @@ fn walk_call(
           and run.evaluates_call(name, arguments, host.operations, names) {
         inner.allows(run.inner[..i].sum(done => done.cost))
           and every j in 0..i { shapes[j].admits(host.inputs, run.inner[j].value) }
+      }
+    }
+
+    invariant every plain: Plain, locals: Locals {
+      if scope.value.stands_for(host, plain, locals) {
+        plain.has_bound(inner, plain.total_cost(arguments[..i], locals))
+          and plain.has_shapes(shapes, arguments[..i], locals)
       }
     }
 
@@ -223,6 +302,14 @@ fn walk_branch(
     }
   }
 
+  claim if succeeds {
+    every plain: Plain, locals: Locals {
+      if scope.value.stands_for(host, plain, locals) {
+        result.is_exact(plain, :branch(condition, if_true, if_false), locals)
+      }
+    }
+  }
+
   test = walk(host, scope, condition)
   yes = walk(host, scope, if_true)
   no = walk(host, scope, if_false)
@@ -246,6 +333,14 @@ fn walk_let(
     }
   }
 
+  claim if succeeds {
+    every plain: Plain, locals: Locals {
+      if scope.value.stands_for(host, plain, locals) {
+        result.is_exact(plain, :let(name, value, body), locals)
+      }
+    }
+  }
+
   named = walk(host, scope, value)
   rest = walk(host, Frozen.of(:local(name, named.shape, scope)), body)
   inner = named.tally.cost.plus(rest.tally.cost)
@@ -265,6 +360,14 @@ fn walk_loop(
       if scope.value.admits(host, names)
           and run.evaluates_loop(kind, source, name, body, host.operations, names) {
         result.covers(host, run)
+      }
+    }
+  }
+
+  claim if succeeds {
+    every plain: Plain, locals: Locals {
+      if scope.value.stands_for(host, plain, locals) {
+        result.is_exact(plain, :iterate(kind, source, name, body), locals)
       }
     }
   }

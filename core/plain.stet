@@ -1,0 +1,222 @@
+// A rule's cost and sizes, worked out plainly from README.md's table of costs. The walk is proved
+// to give these same answers, and they're easier to reason about. None of this runs.
+//
+// It has no Shapes. A local stands for the expression that it was given, and each size is found by
+// following a route back to a literal, a formula or a declared limit. Every amount is a rank.
+
+import ./bound { Bound }
+import ./declarations { Declarations }
+import ./expr { Expr, Node }
+import ./operation { Formula, Output }
+import ./rank { Route, add, agrees, along, divide, least, logarithm, multiply, rank, suspected }
+import ./shape { Shape }
+
+// The names in scope, innermost first. Each stands for an expression's value, or for its items.
+internal spec type Locals = empty | value(Text, Expr, Locals) | item(Text, Expr, Locals)
+
+internal data Plain { host: Declarations, suspect: Text }
+
+internal spec fn Plain.cost(self, node: Node, locals: Locals) -> Int {
+  claim 0 <= result <= suspected()
+  decreases (weight(node), 0)
+
+  match node {
+    :literal(_) | :name(_) => 1
+    :field(record, _) => add(1, @cost(record.node, locals))
+    :list(items) => add(1, @total_cost(items, locals))
+    :call(name, arguments) => {
+      operation = @host.operations.get((name, arguments.size)) else return 0
+      add(add(1, @amount(operation.cost, arguments, locals)), @total_cost(arguments, locals))
+    }
+    :branch(condition, if_true, if_false) => {
+      side = max(@cost(if_true.node, locals), @cost(if_false.node, locals))
+      add(1, add(@cost(condition.node, locals), side))
+    }
+    :let(name, value, body) =>
+      add(1, add(@cost(value.node, locals), @cost(body.node, :value(name, value, locals))))
+    :iterate(_, source, name, body) => {
+      passes = @size(source.node, locals, :here)
+      all_passes = multiply(passes, @cost(body.node, :item(name, source, locals)))
+      add(add(1, passes), add(@cost(source.node, locals), all_passes))
+    }
+  }
+}
+
+internal spec fn Plain.total_cost(self, exprs: [Expr], locals: Locals) -> Int {
+  claim 0 <= result <= suspected()
+  decreases (total_weight(exprs), 1)
+
+  last = exprs.last() else return 0
+  add(@total_cost(exprs[..exprs.size - 1], locals), @cost(last.node, locals))
+}
+
+// The size of the largest value along a route inside a node's value.
+internal spec fn Plain.size(self, node: Node, locals: Locals, route: Route) -> Int {
+  claim 0 <= result <= suspected()
+  decreases (weight(node) + locals.weight(), 0)
+
+  match node {
+    :literal(literal) => if literal is :text(text) { text.size } else { 0 }
+    :name(name) => @named_size(name, locals, route)
+    :field(record, name) => @size(record.node, locals, :inside(:field(name), route))
+    :list(items) => match route {
+      :here => items.size
+      :inside(:item, rest) => @largest_size(items, locals, rest)
+      :inside(:field(_), _) => 0
+    }
+    :call(name, arguments) => {
+      operation = @host.operations.get((name, arguments.size)) else return 0
+      @output_size(operation.output, arguments, locals, route)
+    }
+    :branch(_, if_true, if_false) =>
+      max(@size(if_true.node, locals, route), @size(if_false.node, locals, route))
+    :let(name, value, body) => @size(body.node, :value(name, value, locals), route)
+    :iterate(kind, source, name, body) => match (kind, route) {
+      (:any | :all, _) | (_, :inside(:field(_), _)) => 0
+      (:filter, _) | (:map, :here) => @size(source.node, locals, route)
+      (:map, :inside(:item, rest)) => @size(body.node, :item(name, source, locals), rest)
+    }
+  }
+}
+
+internal spec fn Plain.named_size(self, name: Text, locals: Locals, route: Route) -> Int {
+  claim 0 <= result <= suspected()
+  decreases (locals.weight(), 0)
+
+  match locals {
+    :empty => @host.inputs.rank([:field(name)], route, @suspect)
+    :value(local, value, outer) if local == name => @size(value.node, outer, route)
+    :item(local, source, outer) if local == name => @size(source.node, outer, :inside(:item, route))
+    :value(_, _, outer) | :item(_, _, outer) => @named_size(name, outer, route)
+  }
+}
+
+internal spec fn Plain.largest_size(self, exprs: [Expr], locals: Locals, route: Route) -> Int {
+  claim 0 <= result <= suspected()
+  decreases (total_weight(exprs) + locals.weight(), 1)
+
+  last = exprs.last() else return 0
+  max(@largest_size(exprs[..exprs.size - 1], locals, route), @size(last.node, locals, route))
+}
+
+internal spec fn Plain.argument_size(
+  self,
+  arguments: [Expr],
+  at: Int,
+  locals: Locals,
+  route: Route,
+) -> Int {
+  claim 0 <= result <= suspected()
+  decreases (total_weight(arguments) + locals.weight(), 1)
+
+  if 0 <= at < arguments.size { @size(arguments[at].node, locals, route) } else { 0 }
+}
+
+internal spec fn Plain.amount(self, formula: Formula, arguments: [Expr], locals: Locals) -> Int {
+  claim 0 <= result <= suspected()
+  decreases (total_weight(arguments) + locals.weight(), 2 + formula_weight(formula))
+
+  match formula {
+    :constant(count) => count
+    :size(at) => @argument_size(arguments, at, locals, :here)
+    :size_at(at, path) => @argument_size(arguments, at, locals, along(path, :here))
+    :sum(a, b) => add(@amount(a, arguments, locals), @amount(b, arguments, locals))
+    :product(a, b) => multiply(@amount(a, arguments, locals), @amount(b, arguments, locals))
+    :max(a, b) => max(@amount(a, arguments, locals), @amount(b, arguments, locals))
+    :min(a, b) => least(@amount(a, arguments, locals), @amount(b, arguments, locals))
+    :divided(a, divisor) => divide(@amount(a, arguments, locals), divisor)
+    :log2(a) => logarithm(@amount(a, arguments, locals))
+  }
+}
+
+internal spec fn Plain.output_size(
+  self,
+  output: Output,
+  arguments: [Expr],
+  locals: Locals,
+  route: Route,
+) -> Int {
+  claim 0 <= result <= suspected()
+  decreases (total_weight(arguments) + locals.weight(), 2 + output_weight(output))
+
+  match output {
+    :scalar => 0
+    :at_most(size) => @amount(size, arguments, locals)
+    :list(size, item) => match route {
+      :here => @amount(size, arguments, locals)
+      :inside(:item, rest) => @output_size(item, arguments, locals, rest)
+      :inside(:field(_), _) => 0
+    }
+    :part(at, path) => @argument_size(arguments, at, locals, along(path, route))
+    :either(a, b) =>
+      max(@output_size(a, arguments, locals, route), @output_size(b, arguments, locals, route))
+  }
+}
+
+// The weights are only here to show that the definitions above, and proofs about them, end.
+internal spec fn weight(node: Node) -> Int {
+  claim result > 0
+
+  match node {
+    :literal(_) | :name(_) => 1
+    :field(record, _) => 1 + weight(record.node)
+    :list(exprs) | :call(_, exprs) => 1 + exprs.sum(expr => weight(expr.node))
+    :branch(a, b, c) => 1 + weight(a.node) + weight(b.node) + weight(c.node)
+    :let(_, a, b) | :iterate(_, a, _, b) => 2 + weight(a.node) + weight(b.node)
+  }
+}
+
+internal spec fn total_weight(exprs: [Expr]) -> Int {
+  claim result >= 0 and every expr in exprs { weight(expr.node) <= result }
+
+  exprs.sum(expr => weight(expr.node))
+}
+
+internal spec fn Locals.weight(self) -> Int {
+  claim result >= 0
+
+  match self {
+    :empty => 0
+    :value(_, expr, outer) | :item(_, expr, outer) => 1 + weight(expr.node) + outer.weight()
+  }
+}
+
+internal spec fn formula_weight(formula: Formula) -> Int {
+  claim result > 0
+
+  match formula {
+    :constant(_) | :size(_) | :size_at(_, _) => 1
+    :sum(a, b) | :product(a, b) | :max(a, b) | :min(a, b) =>
+      1 + formula_weight(a) + formula_weight(b)
+    :divided(a, _) | :log2(a) => 1 + formula_weight(a)
+  }
+}
+
+internal spec fn output_weight(output: Output) -> Int {
+  claim result > 0
+
+  match output {
+    :scalar | :part(_, _) => 1
+    :at_most(size) => 1 + formula_weight(size)
+    :list(size, item) => 1 + formula_weight(size) + output_weight(item)
+    :either(a, b) => 1 + output_weight(a) + output_weight(b)
+  }
+}
+
+// Whether the walk's answers are the plain ones.
+internal spec fn Plain.has_bound(self, bound: Bound, expected: Int) -> Bool {
+  agrees(rank(bound, @suspect), expected)
+}
+
+internal spec fn Plain.rank(self, shape: Shape, route: Route) -> Int {
+  shape.rank(@host.inputs, route, @suspect)
+}
+
+internal spec fn Plain.has_shape(self, shape: Shape, node: Node, locals: Locals) -> Bool {
+  every route: Route { agrees(@rank(shape, route), @size(node, locals, route)) }
+}
+
+internal spec fn Plain.has_shapes(self, shapes: [Shape], exprs: [Expr], locals: Locals) -> Bool {
+  shapes.size == exprs.size
+    and every i, shape in shapes { @has_shape(shape, exprs[i].node, locals) }
+}
