@@ -130,7 +130,7 @@ internal spec fn halvings(n: Int) -> Int {
   if n <= 1 { 0 } else { 1 + halvings(n.ceil_div(2)) }
 }
 
-proof fn halvings_never_fall(a: Int, b: Int) {
+internal proof fn halvings_never_fall(a: Int, b: Int) {
   claim if a <= b { halvings(a) <= halvings(b) }
 
   decreases max(a, 0)

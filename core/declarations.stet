@@ -1,7 +1,7 @@
 // What the host promises about its inputs and its operations.
 
 import ./bound { Count }
-import ./inputs { Inputs, still_admitted }
+import ./inputs { Inputs, is_changed, still_admitted }
 import ./operation { Formula, Operation, Output }
 import ./path { BadPath, Step, parse_path }
 import ./value { Value }
@@ -40,6 +40,9 @@ pub fn Declarations.input(edit self, path: Str, limit: Count? = none) fails BadP
 
   claim identical(@operations, old @operations)
 
+  // That limit is the one in force from now on, and the others are left alone.
+  claim if parse_path(path) returns steps { @differs_only_at(old self, steps, limit) }
+
   @set_limit(parse_path(path), limit)
 }
 
@@ -47,8 +50,18 @@ internal spec fn keeps_to(inputs: Value, path: [Step], limit: Count?) -> Bool {
   if limit is some(most) { inputs.largest(path) <= most } else { true }
 }
 
+// Whether these are the `earlier` declarations, with `limit` at `path`.
+internal spec fn Declarations.differs_only_at(
+  self,
+  earlier: Declarations,
+  path: [Step],
+  limit: Count?,
+) -> Bool {
+  identical(@operations, earlier.operations) and is_changed(earlier.inputs, @inputs, path, limit)
+}
+
 internal fn Declarations.set_limit(edit self, path: [Step], limit: Count?) {
-  claim identical(@operations, old @operations)
+  claim @differs_only_at(old self, path, limit)
   claim every inputs: Value {
     if (old self).admits(inputs) and keeps_to(inputs, path, limit) { @admits(inputs) }
   } by {
@@ -58,6 +71,12 @@ internal fn Declarations.set_limit(edit self, path: [Step], limit: Count?) {
   }
 
   @inputs.set_limit(path, limit)
+}
+
+internal fn Declarations.with_limit(self, path: [Step], limit: Count?) -> Declarations {
+  var changed = copy self
+  changed.set_limit(path, limit)
+  changed
 }
 
 // Declares a function or an operator, and replaces any with the same name and arity. Its cost

@@ -34,6 +34,8 @@ pub fn estimate(host: Declarations, rule: Expr) -> Estimate fails RuleError {
     }
   }
 
+  claim succeeds == (walk_rule(host, rule) succeeds)
+
   // The bounds are no higher than the plain definitions make them.
   claim if succeeds {
     every suspect: Text { result.is_exact(Plain { host, suspect }, rule) }
@@ -63,6 +65,15 @@ pub fn Estimate.fits(self, budget: Budget) -> Bool {
   claim every run: Run {
     if result and @cost.allows(run.cost) and @output.admits(run.value) { budget.is_kept_by(run) }
   }
+
+  claim result
+    == (@cost is :at_most(cost)
+      and cost <= budget.cost
+      and if budget.output_size is some(most) {
+        @output.size is :at_most(size) and size <= most
+      } else {
+        true
+      })
 
   budget.covers(@cost, @output.size)
 }

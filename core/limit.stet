@@ -2,10 +2,13 @@
 
 import ./bound { Count }
 import ./declarations { Declarations, keeps_to }
-import ./estimate { Budget }
+import ./estimate { Budget, estimate }
 import ./evaluation { Run }
 import ./expr { Expr }
 import ./path { BadPath, Step, parse_path }
+import ./plain { Plain }
+import ./rising { cost_rises, is_below, is_no_higher, limit_rises, size_rises }
+import ./rank { Route }
 import ./value { Value }
 import ./walk { RuleError, walk_rule }
 
@@ -13,6 +16,15 @@ pub type Limit =
   | up_to(Count)
   | not_needed  // The rule passes even if this input has no limit.
   | impossible  // The rule is over budget even if this input is empty.
+
+// What an answer means: whether the rule passes with this limit on the input, or with none.
+spec fn Limit.allows(self, limit: Count?) -> Bool {
+  match self {
+    :up_to(most) => limit is some(count) and count <= most
+    :not_needed => true
+    :impossible => false
+  }
+}
 
 // The path doesn't begin with one of the host's inputs.
 pub data NoSuchInput { path: Text }
@@ -28,19 +40,59 @@ pub fn largest_limit(host: Declarations, rule: Expr, input: Str, budget: Budget)
     is_safe(host, rule, path, most, budget)
   }
 
+  // Once the host declares a limit, the rule fits if the answer allows that limit, and only then.
+  claim if succeeds {
+    every limit: Count? {
+      if fits_with(host, rule, input, limit, budget) returns some(fits) {
+        fits == result.allows(limit)
+      }
+    }
+  }
+
+  // With the limit that's offered, it isn't refused for some other reason either.
+  claim if succeeds
+      and result is :up_to(most)
+      and fits_with(host, rule, input, most, budget) returns fits {
+    fits == some(true)
+  }
+
   path = parse_path(input)
   if not host.inputs.entries.has(path[..1]) { fail NoSuchInput { path: input } }
   search(host, rule, path, budget)
 }
 
+// Makes the calls that a host would make to try a limit, and returns none if the rule is refused.
+// It's only here for the claims above, which can't edit a host themselves.
+fn fits_with(host: Declarations, rule: Expr, input: Str, limit: Count?, budget: Budget) -> Bool? {
+  claim if succeeds and result is some(fits) and parse_path(input) returns path {
+    any changed: Declarations {
+      changed.differs_only_at(host, path, limit) and fits == fits_plainly(changed, rule, budget)
+    }
+  }
+
+  claim if succeeds and parse_path(input) returns path and is_accepted(host, rule, path, limit) {
+    result is not none
+  }
+
+  var changed = copy host
+  changed.input(input, limit)
+  found = estimate(changed, rule) catch _ { return none }
+  prove found.is_exact(Plain { host: changed, suspect: "" }, rule)
+  prove found.fits(budget) == fits_plainly(changed, rule, budget)
+  found.fits(budget)
+}
+
 // A bound never falls as a limit rises, so a binary search finds the largest limit that passes.
 fn search(host: Declarations, rule: Expr, path: [Step], budget: Budget) -> Limit {
+  claim if succeeds and result is :up_to(most) {
+    is_safe(host, rule, path, most, budget) and is_accepted(host, rule, path, most)
+  }
+
   claim if succeeds {
-    match result {
-      :up_to(most) => passes(host, rule, path, most, budget)
-        and (most == Int.max_value() or not passes(host, rule, path, most + 1, budget))
-      :not_needed => passes(host, rule, path, none, budget)
-      :impossible => not passes(host, rule, path, 0, budget)
+    every limit: Count?, changed: Declarations {
+      if changed.differs_only_at(host, path, limit) {
+        fits_plainly(changed, rule, budget) == result.allows(limit)
+      }
     }
   }
 
@@ -49,9 +101,17 @@ fn search(host: Declarations, rule: Expr, path: [Step], budget: Budget) -> Limit
 
   var low = 0, high = Int.max_value()
   while low < high {
-    // `low` passes, and the limit just above `high` doesn't.
-    invariant 0 <= low <= high and passes(host, rule, path, low, budget)
-    invariant high == Int.max_value() or not passes(host, rule, path, high + 1, budget)
+    invariant 0 <= low <= high and is_safe(host, rule, path, low, budget)
+    invariant is_accepted(host, rule, path, low)
+
+    // Every limit up to `low` passes, and none above `high` does.
+    invariant every limit: Count?, changed: Declarations {
+      if changed.differs_only_at(host, path, limit)
+          and limit is some(count)
+          and (count <= low or count > high) {
+        fits_plainly(changed, rule, budget) == (count <= low)
+      }
+    }
 
     middle = next_try(low, high)
     if passes(host, rule, path, middle, budget) { low = middle } else { high = middle - 1 }
@@ -73,10 +133,84 @@ fn next_try(low: Count, high: Count) -> Count {
 fn passes(host: Declarations, rule: Expr, path: [Step], limit: Count?, budget: Budget) -> Bool {
   claim if succeeds and result { is_safe(host, rule, path, limit, budget) }
 
-  var changed = copy host
-  changed.set_limit(path, limit)
+  claim if succeeds { is_accepted(host, rule, path, limit) }
+
+  // If this limit passes then so does any lower one, and if it doesn't then nor does a higher one.
+  claim if succeeds {
+    every its_limit: Count?, other: Declarations {
+      if other.differs_only_at(host, path, its_limit)
+          and (if result {
+            is_no_higher(its_limit, limit)
+          } else {
+            is_no_higher(limit, its_limit)
+          }) {
+        fits_plainly(other, rule, budget) == result
+      }
+    }
+  }
+
+  changed = host.with_limit(path, limit)
   walked = walk_rule(changed, rule)
+  prove walked.is_exact(Plain { host: changed, suspect: "" }, rule.node, :empty)
+  prove every its_limit: Count?, other: Declarations {
+    if other.differs_only_at(host, path, its_limit) {
+      (not is_no_higher(its_limit, limit)
+          or not fits_plainly(changed, rule, budget)
+          or fits_plainly(other, rule, budget))
+        and (not is_no_higher(limit, its_limit)
+          or not fits_plainly(other, rule, budget)
+          or fits_plainly(changed, rule, budget))
+    }
+  } by {
+    lower_limit_fits(host, other, changed, rule, path, its_limit, limit, budget)
+    lower_limit_fits(host, changed, other, rule, path, limit, its_limit, budget)
+  }
+
   budget.covers(walked.tally.cost, walked.shape.size)
+}
+
+// A budget doesn't care which input a verdict names, so any suspect will do.
+spec fn fits_plainly(host: Declarations, rule: Expr, budget: Budget) -> Bool {
+  plain = Plain { host, suspect: "" }
+  plain.cost(rule.node, :empty) <= budget.cost
+    and if budget.output_size is some(most) {
+      plain.size(rule.node, :empty, :here) <= most
+    } else {
+      true
+    }
+}
+
+proof fn lower_limit_fits(
+  host: Declarations,
+  low: Declarations,
+  high: Declarations,
+  rule: Expr,
+  path: [Step],
+  less: Count?,
+  more: Count?,
+  budget: Budget,
+) {
+  require low.differs_only_at(host, path, less), high.differs_only_at(host, path, more)
+  claim if is_no_higher(less, more) and fits_plainly(high, rule, budget) {
+    fits_plainly(low, rule, budget)
+  }
+
+  if is_no_higher(less, more) {
+    below = Plain { host: low, suspect: "" }
+    above = Plain { host: high, suspect: "" }
+    prove every name: Text, route: Route {
+      low.inputs.rank([:field(name)], route, "") <= high.inputs.rank([:field(name)], route, "")
+    } by {
+      limit_rises(host.inputs, low.inputs, high.inputs, path, less, more, [:field(name)], route, "")
+    }
+
+    cost_rises(below, above, rule.node, :empty)
+    size_rises(below, above, rule.node, :empty, :here)
+  }
+}
+
+spec fn is_accepted(host: Declarations, rule: Expr, path: [Step], limit: Count?) -> Bool {
+  walk_rule(host.with_limit(path, limit), rule) succeeds
 }
 
 spec fn is_safe(

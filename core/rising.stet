@@ -1,0 +1,238 @@
+// Proves that no bound falls when a limit rises, which is why a search can find the largest limit
+// that passes. There's a lemma for each of the definitions in plain.stet.
+
+import ./bound { Count, halvings_never_fall }
+import ./expr { Expr, Node }
+import ./inputs { Inputs, is_changed }
+import ./operation { Formula, Output }
+import ./path { Step }
+import ./plain { Locals, Plain, formula_weight, output_weight, total_weight, weight }
+import ./rank { Route, along, multiply }
+
+// Whether the second host's limits are all at least as high, and its operations are the same.
+internal spec fn is_below(low: Plain, high: Plain) -> Bool {
+  identical(low.host.operations, high.host.operations) and every name: Text, route: Route {
+    low.host.inputs.rank([:field(name)], route, low.suspect)
+      <= high.host.inputs.rank([:field(name)], route, high.suspect)
+  }
+}
+
+// Having no limit is higher than having any.
+internal spec fn is_no_higher(low: Count?, high: Count?) -> Bool {
+  if high is some(most) { low is some(count) and count <= most } else { true }
+}
+
+internal proof fn limit_rises(
+  host: Inputs,
+  low: Inputs,
+  high: Inputs,
+  path: [Step],
+  less: Count?,
+  more: Count?,
+  at: [Step],
+  route: Route,
+  suspect: Text,
+) {
+  require is_changed(host, low, path, less),
+    is_changed(host, high, path, more),
+    is_no_higher(less, more)
+  claim low.rank(at, route, suspect) <= high.rank(at, route, suspect)
+
+  if route is :inside(step, rest) {
+    limit_rises(host, low, high, path, less, more, at + [step], rest, suspect)
+  }
+}
+
+internal proof fn cost_rises(low: Plain, high: Plain, node: Node, locals: Locals) {
+  require is_below(low, high)
+  claim low.cost(node, locals) <= high.cost(node, locals)
+  decreases (weight(node), 0)
+
+  if node is :field(record, _) { cost_rises(low, high, record.node, locals) }
+  if node is :list(items) { total_cost_rises(low, high, items, locals) }
+  if node is :call(name, arguments)
+      and low.host.operations.get((name, arguments.size)) is some(operation) {
+    total_cost_rises(low, high, arguments, locals)
+    amount_rises(low, high, operation.cost, arguments, locals)
+  }
+
+  if node is :branch(condition, if_true, if_false) {
+    cost_rises(low, high, condition.node, locals)
+    cost_rises(low, high, if_true.node, locals)
+    cost_rises(low, high, if_false.node, locals)
+  }
+
+  if node is :let(name, value, body) {
+    cost_rises(low, high, value.node, locals)
+    cost_rises(low, high, body.node, :value(name, value, locals))
+  }
+
+  if node is :iterate(_, source, name, body) {
+    inner = Locals.item(name, source, locals)
+    size_rises(low, high, source.node, locals, :here)
+    cost_rises(low, high, source.node, locals)
+    cost_rises(low, high, body.node, inner)
+    product_rises(
+      low.size(source.node, locals, :here),
+      low.cost(body.node, inner),
+      high.size(source.node, locals, :here),
+      high.cost(body.node, inner),
+    )
+  }
+}
+
+proof fn total_cost_rises(low: Plain, high: Plain, exprs: [Expr], locals: Locals) {
+  require is_below(low, high)
+  claim low.total_cost(exprs, locals) <= high.total_cost(exprs, locals)
+  decreases (total_weight(exprs), 1)
+
+  if exprs.last() is some(last) {
+    total_cost_rises(low, high, exprs[..exprs.size - 1], locals)
+    cost_rises(low, high, last.node, locals)
+  }
+}
+
+internal proof fn size_rises(low: Plain, high: Plain, node: Node, locals: Locals, route: Route) {
+  require is_below(low, high)
+  claim low.size(node, locals, route) <= high.size(node, locals, route)
+  decreases (weight(node) + locals.weight(), 0)
+
+  if node is :name(name) { named_size_rises(low, high, name, locals, route) }
+  if node is :field(record, name) {
+    size_rises(low, high, record.node, locals, :inside(:field(name), route))
+  }
+
+  if node is :list(items) and route is :inside(_, rest) {
+    largest_size_rises(low, high, items, locals, rest)
+  }
+
+  if node is :call(name, arguments)
+      and low.host.operations.get((name, arguments.size)) is some(operation) {
+    output_size_rises(low, high, operation.output, arguments, locals, route)
+  }
+
+  if node is :branch(_, if_true, if_false) {
+    size_rises(low, high, if_true.node, locals, route)
+    size_rises(low, high, if_false.node, locals, route)
+  }
+
+  if node is :let(name, value, body) {
+    size_rises(low, high, body.node, :value(name, value, locals), route)
+  }
+
+  if node is :iterate(_, source, name, body) {
+    size_rises(low, high, source.node, locals, route)
+    if route is :inside(_, rest) {
+      size_rises(low, high, body.node, :item(name, source, locals), rest)
+    }
+  }
+}
+
+proof fn named_size_rises(low: Plain, high: Plain, name: Text, locals: Locals, route: Route) {
+  require is_below(low, high)
+  claim low.named_size(name, locals, route) <= high.named_size(name, locals, route)
+  decreases (locals.weight(), 0)
+
+  if locals is :value(_, value, outer) {
+    size_rises(low, high, value.node, outer, route)
+    named_size_rises(low, high, name, outer, route)
+  }
+
+  if locals is :item(_, source, outer) {
+    size_rises(low, high, source.node, outer, :inside(:item, route))
+    named_size_rises(low, high, name, outer, route)
+  }
+}
+
+proof fn largest_size_rises(low: Plain, high: Plain, exprs: [Expr], locals: Locals, route: Route) {
+  require is_below(low, high)
+  claim low.largest_size(exprs, locals, route) <= high.largest_size(exprs, locals, route)
+  decreases (total_weight(exprs) + locals.weight(), 1)
+
+  if exprs.last() is some(last) {
+    largest_size_rises(low, high, exprs[..exprs.size - 1], locals, route)
+    size_rises(low, high, last.node, locals, route)
+  }
+}
+
+proof fn argument_size_rises(
+  low: Plain,
+  high: Plain,
+  arguments: [Expr],
+  at: Int,
+  locals: Locals,
+  route: Route,
+) {
+  require is_below(low, high)
+  claim low.argument_size(arguments, at, locals, route)
+    <= high.argument_size(arguments, at, locals, route)
+  decreases (total_weight(arguments) + locals.weight(), 1)
+
+  if 0 <= at < arguments.size { size_rises(low, high, arguments[at].node, locals, route) }
+}
+
+proof fn amount_rises(
+  low: Plain,
+  high: Plain,
+  formula: Formula,
+  arguments: [Expr],
+  locals: Locals,
+) {
+  require is_below(low, high)
+  claim low.amount(formula, arguments, locals) <= high.amount(formula, arguments, locals)
+  decreases (total_weight(arguments) + locals.weight(), 2 + formula_weight(formula))
+
+  if formula is :size(at) { argument_size_rises(low, high, arguments, at, locals, :here) }
+  if formula is :size_at(at, path) {
+    argument_size_rises(low, high, arguments, at, locals, along(path, :here))
+  }
+
+  if formula is :sum(a, b) | :product(a, b) | :max(a, b) | :min(a, b) {
+    amount_rises(low, high, a, arguments, locals)
+    amount_rises(low, high, b, arguments, locals)
+    product_rises(
+      low.amount(a, arguments, locals),
+      low.amount(b, arguments, locals),
+      high.amount(a, arguments, locals),
+      high.amount(b, arguments, locals),
+    )
+  }
+
+  if formula is :divided(a, _) | :log2(a) {
+    amount_rises(low, high, a, arguments, locals)
+    halvings_never_fall(low.amount(a, arguments, locals), high.amount(a, arguments, locals))
+  }
+}
+
+proof fn output_size_rises(
+  low: Plain,
+  high: Plain,
+  output: Output,
+  arguments: [Expr],
+  locals: Locals,
+  route: Route,
+) {
+  require is_below(low, high)
+  claim low.output_size(output, arguments, locals, route)
+    <= high.output_size(output, arguments, locals, route)
+  decreases (total_weight(arguments) + locals.weight(), 2 + output_weight(output))
+
+  if output is :at_most(size) | :list(size, _) { amount_rises(low, high, size, arguments, locals) }
+  if output is :list(_, item) and route is :inside(_, rest) {
+    output_size_rises(low, high, item, arguments, locals, rest)
+  }
+
+  if output is :part(at, path) {
+    argument_size_rises(low, high, arguments, at, locals, along(path, route))
+  }
+
+  if output is :either(a, b) {
+    output_size_rises(low, high, a, arguments, locals, route)
+    output_size_rises(low, high, b, arguments, locals, route)
+  }
+}
+
+proof fn product_rises(a: Int, b: Int, larger_a: Int, larger_b: Int) {
+  require 0 <= a <= larger_a, 0 <= b <= larger_b
+  claim multiply(a, b) <= multiply(larger_a, larger_b)
+}
