@@ -5,9 +5,10 @@ import ./breakdown { Part, break_down, costliest }
 import ./declarations { Declarations }
 import ./evaluation { Run }
 import ./expr { Expr }
+import ./path { Step }
 import ./output_shape { OutputShape }
 import ./plain { Plain }
-import ./rank { Route, agrees }
+import ./rank { Route, agrees, suspected }
 import ./value { Value }
 import ./walk { RuleError, walk_rule }
 
@@ -41,11 +42,47 @@ pub fn estimate(host: Declarations, rule: Expr) -> Estimate fails RuleError {
     every suspect: Text { result.is_exact(Plain { host, suspect }, rule) }
   }
 
+  // An unbounded verdict names an input that has no limit, and that the cost is worked out from.
+  claim if succeeds and result.cost is :unbounded(name) {
+    host.inputs.is_unlimited(name)
+      and Plain { host, suspect: name }.cost(rule.node, :empty) == suspected()
+  }
+
+  // A loop over such an input never gets away with a number, whatever its body is.
+  claim if succeeds
+      and rule.node is :iterate(_, source, _, _)
+      and path_of(source) is some(path)
+      and host.inputs.limit(path) is none {
+    result.cost is :unbounded(_)
+  } by {
+    if rule.node is :iterate(_, source, _, _) {
+      size_at_path(Plain { host, suspect: "" }, source, :here)
+    }
+  }
+
   walked = walk_rule(host, rule)
   breakdown = break_down(rule, walked.tally)
   worst = costliest(breakdown) else panic("the whole rule is always counted")
+  prove walked.is_exact(Plain { host, suspect: "" }, rule.node, :empty)
   output = OutputShape.new(host.inputs, walked.shape)
   Estimate { cost: walked.tally.cost, output, breakdown, costliest: worst }
+}
+
+// The path that an expression spells, if it's a name and then any fields.
+spec fn path_of(expr: Expr) -> [Step]? {
+  match expr.node {
+    :name(name) => [:field(name)]
+    :field(record, name) => (try path_of(record)) + [:field(name)]
+    else => none
+  }
+}
+
+proof fn size_at_path(plain: Plain, expr: Expr, route: Route) {
+  claim if path_of(expr) is some(path) {
+    plain.size(expr.node, :empty, route) == plain.host.inputs.rank(path, route, plain.suspect)
+  }
+
+  if expr.node is :field(record, name) { size_at_path(plain, record, :inside(:field(name), route)) }
 }
 
 // The most that a rule may cost, and the largest result that it may give.

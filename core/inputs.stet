@@ -55,9 +55,24 @@ internal spec fn Inputs.admits(self, path: [Step], value: Value) -> Bool {
     and every held in value.parts { @admits(path + [held.step], held.value) }
 }
 
+spec data Steps { all: List<Step> }
+
+// Whether `name` is that of a path that has no limit.
+internal spec fn Inputs.is_unlimited(self, name: Text) -> Bool {
+  any path: Steps { @limit(path.all) is none and name_of(path.all) == name }
+}
+
+proof fn unlimited_at(inputs: Inputs, path: Steps) {
+  claim if inputs.limit(path.all) is none { inputs.is_unlimited(name_of(path.all)) }
+}
+
+internal spec fn Inputs.highest_rank(self, suspect: Text) -> Int {
+  if @is_unlimited(suspect) { suspected() } else { unlimited() }
+}
+
 // The rank of the limit that's found by following `route` on from `path`.
 internal spec fn Inputs.rank(self, path: [Step], route: Route, suspect: Text) -> Int {
-  claim 0 <= result <= suspected()
+  claim 0 <= result <= @highest_rank(suspect) by { unlimited_at(self, Steps { all: path }) }
 
   match route {
     :here => if @limit(path) is some(most) { most } else { name_rank(name_of(path), suspect) }

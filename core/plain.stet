@@ -8,7 +8,7 @@ import ./bound { Bound }
 import ./declarations { Declarations }
 import ./expr { Expr, Node }
 import ./operation { Formula, Output }
-import ./rank { Route, add, agrees, along, divide, least, logarithm, multiply, rank, suspected }
+import ./rank { Route, add, agrees, along, divide, least, logarithm, multiply, rank }
 import ./shape { Shape }
 
 // The names in scope, innermost first. Each stands for an expression's value, or for its items.
@@ -17,7 +17,7 @@ internal spec type Locals = empty | value(Text, Expr, Locals) | item(Text, Expr,
 internal data Plain { host: Declarations, suspect: Text }
 
 internal spec fn Plain.cost(self, node: Node, locals: Locals) -> Int {
-  claim 0 <= result <= suspected()
+  claim 0 <= result <= @host.inputs.highest_rank(@suspect)
   decreases (weight(node), 0)
 
   match node {
@@ -43,7 +43,7 @@ internal spec fn Plain.cost(self, node: Node, locals: Locals) -> Int {
 }
 
 internal spec fn Plain.total_cost(self, exprs: [Expr], locals: Locals) -> Int {
-  claim 0 <= result <= suspected()
+  claim 0 <= result <= @host.inputs.highest_rank(@suspect)
   decreases (total_weight(exprs), 1)
 
   last = exprs.last() else return 0
@@ -52,7 +52,7 @@ internal spec fn Plain.total_cost(self, exprs: [Expr], locals: Locals) -> Int {
 
 // The size of the largest value along a route inside a node's value.
 internal spec fn Plain.size(self, node: Node, locals: Locals, route: Route) -> Int {
-  claim 0 <= result <= suspected()
+  claim 0 <= result <= @host.inputs.highest_rank(@suspect)
   decreases (weight(node) + locals.weight(), 0)
 
   match node {
@@ -80,7 +80,7 @@ internal spec fn Plain.size(self, node: Node, locals: Locals, route: Route) -> I
 }
 
 internal spec fn Plain.named_size(self, name: Text, locals: Locals, route: Route) -> Int {
-  claim 0 <= result <= suspected()
+  claim 0 <= result <= @host.inputs.highest_rank(@suspect)
   decreases (locals.weight(), 0)
 
   match locals {
@@ -92,7 +92,7 @@ internal spec fn Plain.named_size(self, name: Text, locals: Locals, route: Route
 }
 
 internal spec fn Plain.largest_size(self, exprs: [Expr], locals: Locals, route: Route) -> Int {
-  claim 0 <= result <= suspected()
+  claim 0 <= result <= @host.inputs.highest_rank(@suspect)
   decreases (total_weight(exprs) + locals.weight(), 1)
 
   last = exprs.last() else return 0
@@ -106,14 +106,14 @@ internal spec fn Plain.argument_size(
   locals: Locals,
   route: Route,
 ) -> Int {
-  claim 0 <= result <= suspected()
+  claim 0 <= result <= @host.inputs.highest_rank(@suspect)
   decreases (total_weight(arguments) + locals.weight(), 1)
 
   if 0 <= at < arguments.size { @size(arguments[at].node, locals, route) } else { 0 }
 }
 
 internal spec fn Plain.amount(self, formula: Formula, arguments: [Expr], locals: Locals) -> Int {
-  claim 0 <= result <= suspected()
+  claim 0 <= result <= @host.inputs.highest_rank(@suspect)
   decreases (total_weight(arguments) + locals.weight(), 2 + formula_weight(formula))
 
   match formula {
@@ -136,7 +136,7 @@ internal spec fn Plain.output_size(
   locals: Locals,
   route: Route,
 ) -> Int {
-  claim 0 <= result <= suspected()
+  claim 0 <= result <= @host.inputs.highest_rank(@suspect)
   decreases (total_weight(arguments) + locals.weight(), 2 + output_weight(output))
 
   match output {

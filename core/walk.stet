@@ -412,6 +412,20 @@ fn walk_loop(
     passes_add_up(run.inner[1..], passes, pass.tally.cost)
   }
 
+  prove every plain: Plain, locals: Locals {
+    if scope.value.stands_for(host, plain, locals) {
+      plain.has_bound(passes, plain.size(source.node, locals, :here))
+        and plain.has_shape(item, :name(name), :item(name, source, locals))
+        and pass.is_exact(plain, body.node, :item(name, source, locals))
+    }
+  }
+
+  prove every plain: Plain, locals: Locals {
+    if scope.value.stands_for(host, plain, locals) {
+      plain.has_shape(shape, :iterate(kind, source, name, body), locals)
+    }
+  }
+
   inner = collection.tally.cost.plus(all_passes)
   walked(one_step.plus(passes), inner, shape, [collection.tally, pass.tally])
 }
