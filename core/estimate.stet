@@ -1,14 +1,14 @@
 // What a host learns about a rule.
 
 import ./bound { Bound, Count }
-import ./breakdown { Part, break_down, costliest }
+import ./breakdown { Part, break_down, costliest, counted_cost }
 import ./declarations { Declarations }
 import ./evaluation { Run }
 import ./expr { Expr }
 import ./path { Step }
 import ./output_shape { OutputShape }
 import ./plain { Plain }
-import ./rank { Route, agrees, suspected }
+import ./rank { Route, agrees, level, suspected }
 import ./value { Value }
 import ./walk { RuleError, walk_rule }
 
@@ -58,6 +58,17 @@ pub fn estimate(host: Declarations, rule: Expr) -> Estimate fails RuleError {
     if rule.node is :iterate(_, source, _, _) {
       size_at_path(Plain { host, suspect: "" }, source, :here)
     }
+  }
+
+  // The counted parts add up to the bound, and the one that's blamed is one of them that costs
+  // most.
+  claim if succeeds { counted_cost(result.breakdown) == level(result.cost) }
+  claim if succeeds {
+    result.breakdown.has(result.costliest)
+      and result.costliest.is_counted
+      and every part in result.breakdown {
+        if part.is_counted { level(part.own_cost) <= level(result.costliest.own_cost) }
+      }
   }
 
   walked = walk_rule(host, rule)

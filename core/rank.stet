@@ -65,3 +65,17 @@ internal spec fn divide(a: Int, divisor: Divisor) -> Int {
 internal spec fn logarithm(a: Int) -> Int {
   if a >= too_large() { a } else { halvings(a) }
 }
+
+// A bound's rank, where it doesn't matter which input it names.
+internal spec fn level(bound: Bound) -> Int { min(rank(bound, ""), unlimited()) }
+
+internal proof fn distributes(times: Int, a: Int, b: Int) {
+  claim if times >= 0 and a >= 0 and b >= 0 {
+    multiply(times, add(a, b)) == add(multiply(times, a), multiply(times, b))
+  }
+}
+
+internal proof fn associates(a: Int, b: Int, c: Int) {
+  require a >= 0, b >= 0, c >= 0
+  claim multiply(multiply(a, b), c) == multiply(a, multiply(b, c))
+}

@@ -8,7 +8,7 @@ import ./declarations { Declarations }
 import ./evaluation { Names, Run }
 import ./expr { Expr, Literal, Loop, Node, Span, max_rule_depth }
 import ./plain { Locals, Plain }
-import ./rank { Route, agrees }
+import ./rank { Route, add, agrees, level, multiply }
 import ./shape { Shape }
 import ./value { Value }
 
@@ -73,6 +73,44 @@ internal data Tally {
   children: List<Tally>,  // They're in the order that the Node holds them.
 }
 
+// Whether it has a Tally for each node inside this one, and each cost is the sum of its parts.
+internal spec fn Tally.adds_up(self, node: Node) -> Bool {
+  level(@cost) == add(level(@own), @inner_cost(node)) and match (node, @children) {
+    (:literal(_) | :name(_), _) => true
+    (:field(record, _), [whole]) => whole.adds_up(record.node)
+    (:list(exprs) | :call(_, exprs), children) => exprs.size == children.size
+      and every i, expr in exprs { children[i].adds_up(expr.node) }
+    (:branch(a, b, c), [test, yes, no]) =>
+      test.adds_up(a.node) and yes.adds_up(b.node) and no.adds_up(c.node)
+    (:let(_, a, b) | :iterate(_, a, _, b), [first, second]) =>
+      first.adds_up(a.node) and second.adds_up(b.node)
+    else => false
+  }
+}
+
+// What the children add to one evaluation of a node.
+internal spec fn Tally.inner_cost(self, node: Node) -> Int {
+  claim result >= 0
+
+  match (node, @children) {
+    (:list(_) | :call(_, _), children) => total_level(children)
+    (:field(_, _), [whole]) => level(whole.cost)
+    (:branch(_, _, _), [test, yes, no]) =>
+      add(level(test.cost), max(level(yes.cost), level(no.cost)))
+    (:let(_, _, _), [named, rest]) => add(level(named.cost), level(rest.cost))
+    (:iterate(_, _, _, _), [source, pass]) =>
+      add(level(source.cost), multiply(level(source.size), level(pass.cost)))
+    else => 0
+  }
+}
+
+internal spec fn total_level(tallies: [Tally]) -> Int {
+  claim result >= 0
+
+  last = tallies.last() else return 0
+  add(total_level(tallies[..tallies.size - 1]), level(last.cost))
+}
+
 internal data Walked { tally: Tally, shape: Shape }
 
 internal spec fn Walked.covers(self, host: Declarations, run: Run) -> Bool {
@@ -81,6 +119,10 @@ internal spec fn Walked.covers(self, host: Declarations, run: Run) -> Bool {
 
 internal spec fn Walked.is_exact(self, plain: Plain, node: Node, locals: Locals) -> Bool {
   plain.has_bound(@tally.cost, plain.cost(node, locals)) and plain.has_shape(@shape, node, locals)
+}
+
+internal spec fn Walked.adds_up(self, node: Node) -> Bool {
+  @tally.adds_up(node) and @tally.size == @shape.size
 }
 
 // `inner` is what the children cost in all.
@@ -106,6 +148,8 @@ internal fn walk_rule(host: Declarations, rule: Expr) -> Walked fails RuleError 
     }
   }
 
+  claim if succeeds { result.adds_up(rule.node) }
+
   walk(host, Frozen.of(:empty), rule) catch TooDeep(_) { fail RuleError.rule_too_deep }
 }
 
@@ -123,6 +167,8 @@ fn walk(host: Declarations, scope: Frozen<Scope>, expr: Expr) -> Walked {
       if scope.value.stands_for(host, plain, locals) { result.is_exact(plain, expr.node, locals) }
     }
   }
+
+  claim if succeeds { result.adds_up(expr.node) }
 
   max_depth max_rule_depth
 
@@ -185,6 +231,8 @@ fn walk_field(host: Declarations, scope: Frozen<Scope>, record: Expr, name: Str)
     }
   }
 
+  claim if succeeds { result.adds_up(:field(record, name)) }
+
   whole = walk(host, scope, record)
   walked(one_step, whole.tally.cost, whole.shape.field(host.inputs, name), [whole.tally])
 }
@@ -206,6 +254,8 @@ fn walk_list(host: Declarations, scope: Frozen<Scope>, items: [Expr]) -> Walked 
     }
   }
 
+  claim if succeeds { result.adds_up(:list(items)) }
+
   var inner = nothing, any_item = Shape.uniform(nothing), children = List<Tally>()
   for i, item in items {
     invariant every names: Names, run: Run {
@@ -221,6 +271,9 @@ fn walk_list(host: Declarations, scope: Frozen<Scope>, items: [Expr]) -> Walked 
           and agrees(plain.rank(any_item, route), plain.largest_size(items[..i], locals, route))
       }
     }
+
+    invariant children.size == i and level(inner) == total_level(children)
+    invariant every j in 0..i { children[j].adds_up(items[j].node) }
 
     child = walk(host, scope, item)
     inner = inner.plus(child.tally.cost)
@@ -255,6 +308,8 @@ fn walk_call(
     }
   }
 
+  claim if succeeds { result.adds_up(:call(name, arguments)) }
+
   operation = host.operations.get((name, arguments.size))
     else fail RuleError.unknown_operation(name, arguments.size, span)
 
@@ -275,6 +330,9 @@ fn walk_call(
           and plain.has_shapes(shapes, arguments[..i], locals)
       }
     }
+
+    invariant children.size == i and level(inner) == total_level(children)
+    invariant every j in 0..i { children[j].adds_up(arguments[j].node) }
 
     child = walk(host, scope, argument)
     inner = inner.plus(child.tally.cost)
@@ -310,6 +368,8 @@ fn walk_branch(
     }
   }
 
+  claim if succeeds { result.adds_up(:branch(condition, if_true, if_false)) }
+
   test = walk(host, scope, condition)
   yes = walk(host, scope, if_true)
   no = walk(host, scope, if_false)
@@ -341,6 +401,8 @@ fn walk_let(
     }
   }
 
+  claim if succeeds { result.adds_up(:let(name, value, body)) }
+
   named = walk(host, scope, value)
   rest = walk(host, Frozen.of(:local(name, named.shape, scope)), body)
   inner = named.tally.cost.plus(rest.tally.cost)
@@ -371,6 +433,8 @@ fn walk_loop(
       }
     }
   }
+
+  claim if succeeds { result.adds_up(:iterate(kind, source, name, body)) }
 
   collection = walk(host, scope, source)
   passes = collection.shape.size
@@ -426,6 +490,7 @@ fn walk_loop(
     }
   }
 
+  prove level(all_passes) == multiply(level(collection.tally.size), level(pass.tally.cost))
   inner = collection.tally.cost.plus(all_passes)
   walked(one_step.plus(passes), inner, shape, [collection.tally, pass.tally])
 }
