@@ -46,10 +46,16 @@ pub type NoSuchInput = limit.NoSuchInput
 pub type NoSuchArgument = declarations.NoSuchArgument
 
 // Reads a rule. The host should evaluate this same tree, since that's what gets bounded.
-pub fn parse(text: Str) -> Expr fails ParseError { parser.parse(text) }
+pub fn parse(text: Str) -> Expr fails ParseError {
+  claim terminates
+
+  parser.parse(text)
+}
 
 // Bounds the cost and the result of every evaluation of a rule.
 pub fn estimate(host: Declarations, rule: Expr) -> Estimate fails RuleError {
+  claim terminates
+
   estimates.estimate(host, rule)
 }
 
@@ -57,5 +63,7 @@ pub fn estimate(host: Declarations, rule: Expr) -> Estimate fails RuleError {
 // budget, if the other declarations stay as they are. That may be above its present limit.
 pub fn largest_limit(host: Declarations, rule: Expr, input: Str, budget: Budget) -> Limit
     fails BadPath | NoSuchInput | RuleError {
+  claim terminates
+
   limit.largest_limit(host, rule, input, budget)
 }

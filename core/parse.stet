@@ -39,6 +39,8 @@ pub fn parse(text: Str) -> Expr fails ParseError {
 
 // Reads an expression, up to the first operator that binds no more tightly than `level`.
 fn parse_expr(edit input: Scanner, level: Int = 0) -> Expr {
+  claim input.remaining() <= old input.remaining()
+
   max_depth max_rule_depth
 
   start = token_start(edit input)
@@ -58,6 +60,8 @@ fn eat_operator(edit input: Scanner, level: Int) -> (Text, Int)? {
 }
 
 fn parse_operand(edit input: Scanner) -> Expr {
+  claim input.remaining() <= old input.remaining()
+
   start = token_start(edit input)
   for operator in ["!", "-"] {
     if not input.eat(operator) { continue }
@@ -83,6 +87,8 @@ fn parse_operand(edit input: Scanner) -> Expr {
 
 // Reads what follows a dot: a field, a loop, or a call whose first argument is `subject`.
 fn parse_member(edit input: Scanner, take subject: Expr) -> Node {
+  claim input.remaining() <= old input.remaining()
+
   name = parse_word(edit input)
   if not input.eat_token("(") { return :field(subject, name) }
 
@@ -100,6 +106,8 @@ fn parse_member(edit input: Scanner, take subject: Expr) -> Node {
 }
 
 fn parse_primary(edit input: Scanner) -> Expr {
+  claim input.remaining() <= old input.remaining()
+
   start = token_start(edit input)
   if input.eat("(") {
     inner = parse_expr(edit input)
@@ -112,6 +120,8 @@ fn parse_primary(edit input: Scanner) -> Expr {
 }
 
 fn parse_node(edit input: Scanner) -> Node {
+  claim input.remaining() <= old input.remaining()
+
   if input.eat("[") { return :list(parse_items(edit input, "]")) }
   if input.eat("\"") { return :literal(:text(parse_string(edit input))) }
   if input.peek_byte() is some('0'..='9') { return :literal(:number(parse_number(edit input))) }
@@ -136,12 +146,16 @@ fn parse_node(edit input: Scanner) -> Node {
 }
 
 fn parse_after(edit input: Scanner, keyword: Str) -> Expr {
+  claim input.remaining() <= old input.remaining()
+
   if not input.eat_keyword(keyword, name_bytes) { fail input.error("expected \"{keyword}\"") }
   parse_expr(edit input)
 }
 
 // Reads expressions with commas between them, and then the closing bracket.
 fn parse_items(edit input: Scanner, close: Str) -> List<Expr> {
+  claim input.remaining() <= old input.remaining()
+
   var items = List<Expr>()
   while not input.eat_token(close) {
     items.push(parse_expr(edit input))
@@ -154,6 +168,8 @@ fn parse_items(edit input: Scanner, close: Str) -> List<Expr> {
 }
 
 fn parse_name(edit input: Scanner) -> Text {
+  claim input.remaining() <= old input.remaining()
+
   start = token_start(edit input)
   name = parse_word(edit input)
   if keywords.has(name) {
@@ -164,6 +180,8 @@ fn parse_name(edit input: Scanner) -> Text {
 }
 
 fn parse_word(edit input: Scanner) -> Text {
+  claim input.remaining() <= old input.remaining()
+
   if input.skip_to_token() is not some('a'..='z' | 'A'..='Z' | '_') {
     fail input.error("expected a name or a value")
   }
@@ -180,6 +198,8 @@ fn parse_number(edit input: Scanner) -> Text {
 
 // Reads the rest of a string, after its opening quote.
 fn parse_string(edit input: Scanner) -> Text {
+  claim input.remaining() <= old input.remaining()
+
   var text = ""
   loop {
     text.add(input.eat_until_one_of(string_stops))
