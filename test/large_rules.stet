@@ -5,7 +5,7 @@ import costlimit { Bound, Budget, Declarations, Limit, estimate, largest_limit, 
 
 data WrongAnswer { rule: Text }
 
-// Two inputs, with a hundred limited fields each.
+// Two inputs, with a hundred limited fields each, and a hundred records that are alike.
 fn wide_host() -> Declarations {
   var host = Declarations.new()
   for input in ["a", "b"] {
@@ -13,6 +13,7 @@ fn wide_host() -> Declarations {
     for i in 0..100 { host.input("{input}.field{i}", i) }
   }
 
+  for i in 0..100 { host.input("record{i}.inner.x", i) }
   host.operation("+", 2, :constant(0), :either(:part(0, []), :part(1, [])))
   host
 }
@@ -56,7 +57,20 @@ fn main() {
     "let x = a in {"let x = if 1 then [x, b] else [[x], [a]] in ".repeat(30)}1",
     :at_most(243),
   )
-  check("wide shapes, joined often", "[{"a,b,".repeat(25_000)}]", :at_most(50_001))
+  check("wide shapes, joined often", "[{"a,b,".repeat(250_000)}]", :at_most(500_001))
+
+  // These two are the slowest for their length.
+  check(
+    "deep lists, joined often",
+    "let x = {"[".repeat(63)}a{"]".repeat(63)} in [{"x,".repeat(500_000)}]",
+    :at_most(500_066),
+  )
+  any_record = List.filled_by(100, i => "record{i}").join("+")
+  check(
+    "a field of many records, read often",
+    "let x = {any_record} in [{"x.inner,".repeat(125_000)}]",
+    :at_most(250_201),
+  )
   check("loops in loops", "{"a.any(x => ".repeat(490)}1{")".repeat(490)}", :too_large)
 
   started = Clock.monotonic()
