@@ -188,7 +188,6 @@ internal proof fn still_admitted(
 
   prove every held in value.parts { after.admits(at + [held.step], held.value) } by {
     if more.size > 0 and held.step == more[0] {
-      prove at + [held.step] + more[1..] == at + more
       still_admitted(before, after, at + [held.step], more[1..], limit, held.value)
     } else {
       elsewhere_admitted(before, after, at + more, limit, at + [held.step], held.value)

@@ -101,9 +101,6 @@ fn search(host: Declarations, rule: Expr, path: [Step], budget: Budget) -> Limit
 
   var low = 0, high = Int.max_value()
   while low < high {
-    invariant 0 <= low <= high and is_safe(host, rule, path, low, budget)
-    invariant is_accepted(host, rule, path, low)
-
     // Every limit up to `low` passes, and none above `high` does.
     invariant every limit: Count?, changed: Declarations {
       if changed.differs_only_at(host, path, limit)

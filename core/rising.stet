@@ -139,6 +139,7 @@ proof fn named_size_rises(low: Plain, high: Plain, name: Text, locals: Locals, r
   }
 
   if locals is :item(_, source, outer) {
+    // A loop's local is one step inside its source.
     size_rises(low, high, source.node, outer, :inside(:item, route))
     named_size_rises(low, high, name, outer, route)
   }
@@ -190,12 +191,6 @@ proof fn amount_rises(
   if formula is :sum(a, b) | :product(a, b) | :max(a, b) | :min(a, b) {
     amount_rises(low, high, a, arguments, locals)
     amount_rises(low, high, b, arguments, locals)
-    product_rises(
-      low.amount(a, arguments, locals),
-      low.amount(b, arguments, locals),
-      high.amount(a, arguments, locals),
-      high.amount(b, arguments, locals),
-    )
   }
 
   if formula is :divided(a, _) | :log2(a) {

@@ -377,7 +377,6 @@ proof fn within_is_admitted(inputs: Inputs, shape: Shape, value: Value, other: V
       within_at_most(held.value, original.value, most)
     }
 
-    if shape.fields is :all(:at_most(most)) { within_at_most(held.value, original.value, most) }
     prove every record in shape.records {
       if inputs.admits(inputs.path(record) + [held.step], original.value)
           and held.value.is_within(original.value) {
