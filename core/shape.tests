@@ -51,3 +51,8 @@ test "a Shape doesn't grow by meeting the same records again, or a list that the
     expect shape.bulk() == 3
   }
 }
+
+test "a Shape doesn't list a value that has no declared fields" {
+  inputs = declared([("a.x", 1), ("a.y", 2)])
+  expect find(inputs, "a.x").either(find(inputs, "a.y")).bulk() == 1
+}
