@@ -14,7 +14,8 @@
 6. A customer's rule can't crash or stall the estimate itself.
 
 ## Other rules
-- An unbounded verdict names one input, the first that the rule's cost meets. The breakdown shows any others.
+- An unbounded verdict names one input, the first that the rule's cost meets. The breakdown shows any others. If a value may come from several inputs with no limit, or a `:min` compares two, the verdict names one of them.
+- A list that a rule builds counts toward the 64 levels even where a branch or an operation may give an input in its place. So no limit has a say in whether a rule is refused.
 - A name in a verdict is cut short with "…" after 256 bytes.
 - A bound that's `:too_large` stays so when it's divided, or its logarithm is taken. Only multiplying by 0, or a `:min` with a number, brings it back.
 - A name or an operation that isn't declared is refused even where it could never run. An undeclared field isn't refused, and has no limit.

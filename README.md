@@ -70,17 +70,32 @@ That prints `200,502 steps, mostly in contains` and `it would pass with 24 order
 
 `largest_limit` returns `:up_to(n)`, `:not_needed` if the rule passes with no limit on that input, or `:impossible` if even 0 wouldn't pass.
 
-A rule may nest 500 deep, where each operator in a chain is a level, and may build lists that nest 64 deep. An estimate's time is in proportion to the rule's length, so limit that where rules come in. A megabyte takes about 0.2 s, but a hostile one can take 15 s if it keeps choosing between inputs that have a hundred declared fields. `largest_limit` walks the rule up to 65 times.
+A rule may nest 500 deep, where each operator in a chain is a level, and may build lists that nest 64 deep. An estimate's time is in proportion to the rule's length, so limit that where rules come in. It doesn't grow with the number of fields in your records. `largest_limit` walks the rule about 8 times plus once for each bit of its answer, and 70 times at most.
+
+| Rule | `estimate`, for 1 MB | `largest_limit`, for 10 KB and an answer near 200 |
+|-|-|-|
+| An ordinary one, or one that keeps choosing between two wide inputs | 0.2 s | 0.01 to 0.02 s |
+| It keeps reading a field of what may be any of 100 declared records. More records take longer. | 1 to 2 s | 0.35 s |
+| It keeps choosing between lists that nest 60 deep. This is the slowest that we know of. | 3 s | 0.4 s |
 
 ## What's proved
-- If your declarations are honest, no evaluation costs more than the bound, or gives a result that's larger at any depth. So a rule that `fits` a budget never goes over it. core/evaluation.stet defines an evaluation, with the costs above, and it covers errors and short circuits.
-- A huge bound never wraps around. The proof above counts with numbers of any size, and each sum or product of two numbers is exact or `:too_large`.
-- The limit in `:up_to(n)` passes and n + 1 doesn't. If you enforce n as well as your other limits, no evaluation goes over the budget.
-- No counted part of the breakdown has a higher own cost than the one that's picked from it.
+These are about calls that return an answer. They start from a rule's tree and a path's steps, and not from their text.
+- **The bound holds.** If your declarations are honest, no evaluation costs more than the bound, or gives a result that's larger at any depth. So a rule that `fits` a budget never goes over it. core/evaluation.stet defines an evaluation, with the costs above. That real evaluations meet that definition is only tested.
+- **A huge bound never wraps around.** The proof above counts with numbers of any size, and each sum or product of two numbers is exact or `:too_large`.
+- **The bound isn't padded.** The cost and the result's sizes are exactly those of the plain definitions in core/plain.stet, which follow "Cost" above. A real evaluation may still cost much less.
+- **An unbounded verdict names the right input.** The cost is `:unbounded` just when those definitions carry an unlimited size into it, as they do for any rule that's a loop over an input with no limit. The name is that of a path with no limit, whose size is one of those carried in. Which of several is named, and how a path is spelled, are only tested.
+- **The offered limit passes, and no larger one does.** After `host.input(path, n)`, `estimate(host, rule).fits(budget)` is true for the n in `:up_to(n)`. With any other limit, if `estimate` answers, the rule fits when that limit is smaller, and doesn't when it's larger or there's none. Likewise it always fits after `:not_needed`, and never after `:impossible`. If you enforce n as well as your other limits, no evaluation goes over the budget.
+- **The breakdown adds up.** The own costs of its counted parts add up to the bound, even one that's too large or unbounded. `costliest` is one of those parts, and none has a higher own cost.
+
+`parse`, `estimate` and `largest_limit` are also proved to end, though not to end soon, or without a panic.
 
 ## What's only tested
 Random rules are run by a plain interpreter that counts its steps, and there are examples, for these:
-- Bounds aren't needlessly high, and a loop over an unlimited input is `:unbounded` with the right name.
-- The breakdown's figures cover each node's real runs and steps, and add up to the bound.
-- No limit above n + 1 passes either.
-- Rules and paths are parsed correctly, and hostile rules don't crash or stall the estimate.
+- What that interpreter does is an evaluation as the proof defines one, for each kind of node, with loops that stop early, and with an error at any step.
+- Each part's own figures: its runs and own cost cover the real ones, and its total follows from its children's, on the cheaper side of a branch too. Sizes, labels and ties have examples.
+- Limiting each input that a verdict names ends in a number, and each of those limits was needed, unless a `:min` let another do instead.
+- Which rules are refused, and that changing a limit doesn't get a rule refused.
+- Rules and paths are parsed correctly, with every pair of operators tried.
+- Hostile rules don't crash or stall the estimate. Two scripts run rules of a megabyte, and compare the time for wide inputs and narrow ones. The times above were measured by hand.
+
+Indexes and the depth of the stack are checked at run time, where a failure would be a panic and not a wrong bound.

@@ -5,8 +5,8 @@ import ./breakdown { Part, break_down, costliest, counted_cost }
 import ./declarations { Declarations }
 import ./evaluation { Run }
 import ./expr { Expr }
-import ./path { Step }
 import ./output_shape { OutputShape }
+import ./path { Step }
 import ./plain { Plain }
 import ./rank { Route, agrees, level, suspected }
 import ./value { Value }
@@ -35,6 +35,7 @@ pub fn estimate(host: Declarations, rule: Expr) -> Estimate fails RuleError {
     }
   }
 
+  // The search for a limit only walks the rule, so nothing else may refuse one.
   claim succeeds == (walk_rule(host, rule) succeeds)
 
   // The bounds are no higher than the plain definitions make them.
@@ -48,7 +49,7 @@ pub fn estimate(host: Declarations, rule: Expr) -> Estimate fails RuleError {
       and Plain { host, suspect: name }.cost(rule.node, :empty) == suspected()
   }
 
-  // A loop over such an input never gets away with a number, whatever its body is.
+  // A rule that is a loop over such an input is unbounded, whatever its body is.
   claim if succeeds
       and rule.node is :iterate(_, source, _, _)
       and path_of(source) is some(path)

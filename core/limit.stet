@@ -7,8 +7,8 @@ import ./evaluation { Run }
 import ./expr { Expr }
 import ./path { BadPath, Step, parse_path }
 import ./plain { Plain }
-import ./rising { cost_rises, is_below, is_no_higher, limit_rises, size_rises }
 import ./rank { Route }
+import ./rising { cost_rises, is_below, is_no_higher, limit_rises, size_rises }
 import ./value { Value }
 import ./walk { RuleError, walk_rule }
 
