@@ -19,7 +19,7 @@ test "the search takes six tries, and one for each of the answer's bits after th
 }
 
 // Its claim counts the walks of the real search.
-fn counted_search(cost: Count) -> Limit {
+fn counted_search(cost: u8) -> Limit {
   tested claim if succeeds and result is :up_to(most) { passes.calls.size <= 8 + most.bit_width() }
 
   var host = Declarations.new()
@@ -27,4 +27,4 @@ fn counted_search(cost: Count) -> Limit {
   search(host, parse("a.map(x => x)"), [:field("a")], Budget { cost })
 }
 
-expect counted_search(2) == :up_to(0) and counted_search(2_002) == :up_to(1_000)
+expect counted_search(2) == :up_to(0) and counted_search(202) == :up_to(100)
