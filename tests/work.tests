@@ -1,0 +1,23 @@
+// How an estimate's work grows. It's measured in bytes allocated, which don't vary as times do.
+
+import costlimit { Declarations, estimate, parse }
+import sim
+
+// The work for a rule in which `rows` may be any of so many records. Each has limits at `paths`.
+fn work(take host: Declarations, records: Int, paths: [Text], body: Str) -> Int {
+  names = List.filled_by(records, i => "r{i}")
+  for name in names {
+    for path in paths { host.input(name + path, 3) }
+  }
+
+  rule = parse("[{names.join(",")}].map(rows => {body})")
+  sim.bytes_allocated(() => { _ = estimate(host, rule) })
+}
+
+test "reading a list of records from any of many records takes work in proportion to them" {
+  few = work(Declarations.new(), 64, [".items[].name"], "rows.items")
+  many = work(Declarations.new(), 512, [".items[].name"], "rows.items")
+
+  // That's eight times the records, and the rest allows for how lists and sets grow.
+  expect many <= 12 * few
+}
