@@ -1,7 +1,9 @@
 // How an estimate's work grows. It's measured in bytes allocated, which don't vary as times do.
 
 import costlimit { Declarations, estimate, parse }
+import random
 import sim
+import ./model { declare, random_limits, random_rule }
 
 // The work for a rule in which `rows` may be any of so many records. Each has limits at `paths`.
 fn work(take host: Declarations, records: Int, paths: [Text], body: Str) -> Int {
@@ -20,4 +22,17 @@ test "reading a list of records from any of many records takes work in proportio
 
   // That's eight times the records, and the rest allows for how lists and sets grow.
   expect many <= 12 * few
+}
+
+test "whatever a rule does with any of many records, the work is in proportion to them" (
+  seed: u64,
+) {
+  var rng = random.new(seed)
+  host = declare(random_limits(edit rng))
+  paths = List.filled_by(4, _ => {
+    List.filled_by(rng.below(5), _ => if rng.below(2) == 0 { "[]" } else { ".tags" }).join("")
+  })
+
+  body = random_rule(edit rng, 3, ["rows", "rows.tags", "search(rows)"])
+  expect work(host, 256, paths, body) <= 12 * work(host, 32, paths, body)
 }
