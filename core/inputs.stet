@@ -1,6 +1,6 @@
 // The limits that the host has declared on its inputs, by path.
 
-import ./bound { Count }
+import ./bound { Bound, Count }
 import ./path { Step, extend_path, name_of }
 import ./rank { Route, name_rank, suspected, unlimited }
 import ./value { Value }
@@ -11,6 +11,10 @@ internal data Entry {
   limit: Count? = none,
   item: Int? = none,               // The position of its items' entry.
   fields: Map<Text, Int> = Map(),  // The position of each field's entry.
+}
+
+internal fn Entry.size(self) -> Bound {
+  if @limit is some(most) { :at_most(most) } else { :unbounded(@name.value) }
 }
 
 internal spec fn Entry.part(self, step: Step) -> Int? {
@@ -160,6 +164,17 @@ internal proof fn nothing_inside(inputs: Inputs, path: [Step], route: Route, sus
   }
 
   if route is :inside(step, rest) { nothing_inside(inputs, path + [step], rest, suspect) }
+}
+
+internal proof fn no_fields(inputs: Inputs, at: Int, field: Text, route: Route, suspect: Text) {
+  require 0 <= at < inputs.entries.size, inputs.entry(at).fields.is_empty()
+  claim inputs.rank(inputs.path(at), :inside(:field(field), route), suspect)
+    == undeclared_rank(inputs.entry(at).name.value, :inside(:field(field), route), suspect)
+
+  prove inputs.entry(at).part(:field(field)) is none
+  prove not inputs.entries.has(inputs.path(at) + [:field(field)])
+
+  nothing_inside(inputs, inputs.path(at) + [:field(field)], route, suspect)
 }
 
 proof fn unlimited_admits(inputs: Inputs, path: [Step], value: Value) {

@@ -4,7 +4,7 @@
 // two inputs takes no longer if they have thousands of fields.
 
 import ./bound { Bound }
-import ./inputs { Inputs, undeclared_rank }
+import ./inputs { Inputs, no_fields, undeclared_rank }
 import ./path { Step, extend_path }
 import ./rank { Route, agrees, along, rank, suspected, unlimited }
 import ./value { Value, at_most_more, within_at_most }
@@ -122,40 +122,150 @@ internal fn Shape.undeclared(take input: Text) -> Shape {
   }
 }
 
-// The value is the input whose entry is at `position`.
-internal fn Shape.input(inputs: Inputs, position: Int) -> Shape {
+// The rank of the largest limit along a route, in any of the inputs at `positions`.
+spec fn inputs_rank(inputs: Inputs, positions: [Int], route: Route, suspect: Text) -> Int {
+  claim 0 <= result <= suspected()
+  claim every at in positions { inputs.rank(inputs.path(at), route, suspect) <= result }
+  claim result == 0
+    or any at in positions { inputs.rank(inputs.path(at), route, suspect) == result }
+
+  last = positions.last() else return 0
+  max(
+    inputs_rank(inputs, positions[..positions.size - 1], route, suspect),
+    inputs.rank(inputs.path(last), route, suspect),
+  )
+}
+
+// The value is any of the inputs whose entries are at `positions`. They're joined a level at a
+// time, which is much quicker than making a Shape for each.
+internal fn Shape.input(inputs: Inputs, positions: [Int]) -> Shape {
   claim every route: Route, suspect: Text {
-    result.rank(inputs, route, suspect) == inputs.rank(inputs.path(position), route, suspect)
+    agrees(result.rank(inputs, route, suspect), inputs_rank(inputs, positions, route, suspect))
   }
 
-  claim every value: Value {
-    if inputs.admits(inputs.path(position), value) { result.admits(inputs, value) }
+  claim every at in positions {
+    every value: Value {
+      if inputs.admits(inputs.path(at), value) { result.admits(inputs, value) }
+    }
   }
 
   claim terminates
 
   // Each entry comes after the one that leads to it.
-  decreases inputs.entries.size - position
+  decreases (inputs.entries.size - (positions.first() else inputs.entries.size), 1)
 
-  entry = inputs.entry(position)
-  size: Bound = if entry.limit is some(most) {
-    :at_most(most)
-  } else {
-    :unbounded(entry.name.value)
+  if positions.is_empty() { return Shape.uniform(:at_most(0)) }
+
+  size = largest_size(inputs, positions)
+  items = Items.input(inputs, positions)
+  if positions.first_where(at => inputs.entry(at).fields.is_empty()) is some(bare) {
+    shape = Shape { size, items, fields: :undeclared(inputs.entry(bare).name) }
+    prove every field: Text, route: Route, suspect: Text {
+      agrees(
+        shape.rank(inputs, :inside(:field(field), route), suspect),
+        inputs_rank(inputs, positions, :inside(:field(field), route), suspect),
+      )
+    } by {
+      no_fields(inputs, bare, field, route, suspect)
+    }
+
+    prove every step: Step, route: Route, suspect: Text {
+      agrees(
+        shape.rank(inputs, :inside(step, route), suspect),
+        inputs_rank(inputs, positions, :inside(step, route), suspect),
+      )
+    } by {
+      cases step
+    }
+
+    prove every route: Route, suspect: Text {
+      agrees(shape.rank(inputs, route, suspect), inputs_rank(inputs, positions, route, suspect))
+    } by {
+      if route is :inside(step, rest) {
+        prove agrees(
+          shape.rank(inputs, :inside(step, rest), suspect),
+          inputs_rank(inputs, positions, :inside(step, rest), suspect),
+        )
+      } else {
+        prove agrees(rank(shape.size, suspect), inputs_rank(inputs, positions, :here, suspect))
+      }
+    }
+
+    return shape
   }
 
-  items: Items = if entry.item is some(item) {
-    // allow(deep-input): it goes as deep as the host's paths, whatever the rule is.
-    :listed(Frozen.of(Shape.input(inputs, item)))
-  } else {
-    :unlisted(:undeclared(entry.name))
+  records = Set.of(positions)
+  prove every route: Route, suspect: Text {
+    records_rank(records, inputs, route, suspect) == inputs_rank(inputs, positions, route, suspect)
   }
 
-  if entry.fields.is_empty() {
-    return Shape { size, items, fields: :undeclared(entry.name) }
+  Shape { size, items, fields: :all(:at_most(0)), records }
+}
+
+fn largest_size(inputs: Inputs, positions: [Int]) -> Bound {
+  claim every suspect: Text {
+    agrees(rank(result, suspect), inputs_rank(inputs, positions, :here, suspect))
   }
 
-  Shape { size, items, fields: :all(:at_most(0)), records: Set.of([position]) }
+  claim every at in positions {
+    every value: Value {
+      if inputs.admits(inputs.path(at), value) { result.allows(value.size) }
+    }
+  }
+
+  var size: Bound = :at_most(0)
+  for i, at in positions {
+    invariant every suspect: Text {
+      agrees(rank(size, suspect), inputs_rank(inputs, positions[..i], :here, suspect))
+    }
+
+    invariant every j in 0..i {
+      every value: Value {
+        if inputs.admits(inputs.path(positions[j]), value) { size.allows(value.size) }
+      }
+    }
+
+    size = size.larger(inputs.entry(at).size())
+  }
+
+  size
+}
+
+fn Items.input(inputs: Inputs, positions: [Int]) -> Items {
+  require not positions.is_empty()
+  claim every route: Route, suspect: Text {
+    agrees(
+      result.rank(inputs, route, suspect),
+      inputs_rank(inputs, positions, :inside(:item, route), suspect),
+    )
+  }
+
+  claim every at in positions {
+    every value: Value {
+      if inputs.admits(inputs.path(at) + [:item], value) { result.admits(inputs, value) }
+    }
+  }
+
+  claim terminates
+  decreases (inputs.entries.size - positions[0], 0)
+
+  var items = List<Int>()
+  for i, at in positions {
+    invariant items.size == i
+    invariant if i > 0 { items[0] > positions[0] }
+    invariant every j in 0..i { inputs.path(items[j]) == inputs.path(positions[j]) + [:item] }
+
+    entry = inputs.entry(at)
+    items.push(entry.item else return :unlisted(:undeclared(entry.name)))
+  }
+
+  prove every route: Route, suspect: Text {
+    inputs_rank(inputs, items, route, suspect)
+      == inputs_rank(inputs, positions, :inside(:item, route), suspect)
+  }
+
+  // allow(deep-input): it goes as deep as the host's paths, whatever the rule is.
+  :listed(Frozen.of(Shape.input(inputs, items)))
 }
 
 internal fn Shape.list(size: Bound, item: Shape) -> Shape {
@@ -217,44 +327,29 @@ internal fn Shape.field(self, inputs: Inputs, name: Str) -> Shape {
   }
 
   :all(bound) = @fields else return @fields.shape(:field(name))
-  var field = Shape.uniform(bound)
+  var positions = List<Int>()
   for record in @records {
-    invariant every route: Route, suspect: Text {
-      rank(bound, suspect) <= field.rank(inputs, route, suspect)
-        or field.rank(inputs, route, suspect) >= unlimited()
-    }
-
-    invariant every route: Route, suspect: Text {
-      field.rank(inputs, route, suspect) <= @rank(inputs, :inside(:field(name), route), suspect)
-    }
-
     invariant every done in @records {
-      every route: Route, suspect: Text {
-        _rest.has(done)
-          or min(inputs.rank(inputs.path(done), :inside(:field(name), route), suspect), unlimited())
-            <= field.rank(inputs, route, suspect)
-      }
+      _rest.has(done)
+        or any at in positions { inputs.path(at) == inputs.path(done) + [:field(name)] }
     }
 
-    invariant every value: Value {
-      if value.is_under(bound) { field.admits(inputs, value) }
-    }
-
-    invariant every done in @records {
-      every value: Value {
-        if not _rest.has(done) and inputs.admits(inputs.path(done) + [:field(name)], value) {
-          field.admits(inputs, value)
-        }
-      }
+    invariant every at in positions {
+      any done in @records { inputs.path(at) == inputs.path(done) + [:field(name)] }
     }
 
     entry = inputs.entry(record)
     position = entry.fields.get(name)
       else return Shape.undeclared(extend_path(entry.name.value, :field(name)))
-    field = field.either(Shape.input(inputs, position))
+    positions.push(position)
   }
 
-  field
+  prove every route: Route, suspect: Text {
+    inputs_rank(inputs, positions, route, suspect)
+      == records_rank(@records, inputs, :inside(:field(name), route), suspect)
+  }
+
+  Shape.uniform(bound).either(Shape.input(inputs, positions))
 }
 
 // Returns the Shape of the values that are found along `path`.
@@ -313,28 +408,35 @@ internal fn Shape.either(take self, other: Shape) -> Shape {
   }
 }
 
-fn Items.either(self, other: Items) -> Items {
+// It takes `self`, so that joining a long list's items doesn't copy all that's joined so far.
+fn Items.either(take self, other: Items) -> Items {
   claim every inputs: Inputs, route: Route, suspect: Text {
     agrees(
       result.rank(inputs, route, suspect),
-      max(@rank(inputs, route, suspect), other.rank(inputs, route, suspect)),
+      max((old self).rank(inputs, route, suspect), other.rank(inputs, route, suspect)),
     )
   }
 
   claim every inputs: Inputs, value: Value {
-    if @admits(inputs, value) or other.admits(inputs, value) { result.admits(inputs, value) }
+    if (old self).admits(inputs, value) or other.admits(inputs, value) {
+      result.admits(inputs, value)
+    }
   }
 
   decreases (@depth() + other.depth(), 0)
 
-  match (self, other) {
-    (:unlisted(a), :unlisted(b)) => :unlisted(a.either(b))
-    // Stopping here keeps a Shape from listing records at each level of a deep list.
-    (:unlisted(:undeclared(_)), _) => self
-    (_, :unlisted(:undeclared(_))) => other
-    (:unlisted(:all(a)), :listed(b)) => :listed(Frozen.of(Shape.uniform(a).either(b.value)))
-    (:listed(a), :unlisted(:all(b))) => :listed(Frozen.of(a.either(Shape.uniform(b))))
-    (:listed(a), :listed(b)) => :listed(Frozen.of(a.either(b.value)))
+  match take self {
+    :unlisted(a) => match (a, other) {
+      (_, :unlisted(b)) => :unlisted(a.either(b))
+      // Stopping here keeps a Shape from listing records at each level of a deep list.
+      (:undeclared(_), _) => :unlisted(a)
+      (:all(bound), :listed(b)) => :listed(Frozen.of(Shape.uniform(bound).either(b.value)))
+    }
+    :listed(a) => match other {
+      :unlisted(:undeclared(_)) => other
+      :unlisted(:all(bound)) => :listed(Frozen.of(a.into_owned().either(Shape.uniform(bound))))
+      :listed(b) => :listed(Frozen.of(a.into_owned().either(b.value)))
+    }
   }
 }
 

@@ -7,7 +7,9 @@ fn declared(limits: [(Str, u8)]) -> Inputs {
 }
 
 // The Shape at a path that starts with an input's name.
-fn find(inputs: Inputs, path: Str) -> Shape { Shape.input(inputs, 0).at(inputs, parse_path(path)) }
+fn find(inputs: Inputs, path: Str) -> Shape {
+  Shape.input(inputs, [0]).at(inputs, parse_path(path))
+}
 
 test "a limit covers its own path, and any other is unbounded under its own name" {
   inputs = declared([("orders[].items", 5)])

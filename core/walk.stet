@@ -209,7 +209,7 @@ fn look_up(host: Declarations, scope: Scope, name: Str) -> Shape? {
     } else {
       look_up(host, outer.value, name)
     }
-    :empty => Shape.input(host.inputs, try host.inputs.find(name))
+    :empty => Shape.input(host.inputs, [try host.inputs.find(name)])
   }
 }
 
