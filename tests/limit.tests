@@ -1,4 +1,6 @@
-import costlimit { BadPath, Budget, Count, Limit, NoSuchInput, estimate, largest_limit, parse }
+import costlimit {
+  BadPath, Budget, Count, Expr, Limit, NoSuchInput, estimate, largest_limit, parse,
+}
 import ./shop { estimated, shop }
 
 fn limit(rule: Str, input: Str, cost: Count) -> Limit {
@@ -34,6 +36,27 @@ test "the input that an unbounded verdict names can be given a limit that passes
   expect largest_limit(host, rule, input, budget) == :up_to(7)
   host.input(input, 7)
   expect estimate(host, rule).fits(budget)
+}
+
+test "a verdict doesn't mistake a field with a dot in its name for a path that has a limit" {
+  var host = shop()
+  host.input("labels.app.name", 5)
+
+  // A host with a syntax of its own might write this as labels["app.name"].any(x => x).
+  label = Expr { node: :field(parse("labels"), "app.name") }
+  rule = Expr { node: :iterate(:any, label, "x", parse("x")) }
+  :unbounded(input) = estimate(host, rule).cost else panic("that label has no limit")
+  expect largest_limit(host, rule, input, Budget { cost: 23 }) == :up_to(10)
+  host.input(input, 10)
+  expect estimate(host, rule).cost == :at_most(23)
+}
+
+test "a name that's cut short isn't taken for some other path" {
+  var host = shop()
+  rule = parse("orders.{"n".repeat(300)}.any(x => x)")
+  :unbounded(input) = estimate(host, rule).cost else panic("that field has no limit")
+  expect largest_limit(host, rule, input, Budget { cost: 23 }) fails BadPath { .. }
+  expect host.input(input, 10) fails BadPath { .. }
 }
 
 test "the chosen input may not be the trouble" {
