@@ -22,3 +22,27 @@ test "a very long path is cut short, and grows no more" {
   shortest = extend_path("a".repeat(252), :field("😀😀"))
   expect shortest == "{"a".repeat(252)}.…" and extend_path(shortest, :item) == shortest
 }
+
+// The proofs show that a verdict has the name of the right steps. This shows that it has no others.
+test "any path's name reads back as that path, unless it's too long and is refused" (
+  input: List<u8>,
+  inside: List<List<u8>?>,
+) {
+  var steps: List<Step> = [:field(odd_name(input))], name = extend_path("", steps[0])
+  for picks in inside {
+    step: Step = if picks is some(some_picks) { :field(odd_name(some_picks)) } else { :item }
+    steps.push(step)
+    name = extend_path(name, step)
+  }
+
+  if name.size <= 256 {
+    expect parse_path(name) == steps
+  } else {
+    expect parse_path(name) fails BadPath { .. }
+  }
+}
+
+fn odd_name(picks: [u8]) -> Text {
+  pieces: List<Text> = ["a", "é", ".", "[", "]", " ", "\"", "\\", "\n", "…", "n".repeat(120)]
+  picks.map(pick => pieces[Int(pick) % pieces.size]).join("")
+}
