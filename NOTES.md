@@ -16,11 +16,11 @@
 ## Other rules
 - An unbounded verdict names one input, the first that the rule's cost meets. The breakdown shows any others. If a value may come from several inputs with no limit, or a `:min` compares two, the verdict names one of them.
 - A list that a rule builds counts toward the 64 levels even where a branch or an operation may give an input in its place. So no limit has a say in whether a rule is refused.
-- A name in a verdict is cut short with "…" after 256 bytes.
+- A name in a verdict that's been cut short ends in " …".
 - A bound that's `:too_large` stays so when it's divided, or its logarithm is taken. Only multiplying by 0, or a `:min` with a number, brings it back.
 - A name or an operation that isn't declared is refused even where it could never run. An undeclared field isn't refused, and has no limit.
 - A local hides an input or an outer local of the same name.
 - Declaring a path, or an operation's name and arity, a second time replaces the first.
-- A path can't have a space in it, or a dot or a bracket inside a field's name.
+- A quoted field in a path has the same escapes as a text in a rule. A verdict quotes a field only where it has to.
 - If costs tie, the first side of a branch is the one that's counted, and the first node is the one that's blamed.
 - `largest_limit` takes any path that starts with a declared input, and may answer with more than its present limit.

@@ -42,7 +42,7 @@ That prints `200,502 steps, mostly in contains` and `it would pass with 24 order
 **Size.** A list's size is its number of items, and a text's is its bytes. Numbers and booleans have size 0, so an operation such as `range(n)` has to enforce a cap of its own, and declare that. A field is only ever a value that a record holds, so make something like a list's first item an operation.
 
 ## Declarations
-`host.input(path, limit)` limits the values along a path, such as `orders` or `orders[].items[].name`. `host.input("events")` declares an input with no limit. Any path that you haven't limited is unlimited, which is harmless until a rule's cost or result depends on its size. **You have to enforce these limits** on real inputs.
+`host.input(path, limit)` limits the values along a path, such as `orders` or `orders[].items[].name`. Quote a field whose name has a dot, a bracket or a space, as in `labels["app.name"]`. `host.input("events")` declares an input with no limit. Any path that you haven't limited is unlimited, which is harmless until a rule's cost or result depends on its size. **You have to enforce these limits** on real inputs.
 
 `host.operation(name, arity, cost, output)` declares an operation. The declaration has to hold for any arguments that a rule could pass, so an `==` that compares long texts doesn't cost a constant. Arguments are numbered from 0, and a path inside one is a list of steps, such as `[:item, :field("name")]`.
 
@@ -63,7 +63,7 @@ That prints `200,502 steps, mostly in contains` and `it would pass with 24 order
 
 ## Answers
 `estimate` returns an `Estimate`, or fails with a `RuleError` if the rule uses a name or an operation that you haven't declared, or nests too deeply.
-- `cost` is a `Bound`: `:at_most(n)`, `:too_large` if the arithmetic passed 2^63 - 1, or `:unbounded("events")`, which names an input that needs a limit.
+- `cost` is a `Bound`: `:at_most(n)`, `:too_large` if the arithmetic passed 2^63 - 1, or `:unbounded("events")`, which names an input that needs a limit. You can pass that name to `host.input` or `largest_limit`, unless it was over 256 bytes and has been cut short, when they fail with `BadPath`.
 - `output.size` bounds the result's size, and `output.at([:item]).size` that of its items.
 - `breakdown` has a `Part` for each node, with its place in the text, how often it runs, its cost with and without the nodes inside it, and its size. `costliest` is the one whose own cost is highest, leaving out the cheaper side of each branch.
 - `fits(budget)` says whether the rule passes. A `Budget` has a `cost`, and may have an `output_size`, which limits `output.size`.

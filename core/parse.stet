@@ -197,7 +197,7 @@ fn parse_number(edit input: Scanner) -> Text {
 }
 
 // Reads the rest of a string, after its opening quote.
-fn parse_string(edit input: Scanner) -> Text {
+internal fn parse_string(edit input: Scanner) -> Text {
   claim input.remaining() <= old input.remaining()
 
   var text = ""

@@ -6,8 +6,16 @@ test "a malformed path is refused" {
   expect parse_path(path) fails BadPath { .. }
 }
 
+test "a field may be quoted, as a text is in a rule" {
+  expect parse_path(`["a b"][]["c.\"d\""].e`)
+    == [:field("a b"), :item, :field(`c."d"`), :field("e")]
+  expect parse_path(`a["b"]`) == parse_path("a.b")
+  path = each(`a["b`, `a["b"`, `a["b"]c`, `a.["b"]`, `a["b" ]`, `a["\x"]`)
+  expect parse_path(path) fails BadPath { .. }
+}
+
 test "a path is written as it's read" {
-  path = each("a", "a[]", "a.b", "a[][].b[].café", "more…[].b")
+  path = each("a", "a[]", "a.b", "a[][].b[].café", "more…[].b", `a["b.c"][""]`)
   var text = ""
   for step in parse_path(path) { text = extend_path(text, step) }
   expect text == path
@@ -15,12 +23,12 @@ test "a path is written as it's read" {
 
 test "a very long path is cut short, and grows no more" {
   long = extend_path("a", :field("b".repeat(1_000)))
-  expect long == "a.{"b".repeat(254)}…"
+  expect long == "a.{"b".repeat(254)} …"
   expect extend_path(long, :item) == long
 
   // The cut falls inside a character here, which leaves the shortest path that's ever cut.
   shortest = extend_path("a".repeat(252), :field("😀😀"))
-  expect shortest == "{"a".repeat(252)}.…" and extend_path(shortest, :item) == shortest
+  expect shortest == "{"a".repeat(252)}. …" and extend_path(shortest, :item) == shortest
 }
 
 // The proofs show that a verdict has the name of the right steps. This shows that it has no others.
