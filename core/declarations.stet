@@ -89,7 +89,14 @@ pub fn Declarations.operation(edit self, name: Str, arity: Size, cost: Formula, 
       and declared.output == output
   }
 
+  // Nothing else changes, not even an operation of the same name with another arity.
   claim identical(@inputs, old @inputs)
+  claim every other_name: Text, other_arity: Size {
+    if fails or other_name != name or other_arity != arity {
+      @operations.get((other_name, other_arity))
+        == (old self).operations.get((other_name, other_arity))
+    }
+  }
 
   operation = Operation { cost, output }
   needed = operation.arguments_needed()

@@ -119,3 +119,10 @@ test "a later declaration replaces an earlier one, and a bad one changes nothing
   host.input("orders")
   expect estimate(host, rule).cost == :unbounded("orders")
 }
+
+test "operations of the same name and different arities keep their own costs" {
+  var host = shop()
+  for arity in each([1, 2], [2, 1]) { host.operation("-", arity, :constant(10 * arity), :scalar) }
+  expect estimate(host, parse("-1")).cost == :at_most(2 + 10)
+  expect estimate(host, parse("1 - 1")).cost == :at_most(3 + 20)
+}
