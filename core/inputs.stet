@@ -172,9 +172,6 @@ internal proof fn no_fields(inputs: Inputs, at: Int, field: Text, route: Route, 
     == undeclared_rank(inputs.entry(at).name.value, :inside(:field(field), route), suspect)
 
   prove inputs.entry(at).part(:field(field)) is none
-  prove not inputs.entries.has(inputs.path(at) + [:field(field)])
-
-  nothing_inside(inputs, inputs.path(at) + [:field(field)], route, suspect)
 }
 
 proof fn unlimited_admits(inputs: Inputs, path: [Step], value: Value) {

@@ -160,6 +160,8 @@ internal fn Shape.input(inputs: Inputs, positions: [Int]) -> Shape {
   items = Items.input(inputs, positions)
   if positions.first_where(at => inputs.entry(at).fields.is_empty()) is some(bare) {
     shape = Shape { size, items, fields: :undeclared(inputs.entry(bare).name) }
+
+    // A field that one of the inputs doesn't declare has no limit, whatever the others say.
     prove every field: Text, route: Route, suspect: Text {
       agrees(
         shape.rank(inputs, :inside(:field(field), route), suspect),
@@ -169,6 +171,7 @@ internal fn Shape.input(inputs: Inputs, positions: [Int]) -> Shape {
       no_fields(inputs, bare, field, route, suspect)
     }
 
+    // The items agree too, so every route that goes inside the value does.
     prove every step: Step, route: Route, suspect: Text {
       agrees(
         shape.rank(inputs, :inside(step, route), suspect),
@@ -187,6 +190,7 @@ internal fn Shape.input(inputs: Inputs, positions: [Int]) -> Shape {
           inputs_rank(inputs, positions, :inside(step, rest), suspect),
         )
       } else {
+        // That leaves its own size.
         prove agrees(rank(shape.size, suspect), inputs_rank(inputs, positions, :here, suspect))
       }
     }
