@@ -209,7 +209,11 @@ fn look_up(host: Declarations, scope: Scope, name: Str) -> Shape? {
     } else {
       look_up(host, outer.value, name)
     }
-    :empty => Shape.input(host.inputs, [try host.inputs.find(name)])
+    :empty => {
+      // An array here would be on the stack, which makes the recursion above twice as slow.
+      positions: List<Int> = [try host.inputs.find(name)]
+      Shape.input(host.inputs, positions)
+    }
   }
 }
 
