@@ -65,22 +65,25 @@ That prints `200,502 steps, mostly in contains` and `it would pass with 24 order
 `estimate` returns an `Estimate`, or fails with a `RuleError` if the rule uses a name or an operation that you haven't declared, or nests too deeply.
 - `cost` is a `Bound`: `:at_most(n)`, `:too_large` if the arithmetic passed 2^63 - 1, or `:unbounded("events")`, which names an input that needs a limit. You can pass that name to `host.input` or `largest_limit`, unless it was over 256 bytes and has been cut short, when they fail with `BadPath`.
 - `output.size` bounds the result's size, and `output.at([:item]).size` that of its items.
-- `breakdown` has a `Part` for each node, with its place in the text, how often it runs, its cost with and without the nodes inside it, and its size. `costliest` is the one whose own cost is highest, leaving out the cheaper side of each branch.
-- `fits(budget)` says whether the rule passes. A `Budget` has a `cost`, and may have an `output_size`, which limits `output.size`.
+- `breakdown` has a `Part` for each node, with its place in the text, how often it runs, its cost with and without the nodes inside it, and its size. `costliest` is the one whose own cost is highest, leaving out the cheaper side of each branch. All costs that are `:too_large` tie, and so do all that are `:unbounded`.
+- `fits(budget)` says whether the rule passes. A `Budget` has a `cost`, and may have an `output_size`, which limits `output.size` and nothing inside the result. So `[events]` has size 1, however long `events` is.
 
 `largest_limit` returns `:up_to(n)`, `:not_needed` if the rule passes with no limit on that input, or `:impossible` if even 0 wouldn't pass.
 
-A rule may nest 500 deep, where each operator in a chain is a level, and may build lists that nest 64 deep. An estimate's time is in proportion to the rule's length, so limit that where rules come in. It doesn't grow with the number of fields in your records. `largest_limit` walks the rule about 8 times plus once for each bit of its answer, and 70 times at most.
+A rule may nest 500 deep, where each operator in a chain is a level, and may build lists that nest 64 deep. `parse` lets a longer chain through, so call `estimate` before any code of yours recurses over the tree.
+
+**Limit a rule's length where rules come in.** An estimate's time is in proportion to that length, times the number of declared records that one value may be, as `x` may be three in `[a, b, c].map(x => …)`. A hostile rule can take up to about 900 times its length in memory. `largest_limit` walks the rule about 8 times plus once for each bit of its answer, and 70 times at most. It copies your declarations each time, which adds 0.5 s for 140,000 paths.
 
 | Rule | `estimate`, for 1 MB | `largest_limit`, for 10 KB and an answer near 200 |
 |-|-|-|
 | An ordinary one, or one that keeps choosing between two wide inputs | 0.2 s | 0.01 to 0.02 s |
-| It keeps reading a field of what may be any of 100 declared records. More records take longer. | 1 to 2 s | 0.35 s |
-| It keeps choosing between lists that nest 60 deep. This is the slowest that we know of. | 3 s | 0.4 s |
+| It keeps choosing between lists that nest 60 deep | 1 s | 0.15 s |
+| It keeps reading a list of records from what may be any of 100 records | 1.5 s | 0.2 s |
+| The same, with 1,000 records | 14 s | 1 s |
 
 ## What's proved
 These are about calls that return an answer. They start from a rule's tree and a path's steps, and not from their text.
-- **The bound holds.** If your declarations are honest, no evaluation costs more than the bound, or gives a result that's larger at any depth. So a rule that `fits` a budget never goes over it. core/evaluation.stet defines an evaluation, with the costs above. That real evaluations meet that definition is only tested.
+- **The bound holds.** If your declarations are honest, no evaluation costs more than the bound, or gives a result that's larger at any depth. So a rule that `fits` a budget never goes over its `cost` or its `output_size`. core/evaluation.stet defines an evaluation, with the costs above. That real evaluations meet that definition is only tested.
 - **A huge bound never wraps around.** The proof above counts with numbers of any size, and each sum or product of two numbers is exact or `:too_large`.
 - **The bound isn't padded.** The cost and the result's sizes are exactly those of the plain definitions in core/plain.stet, which follow "Cost" above. A real evaluation may still cost much less.
 - **An unbounded verdict names the right input.** The cost is `:unbounded` just when those definitions carry an unlimited size into it, as they do for any rule that's a loop over an input with no limit. The name is that of a path with no limit, whose size is one of those carried in. Which of several is named, and how a path is spelled, are only tested.
@@ -93,9 +96,9 @@ These are about calls that return an answer. They start from a rule's tree and a
 Random rules are run by a plain interpreter that counts its steps, and there are examples, for these:
 - What that interpreter does is an evaluation as the proof defines one, for each kind of node, with loops that stop early, and with an error at any step.
 - Each part's own figures: its runs and own cost cover the real ones, and its total follows from its children's, on the cheaper side of a branch too. Sizes, labels and ties have examples.
-- Limiting each input that a verdict names ends in a number, and each of those limits was needed, unless a `:min` let another do instead.
+- Limiting each input that a verdict names in full ends in a number, and each of those limits was needed, unless a `:min` let another do instead.
 - Which rules are refused, and that changing a limit doesn't get a rule refused.
-- Rules and paths are parsed correctly, with every pair of operators tried.
-- Hostile rules don't crash or stall the estimate. Two scripts run rules of a megabyte, and compare the time for wide inputs and narrow ones. The times above were measured by hand.
+- Rules and paths are parsed correctly, with every pair of operators tried. A path's name reads back as that same path, unless it's been cut short.
+- Hostile rules don't crash the estimate, and its work grows as described above. Two scripts run rules of a megabyte, and compare the time for wide inputs and narrow ones. A test compares the memory that's allocated for few records and for many. The times above were measured by hand.
 
 Indexes and the depth of the stack are checked at run time, where a failure would be a panic and not a wrong bound.
