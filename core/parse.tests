@@ -107,6 +107,31 @@ test "deep nesting is refused before it can overflow the stack" {
   }
 }
 
+const too_deep = "the rule is nested more than 500 deep"
+
+test "each link of a chain is a level" {
+  (first, link) = each(("1", " - 1"), ("orders", ".x"), ("orders", "[0]"), ("orders", ".size()"))
+  expect parse(first + link.repeat(499)) succeeds
+  expect parse(first + link.repeat(500)) fails ParseError { message: too_deep, .. }
+}
+
+test "chains that are inside one another add up" {
+  chain = " - 1".repeat(300)
+  expect parse("(1{chain}){chain}") fails ParseError { message: too_deep, .. }
+  expect parse("1{chain} - (1{chain})") succeeds
+}
+
+test "a chain of two million operators is refused" {
+  refusal = {
+    _ = parse("1" + " - 1".repeat(2_000_000))
+    ""
+  } catch e {
+    e.message
+  }
+
+  expect refusal == too_deep
+}
+
 test "any run of tokens is read or refused, with no panic" (picks: List<u8>) {
   tokens = "a 1 . ( ) [ ] , \" \\ é - == => = let in if then else map".words().list()
   text = picks.map(pick => tokens[Int(pick) % tokens.size]).join(each("", " "))
