@@ -1,5 +1,7 @@
 // The tree of a rule. A host gets one from `parse`, or builds it from a syntax of its own.
 
+import ./value { highest }
+
 // Says where a node is in the rule's text, in bytes. It's only passed on to the breakdown.
 pub data Span { start: Size = 0, end: Size = 0 }
 
@@ -29,3 +31,16 @@ pub type Loop = map | filter | any | all
 
 // How deeply a rule may nest. Without a limit, a rule could overflow the stack.
 pub const max_rule_depth = 500
+
+// How many nodes are on the longest way down from this one.
+internal spec fn Node.depth(self) -> Int {
+  claim result >= 1
+
+  1 + match self {
+    :literal(_) | :name(_) => 0
+    :field(record, _) => record.node.depth()
+    :list(exprs) | :call(_, exprs) => highest(exprs.map(expr => expr.node.depth()))
+    :branch(a, b, c) => max(a.node.depth(), max(b.node.depth(), c.node.depth()))
+    :let(_, a, b) | :iterate(_, a, _, b) => max(a.node.depth(), b.node.depth())
+  }
+}

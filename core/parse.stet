@@ -28,6 +28,9 @@ const operators: List<(Text, Int)> = [
 const prefix_level = 6
 
 pub fn parse(text: Str) -> Expr fails ParseError {
+  // A host can recurse over any tree that it's given.
+  claim if succeeds { result.node.depth() <= max_rule_depth }
+
   var input = scan.new(text)
   rule = parse_expr(edit input) catch TooDeep(_) {
     fail input.error("the rule is nested more than {max_rule_depth} deep")

@@ -51,7 +51,7 @@ internal spec fn Value.largest(self, path: [Step]) -> Int {
   highest(@parts.map(held => if held.step == step { held.value.largest(path[1..]) } else { 0 }))
 }
 
-spec fn highest(sizes: [Int]) -> Int {
+internal spec fn highest(sizes: [Int]) -> Int {
   claim result >= 0 and every size in sizes { size <= result }
   claim result == 0 or any size in sizes { size == result }
 

@@ -1,4 +1,5 @@
-import costlimit { BadPath, Bound, NoSuchArgument, Span, estimate, parse }
+import costlimit { BadPath, Bound, NoSuchArgument, ParseError, Span, estimate, parse }
+import random
 import ./shop { estimated, shop }
 
 fn cost(rule: Str) -> Bound { estimated(rule).cost }
@@ -87,6 +88,39 @@ test "a rule or a value that nests too deeply is refused" {
   expect estimated("1" + " > 1".repeat(each(500, 100_000))) fails :rule_too_deep
   expect size("let x = 1 in {"let x = [x] in ".repeat(64)}x") == :at_most(1)
   expect estimated("let x = 1 in {"let x = [x] in ".repeat(65)}x") fails :lists_too_deep(_)
+}
+
+// Each of these puts one more level around a rule, which stands for the #.
+const wrappers: List<Text> = [
+  "#.x",
+  "#[0]",
+  "#.size()",
+  "#.any(x => 1)",
+  "size(#)",
+  "orders[#]",
+  "orders.contains(#)",
+  "orders.all(x => #)",
+  "(# > 1)",
+  "(1 > #)",
+  "(if # then 1 else 1)",
+  "(if 1 then # else 1)",
+  "(if 1 then 1 else #)",
+  "(let x = # in 1)",
+  "(let x = 1 in #)",
+]
+
+test "parse takes a tree of 500 levels, of any kinds, and refuses one more" (seed: u64) {
+  var rng = random.new(seed), text = "[1]"
+  for _ in 2..500 {
+    // Most are links of a chain, since the parser counts a pair of brackets as a level of its own.
+    text = wrappers[rng.below(if rng.below(4) == 0 { wrappers.size } else { 4 })].replace("#", text)
+  }
+
+  expect estimated(text).breakdown.map(part => part.depth).max() == 499
+  expect parse(wrappers[rng.below(wrappers.size)].replace("#", text)) fails ParseError {
+    message: "the rule is nested more than 500 deep",
+    ..,
+  }
 }
 
 test "a list's depth is counted through whatever may return it" {
