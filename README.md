@@ -70,7 +70,7 @@ That prints `200,502 steps, mostly in contains` and `it would pass with 24 order
 
 `largest_limit` returns `:up_to(n)`, `:not_needed` if the rule passes with no limit on that input, or `:impossible` if even 0 wouldn't pass.
 
-A rule may nest 500 deep, where each operator in a chain is a level, and may build lists that nest 64 deep. `parse` lets a longer chain through, so call `estimate` before any code of yours recurses over the tree.
+A rule may nest 500 deep, where each operator in a chain is a level, and may build lists that nest 64 deep. `parse` refuses a rule that's over 500 deep. If you build a tree yourself, call `estimate` before any code of yours recurses over it.
 
 **Limit a rule's length where rules come in.** An estimate's time is in proportion to that length, times the number of declared records that one value may be, as `x` may be three in `[a, b, c].map(x => …)`. A hostile rule can take up to about 900 times its length in memory. `largest_limit` walks the rule about 8 times plus once for each bit of its answer, and 70 times at most. It copies your declarations each time, which adds 0.5 s for 140,000 paths.
 
@@ -90,7 +90,7 @@ These are about calls that return an answer. They start from a rule's tree and a
 - **The offered limit passes, and no larger one does.** After `host.input(path, n)`, `estimate(host, rule).fits(budget)` is true for the n in `:up_to(n)`. With any other limit, if `estimate` answers, the rule fits when that limit is smaller, and doesn't when it's larger or there's none. Likewise it always fits after `:not_needed`, and never after `:impossible`. If you enforce n as well as your other limits, no evaluation goes over the budget.
 - **The breakdown adds up.** The own costs of its counted parts add up to the bound, even one that's too large or unbounded. `costliest` is one of those parts, and none has a higher own cost.
 
-`parse`, `estimate` and `largest_limit` are also proved to end, though not to end soon, or without a panic.
+No tree that `parse` returns is over 500 deep. `parse`, `estimate` and `largest_limit` are also proved to end, though not to end soon, or without a panic.
 
 ## What's only tested
 Random rules are run by a plain interpreter that counts its steps, and there are examples, for these:

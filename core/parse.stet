@@ -2,6 +2,7 @@
 
 import scan { ParseError, Scanner }
 import ./expr { Expr, Loop, Node, Span, max_rule_depth }
+import ./value { highest }
 
 const digits = ascii_set("0123456789")
 const name_bytes = ascii_set_where(c => c is 'a'..='z' | 'A'..='Z' | '0'..='9' | '_')
@@ -27,12 +28,16 @@ const operators: List<(Text, Int)> = [
 
 const prefix_level = 6
 
+// A chain is read in a loop, so a tree can be much deeper than the parser's recursion. Each
+// function that reads expressions raises its caller's `deepest` to their depth.
+type Depth = Int where 0 <= it <= max_rule_depth
+
 pub fn parse(text: Str) -> Expr fails ParseError {
   // A host can recurse over any tree that it's given.
   claim if succeeds { result.node.depth() <= max_rule_depth }
 
-  var input = scan.new(text)
-  rule = parse_expr(edit input) catch TooDeep(_) {
+  var input = scan.new(text), deepest: Depth = 0
+  rule = parse_expr(edit input, edit deepest) catch TooDeep(_) {
     fail input.error("the rule is nested more than {max_rule_depth} deep")
   }
 
@@ -41,18 +46,24 @@ pub fn parse(text: Str) -> Expr fails ParseError {
 }
 
 // Reads an expression, up to the first operator that binds no more tightly than `level`.
-fn parse_expr(edit input: Scanner, level: Int = 0) -> Expr {
+fn parse_expr(edit input: Scanner, edit deepest: Depth, level: Int = 0) -> Expr {
   claim input.remaining() <= old input.remaining()
+  claim if succeeds { deepest == max(old deepest, result.node.depth()) }
 
   max_depth max_rule_depth
 
   start = token_start(edit input)
-  var left = parse_operand(edit input)
+  var depth: Depth = 0
+  var left = parse_operand(edit input, edit depth)
   while eat_operator(edit input, level) is some((operator, its_level)) {
-    right = parse_expr(edit input, its_level)
+    invariant depth == left.node.depth()
+
+    right = parse_expr(edit input, edit depth, its_level)
+    depth = one_deeper(depth)
     left = ending_here(input, start, :call(operator, [left, right]))
   }
 
+  deepest = max(deepest, depth)
   left
 }
 
@@ -62,70 +73,83 @@ fn eat_operator(edit input: Scanner, level: Int) -> (Text, Int)? {
   if its_level > level and input.eat(operator) { (operator, its_level) } else { none }
 }
 
-fn parse_operand(edit input: Scanner) -> Expr {
+fn parse_operand(edit input: Scanner, edit deepest: Depth) -> Expr {
+  proved require deepest == 0
   claim input.remaining() <= old input.remaining()
+  claim if succeeds { deepest == result.node.depth() }
 
   start = token_start(edit input)
   for operator in ["!", "-"] {
     if not input.eat(operator) { continue }
-    operand = parse_expr(edit input, prefix_level)
+    operand = parse_expr(edit input, edit deepest, prefix_level)
+    deepest = one_deeper(deepest)
     return ending_here(input, start, :call(operator, [operand]))
   }
 
-  var operand = parse_primary(edit input)
+  var operand = parse_primary(edit input, edit deepest)
   loop {
+    invariant deepest == operand.node.depth()
+
     node: Node = if input.eat_token(".") {
-      parse_member(edit input, operand)
+      parse_member(edit input, edit deepest, operand)
     } else if input.eat_token("[") {
-      index = parse_expr(edit input)
+      index = parse_expr(edit input, edit deepest)
       input.expect_token("]")
       :call("[]", [operand, index])
     } else {
       return operand
     }
 
+    deepest = one_deeper(deepest)
     operand = ending_here(input, start, node)
   }
 }
 
 // Reads what follows a dot: a field, a loop, or a call whose first argument is `subject`.
-fn parse_member(edit input: Scanner, take subject: Expr) -> Node {
+fn parse_member(edit input: Scanner, edit deepest: Depth, take subject: Expr) -> Node {
+  proved require deepest == subject.node.depth()
   claim input.remaining() <= old input.remaining()
+  claim if succeeds { result.depth() == deepest + 1 }
 
   name = parse_word(edit input)
   if not input.eat_token("(") { return :field(subject, name) }
 
   kind = Loop.from_name(name) else {
-    var arguments = parse_items(edit input, ")")
+    var arguments = parse_items(edit input, edit deepest, ")")
     arguments.insert(0, subject)
     return :call(name, arguments)
   }
 
   item = parse_name(edit input)
   input.expect_token("=>")
-  body = parse_expr(edit input)
+  body = parse_expr(edit input, edit deepest)
   input.expect_token(")")
   :iterate(kind, subject, item, body)
 }
 
-fn parse_primary(edit input: Scanner) -> Expr {
+fn parse_primary(edit input: Scanner, edit deepest: Depth) -> Expr {
+  proved require deepest == 0
   claim input.remaining() <= old input.remaining()
+  claim if succeeds { deepest == result.node.depth() }
 
   start = token_start(edit input)
   if input.eat("(") {
-    inner = parse_expr(edit input)
+    inner = parse_expr(edit input, edit deepest)
     input.expect_token(")")
     return inner
   }
 
-  node = parse_node(edit input)
+  node = parse_node(edit input, edit deepest)
+  deepest = one_deeper(deepest)
   ending_here(input, start, node)
 }
 
-fn parse_node(edit input: Scanner) -> Node {
+fn parse_node(edit input: Scanner, edit deepest: Depth) -> Node {
+  proved require deepest == 0
   claim input.remaining() <= old input.remaining()
+  claim if succeeds { result.depth() == deepest + 1 }
 
-  if input.eat("[") { return :list(parse_items(edit input, "]")) }
+  if input.eat("[") { return :list(parse_items(edit input, edit deepest, "]")) }
   if input.eat("\"") { return :literal(:text(parse_string(edit input))) }
   if input.peek_byte() is some('0'..='9') { return :literal(:number(parse_number(edit input))) }
   if input.eat_keyword("true", name_bytes) { return :literal(:boolean(true)) }
@@ -134,34 +158,44 @@ fn parse_node(edit input: Scanner) -> Node {
   if input.eat_keyword("let", name_bytes) {
     name = parse_name(edit input)
     input.expect_token("=")
-    value = parse_expr(edit input)
-    return :let(name, value, parse_after(edit input, "in"))
+    value = parse_expr(edit input, edit deepest)
+    return :let(name, value, parse_after(edit input, edit deepest, "in"))
   }
 
   if input.eat_keyword("if", name_bytes) {
-    condition = parse_expr(edit input)
-    if_true = parse_after(edit input, "then")
-    return :branch(condition, if_true, parse_after(edit input, "else"))
+    condition = parse_expr(edit input, edit deepest)
+    if_true = parse_after(edit input, edit deepest, "then")
+    return :branch(condition, if_true, parse_after(edit input, edit deepest, "else"))
   }
 
   name = parse_name(edit input)
-  if input.eat_token("(") { :call(name, parse_items(edit input, ")")) } else { :name(name) }
+  if input.eat_token("(") {
+    :call(name, parse_items(edit input, edit deepest, ")"))
+  } else {
+    :name(name)
+  }
 }
 
-fn parse_after(edit input: Scanner, keyword: Str) -> Expr {
+fn parse_after(edit input: Scanner, edit deepest: Depth, keyword: Str) -> Expr {
   claim input.remaining() <= old input.remaining()
+  claim if succeeds { deepest == max(old deepest, result.node.depth()) }
 
   if not input.eat_keyword(keyword, name_bytes) { fail input.error("expected \"{keyword}\"") }
-  parse_expr(edit input)
+  parse_expr(edit input, edit deepest)
 }
 
 // Reads expressions with commas between them, and then the closing bracket.
-fn parse_items(edit input: Scanner, close: Str) -> List<Expr> {
+fn parse_items(edit input: Scanner, edit deepest: Depth, close: Str) -> List<Expr> {
   claim input.remaining() <= old input.remaining()
+  claim if succeeds {
+    deepest == max(old deepest, highest(result.map(item => item.node.depth())))
+  }
 
   var items = List<Expr>()
   while not input.eat_token(close) {
-    items.push(parse_expr(edit input))
+    invariant deepest == max(old deepest, highest(items.map(item => item.node.depth())))
+
+    items.push(parse_expr(edit input, edit deepest))
     if input.eat_token(",") { continue }
     input.expect_token(close)
     break
@@ -218,6 +252,9 @@ internal fn parse_string(edit input: Scanner) -> Text {
     })
   }
 }
+
+// The depth of a node whose deepest child has this one.
+fn one_deeper(depth: Depth) -> Depth { Depth.of(depth + 1) else fail TooDeep {} }
 
 fn token_start(edit input: Scanner) -> Size {
   _ = input.skip_to_token()

@@ -1,4 +1,4 @@
-import costlimit { BadPath, Bound, NoSuchArgument, ParseError, Span, estimate, parse }
+import costlimit { BadPath, Bound, Expr, NoSuchArgument, ParseError, Span, estimate, parse }
 import random
 import ./shop { estimated, shop }
 
@@ -85,7 +85,12 @@ test "what the host hasn't declared is refused, even where it would never run" {
 
 test "a rule or a value that nests too deeply is refused" {
   expect cost("1" + " > 1".repeat(499)) == :at_most(999)
-  expect estimated("1" + " > 1".repeat(each(500, 100_000))) fails :rule_too_deep
+
+  // `parse` would refuse this tree, but a host may build it.
+  var rule = parse("1")
+  for _ in 0..each(500, 100_000) { rule = Expr { node: :call(">", [rule, parse("1")]) } }
+  expect estimate(shop(), rule) fails :rule_too_deep
+
   expect size("let x = 1 in {"let x = [x] in ".repeat(64)}x") == :at_most(1)
   expect estimated("let x = 1 in {"let x = [x] in ".repeat(65)}x") fails :lists_too_deep(_)
 }
