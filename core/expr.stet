@@ -1,7 +1,5 @@
 // The tree of a rule. A host gets one from `parse`, or builds it from a syntax of its own.
 
-import ./value { highest }
-
 // Says where a node is in the rule's text, in bytes. It's only passed on to the breakdown.
 pub data Span { start: Size = 0, end: Size = 0 }
 
@@ -43,4 +41,12 @@ internal spec fn Node.depth(self) -> Int {
     :branch(a, b, c) => max(a.node.depth(), max(b.node.depth(), c.node.depth()))
     :let(_, a, b) | :iterate(_, a, _, b) => max(a.node.depth(), b.node.depth())
   }
+}
+
+internal spec fn highest(depths: [Int]) -> Int {
+  claim result >= 0 and every depth in depths { depth <= result }
+  claim result == 0 or any depth in depths { depth == result }
+
+  last = depths.last() else return 0
+  max(highest(depths[..depths.size - 1]), last)
 }

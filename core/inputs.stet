@@ -2,7 +2,7 @@
 
 import ./bound { Bound, Count }
 import ./path { Step, extend_path, name_of }
-import ./rank { Route, name_rank, suspected, unlimited }
+import ./rank { Route, covers, name_rank, suspected, unlimited }
 import ./value { Value }
 
 // A path that has been declared, or that leads to one.
@@ -172,6 +172,19 @@ internal proof fn no_fields(inputs: Inputs, at: Int, field: Text, route: Route, 
     == undeclared_rank(inputs.entry(at).name.value, :inside(:field(field), route), suspect)
 
   prove inputs.entry(at).part(:field(field)) is none
+}
+
+internal proof fn limits_hold(inputs: Inputs, path: [Step], value: Value, route: Route) {
+  about inputs.admits(path, value), value.most(route)
+  claim if inputs.admits(path, value) { covers(inputs.rank(path, route, ""), value.most(route)) }
+
+  if route is :inside(step, rest) and inputs.admits(path, value) {
+    prove every held in value.parts {
+      held.step != step or covers(inputs.rank(path + [step], rest, ""), held.value.most(rest))
+    } by {
+      limits_hold(inputs, path + [step], held.value, rest)
+    }
+  }
 }
 
 proof fn unlimited_admits(inputs: Inputs, path: [Step], value: Value) {

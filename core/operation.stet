@@ -7,7 +7,7 @@ import ./path { Step }
 import ./plain { Locals, Plain }
 import ./rank { Route, agrees }
 import ./shape { Shape }
-import ./value { Value, at_most_more }
+import ./value { Value }
 
 // An amount that's worked out from the arguments, which are numbered from 0. There's no
 // subtraction, so an amount never falls as a size grows. That's why it's enough to work it out at
@@ -135,18 +135,7 @@ internal fn Output.shape(self, inputs: Inputs, arguments: [Shape]) -> Shape {
 
   match self {
     :scalar => Shape.uniform(:at_most(0))
-    :at_most(size) => {
-      bound = size.bound(inputs, arguments)
-      prove every values: [Value], value: Value {
-        if all_fit(inputs, values, arguments) and @describes(values, value) {
-          value.is_under(bound)
-        }
-      } by {
-        if bound is :at_most(most) { at_most_more(value, size.amount(values), most) }
-      }
-
-      Shape.uniform(bound)
-    }
+    :at_most(size) => Shape.uniform(size.bound(inputs, arguments))
     :list(size, item) => Shape.list(size.bound(inputs, arguments), item.shape(inputs, arguments))
     :part(argument, path) => arguments[argument].at(inputs, path)
     :either(a, b) => a.shape(inputs, arguments).either(b.shape(inputs, arguments))

@@ -1,8 +1,7 @@
 // Reads a rule's text. README.md shows the syntax.
 
 import scan { ParseError, Scanner }
-import ./expr { Expr, Loop, Node, Span, max_rule_depth }
-import ./value { highest }
+import ./expr { Expr, Loop, Node, Span, highest, max_rule_depth }
 
 const digits = ascii_set("0123456789")
 const name_bytes = ascii_set_where(c => c is 'a'..='z' | 'A'..='Z' | '0'..='9' | '_')

@@ -29,6 +29,9 @@ internal spec fn agrees(actual: Int, expected: Int) -> Bool {
   actual == expected or (actual == unlimited() and expected == suspected())
 }
 
+// Whether a bound of this rank allows a count, which may be far past the largest Int.
+internal spec fn covers(bound: Int, count: Int) -> Bool { count <= bound or bound >= too_large() }
+
 // Leads from a value to those inside it. Unlike a path in the code, it can be of any length.
 internal spec type Route = here | inside(Step, Route)
 

@@ -6,8 +6,8 @@
 import ./bound { Bound }
 import ./inputs { Inputs, no_fields, undeclared_rank }
 import ./path { Step, extend_path }
-import ./rank { Route, agrees, along, rank, suspected, unlimited }
-import ./value { Value, at_most_more, within_at_most }
+import ./rank { Route, agrees, along, covers, rank, suspected, unlimited }
+import ./value { Value }
 
 // Covers a value's items or its fields all alike, and everything inside them.
 type Rest =
@@ -30,30 +30,14 @@ internal type Shape {
 // What a Shape means: whether a value, and everything inside it, is within its limits.
 internal spec fn Shape.admits(self, inputs: Inputs, value: Value) -> Bool {
   @size.allows(value.size)
-    and every held in value.parts { @admits_part(inputs, held.step, held.value) }
+    and every route: Route { covers(@rank(inputs, route, ""), value.most(route)) }
 }
 
-internal spec fn Shape.admits_part(self, inputs: Inputs, step: Step, value: Value) -> Bool {
-  if step is :item { return @items.admits(inputs, value) }
-  @fields.admits(value)
-    or any record in @records { inputs.admits(inputs.path(record) + [step], value) }
+internal spec fn Shape.admits_parts(self, inputs: Inputs, whole: Value, step: Step) -> Bool {
+  every held in whole.parts { held.step != step or @admits(inputs, held.value) }
 }
 
-spec fn Items.admits(self, inputs: Inputs, value: Value) -> Bool {
-  match self {
-    :listed(item) => item.admits(inputs, value)
-    :unlisted(rest) => rest.admits(value)
-  }
-}
-
-spec fn Rest.admits(self, value: Value) -> Bool {
-  match self {
-    :all(bound) => value.is_under(bound)
-    :undeclared(_) => true
-  }
-}
-
-// The same limits, a route at a time: the rank of the largest size that may be found along one.
+// The rank of the largest size that may be found along a route.
 internal spec fn Shape.rank(self, inputs: Inputs, route: Route, suspect: Text) -> Int {
   claim 0 <= result <= suspected()
 
@@ -101,7 +85,9 @@ internal fn Shape.uniform(bound: Bound) -> Shape {
     result.rank(inputs, route, suspect) == rank(bound, suspect)
   }
 
-  claim every inputs: Inputs, value: Value { result.admits(inputs, value) == value.is_under(bound) }
+  claim every inputs: Inputs, value: Value, most: Int {
+    if bound.allows(most) and value.is_at_most(most) { result.admits(inputs, value) }
+  }
 
   Shape { size: bound, items: :unlisted(:all(bound)), fields: :all(bound) }
 }
@@ -111,8 +97,6 @@ internal fn Shape.undeclared(take input: Text) -> Shape {
   claim every inputs: Inputs, route: Route, suspect: Text {
     result.rank(inputs, route, suspect) == undeclared_rank(old input, route, suspect)
   }
-
-  claim every inputs: Inputs, value: Value { result.admits(inputs, value) }
 
   name = Frozen.of(input)
   Shape {
@@ -141,12 +125,6 @@ spec fn inputs_rank(inputs: Inputs, positions: [Int], route: Route, suspect: Tex
 internal fn Shape.input(inputs: Inputs, positions: [Int]) -> Shape {
   claim every route: Route, suspect: Text {
     agrees(result.rank(inputs, route, suspect), inputs_rank(inputs, positions, route, suspect))
-  }
-
-  claim every at in positions {
-    every value: Value {
-      if inputs.admits(inputs.path(at), value) { result.admits(inputs, value) }
-    }
   }
 
   claim terminates
@@ -211,22 +189,10 @@ fn largest_size(inputs: Inputs, positions: [Int]) -> Bound {
     agrees(rank(result, suspect), inputs_rank(inputs, positions, :here, suspect))
   }
 
-  claim every at in positions {
-    every value: Value {
-      if inputs.admits(inputs.path(at), value) { result.allows(value.size) }
-    }
-  }
-
   var size: Bound = :at_most(0)
   for i, at in positions {
     invariant every suspect: Text {
       agrees(rank(size, suspect), inputs_rank(inputs, positions[..i], :here, suspect))
-    }
-
-    invariant every j in 0..i {
-      every value: Value {
-        if inputs.admits(inputs.path(positions[j]), value) { size.allows(value.size) }
-      }
     }
 
     size = size.larger(inputs.entry(at).size())
@@ -242,12 +208,6 @@ fn Items.input(inputs: Inputs, positions: [Int]) -> Items {
       result.rank(inputs, route, suspect),
       inputs_rank(inputs, positions, :inside(:item, route), suspect),
     )
-  }
-
-  claim every at in positions {
-    every value: Value {
-      if inputs.admits(inputs.path(at) + [:item], value) { result.admits(inputs, value) }
-    }
   }
 
   claim terminates
@@ -306,8 +266,10 @@ internal fn Shape.item(self) -> Shape {
     result.rank(inputs, route, suspect) == @rank(inputs, :inside(:item, route), suspect)
   }
 
-  claim every inputs: Inputs, value: Value {
-    result.admits(inputs, value) == @admits_part(inputs, :item, value)
+  claim every inputs: Inputs, whole: Value {
+    if @admits(inputs, whole) { result.admits_parts(inputs, whole, :item) }
+  } by {
+    parts_are_admitted(inputs, self, result, whole, :item)
   }
 
   item = match @items {
@@ -326,8 +288,10 @@ internal fn Shape.field(self, inputs: Inputs, name: Str) -> Shape {
     )
   }
 
-  claim every value: Value {
-    if @admits_part(inputs, :field(name), value) { result.admits(inputs, value) }
+  claim every whole: Value {
+    if @admits(inputs, whole) { result.admits_parts(inputs, whole, :field(name)) }
+  } by {
+    parts_are_admitted(inputs, self, result, whole, :field(name))
   }
 
   :all(bound) = @fields else return @fields.shape(:field(name))
@@ -364,8 +328,6 @@ internal fn Shape.at(self, inputs: Inputs, path: [Step]) -> Shape {
 
   claim every whole: Value, value: Value {
     if @admits(inputs, whole) and value.is_from(whole, path) { result.admits(inputs, value) }
-  } by {
-    within_is_admitted(inputs, self, value, whole)
   }
 
   claim every whole: Value {
@@ -421,12 +383,6 @@ fn Items.either(take self, other: Items) -> Items {
     )
   }
 
-  claim every inputs: Inputs, value: Value {
-    if (old self).admits(inputs, value) or other.admits(inputs, value) {
-      result.admits(inputs, value)
-    }
-  }
-
   decreases (@depth() + other.depth(), 0)
 
   match take self {
@@ -451,12 +407,6 @@ spec fn Items.depth(self) -> Int {
 }
 
 fn Rest.either(self, other: Rest) -> Rest {
-  claim every value: Value {
-    if @admits(value) or other.admits(value) { result.admits(value) }
-  } by {
-    if self is :all(:at_most(a)) and other is :all(:at_most(b)) { at_most_more(value, a, b) }
-  }
-
   match (self, other) {
     (:all(a), :all(b)) => :all(a.larger(b))
     (:undeclared(_), _) => self
@@ -464,49 +414,15 @@ fn Rest.either(self, other: Rest) -> Rest {
   }
 }
 
-proof fn within_is_admitted(inputs: Inputs, shape: Shape, value: Value, other: Value) {
-  claim if value.is_within(other) and shape.admits(inputs, other) { shape.admits(inputs, value) }
-
-  prove every held in value.parts {
-    every original in other.parts {
-      if held.value.is_within(original.value)
-          and shape.admits_part(inputs, held.step, original.value) {
-        shape.admits_part(inputs, held.step, held.value)
-      }
-    }
-  } by {
-    if shape.items is :listed(item) {
-      within_is_admitted(inputs, item.value, held.value, original.value)
-    }
-
-    if shape.items is :unlisted(:all(:at_most(most))) {
-      within_at_most(held.value, original.value, most)
-    }
-
-    prove every record in shape.records {
-      if inputs.admits(inputs.path(record) + [held.step], original.value)
-          and held.value.is_within(original.value) {
-        inputs.admits(inputs.path(record) + [held.step], held.value)
-      }
-    } by {
-      within_input(inputs, inputs.path(record) + [held.step], held.value, original.value)
-    }
+proof fn parts_are_admitted(inputs: Inputs, shape: Shape, part: Shape, whole: Value, step: Step) {
+  require shape.admits(inputs, whole)
+  require every route: Route {
+    agrees(part.rank(inputs, route, ""), shape.rank(inputs, :inside(step, route), ""))
   }
-}
 
-proof fn within_input(inputs: Inputs, path: [Step], value: Value, other: Value) {
-  claim if value.is_within(other) and inputs.admits(path, other) { inputs.admits(path, value) }
+  claim part.admits_parts(inputs, whole, step)
 
-  prove every held in value.parts {
-    every original in other.parts {
-      if held.value.is_within(original.value)
-          and inputs.admits(path + [held.step], original.value) {
-        inputs.admits(path + [held.step], held.value)
-      }
-    }
-  } by {
-    within_input(inputs, path + [held.step], held.value, original.value)
-  }
+  prove covers(part.rank(inputs, :here, ""), whole.most(:inside(step, :here)))
 }
 
 internal proof fn scalar_is_admitted(inputs: Inputs, shape: Shape, value: Value) {

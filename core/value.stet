@@ -1,7 +1,7 @@
 // The values that a rule works on, as the proofs see them. None of this runs.
 
-import ./bound { Bound }
 import ./path { Step }
+import ./rank { Route, along }
 
 // All that matters about a value is its size, and the items and fields that it holds. A size here
 // is a whole number with no upper limit.
@@ -21,10 +21,6 @@ internal spec fn Value.is_at_most(self, most: Int) -> Bool {
   @size <= most and every held in @parts { held.value.is_at_most(most) }
 }
 
-internal spec fn Value.is_under(self, bound: Bound) -> Bool {
-  if bound is :at_most(most) { @is_at_most(most) } else { true }
-}
-
 // Whether it's the other value, perhaps cut down or in another order.
 internal spec fn Value.is_within(self, other: Value) -> Bool {
   @size <= other.size and every held in @parts {
@@ -42,43 +38,52 @@ internal spec fn Value.is_from(self, whole: Value, path: [Step]) -> Bool {
   any held in whole.parts { held.step == step and @is_from(held.value, path[1..]) }
 }
 
-// The size of the largest value along a path, or 0 if there's none.
-internal spec fn Value.largest(self, path: [Step]) -> Int {
+// The size of the largest value along a route, or 0 if there's none.
+internal spec fn Value.most(self, route: Route) -> Int {
   claim result >= 0
-  decreases path.size
+  claim if route is :inside(step, rest) {
+    (every held in @parts { held.step != step or held.value.most(rest) <= result })
+      and (result == 0
+        or any held in @parts { held.step == step and held.value.most(rest) == result })
+  } else {
+    result == max(@size, 0)
+  }
 
-  step = path.first() else return max(@size, 0)
-  highest(@parts.map(held => if held.step == step { held.value.largest(path[1..]) } else { 0 }))
+  :inside(step, rest) = route else return max(@size, 0)
+  var most = 0
+  for held in @parts {
+    if held.step == step { most = max(most, held.value.most(rest)) }
+  }
+
+  most
 }
 
-internal spec fn highest(sizes: [Int]) -> Int {
-  claim result >= 0 and every size in sizes { size <= result }
-  claim result == 0 or any size in sizes { size == result }
+internal spec fn Value.largest(self, path: [Step]) -> Int { @most(along(path, :here)) }
 
-  last = sizes.last() else return 0
-  max(highest(sizes[..sizes.size - 1]), last)
-}
+internal proof fn at_most_everywhere(value: Value, most: Int, route: Route) {
+  about value.is_at_most(most), value.most(route)
+  claim if value.is_at_most(most) { value.most(route) <= max(most, 0) }
 
-internal proof fn at_most_more(value: Value, less: Int, more: Int) {
-  claim if less <= more and value.is_at_most(less) { value.is_at_most(more) }
-
-  prove every held in value.parts {
-    if less <= more and held.value.is_at_most(less) { held.value.is_at_most(more) }
-  } by {
-    at_most_more(held.value, less, more)
+  if route is :inside(_, rest) and value.is_at_most(most) {
+    prove every held in value.parts { held.value.most(rest) <= max(most, 0) } by {
+      at_most_everywhere(held.value, most, rest)
+    }
   }
 }
 
-internal proof fn within_at_most(value: Value, other: Value, most: Int) {
-  claim if value.is_within(other) and other.is_at_most(most) { value.is_at_most(most) }
+internal proof fn within_is_no_larger(value: Value, other: Value, route: Route) {
+  about value.is_within(other), value.most(route)
+  claim if value.is_within(other) { value.most(route) <= other.most(route) }
 
-  prove every held in value.parts {
-    every original in other.parts {
-      if held.value.is_within(original.value) and original.value.is_at_most(most) {
-        held.value.is_at_most(most)
+  if route is :inside(_, rest) {
+    prove every held in value.parts {
+      every original in other.parts {
+        if held.value.is_within(original.value) {
+          held.value.most(rest) <= original.value.most(rest)
+        }
       }
+    } by {
+      within_is_no_larger(held.value, original.value, rest)
     }
-  } by {
-    within_at_most(held.value, original.value, most)
   }
 }
