@@ -163,7 +163,7 @@ fn passes(host: Declarations, rule: Expr, path: [Step], limit: Count?, budget: B
     lower_limit_fits(host, changed, other, rule, path, limit, its_limit, budget)
   }
 
-  budget.covers(walked.tally.cost, walked.shape.size)
+  budget.covers(walked.tally.cost, walked.shape.size())
 }
 
 // A budget doesn't care which input a verdict names, so any suspect will do.

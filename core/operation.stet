@@ -109,8 +109,8 @@ internal fn Formula.bound(self, inputs: Inputs, arguments: [Shape]) -> Bound {
 
   match self {
     :constant(count) => :at_most(count)
-    :size(argument) => arguments[argument].size
-    :size_at(argument, path) => arguments[argument].at(inputs, path).size
+    :size(argument) => arguments[argument].size()
+    :size_at(argument, path) => arguments[argument].at(inputs, path).size()
     :sum(a, b) => a.bound(inputs, arguments).plus(b.bound(inputs, arguments))
     :product(a, b) => a.bound(inputs, arguments).times(b.bound(inputs, arguments))
     :max(a, b) => a.bound(inputs, arguments).larger(b.bound(inputs, arguments))

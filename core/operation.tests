@@ -1,15 +1,19 @@
-fn no_inputs() -> Inputs { Inputs.new() }
+fn inputs() -> Inputs {
+  var declared = Inputs.new()
+  declared.set_limit([:field("events")], none)
+  declared
+}
 
 // Ten texts of 80 bytes, a text of 3 bytes, and an input with no limit.
 fn arguments() -> List<Shape> {
   [
     Shape.list(:at_most(10), Shape.uniform(:at_most(80))),
     Shape.uniform(:at_most(3)),
-    Shape.undeclared("events"),
+    Shape.input(inputs(), "events") else panic("it's declared"),
   ]
 }
 
-fn bound_of(formula: Formula) -> Bound { formula.bound(no_inputs(), arguments()) }
+fn bound_of(formula: Formula) -> Bound { formula.bound(inputs(), arguments()) }
 
 expect bound_of(:sum(:constant(1), :product(:size(0), :size(1)))) == :at_most(31)
 expect bound_of(:max(:size(1), :size_at(0, [:item]))) == :at_most(80)
@@ -31,19 +35,20 @@ test "a bound that's too large isn't divided back into a small one" {
 
 test "an output carries the sizes of its items" {
   appended: Output = :list(:sum(:size(0), :constant(1)), :either(:part(0, [:item]), :part(1, [])))
-  shape = appended.shape(no_inputs(), arguments())
-  expect shape.size == :at_most(11) and shape.item().size == :at_most(80)
+  shape = appended.shape(inputs(), arguments())
+  expect shape.size() == :at_most(11) and shape.item().size() == :at_most(80)
   expect Output.at_most(:size(1))
-      .shape(no_inputs(), arguments())
-      .at(no_inputs(), [:item, :field("x")]).size
+      .shape(inputs(), arguments())
+      .at(inputs(), [:item, :field("x")])
+      .size()
     == :at_most(3)
-  expect Output.scalar.shape(no_inputs(), arguments()).size == :at_most(0)
+  expect Output.scalar.shape(inputs(), arguments()).size() == :at_most(0)
 }
 
 test "an operation needs just the arguments that it says" (cost: Formula, output: Output) {
   needed = Operation { cost, output }.arguments_needed()
   if needed > 100 { return }
   shapes = List.filled(needed, Shape.uniform(:at_most(2)))
-  expect cost.bound(no_inputs(), shapes) is not :unbounded(_)
-    and output.shape(no_inputs(), shapes).size is not :unbounded(_)
+  expect cost.bound(inputs(), shapes) is not :unbounded(_)
+    and output.shape(inputs(), shapes).size() is not :unbounded(_)
 }

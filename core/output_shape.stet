@@ -8,7 +8,7 @@ import ./shape { Shape }
 import ./value { Value }
 
 pub type OutputShape { pub readonly size: Bound, shape: Shape, inputs: Inputs }
-  claim @size == @shape.size
+  claim @size == @shape.size()
 
 internal spec fn OutputShape.admits(self, value: Value) -> Bool { @shape.admits(@inputs, value) }
 
@@ -17,7 +17,7 @@ internal spec fn OutputShape.rank(self, route: Route, suspect: Text) -> Int {
 }
 
 internal fn OutputShape.new(take inputs: Inputs, take shape: Shape) -> OutputShape {
-  OutputShape { size: shape.size, shape, inputs }
+  OutputShape { size: shape.size(), shape, inputs }
 }
 
 // Returns the shape of the value's items, or of one of its fields.

@@ -122,12 +122,12 @@ internal spec fn Walked.is_exact(self, plain: Plain, node: Node, locals: Locals)
 }
 
 internal spec fn Walked.adds_up(self, node: Node) -> Bool {
-  @tally.adds_up(node) and @tally.size == @shape.size
+  @tally.adds_up(node) and @tally.size == @shape.size()
 }
 
 // `inner` is what the children cost in all.
 fn walked(own: Bound, inner: Bound, take shape: Shape, take children: List<Tally>) -> Walked {
-  Walked { tally: Tally { own, cost: own.plus(inner), size: shape.size, children }, shape }
+  Walked { tally: Tally { own, cost: own.plus(inner), size: shape.size(), children }, shape }
 }
 
 const nothing: Bound = :at_most(0)
@@ -209,11 +209,7 @@ fn look_up(host: Declarations, scope: Scope, name: Str) -> Shape? {
     } else {
       look_up(host, outer.value, name)
     }
-    :empty => {
-      // An array here would be on the stack, which makes the recursion above twice as slow.
-      positions: List<Int> = [try host.inputs.find(name)]
-      Shape.input(host.inputs, positions)
-    }
+    :empty => Shape.input(host.inputs, name)
   }
 }
 
@@ -441,7 +437,7 @@ fn walk_loop(
   claim if succeeds { result.adds_up(:iterate(kind, source, name, body)) }
 
   collection = walk(host, scope, source)
-  passes = collection.shape.size
+  passes = collection.shape.size()
   item = collection.shape.item()
   pass = walk(host, Frozen.of(:local(name, item, scope)), body)
 
