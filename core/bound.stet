@@ -8,7 +8,18 @@ pub type Divisor = Int where it >= 1
 pub type Bound =
   | at_most(Count)
   | too_large  // Every input involved has a limit, but the arithmetic went past the largest Int.
-  | unbounded(Text)  // This holds the path of an input that has no limit.
+  | unbounded(Text)  // This holds the path of an input that needs a size limit.
+  | unbounded_total(Text)  // This holds the path of one that needs a total limit.
+
+// A value's total is its size, plus the totals of its items and fields.
+internal type Measure = size | total
+
+internal fn Measure.unbounded(self, take input: Text) -> Bound {
+  match self {
+    :size => :unbounded(input)
+    :total => :unbounded_total(input)
+  }
+}
 
 pub Bound is Shown {
   fn text(self) -> Text {
@@ -16,6 +27,7 @@ pub Bound is Shown {
       :at_most(count) => count.with_commas()
       :too_large => "too large to count"
       :unbounded(input) => "unbounded ({input} has no limit)"
+      :unbounded_total(input) => "unbounded ({input} has no total limit)"
     }
   }
 }
@@ -24,7 +36,7 @@ pub Bound is Shown {
 internal spec fn Bound.allows(self, count: Int) -> Bool {
   match self {
     :at_most(most) => count <= most
-    :too_large | :unbounded(_) => true
+    :too_large | :unbounded(_) | :unbounded_total(_) => true
   }
 }
 
@@ -34,11 +46,11 @@ pub fn Bound.is_within(self, limit: Int) -> Bool {
   self is :at_most(count) and count <= limit
 }
 
-// Any number is less than :too_large, which is less than :unbounded.
+// Any number is less than :too_large, which is less than either kind of unbounded.
 internal fn Bound.exceeds(self, other: Bound) -> Bool {
   match (self, other) {
-    (_, :unbounded(_)) => false
-    (:unbounded(_), _) => true
+    (_, :unbounded(_) | :unbounded_total(_)) => false
+    (:unbounded(_) | :unbounded_total(_), _) => true
     (_, :too_large) => false
     (:too_large, _) => true
     (:at_most(a), :at_most(b)) => a > b
@@ -63,7 +75,7 @@ internal fn Bound.plus(self, other: Bound) -> Bound {
   }
 
   claim if self is :at_most(a) and other is :at_most(b) { is_exact(result, a + b) }
-  claim every suspect: Text {
+  claim every suspect: Bound {
     agrees(rank(result, suspect), add(rank(self, suspect), rank(other, suspect)))
   }
 
@@ -78,7 +90,7 @@ internal fn Bound.times(self, other: Bound) -> Bound {
   }
 
   claim if self is :at_most(a) and other is :at_most(b) { is_exact(result, a * b) }
-  claim every suspect: Text {
+  claim every suspect: Bound {
     agrees(rank(result, suspect), multiply(rank(self, suspect), rank(other, suspect)))
   }
 
@@ -93,7 +105,7 @@ internal fn Bound.divided_by(self, divisor: Divisor) -> Bound {
     if n >= 0 and @allows(n) { result.allows(n.ceil_div(divisor)) }
   }
 
-  claim every suspect: Text {
+  claim every suspect: Bound {
     rank(result, suspect) == divide(rank(self, suspect), divisor)
   }
 
@@ -107,7 +119,7 @@ internal fn Bound.log2(self) -> Bound {
     if self is :at_most(count) { halvings_never_fall(n, count) }
   }
 
-  claim every suspect: Text { rank(result, suspect) == logarithm(rank(self, suspect)) }
+  claim every suspect: Bound { rank(result, suspect) == logarithm(rank(self, suspect)) }
 
   :at_most(count) = self else return self
   var left = Int(count), done = 0

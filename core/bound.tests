@@ -13,12 +13,12 @@ test "past the largest Int, a bound is too large and stays so" {
 }
 
 test "an unbounded input keeps its name, and the first one wins" {
-  events = Bound.unbounded("events")
+  events = each(Bound.unbounded("events"), Bound.unbounded_total("events"))
   other = each(Bound.at_most(3), Bound.too_large)
   expect events.plus(other) == events and other.plus(events) == events
   expect events.times(other) == events and other.times(events) == events
   expect events.smaller(other) == other
-  expect events.plus(:unbounded("users")) == events
+  expect events.plus(each(Measure.all).unbounded("users")) == events
 }
 
 test "zero times anything is zero" (bound: Bound) {
@@ -28,3 +28,4 @@ test "zero times anything is zero" (bound: Bound) {
 expect "{Bound.at_most(12_500)}" == "12,500"
 expect "{Bound.too_large}" == "too large to count"
 expect "{Bound.unbounded("events")}" == "unbounded (events has no limit)"
+expect "{Bound.unbounded_total("events")}" == "unbounded (events has no total limit)"

@@ -8,7 +8,7 @@ import ./expr { Expr }
 import ./output_shape { OutputShape }
 import ./path { Step }
 import ./plain { Plain }
-import ./rank { Route, agrees, level, suspected }
+import ./rank { Route, agrees, level, nobody, suspected, unlimited }
 import ./value { Value }
 import ./walk { RuleError, walk_rule }
 
@@ -40,13 +40,13 @@ pub fn estimate(host: Declarations, rule: Expr) -> Estimate fails RuleError {
 
   // The bounds are no higher than the plain definitions make them.
   claim if succeeds {
-    every suspect: Text { result.is_exact(Plain { host, suspect }, rule) }
+    every suspect: Bound { result.is_exact(Plain { host, suspect }, rule) }
   }
 
   // An unbounded verdict names an input that has no limit, and that the cost is worked out from.
-  claim if succeeds and result.cost is :unbounded(name) {
-    host.inputs.is_unlimited(name)
-      and Plain { host, suspect: name }.cost(rule.node, :empty) == suspected()
+  claim if succeeds and level(result.cost) == unlimited() {
+    host.inputs.is_unlimited(result.cost)
+      and Plain { host, suspect: result.cost }.cost(rule.node, :empty) == suspected()
   }
 
   // A rule that is a loop over such an input is unbounded, whatever its body is.
@@ -57,7 +57,7 @@ pub fn estimate(host: Declarations, rule: Expr) -> Estimate fails RuleError {
     result.cost is :unbounded(_)
   } by {
     if rule.node is :iterate(_, source, _, _) {
-      size_at_path(Plain { host, suspect: "" }, source, :here)
+      size_at_path(Plain { host, suspect: nobody }, source, :here)
     }
   }
 
@@ -75,7 +75,7 @@ pub fn estimate(host: Declarations, rule: Expr) -> Estimate fails RuleError {
   walked = walk_rule(host, rule)
   breakdown = break_down(rule, walked.tally)
   worst = costliest(breakdown) else panic("the whole rule is always counted")
-  prove walked.is_exact(Plain { host, suspect: "" }, rule.node, :empty)
+  prove walked.is_exact(Plain { host, suspect: nobody }, rule.node, :empty)
   output = OutputShape.new(host.inputs, walked.shape)
   Estimate { cost: walked.tally.cost, output, breakdown, costliest: worst }
 }

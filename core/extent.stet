@@ -26,7 +26,7 @@ internal type Extent {
 }
 
 // The rank of the largest size that may be found along a route.
-internal spec fn Extent.rank(self, inputs: Inputs, route: Route, suspect: Text) -> Int {
+internal spec fn Extent.rank(self, inputs: Inputs, route: Route, suspect: Bound) -> Int {
   claim 0 <= result <= suspected()
 
   match route {
@@ -37,7 +37,7 @@ internal spec fn Extent.rank(self, inputs: Inputs, route: Route, suspect: Text) 
   }
 }
 
-spec fn Items.rank(self, inputs: Inputs, route: Route, suspect: Text) -> Int {
+spec fn Items.rank(self, inputs: Inputs, route: Route, suspect: Bound) -> Int {
   claim 0 <= result <= suspected()
 
   match self {
@@ -46,14 +46,14 @@ spec fn Items.rank(self, inputs: Inputs, route: Route, suspect: Text) -> Int {
   }
 }
 
-spec fn Rest.rank(self, step: Step, route: Route, suspect: Text) -> Int {
+spec fn Rest.rank(self, step: Step, route: Route, suspect: Bound) -> Int {
   match self {
     :all(bound) => rank(bound, suspect)
     :undeclared(input) => undeclared_rank(input.value, :inside(step, route), suspect)
   }
 }
 
-spec fn records_rank(records: Set<Int>, inputs: Inputs, route: Route, suspect: Text) -> Int {
+spec fn records_rank(records: Set<Int>, inputs: Inputs, route: Route, suspect: Bound) -> Int {
   claim 0 <= result <= suspected()
   claim every record in records { inputs.rank(inputs.path(record), route, suspect) <= result }
   claim result == 0
@@ -69,7 +69,7 @@ spec fn records_rank(records: Set<Int>, inputs: Inputs, route: Route, suspect: T
 
 // Nothing in the value, at any depth, is larger than `bound`.
 internal fn Extent.uniform(bound: Bound) -> Extent {
-  claim every inputs: Inputs, route: Route, suspect: Text {
+  claim every inputs: Inputs, route: Route, suspect: Bound {
     result.rank(inputs, route, suspect) == rank(bound, suspect)
   }
 
@@ -78,7 +78,7 @@ internal fn Extent.uniform(bound: Bound) -> Extent {
 
 // The value is the input at `input`, and nothing is known about it.
 internal fn Extent.undeclared(take input: Text) -> Extent {
-  claim every inputs: Inputs, route: Route, suspect: Text {
+  claim every inputs: Inputs, route: Route, suspect: Bound {
     result.rank(inputs, route, suspect) == undeclared_rank(old input, route, suspect)
   }
 
@@ -91,7 +91,7 @@ internal fn Extent.undeclared(take input: Text) -> Extent {
 }
 
 // The rank of the largest limit along a route, in any of the inputs at `positions`.
-spec fn inputs_rank(inputs: Inputs, positions: [Int], route: Route, suspect: Text) -> Int {
+spec fn inputs_rank(inputs: Inputs, positions: [Int], route: Route, suspect: Bound) -> Int {
   claim 0 <= result <= suspected()
   claim every at in positions { inputs.rank(inputs.path(at), route, suspect) <= result }
   claim result == 0
@@ -107,7 +107,7 @@ spec fn inputs_rank(inputs: Inputs, positions: [Int], route: Route, suspect: Tex
 // The value is any of the inputs whose entries are at `positions`. They're joined a level at a
 // time, which is much quicker than making an Extent for each.
 internal fn Extent.input(inputs: Inputs, positions: [Int]) -> Extent {
-  claim every route: Route, suspect: Text {
+  claim every route: Route, suspect: Bound {
     agrees(result.rank(inputs, route, suspect), inputs_rank(inputs, positions, route, suspect))
   }
 
@@ -124,7 +124,7 @@ internal fn Extent.input(inputs: Inputs, positions: [Int]) -> Extent {
     extent = Extent { size, items, fields: :undeclared(inputs.entry(bare).name) }
 
     // A field that one of the inputs doesn't declare has no limit, whatever the others say.
-    prove every field: Text, route: Route, suspect: Text {
+    prove every field: Text, route: Route, suspect: Bound {
       agrees(
         extent.rank(inputs, :inside(:field(field), route), suspect),
         inputs_rank(inputs, positions, :inside(:field(field), route), suspect),
@@ -134,7 +134,7 @@ internal fn Extent.input(inputs: Inputs, positions: [Int]) -> Extent {
     }
 
     // The items agree too, so every route that goes inside the value does.
-    prove every step: Step, route: Route, suspect: Text {
+    prove every step: Step, route: Route, suspect: Bound {
       agrees(
         extent.rank(inputs, :inside(step, route), suspect),
         inputs_rank(inputs, positions, :inside(step, route), suspect),
@@ -143,7 +143,7 @@ internal fn Extent.input(inputs: Inputs, positions: [Int]) -> Extent {
       cases step
     }
 
-    prove every route: Route, suspect: Text {
+    prove every route: Route, suspect: Bound {
       agrees(extent.rank(inputs, route, suspect), inputs_rank(inputs, positions, route, suspect))
     } by {
       if route is :inside(step, rest) {
@@ -161,7 +161,7 @@ internal fn Extent.input(inputs: Inputs, positions: [Int]) -> Extent {
   }
 
   records = Set.of(positions)
-  prove every route: Route, suspect: Text {
+  prove every route: Route, suspect: Bound {
     records_rank(records, inputs, route, suspect) == inputs_rank(inputs, positions, route, suspect)
   }
 
@@ -169,13 +169,13 @@ internal fn Extent.input(inputs: Inputs, positions: [Int]) -> Extent {
 }
 
 fn largest_size(inputs: Inputs, positions: [Int]) -> Bound {
-  claim every suspect: Text {
+  claim every suspect: Bound {
     agrees(rank(result, suspect), inputs_rank(inputs, positions, :here, suspect))
   }
 
   var size: Bound = :at_most(0)
   for i, at in positions {
-    invariant every suspect: Text {
+    invariant every suspect: Bound {
       agrees(rank(size, suspect), inputs_rank(inputs, positions[..i], :here, suspect))
     }
 
@@ -187,7 +187,7 @@ fn largest_size(inputs: Inputs, positions: [Int]) -> Bound {
 
 fn Items.input(inputs: Inputs, positions: [Int]) -> Items {
   require not positions.is_empty()
-  claim every route: Route, suspect: Text {
+  claim every route: Route, suspect: Bound {
     agrees(
       result.rank(inputs, route, suspect),
       inputs_rank(inputs, positions, :inside(:item, route), suspect),
@@ -207,7 +207,7 @@ fn Items.input(inputs: Inputs, positions: [Int]) -> Items {
     items.push(entry.item else return :unlisted(:undeclared(entry.name)))
   }
 
-  prove every route: Route, suspect: Text {
+  prove every route: Route, suspect: Bound {
     inputs_rank(inputs, items, route, suspect)
       == inputs_rank(inputs, positions, :inside(:item, route), suspect)
   }
@@ -218,7 +218,7 @@ fn Items.input(inputs: Inputs, positions: [Int]) -> Items {
 
 internal fn Extent.list(size: Bound, item: Extent) -> Extent {
   claim result.size == size
-  claim every inputs: Inputs, step: Step, route: Route, suspect: Text {
+  claim every inputs: Inputs, step: Step, route: Route, suspect: Bound {
     result.rank(inputs, :inside(step, route), suspect)
       == if step is :item { item.rank(inputs, route, suspect) } else { 0 }
   }
@@ -234,7 +234,7 @@ fn Rest.extent(self, step: Step) -> Extent {
 }
 
 internal fn Extent.item(self) -> Extent {
-  claim every inputs: Inputs, route: Route, suspect: Text {
+  claim every inputs: Inputs, route: Route, suspect: Bound {
     result.rank(inputs, route, suspect) == @rank(inputs, :inside(:item, route), suspect)
   }
 
@@ -245,7 +245,7 @@ internal fn Extent.item(self) -> Extent {
 }
 
 internal fn Extent.field(self, inputs: Inputs, name: Str) -> Extent {
-  claim every route: Route, suspect: Text {
+  claim every route: Route, suspect: Bound {
     agrees(
       result.rank(inputs, route, suspect),
       @rank(inputs, :inside(:field(name), route), suspect),
@@ -270,7 +270,7 @@ internal fn Extent.field(self, inputs: Inputs, name: Str) -> Extent {
     positions.push(position)
   }
 
-  prove every route: Route, suspect: Text {
+  prove every route: Route, suspect: Bound {
     inputs_rank(inputs, positions, route, suspect)
       == records_rank(@records, inputs, :inside(:field(name), route), suspect)
   }
@@ -280,7 +280,7 @@ internal fn Extent.field(self, inputs: Inputs, name: Str) -> Extent {
 
 // Returns an Extent for a value that may have either this Extent or the other.
 internal fn Extent.either(take self, other: Extent) -> Extent {
-  claim every inputs: Inputs, route: Route, suspect: Text {
+  claim every inputs: Inputs, route: Route, suspect: Bound {
     agrees(
       result.rank(inputs, route, suspect),
       max((old self).rank(inputs, route, suspect), other.rank(inputs, route, suspect)),
@@ -301,7 +301,7 @@ internal fn Extent.either(take self, other: Extent) -> Extent {
 
 // It takes `self`, so that joining a long list's items doesn't copy all that's joined so far.
 fn Items.either(take self, other: Items) -> Items {
-  claim every inputs: Inputs, route: Route, suspect: Text {
+  claim every inputs: Inputs, route: Route, suspect: Bound {
     agrees(
       result.rank(inputs, route, suspect),
       max((old self).rank(inputs, route, suspect), other.rank(inputs, route, suspect)),

@@ -2,7 +2,7 @@
 
 import ./bound { Bound, Count }
 import ./path { Step, extend_path, name_of }
-import ./rank { Route, covers, name_rank, suspected, unlimited }
+import ./rank { Route, covers, nobody, rank, suspected, unlimited }
 import ./value { Value }
 
 // A path that has been declared, or that leads to one.
@@ -61,35 +61,41 @@ internal spec fn Inputs.admits(self, path: [Step], value: Value) -> Bool {
 
 spec data Steps { all: List<Step> }
 
-// Whether `name` is that of a path that has no limit.
-internal spec fn Inputs.is_unlimited(self, name: Text) -> Bool {
-  any path: Steps { @limit(path.all) is none and name_of(path.all) == name }
+// Whether a verdict asks for a limit that hasn't been declared.
+internal spec fn Inputs.is_unlimited(self, verdict: Bound) -> Bool {
+  any path: Steps {
+    @limit(path.all) is none and verdict == :unbounded(name_of(path.all))
+  }
 }
 
 proof fn unlimited_at(inputs: Inputs, path: Steps) {
-  claim if inputs.limit(path.all) is none { inputs.is_unlimited(name_of(path.all)) }
+  claim if inputs.limit(path.all) is none { inputs.is_unlimited(:unbounded(name_of(path.all))) }
 }
 
-internal spec fn Inputs.highest_rank(self, suspect: Text) -> Int {
+internal spec fn Inputs.highest_rank(self, suspect: Bound) -> Int {
   if @is_unlimited(suspect) { suspected() } else { unlimited() }
 }
 
 // The rank of the limit that's found by following `route` on from `path`.
-internal spec fn Inputs.rank(self, path: [Step], route: Route, suspect: Text) -> Int {
+internal spec fn Inputs.rank(self, path: [Step], route: Route, suspect: Bound) -> Int {
   claim 0 <= result <= @highest_rank(suspect) by { unlimited_at(self, Steps { all: path }) }
 
   match route {
-    :here => if @limit(path) is some(most) { most } else { name_rank(name_of(path), suspect) }
+    :here => if @limit(path) is some(most) {
+      most
+    } else {
+      rank(:unbounded(name_of(path)), suspect)
+    }
     :inside(step, rest) => @rank(path + [step], rest, suspect)
   }
 }
 
 // The same, inside the input called `name`, where nothing has a limit.
-internal spec fn undeclared_rank(name: Text, route: Route, suspect: Text) -> Int {
+internal spec fn undeclared_rank(name: Text, route: Route, suspect: Bound) -> Int {
   claim unlimited() <= result <= suspected()
 
   match route {
-    :here => name_rank(name, suspect)
+    :here => rank(:unbounded(name), suspect)
     :inside(step, rest) => undeclared_rank(extend_path(name, step), rest, suspect)
   }
 }
@@ -157,7 +163,7 @@ fn add_entry(edit entries: Entries, outer: [Step], step: Step) {
   entries[outer + [step]] = Frozen.of(Entry { name })
 }
 
-internal proof fn nothing_inside(inputs: Inputs, path: [Step], route: Route, suspect: Text) {
+internal proof fn nothing_inside(inputs: Inputs, path: [Step], route: Route, suspect: Bound) {
   about inputs.rank(path, route, suspect)
   claim if not inputs.entries.has(path) {
     inputs.rank(path, route, suspect) == undeclared_rank(name_of(path), route, suspect)
@@ -166,7 +172,7 @@ internal proof fn nothing_inside(inputs: Inputs, path: [Step], route: Route, sus
   if route is :inside(step, rest) { nothing_inside(inputs, path + [step], rest, suspect) }
 }
 
-internal proof fn no_fields(inputs: Inputs, at: Int, field: Text, route: Route, suspect: Text) {
+internal proof fn no_fields(inputs: Inputs, at: Int, field: Text, route: Route, suspect: Bound) {
   require 0 <= at < inputs.entries.size, inputs.entry(at).fields.is_empty()
   claim inputs.rank(inputs.path(at), :inside(:field(field), route), suspect)
     == undeclared_rank(inputs.entry(at).name.value, :inside(:field(field), route), suspect)
@@ -176,11 +182,13 @@ internal proof fn no_fields(inputs: Inputs, at: Int, field: Text, route: Route, 
 
 internal proof fn limits_hold(inputs: Inputs, path: [Step], value: Value, route: Route) {
   about inputs.admits(path, value), value.most(route)
-  claim if inputs.admits(path, value) { covers(inputs.rank(path, route, ""), value.most(route)) }
+  claim if inputs.admits(path, value) {
+    covers(inputs.rank(path, route, nobody), value.most(route))
+  }
 
   if route is :inside(step, rest) and inputs.admits(path, value) {
     prove every held in value.parts {
-      held.step != step or covers(inputs.rank(path + [step], rest, ""), held.value.most(rest))
+      held.step != step or covers(inputs.rank(path + [step], rest, nobody), held.value.most(rest))
     } by {
       limits_hold(inputs, path + [step], held.value, rest)
     }

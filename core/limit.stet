@@ -7,7 +7,7 @@ import ./evaluation { Run }
 import ./expr { Expr }
 import ./path { BadPath, Step, parse_path }
 import ./plain { Plain }
-import ./rank { Route }
+import ./rank { Route, nobody }
 import ./rising { cost_rises, is_below, is_no_higher, limit_rises, size_rises }
 import ./value { Value }
 import ./walk { RuleError, walk_rule }
@@ -77,7 +77,7 @@ fn fits_with(host: Declarations, rule: Expr, input: Str, limit: Count?, budget: 
   var changed = copy host
   changed.input(input, limit)
   found = estimate(changed, rule) catch _ { return none }
-  prove found.is_exact(Plain { host: changed, suspect: "" }, rule)
+  prove found.is_exact(Plain { host: changed, suspect: nobody }, rule)
   prove found.fits(budget) == fits_plainly(changed, rule, budget)
   found.fits(budget)
 }
@@ -148,7 +148,7 @@ fn passes(host: Declarations, rule: Expr, path: [Step], limit: Count?, budget: B
 
   changed = host.with_limit(path, limit)
   walked = walk_rule(changed, rule)
-  prove walked.is_exact(Plain { host: changed, suspect: "" }, rule.node, :empty)
+  prove walked.is_exact(Plain { host: changed, suspect: nobody }, rule.node, :empty)
   prove every its_limit: Count?, other: Declarations {
     if other.differs_only_at(host, path, its_limit) {
       (not is_no_higher(its_limit, limit)
@@ -168,7 +168,7 @@ fn passes(host: Declarations, rule: Expr, path: [Step], limit: Count?, budget: B
 
 // A budget doesn't care which input a verdict names, so any suspect will do.
 spec fn fits_plainly(host: Declarations, rule: Expr, budget: Budget) -> Bool {
-  plain = Plain { host, suspect: "" }
+  plain = Plain { host, suspect: nobody }
   plain.cost(rule.node, :empty) <= budget.cost
     and if budget.output_size is some(most) {
       plain.size(rule.node, :empty, :here) <= most
@@ -193,12 +193,23 @@ proof fn lower_limit_fits(
   }
 
   if is_no_higher(less, more) {
-    below = Plain { host: low, suspect: "" }
-    above = Plain { host: high, suspect: "" }
+    below = Plain { host: low, suspect: nobody }
+    above = Plain { host: high, suspect: nobody }
     prove every name: Text, route: Route {
-      low.inputs.rank([:field(name)], route, "") <= high.inputs.rank([:field(name)], route, "")
+      low.inputs.rank([:field(name)], route, nobody)
+        <= high.inputs.rank([:field(name)], route, nobody)
     } by {
-      limit_rises(host.inputs, low.inputs, high.inputs, path, less, more, [:field(name)], route, "")
+      limit_rises(
+        host.inputs,
+        low.inputs,
+        high.inputs,
+        path,
+        less,
+        more,
+        [:field(name)],
+        route,
+        nobody,
+      )
     }
 
     cost_rises(below, above, rule.node, :empty)

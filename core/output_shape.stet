@@ -12,7 +12,7 @@ pub type OutputShape { pub readonly size: Bound, shape: Shape, inputs: Inputs }
 
 internal spec fn OutputShape.admits(self, value: Value) -> Bool { @shape.admits(@inputs, value) }
 
-internal spec fn OutputShape.rank(self, route: Route, suspect: Text) -> Int {
+internal spec fn OutputShape.rank(self, route: Route, suspect: Bound) -> Int {
   @shape.rank(@inputs, route, suspect)
 }
 
@@ -29,7 +29,7 @@ pub fn OutputShape.at(self, path: [Step]) -> OutputShape {
     if @admits(whole) { result.size.allows(whole.largest(path)) }
   }
 
-  claim every suspect: Text {
+  claim every suspect: Bound {
     agrees(rank(result.size, suspect), @rank(along(path, :here), suspect))
   }
 

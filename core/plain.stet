@@ -14,7 +14,7 @@ import ./shape { Shape }
 // The names in scope, innermost first. Each stands for an expression's value, or for its items.
 internal spec type Locals = empty | value(Text, Expr, Locals) | item(Text, Expr, Locals)
 
-internal data Plain { host: Declarations, suspect: Text }
+internal data Plain { host: Declarations, suspect: Bound }
 
 internal spec fn Plain.cost(self, node: Node, locals: Locals) -> Int {
   claim 0 <= result <= @host.inputs.highest_rank(@suspect)

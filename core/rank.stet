@@ -1,8 +1,8 @@
 // Puts bounds on one scale of whole numbers, so that proofs can compare them. None of this runs.
 //
 // A number is its own rank. Above the numbers come "too large", and then an input with no limit.
-// One such input, the suspect, ranks above all the others. Its rank carries through the arithmetic
-// below, so an amount that ends up with that rank was worked out from the suspect's size.
+// One such verdict, the suspect, ranks above the others. Its rank carries through the arithmetic
+// below, so an amount that ends up with that rank was worked out from the suspect.
 
 import ./bound { Bound, Divisor, halvings }
 import ./path { Step }
@@ -11,15 +11,14 @@ internal spec fn too_large() -> Int { Int.max_value() + 1 }
 internal spec fn unlimited() -> Int { too_large() + 1 }
 internal spec fn suspected() -> Int { too_large() + 2 }
 
-internal spec fn name_rank(input: Text, suspect: Text) -> Int {
-  if input == suspect { suspected() } else { unlimited() }
-}
+// The suspect, where it doesn't matter which input a bound names.
+internal const nobody: Bound = :too_large
 
-internal spec fn rank(bound: Bound, suspect: Text) -> Int {
+internal spec fn rank(bound: Bound, suspect: Bound) -> Int {
   match bound {
     :at_most(count) => count
     :too_large => too_large()
-    :unbounded(input) => name_rank(input, suspect)
+    :unbounded(_) | :unbounded_total(_) => if bound == suspect { suspected() } else { unlimited() }
   }
 }
 
@@ -70,7 +69,7 @@ internal spec fn logarithm(a: Int) -> Int {
 }
 
 // A bound's rank, where it doesn't matter which input it names.
-internal spec fn level(bound: Bound) -> Int { min(rank(bound, ""), unlimited()) }
+internal spec fn level(bound: Bound) -> Int { min(rank(bound, nobody), unlimited()) }
 
 internal proof fn distributes(times: Int, a: Int, b: Int) {
   claim if times >= 0 and a >= 0 and b >= 0 {

@@ -1,7 +1,7 @@
 // Proves that no bound falls when a limit rises, which is why a search can find the largest limit
 // that passes. There's a lemma for each of the definitions in plain.stet.
 
-import ./bound { Count, halvings_never_fall }
+import ./bound { Bound, Count, halvings_never_fall }
 import ./expr { Expr, Node }
 import ./inputs { Inputs, is_changed }
 import ./operation { Formula, Output }
@@ -31,7 +31,7 @@ internal proof fn limit_rises(
   more: Count?,
   at: [Step],
   route: Route,
-  suspect: Text,
+  suspect: Bound,
 ) {
   require is_changed(host, low, path, less),
     is_changed(host, high, path, more),

@@ -4,7 +4,7 @@ import ./bound { Bound }
 import ./extent { Extent }
 import ./inputs { Inputs }
 import ./path { Step }
-import ./rank { Route, agrees, along, covers, rank }
+import ./rank { Route, agrees, along, covers, nobody, rank }
 import ./value { Value }
 
 internal type Shape {
@@ -17,7 +17,7 @@ internal fn Shape.size(self) -> Bound { @sizes.size }
 // What a Shape means: whether a value, and everything inside it, is within its limits.
 internal spec fn Shape.admits(self, inputs: Inputs, value: Value) -> Bool {
   @size().allows(value.size)
-    and every route: Route { covers(@rank(inputs, route, ""), value.most(route)) }
+    and every route: Route { covers(@rank(inputs, route, nobody), value.most(route)) }
 }
 
 internal spec fn Shape.admits_parts(self, inputs: Inputs, whole: Value, step: Step) -> Bool {
@@ -25,13 +25,13 @@ internal spec fn Shape.admits_parts(self, inputs: Inputs, whole: Value, step: St
 }
 
 // The rank of the largest size that may be found along a route.
-internal spec fn Shape.rank(self, inputs: Inputs, route: Route, suspect: Text) -> Int {
+internal spec fn Shape.rank(self, inputs: Inputs, route: Route, suspect: Bound) -> Int {
   @sizes.rank(inputs, route, suspect)
 }
 
 // Nothing in the value, at any depth, is larger than `bound`.
 internal fn Shape.uniform(bound: Bound) -> Shape {
-  claim every inputs: Inputs, route: Route, suspect: Text {
+  claim every inputs: Inputs, route: Route, suspect: Bound {
     result.rank(inputs, route, suspect) == rank(bound, suspect)
   }
 
@@ -45,7 +45,7 @@ internal fn Shape.uniform(bound: Bound) -> Shape {
 // Returns the Shape of the input called `name`, if there is one.
 internal fn Shape.input(inputs: Inputs, name: Str) -> Shape? {
   claim if result is some(shape) {
-    every route: Route, suspect: Text {
+    every route: Route, suspect: Bound {
       agrees(shape.rank(inputs, route, suspect), inputs.rank([:field(name)], route, suspect))
     }
   }
@@ -63,7 +63,7 @@ internal fn Shape.input(inputs: Inputs, name: Str) -> Shape? {
 
 internal fn Shape.list(size: Bound, item: Shape) -> Shape {
   claim result.size() == size
-  claim every inputs: Inputs, step: Step, route: Route, suspect: Text {
+  claim every inputs: Inputs, step: Step, route: Route, suspect: Bound {
     result.rank(inputs, :inside(step, route), suspect)
       == if step is :item { item.rank(inputs, route, suspect) } else { 0 }
   }
@@ -79,7 +79,7 @@ internal fn Shape.list(size: Bound, item: Shape) -> Shape {
 }
 
 internal fn Shape.item(self) -> Shape {
-  claim every inputs: Inputs, route: Route, suspect: Text {
+  claim every inputs: Inputs, route: Route, suspect: Bound {
     result.rank(inputs, route, suspect) == @rank(inputs, :inside(:item, route), suspect)
   }
 
@@ -93,7 +93,7 @@ internal fn Shape.item(self) -> Shape {
 }
 
 internal fn Shape.field(self, inputs: Inputs, name: Str) -> Shape {
-  claim every route: Route, suspect: Text {
+  claim every route: Route, suspect: Bound {
     agrees(
       result.rank(inputs, route, suspect),
       @rank(inputs, :inside(:field(name), route), suspect),
@@ -111,7 +111,7 @@ internal fn Shape.field(self, inputs: Inputs, name: Str) -> Shape {
 
 // Returns the Shape of the values that are found along `path`.
 internal fn Shape.at(self, inputs: Inputs, path: [Step]) -> Shape {
-  claim every route: Route, suspect: Text {
+  claim every route: Route, suspect: Bound {
     agrees(result.rank(inputs, route, suspect), @rank(inputs, along(path, route), suspect))
   }
 
@@ -137,7 +137,7 @@ internal fn Shape.at(self, inputs: Inputs, path: [Step]) -> Shape {
 
 // Returns a Shape for a value that may have either this Shape or the other.
 internal fn Shape.either(take self, other: Shape) -> Shape {
-  claim every inputs: Inputs, route: Route, suspect: Text {
+  claim every inputs: Inputs, route: Route, suspect: Bound {
     agrees(
       result.rank(inputs, route, suspect),
       max((old self).rank(inputs, route, suspect), other.rank(inputs, route, suspect)),
@@ -156,12 +156,12 @@ internal fn Shape.either(take self, other: Shape) -> Shape {
 proof fn parts_are_admitted(inputs: Inputs, shape: Shape, part: Shape, whole: Value, step: Step) {
   require shape.admits(inputs, whole)
   require every route: Route {
-    agrees(part.rank(inputs, route, ""), shape.rank(inputs, :inside(step, route), ""))
+    agrees(part.rank(inputs, route, nobody), shape.rank(inputs, :inside(step, route), nobody))
   }
 
   claim part.admits_parts(inputs, whole, step)
 
-  prove covers(part.rank(inputs, :here, ""), whole.most(:inside(step, :here)))
+  prove covers(part.rank(inputs, :here, nobody), whole.most(:inside(step, :here)))
 }
 
 internal proof fn scalar_is_admitted(inputs: Inputs, shape: Shape, value: Value) {

@@ -51,6 +51,7 @@ test "the counted parts add up to the bound, or lead to an input with no limit" 
       if paths.find(input) is some(i) { expect limits[i] is none }
       expect found.costliest.own_cost == found.cost
     }
+    :unbounded_total(_) => panic("no cost depends on a total")
     :too_large => panic("these rules and limits are small")
   }
 }
