@@ -53,7 +53,7 @@ pub fn estimate(host: Declarations, rule: Expr) -> Estimate fails RuleError {
   claim if succeeds
       and rule.node is :iterate(_, source, _, _)
       and path_of(source) is some(path)
-      and host.inputs.limit(path) is none {
+      and host.inputs.sizes.limit(path) is none {
     result.cost is :unbounded(_)
   } by {
     if rule.node is :iterate(_, source, _, _) {

@@ -55,13 +55,17 @@ spec fn Rest.rank(self, step: Step, route: Route, suspect: Bound) -> Int {
 
 spec fn records_rank(records: Set<Int>, inputs: Inputs, route: Route, suspect: Bound) -> Int {
   claim 0 <= result <= suspected()
-  claim every record in records { inputs.rank(inputs.path(record), route, suspect) <= result }
-  claim result == 0
-    or any record in records { inputs.rank(inputs.path(record), route, suspect) == result }
+  claim every record in records {
+    inputs.rank(inputs.sizes.path(record), route, suspect) <= result
+  }
+
+  claim result == 0 or any record in records {
+    inputs.rank(inputs.sizes.path(record), route, suspect) == result
+  }
 
   var most = 0
   for record in records {
-    most = max(most, inputs.rank(inputs.path(record), route, suspect))
+    most = max(most, inputs.rank(inputs.sizes.path(record), route, suspect))
   }
 
   most
@@ -93,14 +97,14 @@ internal fn Extent.undeclared(take input: Text) -> Extent {
 // The rank of the largest limit along a route, in any of the inputs at `positions`.
 spec fn inputs_rank(inputs: Inputs, positions: [Int], route: Route, suspect: Bound) -> Int {
   claim 0 <= result <= suspected()
-  claim every at in positions { inputs.rank(inputs.path(at), route, suspect) <= result }
+  claim every at in positions { inputs.rank(inputs.sizes.path(at), route, suspect) <= result }
   claim result == 0
-    or any at in positions { inputs.rank(inputs.path(at), route, suspect) == result }
+    or any at in positions { inputs.rank(inputs.sizes.path(at), route, suspect) == result }
 
   last = positions.last() else return 0
   max(
     inputs_rank(inputs, positions[..positions.size - 1], route, suspect),
-    inputs.rank(inputs.path(last), route, suspect),
+    inputs.rank(inputs.sizes.path(last), route, suspect),
   )
 }
 
@@ -114,14 +118,14 @@ internal fn Extent.input(inputs: Inputs, positions: [Int]) -> Extent {
   claim terminates
 
   // Each entry comes after the one that leads to it.
-  decreases (inputs.entries.size - (positions.first() else inputs.entries.size), 1)
+  decreases (inputs.sizes.entries.size - (positions.first() else inputs.sizes.entries.size), 1)
 
   if positions.is_empty() { return Extent.uniform(:at_most(0)) }
 
   size = largest_size(inputs, positions)
   items = Items.input(inputs, positions)
-  if positions.first_where(at => inputs.entry(at).fields.is_empty()) is some(bare) {
-    extent = Extent { size, items, fields: :undeclared(inputs.entry(bare).name) }
+  if positions.first_where(at => inputs.sizes.entry(at).fields.is_empty()) is some(bare) {
+    extent = Extent { size, items, fields: :undeclared(inputs.sizes.entry(bare).name) }
 
     // A field that one of the inputs doesn't declare has no limit, whatever the others say.
     prove every field: Text, route: Route, suspect: Bound {
@@ -179,7 +183,7 @@ fn largest_size(inputs: Inputs, positions: [Int]) -> Bound {
       agrees(rank(size, suspect), inputs_rank(inputs, positions[..i], :here, suspect))
     }
 
-    size = size.larger(inputs.entry(at).size())
+    size = size.larger(inputs.sizes.entry(at).size())
   }
 
   size
@@ -195,15 +199,17 @@ fn Items.input(inputs: Inputs, positions: [Int]) -> Items {
   }
 
   claim terminates
-  decreases (inputs.entries.size - positions[0], 0)
+  decreases (inputs.sizes.entries.size - positions[0], 0)
 
   var items = List<Int>()
   for i, at in positions {
     invariant items.size == i
     invariant if i > 0 { items[0] > positions[0] }
-    invariant every j in 0..i { inputs.path(items[j]) == inputs.path(positions[j]) + [:item] }
+    invariant every j in 0..i {
+      inputs.sizes.path(items[j]) == inputs.sizes.path(positions[j]) + [:item]
+    }
 
-    entry = inputs.entry(at)
+    entry = inputs.sizes.entry(at)
     items.push(entry.item else return :unlisted(:undeclared(entry.name)))
   }
 
@@ -256,15 +262,18 @@ internal fn Extent.field(self, inputs: Inputs, name: Str) -> Extent {
   var positions = List<Int>()
   for record in @records {
     invariant every done in @records {
-      _rest.has(done)
-        or any at in positions { inputs.path(at) == inputs.path(done) + [:field(name)] }
+      _rest.has(done) or any at in positions {
+        inputs.sizes.path(at) == inputs.sizes.path(done) + [:field(name)]
+      }
     }
 
     invariant every at in positions {
-      any done in @records { inputs.path(at) == inputs.path(done) + [:field(name)] }
+      any done in @records {
+        inputs.sizes.path(at) == inputs.sizes.path(done) + [:field(name)]
+      }
     }
 
-    entry = inputs.entry(record)
+    entry = inputs.sizes.entry(record)
     position = entry.fields.get(name)
       else return Extent.undeclared(extend_path(entry.name.value, :field(name)))
     positions.push(position)

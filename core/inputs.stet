@@ -2,60 +2,15 @@
 
 import ./bound { Bound, Count }
 import ./path { Step, extend_path, name_of }
+import ./path_limits { PathLimits }
 import ./rank { Route, covers, nobody, rank, suspected, unlimited }
 import ./value { Value }
 
-// A path that has been declared, or that leads to one.
-internal data Entry {
-  name: Frozen<Text>,
-  limit: Count? = none,
-  item: Int? = none,               // The position of its items' entry.
-  fields: Map<Text, Int> = Map(),  // The position of each field's entry.
-}
-
-internal fn Entry.size(self) -> Bound {
-  if @limit is some(most) { :at_most(most) } else { :unbounded(@name.value) }
-}
-
-internal spec fn Entry.part(self, step: Step) -> Int? {
-  match step {
-    :item => @item
-    :field(name) => @fields.get(name)
-  }
-}
-
-type Entries = Map<List<Step>, Frozen<Entry>>
-
-// It's shared, since each estimate keeps a copy. The first entry has all the inputs as its fields.
-internal type Inputs { internal readonly entries: Frozen<Entries> }
-  claim is_linked(@entries.value)
-
-// Each entry can be reached from the first, so a search may stop where the entries do.
-spec fn is_linked(entries: Entries) -> Bool {
-  entries.position([]) == 0
-    and (every path, _ in entries { path.size == 0 or entries.has(path[..path.size - 1]) })
-    and (every i in 0..entries.size {
-      if entries.entry_list()[i].value.item is some(item) { item > i } else { true }
-    })
-    and (every path, entry in entries { entry.name.value == name_of(path) })
-    and every path, entry in entries {
-      every step: Step { entry.part(step) == entries.position(path + [step]) }
-    }
-}
-
-spec fn limit_in(entries: Entries, path: [Step]) -> Count? {
-  if entries.get(path) is some(entry) { entry.limit } else { none }
-}
-
-internal spec fn Inputs.limit(self, path: [Step]) -> Count? { limit_in(@entries.value, path) }
-
-internal spec fn Inputs.path(self, position: Int) -> [Step] {
-  if 0 <= position < @entries.size { @entries.entry_list()[position].key } else { [] }
-}
+internal type Inputs { internal readonly sizes: PathLimits }
 
 // What the limits mean: whether a value at `path`, and everything inside it, is within them.
 internal spec fn Inputs.admits(self, path: [Step], value: Value) -> Bool {
-  (if @limit(path) is some(most) { value.size <= most } else { true })
+  (if @sizes.limit(path) is some(most) { value.size <= most } else { true })
     and every held in value.parts { @admits(path + [held.step], held.value) }
 }
 
@@ -64,12 +19,14 @@ spec data Steps { all: List<Step> }
 // Whether a verdict asks for a limit that hasn't been declared.
 internal spec fn Inputs.is_unlimited(self, verdict: Bound) -> Bool {
   any path: Steps {
-    @limit(path.all) is none and verdict == :unbounded(name_of(path.all))
+    @sizes.limit(path.all) is none and verdict == :unbounded(name_of(path.all))
   }
 }
 
 proof fn unlimited_at(inputs: Inputs, path: Steps) {
-  claim if inputs.limit(path.all) is none { inputs.is_unlimited(:unbounded(name_of(path.all))) }
+  claim if inputs.sizes.limit(path.all) is none {
+    inputs.is_unlimited(:unbounded(name_of(path.all)))
+  }
 }
 
 internal spec fn Inputs.highest_rank(self, suspect: Bound) -> Int {
@@ -81,7 +38,7 @@ internal spec fn Inputs.rank(self, path: [Step], route: Route, suspect: Bound) -
   claim 0 <= result <= @highest_rank(suspect) by { unlimited_at(self, Steps { all: path }) }
 
   match route {
-    :here => if @limit(path) is some(most) {
+    :here => if @sizes.limit(path) is some(most) {
       most
     } else {
       rank(:unbounded(name_of(path)), suspect)
@@ -101,71 +58,25 @@ internal spec fn undeclared_rank(name: Text, route: Route, suspect: Bound) -> In
 }
 
 internal fn Inputs.new() -> Inputs {
-  claim every path: [Step] { result.limit(path) is none }
+  claim every path: [Step] { result.sizes.limit(path) is none }
   claim every value: Value { result.admits([], value) } by { unlimited_admits(result, [], value) }
 
-  var entries = Entries()
-  entries[[]] = Frozen.of(Entry { name: Frozen.of("") })
-  Inputs { entries: Frozen.of(entries) }
+  Inputs { sizes: PathLimits.new() }
 }
 
-internal fn Inputs.entry(self, position: Int) -> read Entry { @entries.value_at(position).value }
-
-// Returns the position of an input's entry.
-internal fn Inputs.find(self, name: Str) -> Int? {
-  claim result == @entries.position([:field(name)])
-
-  @entry(0).fields.get(name)
-}
-
-// Sets the limit on the values along `path`, or removes it, and leaves all the others alone.
 internal fn Inputs.set_limit(edit self, path: [Step], limit: Count?) {
   claim is_changed(old self, self, path, limit)
 
-  @entries.edit_value((edit entries) => set_limit_in(edit entries, path, limit))
+  @sizes.set_limit(path, limit)
 }
 
 internal spec fn is_changed(before: Inputs, after: Inputs, path: [Step], limit: Count?) -> Bool {
-  every other: [Step] {
-    after.limit(other) == if other == path { limit } else { before.limit(other) }
-  }
-}
-
-fn set_limit_in(edit entries: Entries, path: [Step], limit: Count?) {
-  proved require is_linked(entries)
-  claim is_linked(entries)
-  claim every other: [Step] {
-    limit_in(entries, other) == if other == path { limit } else { limit_in(old entries, other) }
-  }
-
-  for i, step in path {
-    invariant is_linked(entries) and entries.has(path[..i])
-    invariant every other: [Step] { limit_in(entries, other) == limit_in(old entries, other) }
-
-    if not entries.has(path[..=i]) { add_entry(edit entries, path[..i], step) }
-  }
-
-  entries[path].edit_value((edit entry) => entry.limit = limit)
-}
-
-fn add_entry(edit entries: Entries, outer: [Step], step: Step) {
-  proved require is_linked(entries) and entries.has(outer) and not entries.has(outer + [step])
-  claim is_linked(entries) and entries.has(outer + [step])
-  claim every other: [Step] { limit_in(entries, other) == limit_in(old entries, other) }
-
-  position = entries.size
-  name = Frozen.of(extend_path(entries[outer].name.value, step))
-  entries[outer].edit_value((edit entry) => match step {
-    :item => entry.item = position
-    :field(field) => entry.fields[field] = position
-  })
-
-  entries[outer + [step]] = Frozen.of(Entry { name })
+  after.sizes.differs_only_at(before.sizes, path, limit)
 }
 
 internal proof fn nothing_inside(inputs: Inputs, path: [Step], route: Route, suspect: Bound) {
   about inputs.rank(path, route, suspect)
-  claim if not inputs.entries.has(path) {
+  claim if not inputs.sizes.entries.has(path) {
     inputs.rank(path, route, suspect) == undeclared_rank(name_of(path), route, suspect)
   }
 
@@ -173,11 +84,11 @@ internal proof fn nothing_inside(inputs: Inputs, path: [Step], route: Route, sus
 }
 
 internal proof fn no_fields(inputs: Inputs, at: Int, field: Text, route: Route, suspect: Bound) {
-  require 0 <= at < inputs.entries.size, inputs.entry(at).fields.is_empty()
-  claim inputs.rank(inputs.path(at), :inside(:field(field), route), suspect)
-    == undeclared_rank(inputs.entry(at).name.value, :inside(:field(field), route), suspect)
+  require 0 <= at < inputs.sizes.entries.size, inputs.sizes.entry(at).fields.is_empty()
+  claim inputs.rank(inputs.sizes.path(at), :inside(:field(field), route), suspect)
+    == undeclared_rank(inputs.sizes.entry(at).name.value, :inside(:field(field), route), suspect)
 
-  prove inputs.entry(at).part(:field(field)) is none
+  prove inputs.sizes.entry(at).part(:field(field)) is none
 }
 
 internal proof fn limits_hold(inputs: Inputs, path: [Step], value: Value, route: Route) {
@@ -196,7 +107,7 @@ internal proof fn limits_hold(inputs: Inputs, path: [Step], value: Value, route:
 }
 
 proof fn unlimited_admits(inputs: Inputs, path: [Step], value: Value) {
-  require every _, entry in inputs.entries.value { entry.limit is none }
+  require every other: [Step] { inputs.sizes.limit(other) is none }
   claim inputs.admits(path, value)
 
   prove every held in value.parts { inputs.admits(path + [held.step], held.value) } by {

@@ -57,7 +57,7 @@ pub fn largest_limit(host: Declarations, rule: Expr, input: Str, budget: Budget)
   }
 
   path = parse_path(input)
-  if not host.inputs.entries.has(path[..1]) { fail NoSuchInput { path: input } }
+  if not host.inputs.sizes.entries.has(path[..1]) { fail NoSuchInput { path: input } }
   search(host, rule, path, budget)
 }
 

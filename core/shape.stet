@@ -57,7 +57,7 @@ internal fn Shape.input(inputs: Inputs, name: Str) -> Shape? {
   }
 
   // An array here would be on the stack, which makes the recursion in `look_up` twice as slow.
-  positions: List<Int> = [try inputs.find(name)]
+  positions: List<Int> = [try inputs.sizes.find(name)]
   Shape { sizes: Extent.input(inputs, positions) }
 }
 
