@@ -1,6 +1,6 @@
 // Upper bounds on counts, with arithmetic that never wraps around.
 
-import ./rank { add, agrees, divide, logarithm, multiply, rank }
+import ./rank { add, agrees, divide, list_rule, logarithm, multiply, rank }
 
 pub type Count = Int where it >= 0
 pub type Divisor = Int where it >= 1
@@ -97,6 +97,15 @@ internal fn Bound.times(self, other: Bound) -> Bound {
   if self is :at_most(0) or other is :at_most(0) { return :at_most(0) }
   (:at_most(a), :at_most(b)) = (self, other) else return @larger(other)
   if a.checked_mul(b) is some(product) { :at_most(product) } else { :too_large }
+}
+
+// The list rule: the total of a list with at most so many items, each of at most that total.
+internal fn list_total(items: Bound, item_total: Bound) -> Bound {
+  claim every suspect: Bound {
+    agrees(rank(result, suspect), list_rule(rank(items, suspect), rank(item_total, suspect)))
+  }
+
+  items.plus(items.times(item_total))
 }
 
 // Rounds up. A bound that's too large stays so, since nothing says how large it was.

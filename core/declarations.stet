@@ -1,7 +1,9 @@
 // What the host promises about its inputs and its operations.
 
 import ./bound { Count }
-import ./inputs { Inputs, is_changed, still_admitted }
+import ./inputs {
+  Inputs, has_new_total, is_changed, keeps_to_total, still_admitted, total_admitted,
+}
 import ./operation { Formula, Operation, Output }
 import ./path { BadPath, Step, parse_path }
 import ./value { Value }
@@ -30,7 +32,7 @@ pub fn Declarations.new() -> Declarations {
 }
 
 // Declares the largest size of the values at a path, such as "orders" or "orders[].items". With no
-// limit, it only says that the input exists. It replaces any earlier limit on that same path.
+// limit, it only says that the input exists. It replaces any earlier size limit on that same path.
 pub fn Declarations.input(edit self, path: Str, limit: Count? = none) fails BadPath {
   claim if parse_path(path) returns steps {
     succeeds and every inputs: Value {
@@ -77,6 +79,31 @@ internal fn Declarations.with_limit(self, path: [Step], limit: Count?) -> Declar
   var changed = copy self
   changed.set_limit(path, limit)
   changed
+}
+
+// Declares the largest total of the values at a path: a value's size, plus the totals of its items
+// and fields. Wherever the path goes through "[]", this promises a list that has no fields. It says
+// that the input exists, and replaces any earlier total limit on that same path.
+pub fn Declarations.input_total(edit self, path: Str, limit: Count) fails BadPath {
+  claim if parse_path(path) returns steps {
+    succeeds and every inputs: Value {
+      if (old self).admits(inputs) and keeps_to_total(inputs, steps, limit) { @admits(inputs) }
+    }
+  }
+
+  claim identical(@operations, old @operations)
+
+  // That limit is the one in force from now on. The other totals, and all the sizes, are left
+  // alone.
+  claim if parse_path(path) returns steps { has_new_total(old @inputs, @inputs, steps, limit) }
+
+  steps = parse_path(path)
+  @inputs.set_total(steps, limit)
+  prove every inputs: Value {
+    if (old self).admits(inputs) and keeps_to_total(inputs, steps, limit) { @admits(inputs) }
+  } by {
+    total_admitted(old @inputs, @inputs, [], steps, limit, inputs)
+  }
 }
 
 // Declares a function or an operator, and replaces any with the same name and arity. Its cost

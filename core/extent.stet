@@ -183,7 +183,7 @@ fn largest_size(inputs: Inputs, positions: [Int]) -> Bound {
       agrees(rank(size, suspect), inputs_rank(inputs, positions[..i], :here, suspect))
     }
 
-    size = size.larger(inputs.sizes.entry(at).size())
+    size = size.larger(inputs.bound(:size, at))
   }
 
   size

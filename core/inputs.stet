@@ -1,31 +1,51 @@
 // The limits that the host has declared on its inputs, by path.
 
-import ./bound { Bound, Count }
+import ./bound { Bound, Count, Measure, list_total }
 import ./path { Step, extend_path, name_of }
-import ./path_limits { PathLimits }
-import ./rank { Route, covers, nobody, rank, suspected, unlimited }
+import ./path_limits { PathLimits, lesser, one_step_on }
+import ./rank { Route, agrees, covers, list_rule, nobody, rank, suspected, unlimited }
 import ./value { Value }
 
-internal type Inputs { internal readonly sizes: PathLimits }
+internal type Inputs { internal readonly sizes: PathLimits, internal readonly totals: PathLimits }
+
+internal fn Inputs.limits(self, measure: Measure) -> read PathLimits {
+  match measure {
+    :size => @sizes
+    :total => @totals
+  }
+}
+
+// A total limit on a path that goes through "[]" promises a list there.
+internal spec fn Inputs.is_list(self, path: [Step]) -> Bool { @totals.entries.has(path + [:item]) }
 
 // What the limits mean: whether a value at `path`, and everything inside it, is within them.
 internal spec fn Inputs.admits(self, path: [Step], value: Value) -> Bool {
   (if @sizes.limit(path) is some(most) { value.size <= most } else { true })
+    and (if @totals.limit(path) is some(most) { value.total() <= most } else { true })
+    and (value.is_list(value.size) or not @is_list(path))
     and every held in value.parts { @admits(path + [held.step], held.value) }
 }
 
 spec data Steps { all: List<Step> }
 
-// Whether a verdict asks for a limit that hasn't been declared.
-internal spec fn Inputs.is_unlimited(self, verdict: Bound) -> Bool {
-  any path: Steps {
-    @sizes.limit(path.all) is none and verdict == :unbounded(name_of(path.all))
+// Whether a path has no size limit, or no total limit on it or on a path that leads to it.
+spec fn Inputs.lacks(self, measure: Measure, path: [Step]) -> Bool {
+  match measure {
+    :size => @sizes.limit(path) is none
+    :total => @totals.ceiling(path) is none
   }
 }
 
-proof fn unlimited_at(inputs: Inputs, path: Steps) {
-  claim if inputs.sizes.limit(path.all) is none {
-    inputs.is_unlimited(:unbounded(name_of(path.all)))
+// Whether a verdict asks for a limit that hasn't been declared.
+internal spec fn Inputs.is_unlimited(self, verdict: Bound) -> Bool {
+  any measure: Measure, path: Steps {
+    @lacks(measure, path.all) and verdict == measure.unbounded(name_of(path.all))
+  }
+}
+
+proof fn unlimited_at(inputs: Inputs, measure: Measure, path: Steps) {
+  claim if inputs.lacks(measure, path.all) {
+    inputs.is_unlimited(measure.unbounded(name_of(path.all)))
   }
 }
 
@@ -33,16 +53,38 @@ internal spec fn Inputs.highest_rank(self, suspect: Bound) -> Int {
   if @is_unlimited(suspect) { suspected() } else { unlimited() }
 }
 
-// The rank of the limit that's found by following `route` on from `path`.
+internal spec fn Inputs.size_rank(self, path: [Step], suspect: Bound) -> Int {
+  claim 0 <= result <= @highest_rank(suspect) by { unlimited_at(self, :size, Steps { all: path }) }
+
+  if @sizes.limit(path) is some(most) { most } else { rank(:unbounded(name_of(path)), suspect) }
+}
+
+internal spec fn Inputs.total_rank(self, path: [Step], suspect: Bound) -> Int {
+  claim 0 <= result <= @highest_rank(suspect) by { unlimited_at(self, :total, Steps { all: path }) }
+  decreases @totals.entries_from(path)
+
+  otherwise = if @is_list(path) {
+    list_rule(@size_rank(path, suspect), @total_rank(path + [:item], suspect))
+  } else {
+    rank(:unbounded_total(name_of(path)), suspect)
+  }
+
+  if @totals.ceiling(path) is some(most) { min(most, otherwise) } else { otherwise }
+}
+
+internal spec fn Inputs.own_rank(self, measure: Measure, path: [Step], suspect: Bound) -> Int {
+  match measure {
+    :size => @size_rank(path, suspect)
+    :total => @total_rank(path, suspect)
+  }
+}
+
+// The rank of the bound that's found by following `route` on from `path`.
 internal spec fn Inputs.rank(self, path: [Step], route: Route, suspect: Bound) -> Int {
-  claim 0 <= result <= @highest_rank(suspect) by { unlimited_at(self, Steps { all: path }) }
+  claim 0 <= result <= @highest_rank(suspect)
 
   match route {
-    :here => if @sizes.limit(path) is some(most) {
-      most
-    } else {
-      rank(:unbounded(name_of(path)), suspect)
-    }
+    :here => @own_rank(:size, path, suspect)
     :inside(step, rest) => @rank(path + [step], rest, suspect)
   }
 }
@@ -61,7 +103,7 @@ internal fn Inputs.new() -> Inputs {
   claim every path: [Step] { result.sizes.limit(path) is none }
   claim every value: Value { result.admits([], value) } by { unlimited_admits(result, [], value) }
 
-  Inputs { sizes: PathLimits.new() }
+  Inputs { sizes: PathLimits.new(), totals: PathLimits.new() }
 }
 
 internal fn Inputs.set_limit(edit self, path: [Step], limit: Count?) {
@@ -71,7 +113,70 @@ internal fn Inputs.set_limit(edit self, path: [Step], limit: Count?) {
 }
 
 internal spec fn is_changed(before: Inputs, after: Inputs, path: [Step], limit: Count?) -> Bool {
-  after.sizes.differs_only_at(before.sizes, path, limit)
+  after.sizes.differs_only_at(before.sizes, path, limit) and identical(after.totals, before.totals)
+}
+
+internal fn Inputs.set_total(edit self, path: [Step], limit: Count) {
+  claim has_new_total(old self, self, path, limit)
+
+  @totals.set_limit(path, limit)
+}
+
+internal spec fn has_new_total(before: Inputs, after: Inputs, path: [Step], limit: Count) -> Bool {
+  after.totals.differs_only_at(before.totals, path, limit) and identical(after.sizes, before.sizes)
+}
+
+// What a total limit promises about the values along `path`, and the lists on the way to them.
+internal spec fn keeps_to_total(value: Value, path: [Step], limit: Count) -> Bool {
+  decreases path.size
+
+  step = path.first() else return value.total() <= limit
+  (step is not :item or value.is_list(value.size)) and every held in value.parts {
+    held.step != step or keeps_to_total(held.value, path[1..], limit)
+  }
+}
+
+// Bounds the values at the path that has this position in `limits(measure)`.
+internal fn Inputs.bound(self, measure: Measure, at: Int) -> Bound {
+  claim every suspect: Bound {
+    agrees(rank(result, suspect), @own_rank(measure, @limits(measure).path(at), suspect))
+  }
+
+  match measure {
+    :size => bound_of(measure, @sizes.entry(at).name.value, @sizes.entry(at).limit)
+    :total =>
+      @total(at, @sizes.entries.position(@totals.entries.key_at(at)), @totals.ceiling_at(at))
+  }
+}
+
+// `at` is a path's position in `totals`, and `sized` is its position in `sizes`.
+fn Inputs.total(self, at: Int, sized: Int?, ceiling: Count?) -> Bound {
+  proved require sized == @sizes.entries.position(@totals.path(at))
+  proved require ceiling == @totals.ceiling(@totals.path(at))
+  claim every suspect: Bound {
+    agrees(rank(result, suspect), @total_rank(@totals.path(at), suspect))
+  }
+
+  claim terminates
+  decreases max(@totals.entries.size - at, 0)
+
+  entry = @totals.entry(at)
+  item = entry.item else return bound_of(:total, entry.name.value, ceiling)
+  (limit, sized_item) = if sized is some(position) {
+    (@sizes.entry(position).limit, @sizes.entry(position).item)
+  } else {
+    (none, none)
+  }
+
+  prove @totals.path(item) == @totals.path(at) + [:item]
+  proof one_step_on(@sizes, @totals.path(at), :item)
+  item_total = @total(item, sized_item, lesser(ceiling, @totals.entry(item).limit))
+  by_items = list_total(bound_of(:size, entry.name.value, limit), item_total)
+  if ceiling is some(most) { by_items.smaller(:at_most(most)) } else { by_items }
+}
+
+fn bound_of(measure: Measure, input: Str, limit: Count?) -> Bound {
+  if limit is some(most) { :at_most(most) } else { measure.unbounded(input) }
 }
 
 internal proof fn nothing_inside(inputs: Inputs, path: [Step], route: Route, suspect: Bound) {
@@ -107,7 +212,12 @@ internal proof fn limits_hold(inputs: Inputs, path: [Step], value: Value, route:
 }
 
 proof fn unlimited_admits(inputs: Inputs, path: [Step], value: Value) {
-  require every other: [Step] { inputs.sizes.limit(other) is none }
+  require every other: [Step] {
+    inputs.sizes.limit(other) is none
+      and inputs.totals.limit(other) is none
+      and not inputs.is_list(other)
+  }
+
   claim inputs.admits(path, value)
 
   prove every held in value.parts { inputs.admits(path + [held.step], held.value) } by {
@@ -134,25 +244,47 @@ internal proof fn still_admitted(
     if more.size > 0 and held.step == more[0] {
       still_admitted(before, after, at + [held.step], more[1..], limit, held.value)
     } else {
-      elsewhere_admitted(before, after, at + more, limit, at + [held.step], held.value)
+      elsewhere_admitted(before, after, at + more, at + [held.step], held.value)
     }
   }
 }
 
-proof fn elsewhere_admitted(
+// The same, for a new total limit.
+internal proof fn total_admitted(
   before: Inputs,
   after: Inputs,
-  path: [Step],
-  limit: Count?,
   at: [Step],
+  more: [Step],
+  limit: Count,
   value: Value,
 ) {
-  require is_changed(before, after, path, limit),
-    before.admits(at, value),
-    not at.is_prefix_of(path)
+  require has_new_total(before, after, at + more, limit), before.admits(at, value)
+  require keeps_to_total(value, more, limit)
+  claim after.admits(at, value)
+
+  decreases more.size
+
+  prove every held in value.parts { after.admits(at + [held.step], held.value) } by {
+    if more.size > 0 and held.step == more[0] {
+      total_admitted(before, after, at + [held.step], more[1..], limit, held.value)
+    } else {
+      elsewhere_admitted(before, after, at + more, at + [held.step], held.value)
+    }
+  }
+}
+
+proof fn elsewhere_admitted(before: Inputs, after: Inputs, path: [Step], at: [Step], value: Value) {
+  require before.admits(at, value), not at.is_prefix_of(path)
+  require every other: [Step] {
+    other.is_prefix_of(path)
+      or (after.sizes.limit(other) == before.sizes.limit(other)
+        and after.totals.limit(other) == before.totals.limit(other)
+        and after.totals.entries.has(other) == before.totals.entries.has(other))
+  }
+
   claim after.admits(at, value)
 
   prove every held in value.parts { after.admits(at + [held.step], held.value) } by {
-    elsewhere_admitted(before, after, path, limit, at + [held.step], held.value)
+    elsewhere_admitted(before, after, path, at + [held.step], held.value)
   }
 }

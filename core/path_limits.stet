@@ -1,18 +1,15 @@
 // A limit for each of some paths, kept as a tree so that it can be followed a step at a time.
 
-import ./bound { Bound, Count }
+import ./bound { Count }
 import ./path { Step, extend_path, name_of }
 
 // A path that has been declared, or that leads to one.
 internal data Entry {
   name: Frozen<Text>,
   limit: Count? = none,
+  outer: Int = 0,                  // The position of the entry that leads to it.
   item: Int? = none,               // The position of its items' entry.
   fields: Map<Text, Int> = Map(),  // The position of each field's entry.
-}
-
-internal fn Entry.size(self) -> Bound {
-  if @limit is some(most) { :at_most(most) } else { :unbounded(@name.value) }
 }
 
 internal spec fn Entry.part(self, step: Step) -> Int? {
@@ -35,6 +32,9 @@ spec fn is_linked(entries: Entries) -> Bool {
     and (every i in 0..entries.size {
       if entries.entry_list()[i].value.item is some(item) { item > i } else { true }
     })
+    and (every path, entry in entries {
+      path.size == 0 or entries.position(path[..path.size - 1]) == entry.outer
+    })
     and (every path, entry in entries { entry.name.value == name_of(path) })
     and every path, entry in entries {
       every step: Step { entry.part(step) == entries.position(path + [step]) }
@@ -51,8 +51,15 @@ internal spec fn PathLimits.path(self, position: Int) -> [Step] {
   if 0 <= position < @entries.size { @entries.entry_list()[position].key } else { [] }
 }
 
+// This is only here to show that following a path's items ends.
+internal spec fn PathLimits.entries_from(self, path: [Step]) -> Int {
+  @entries.size - (@entries.position(path) else @entries.size)
+}
+
 internal fn PathLimits.new() -> PathLimits {
-  claim every path: [Step] { result.limit(path) is none }
+  claim every path: [Step] {
+    result.limit(path) is none and result.entries.has(path) == (path.size == 0)
+  }
 
   var entries = Entries()
   entries[[]] = Frozen.of(Entry { name: Frozen.of("") })
@@ -70,6 +77,24 @@ internal fn PathLimits.find(self, name: Str) -> Int? {
   @entry(0).fields.get(name)
 }
 
+// The smallest limit on a path, or on one that leads to it.
+internal spec fn PathLimits.ceiling(self, path: [Step]) -> Count? {
+  if path.size == 0 { none } else { lesser(@ceiling(path[..path.size - 1]), @limit(path)) }
+}
+
+internal fn PathLimits.ceiling_at(self, position: Int) -> Count? {
+  claim result == @ceiling(@path(position))
+  claim terminates
+  decreases @path(position).size
+
+  entry = @entry(position)
+  if position == 0 { none } else { lesser(@ceiling_at(entry.outer), entry.limit) }
+}
+
+internal fn lesser(a: Count?, b: Count?) -> Count? {
+  if a is some(first) and b is some(second) { min(first, second) } else { a else b }
+}
+
 // Sets the limit on the values along `path`, or removes it, and leaves all the others alone.
 internal fn PathLimits.set_limit(edit self, path: [Step], limit: Count?) {
   claim @differs_only_at(old self, path, limit)
@@ -84,7 +109,8 @@ internal spec fn PathLimits.differs_only_at(
   limit: Count?,
 ) -> Bool {
   every other: [Step] {
-    @limit(other) == if other == path { limit } else { before.limit(other) }
+    @limit(other) == (if other == path { limit } else { before.limit(other) })
+      and @entries.has(other) == (before.entries.has(other) or other.is_prefix_of(path))
   }
 }
 
@@ -95,9 +121,16 @@ fn set_limit_in(edit entries: Entries, path: [Step], limit: Count?) {
     limit_in(entries, other) == if other == path { limit } else { limit_in(old entries, other) }
   }
 
+  claim every other: [Step] {
+    entries.has(other) == ((old entries).has(other) or other.is_prefix_of(path))
+  }
+
   for i, step in path {
     invariant is_linked(entries) and entries.has(path[..i])
     invariant every other: [Step] { limit_in(entries, other) == limit_in(old entries, other) }
+    invariant every other: [Step] {
+      entries.has(other) == ((old entries).has(other) or other.is_prefix_of(path[..i]))
+    }
 
     if not entries.has(path[..=i]) { add_entry(edit entries, path[..i], step) }
   }
@@ -109,6 +142,9 @@ fn add_entry(edit entries: Entries, outer: [Step], step: Step) {
   proved require is_linked(entries) and entries.has(outer) and not entries.has(outer + [step])
   claim is_linked(entries) and entries.has(outer + [step])
   claim every other: [Step] { limit_in(entries, other) == limit_in(old entries, other) }
+  claim every other: [Step] {
+    entries.has(other) == ((old entries).has(other) or other == outer + [step])
+  }
 
   position = entries.size
   name = Frozen.of(extend_path(entries[outer].name.value, step))
@@ -117,5 +153,11 @@ fn add_entry(edit entries: Entries, outer: [Step], step: Step) {
     :field(field) => entry.fields[field] = position
   })
 
-  entries[outer + [step]] = Frozen.of(Entry { name })
+  at = entries.position(outer) else panic("a path is added after the one that leads to it")
+  entries[outer + [step]] = Frozen.of(Entry { name, outer: at })
+}
+
+internal proof fn one_step_on(limits: PathLimits, path: [Step], step: Step) {
+  claim limits.entries.position(path + [step])
+    == if limits.entries.position(path) is some(at) { limits.entry(at).part(step) } else { none }
 }

@@ -55,6 +55,10 @@ internal spec fn multiply(a: Int, b: Int) -> Int {
   if max(a, b) > too_large() { max(a, b) } else { min(a * b, too_large()) }
 }
 
+internal spec fn list_rule(items: Int, item_total: Int) -> Int {
+  add(items, multiply(items, item_total))
+}
+
 // The lesser of two inputs with no limit depends on both.
 internal spec fn least(a: Int, b: Int) -> Int {
   if min(a, b) > too_large() { max(a, b) } else { min(a, b) }

@@ -8,12 +8,19 @@ import ./rank { Route, along }
 internal spec data Value { size: Int, parts: List<Held> }
 internal spec data Held { step: Step, value: Value }
 
+// Its size, plus the totals of its items and fields. What's held twice counts twice.
+internal spec fn Value.total(self) -> Int {
+  claim result >= 0 and every held in @parts { held.value.total() <= result }
+
+  max(@size, 0) + @parts.sum(held => held.value.total())
+}
+
 // Such as a number, a boolean, a null or an error.
 internal spec fn Value.is_scalar(self) -> Bool { @size == 0 and @parts.size == 0 }
 
-// Whether it has a size of at most `most`, and holds only items.
+// Whether it has a size of at most `most`, and holds only the items that its size counts.
 internal spec fn Value.is_list(self, most: Int) -> Bool {
-  @size <= most and every held in @parts { held.step is :item }
+  @parts.size <= @size <= most and every held in @parts { held.step is :item }
 }
 
 // Whether nothing in it, at any depth, is larger than `most`.
