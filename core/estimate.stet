@@ -91,7 +91,8 @@ spec fn path_of(expr: Expr) -> [Step]? {
 
 proof fn size_at_path(plain: Plain, expr: Expr, route: Route) {
   claim if path_of(expr) is some(path) {
-    plain.size(expr.node, :empty, route) == plain.host.inputs.rank(path, route, plain.suspect)
+    plain.size(expr.node, :empty, route)
+      == plain.host.inputs.rank(:size, path, route, plain.suspect)
   }
 
   if expr.node is :field(record, name) { size_at_path(plain, record, :inside(:field(name), route)) }

@@ -1,47 +1,57 @@
-// What's known about the size of a value, and of every value inside it.
+// Bounds a value, and every value inside it, by one measure: their sizes or their totals.
 //
 // An Extent refers to the host's declared records, and doesn't copy their fields. So choosing
 // between two inputs takes no longer if they have thousands of fields.
 
-import ./bound { Bound }
-import ./inputs { Inputs, no_fields, undeclared_rank }
+import ./bound { Bound, Count, Measure }
+import ./inputs {
+  Inputs, declared_part, no_fields, nothing_inside, undeclared_part, undeclared_rank,
+}
 import ./path { Step, extend_path }
 import ./rank { Route, agrees, rank, suspected, unlimited }
 
 // Covers a value's items or its fields all alike, and everything inside them.
 type Rest =
   | all(Bound)
-  | undeclared(Frozen<Text>)  // They belong to the input at this path, and have no limits.
+  | undeclared(Measure, Frozen<Text>)  // They belong to the input at this path, and have no limits.
 
 type Items =
   | listed(Frozen<Extent>)  // It's shared, since each use of a name copies its Extent.
   | unlisted(Rest)
 
 internal type Extent {
-  internal readonly size: Bound,
+  internal readonly bound: Bound,
   items: Items,
   fields: Rest,
-  // Its fields may also be those of the Inputs' entries at these positions.
+  // Its fields may also be those of the measure's entries at these positions.
   records: Set<Int> = Set(),
 }
 
 // The rank of the largest size that may be found along a route.
-internal spec fn Extent.rank(self, inputs: Inputs, route: Route, suspect: Bound) -> Int {
+internal spec fn Extent.rank(
+  self,
+  inputs: Inputs,
+  measure: Measure,
+  route: Route,
+  suspect: Bound,
+) -> Int {
   claim 0 <= result <= suspected()
 
   match route {
-    :here => rank(@size, suspect)
-    :inside(:item, rest) => @items.rank(inputs, rest, suspect)
-    :inside(step, rest) =>
-      max(@fields.rank(step, rest, suspect), records_rank(@records, inputs, route, suspect))
+    :here => rank(@bound, suspect)
+    :inside(:item, rest) => @items.rank(inputs, measure, rest, suspect)
+    :inside(step, rest) => max(
+      @fields.rank(step, rest, suspect),
+      records_rank(@records, inputs, measure, route, suspect),
+    )
   }
 }
 
-spec fn Items.rank(self, inputs: Inputs, route: Route, suspect: Bound) -> Int {
+spec fn Items.rank(self, inputs: Inputs, measure: Measure, route: Route, suspect: Bound) -> Int {
   claim 0 <= result <= suspected()
 
   match self {
-    :listed(item) => item.rank(inputs, route, suspect)
+    :listed(item) => item.rank(inputs, measure, route, suspect)
     :unlisted(rest) => rest.rank(:item, route, suspect)
   }
 }
@@ -49,23 +59,27 @@ spec fn Items.rank(self, inputs: Inputs, route: Route, suspect: Bound) -> Int {
 spec fn Rest.rank(self, step: Step, route: Route, suspect: Bound) -> Int {
   match self {
     :all(bound) => rank(bound, suspect)
-    :undeclared(input) => undeclared_rank(input.value, :inside(step, route), suspect)
+    :undeclared(measure, input) =>
+      undeclared_rank(measure, input.value, :inside(step, route), suspect)
   }
 }
 
-spec fn records_rank(records: Set<Int>, inputs: Inputs, route: Route, suspect: Bound) -> Int {
+spec fn records_rank(
+  records: Set<Int>,
+  inputs: Inputs,
+  measure: Measure,
+  route: Route,
+  suspect: Bound,
+) -> Int {
   claim 0 <= result <= suspected()
-  claim every record in records {
-    inputs.rank(inputs.sizes.path(record), route, suspect) <= result
-  }
+  claim every record in records { inputs.rank_at(measure, record, route, suspect) <= result }
 
-  claim result == 0 or any record in records {
-    inputs.rank(inputs.sizes.path(record), route, suspect) == result
-  }
+  claim result == 0
+    or any record in records { inputs.rank_at(measure, record, route, suspect) == result }
 
   var most = 0
   for record in records {
-    most = max(most, inputs.rank(inputs.sizes.path(record), route, suspect))
+    most = max(most, inputs.rank_at(measure, record, route, suspect))
   }
 
   most
@@ -73,175 +87,207 @@ spec fn records_rank(records: Set<Int>, inputs: Inputs, route: Route, suspect: B
 
 // Nothing in the value, at any depth, is larger than `bound`.
 internal fn Extent.uniform(bound: Bound) -> Extent {
-  claim every inputs: Inputs, route: Route, suspect: Bound {
-    result.rank(inputs, route, suspect) == rank(bound, suspect)
+  claim every inputs: Inputs, measure: Measure, route: Route, suspect: Bound {
+    result.rank(inputs, measure, route, suspect) == rank(bound, suspect)
   }
 
-  Extent { size: bound, items: :unlisted(:all(bound)), fields: :all(bound) }
+  Extent { bound, items: :unlisted(:all(bound)), fields: :all(bound) }
 }
 
 // The value is the input at `input`, and nothing is known about it.
-internal fn Extent.undeclared(take input: Text) -> Extent {
-  claim every inputs: Inputs, route: Route, suspect: Bound {
-    result.rank(inputs, route, suspect) == undeclared_rank(old input, route, suspect)
+fn Extent.undeclared(its_measure: Measure, take input: Text) -> Extent {
+  claim every inputs: Inputs, measure: Measure, route: Route, suspect: Bound {
+    result.rank(inputs, measure, route, suspect)
+      == undeclared_rank(its_measure, old input, route, suspect)
   }
 
   name = Frozen.of(input)
   Extent {
-    size: :unbounded(name.value),
-    items: :unlisted(:undeclared(name)),
-    fields: :undeclared(name),
+    bound: its_measure.unbounded(name.value),
+    items: :unlisted(:undeclared(its_measure, name)),
+    fields: :undeclared(its_measure, name),
   }
 }
 
 // The rank of the largest limit along a route, in any of the inputs at `positions`.
-spec fn inputs_rank(inputs: Inputs, positions: [Int], route: Route, suspect: Bound) -> Int {
+spec fn inputs_rank(
+  inputs: Inputs,
+  measure: Measure,
+  positions: [Int],
+  route: Route,
+  suspect: Bound,
+) -> Int {
   claim 0 <= result <= suspected()
-  claim every at in positions { inputs.rank(inputs.sizes.path(at), route, suspect) <= result }
-  claim result == 0
-    or any at in positions { inputs.rank(inputs.sizes.path(at), route, suspect) == result }
+  claim every at in positions { inputs.rank_at(measure, at, route, suspect) <= result }
+  claim result == 0 or any at in positions { inputs.rank_at(measure, at, route, suspect) == result }
 
   last = positions.last() else return 0
   max(
-    inputs_rank(inputs, positions[..positions.size - 1], route, suspect),
-    inputs.rank(inputs.sizes.path(last), route, suspect),
+    inputs_rank(inputs, measure, positions[..positions.size - 1], route, suspect),
+    inputs.rank_at(measure, last, route, suspect),
   )
 }
 
 // The value is any of the inputs whose entries are at `positions`. They're joined a level at a
 // time, which is much quicker than making an Extent for each.
-internal fn Extent.input(inputs: Inputs, positions: [Int]) -> Extent {
-  claim every route: Route, suspect: Bound {
-    agrees(result.rank(inputs, route, suspect), inputs_rank(inputs, positions, route, suspect))
-  }
-
-  claim terminates
-
-  // Each entry comes after the one that leads to it.
-  decreases (inputs.sizes.entries.size - (positions.first() else inputs.sizes.entries.size), 1)
-
-  if positions.is_empty() { return Extent.uniform(:at_most(0)) }
-
-  size = largest_size(inputs, positions)
-  items = Items.input(inputs, positions)
-  if positions.first_where(at => inputs.sizes.entry(at).fields.is_empty()) is some(bare) {
-    extent = Extent { size, items, fields: :undeclared(inputs.sizes.entry(bare).name) }
-
-    // A field that one of the inputs doesn't declare has no limit, whatever the others say.
-    prove every field: Text, route: Route, suspect: Bound {
-      agrees(
-        extent.rank(inputs, :inside(:field(field), route), suspect),
-        inputs_rank(inputs, positions, :inside(:field(field), route), suspect),
-      )
-    } by {
-      no_fields(inputs, bare, field, route, suspect)
-    }
-
-    // The items agree too, so every route that goes inside the value does.
-    prove every step: Step, route: Route, suspect: Bound {
-      agrees(
-        extent.rank(inputs, :inside(step, route), suspect),
-        inputs_rank(inputs, positions, :inside(step, route), suspect),
-      )
-    } by {
-      cases step
-    }
-
-    prove every route: Route, suspect: Bound {
-      agrees(extent.rank(inputs, route, suspect), inputs_rank(inputs, positions, route, suspect))
-    } by {
-      if route is :inside(step, rest) {
-        prove agrees(
-          extent.rank(inputs, :inside(step, rest), suspect),
-          inputs_rank(inputs, positions, :inside(step, rest), suspect),
-        )
-      } else {
-        // That leaves its own size.
-        prove agrees(rank(extent.size, suspect), inputs_rank(inputs, positions, :here, suspect))
-      }
-    }
-
-    return extent
-  }
-
-  records = Set.of(positions)
-  prove every route: Route, suspect: Bound {
-    records_rank(records, inputs, route, suspect) == inputs_rank(inputs, positions, route, suspect)
-  }
-
-  Extent { size, items, fields: :all(:at_most(0)), records }
-}
-
-fn largest_size(inputs: Inputs, positions: [Int]) -> Bound {
-  claim every suspect: Bound {
-    agrees(rank(result, suspect), inputs_rank(inputs, positions, :here, suspect))
-  }
-
-  var size: Bound = :at_most(0)
-  for i, at in positions {
-    invariant every suspect: Bound {
-      agrees(rank(size, suspect), inputs_rank(inputs, positions[..i], :here, suspect))
-    }
-
-    size = size.larger(inputs.bound(:size, at))
-  }
-
-  size
-}
-
-fn Items.input(inputs: Inputs, positions: [Int]) -> Items {
-  require not positions.is_empty()
+fn Extent.input(inputs: Inputs, measure: Measure, positions: [Int]) -> Extent {
   claim every route: Route, suspect: Bound {
     agrees(
-      result.rank(inputs, route, suspect),
-      inputs_rank(inputs, positions, :inside(:item, route), suspect),
+      result.rank(inputs, measure, route, suspect),
+      inputs_rank(inputs, measure, positions, route, suspect),
     )
   }
 
   claim terminates
-  decreases (inputs.sizes.entries.size - positions[0], 0)
 
-  var items = List<Int>()
-  for i, at in positions {
-    invariant items.size == i
-    invariant if i > 0 { items[0] > positions[0] }
-    invariant every j in 0..i {
-      inputs.sizes.path(items[j]) == inputs.sizes.path(positions[j]) + [:item]
-    }
+  decreases (entries_left(inputs, measure, positions), 1)
 
-    entry = inputs.sizes.entry(at)
-    items.push(entry.item else return :unlisted(:undeclared(entry.name)))
-  }
+  if positions.is_empty() { return Extent.uniform(:at_most(0)) }
 
-  prove every route: Route, suspect: Bound {
-    inputs_rank(inputs, items, route, suspect)
-      == inputs_rank(inputs, positions, :inside(:item, route), suspect)
-  }
-
-  // allow(deep-input): it goes as deep as the host's paths, whatever the rule is.
-  :listed(Frozen.of(Extent.input(inputs, items)))
+  bound = largest_bound(inputs, measure, positions)
+  (fields, records) = input_fields(inputs, measure, positions)
+  Extent { bound, items: Items.input(inputs, measure, positions), fields, records }
 }
 
-internal fn Extent.list(size: Bound, item: Extent) -> Extent {
-  claim result.size == size
-  claim every inputs: Inputs, step: Step, route: Route, suspect: Bound {
-    result.rank(inputs, :inside(step, route), suspect)
-      == if step is :item { item.rank(inputs, route, suspect) } else { 0 }
+// This falls at each level, since each entry comes after the one that leads to it.
+spec fn entries_left(inputs: Inputs, measure: Measure, positions: [Int]) -> Int {
+  if positions.min() is some(first) {
+    max(inputs.limits(measure).entries.size - first, 0)
+  } else {
+    0
+  }
+}
+
+fn largest_bound(inputs: Inputs, measure: Measure, positions: [Int]) -> Bound {
+  claim every suspect: Bound {
+    agrees(rank(result, suspect), inputs_rank(inputs, measure, positions, :here, suspect))
   }
 
-  Extent { size, items: :listed(Frozen.of(item)), fields: :all(:at_most(0)) }
+  var bound: Bound = :at_most(0)
+  for i, at in positions {
+    invariant every suspect: Bound {
+      agrees(rank(bound, suspect), inputs_rank(inputs, measure, positions[..i], :here, suspect))
+    }
+
+    bound = bound.larger(inputs.bound(measure, at))
+  }
+
+  bound
+}
+
+// Returns what covers the fields of the inputs that declare none, and the positions of the others.
+fn input_fields(inputs: Inputs, measure: Measure, positions: [Int]) -> (Rest, Set<Int>) {
+  claim every field: Text, route: Route, suspect: Bound {
+    agrees(
+      max(
+        result.0.rank(:field(field), route, suspect),
+        records_rank(result.1, inputs, measure, :inside(:field(field), route), suspect),
+      ),
+      inputs_rank(inputs, measure, positions, :inside(:field(field), route), suspect),
+    )
+  }
+
+  var most: Count = 0, records = List<Int>()
+  for i, at in positions {
+    invariant every field: Text, route: Route, suspect: Bound {
+      max(most, inputs_rank(inputs, measure, records, :inside(:field(field), route), suspect))
+        == inputs_rank(inputs, measure, positions[..i], :inside(:field(field), route), suspect)
+    }
+
+    entry = inputs.limits(measure).entry(at)
+    if not entry.fields.is_empty() {
+      records.push(at)
+      continue
+    }
+
+    proof no_fields(inputs, measure, at)
+
+    // A field that has no limit in one of the inputs has none, whatever the others say.
+    ceiling = inputs.ceiling_at(measure, at) else return (:undeclared(measure, entry.name), Set())
+    most = max(most, ceiling)
+  }
+
+  (:all(:at_most(most)), Set.of(records))
+}
+
+fn Items.input(inputs: Inputs, measure: Measure, positions: [Int]) -> Items {
+  claim every route: Route, suspect: Bound {
+    agrees(
+      result.rank(inputs, measure, route, suspect),
+      inputs_rank(inputs, measure, positions, :inside(:item, route), suspect),
+    )
+  }
+
+  claim terminates
+  decreases (entries_left(inputs, measure, positions), 0)
+
+  var most: Count = 0, items = List<Int>()
+  for i, at in positions {
+    invariant items.is_empty()
+      or entries_left(inputs, measure, items) < entries_left(inputs, measure, positions)
+    invariant every route: Route, suspect: Bound {
+      max(most, inputs_rank(inputs, measure, items, route, suspect))
+        == inputs_rank(inputs, measure, positions[..i], :inside(:item, route), suspect)
+    }
+
+    entry = inputs.limits(measure).entry(at)
+    if entry.item is some(item) {
+      proof declared_part(inputs, measure, at, :item, item)
+      items.push(item)
+      continue
+    }
+
+    proof undeclared_part(inputs, measure, at, :item)
+    ceiling = inputs.ceiling_at(measure, at) else return :unlisted(:undeclared(measure, entry.name))
+    most = max(most, ceiling)
+  }
+
+  if items.is_empty() { return :unlisted(:all(:at_most(most))) }
+
+  // allow(deep-input): it goes as deep as the host's paths, whatever the rule is.
+  :listed(Frozen.of(Extent.input(inputs, measure, items).or_uniform(:at_most(most))))
+}
+
+// The value is the input called `name`.
+internal fn Extent.named(inputs: Inputs, measure: Measure, name: Str) -> Extent {
+  claim every route: Route, suspect: Bound {
+    agrees(
+      result.rank(inputs, measure, route, suspect),
+      inputs.rank(measure, [:field(name)], route, suspect),
+    )
+  } by {
+    nothing_inside(inputs, measure, [:field(name)], route, suspect)
+  }
+
+  at = inputs.limits(measure).find(name)
+    else return Extent.undeclared(measure, extend_path("", :field(name)))
+
+  // An array here would be on the stack, which makes looking a name up twice as slow.
+  positions: List<Int> = [at]
+  Extent.input(inputs, measure, positions)
+}
+
+internal fn Extent.list(bound: Bound, item: Extent) -> Extent {
+  claim result.bound == bound
+  claim every inputs: Inputs, measure: Measure, step: Step, route: Route, suspect: Bound {
+    result.rank(inputs, measure, :inside(step, route), suspect)
+      == if step is :item { item.rank(inputs, measure, route, suspect) } else { 0 }
+  }
+
+  Extent { bound, items: :listed(Frozen.of(item)), fields: :all(:at_most(0)) }
 }
 
 fn Rest.extent(self, step: Step) -> Extent {
   match self {
     :all(bound) => Extent.uniform(bound)
-    :undeclared(input) => Extent.undeclared(extend_path(input.value, step))
+    :undeclared(measure, input) => Extent.undeclared(measure, extend_path(input.value, step))
   }
 }
 
 internal fn Extent.item(self) -> Extent {
-  claim every inputs: Inputs, route: Route, suspect: Bound {
-    result.rank(inputs, route, suspect) == @rank(inputs, :inside(:item, route), suspect)
+  claim every inputs: Inputs, measure: Measure, route: Route, suspect: Bound {
+    result.rank(inputs, measure, route, suspect)
+      == @rank(inputs, measure, :inside(:item, route), suspect)
   }
 
   match @items {
@@ -250,49 +296,73 @@ internal fn Extent.item(self) -> Extent {
   }
 }
 
-internal fn Extent.field(self, inputs: Inputs, name: Str) -> Extent {
+internal fn Extent.field(self, inputs: Inputs, measure: Measure, name: Str) -> Extent {
   claim every route: Route, suspect: Bound {
     agrees(
-      result.rank(inputs, route, suspect),
-      @rank(inputs, :inside(:field(name), route), suspect),
+      result.rank(inputs, measure, route, suspect),
+      @rank(inputs, measure, :inside(:field(name), route), suspect),
     )
   }
 
   :all(bound) = @fields else return @fields.extent(:field(name))
-  var positions = List<Int>()
+  var most: Count = 0, positions = List<Int>()
   for record in @records {
-    invariant every done in @records {
-      _rest.has(done) or any at in positions {
-        inputs.sizes.path(at) == inputs.sizes.path(done) + [:field(name)]
+    invariant every route: Route, suspect: Bound {
+      every done in @records {
+        _rest.has(done)
+          or inputs.rank_at(measure, done, :inside(:field(name), route), suspect)
+            <= max(most, inputs_rank(inputs, measure, positions, route, suspect))
       }
     }
 
-    invariant every at in positions {
-      any done in @records {
-        inputs.sizes.path(at) == inputs.sizes.path(done) + [:field(name)]
-      }
+    invariant every route: Route, suspect: Bound {
+      max(most, inputs_rank(inputs, measure, positions, route, suspect))
+        <= records_rank(@records, inputs, measure, :inside(:field(name), route), suspect)
     }
 
-    entry = inputs.sizes.entry(record)
-    position = entry.fields.get(name)
-      else return Extent.undeclared(extend_path(entry.name.value, :field(name)))
-    positions.push(position)
+    entry = inputs.limits(measure).entry(record)
+    if entry.fields.get(name) is some(position) {
+      proof declared_part(inputs, measure, record, :field(name), position)
+      positions.push(position)
+      continue
+    }
+
+    proof undeclared_part(inputs, measure, record, :field(name))
+    ceiling = inputs.ceiling_at(measure, record)
+      else return Extent.undeclared(measure, extend_path(entry.name.value, :field(name)))
+    most = max(most, ceiling)
   }
 
   prove every route: Route, suspect: Bound {
-    inputs_rank(inputs, positions, route, suspect)
-      == records_rank(@records, inputs, :inside(:field(name), route), suspect)
+    max(most, inputs_rank(inputs, measure, positions, route, suspect))
+      == records_rank(@records, inputs, measure, :inside(:field(name), route), suspect)
   }
 
-  Extent.uniform(bound).either(Extent.input(inputs, positions))
+  Extent.input(inputs, measure, positions).or_uniform(bound.larger(:at_most(most)))
+}
+
+// The value may also be one with nothing in it that's over `bound`.
+fn Extent.or_uniform(take self, bound: Bound) -> Extent {
+  claim every inputs: Inputs, measure: Measure, route: Route, suspect: Bound {
+    agrees(
+      result.rank(inputs, measure, route, suspect),
+      max(rank(bound, suspect), (old self).rank(inputs, measure, route, suspect)),
+    )
+  }
+
+  // That's nearly always 0, and then there's no need to copy the records.
+  if bound is :at_most(0) { self } else { Extent.uniform(bound).either(self) }
 }
 
 // Returns an Extent for a value that may have either this Extent or the other.
 internal fn Extent.either(take self, other: Extent) -> Extent {
-  claim every inputs: Inputs, route: Route, suspect: Bound {
+  claim every inputs: Inputs, measure: Measure, route: Route, suspect: Bound {
     agrees(
-      result.rank(inputs, route, suspect),
-      max((old self).rank(inputs, route, suspect), other.rank(inputs, route, suspect)),
+      result.rank(inputs, measure, route, suspect),
+      max(
+        (old self).rank(inputs, measure, route, suspect),
+        other.rank(inputs, measure, route, suspect),
+      ),
     )
   }
 
@@ -300,7 +370,7 @@ internal fn Extent.either(take self, other: Extent) -> Extent {
   decreases (@items.depth() + other.items.depth(), 1)
 
   Extent {
-    size: @size.larger(other.size),
+    bound: @bound.larger(other.bound),
     // allow(deep-input): an Extent is as deep as the host's paths and `max_list_nesting` allow.
     items: @items.either(other.items),
     fields: @fields.either(other.fields),
@@ -310,10 +380,13 @@ internal fn Extent.either(take self, other: Extent) -> Extent {
 
 // It takes `self`, so that joining a long list's items doesn't copy all that's joined so far.
 fn Items.either(take self, other: Items) -> Items {
-  claim every inputs: Inputs, route: Route, suspect: Bound {
+  claim every inputs: Inputs, measure: Measure, route: Route, suspect: Bound {
     agrees(
-      result.rank(inputs, route, suspect),
-      max((old self).rank(inputs, route, suspect), other.rank(inputs, route, suspect)),
+      result.rank(inputs, measure, route, suspect),
+      max(
+        (old self).rank(inputs, measure, route, suspect),
+        other.rank(inputs, measure, route, suspect),
+      ),
     )
   }
 
@@ -323,11 +396,11 @@ fn Items.either(take self, other: Items) -> Items {
     :unlisted(a) => match (a, other) {
       (_, :unlisted(b)) => :unlisted(a.either(b))
       // Stopping here keeps an Extent from listing records at each level of a deep list.
-      (:undeclared(_), _) => :unlisted(a)
+      (:undeclared(_, _), _) => :unlisted(a)
       (:all(bound), :listed(b)) => :listed(Frozen.of(Extent.uniform(bound).either(b.value)))
     }
     :listed(a) => match other {
-      :unlisted(:undeclared(_)) => other
+      :unlisted(:undeclared(_, _)) => other
       :unlisted(:all(bound)) => :listed(Frozen.of(a.into_owned().either(Extent.uniform(bound))))
       :listed(b) => :listed(Frozen.of(a.into_owned().either(b.value)))
     }
@@ -343,7 +416,7 @@ spec fn Items.depth(self) -> Int {
 fn Rest.either(self, other: Rest) -> Rest {
   match (self, other) {
     (:all(a), :all(b)) => :all(a.larger(b))
-    (:undeclared(_), _) => self
-    (_, :undeclared(_)) => other
+    (:undeclared(_, _), _) => self
+    (_, :undeclared(_, _)) => other
   }
 }

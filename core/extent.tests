@@ -1,10 +1,39 @@
+import ./path { parse_path }
 import ./shape { declared }
 
-// The Extent at a path that has only fields.
-fn find(inputs: Inputs, path: Str) -> Extent {
-  var extent = Extent.input(inputs, [0])
-  for name in path.split('.') { extent = extent.field(inputs, name) }
+// The Extent at a path that starts with an input's name.
+fn find(inputs: Inputs, path: Str, measure: Measure = :size) -> Extent {
+  var extent = Extent.input(inputs, measure, [0])
+  for step in parse_path(path) {
+    extent = if step is :field(name) { extent.field(inputs, measure, name) } else { extent.item() }
+  }
+
   extent
+}
+
+fn with_totals(limits: [(Str, u8)]) -> Inputs {
+  var inputs = Inputs.new()
+  for (path, limit) in limits { inputs.set_total(parse_path(path), limit) }
+  inputs
+}
+
+test "a total limit covers all that's inside its path, and no size" {
+  inputs = with_totals([("a.x", 9)])
+  path = each("a.x", "a.x[]", "a.x.y[].z")
+  expect find(inputs, path, :total).bound == :at_most(9)
+  expect find(inputs, path, :size).bound == :unbounded(path)
+  other = each("a", "a[]", "a.y.x", "b.x")
+  expect find(inputs, other, :total).bound == :unbounded_total(other)
+}
+
+test "a part that one input declares may still be as large as another's limit allows" {
+  inputs = with_totals([("a.l[].x", 2), ("a.l[].y", 30), ("b.l", 7), ("c", 5)])
+  var any = find(inputs, "a", :total)
+  for name in each(["b", "c"], ["c", "b"]) { any = find(inputs, name, :total).either(any) }
+  item = any.field(inputs, :total, "l").item()
+  expect item.field(inputs, :total, "x").bound == :at_most(7)
+  expect item.field(inputs, :total, "y").bound == :at_most(30)
+  expect item.field(inputs, :total, "z").bound == :unbounded_total("a.l[].z")
 }
 
 // How many levels and records an Extent holds, which is what `either` takes time for.

@@ -15,6 +15,11 @@ internal fn Inputs.limits(self, measure: Measure) -> read PathLimits {
   }
 }
 
+// A declaration of either kind says that an input exists.
+internal fn Inputs.has(self, name: Str) -> Bool {
+  @sizes.find(name) is not none or @totals.find(name) is not none
+}
+
 // A total limit on a path that goes through "[]" promises a list there.
 internal spec fn Inputs.is_list(self, path: [Step]) -> Bool { @totals.entries.has(path + [:item]) }
 
@@ -80,22 +85,44 @@ internal spec fn Inputs.own_rank(self, measure: Measure, path: [Step], suspect: 
 }
 
 // The rank of the bound that's found by following `route` on from `path`.
-internal spec fn Inputs.rank(self, path: [Step], route: Route, suspect: Bound) -> Int {
+internal spec fn Inputs.rank(
+  self,
+  measure: Measure,
+  path: [Step],
+  route: Route,
+  suspect: Bound,
+) -> Int {
   claim 0 <= result <= @highest_rank(suspect)
 
   match route {
-    :here => @own_rank(:size, path, suspect)
-    :inside(step, rest) => @rank(path + [step], rest, suspect)
+    :here => @own_rank(measure, path, suspect)
+    :inside(step, rest) => @rank(measure, path + [step], rest, suspect)
   }
 }
 
+// The same, from the path that has this position in `limits(measure)`.
+internal spec fn Inputs.rank_at(
+  self,
+  measure: Measure,
+  at: Int,
+  route: Route,
+  suspect: Bound,
+) -> Int {
+  @rank(measure, @limits(measure).path(at), route, suspect)
+}
+
 // The same, inside the input called `name`, where nothing has a limit.
-internal spec fn undeclared_rank(name: Text, route: Route, suspect: Bound) -> Int {
+internal spec fn undeclared_rank(
+  measure: Measure,
+  name: Text,
+  route: Route,
+  suspect: Bound,
+) -> Int {
   claim unlimited() <= result <= suspected()
 
   match route {
-    :here => rank(:unbounded(name), suspect)
-    :inside(step, rest) => undeclared_rank(extend_path(name, step), rest, suspect)
+    :here => rank(measure.unbounded(name), suspect)
+    :inside(step, rest) => undeclared_rank(measure, extend_path(name, step), rest, suspect)
   }
 }
 
@@ -170,41 +197,111 @@ fn Inputs.total(self, at: Int, sized: Int?, ceiling: Count?) -> Bound {
 
   prove @totals.path(item) == @totals.path(at) + [:item]
   proof one_step_on(@sizes, @totals.path(at), :item)
+
+  // allow(deep-input): it goes as deep as the host's paths, whatever the rule is.
   item_total = @total(item, sized_item, lesser(ceiling, @totals.entry(item).limit))
   by_items = list_total(bound_of(:size, entry.name.value, limit), item_total)
   if ceiling is some(most) { by_items.smaller(:at_most(most)) } else { by_items }
+}
+
+// A limit on everything inside the values at a path. A size limit says nothing about those.
+internal spec fn Inputs.ceiling(self, measure: Measure, path: [Step]) -> Count? {
+  if measure is :total { @totals.ceiling(path) } else { none }
+}
+
+internal fn Inputs.ceiling_at(self, measure: Measure, at: Int) -> Count? {
+  claim result == @ceiling(measure, @limits(measure).path(at))
+
+  if measure is :total { @totals.ceiling_at(at) } else { none }
 }
 
 fn bound_of(measure: Measure, input: Str, limit: Count?) -> Bound {
   if limit is some(most) { :at_most(most) } else { measure.unbounded(input) }
 }
 
-internal proof fn nothing_inside(inputs: Inputs, path: [Step], route: Route, suspect: Bound) {
-  about inputs.rank(path, route, suspect)
-  claim if not inputs.sizes.entries.has(path) {
-    inputs.rank(path, route, suspect) == undeclared_rank(name_of(path), route, suspect)
+internal proof fn nothing_inside(
+  inputs: Inputs,
+  measure: Measure,
+  path: [Step],
+  route: Route,
+  suspect: Bound,
+) {
+  claim if not inputs.limits(measure).entries.has(path) {
+    inputs.rank(measure, path, route, suspect)
+      == if inputs.ceiling(measure, path) is some(most) {
+        most
+      } else {
+        undeclared_rank(measure, name_of(path), route, suspect)
+      }
   }
 
-  if route is :inside(step, rest) { nothing_inside(inputs, path + [step], rest, suspect) }
+  one_step_on(inputs.limits(measure), path, :item)
+  if route is :inside(step, rest) {
+    one_step_on(inputs.limits(measure), path, step)
+    nothing_inside(inputs, measure, path + [step], rest, suspect)
+  }
 }
 
-internal proof fn no_fields(inputs: Inputs, at: Int, field: Text, route: Route, suspect: Bound) {
-  require 0 <= at < inputs.sizes.entries.size, inputs.sizes.entry(at).fields.is_empty()
-  claim inputs.rank(inputs.sizes.path(at), :inside(:field(field), route), suspect)
-    == undeclared_rank(inputs.sizes.entry(at).name.value, :inside(:field(field), route), suspect)
+// What's found along a step that an entry doesn't declare.
+internal proof fn undeclared_part(inputs: Inputs, measure: Measure, at: Int, step: Step) {
+  require 0 <= at < inputs.limits(measure).entries.size
+  require inputs.limits(measure).entry(at).part(step) is none
+  claim every route: Route, suspect: Bound {
+    inputs.rank_at(measure, at, :inside(step, route), suspect)
+      == if inputs.ceiling(measure, inputs.limits(measure).path(at)) is some(most) {
+        most
+      } else {
+        undeclared_rank(
+          measure,
+          inputs.limits(measure).entry(at).name.value,
+          :inside(step, route),
+          suspect,
+        )
+      }
+  } by {
+    nothing_inside(inputs, measure, inputs.limits(measure).path(at) + [step], route, suspect)
+  }
+}
 
-  prove inputs.sizes.entry(at).part(:field(field)) is none
+internal proof fn no_fields(inputs: Inputs, measure: Measure, at: Int) {
+  require 0 <= at < inputs.limits(measure).entries.size
+  require inputs.limits(measure).entry(at).fields.is_empty()
+  claim every field: Text, route: Route, suspect: Bound {
+    inputs.rank_at(measure, at, :inside(:field(field), route), suspect)
+      == if inputs.ceiling(measure, inputs.limits(measure).path(at)) is some(most) {
+        most
+      } else {
+        undeclared_rank(
+          measure,
+          inputs.limits(measure).entry(at).name.value,
+          :inside(:field(field), route),
+          suspect,
+        )
+      }
+  } by {
+    undeclared_part(inputs, measure, at, :field(field))
+  }
+}
+
+internal proof fn declared_part(inputs: Inputs, measure: Measure, at: Int, step: Step, part: Int) {
+  require 0 <= at < inputs.limits(measure).entries.size
+  require inputs.limits(measure).entry(at).part(step) == part
+  claim every route: Route, suspect: Bound {
+    inputs.rank_at(measure, at, :inside(step, route), suspect)
+      == inputs.rank_at(measure, part, route, suspect)
+  }
 }
 
 internal proof fn limits_hold(inputs: Inputs, path: [Step], value: Value, route: Route) {
   about inputs.admits(path, value), value.most(route)
   claim if inputs.admits(path, value) {
-    covers(inputs.rank(path, route, nobody), value.most(route))
+    covers(inputs.rank(:size, path, route, nobody), value.most(route))
   }
 
   if route is :inside(step, rest) and inputs.admits(path, value) {
     prove every held in value.parts {
-      held.step != step or covers(inputs.rank(path + [step], rest, nobody), held.value.most(rest))
+      held.step != step
+        or covers(inputs.rank(:size, path + [step], rest, nobody), held.value.most(rest))
     } by {
       limits_hold(inputs, path + [step], held.value, rest)
     }

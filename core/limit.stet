@@ -57,7 +57,7 @@ pub fn largest_limit(host: Declarations, rule: Expr, input: Str, budget: Budget)
   }
 
   path = parse_path(input)
-  if not host.inputs.sizes.entries.has(path[..1]) { fail NoSuchInput { path: input } }
+  if not (path[0] is :field(name) and host.inputs.has(name)) { fail NoSuchInput { path: input } }
   search(host, rule, path, budget)
 }
 
@@ -196,8 +196,8 @@ proof fn lower_limit_fits(
     below = Plain { host: low, suspect: nobody }
     above = Plain { host: high, suspect: nobody }
     prove every name: Text, route: Route {
-      low.inputs.rank([:field(name)], route, nobody)
-        <= high.inputs.rank([:field(name)], route, nobody)
+      low.inputs.rank(:size, [:field(name)], route, nobody)
+        <= high.inputs.rank(:size, [:field(name)], route, nobody)
     } by {
       limit_rises(
         host.inputs,

@@ -88,6 +88,8 @@ internal fn PathLimits.ceiling_at(self, position: Int) -> Count? {
   decreases @path(position).size
 
   entry = @entry(position)
+
+  // allow(deep-input): it goes as deep as the host's paths, whatever the rule is.
   if position == 0 { none } else { lesser(@ceiling_at(entry.outer), entry.limit) }
 }
 

@@ -84,7 +84,7 @@ internal spec fn Plain.named_size(self, name: Text, locals: Locals, route: Route
   decreases (locals.weight(), 0)
 
   match locals {
-    :empty => @host.inputs.rank([:field(name)], route, @suspect)
+    :empty => @host.inputs.rank(:size, [:field(name)], route, @suspect)
     :value(local, value, outer) if local == name => @size(value.node, outer, route)
     :item(local, source, outer) if local == name => @size(source.node, outer, :inside(:item, route))
     :value(_, _, outer) | :item(_, _, outer) => @named_size(name, outer, route)

@@ -12,8 +12,8 @@ import ./rank { Route, along, multiply }
 // Whether the second host's limits are all at least as high, and its operations are the same.
 internal spec fn is_below(low: Plain, high: Plain) -> Bool {
   identical(low.host.operations, high.host.operations) and every name: Text, route: Route {
-    low.host.inputs.rank([:field(name)], route, low.suspect)
-      <= high.host.inputs.rank([:field(name)], route, high.suspect)
+    low.host.inputs.rank(:size, [:field(name)], route, low.suspect)
+      <= high.host.inputs.rank(:size, [:field(name)], route, high.suspect)
   }
 }
 
@@ -36,7 +36,7 @@ internal proof fn limit_rises(
   require is_changed(host, low, path, less),
     is_changed(host, high, path, more),
     is_no_higher(less, more)
-  claim low.rank(at, route, suspect) <= high.rank(at, route, suspect)
+  claim low.rank(:size, at, route, suspect) <= high.rank(:size, at, route, suspect)
 
   if route is :inside(step, rest) {
     limit_rises(host, low, high, path, less, more, at + [step], rest, suspect)

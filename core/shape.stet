@@ -12,7 +12,7 @@ internal type Shape {
   internal readonly nesting: Int = 0,  // How many levels of lists the rule has built.
 }
 
-internal fn Shape.size(self) -> Bound { @sizes.size }
+internal fn Shape.size(self) -> Bound { @sizes.bound }
 
 // What a Shape means: whether a value, and everything inside it, is within its limits.
 internal spec fn Shape.admits(self, inputs: Inputs, value: Value) -> Bool {
@@ -26,7 +26,7 @@ internal spec fn Shape.admits_parts(self, inputs: Inputs, whole: Value, step: St
 
 // The rank of the largest size that may be found along a route.
 internal spec fn Shape.rank(self, inputs: Inputs, route: Route, suspect: Bound) -> Int {
-  @sizes.rank(inputs, route, suspect)
+  @sizes.rank(inputs, :size, route, suspect)
 }
 
 // Nothing in the value, at any depth, is larger than `bound`.
@@ -46,7 +46,7 @@ internal fn Shape.uniform(bound: Bound) -> Shape {
 internal fn Shape.input(inputs: Inputs, name: Str) -> Shape? {
   claim if result is some(shape) {
     every route: Route, suspect: Bound {
-      agrees(shape.rank(inputs, route, suspect), inputs.rank([:field(name)], route, suspect))
+      agrees(shape.rank(inputs, route, suspect), inputs.rank(:size, [:field(name)], route, suspect))
     }
   }
 
@@ -56,9 +56,8 @@ internal fn Shape.input(inputs: Inputs, name: Str) -> Shape? {
     }
   }
 
-  // An array here would be on the stack, which makes the recursion in `look_up` twice as slow.
-  positions: List<Int> = [try inputs.sizes.find(name)]
-  Shape { sizes: Extent.input(inputs, positions) }
+  if not inputs.has(name) { return none }
+  Shape { sizes: Extent.named(inputs, :size, name) }
 }
 
 internal fn Shape.list(size: Bound, item: Shape) -> Shape {
@@ -106,7 +105,7 @@ internal fn Shape.field(self, inputs: Inputs, name: Str) -> Shape {
     parts_are_admitted(inputs, self, result, whole, :field(name))
   }
 
-  Shape { sizes: @sizes.field(inputs, name) }
+  Shape { sizes: @sizes.field(inputs, :size, name) }
 }
 
 // Returns the Shape of the values that are found along `path`.
