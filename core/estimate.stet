@@ -1,6 +1,6 @@
 // What a host learns about a rule.
 
-import ./bound { Bound, Count }
+import ./bound { Bound, Count, Measure }
 import ./breakdown { Part, break_down, costliest, counted_cost }
 import ./declarations { Declarations }
 import ./evaluation { Run }
@@ -20,8 +20,11 @@ pub type Estimate {
 }
 
 internal spec fn Estimate.is_exact(self, plain: Plain, rule: Expr) -> Bool {
-  plain.has_bound(@cost, plain.cost(rule.node, :empty)) and every route: Route {
-    agrees(@output.rank(route, plain.suspect), plain.size(rule.node, :empty, route))
+  plain.has_bound(@cost, plain.cost(rule.node, :empty)) and every measure: Measure, route: Route {
+    agrees(
+      @output.rank(measure, route, plain.suspect),
+      plain.size(measure, rule.node, :empty, route),
+    )
   }
 }
 
@@ -91,7 +94,7 @@ spec fn path_of(expr: Expr) -> [Step]? {
 
 proof fn size_at_path(plain: Plain, expr: Expr, route: Route) {
   claim if path_of(expr) is some(path) {
-    plain.size(expr.node, :empty, route)
+    plain.size(:size, expr.node, :empty, route)
       == plain.host.inputs.rank(:size, path, route, plain.suspect)
   }
 

@@ -19,7 +19,7 @@ internal spec fn Run.evaluates(self, expr: Expr, host: Operations, names: Names)
   decreases (@count(), 1)
 
   @is_skipped() or match expr.node {
-    :literal(literal) => @cost <= 1 and @value.is_at_most(bytes_in(literal))
+    :literal(literal) => @cost <= 1 and @value.is_text(bytes_in(literal))
     :name(name) => @cost <= 1 and (@value.is_scalar() or names.gives(name, @value))
     :field(record, name) => @evaluates_field(record, name, host, names)
     :list(items) => @evaluates_list(items, host, names)
@@ -74,7 +74,8 @@ internal spec fn Run.evaluates_list(self, items: [Expr], host: Operations, names
   @inner.size == items.size
     and (every i, item in items { @inner[i].evaluates(item, host, names) })
     and @cost <= 1 + @inner.sum(run => run.cost)
-    and is_list_of(@value, @inner)
+    and @value.is_list(items.size)
+    and every i, held in @value.parts { held.value == @inner[i].value }
 }
 
 internal spec fn is_list_of(list: Value, runs: [Run]) -> Bool {
@@ -159,7 +160,7 @@ internal spec fn Run.evaluates_loop(
     and @cost <= 1 + collection.cost + passes.size + passes.sum(pass => pass.cost)
     and match kind {
       :map => is_list_of(@value, passes)
-      :filter => @value.is_list(passes.size) and every held in @value.parts { items.has(held) }
+      :filter => @value.is_list(passes.size) and @value.is_within(collection.value)
       :any | :all => @value.is_scalar()
     }
 }

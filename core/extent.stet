@@ -91,7 +91,17 @@ internal fn Extent.uniform(bound: Bound) -> Extent {
     result.rank(inputs, measure, route, suspect) == rank(bound, suspect)
   }
 
-  Extent { bound, items: :unlisted(:all(bound)), fields: :all(bound) }
+  Extent.around(bound, bound)
+}
+
+// The value has one bound, and everything inside it has another.
+internal fn Extent.around(bound: Bound, inside: Bound) -> Extent {
+  claim every inputs: Inputs, measure: Measure, route: Route, suspect: Bound {
+    result.rank(inputs, measure, route, suspect)
+      == rank(if route is :here { bound } else { inside }, suspect)
+  }
+
+  Extent { bound, items: :unlisted(:all(inside)), fields: :all(inside) }
 }
 
 // The value is the input at `input`, and nothing is known about it.
@@ -267,11 +277,11 @@ internal fn Extent.named(inputs: Inputs, measure: Measure, name: Str) -> Extent 
   Extent.input(inputs, measure, positions)
 }
 
-internal fn Extent.list(bound: Bound, item: Extent) -> Extent {
+internal fn Extent.list(bound: Bound, take item: Extent) -> Extent {
   claim result.bound == bound
   claim every inputs: Inputs, measure: Measure, step: Step, route: Route, suspect: Bound {
     result.rank(inputs, measure, :inside(step, route), suspect)
-      == if step is :item { item.rank(inputs, measure, route, suspect) } else { 0 }
+      == if step is :item { (old item).rank(inputs, measure, route, suspect) } else { 0 }
   }
 
   Extent { bound, items: :listed(Frozen.of(item)), fields: :all(:at_most(0)) }

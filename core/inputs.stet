@@ -4,7 +4,7 @@ import ./bound { Bound, Count, Measure, list_total }
 import ./path { Step, extend_path, name_of }
 import ./path_limits { PathLimits, lesser, one_step_on }
 import ./rank { Route, agrees, covers, list_rule, nobody, rank, suspected, unlimited }
-import ./value { Value }
+import ./value { Value, list_rule_holds }
 
 internal type Inputs { internal readonly sizes: PathLimits, internal readonly totals: PathLimits }
 
@@ -292,19 +292,41 @@ internal proof fn declared_part(inputs: Inputs, measure: Measure, at: Int, step:
   }
 }
 
-internal proof fn limits_hold(inputs: Inputs, path: [Step], value: Value, route: Route) {
-  about inputs.admits(path, value), value.most(route)
-  claim if inputs.admits(path, value) {
-    covers(inputs.rank(:size, path, route, nobody), value.most(route))
-  }
+// Whether a value keeps to its own limits, and to the total limits on the paths that lead to it.
+spec fn Inputs.admits_at(self, path: [Step], value: Value) -> Bool {
+  @admits(path, value)
+    and if @totals.ceiling(path) is some(most) { value.total() <= most } else { true }
+}
 
-  if route is :inside(step, rest) and inputs.admits(path, value) {
+proof fn limits_hold(inputs: Inputs, measure: Measure, path: [Step], value: Value, route: Route) {
+  require inputs.admits_at(path, value)
+  claim covers(inputs.rank(measure, path, route, nobody), value.most(measure, route))
+
+  prove every held in value.parts { inputs.admits_at(path + [held.step], held.value) }
+
+  if route is :inside(step, rest) {
     prove every held in value.parts {
       held.step != step
-        or covers(inputs.rank(:size, path + [step], rest, nobody), held.value.most(rest))
+        or covers(inputs.rank(measure, path + [step], rest, nobody), held.value.most(measure, rest))
     } by {
-      limits_hold(inputs, path + [step], held.value, rest)
+      limits_hold(inputs, measure, path + [held.step], held.value, rest)
     }
+  } else if inputs.is_list(path) {
+    item_total = inputs.total_rank(path + [:item], nobody)
+    prove every held in value.parts { covers(item_total, held.value.total()) } by {
+      limits_hold(inputs, :total, path + [:item], held.value, :here)
+    }
+
+    list_rule_holds(value, inputs.size_rank(path, nobody), item_total)
+  }
+}
+
+internal proof fn input_is_covered(inputs: Inputs, name: Text, value: Value) {
+  require inputs.admits([:field(name)], value)
+  claim every measure: Measure, route: Route {
+    covers(inputs.rank(measure, [:field(name)], route, nobody), value.most(measure, route))
+  } by {
+    limits_hold(inputs, measure, [:field(name)], value, route)
   }
 }
 

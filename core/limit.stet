@@ -1,6 +1,6 @@
 // Searches for the largest limit on an input that lets a rule pass.
 
-import ./bound { Count }
+import ./bound { Count, Measure }
 import ./declarations { Declarations, keeps_to }
 import ./estimate { Budget, estimate }
 import ./evaluation { Run }
@@ -171,7 +171,7 @@ spec fn fits_plainly(host: Declarations, rule: Expr, budget: Budget) -> Bool {
   plain = Plain { host, suspect: nobody }
   plain.cost(rule.node, :empty) <= budget.cost
     and if budget.output_size is some(most) {
-      plain.size(rule.node, :empty, :here) <= most
+      plain.size(:size, rule.node, :empty, :here) <= most
     } else {
       true
     }
@@ -195,9 +195,9 @@ proof fn lower_limit_fits(
   if is_no_higher(less, more) {
     below = Plain { host: low, suspect: nobody }
     above = Plain { host: high, suspect: nobody }
-    prove every name: Text, route: Route {
-      low.inputs.rank(:size, [:field(name)], route, nobody)
-        <= high.inputs.rank(:size, [:field(name)], route, nobody)
+    prove every measure: Measure, name: Text, route: Route {
+      low.inputs.rank(measure, [:field(name)], route, nobody)
+        <= high.inputs.rank(measure, [:field(name)], route, nobody)
     } by {
       limit_rises(
         host.inputs,
@@ -206,6 +206,7 @@ proof fn lower_limit_fits(
         path,
         less,
         more,
+        measure,
         [:field(name)],
         route,
         nobody,
@@ -213,7 +214,7 @@ proof fn lower_limit_fits(
     }
 
     cost_rises(below, above, rule.node, :empty)
-    size_rises(below, above, rule.node, :empty, :here)
+    size_rises(below, above, :size, rule.node, :empty, :here)
   }
 }
 

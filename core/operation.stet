@@ -1,6 +1,6 @@
 // How an operation's cost and result depend on the sizes of its arguments.
 
-import ./bound { Bound, Count, Divisor, halvings }
+import ./bound { Bound, Count, Divisor, Measure, halvings }
 import ./inputs { Inputs }
 import ./expr { Expr }
 import ./path { Step }
@@ -121,9 +121,12 @@ internal fn Formula.bound(self, inputs: Inputs, arguments: [Shape]) -> Bound {
 }
 
 internal fn Output.shape(self, inputs: Inputs, arguments: [Shape]) -> Shape {
-  claim every plain: Plain, exprs: [Expr], locals: Locals, route: Route {
+  claim every plain: Plain, exprs: [Expr], locals: Locals, measure: Measure, route: Route {
     if identical(plain.host.inputs, inputs) and plain.has_shapes(arguments, exprs, locals) {
-      agrees(plain.rank(result, route), plain.output_size(self, exprs, locals, route))
+      agrees(
+        plain.rank(result, measure, route),
+        plain.output_size(measure, self, exprs, locals, route),
+      )
     }
   }
 
@@ -136,7 +139,11 @@ internal fn Output.shape(self, inputs: Inputs, arguments: [Shape]) -> Shape {
   match self {
     :scalar => Shape.uniform(:at_most(0))
     :at_most(size) => Shape.uniform(size.bound(inputs, arguments))
-    :list(size, item) => Shape.list(size.bound(inputs, arguments), item.shape(inputs, arguments))
+    :list(size, item) => {
+      items = size.bound(inputs, arguments)
+      any_item = item.shape(inputs, arguments)
+      Shape.list(items, any_item.total_of_list(items), any_item)
+    }
     :part(argument, path) => arguments[argument].at(inputs, path)
     :either(a, b) => a.shape(inputs, arguments).either(b.shape(inputs, arguments))
   }

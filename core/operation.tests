@@ -7,7 +7,7 @@ fn inputs() -> Inputs {
 // Ten texts of 80 bytes, a text of 3 bytes, and an input with no limit.
 fn arguments() -> List<Shape> {
   [
-    Shape.list(:at_most(10), Shape.uniform(:at_most(80))),
+    Shape.list(:at_most(10), :at_most(810), Shape.uniform(:at_most(80))),
     Shape.uniform(:at_most(3)),
     Shape.input(inputs(), "events") else panic("it's declared"),
   ]

@@ -1,23 +1,28 @@
 // The Shape of a rule's result, together with the declarations that it refers to.
 
-import ./bound { Bound }
+import ./bound { Bound, Measure }
 import ./inputs { Inputs }
 import ./path { Step }
 import ./rank { Route, agrees, along, rank }
 import ./shape { Shape }
 import ./value { Value }
 
-pub type OutputShape { pub readonly size: Bound, shape: Shape, inputs: Inputs }
-  claim @size == @shape.size()
+pub type OutputShape {
+  pub readonly size: Bound,
+  pub readonly total: Bound,
+  shape: Shape,
+  inputs: Inputs,
+}
+  claim @size == @shape.size() and @total == @shape.total()
 
 internal spec fn OutputShape.admits(self, value: Value) -> Bool { @shape.admits(@inputs, value) }
 
-internal spec fn OutputShape.rank(self, route: Route, suspect: Bound) -> Int {
-  @shape.rank(@inputs, route, suspect)
+internal spec fn OutputShape.rank(self, measure: Measure, route: Route, suspect: Bound) -> Int {
+  @shape.rank(@inputs, measure, route, suspect)
 }
 
 internal fn OutputShape.new(take inputs: Inputs, take shape: Shape) -> OutputShape {
-  OutputShape { size: shape.size(), shape, inputs }
+  OutputShape { size: shape.size(), total: shape.total(), shape, inputs }
 }
 
 // Returns the shape of the value's items, or of one of its fields.
@@ -26,11 +31,15 @@ pub fn OutputShape.part(self, step: Step) -> OutputShape { @at([step]) }
 // Returns the shape of the values that are found along `path`.
 pub fn OutputShape.at(self, path: [Step]) -> OutputShape {
   claim every whole: Value {
-    if @admits(whole) { result.size.allows(whole.largest(path)) }
+    if @admits(whole) {
+      result.size.allows(whole.largest(path))
+        and result.total.allows(whole.most(:total, along(path, :here)))
+    }
   }
 
   claim every suspect: Bound {
-    agrees(rank(result.size, suspect), @rank(along(path, :here), suspect))
+    agrees(rank(result.size, suspect), @rank(:size, along(path, :here), suspect))
+      and agrees(rank(result.total, suspect), @rank(:total, along(path, :here), suspect))
   }
 
   OutputShape.new(@inputs, @shape.at(@inputs, path))

@@ -4,11 +4,13 @@
 // It has no Shapes. A local stands for the expression that it was given, and each size is found by
 // following a route back to a literal, a formula or a declared limit. Every amount is a rank.
 
-import ./bound { Bound }
+import ./bound { Bound, Measure }
 import ./declarations { Declarations }
 import ./expr { Expr, Node }
 import ./operation { Formula, Output }
-import ./rank { Route, add, agrees, along, divide, least, logarithm, multiply, rank }
+import ./rank {
+  Route, add, agrees, along, divide, least, list_rule, logarithm, multiply, rank, total_if_at_most,
+}
 import ./shape { Shape }
 
 // The names in scope, innermost first. Each stands for an expression's value, or for its items.
@@ -35,7 +37,7 @@ internal spec fn Plain.cost(self, node: Node, locals: Locals) -> Int {
     :let(name, value, body) =>
       add(1, add(@cost(value.node, locals), @cost(body.node, :value(name, value, locals))))
     :iterate(_, source, name, body) => {
-      passes = @size(source.node, locals, :here)
+      passes = @size(:size, source.node, locals, :here)
       all_passes = multiply(passes, @cost(body.node, :item(name, source, locals)))
       add(add(1, passes), add(@cost(source.node, locals), all_passes))
     }
@@ -50,57 +52,104 @@ internal spec fn Plain.total_cost(self, exprs: [Expr], locals: Locals) -> Int {
   add(@total_cost(exprs[..exprs.size - 1], locals), @cost(last.node, locals))
 }
 
-// The size of the largest value along a route inside a node's value.
-internal spec fn Plain.size(self, node: Node, locals: Locals, route: Route) -> Int {
+// The largest size or total along a route inside a node's value.
+internal spec fn Plain.size(
+  self,
+  measure: Measure,
+  node: Node,
+  locals: Locals,
+  route: Route,
+) -> Int {
   claim 0 <= result <= @host.inputs.highest_rank(@suspect)
   decreases (weight(node) + locals.weight(), 0)
 
   match node {
-    :literal(literal) => if literal is :text(text) { text.size } else { 0 }
-    :name(name) => @named_size(name, locals, route)
-    :field(record, name) => @size(record.node, locals, :inside(:field(name), route))
+    :literal(literal) => if literal is :text(text) and (measure is :size or route is :here) {
+      text.size
+    } else {
+      0
+    }
+    :name(name) => @named_size(measure, name, locals, route)
+    :field(record, name) => @size(measure, record.node, locals, :inside(:field(name), route))
     :list(items) => match route {
-      :here => items.size
-      :inside(:item, rest) => @largest_size(items, locals, rest)
+      :here => if measure is :size { items.size } else { add(items.size, @totals(items, locals)) }
+      :inside(:item, rest) => @largest_size(measure, items, locals, rest)
       :inside(:field(_), _) => 0
     }
     :call(name, arguments) => {
       operation = @host.operations.get((name, arguments.size)) else return 0
-      @output_size(operation.output, arguments, locals, route)
+      @output_size(measure, operation.output, arguments, locals, route)
     }
     :branch(_, if_true, if_false) =>
-      max(@size(if_true.node, locals, route), @size(if_false.node, locals, route))
-    :let(name, value, body) => @size(body.node, :value(name, value, locals), route)
+      max(@size(measure, if_true.node, locals, route), @size(measure, if_false.node, locals, route))
+    :let(name, value, body) => @size(measure, body.node, :value(name, value, locals), route)
     :iterate(kind, source, name, body) => match (kind, route) {
       (:any | :all, _) | (_, :inside(:field(_), _)) => 0
-      (:filter, _) | (:map, :here) => @size(source.node, locals, route)
-      (:map, :inside(:item, rest)) => @size(body.node, :item(name, source, locals), rest)
+      (:map, :here) if measure is :total => list_rule(
+        @size(:size, source.node, locals, :here),
+        @size(:total, body.node, :item(name, source, locals), :here),
+      )
+      (:filter, :here) if measure is :total => least(
+        list_rule(
+          @size(:size, source.node, locals, :here),
+          @size(:total, source.node, locals, :inside(:item, :here)),
+        ),
+        @size(:total, source.node, locals, :here),
+      )
+      (:filter, _) | (:map, :here) => @size(measure, source.node, locals, route)
+      (:map, :inside(:item, rest)) => @size(measure, body.node, :item(name, source, locals), rest)
     }
   }
 }
 
-internal spec fn Plain.named_size(self, name: Text, locals: Locals, route: Route) -> Int {
+internal spec fn Plain.named_size(
+  self,
+  measure: Measure,
+  name: Text,
+  locals: Locals,
+  route: Route,
+) -> Int {
   claim 0 <= result <= @host.inputs.highest_rank(@suspect)
   decreases (locals.weight(), 0)
 
   match locals {
-    :empty => @host.inputs.rank(:size, [:field(name)], route, @suspect)
-    :value(local, value, outer) if local == name => @size(value.node, outer, route)
-    :item(local, source, outer) if local == name => @size(source.node, outer, :inside(:item, route))
-    :value(_, _, outer) | :item(_, _, outer) => @named_size(name, outer, route)
+    :empty => @host.inputs.rank(measure, [:field(name)], route, @suspect)
+    :value(local, value, outer) if local == name => @size(measure, value.node, outer, route)
+    :item(local, source, outer) if local == name =>
+      @size(measure, source.node, outer, :inside(:item, route))
+    :value(_, _, outer) | :item(_, _, outer) => @named_size(measure, name, outer, route)
   }
 }
 
-internal spec fn Plain.largest_size(self, exprs: [Expr], locals: Locals, route: Route) -> Int {
+internal spec fn Plain.largest_size(
+  self,
+  measure: Measure,
+  exprs: [Expr],
+  locals: Locals,
+  route: Route,
+) -> Int {
   claim 0 <= result <= @host.inputs.highest_rank(@suspect)
   decreases (total_weight(exprs) + locals.weight(), 1)
 
   last = exprs.last() else return 0
-  max(@largest_size(exprs[..exprs.size - 1], locals, route), @size(last.node, locals, route))
+  max(
+    @largest_size(measure, exprs[..exprs.size - 1], locals, route),
+    @size(measure, last.node, locals, route),
+  )
+}
+
+// The expressions' totals, added up.
+internal spec fn Plain.totals(self, exprs: [Expr], locals: Locals) -> Int {
+  claim 0 <= result <= @host.inputs.highest_rank(@suspect)
+  decreases (total_weight(exprs) + locals.weight(), 1)
+
+  last = exprs.last() else return 0
+  add(@totals(exprs[..exprs.size - 1], locals), @size(:total, last.node, locals, :here))
 }
 
 internal spec fn Plain.argument_size(
   self,
+  measure: Measure,
   arguments: [Expr],
   at: Int,
   locals: Locals,
@@ -109,7 +158,7 @@ internal spec fn Plain.argument_size(
   claim 0 <= result <= @host.inputs.highest_rank(@suspect)
   decreases (total_weight(arguments) + locals.weight(), 1)
 
-  if 0 <= at < arguments.size { @size(arguments[at].node, locals, route) } else { 0 }
+  if 0 <= at < arguments.size { @size(measure, arguments[at].node, locals, route) } else { 0 }
 }
 
 internal spec fn Plain.amount(self, formula: Formula, arguments: [Expr], locals: Locals) -> Int {
@@ -118,8 +167,8 @@ internal spec fn Plain.amount(self, formula: Formula, arguments: [Expr], locals:
 
   match formula {
     :constant(count) => count
-    :size(at) => @argument_size(arguments, at, locals, :here)
-    :size_at(at, path) => @argument_size(arguments, at, locals, along(path, :here))
+    :size(at) => @argument_size(:size, arguments, at, locals, :here)
+    :size_at(at, path) => @argument_size(:size, arguments, at, locals, along(path, :here))
     :sum(a, b) => add(@amount(a, arguments, locals), @amount(b, arguments, locals))
     :product(a, b) => multiply(@amount(a, arguments, locals), @amount(b, arguments, locals))
     :max(a, b) => max(@amount(a, arguments, locals), @amount(b, arguments, locals))
@@ -131,6 +180,7 @@ internal spec fn Plain.amount(self, formula: Formula, arguments: [Expr], locals:
 
 internal spec fn Plain.output_size(
   self,
+  measure: Measure,
   output: Output,
   arguments: [Expr],
   locals: Locals,
@@ -141,15 +191,22 @@ internal spec fn Plain.output_size(
 
   match output {
     :scalar => 0
+    :at_most(size) if measure is :total => total_if_at_most(@amount(size, arguments, locals))
     :at_most(size) => @amount(size, arguments, locals)
     :list(size, item) => match route {
+      :here if measure is :total => list_rule(
+        @amount(size, arguments, locals),
+        @output_size(:total, item, arguments, locals, :here),
+      )
       :here => @amount(size, arguments, locals)
-      :inside(:item, rest) => @output_size(item, arguments, locals, rest)
+      :inside(:item, rest) => @output_size(measure, item, arguments, locals, rest)
       :inside(:field(_), _) => 0
     }
-    :part(at, path) => @argument_size(arguments, at, locals, along(path, route))
-    :either(a, b) =>
-      max(@output_size(a, arguments, locals, route), @output_size(b, arguments, locals, route))
+    :part(at, path) => @argument_size(measure, arguments, at, locals, along(path, route))
+    :either(a, b) => max(
+      @output_size(measure, a, arguments, locals, route),
+      @output_size(measure, b, arguments, locals, route),
+    )
   }
 }
 
@@ -208,12 +265,14 @@ internal spec fn Plain.has_bound(self, bound: Bound, expected: Int) -> Bool {
   agrees(rank(bound, @suspect), expected)
 }
 
-internal spec fn Plain.rank(self, shape: Shape, route: Route) -> Int {
-  shape.rank(@host.inputs, route, @suspect)
+internal spec fn Plain.rank(self, shape: Shape, measure: Measure, route: Route) -> Int {
+  shape.rank(@host.inputs, measure, route, @suspect)
 }
 
 internal spec fn Plain.has_shape(self, shape: Shape, node: Node, locals: Locals) -> Bool {
-  every route: Route { agrees(@rank(shape, route), @size(node, locals, route)) }
+  every measure: Measure, route: Route {
+    agrees(@rank(shape, measure, route), @size(measure, node, locals, route))
+  }
 }
 
 internal spec fn Plain.has_shapes(self, shapes: [Shape], exprs: [Expr], locals: Locals) -> Bool {

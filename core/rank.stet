@@ -59,6 +59,12 @@ internal spec fn list_rule(items: Int, item_total: Int) -> Int {
   add(items, multiply(items, item_total))
 }
 
+// The total of a value with nothing in it that's larger than `size`, and that may nest to any
+// depth.
+internal spec fn total_if_at_most(size: Int) -> Int {
+  if size == 0 { 0 } else { too_large() }
+}
+
 // The lesser of two inputs with no limit depends on both.
 internal spec fn least(a: Int, b: Int) -> Int {
   if min(a, b) > too_large() { max(a, b) } else { min(a, b) }
@@ -84,4 +90,11 @@ internal proof fn distributes(times: Int, a: Int, b: Int) {
 internal proof fn associates(a: Int, b: Int, c: Int) {
   require a >= 0, b >= 0, c >= 0
   claim multiply(multiply(a, b), c) == multiply(a, multiply(b, c))
+}
+
+internal proof fn list_rule_rises(items: Int, each: Int, more_items: Int, larger_each: Int) {
+  about list_rule(items, each), list_rule(more_items, larger_each)
+  claim if 0 <= items <= more_items and 0 <= each <= larger_each {
+    list_rule(items, each) <= list_rule(more_items, larger_each)
+  }
 }

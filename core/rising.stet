@@ -1,20 +1,21 @@
 // Proves that no bound falls when a limit rises, which is why a search can find the largest limit
 // that passes. There's a lemma for each of the definitions in plain.stet.
 
-import ./bound { Bound, Count, halvings_never_fall }
+import ./bound { Bound, Count, Measure, halvings_never_fall }
 import ./expr { Expr, Node }
 import ./inputs { Inputs, is_changed }
 import ./operation { Formula, Output }
 import ./path { Step }
 import ./plain { Locals, Plain, formula_weight, output_weight, total_weight, weight }
-import ./rank { Route, along, multiply }
+import ./rank { Route, along, list_rule_rises, multiply }
 
 // Whether the second host's limits are all at least as high, and its operations are the same.
 internal spec fn is_below(low: Plain, high: Plain) -> Bool {
-  identical(low.host.operations, high.host.operations) and every name: Text, route: Route {
-    low.host.inputs.rank(:size, [:field(name)], route, low.suspect)
-      <= high.host.inputs.rank(:size, [:field(name)], route, high.suspect)
-  }
+  identical(low.host.operations, high.host.operations)
+    and every measure: Measure, name: Text, route: Route {
+      low.host.inputs.rank(measure, [:field(name)], route, low.suspect)
+        <= high.host.inputs.rank(measure, [:field(name)], route, high.suspect)
+    }
 }
 
 // Having no limit is higher than having any.
@@ -29,6 +30,7 @@ internal proof fn limit_rises(
   path: [Step],
   less: Count?,
   more: Count?,
+  measure: Measure,
   at: [Step],
   route: Route,
   suspect: Bound,
@@ -36,10 +38,38 @@ internal proof fn limit_rises(
   require is_changed(host, low, path, less),
     is_changed(host, high, path, more),
     is_no_higher(less, more)
-  claim low.rank(:size, at, route, suspect) <= high.rank(:size, at, route, suspect)
+  claim low.rank(measure, at, route, suspect) <= high.rank(measure, at, route, suspect)
 
+  total_rises(host, low, high, path, less, more, at, suspect)
   if route is :inside(step, rest) {
-    limit_rises(host, low, high, path, less, more, at + [step], rest, suspect)
+    limit_rises(host, low, high, path, less, more, measure, at + [step], rest, suspect)
+  }
+}
+
+proof fn total_rises(
+  host: Inputs,
+  low: Inputs,
+  high: Inputs,
+  path: [Step],
+  less: Count?,
+  more: Count?,
+  at: [Step],
+  suspect: Bound,
+) {
+  require is_changed(host, low, path, less),
+    is_changed(host, high, path, more),
+    is_no_higher(less, more)
+  claim low.total_rank(at, suspect) <= high.total_rank(at, suspect)
+  decreases host.totals.entries_from(at)
+
+  if host.is_list(at) {
+    total_rises(host, low, high, path, less, more, at + [:item], suspect)
+    list_rule_rises(
+      low.size_rank(at, suspect),
+      low.total_rank(at + [:item], suspect),
+      high.size_rank(at, suspect),
+      high.total_rank(at + [:item], suspect),
+    )
   }
 }
 
@@ -69,13 +99,13 @@ internal proof fn cost_rises(low: Plain, high: Plain, node: Node, locals: Locals
 
   if node is :iterate(_, source, name, body) {
     inner = Locals.item(name, source, locals)
-    size_rises(low, high, source.node, locals, :here)
+    size_rises(low, high, :size, source.node, locals, :here)
     cost_rises(low, high, source.node, locals)
     cost_rises(low, high, body.node, inner)
     product_rises(
-      low.size(source.node, locals, :here),
+      low.size(:size, source.node, locals, :here),
       low.cost(body.node, inner),
-      high.size(source.node, locals, :here),
+      high.size(:size, source.node, locals, :here),
       high.cost(body.node, inner),
     )
   }
@@ -92,84 +122,126 @@ proof fn total_cost_rises(low: Plain, high: Plain, exprs: [Expr], locals: Locals
   }
 }
 
-internal proof fn size_rises(low: Plain, high: Plain, node: Node, locals: Locals, route: Route) {
+internal proof fn size_rises(
+  low: Plain,
+  high: Plain,
+  measure: Measure,
+  node: Node,
+  locals: Locals,
+  route: Route,
+) {
   require is_below(low, high)
-  claim low.size(node, locals, route) <= high.size(node, locals, route)
+  claim low.size(measure, node, locals, route) <= high.size(measure, node, locals, route)
   decreases (weight(node) + locals.weight(), 0)
 
-  if node is :name(name) { named_size_rises(low, high, name, locals, route) }
+  if node is :name(name) { named_size_rises(low, high, measure, name, locals, route) }
   if node is :field(record, name) {
-    size_rises(low, high, record.node, locals, :inside(:field(name), route))
+    size_rises(low, high, measure, record.node, locals, :inside(:field(name), route))
   }
 
+  if node is :list(items) { totals_rise(low, high, items, locals) }
   if node is :list(items) and route is :inside(_, rest) {
-    largest_size_rises(low, high, items, locals, rest)
+    largest_size_rises(low, high, measure, items, locals, rest)
   }
 
   if node is :call(name, arguments)
       and low.host.operations.get((name, arguments.size)) is some(operation) {
-    output_size_rises(low, high, operation.output, arguments, locals, route)
+    output_size_rises(low, high, measure, operation.output, arguments, locals, route)
   }
 
   if node is :branch(_, if_true, if_false) {
-    size_rises(low, high, if_true.node, locals, route)
-    size_rises(low, high, if_false.node, locals, route)
+    size_rises(low, high, measure, if_true.node, locals, route)
+    size_rises(low, high, measure, if_false.node, locals, route)
   }
 
   if node is :let(name, value, body) {
-    size_rises(low, high, body.node, :value(name, value, locals), route)
+    size_rises(low, high, measure, body.node, :value(name, value, locals), route)
   }
 
   if node is :iterate(_, source, name, body) {
-    size_rises(low, high, source.node, locals, route)
+    size_rises(low, high, measure, source.node, locals, route)
     if route is :inside(_, rest) {
-      size_rises(low, high, body.node, :item(name, source, locals), rest)
+      size_rises(low, high, measure, body.node, :item(name, source, locals), rest)
+    } else {
+      size_rises(low, high, :size, source.node, locals, :here)
+      size_rises(low, high, :total, source.node, locals, :inside(:item, :here))
+      size_rises(low, high, :total, body.node, :item(name, source, locals), :here)
     }
   }
 }
 
-proof fn named_size_rises(low: Plain, high: Plain, name: Text, locals: Locals, route: Route) {
+proof fn named_size_rises(
+  low: Plain,
+  high: Plain,
+  measure: Measure,
+  name: Text,
+  locals: Locals,
+  route: Route,
+) {
   require is_below(low, high)
-  claim low.named_size(name, locals, route) <= high.named_size(name, locals, route)
+  claim low.named_size(measure, name, locals, route)
+    <= high.named_size(measure, name, locals, route)
   decreases (locals.weight(), 0)
 
   if locals is :value(_, value, outer) {
-    size_rises(low, high, value.node, outer, route)
-    named_size_rises(low, high, name, outer, route)
+    size_rises(low, high, measure, value.node, outer, route)
+    named_size_rises(low, high, measure, name, outer, route)
   }
 
   if locals is :item(_, source, outer) {
     // A loop's local is one step inside its source.
-    size_rises(low, high, source.node, outer, :inside(:item, route))
-    named_size_rises(low, high, name, outer, route)
+    size_rises(low, high, measure, source.node, outer, :inside(:item, route))
+    named_size_rises(low, high, measure, name, outer, route)
   }
 }
 
-proof fn largest_size_rises(low: Plain, high: Plain, exprs: [Expr], locals: Locals, route: Route) {
+proof fn largest_size_rises(
+  low: Plain,
+  high: Plain,
+  measure: Measure,
+  exprs: [Expr],
+  locals: Locals,
+  route: Route,
+) {
   require is_below(low, high)
-  claim low.largest_size(exprs, locals, route) <= high.largest_size(exprs, locals, route)
+  claim low.largest_size(measure, exprs, locals, route)
+    <= high.largest_size(measure, exprs, locals, route)
   decreases (total_weight(exprs) + locals.weight(), 1)
 
   if exprs.last() is some(last) {
-    largest_size_rises(low, high, exprs[..exprs.size - 1], locals, route)
-    size_rises(low, high, last.node, locals, route)
+    largest_size_rises(low, high, measure, exprs[..exprs.size - 1], locals, route)
+    size_rises(low, high, measure, last.node, locals, route)
+  }
+}
+
+proof fn totals_rise(low: Plain, high: Plain, exprs: [Expr], locals: Locals) {
+  require is_below(low, high)
+  claim low.totals(exprs, locals) <= high.totals(exprs, locals)
+  decreases (total_weight(exprs) + locals.weight(), 1)
+
+  if exprs.last() is some(last) {
+    totals_rise(low, high, exprs[..exprs.size - 1], locals)
+    size_rises(low, high, :total, last.node, locals, :here)
   }
 }
 
 proof fn argument_size_rises(
   low: Plain,
   high: Plain,
+  measure: Measure,
   arguments: [Expr],
   at: Int,
   locals: Locals,
   route: Route,
 ) {
   require is_below(low, high)
-  claim low.argument_size(arguments, at, locals, route)
-    <= high.argument_size(arguments, at, locals, route)
+  claim low.argument_size(measure, arguments, at, locals, route)
+    <= high.argument_size(measure, arguments, at, locals, route)
   decreases (total_weight(arguments) + locals.weight(), 1)
 
-  if 0 <= at < arguments.size { size_rises(low, high, arguments[at].node, locals, route) }
+  if 0 <= at < arguments.size {
+    size_rises(low, high, measure, arguments[at].node, locals, route)
+  }
 }
 
 proof fn amount_rises(
@@ -183,9 +255,12 @@ proof fn amount_rises(
   claim low.amount(formula, arguments, locals) <= high.amount(formula, arguments, locals)
   decreases (total_weight(arguments) + locals.weight(), 2 + formula_weight(formula))
 
-  if formula is :size(at) { argument_size_rises(low, high, arguments, at, locals, :here) }
+  if formula is :size(at) {
+    argument_size_rises(low, high, :size, arguments, at, locals, :here)
+  }
+
   if formula is :size_at(at, path) {
-    argument_size_rises(low, high, arguments, at, locals, along(path, :here))
+    argument_size_rises(low, high, :size, arguments, at, locals, along(path, :here))
   }
 
   if formula is :sum(a, b) | :product(a, b) | :max(a, b) | :min(a, b) {
@@ -202,28 +277,33 @@ proof fn amount_rises(
 proof fn output_size_rises(
   low: Plain,
   high: Plain,
+  measure: Measure,
   output: Output,
   arguments: [Expr],
   locals: Locals,
   route: Route,
 ) {
   require is_below(low, high)
-  claim low.output_size(output, arguments, locals, route)
-    <= high.output_size(output, arguments, locals, route)
+  claim low.output_size(measure, output, arguments, locals, route)
+    <= high.output_size(measure, output, arguments, locals, route)
   decreases (total_weight(arguments) + locals.weight(), 2 + output_weight(output))
 
   if output is :at_most(size) | :list(size, _) { amount_rises(low, high, size, arguments, locals) }
+  if output is :list(_, item) {
+    output_size_rises(low, high, :total, item, arguments, locals, :here)
+  }
+
   if output is :list(_, item) and route is :inside(_, rest) {
-    output_size_rises(low, high, item, arguments, locals, rest)
+    output_size_rises(low, high, measure, item, arguments, locals, rest)
   }
 
   if output is :part(at, path) {
-    argument_size_rises(low, high, arguments, at, locals, along(path, route))
+    argument_size_rises(low, high, measure, arguments, at, locals, along(path, route))
   }
 
   if output is :either(a, b) {
-    output_size_rises(low, high, a, arguments, locals, route)
-    output_size_rises(low, high, b, arguments, locals, route)
+    output_size_rises(low, high, measure, a, arguments, locals, route)
+    output_size_rises(low, high, measure, b, arguments, locals, route)
   }
 }
 

@@ -1,85 +1,160 @@
 // What's known about a value that a rule works on.
 
-import ./bound { Bound }
+import ./bound { Bound, Measure, list_total }
 import ./extent { Extent }
-import ./inputs { Inputs }
+import ./inputs { Inputs, input_is_covered }
 import ./path { Step }
-import ./rank { Route, agrees, along, covers, nobody, rank }
-import ./value { Value }
+import ./rank { Route, agrees, along, covers, nobody, rank, suspected, total_if_at_most }
+import ./value { Value, list_rule_holds }
 
 internal type Shape {
   sizes: Extent,
+  totals: Extent,
   internal readonly nesting: Int = 0,  // How many levels of lists the rule has built.
 }
 
 internal fn Shape.size(self) -> Bound { @sizes.bound }
+internal fn Shape.total(self) -> Bound { @totals.bound }
 
 // What a Shape means: whether a value, and everything inside it, is within its limits.
 internal spec fn Shape.admits(self, inputs: Inputs, value: Value) -> Bool {
   @size().allows(value.size)
-    and every route: Route { covers(@rank(inputs, route, nobody), value.most(route)) }
+    and @total().allows(value.total())
+    and every measure: Measure, route: Route {
+      covers(@rank(inputs, measure, route, nobody), value.most(measure, route))
+    }
 }
 
 internal spec fn Shape.admits_parts(self, inputs: Inputs, whole: Value, step: Step) -> Bool {
   every held in whole.parts { held.step != step or @admits(inputs, held.value) }
 }
 
-// The rank of the largest size that may be found along a route.
-internal spec fn Shape.rank(self, inputs: Inputs, route: Route, suspect: Bound) -> Int {
-  @sizes.rank(inputs, :size, route, suspect)
+internal spec fn Shape.admits_items(self, inputs: Inputs, list: Value) -> Bool {
+  list.is_list(list.size) and every held in list.parts { @admits(inputs, held.value) }
 }
 
-// Nothing in the value, at any depth, is larger than `bound`.
-internal fn Shape.uniform(bound: Bound) -> Shape {
-  claim every inputs: Inputs, route: Route, suspect: Bound {
-    result.rank(inputs, route, suspect) == rank(bound, suspect)
+// The rank of the largest size or total that may be found along a route.
+internal spec fn Shape.rank(
+  self,
+  inputs: Inputs,
+  measure: Measure,
+  route: Route,
+  suspect: Bound,
+) -> Int {
+  claim 0 <= result <= suspected()
+
+  match measure {
+    :size => @sizes.rank(inputs, :size, route, suspect)
+    :total => @totals.rank(inputs, :total, route, suspect)
+  }
+}
+
+const nothing: Bound = :at_most(0)
+
+// Nothing in the value, at any depth, is larger than `size`. It may nest to any depth.
+internal fn Shape.uniform(size: Bound) -> Shape {
+  claim every inputs: Inputs, measure: Measure, route: Route, suspect: Bound {
+    result.rank(inputs, measure, route, suspect)
+      == if measure is :size { rank(size, suspect) } else { total_if_at_most(rank(size, suspect)) }
   }
 
   claim every inputs: Inputs, value: Value, most: Int {
-    if bound.allows(most) and value.is_at_most(most) { result.admits(inputs, value) }
+    if size.allows(most) and value.is_at_most(most) { result.admits(inputs, value) }
+  } by {
+    if size.allows(most) and value.is_at_most(most) { ranks_admit(inputs, result, value) }
   }
 
-  Shape { sizes: Extent.uniform(bound) }
+  total: Bound = if size is :at_most(0) { nothing } else { :too_large }
+  Shape { sizes: Extent.uniform(size), totals: Extent.uniform(total) }
+}
+
+// The value holds nothing. A rule may still ask for a part of it, which is given `part_size`.
+internal fn Shape.text(size: Bound, part_size: Bound) -> Shape {
+  claim every inputs: Inputs, measure: Measure, route: Route, suspect: Bound {
+    result.rank(inputs, measure, route, suspect)
+      == if route is :here {
+        rank(size, suspect)
+      } else if measure is :size {
+        rank(part_size, suspect)
+      } else {
+        0
+      }
+  }
+
+  claim every inputs: Inputs, value: Value, most: Int {
+    if size.allows(most) and value.is_text(most) { result.admits(inputs, value) }
+  }
+
+  Shape { sizes: Extent.around(size, part_size), totals: Extent.around(size, nothing) }
 }
 
 // Returns the Shape of the input called `name`, if there is one.
 internal fn Shape.input(inputs: Inputs, name: Str) -> Shape? {
   claim if result is some(shape) {
-    every route: Route, suspect: Bound {
-      agrees(shape.rank(inputs, route, suspect), inputs.rank(:size, [:field(name)], route, suspect))
+    every measure: Measure, route: Route, suspect: Bound {
+      agrees(
+        shape.rank(inputs, measure, route, suspect),
+        inputs.rank(measure, [:field(name)], route, suspect),
+      )
     }
   }
 
-  claim if result is some(shape) {
-    every value: Value {
-      if inputs.admits([:field(name)], value) { shape.admits(inputs, value) }
+  claim every value: Value {
+    if result is some(shape) and inputs.admits([:field(name)], value) {
+      shape.admits(inputs, value)
+    }
+  } by {
+    if result is some(shape) and inputs.admits([:field(name)], value) {
+      input_is_covered(inputs, name, value)
+      ranks_admit(inputs, shape, value)
     }
   }
 
   if not inputs.has(name) { return none }
-  Shape { sizes: Extent.named(inputs, :size, name) }
+  Shape { sizes: Extent.named(inputs, :size, name), totals: Extent.named(inputs, :total, name) }
 }
 
-internal fn Shape.list(size: Bound, item: Shape) -> Shape {
-  claim result.size() == size
-  claim every inputs: Inputs, step: Step, route: Route, suspect: Bound {
-    result.rank(inputs, :inside(step, route), suspect)
-      == if step is :item { item.rank(inputs, route, suspect) } else { 0 }
+internal fn Shape.list(size: Bound, total: Bound, take item: Shape) -> Shape {
+  claim every inputs: Inputs, measure: Measure, route: Route, suspect: Bound {
+    result.rank(inputs, measure, route, suspect) == match route {
+      :here => rank(if measure is :size { size } else { total }, suspect)
+      :inside(:item, rest) => (old item).rank(inputs, measure, rest, suspect)
+      :inside(:field(_), _) => 0
+    }
   }
 
   claim every inputs: Inputs, value: Value {
     if size.allows(value.size)
-        and every held in value.parts { held.step is :item and item.admits(inputs, held.value) } {
+        and total.allows(value.total())
+        and (old item).admits_items(inputs, value) {
       result.admits(inputs, value)
     }
   }
 
-  Shape { sizes: Extent.list(size, item.sizes), nesting: item.nesting + 1 }
+  Shape {
+    nesting: item.nesting + 1,
+    sizes: Extent.list(size, item.sizes),
+    totals: Extent.list(total, item.totals),
+  }
+}
+
+// Bounds the total of a list whose items have this Shape, by the list rule.
+internal fn Shape.total_of_list(self, size: Bound) -> Bound {
+  claim every inputs: Inputs, value: Value {
+    if size.allows(value.size) and @admits_items(inputs, value) { result.allows(value.total()) }
+  } by {
+    if size.allows(value.size) and @admits_items(inputs, value) {
+      list_rule_holds(value, rank(size, nobody), rank(@total(), nobody))
+    }
+  }
+
+  list_total(size, @total())
 }
 
 internal fn Shape.item(self) -> Shape {
-  claim every inputs: Inputs, route: Route, suspect: Bound {
-    result.rank(inputs, route, suspect) == @rank(inputs, :inside(:item, route), suspect)
+  claim every inputs: Inputs, measure: Measure, route: Route, suspect: Bound {
+    result.rank(inputs, measure, route, suspect)
+      == @rank(inputs, measure, :inside(:item, route), suspect)
   }
 
   claim every inputs: Inputs, whole: Value {
@@ -88,14 +163,14 @@ internal fn Shape.item(self) -> Shape {
     parts_are_admitted(inputs, self, result, whole, :item)
   }
 
-  Shape { sizes: @sizes.item(), nesting: max(@nesting - 1, 0) }
+  Shape { sizes: @sizes.item(), totals: @totals.item(), nesting: max(@nesting - 1, 0) }
 }
 
 internal fn Shape.field(self, inputs: Inputs, name: Str) -> Shape {
-  claim every route: Route, suspect: Bound {
+  claim every measure: Measure, route: Route, suspect: Bound {
     agrees(
-      result.rank(inputs, route, suspect),
-      @rank(inputs, :inside(:field(name), route), suspect),
+      result.rank(inputs, measure, route, suspect),
+      @rank(inputs, measure, :inside(:field(name), route), suspect),
     )
   }
 
@@ -105,21 +180,29 @@ internal fn Shape.field(self, inputs: Inputs, name: Str) -> Shape {
     parts_are_admitted(inputs, self, result, whole, :field(name))
   }
 
-  Shape { sizes: @sizes.field(inputs, :size, name) }
+  Shape { sizes: @sizes.field(inputs, :size, name), totals: @totals.field(inputs, :total, name) }
 }
 
 // Returns the Shape of the values that are found along `path`.
 internal fn Shape.at(self, inputs: Inputs, path: [Step]) -> Shape {
-  claim every route: Route, suspect: Bound {
-    agrees(result.rank(inputs, route, suspect), @rank(inputs, along(path, route), suspect))
+  claim every measure: Measure, route: Route, suspect: Bound {
+    agrees(
+      result.rank(inputs, measure, route, suspect),
+      @rank(inputs, measure, along(path, route), suspect),
+    )
   }
 
   claim every whole: Value, value: Value {
     if @admits(inputs, whole) and value.is_from(whole, path) { result.admits(inputs, value) }
+  } by {
+    within_is_admitted(inputs, self, value, whole)
   }
 
   claim every whole: Value {
-    if @admits(inputs, whole) { result.size().allows(whole.largest(path)) }
+    if @admits(inputs, whole) {
+      result.size().allows(whole.largest(path))
+        and result.total().allows(whole.most(:total, along(path, :here)))
+    }
   }
 
   decreases path.size
@@ -136,10 +219,13 @@ internal fn Shape.at(self, inputs: Inputs, path: [Step]) -> Shape {
 
 // Returns a Shape for a value that may have either this Shape or the other.
 internal fn Shape.either(take self, other: Shape) -> Shape {
-  claim every inputs: Inputs, route: Route, suspect: Bound {
+  claim every inputs: Inputs, measure: Measure, route: Route, suspect: Bound {
     agrees(
-      result.rank(inputs, route, suspect),
-      max((old self).rank(inputs, route, suspect), other.rank(inputs, route, suspect)),
+      result.rank(inputs, measure, route, suspect),
+      max(
+        (old self).rank(inputs, measure, route, suspect),
+        other.rank(inputs, measure, route, suspect),
+      ),
     )
   }
 
@@ -149,21 +235,55 @@ internal fn Shape.either(take self, other: Shape) -> Shape {
     }
   }
 
-  Shape { nesting: max(@nesting, other.nesting), sizes: @sizes.either(other.sizes) }
+  Shape {
+    nesting: max(@nesting, other.nesting),
+    sizes: @sizes.either(other.sizes),
+    totals: @totals.either(other.totals),
+  }
 }
 
 proof fn parts_are_admitted(inputs: Inputs, shape: Shape, part: Shape, whole: Value, step: Step) {
   require shape.admits(inputs, whole)
-  require every route: Route {
-    agrees(part.rank(inputs, route, nobody), shape.rank(inputs, :inside(step, route), nobody))
+  require every measure: Measure, route: Route {
+    agrees(
+      part.rank(inputs, measure, route, nobody),
+      shape.rank(inputs, measure, :inside(step, route), nobody),
+    )
   }
 
   claim part.admits_parts(inputs, whole, step)
 
-  prove covers(part.rank(inputs, :here, nobody), whole.most(:inside(step, :here)))
+  prove every held in whole.parts {
+    if held.step == step { part.admits(inputs, held.value) }
+  } by {
+    prove every measure: Measure, route: Route {
+      covers(part.rank(inputs, measure, route, nobody), held.value.most(measure, route))
+    } by {
+      prove held.value.most(measure, route) <= whole.most(measure, :inside(step, route))
+    }
+
+    ranks_admit(inputs, part, held.value)
+  }
 }
 
 internal proof fn scalar_is_admitted(inputs: Inputs, shape: Shape, value: Value) {
   about shape.admits(inputs, value), value.is_scalar()
   claim if value.is_scalar() { shape.admits(inputs, value) }
+}
+
+proof fn ranks_admit(inputs: Inputs, shape: Shape, value: Value) {
+  require every measure: Measure, route: Route {
+    covers(shape.rank(inputs, measure, route, nobody), value.most(measure, route))
+  }
+
+  claim shape.admits(inputs, value)
+
+  prove covers(shape.rank(inputs, :size, :here, nobody), value.most(:size, :here))
+  prove covers(shape.rank(inputs, :total, :here, nobody), value.most(:total, :here))
+}
+
+internal proof fn within_is_admitted(inputs: Inputs, shape: Shape, value: Value, other: Value) {
+  claim if value.is_within(other) and shape.admits(inputs, other) { shape.admits(inputs, value) }
+
+  if value.is_within(other) and shape.admits(inputs, other) { ranks_admit(inputs, shape, value) }
 }

@@ -3,13 +3,14 @@
 // Evaluating a node costs one step. A loop costs one more for each pass, and a call costs what its
 // operation declares.
 
-import ./bound { Bound }
+import ./bound { Bound, Measure }
 import ./declarations { Declarations }
 import ./evaluation { Names, Run }
 import ./expr { Expr, Literal, Loop, Node, Span, max_rule_depth }
+import ./inputs { Inputs }
 import ./plain { Locals, Plain }
 import ./rank { Route, add, agrees, level, multiply }
-import ./shape { Shape }
+import ./shape { Shape, within_is_admitted }
 import ./value { Value }
 
 // How deeply the lists that a rule builds may nest. Local names let a shallow rule build a very
@@ -173,7 +174,10 @@ fn walk(host: Declarations, scope: Frozen<Scope>, expr: Expr) -> Walked {
   max_depth max_rule_depth
 
   node = match expr.node {
-    :literal(literal) => walked(one_step, nothing, Shape.uniform(:at_most(literal.size())), [])
+    :literal(literal) => {
+      size: Bound = :at_most(literal.size())
+      walked(one_step, nothing, Shape.text(size, part_size: size), [])
+    }
     :name(name) => {
       shape = look_up(host, scope.value, name) else fail RuleError.unknown_name(name, expr.span)
       walked(one_step, nothing, shape, [])
@@ -256,19 +260,29 @@ fn walk_list(host: Declarations, scope: Frozen<Scope>, items: [Expr]) -> Walked 
 
   claim if succeeds { result.adds_up(:list(items)) }
 
-  var inner = nothing, any_item = Shape.uniform(nothing), children = List<Tally>()
+  var inner = nothing, totals = nothing, any_item = Shape.uniform(nothing), children = List<Tally>()
   for i, item in items {
     invariant every names: Names, run: Run {
       if scope.value.admits(host, names) and run.evaluates_list(items, host.operations, names) {
         inner.allows(run.inner[..i].sum(done => done.cost))
+          and totals.allows(run.inner[..i].sum(done => done.value.total()))
           and every j in 0..i { any_item.admits(host.inputs, run.inner[j].value) }
       }
     }
 
-    invariant every plain: Plain, locals: Locals, route: Route {
+    invariant every plain: Plain, locals: Locals, measure: Measure, route: Route {
+      if scope.value.stands_for(host, plain, locals) {
+        agrees(
+          plain.rank(any_item, measure, route),
+          plain.largest_size(measure, items[..i], locals, route),
+        )
+      }
+    }
+
+    invariant every plain: Plain, locals: Locals {
       if scope.value.stands_for(host, plain, locals) {
         plain.has_bound(inner, plain.total_cost(items[..i], locals))
-          and agrees(plain.rank(any_item, route), plain.largest_size(items[..i], locals, route))
+          and plain.has_bound(totals, plain.totals(items[..i], locals))
       }
     }
 
@@ -277,11 +291,13 @@ fn walk_list(host: Declarations, scope: Frozen<Scope>, items: [Expr]) -> Walked 
 
     child = walk(host, scope, item)
     inner = inner.plus(child.tally.cost)
+    totals = totals.plus(child.shape.total())
     any_item = any_item.either(child.shape)
     children.push(child.tally)
   }
 
-  walked(one_step, inner, Shape.list(:at_most(items.size), any_item), children)
+  size: Bound = :at_most(items.size)
+  walked(one_step, inner, Shape.list(size, size.plus(totals), any_item), children)
 }
 
 fn walk_call(
@@ -438,8 +454,8 @@ fn walk_loop(
 
   collection = walk(host, scope, source)
   passes = collection.shape.size()
-  item = collection.shape.item()
-  pass = walk(host, Frozen.of(:local(name, item, scope)), body)
+  spec item = collection.shape.item()
+  pass = walk(host, Frozen.of(:local(name, collection.shape.item(), scope)), body)
 
   prove every names: Names, run: Run {
     if scope.value.admits(host, names)
@@ -450,19 +466,6 @@ fn walk_loop(
           if held.step is :item { item.admits(host.inputs, held.value) }
         })
         and every done in run.inner[1..] { pass.covers(host, done) }
-    }
-  }
-
-  shape = match kind {
-    :map => Shape.list(passes, pass.shape)
-    :filter => Shape.list(passes, item)
-    :any | :all => Shape.uniform(nothing)
-  }
-
-  prove every names: Names, run: Run {
-    if scope.value.admits(host, names)
-        and run.evaluates_loop(kind, source, name, body, host.operations, names) {
-      shape.admits(host.inputs, run.value)
     }
   }
 
@@ -478,21 +481,58 @@ fn walk_loop(
 
   prove every plain: Plain, locals: Locals {
     if scope.value.stands_for(host, plain, locals) {
-      plain.has_bound(passes, plain.size(source.node, locals, :here))
+      plain.has_bound(passes, plain.size(:size, source.node, locals, :here))
         and plain.has_shape(item, :name(name), :item(name, source, locals))
         and pass.is_exact(plain, body.node, :item(name, source, locals))
     }
   }
 
-  prove every plain: Plain, locals: Locals {
-    if scope.value.stands_for(host, plain, locals) {
-      plain.has_shape(shape, :iterate(kind, source, name, body), locals)
+  shape = loop_shape(kind, collection.shape, pass.shape)
+  prove every names: Names, run: Run {
+    if scope.value.admits(host, names)
+        and run.evaluates_loop(kind, source, name, body, host.operations, names) {
+      shape.admits(host.inputs, run.value)
     }
   }
 
   prove level(all_passes) == multiply(level(collection.tally.size), level(pass.tally.cost))
   inner = collection.tally.cost.plus(all_passes)
   walked(one_step.plus(passes), inner, shape, [collection.tally, pass.tally])
+}
+
+// The Shape of a loop's result, where each pass gives a value that has the Shape `pass`.
+fn loop_shape(kind: Loop, collection: Shape, pass: Shape) -> Shape {
+  claim every inputs: Inputs, source: Value, value: Value {
+    if collection.admits(inputs, source) and match kind {
+      :map => value.size <= source.size and pass.admits_items(inputs, value)
+      :filter => value.is_list(source.size) and value.is_within(source)
+      :any | :all => value.is_scalar()
+    } {
+      result.admits(inputs, value)
+    }
+  } by {
+    within_is_admitted(inputs, collection, value, source)
+  }
+
+  claim every plain: Plain, source: Expr, name: Text, body: Expr, locals: Locals, measure: Measure, route: Route {
+    if plain.has_shape(collection, source.node, locals)
+        and plain.has_shape(pass, body.node, :item(name, source, locals)) {
+      agrees(
+        plain.rank(result, measure, route),
+        plain.size(measure, :iterate(kind, source, name, body), locals, route),
+      )
+    }
+  }
+
+  size = collection.size()
+  match kind {
+    :map => Shape.list(size, pass.total_of_list(size), pass)
+    :filter => {
+      item = collection.item()
+      Shape.list(size, item.total_of_list(size).smaller(collection.total()), item)
+    }
+    :any | :all => Shape.uniform(nothing)
+  }
 }
 
 proof fn passes_add_up(runs: [Run], passes: Bound, cost: Bound) {

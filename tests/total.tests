@@ -1,0 +1,96 @@
+import costlimit { Bound, Declarations, Estimate, estimate, parse }
+
+fn orders_and_events() -> Declarations {
+  var host = Declarations.new()
+  host.input("orders", 100)
+  host.input("orders[].note", 500)
+  host.input_total("orders[].note", 500)
+  host.input("events")
+  host
+}
+
+fn estimated(rule: Str, host: Declarations = orders_and_events()) -> Estimate {
+  estimate(host, parse(rule))
+}
+
+fn total(rule: Str, host: Declarations = orders_and_events()) -> Bound {
+  estimated(rule, host).output.total
+}
+
+fn doubled(times: Size, body: Str = "x") -> Text {
+  "let x = 1 in {"let x = [x, x] in ".repeat(times)}{body}"
+}
+
+const notes_for_each = "let notes = orders.map(o => o.note) in orders.map(o => notes)"
+
+test "a literal's total is its size, and a written list adds its items' to its length" {
+  expect total(each("1", "true", "[]", "events.any(e => e)")) == :at_most(0)
+  expect total(`"héllo"`) == :at_most(6)
+  expect total(`[[1, 2], "abc"]`) == :at_most(7)
+}
+
+test "a literal holds nothing, though its parts keep their sizes" {
+  part = estimated(`"abc".x`).output
+  expect part.size == :at_most(3) and part.total == :at_most(0)
+}
+
+test "one of several values has the largest of their totals" {
+  expect total(`if true then ["abc"] else [1, 2]`) == :at_most(4)
+  expect total(`[[1, 2], "abc"].map(x => x)`) == :at_most(2 + 2 * 3)
+  expect total(`[[1, 2], "abc"].filter(x => x)`) == :at_most(7)
+}
+
+test "what's held twice counts twice, and the total doesn't wrap around" {
+  found = estimated(doubled(60))
+  expect found.cost == :at_most(243) and found.output.size == :at_most(2)
+  expect found.output.total == :at_most((1 << 61) - 2)
+  expect total(doubled(62)) == :at_most(Int.max_value() - 1)
+  expect total(doubled(63)) == :too_large
+}
+
+test "a map follows the list rule" {
+  found = estimated(notes_for_each)
+  expect found.cost == :at_most(505) and found.output.size == :at_most(100)
+  expect found.output.total == :at_most(5_010_100)
+  expect found.output.at([:item]).total == :at_most(50_100)
+  expect total("[].map(x => events)") == :at_most(0)
+}
+
+test "an input needs a total limit, whatever its size limit is" {
+  var host = orders_and_events()
+  found = estimated("[events]", host)
+  expect found.cost == :at_most(2) and found.output.size == :at_most(1)
+  expect found.output.total == :unbounded_total("events")
+  host.input("events", 10)
+  expect total("[events]", host) == :unbounded_total("events")
+  host.input_total("events", 4_000)
+  expect total("[events]", host) == :at_most(4_001)
+  expect total("events.filter(e => true)", host) == :at_most(4_000)
+  expect estimated("events", host).output.size == :at_most(10)
+  host.input("events")
+  expect total("events.filter(e => true)", host) == :at_most(4_000)
+}
+
+test "a value inside an input has the smallest total limit on the way to it" {
+  var host = orders_and_events()
+  host.input_total("orders[]", 2_000)
+  expect total("orders", host) == :at_most(200_100)
+  expect total("orders.map(o => o.status)", host) == :at_most(200_100)
+  expect total("orders.map(o => o.note)", host) == :at_most(50_100)
+  host.input_total("orders", 60_000)
+  expect total("orders", host) == :at_most(60_000)
+}
+
+test "a total limit says that an input exists, but doesn't stand in for a size limit" {
+  var host = Declarations.new()
+  host.input_total("events", 4_000)
+  expect estimated("events.all(e => true)", host).cost == :unbounded("events")
+  expect total("events.map(e => e)", host) == :unbounded("events")
+}
+
+test "of two inputs that a value may come from, the verdict names the one with no total limit" {
+  var host = orders_and_events()
+  host.input_total("user", 40)
+  value = each("if true then user else events", "if true then events else user")
+  expect total("({value}).x", host) == :unbounded_total("events.x")
+}
