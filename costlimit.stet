@@ -59,7 +59,7 @@ pub fn estimate(host: Declarations, rule: Expr) -> Estimate fails RuleError {
   estimates.estimate(host, rule)
 }
 
-// Finds the largest limit on an input, such as "orders[].items", with which the rule fits the
+// Finds the largest size limit on an input, such as "orders[].items", with which the rule fits the
 // budget, if the other declarations stay as they are. That may be above its present limit.
 pub fn largest_limit(host: Declarations, rule: Expr, input: Str, budget: Budget) -> Limit
     fails BadPath | NoSuchInput | RuleError {

@@ -101,16 +101,20 @@ proof fn size_at_path(plain: Plain, expr: Expr, route: Route) {
   if expr.node is :field(record, name) { size_at_path(plain, record, :inside(:field(name), route)) }
 }
 
-// The most that a rule may cost, and the largest result that it may give.
-pub data Budget { cost: Count, output_size: Count? = none }
+// The most that a rule may cost, and the largest result that it may give. `output_size` limits only
+// the outermost list or text, and `output_total` limits the whole result.
+pub data Budget { cost: Count, output_size: Count? = none, output_total: Count? = none }
 
 internal spec fn Budget.is_kept_by(self, run: Run) -> Bool {
-  run.cost <= @cost and if @output_size is some(most) { run.value.size <= most } else { true }
+  run.cost <= @cost
+    and (if @output_size is some(most) { run.value.size <= most } else { true })
+    and (if @output_total is some(most) { run.value.total() <= most } else { true })
 }
 
-internal fn Budget.covers(self, cost: Bound, output_size: Bound) -> Bool {
+internal fn Budget.covers(self, cost: Bound, output_size: Bound, output_total: Bound) -> Bool {
   cost.is_within(@cost)
-    and if @output_size is some(most) { output_size.is_within(most) } else { true }
+    and (if @output_size is some(most) { output_size.is_within(most) } else { true })
+    and (if @output_total is some(most) { output_total.is_within(most) } else { true })
 }
 
 // A bound that's unbounded or too large fits no budget.
@@ -122,11 +126,16 @@ pub fn Estimate.fits(self, budget: Budget) -> Bool {
   claim result
     == (@cost is :at_most(cost)
       and cost <= budget.cost
-      and if budget.output_size is some(most) {
+      and (if budget.output_size is some(most) {
         @output.size is :at_most(size) and size <= most
       } else {
         true
       })
+      and (if budget.output_total is some(most) {
+        @output.total is :at_most(total) and total <= most
+      } else {
+        true
+      }))
 
-  budget.covers(@cost, @output.size)
+  budget.covers(@cost, @output.size, @output.total)
 }

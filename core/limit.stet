@@ -163,18 +163,23 @@ fn passes(host: Declarations, rule: Expr, path: [Step], limit: Count?, budget: B
     lower_limit_fits(host, changed, other, rule, path, limit, its_limit, budget)
   }
 
-  budget.covers(walked.tally.cost, walked.shape.size())
+  budget.covers(walked.tally.cost, walked.shape.size(), walked.shape.total())
 }
 
 // A budget doesn't care which input a verdict names, so any suspect will do.
 spec fn fits_plainly(host: Declarations, rule: Expr, budget: Budget) -> Bool {
   plain = Plain { host, suspect: nobody }
   plain.cost(rule.node, :empty) <= budget.cost
-    and if budget.output_size is some(most) {
+    and (if budget.output_size is some(most) {
       plain.size(:size, rule.node, :empty, :here) <= most
     } else {
       true
-    }
+    })
+    and (if budget.output_total is some(most) {
+      plain.size(:total, rule.node, :empty, :here) <= most
+    } else {
+      true
+    })
 }
 
 proof fn lower_limit_fits(
@@ -215,6 +220,7 @@ proof fn lower_limit_fits(
 
     cost_rises(below, above, rule.node, :empty)
     size_rises(below, above, :size, rule.node, :empty, :here)
+    size_rises(below, above, :total, rule.node, :empty, :here)
   }
 }
 

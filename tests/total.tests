@@ -1,4 +1,4 @@
-import costlimit { Bound, Declarations, Estimate, estimate, parse }
+import costlimit { Bound, Budget, Declarations, Estimate, estimate, largest_limit, parse }
 
 fn orders_and_events() -> Declarations {
   var host = Declarations.new()
@@ -93,4 +93,32 @@ test "of two inputs that a value may come from, the verdict names the one with n
   host.input_total("user", 40)
   value = each("if true then user else events", "if true then events else user")
   expect total("({value}).x", host) == :unbounded_total("events.x")
+}
+
+test "a budget may limit the total, and `output_size` still limits only the outermost list" {
+  found = estimated(doubled(60))
+  budget = Budget { cost: 1_000, output_size: 2 }
+  expect found.fits(budget)
+  expect not found.fits(Budget { ..budget, output_total: each(1_000_000, (1 << 61) - 3) })
+  expect found.fits(Budget { ..budget, output_total: (1 << 61) - 2 })
+  endless = estimated(each(doubled(63), "[events]"))
+  expect not endless.fits(Budget { ..budget, output_total: Int.max_value() })
+}
+
+test "the largest limit keeps the total within budget" {
+  var host = orders_and_events()
+  budget = Budget { cost: 1_000_000, output_total: 100_000 }
+  expect largest_limit(host, parse(notes_for_each), "orders", budget) == :up_to(14)
+  host.input("orders", 14)
+  expect total(notes_for_each, host) == :at_most(98_210)
+}
+
+test "the largest limit is a size limit, even for an input that has only a total limit" {
+  var host = orders_and_events()
+  host.input_total("tags[]", 9)
+  budget = Budget { cost: 10, output_total: 105 }
+  expect largest_limit(host, parse("events"), "events", budget) == :impossible
+  expect largest_limit(host, parse("tags"), "tags", budget) == :up_to(10)
+  host.input_total("tags", 105)
+  expect largest_limit(host, parse("tags"), "tags", budget) == :not_needed
 }
