@@ -16,6 +16,7 @@ pub type Formula =
   | constant(Count)
   | size(Size)                 // The size of an argument.
   | size_at(Size, List<Step>)  // The size of the largest value along a path inside an argument.
+  | total(Size)                // An argument's size, plus the totals of all that it holds.
   | sum(Formula, Formula)
   | product(Formula, Formula)
   | max(Formula, Formula)
@@ -41,7 +42,7 @@ internal fn Operation.arguments_needed(self) -> Int {
 fn Formula.arguments_needed(self) -> Int {
   match self {
     :constant(_) => 0
-    :size(argument) | :size_at(argument, _) => argument + 1
+    :size(argument) | :size_at(argument, _) | :total(argument) => argument + 1
     :sum(a, b) | :product(a, b) | :max(a, b) | :min(a, b) =>
       max(a.arguments_needed(), b.arguments_needed())
     :divided(a, _) | :log2(a) => a.arguments_needed()
@@ -70,6 +71,7 @@ internal spec fn Formula.amount(self, values: [Value]) -> Int {
     } else {
       0
     }
+    :total(argument) => if argument < values.size { values[argument].total() } else { 0 }
     :sum(a, b) => a.amount(values) + b.amount(values)
     :product(a, b) => a.amount(values) * b.amount(values)
     :max(a, b) => max(a.amount(values), b.amount(values))
@@ -111,6 +113,7 @@ internal fn Formula.bound(self, inputs: Inputs, arguments: [Shape]) -> Bound {
     :constant(count) => :at_most(count)
     :size(argument) => arguments[argument].size()
     :size_at(argument, path) => arguments[argument].at(inputs, path).size()
+    :total(argument) => arguments[argument].total()
     :sum(a, b) => a.bound(inputs, arguments).plus(b.bound(inputs, arguments))
     :product(a, b) => a.bound(inputs, arguments).times(b.bound(inputs, arguments))
     :max(a, b) => a.bound(inputs, arguments).larger(b.bound(inputs, arguments))

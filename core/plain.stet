@@ -169,6 +169,7 @@ internal spec fn Plain.amount(self, formula: Formula, arguments: [Expr], locals:
     :constant(count) => count
     :size(at) => @argument_size(:size, arguments, at, locals, :here)
     :size_at(at, path) => @argument_size(:size, arguments, at, locals, along(path, :here))
+    :total(at) => @argument_size(:total, arguments, at, locals, :here)
     :sum(a, b) => add(@amount(a, arguments, locals), @amount(b, arguments, locals))
     :product(a, b) => multiply(@amount(a, arguments, locals), @amount(b, arguments, locals))
     :max(a, b) => max(@amount(a, arguments, locals), @amount(b, arguments, locals))
@@ -242,7 +243,7 @@ internal spec fn formula_weight(formula: Formula) -> Int {
   claim result > 0
 
   match formula {
-    :constant(_) | :size(_) | :size_at(_, _) => 1
+    :constant(_) | :size(_) | :size_at(_, _) | :total(_) => 1
     :sum(a, b) | :product(a, b) | :max(a, b) | :min(a, b) =>
       1 + formula_weight(a) + formula_weight(b)
     :divided(a, _) | :log2(a) => 1 + formula_weight(a)

@@ -259,6 +259,10 @@ proof fn amount_rises(
     argument_size_rises(low, high, :size, arguments, at, locals, :here)
   }
 
+  if formula is :total(at) {
+    argument_size_rises(low, high, :total, arguments, at, locals, :here)
+  }
+
   if formula is :size_at(at, path) {
     argument_size_rises(low, high, :size, arguments, at, locals, along(path, :here))
   }

@@ -9,6 +9,7 @@ const samples: List<Text> = [
   "orders.filter(o => o.total > 100).size() > 3",
   "orders.any(o => o.items.any(i => banned.any(word => i.name.contains(word))))",
   "events.all(e => e.amount > 0)",
+  "orders.all(a => orders.all(b => a.address == b.address))",
 ]
 
 fn shop() -> Declarations {
@@ -19,11 +20,15 @@ fn shop() -> Declarations {
   host.input("banned", 50)
   host.input("banned[]", 12)
   host.input("events")
+  host.input_total("orders[].address", 300)
 
   // These only take numbers and booleans, so they cost the same whatever they're given.
   for name in ["<", ">", "+", "-", "*", "&&", "||"] {
     host.operation(name, 2, :constant(1), :scalar)
   }
+
+  // This compares values all the way down, and stops when either runs out.
+  host.operation("==", 2, :min(:total(0), :total(1)), :scalar)
 
   host.operation("size", 1, :constant(1), :scalar)
   host.operation("contains", 2, :product(:size(0), :size(1)), :scalar)
@@ -65,6 +70,7 @@ fn review(host: Declarations, text: Str) {
 
   worst = found.costliest.span
   Console.print("  Cost: {found.cost}. Result size: {found.output.size}.")
+  Console.print("  Result total: {found.output.total}.")
   Console.print("  Costliest part: {text[worst.start..worst.end]}")
   if found.fits(budget) { return Console.print("  It's within budget.") }
 

@@ -9,10 +9,18 @@ fn printed(rule: Str) -> List<Text> {
 test "the samples are within budget, over it, and unbounded" {
   expect printed(samples[0]).last() == "It's within budget."
   expect printed(samples[1]).has("Costliest part: i.name.contains(word)")
-  expect printed(samples[2]).last_items(4) == [
+  expect printed(samples[2]).last_items(5) == [
     "Cost: unbounded (events has no limit). Result size: 0.",
+    "Result total: 0.",
     "Costliest part: events.all(e => e.amount > 0)",
     "It's over the budget of 1,000,000.",
     "It would pass with events limited to 166,666.",
   ]
+}
+
+test "== costs the smaller of its arguments' totals" {
+  expect printed(samples[3]).has("Costliest part: a.address == b.address")
+  expect printed(samples[3]).last() == "It would pass with orders limited to 57."
+  expect printed("events == events")
+    .has("Cost: unbounded (events has no total limit). Result size: 0.")
 }

@@ -1,4 +1,6 @@
-import costlimit { Bound, Budget, Declarations, Estimate, estimate, largest_limit, parse }
+import costlimit {
+  Bound, Budget, Declarations, Estimate, NoSuchArgument, estimate, largest_limit, parse,
+}
 
 fn orders_and_events() -> Declarations {
   var host = Declarations.new()
@@ -6,6 +8,7 @@ fn orders_and_events() -> Declarations {
   host.input("orders[].note", 500)
   host.input_total("orders[].note", 500)
   host.input("events")
+  host.operation("==", 2, :min(:total(0), :total(1)), :scalar)
   host
 }
 
@@ -121,4 +124,21 @@ test "the largest limit is a size limit, even for an input that has only a total
   expect largest_limit(host, parse("tags"), "tags", budget) == :up_to(10)
   host.input_total("tags", 105)
   expect largest_limit(host, parse("tags"), "tags", budget) == :not_needed
+}
+
+test "a formula may name an argument's total" {
+  expect estimated(`[[1, 2], "abc"] == events`).cost == :at_most(14)
+  found = estimated(doubled(60, "x == x"))
+  expect found.cost == :at_most((1 << 61) + 243) and found.costliest.label == "=="
+  expect found.output.total == :at_most(0)
+
+  var host = orders_and_events()
+  expect host.operation("f", 1, :total(1), :scalar) fails NoSuchArgument { argument: 1, .. }
+}
+
+test "a cost's verdict says which kind of limit the first unbounded part needs" {
+  expect estimated("[events == events, events.any(e => e)]").cost == :unbounded_total("events")
+  expect estimated("[events.any(e => e), events == events]").cost == :unbounded("events")
+  expect estimated("events.any(e => e == e)").cost == :unbounded("events")
+  expect estimated("[].any(x => events == events)").cost == :at_most(2)
 }
