@@ -27,6 +27,7 @@ pub type Formula =
 // What an operation returns.
 pub type Output =
   | scalar                  // A value with no size, such as a number or a boolean.
+  | text(Formula)           // A text of at most so many bytes, which holds nothing.
   | at_most(Formula)        // A value that's no larger than this, and holds nothing larger.
   | list(Formula, Output)   // A list of at most so many items, and what each of them is.
   | part(Size, List<Step>)  // A value along a path inside an argument. [] is the argument itself.
@@ -52,7 +53,7 @@ fn Formula.arguments_needed(self) -> Int {
 fn Output.arguments_needed(self) -> Int {
   match self {
     :scalar => 0
-    :at_most(size) => size.arguments_needed()
+    :text(size) | :at_most(size) => size.arguments_needed()
     :list(size, item) => max(size.arguments_needed(), item.arguments_needed())
     :part(argument, _) => argument + 1
     :either(a, b) => max(a.arguments_needed(), b.arguments_needed())
@@ -85,6 +86,7 @@ internal spec fn Formula.amount(self, values: [Value]) -> Int {
 internal spec fn Output.describes(self, values: [Value], value: Value) -> Bool {
   match self {
     :scalar => value.is_scalar()
+    :text(size) => value.is_text(size.amount(values))
     :at_most(size) => value.is_at_most(size.amount(values))
     :list(size, item) => value.is_list(size.amount(values))
       and every held in value.parts { item.describes(values, held.value) }
@@ -141,6 +143,7 @@ internal fn Output.shape(self, inputs: Inputs, arguments: [Shape]) -> Shape {
 
   match self {
     :scalar => Shape.uniform(:at_most(0))
+    :text(size) => Shape.text(size.bound(inputs, arguments), part_size: :at_most(0))
     :at_most(size) => Shape.uniform(size.bound(inputs, arguments))
     :list(size, item) => {
       items = size.bound(inputs, arguments)

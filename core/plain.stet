@@ -192,6 +192,7 @@ internal spec fn Plain.output_size(
 
   match output {
     :scalar => 0
+    :text(size) => if route is :here { @amount(size, arguments, locals) } else { 0 }
     :at_most(size) if measure is :total => total_if_at_most(@amount(size, arguments, locals))
     :at_most(size) => @amount(size, arguments, locals)
     :list(size, item) => match route {
@@ -255,7 +256,7 @@ internal spec fn output_weight(output: Output) -> Int {
 
   match output {
     :scalar | :part(_, _) => 1
-    :at_most(size) => 1 + formula_weight(size)
+    :text(size) | :at_most(size) => 1 + formula_weight(size)
     :list(size, item) => 1 + formula_weight(size) + output_weight(item)
     :either(a, b) => 1 + output_weight(a) + output_weight(b)
   }

@@ -292,7 +292,10 @@ proof fn output_size_rises(
     <= high.output_size(measure, output, arguments, locals, route)
   decreases (total_weight(arguments) + locals.weight(), 2 + output_weight(output))
 
-  if output is :at_most(size) | :list(size, _) { amount_rises(low, high, size, arguments, locals) }
+  if output is :text(size) | :at_most(size) | :list(size, _) {
+    amount_rises(low, high, size, arguments, locals)
+  }
+
   if output is :list(_, item) {
     output_size_rises(low, high, :total, item, arguments, locals, :here)
   }

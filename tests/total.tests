@@ -1,5 +1,5 @@
 import costlimit {
-  Bound, Budget, Declarations, Estimate, NoSuchArgument, estimate, largest_limit, parse,
+  Bound, Budget, Declarations, Estimate, Formula, NoSuchArgument, estimate, largest_limit, parse,
 }
 
 fn orders_and_events() -> Declarations {
@@ -141,4 +141,29 @@ test "a cost's verdict says which kind of limit the first unbounded part needs" 
   expect estimated("[events.any(e => e), events == events]").cost == :unbounded("events")
   expect estimated("events.any(e => e == e)").cost == :unbounded("events")
   expect estimated("[].any(x => events == events)").cost == :at_most(2)
+}
+
+test "a text output's total is its size, but :at_most may nest to any depth" {
+  var host = orders_and_events()
+  for is_text in [true, false] {
+    both: Formula = :sum(:size(0), :size(1))
+    host.operation("+", 2, both, if is_text { :text(both) } else { :at_most(both) })
+    output = estimated(`["ab" + "cde"]`, host).output
+    expect output.size == :at_most(1) and output.at([:item]).size == :at_most(5)
+    expect output.total == if is_text { :at_most(6) } else { :too_large }
+    expect output.at([:item, :item]).size == :at_most(if is_text { 0 } else { 5 })
+    expect output.at([:item, :item]).total == if is_text { :at_most(0) } else { :too_large }
+    expect total(`"" + ""`, host) == :at_most(0)
+    expect total(`"" + events`, host) == if is_text { :unbounded("events") } else { :too_large }
+  }
+}
+
+test "a :list output follows the list rule, a :part has its own total, and :either the larger" {
+  var host = orders_and_events()
+  host.operation("[]", 2, :constant(0), :part(0, [:item]))
+  host.operation("||", 2, :constant(0), :either(:part(0, []), :part(1, [])))
+  host.operation("thrice", 1, :constant(0), :list(:constant(3), :text(:total(0))))
+  expect total(`[["abc"], "de"][0]`, host) == :at_most(4)
+  expect total(`"de" || ["abc"]`, host) == :at_most(4)
+  expect total(`thrice(["abc"])`, host) == :at_most(3 + 3 * 4)
 }
