@@ -41,14 +41,30 @@ That prints `200,502 steps, mostly in contains` and `it would pass with 24 order
 
 **Size.** A list's size is its number of items, and a text's is its bytes. Numbers and booleans have size 0, so an operation such as `range(n)` has to enforce a cap of its own, and declare that. A field is only ever a value that a record holds, so make something like a list's first item an operation.
 
+**Total.** A value's total is its size plus the totals of its items and fields, so `[[1, 2], "abc"]` has total 7. What's held twice counts twice, and a text holds nothing. "The list rule" is n + n × an item's total, for at most n items.
+
+| Value | The bound on its total |
+|-|-|
+| A literal, or a `:scalar` or `:text` output | Its size |
+| A written list | Its length plus each item's total |
+| A map, or a `:list` output | The list rule |
+| A filter | The list rule, or its source's total if that's smaller |
+| An input, or a value inside one | The smallest total limit on its path or on one that leads to it. For a promised list, the list rule if that's smaller. Otherwise unbounded. |
+| One of several values | The largest |
+| A `:part` output | That part's total |
+| An `:at_most` output | `:too_large`, unless its size is 0 |
+
 ## Declarations
 `host.input(path, limit)` limits the values along a path, such as `orders` or `orders[].items[].name`. Quote a field whose name has a dot, a bracket or a space, as in `labels["app.name"]`. `host.input("events")` declares an input with no limit. Any path that you haven't limited is unlimited, which is harmless until a rule's cost or result depends on its size. **You have to enforce these limits** on real inputs.
 
-`host.operation(name, arity, cost, output)` declares an operation. The declaration has to hold for any arguments that a rule could pass, so an `==` that compares long texts doesn't cost a constant. Arguments are numbered from 0, and a path inside one is a list of steps, such as `[:item, :field("name")]`.
+`host.input_total(path, limit)` limits the total of the values along a path, and says that the input exists. It's separate from the size limit, and changes no size. Wherever its path goes through `[]`, you promise a list with no fields. With at most 100 orders, `host.input_total("orders[]", 2_000)` gives `orders` a total of 200,100.
+
+`host.operation(name, arity, cost, output)` declares an operation. The declaration has to hold for any arguments that a rule could pass, so an `==` that compares whole values costs `:min(:total(0), :total(1))`, and not a constant. Arguments are numbered from 0, and a path inside one is a list of steps, such as `[:item, :field("name")]`.
 
 | A `Formula` | Is |
 |-|-|
 | `:constant(n)`, `:size(i)` | A number, or the size of argument i |
+| `:total(i)` | The total of argument i |
 | `:size_at(i, path)` | The size of the largest value along a path in argument i |
 | `:sum(a, b)`, `:product(a, b)`, `:max(a, b)`, `:min(a, b)` | Two formulas, combined |
 | `:divided(a, n)`, `:log2(a)` | A quotient or a logarithm, rounded up |
@@ -56,23 +72,24 @@ That prints `200,502 steps, mostly in contains` and `it would pass with 24 order
 | An `Output` | Says that the result is |
 |-|-|
 | `:scalar` | A number, a boolean or anything else with no size |
-| `:at_most(formula)` | A text or any other value, with nothing in it larger than that |
+| `:text(formula)` | A text of at most so many bytes, which holds nothing |
+| `:at_most(formula)` | Any value, with nothing in it larger than that |
 | `:list(formula, output)` | A list of at most so many items, each as the output says |
-| `:part(i, path)` | A value along a path in argument i, perhaps cut down or reordered. `:part(0, [:item])` suits indexing, and `:part(0, [])` a sort. |
+| `:part(i, path)` | A value along a path in argument i, perhaps cut down or reordered, but with nothing repeated. `:part(0, [:item])` suits indexing, and `:part(0, [])` a sort. |
 | `:either(a, b)` | One of two outputs |
 
 ## Answers
 `estimate` returns an `Estimate`, or fails with a `RuleError` if the rule uses a name or an operation that you haven't declared, or nests too deeply.
-- `cost` is a `Bound`: `:at_most(n)`, `:too_large` if the arithmetic passed 2^63 - 1, or `:unbounded("events")`, which names an input that needs a limit. You can pass that name to `host.input` or `largest_limit`, unless it was over 256 bytes and has been cut short, when they fail with `BadPath`.
-- `output.size` bounds the result's size, and `output.at([:item]).size` that of its items.
+- `cost` is a `Bound`: `:at_most(n)`, `:too_large` if the arithmetic passed 2^63 - 1, `:unbounded("events")`, which names an input that needs a size limit, or `:unbounded_total("events")`, which names one that needs a total limit. You can pass the first name to `host.input` or `largest_limit`, and the second to `host.input_total`, unless it was over 256 bytes and has been cut short, when they fail with `BadPath`.
+- `output.size` bounds the result's size, and `output.at([:item]).size` that of its items. `output.total` bounds its total.
 - `breakdown` has a `Part` for each node, with its place in the text, how often it runs, its cost with and without the nodes inside it, and its size. `costliest` is the one whose own cost is highest, leaving out the cheaper side of each branch. All costs that are `:too_large` tie, and so do all that are `:unbounded`.
-- `fits(budget)` says whether the rule passes. A `Budget` has a `cost`, and may have an `output_size`, which limits `output.size` and nothing inside the result. So `[events]` has size 1, however long `events` is.
+- `fits(budget)` says whether the rule passes. A `Budget` has a `cost`, and may have an `output_size`, which limits `output.size` and nothing inside the result. So `[events]` has size 1, however long `events` is. To limit the whole result, give it an `output_total`.
 
-`largest_limit` returns `:up_to(n)`, `:not_needed` if the rule passes with no limit on that input, or `:impossible` if even 0 wouldn't pass.
+`largest_limit` varies a size limit, and returns `:up_to(n)`, `:not_needed` if the rule passes with no limit on that input, or `:impossible` if even 0 wouldn't pass.
 
 A rule may nest 500 deep, where each operator in a chain is a level, and may build lists that nest 64 deep. `parse` refuses a rule that's over 500 deep. If you build a tree yourself, call `estimate` before any code of yours recurses over it.
 
-**Limit a rule's length where rules come in.** An estimate's time is in proportion to that length, times the number of declared records that one value may be, as `x` may be three in `[a, b, c].map(x => …)`. A hostile rule can take up to about 900 times its length in memory. `largest_limit` walks the rule about 8 times plus once for each bit of its answer, and 70 times at most. It copies your declarations each time, which adds 0.5 s for 140,000 paths.
+**Limit a rule's length where rules come in.** An estimate's time is in proportion to that length, times the number of declared records that one value may be, as `x` may be three in `[a, b, c].map(x => …)`. Records that have total limits both on themselves and on their fields can count once for each level of the lists that a rule builds. The figures here are from before totals, which add up to half to the times. A hostile rule can take up to about 900 times its length in memory. `largest_limit` walks the rule about 8 times plus once for each bit of its answer, and 70 times at most. It copies your declarations each time, which adds 0.5 s for 140,000 paths.
 
 | Rule | `estimate`, for 1 MB | `largest_limit`, for 10 KB and an answer near 200 |
 |-|-|-|
@@ -83,10 +100,10 @@ A rule may nest 500 deep, where each operator in a chain is a level, and may bui
 
 ## What's proved
 These are about calls that return an answer. They start from a rule's tree and a path's steps, and not from their text.
-- **The bound holds.** If your declarations are honest, no evaluation costs more than the bound, or gives a result that's larger at any depth. So a rule that `fits` a budget never goes over its `cost` or its `output_size`. core/evaluation.stet defines an evaluation, with the costs above. That real evaluations meet that definition is only tested.
+- **The bound holds.** If your declarations are honest, no evaluation costs more than the bound, or gives a result with a larger size or total at any depth. So a rule that `fits` a budget never goes over any part of it. core/evaluation.stet defines an evaluation, with the costs above. That real evaluations meet that definition is only tested.
 - **A huge bound never wraps around.** The proof above counts with numbers of any size, and each sum or product of two numbers is exact or `:too_large`.
-- **The bound isn't padded.** The cost and the result's sizes are exactly those of the plain definitions in core/plain.stet, which follow "Cost" above. A real evaluation may still cost much less.
-- **An unbounded verdict names the right input.** The cost is `:unbounded` just when those definitions carry an unlimited size into it, as they do for any rule that's a loop over an input with no limit. The name is that of a path with no limit, whose size is one of those carried in. Which of several is named, and how a path is spelled, are only tested.
+- **The bound isn't padded.** The cost and the result's sizes and totals are exactly those of the plain definitions in core/plain.stet, which follow "Cost" above. A real evaluation may still cost much less.
+- **An unbounded verdict names the right input.** The cost is unbounded just when those definitions carry an unlimited size or total into it, as they do for any rule that's a loop over an input with no limit. The name is that of a path with no limit of the kind that's asked for, and is one of those carried in. Nor does the verdict on `output.total` ask for a limit that you've declared. Which of several is named, and how a path is spelled, are only tested.
 - **The offered limit passes, and no larger one does.** After `host.input(path, n)`, `estimate(host, rule).fits(budget)` is true for the n in `:up_to(n)`. With any other limit, if `estimate` answers, the rule fits when that limit is smaller, and doesn't when it's larger or there's none. Likewise it always fits after `:not_needed`, and never after `:impossible`. If you enforce n as well as your other limits, no evaluation goes over the budget.
 - **The breakdown adds up.** The own costs of its counted parts add up to the bound, even one that's too large or unbounded. `costliest` is one of those parts, and none has a higher own cost.
 

@@ -6,7 +6,7 @@ import ./declarations { Declarations }
 import ./evaluation { Run }
 import ./expr { Expr }
 import ./output_shape { OutputShape }
-import ./path { Step }
+import ./path { Step, name_of }
 import ./plain { Plain }
 import ./rank { Route, agrees, level, nobody, suspected, unlimited }
 import ./value { Value }
@@ -52,14 +52,20 @@ pub fn estimate(host: Declarations, rule: Expr) -> Estimate fails RuleError {
       and Plain { host, suspect: result.cost }.cost(rule.node, :empty) == suspected()
   }
 
-  // A rule that is a loop over such an input is unbounded, whatever its body is.
+  // Nor does a verdict on the result's total ask for a limit that's been declared.
+  claim if succeeds and level(result.output.total) == unlimited() {
+    host.inputs.is_unlimited(result.output.total)
+  }
+
+  // A rule that loops over such an input asks for a size limit on it, whatever its body is.
   claim if succeeds
       and rule.node is :iterate(_, source, _, _)
       and path_of(source) is some(path)
       and host.inputs.sizes.limit(path) is none {
-    result.cost is :unbounded(_)
+    result.cost == :unbounded(name_of(path))
   } by {
-    if rule.node is :iterate(_, source, _, _) {
+    if succeeds and rule.node is :iterate(_, source, _, _) {
+      size_at_path(Plain { host, suspect: result.cost }, source, :here)
       size_at_path(Plain { host, suspect: nobody }, source, :here)
     }
   }
@@ -79,6 +85,13 @@ pub fn estimate(host: Declarations, rule: Expr) -> Estimate fails RuleError {
   breakdown = break_down(rule, walked.tally)
   worst = costliest(breakdown) else panic("the whole rule is always counted")
   prove walked.is_exact(Plain { host, suspect: nobody }, rule.node, :empty)
+  prove walked.is_exact(Plain { host, suspect: walked.tally.cost }, rule.node, :empty)
+  spec on_total = Plain { host, suspect: walked.shape.total() }
+  prove walked.is_exact(on_total, rule.node, :empty)
+  prove agrees(
+    on_total.rank(walked.shape, :total, :here),
+    on_total.size(:total, rule.node, :empty, :here),
+  )
   output = OutputShape.new(host.inputs, walked.shape)
   Estimate { cost: walked.tally.cost, output, breakdown, costliest: worst }
 }

@@ -156,7 +156,34 @@ fn Extent.input(inputs: Inputs, measure: Measure, positions: [Int]) -> Extent {
 
   bound = largest_bound(inputs, measure, positions)
   (fields, records) = input_fields(inputs, measure, positions)
-  Extent { bound, items: Items.input(inputs, measure, positions), fields, records }
+  extent = Extent { bound, items: Items.input(inputs, measure, positions), fields, records }
+
+  // Each kind of route is covered by one of those three.
+  prove every route: Route, suspect: Bound {
+    agrees(
+      extent.rank(inputs, measure, route, suspect),
+      inputs_rank(inputs, measure, positions, route, suspect),
+    )
+  } by {
+    if route is :inside(:field(field), rest) {
+      prove agrees(
+        extent.rank(inputs, measure, :inside(:field(field), rest), suspect),
+        inputs_rank(inputs, measure, positions, :inside(:field(field), rest), suspect),
+      )
+    } else if route is :inside(:item, rest) {
+      prove agrees(
+        extent.items.rank(inputs, measure, rest, suspect),
+        inputs_rank(inputs, measure, positions, :inside(:item, rest), suspect),
+      )
+    } else {
+      prove agrees(
+        rank(extent.bound, suspect),
+        inputs_rank(inputs, measure, positions, :here, suspect),
+      )
+    }
+  }
+
+  extent
 }
 
 // This falls at each level, since each entry comes after the one that leads to it.

@@ -9,7 +9,7 @@ import ./evaluation { Names, Run }
 import ./expr { Expr, Literal, Loop, Node, Span, max_rule_depth }
 import ./inputs { Inputs }
 import ./plain { Locals, Plain }
-import ./rank { Route, add, agrees, level, multiply }
+import ./rank { Route, add, agrees, level, list_rule, multiply, too_large }
 import ./shape { Shape, within_is_admitted }
 import ./value { Value }
 
@@ -119,7 +119,16 @@ internal spec fn Walked.covers(self, host: Declarations, run: Run) -> Bool {
 }
 
 internal spec fn Walked.is_exact(self, plain: Plain, node: Node, locals: Locals) -> Bool {
-  plain.has_bound(@tally.cost, plain.cost(node, locals)) and plain.has_shape(@shape, node, locals)
+  plain.has_bound(@tally.cost, plain.cost(node, locals))
+    and plain.has_shape(@shape, node, locals)
+    and @blames_source(plain, node, locals)
+}
+
+// Whether a loop over an unbounded source has that source's verdict, and not its body's.
+spec fn Walked.blames_source(self, plain: Plain, node: Node, locals: Locals) -> Bool {
+  :iterate(_, source, _, _) = node else return true
+  passes = plain.size(:size, source.node, locals, :here)
+  passes <= too_large() or plain.has_bound(@tally.cost, passes)
 }
 
 internal spec fn Walked.adds_up(self, node: Node) -> Bool {
@@ -297,7 +306,17 @@ fn walk_list(host: Declarations, scope: Frozen<Scope>, items: [Expr]) -> Walked 
   }
 
   size: Bound = :at_most(items.size)
-  walked(one_step, inner, Shape.list(size, size.plus(totals), any_item), children)
+  total = size.plus(totals)
+  prove every names: Names, run: Run {
+    if scope.value.admits(host, names) and run.evaluates_list(items, host.operations, names) {
+      total.allows(run.value.total())
+    }
+  } by {
+    items_add_up(run.value, run.inner)
+    prove total.allows(items.size + run.inner.sum(done => done.value.total()))
+  }
+
+  walked(one_step, inner, Shape.list(size, total, any_item), children)
 }
 
 fn walk_call(
@@ -524,15 +543,69 @@ fn loop_shape(kind: Loop, collection: Shape, pass: Shape) -> Shape {
     }
   }
 
+  if kind is :any | :all { return Shape.uniform(nothing) }
+
   size = collection.size()
-  match kind {
-    :map => Shape.list(size, pass.total_of_list(size), pass)
-    :filter => {
-      item = collection.item()
-      Shape.list(size, item.total_of_list(size).smaller(collection.total()), item)
+  item = if kind is :map { pass } else { collection.item() }
+  by_items = item.total_of_list(size)
+  total = if kind is :map { by_items } else { by_items.smaller(collection.total()) }
+  prove every plain: Plain, source: Expr, name: Text, body: Expr, locals: Locals {
+    if plain.has_shape(collection, source.node, locals)
+        and plain.has_shape(pass, body.node, :item(name, source, locals)) {
+      plain.has_bound(size, plain.size(:size, source.node, locals, :here))
+        and plain.has_bound(
+          total,
+          plain.size(:total, :iterate(kind, source, name, body), locals, :here),
+        )
     }
-    :any | :all => Shape.uniform(nothing)
+  } by {
+    items = plain.size(:size, source.node, locals, :here)
+    item_total =
+      plain.size(:total, :iterate(kind, source, name, body), locals, :inside(:item, :here))
+    prove plain.has_bound(size, items)
+    prove plain.has_bound(collection.total(), plain.size(:total, source.node, locals, :here))
+    prove agrees(plain.rank(item, :total, :here), item_total)
+    prove plain.has_bound(item.total_of_list(size), list_rule(items, item_total))
   }
+
+  // The values inside the result are those inside its items.
+  prove every plain: Plain, source: Expr, name: Text, body: Expr, locals: Locals, measure: Measure, route: Route {
+    if plain.has_shape(collection, source.node, locals)
+        and plain.has_shape(pass, body.node, :item(name, source, locals)) {
+      agrees(
+        plain.rank(Shape.list(size, total, item), measure, route),
+        plain.size(measure, :iterate(kind, source, name, body), locals, route),
+      )
+    }
+  } by {
+    expected = plain.size(measure, :iterate(kind, source, name, body), locals, route)
+    if route is :inside(:item, rest) {
+      prove agrees(plain.rank(item, measure, rest), expected)
+    } else if route is :inside(_, _) {
+      prove expected == 0
+    } else if measure is :size {
+      prove plain.has_bound(size, expected)
+    } else {
+      prove plain.has_bound(
+        total,
+        plain.size(:total, :iterate(kind, source, name, body), locals, :here),
+      )
+    }
+  }
+
+  Shape.list(size, total, item)
+}
+
+proof fn items_add_up(list: Value, runs: [Run]) {
+  require list.is_list(runs.size), every i, held in list.parts { held.value == runs[i].value }
+  claim list.total() <= runs.size + runs.sum(run => run.value.total())
+
+  prove every n in 0..=list.parts.size {
+    list.parts[..n].sum(held => held.value.total()) == runs[..n].sum(run => run.value.total())
+  }
+
+  prove list.parts.sum(held => held.value.total())
+    == runs[..list.parts.size].sum(run => run.value.total())
 }
 
 proof fn passes_add_up(runs: [Run], passes: Bound, cost: Bound) {
