@@ -568,12 +568,14 @@ fn loop_shape(kind: Loop, collection: Shape, pass: Shape) -> Shape {
     prove plain.has_bound(item.total_of_list(size), list_rule(items, item_total))
   }
 
+  shape = Shape.list(size, copy total, copy item)
+
   // The values inside the result are those inside its items.
   prove every plain: Plain, source: Expr, name: Text, body: Expr, locals: Locals, measure: Measure, route: Route {
     if plain.has_shape(collection, source.node, locals)
         and plain.has_shape(pass, body.node, :item(name, source, locals)) {
       agrees(
-        plain.rank(Shape.list(size, total, item), measure, route),
+        plain.rank(shape, measure, route),
         plain.size(measure, :iterate(kind, source, name, body), locals, route),
       )
     }
@@ -593,7 +595,7 @@ fn loop_shape(kind: Loop, collection: Shape, pass: Shape) -> Shape {
     }
   }
 
-  Shape.list(size, total, item)
+  shape
 }
 
 proof fn items_add_up(list: Value, runs: [Run]) {
