@@ -43,8 +43,14 @@ fn check_trace(host: Declarations, rule: Expr, inputs: model.Value, trace: Trace
 }
 
 // Evaluates a rule, and returns its steps.
-fn check(text: Str, limits: [Int?], inputs: [(Text, model.Value)], error_at: Int? = none) -> Int {
-  host = declare(limits)
+fn check(
+  text: Str,
+  limits: [Int?],
+  inputs: [(Text, model.Value)],
+  error_at: Int? = none,
+  totals: [(Text, Int)] = [],
+) -> Int {
+  host = model.with_totals(declare(limits), totals)
   rule = parse(text)
   var meter = Meter { error_at }
   trace = evaluate(rule, inputs, edit meter)
@@ -80,6 +86,7 @@ test "the proof covers what the interpreter does with a random rule" (seed: u64)
   limits = model.random_limits(edit rng)
   rule = model.random_rule(edit rng)
   inputs = model.random_inputs(edit rng, limits)
-  steps = check(rule, limits, inputs)
+  totals = model.random_totals(edit rng, inputs)
+  steps = check(rule, limits, inputs, totals: totals)
   expect check(rule, limits, inputs, error_at: rng.below(steps)) <= steps
 }

@@ -72,10 +72,16 @@ fn children(parts: [Part], at: Int) -> List<Part> {
 test "each part's figures follow from its children's, on either side of a branch" (seed: u64) {
   var rng = random.new(seed)
   var host = declare(paths.map(_ => some(Int(rng.below(5)))))
+
+  // This test adds figures up, so `same` needs a number for the total of what `dashes` returns.
+  host.operation("dashes", 2, :constant(0), :text(:max(:size(0), :size(1))))
   rule = parse(random_rule(edit rng))
   for _ in 0..100 {
-    :unbounded(input) = estimate(host, rule).cost else break
-    host.input(input, rng.below(5))
+    match estimate(host, rule).cost {
+      :unbounded(input) => host.input(input, rng.below(5))
+      :unbounded_total(input) => host.input_total(input, rng.below(5))
+      :at_most(_) | :too_large => break
+    }
   }
 
   parts = estimate(host, rule).breakdown

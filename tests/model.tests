@@ -14,6 +14,14 @@ pub fn Value.size(self) -> Int {
   }
 }
 
+pub fn Value.total(self) -> Int {
+  @size() + match self {
+    :list(items) => items.sum(item => item.total())
+    :record(fields) => fields.sum(field => field.1.total())
+    :number(_) | :text(_) => 0
+  }
+}
+
 // Every operation takes any value, so that random rules run to their end.
 pub fn Value.items(self) -> List<Value> {
   match self {
@@ -149,6 +157,11 @@ fn apply(name: Str, arguments: [Value]) -> (Value, Int) {
       (first.last() else :number(0), probes)
     }
     "dashes" => (:text("-".repeat(max(first.size, second.size))), 0)
+    "same" => (
+      :number(if arguments[0] == arguments[1] { 1 } else { 0 }),
+      min(arguments[0].total(), arguments[1].total()),
+    )
+    "stars" => (:text("*".repeat(first.size)), 0)
     else => panic("random rules use no other operation")
   }
 }
@@ -188,6 +201,8 @@ pub fn declare(limits: [Int?]) -> Declarations {
   host.operation("shuffle", 1, :constant(2), :part(0, []))
   host.operation("search", 1, :log2(:size(0)), :part(0, [:item]))
   host.operation("dashes", 2, :constant(0), :at_most(:max(:size(0), :size(1))))
+  host.operation("same", 2, :min(:total(0), :total(1)), :scalar)
+  host.operation("stars", 1, :constant(0), :text(:size(0)))
   host
 }
 
@@ -221,6 +236,24 @@ pub fn random_inputs(edit rng: Rng, limits: [Int?]) -> List<(Text, Value)> {
   [("rows", :list(rows)), ("grid", :list(grid))]
 }
 
+// Total limits on some of the paths, each as low as these inputs allow.
+pub fn random_totals(edit rng: Rng, inputs: [(Text, Value)]) -> List<(Text, Int)> {
+  paths.filter(_ => rng.below(2) == 0).map(path => {
+    var values: List<Value> = [:record(inputs)]
+    for step in path.replace("[]", ".[]").split('.') {
+      values =
+        values.flat_map(value => if step == "[]" { value.items() } else { [value.field(step)] })
+    }
+
+    (path, values.map(value => value.total()).max() else 0)
+  })
+}
+
+pub fn with_totals(take host: Declarations, totals: [(Text, Int)]) -> Declarations {
+  for (path, limit) in totals { host.input_total(path, limit) }
+  host
+}
+
 pub fn random_rule(edit rng: Rng, depth: Int = 4, names: [Text] = ["rows", "grid"]) -> Text {
   if depth == 0 or rng.below(8) == 0 {
     if rng.below(4) > 0 { return names[rng.below(names.size)] }
@@ -234,8 +267,8 @@ pub fn random_rule(edit rng: Rng, depth: Int = 4, names: [Text] = ["rows", "grid
   match rng.below(10) {
     0 => "({a}).tags"
     1 => "[{a}, {b}]"
-    2 => "{pick(edit rng, ["concat", "longer", "pairs", "dashes"])}({a}, {b})"
-    3 => "{pick(edit rng, ["flatten", "half", "shuffle", "search"])}({a})"
+    2 => "{pick(edit rng, ["concat", "longer", "pairs", "dashes", "same"])}({a}, {b})"
+    3 => "{pick(edit rng, ["flatten", "half", "shuffle", "search", "stars"])}({a})"
     4 => "(if {random_rule(edit rng, depth - 1, names)} then {a} else {b})"
     5 => "(let {local} = {a} in {body})"
     6 | 7 => "({a}).map({local} => {body})"

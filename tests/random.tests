@@ -1,6 +1,9 @@
 import costlimit { Bound, Budget, Shape, estimate, largest_limit, parse }
 import random
-import ./model { Meter, Value, declare, evaluate, paths, random_inputs, random_limits, random_rule }
+import ./model {
+  Meter, Value, declare, evaluate, paths, random_inputs, random_limits, random_rule, random_totals,
+  with_totals,
+}
 
 fn is_under(count: Int, bound: Bound) -> Bool {
   if bound is :at_most(most) { count <= most } else { true }
@@ -8,6 +11,7 @@ fn is_under(count: Int, bound: Bound) -> Bool {
 
 fn has_shape(value: Value, shape: Shape) -> Bool {
   is_under(value.size(), shape.size)
+    and is_under(value.total(), shape.total)
     and value.items().all(item => has_shape(item, shape.part(:item)))
     and (value is not :record(_) or has_shape(value.field("tags"), shape.part(:field("tags"))))
 }
@@ -16,11 +20,12 @@ test "no evaluation goes over the bound, for the whole rule or for any node" (se
   var rng = random.new(seed)
   limits = random_limits(edit rng)
   rule = parse(random_rule(edit rng))
-  found = estimate(declare(limits), rule)
 
   for _ in 0..3 {
+    inputs = random_inputs(edit rng, limits)
+    found = estimate(with_totals(declare(limits), random_totals(edit rng, inputs)), rule)
     var meter = Meter {}
-    value = evaluate(rule, random_inputs(edit rng, limits), edit meter).value
+    value = evaluate(rule, inputs, edit meter).value
     expect is_under(meter.steps.values().sum(), found.cost)
     expect has_shape(value, found.output)
     for part in found.breakdown {
@@ -51,8 +56,12 @@ test "the counted parts add up to the bound, or lead to an input with no limit" 
       if paths.find(input) is some(i) { expect limits[i] is none }
       expect found.costliest.own_cost == found.cost
     }
-    :unbounded_total(_) => panic("no cost depends on a total")
-    :too_large => panic("these rules and limits are small")
+    :unbounded_total(_) => { expect found.costliest.own_cost == found.cost }
+    :too_large => {
+      // These rules and limits are small, so only the total of an :at_most output can do that.
+      expect ["same", "dashes"].all(name => found.breakdown.any(part => part.label == name))
+      expect found.costliest.own_cost == found.cost
+    }
   }
 }
 
@@ -64,28 +73,61 @@ test "a verdict names an input that has no limit, and that the cost depends on" 
   rule = parse(text)
 
   // Limit each input that's named, until none is.
-  var named = List<Text>()
-  while estimate(host, rule).cost is :unbounded(input) {
+  var named = List<Text>(), totals = List<Text>()
+  loop {
+    cost = estimate(host, rule).cost
+    if cost is :unbounded_total(path) {
+      expect not totals.any(limited => path.starts_with(limited))
+      host.input_total(path, 9)
+      totals.push(path)
+      continue
+    }
+
+    :unbounded(input) = cost else break
     if paths.find(input) is some(i) { expect limits[i] is none }
     expect not named.has(input)
     host.input(input, 3)
     named.push(input)
   }
 
-  // Each was needed. But `pairs` costs a minimum, so there a later limit may do instead.
-  for input in if text.contains("pairs") { named.last_items(1) } else { named } {
+  // A total limit may have done instead of any of them.
+  if not totals.is_empty() { return }
+
+  // Each was needed. But `pairs` and `same` cost a minimum, where a later limit may do instead.
+  for input in if text.contains("pairs") or text.contains("same") {
+    named.last_items(1)
+  } else {
+    named
+  } {
     var without = copy host
     without.input(input)
     expect estimate(without, rule).cost == :unbounded(input)
   }
 }
 
+test "total limits change no size, nor the input that a size's verdict names" (seed: u64) {
+  var rng = random.new(seed)
+  limits = random_limits(edit rng)
+  inputs = random_inputs(edit rng, limits)
+  rule = parse(random_rule(edit rng))
+  host = with_totals(declare(limits), random_totals(edit rng, inputs) + [("grid[].tags[]", 1)])
+  expect estimate(host, rule).breakdown.map(part => part.size)
+    == estimate(declare(limits), rule).breakdown.map(part => part.size)
+}
+
 test "the largest limit is the one that trying each limit finds" (seed: u64) {
   var rng = random.new(seed)
-  var host = declare(random_limits(edit rng))
+  limits = random_limits(edit rng)
+  inputs = random_inputs(edit rng, limits)
+  var host = with_totals(declare(limits), random_totals(edit rng, inputs))
   rule = parse(random_rule(edit rng))
   input = paths[rng.below(paths.size)]
-  budget = Budget { cost: rng.below(300), output_size: if rng.below(3) == 0 { 8 } else { none } }
+  budget = Budget {
+    cost: rng.below(300),
+    output_size: if rng.below(3) == 0 { 8 } else { none },
+    output_total: if rng.below(3) == 0 { 40 } else { none },
+  }
+
   answer = largest_limit(host, rule, input, budget)
 
   for limit in List.filled_by(20, i => i) + [300, 1 << 32, Int.max_value()] {
