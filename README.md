@@ -89,7 +89,7 @@ That prints `200,502 steps, mostly in contains` and `it would pass with 24 order
 
 A rule may nest 500 deep, where each operator in a chain is a level, and may build lists that nest 64 deep. `parse` refuses a rule that's over 500 deep. If you build a tree yourself, call `estimate` before any code of yours recurses over it.
 
-**Limit a rule's length where rules come in.** An estimate's time is in proportion to that length, times the number of declared records that one value may be, as `x` may be three in `[a, b, c].map(x => …)`. Records that have total limits both on themselves and on their fields can count once for each level of the lists that a rule builds. The figures here are from before totals, which add up to half to the times. A hostile rule can take up to about 900 times its length in memory. `largest_limit` walks the rule about 8 times plus once for each bit of its answer, and 70 times at most. It copies your declarations each time, which adds 0.5 s for 140,000 paths.
+**Limit a rule's length where rules come in.** An estimate's time is in proportion to that length, times the number of declared records that one value may be, as `x` may be three in `[a, b, c].map(x => …)`. The figures here are from before totals, which add up to half to the times. A hostile rule can take up to about 900 times its length in memory. `largest_limit` walks the rule about 8 times plus once for each bit of its answer, and 70 times at most. It copies your declarations each time, which adds 0.5 s for 140,000 paths.
 
 | Rule | `estimate`, for 1 MB | `largest_limit`, for 10 KB and an answer near 200 |
 |-|-|-|

@@ -5,7 +5,7 @@
 
 import ./bound { Bound, Count, Measure }
 import ./inputs {
-  Inputs, declared_part, no_fields, nothing_inside, undeclared_part, undeclared_rank,
+  Inputs, declared_part, no_fields, nothing_inside, undeclared_part, undeclared_rank, under_ceiling,
 }
 import ./path { Step, extend_path }
 import ./rank { Route, agrees, rank, suspected, unlimited }
@@ -282,7 +282,9 @@ fn Items.input(inputs: Inputs, measure: Measure, positions: [Int]) -> Items {
   if items.is_empty() { return :unlisted(:all(:at_most(most))) }
 
   // allow(deep-input): it goes as deep as the host's paths, whatever the rule is.
-  :listed(Frozen.of(Extent.input(inputs, measure, items).or_uniform(:at_most(most))))
+  :listed(
+    Frozen.of(Extent.input(inputs, measure, items).or_uniform(inputs, measure, :at_most(most)))
+  )
 }
 
 // The value is the input called `name`.
@@ -375,12 +377,12 @@ internal fn Extent.field(self, inputs: Inputs, measure: Measure, name: Str) -> E
       == records_rank(@records, inputs, measure, :inside(:field(name), route), suspect)
   }
 
-  Extent.input(inputs, measure, positions).or_uniform(bound.larger(:at_most(most)))
+  Extent.input(inputs, measure, positions).or_uniform(inputs, measure, bound.larger(:at_most(most)))
 }
 
 // The value may also be one with nothing in it that's over `bound`.
-fn Extent.or_uniform(take self, bound: Bound) -> Extent {
-  claim every inputs: Inputs, measure: Measure, route: Route, suspect: Bound {
+fn Extent.or_uniform(take self, inputs: Inputs, measure: Measure, bound: Bound) -> Extent {
+  claim every route: Route, suspect: Bound {
     agrees(
       result.rank(inputs, measure, route, suspect),
       max(rank(bound, suspect), (old self).rank(inputs, measure, route, suspect)),
@@ -388,12 +390,12 @@ fn Extent.or_uniform(take self, bound: Bound) -> Extent {
   }
 
   // That's nearly always 0, and then there's no need to copy the records.
-  if bound is :at_most(0) { self } else { Extent.uniform(bound).either(self) }
+  if bound is :at_most(0) { self } else { Extent.uniform(bound).either(inputs, measure, self) }
 }
 
 // Returns an Extent for a value that may have either this Extent or the other.
-internal fn Extent.either(take self, other: Extent) -> Extent {
-  claim every inputs: Inputs, measure: Measure, route: Route, suspect: Bound {
+internal fn Extent.either(take self, inputs: Inputs, measure: Measure, other: Extent) -> Extent {
+  claim every route: Route, suspect: Bound {
     agrees(
       result.rank(inputs, measure, route, suspect),
       max(
@@ -406,18 +408,45 @@ internal fn Extent.either(take self, other: Extent) -> Extent {
   claim terminates
   decreases (@items.depth() + other.items.depth(), 1)
 
-  Extent {
+  joined = Extent {
     bound: @bound.larger(other.bound),
     // allow(deep-input): an Extent is as deep as the host's paths and `max_list_nesting` allow.
-    items: @items.either(other.items),
+    items: @items.either(inputs, measure, other.items),
     fields: @fields.either(other.fields),
     records: @records.union(other.records),
   }
+
+  if measure is :total { joined.without_covered_records(inputs) } else { joined }
+}
+
+// Leaves out each record that has a total limit within `fields`. Otherwise a rule could have the
+// same records listed at each level of a deep list.
+fn Extent.without_covered_records(take self, inputs: Inputs) -> Extent {
+  claim every route: Route, suspect: Bound {
+    result.rank(inputs, :total, route, suspect) == (old self).rank(inputs, :total, route, suspect)
+  } by {
+    prove every record in (old self).records {
+      if inputs.totals.ceiling(inputs.totals.path(record)) is some(most) {
+        inputs.rank_at(:total, record, route, suspect) <= most
+      }
+    } by {
+      under_ceiling(inputs, inputs.totals.path(record), route, suspect)
+    }
+  }
+
+  if @records.is_empty() { return self }
+
+  covered = if @fields is :all(:at_most(count)) { count } else { Int.max_value() }
+  var kept = self
+  kept.records.retain(
+    record => not (inputs.totals.ceiling_at(record) is some(limit) and limit <= covered)
+  )
+  kept
 }
 
 // It takes `self`, so that joining a long list's items doesn't copy all that's joined so far.
-fn Items.either(take self, other: Items) -> Items {
-  claim every inputs: Inputs, measure: Measure, route: Route, suspect: Bound {
+fn Items.either(take self, inputs: Inputs, measure: Measure, other: Items) -> Items {
+  claim every route: Route, suspect: Bound {
     agrees(
       result.rank(inputs, measure, route, suspect),
       max(
@@ -434,12 +463,14 @@ fn Items.either(take self, other: Items) -> Items {
       (_, :unlisted(b)) => :unlisted(a.either(b))
       // Stopping here keeps an Extent from listing records at each level of a deep list.
       (:undeclared(_, _), _) => :unlisted(a)
-      (:all(bound), :listed(b)) => :listed(Frozen.of(Extent.uniform(bound).either(b.value)))
+      (:all(bound), :listed(b)) =>
+        :listed(Frozen.of(Extent.uniform(bound).either(inputs, measure, b.value)))
     }
     :listed(a) => match other {
       :unlisted(:undeclared(_, _)) => other
-      :unlisted(:all(bound)) => :listed(Frozen.of(a.into_owned().either(Extent.uniform(bound))))
-      :listed(b) => :listed(Frozen.of(a.into_owned().either(b.value)))
+      :unlisted(:all(bound)) =>
+        :listed(Frozen.of(a.into_owned().either(inputs, measure, Extent.uniform(bound))))
+      :listed(b) => :listed(Frozen.of(a.into_owned().either(inputs, measure, b.value)))
     }
   }
 }

@@ -29,7 +29,10 @@ test "a total limit covers all that's inside its path, and no size" {
 test "a part that one input declares may still be as large as another's limit allows" {
   inputs = with_totals([("a.l[].x", 2), ("a.l[].y", 30), ("b.l", 7), ("c", 5)])
   var any = find(inputs, "a", :total)
-  for name in each(["b", "c"], ["c", "b"]) { any = find(inputs, name, :total).either(any) }
+  for name in each(["b", "c"], ["c", "b"]) {
+    any = find(inputs, name, :total).either(inputs, :total, any)
+  }
+
   item = any.field(inputs, :total, "l").item()
   expect item.field(inputs, :total, "x").bound == :at_most(7)
   expect item.field(inputs, :total, "y").bound == :at_most(30)
@@ -47,12 +50,12 @@ test "an Extent doesn't grow by meeting the same records again, or a list that t
   for _ in 0..10 {
     list = Extent.list(:at_most(1), extent)
     b = find(inputs, "b")
-    extent = list.either(extent).either(b).either(list)
+    extent = list.either(inputs, :size, extent).either(inputs, :size, b).either(inputs, :size, list)
     expect extent.bulk() == 3
   }
 }
 
 test "an Extent doesn't list a value that has no declared fields" {
   inputs = declared([("a.x", 1), ("a.y", 2)])
-  expect find(inputs, "a.x").either(find(inputs, "a.y")).bulk() == 1
+  expect find(inputs, "a.x").either(inputs, :size, find(inputs, "a.y")).bulk() == 1
 }

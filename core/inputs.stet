@@ -242,6 +242,14 @@ internal proof fn nothing_inside(
   }
 }
 
+internal proof fn under_ceiling(inputs: Inputs, path: [Step], route: Route, suspect: Bound) {
+  claim if inputs.totals.ceiling(path) is some(most) {
+    inputs.rank(:total, path, route, suspect) <= most
+  }
+
+  if route is :inside(step, rest) { under_ceiling(inputs, path + [step], rest, suspect) }
+}
+
 // What's found along a step that an entry doesn't declare.
 internal proof fn undeclared_part(inputs: Inputs, measure: Measure, at: Int, step: Step) {
   require 0 <= at < inputs.limits(measure).entries.size

@@ -151,6 +151,6 @@ internal fn Output.shape(self, inputs: Inputs, arguments: [Shape]) -> Shape {
       Shape.list(items, any_item.total_of_list(items), any_item)
     }
     :part(argument, path) => arguments[argument].at(inputs, path)
-    :either(a, b) => a.shape(inputs, arguments).either(b.shape(inputs, arguments))
+    :either(a, b) => a.shape(inputs, arguments).either(inputs, b.shape(inputs, arguments))
   }
 }

@@ -218,8 +218,8 @@ internal fn Shape.at(self, inputs: Inputs, path: [Step]) -> Shape {
 }
 
 // Returns a Shape for a value that may have either this Shape or the other.
-internal fn Shape.either(take self, other: Shape) -> Shape {
-  claim every inputs: Inputs, measure: Measure, route: Route, suspect: Bound {
+internal fn Shape.either(take self, inputs: Inputs, other: Shape) -> Shape {
+  claim every measure: Measure, route: Route, suspect: Bound {
     agrees(
       result.rank(inputs, measure, route, suspect),
       max(
@@ -229,7 +229,7 @@ internal fn Shape.either(take self, other: Shape) -> Shape {
     )
   }
 
-  claim every inputs: Inputs, value: Value {
+  claim every value: Value {
     if (old self).admits(inputs, value) or other.admits(inputs, value) {
       result.admits(inputs, value)
     }
@@ -237,8 +237,8 @@ internal fn Shape.either(take self, other: Shape) -> Shape {
 
   Shape {
     nesting: max(@nesting, other.nesting),
-    sizes: @sizes.either(other.sizes),
-    totals: @totals.either(other.totals),
+    sizes: @sizes.either(inputs, :size, other.sizes),
+    totals: @totals.either(inputs, :total, other.totals),
   }
 }
 

@@ -31,7 +31,7 @@ test "either takes the larger limit along each path" {
   inputs = declared([("a.x", 1), ("a.y", 9), ("a.z", 4), ("b.x", 7), ("b.y", 2)])
   a = find(inputs, "a")
   b = find(inputs, "b")
-  both = each(a.either(b), b.either(a))
+  both = each(a.either(inputs, b), b.either(inputs, a))
   expect both.field(inputs, "x").size() == :at_most(7)
     and both.field(inputs, "y").size() == :at_most(9)
   expect both.field(inputs, "z").size() == :unbounded("b.z")
@@ -39,7 +39,7 @@ test "either takes the larger limit along each path" {
 
 test "either of a list and a flat value keeps the larger size at each depth" {
   both = Shape.list(:at_most(2), :too_large, Shape.uniform(:at_most(9)))
-    .either(Shape.uniform(:at_most(5)))
+    .either(declared([]), Shape.uniform(:at_most(5)))
   expect both.size() == :at_most(5) and both.item().size() == :at_most(9)
   expect both.field(declared([]), "other").size() == :at_most(5)
 }

@@ -301,7 +301,7 @@ fn walk_list(host: Declarations, scope: Frozen<Scope>, items: [Expr]) -> Walked 
     child = walk(host, scope, item)
     inner = inner.plus(child.tally.cost)
     totals = totals.plus(child.shape.total())
-    any_item = any_item.either(child.shape)
+    any_item = any_item.either(host.inputs, child.shape)
     children.push(child.tally)
   }
 
@@ -409,7 +409,11 @@ fn walk_branch(
   yes = walk(host, scope, if_true)
   no = walk(host, scope, if_false)
   inner = test.tally.cost.plus(yes.tally.cost.larger(no.tally.cost))
-  walked(one_step, inner, yes.shape.either(no.shape), [test.tally, yes.tally, no.tally])
+  walked(one_step, inner, yes.shape.either(host.inputs, no.shape), [
+    test.tally,
+    yes.tally,
+    no.tally,
+  ])
 }
 
 fn walk_let(

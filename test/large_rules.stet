@@ -5,7 +5,7 @@ import costlimit { Bound, Budget, Declarations, Limit, estimate, largest_limit, 
 
 data WrongAnswer { rule: Text }
 
-// Two inputs, with a hundred limited fields each, and a hundred records that are alike.
+// Two inputs, with a hundred limited fields each, and two sets of a hundred similar records.
 fn wide_host() -> Declarations {
   var host = Declarations.new()
   for input in ["a", "b"] {
@@ -14,6 +14,11 @@ fn wide_host() -> Declarations {
   }
 
   for i in 0..100 { host.input("record{i}.inner.x", i) }
+  for i in 0..100 {
+    host.input_total("capped{i}", 10 + i)
+    host.input_total("capped{i}.note", 5)
+  }
+
   host.operation("+", 2, :constant(0), :either(:part(0, []), :part(1, [])))
   host
 }
@@ -72,6 +77,13 @@ fn main() {
     :at_most(250_201),
   )
   check("loops in loops", "{"a.any(x => ".repeat(490)}1{")".repeat(490)}", :too_large)
+
+  capped = List.filled_by(100, i => "capped{i}").join("+")
+  check(
+    "records with total limits, at each level of a list",
+    "let r = {capped} in let x = r in {"let x = [x] + r in ".repeat(60)}[{"[x, x], ".repeat(125_000)}]",
+    :at_most(375_503),
+  )
 
   started = Clock.monotonic()
   rule = parse("a.map(x => [{"1,".repeat(50_000)}])")

@@ -36,3 +36,21 @@ test "whatever a rule does with any of many records, the work is in proportion t
   body = random_rule(edit rng, 3, ["rows", "rows.tags", "search(rows)"])
   expect work(host, 256, paths, body) <= 12 * work(host, 32, paths, body)
 }
+
+// The work for choosing often between lists that may be any of many records at each level.
+fn work_for_levels(levels: Size) -> Int {
+  var host = Declarations.new()
+  names = List.filled_by(1_000, i => "r{i}")
+  for i, name in names {
+    host.input_total(name, 10 + i)
+    host.input_total("{name}.note", 5)
+  }
+
+  deepen = "let x = if true then [x] else r in ".repeat(levels)
+  rule = parse("[{names.join(",")}].map(r => let x = r in {deepen}[{"[x, x],".repeat(200)}])")
+  sim.bytes_allocated(() => { _ = estimate(host, rule) })
+}
+
+test "records with total limits aren't gone through again at each level of a list" {
+  expect work_for_levels(60) <= 6 * work_for_levels(1)
+}
