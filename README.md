@@ -89,12 +89,12 @@ That prints `200,502 steps, mostly in contains` and `it would pass with 24 order
 
 A rule may nest 500 deep, where each operator in a chain is a level, and may build lists that nest 64 deep. `parse` refuses a rule that's over 500 deep. If you build a tree yourself, call `estimate` before any code of yours recurses over it.
 
-**Limit a rule's length where rules come in.** An estimate's time is in proportion to that length, times the number of declared records that one value may be, as `x` may be three in `[a, b, c].map(x => …)`. The figures here are from before totals, which add up to half to the times. A hostile rule can take up to about 900 times its length in memory. `largest_limit` walks the rule about 8 times plus once for each bit of its answer, and 70 times at most. It copies your declarations each time, which adds 0.5 s for 140,000 paths.
+**Limit a rule's length where rules come in.** An estimate's time is in proportion to that length, times the number of declared records that one value may be, as `x` may be three in `[a, b, c].map(x => …)`. A hostile rule can take around 1,000 times its length in memory. `largest_limit` walks the rule about 8 times plus once for each bit of its answer, and 70 times at most. It copies your declarations each time, which adds 0.5 s for 140,000 paths.
 
 | Rule | `estimate`, for 1 MB | `largest_limit`, for 10 KB and an answer near 200 |
 |-|-|-|
-| An ordinary one, or one that keeps choosing between two wide inputs | 0.2 s | 0.01 to 0.02 s |
-| It keeps choosing between lists that nest 60 deep | 1 s | 0.15 s |
+| An ordinary one, or one that keeps choosing between two wide inputs | 0.2 to 0.3 s | 0.01 to 0.02 s |
+| It keeps choosing between lists that nest 60 deep | 2 s | 0.3 s |
 | It keeps reading a list of records from what may be any of 100 records | 1.5 s | 0.2 s |
 | The same, with 1,000 records | 14 s | 1 s |
 
@@ -113,7 +113,8 @@ No tree that `parse` returns is over 500 deep. `parse`, `estimate` and `largest_
 Random rules are run by a plain interpreter that counts its steps, and there are examples, for these:
 - What that interpreter does is an evaluation as the proof defines one, for each kind of node, with loops that stop early, and with an error at any step.
 - Each part's own figures: its runs and own cost cover the real ones, and its total follows from its children's, on the cheaper side of a branch too. Sizes, labels and ties have examples.
-- Limiting each input that a verdict names in full ends in a number, and each of those limits was needed, unless a `:min` let another do instead.
+- Limiting each input that a verdict names in full ends in a number, and each of those limits was needed, unless a `:min` or a total limit let another do instead.
+- A total limit changes no part's size, nor the input that a size's verdict names.
 - Which rules are refused, and that changing a limit doesn't get a rule refused.
 - Rules and paths are parsed correctly, with every pair of operators tried. A path's name reads back as that same path, unless it's been cut short.
 - Hostile rules don't crash the estimate, and its work grows as described above. Two scripts run rules of a megabyte, and compare the time for wide inputs and narrow ones. A test compares the memory that's allocated for few records and for many. The times above were measured by hand.
