@@ -85,9 +85,7 @@ pub fn estimate(host: Declarations, rule: Expr) -> Estimate fails RuleError {
   breakdown = break_down(rule, walked.tally)
   worst = costliest(breakdown) else panic("the whole rule is always counted")
   prove walked.is_exact(Plain { host, suspect: nobody }, rule.node, :empty)
-  prove walked.is_exact(Plain { host, suspect: walked.tally.cost }, rule.node, :empty)
   spec on_total = Plain { host, suspect: walked.shape.total() }
-  prove walked.is_exact(on_total, rule.node, :empty)
   prove agrees(
     on_total.rank(walked.shape, :total, :here),
     on_total.size(:total, rule.node, :empty, :here),

@@ -175,11 +175,6 @@ fn Extent.input(inputs: Inputs, measure: Measure, positions: [Int]) -> Extent {
         extent.items.rank(inputs, measure, rest, suspect),
         inputs_rank(inputs, measure, positions, :inside(:item, rest), suspect),
       )
-    } else {
-      prove agrees(
-        rank(extent.bound, suspect),
-        inputs_rank(inputs, measure, positions, :here, suspect),
-      )
     }
   }
 

@@ -237,7 +237,6 @@ internal proof fn nothing_inside(
 
   one_step_on(inputs.limits(measure), path, :item)
   if route is :inside(step, rest) {
-    one_step_on(inputs.limits(measure), path, step)
     nothing_inside(inputs, measure, path + [step], rest, suspect)
   }
 }
@@ -309,8 +308,6 @@ spec fn Inputs.admits_at(self, path: [Step], value: Value) -> Bool {
 proof fn limits_hold(inputs: Inputs, measure: Measure, path: [Step], value: Value, route: Route) {
   require inputs.admits_at(path, value)
   claim covers(inputs.rank(measure, path, route, nobody), value.most(measure, route))
-
-  prove every held in value.parts { inputs.admits_at(path + [held.step], held.value) }
 
   if route is :inside(step, rest) {
     prove every held in value.parts {

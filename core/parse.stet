@@ -87,8 +87,6 @@ fn parse_operand(edit input: Scanner, edit deepest: Depth) -> Expr {
 
   var operand = parse_primary(edit input, edit deepest)
   loop {
-    invariant deepest == operand.node.depth()
-
     node: Node = if input.eat_token(".") {
       parse_member(edit input, edit deepest, operand)
     } else if input.eat_token("[") {

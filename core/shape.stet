@@ -279,7 +279,6 @@ proof fn ranks_admit(inputs: Inputs, shape: Shape, value: Value) {
   claim shape.admits(inputs, value)
 
   prove covers(shape.rank(inputs, :size, :here, nobody), value.most(:size, :here))
-  prove covers(shape.rank(inputs, :total, :here, nobody), value.most(:total, :here))
 }
 
 internal proof fn within_is_admitted(inputs: Inputs, shape: Shape, value: Value, other: Value) {

@@ -567,9 +567,7 @@ fn loop_shape(kind: Loop, collection: Shape, pass: Shape) -> Shape {
     item_total =
       plain.size(:total, :iterate(kind, source, name, body), locals, :inside(:item, :here))
     prove plain.has_bound(size, items)
-    prove plain.has_bound(collection.total(), plain.size(:total, source.node, locals, :here))
     prove agrees(plain.rank(item, :total, :here), item_total)
-    prove plain.has_bound(item.total_of_list(size), list_rule(items, item_total))
   }
 
   shape = Shape.list(size, copy total, copy item)
@@ -587,15 +585,8 @@ fn loop_shape(kind: Loop, collection: Shape, pass: Shape) -> Shape {
     expected = plain.size(measure, :iterate(kind, source, name, body), locals, route)
     if route is :inside(:item, rest) {
       prove agrees(plain.rank(item, measure, rest), expected)
-    } else if route is :inside(_, _) {
-      prove expected == 0
-    } else if measure is :size {
+    } else if route is :here and measure is :size {
       prove plain.has_bound(size, expected)
-    } else {
-      prove plain.has_bound(
-        total,
-        plain.size(:total, :iterate(kind, source, name, body), locals, :here),
-      )
     }
   }
 
@@ -605,13 +596,6 @@ fn loop_shape(kind: Loop, collection: Shape, pass: Shape) -> Shape {
 proof fn items_add_up(list: Value, runs: [Run]) {
   require list.is_list(runs.size), every i, held in list.parts { held.value == runs[i].value }
   claim list.total() <= runs.size + runs.sum(run => run.value.total())
-
-  prove every n in 0..=list.parts.size {
-    list.parts[..n].sum(held => held.value.total()) == runs[..n].sum(run => run.value.total())
-  }
-
-  prove list.parts.sum(held => held.value.total())
-    == runs[..list.parts.size].sum(run => run.value.total())
 }
 
 proof fn passes_add_up(runs: [Run], passes: Bound, cost: Bound) {
