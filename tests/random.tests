@@ -38,7 +38,10 @@ test "no evaluation goes over the bound, for the whole rule or for any node" (se
 test "the counted parts add up to the bound, or lead to an input with no limit" (seed: u64) {
   var rng = random.new(seed)
   limits = random_limits(edit rng)
-  found = estimate(declare(limits), parse(random_rule(edit rng)))
+  rule = random_rule(edit rng)
+
+  // Few rules are too large by chance, so each is also compared with an :at_most output.
+  found = estimate(declare(limits), parse(each(rule, "same({rule}, dashes(rows, grid))")))
   expect found.breakdown[0].total_cost == found.cost
 
   match found.cost {
