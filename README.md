@@ -103,7 +103,7 @@ These are about calls that return an answer. They start from a rule's tree and a
 - **The bound holds.** If your declarations are honest, no evaluation costs more than the bound, or gives a result with a larger size or total at any depth. So a rule that `fits` a budget never goes over any part of it. core/evaluation.stet defines an evaluation, with the costs above. That real evaluations meet that definition is only tested.
 - **A huge bound never wraps around.** The proof above counts with numbers of any size, and each sum or product of two numbers is exact or `:too_large`.
 - **The bound isn't padded.** The cost and the result's sizes and totals are exactly those of the plain definitions in core/plain.stet, which follow "Cost" above. A real evaluation may still cost much less.
-- **An unbounded verdict names the right input.** The cost is unbounded just when those definitions carry an unlimited size or total into it, as they do for any rule that's a loop over an input with no limit. The name is that of a path with no limit of the kind that's asked for, and is one of those carried in. Nor does the verdict on `output.total` ask for a limit that you've declared. Which of several is named, and how a path is spelled, are only tested.
+- **An unbounded verdict names the right input.** The cost is unbounded just when those definitions carry an unlimited size or total into it, as they do for any rule that's a loop over an input with no limit. The name is that of a path with no limit of the kind that's asked for, and is one of those carried in. Nor does the verdict on `output.size` or `output.total` ask for a limit that you've declared. Which of several is named, and how a path is spelled, are only tested.
 - **The offered limit passes, and no larger one does.** After `host.input(path, n)`, `estimate(host, rule).fits(budget)` is true for the n in `:up_to(n)`. With any other limit, if `estimate` answers, the rule fits when that limit is smaller, and doesn't when it's larger or there's none. Likewise it always fits after `:not_needed`, and never after `:impossible`. If you enforce n as well as your other limits, no evaluation goes over the budget.
 - **The breakdown adds up.** The own costs of its counted parts add up to the bound, even one that's too large or unbounded. `costliest` is one of those parts, and none has a higher own cost.
 
@@ -113,8 +113,9 @@ No tree that `parse` returns is over 500 deep. `parse`, `estimate` and `largest_
 Random rules are run by a plain interpreter that counts its steps, and there are examples, for these:
 - What that interpreter does is an evaluation as the proof defines one, for each kind of node, with loops that stop early, and with an error at any step.
 - Each part's own figures: its runs and own cost cover the real ones, and its total follows from its children's, on the cheaper side of a branch too. Sizes, labels and ties have examples.
-- Limiting each input that a verdict names in full ends in a number, and each of those limits was needed, unless a `:min` or a total limit let another do instead.
-- A total limit changes no part's size, nor the input that a size's verdict names.
+- No verdict in the breakdown, or on a value inside the result, asks for a limit that you've declared.
+- Limiting each input that a verdict names in full ends in a number or `:too_large`, and each of those limits was needed, unless a `:min` or a total limit let another do instead.
+- A total limit changes no part's size, nor the input that a size's verdict names, unless an operation's output is sized by a `:total`.
 - Which rules are refused, and that changing a limit doesn't get a rule refused.
 - Rules and paths are parsed correctly, with every pair of operators tried. A path's name reads back as that same path, unless it's been cut short.
 - Hostile rules don't crash the estimate, and its work grows as described above. Two scripts run rules of a megabyte, and compare the time for wide inputs and narrow ones. A test compares the memory that's allocated for few records and for many. The times above were measured by hand.

@@ -52,7 +52,11 @@ pub fn estimate(host: Declarations, rule: Expr) -> Estimate fails RuleError {
       and Plain { host, suspect: result.cost }.cost(rule.node, :empty) == suspected()
   }
 
-  // Nor does a verdict on the result's total ask for a limit that's been declared.
+  // Nor does a verdict on the result's size or total ask for a limit that's been declared.
+  claim if succeeds and level(result.output.size) == unlimited() {
+    host.inputs.is_unlimited(result.output.size)
+  }
+
   claim if succeeds and level(result.output.total) == unlimited() {
     host.inputs.is_unlimited(result.output.total)
   }

@@ -108,6 +108,35 @@ test "a verdict names an input that has no limit, and that the cost depends on" 
   }
 }
 
+test "no verdict anywhere in an estimate asks for a limit that's been declared" (seed: u64) {
+  var rng = random.new(seed)
+  limits = paths.map(_ => if rng.below(2) == 0 { none } else { some(Int(rng.below(5))) })
+  inputs = random_inputs(edit rng, limits)
+  totals = random_totals(edit rng, inputs)
+  var host = with_totals(declare(limits), totals)
+
+  // With this, a size may need a total limit too.
+  host.operation("stars", 1, :constant(0), :text(:total(0)))
+  found = estimate(host, parse(random_rule(edit rng)))
+
+  var verdicts = List<Bound>()
+  for part in found.breakdown {
+    verdicts.extend([part.runs, part.own_cost, part.total_cost, part.size])
+  }
+
+  item = found.output.part(:item)
+  for shape in [found.output, item, item.part(:item), item.part(:field("tags"))] {
+    verdicts.extend([shape.size, shape.total])
+  }
+
+  for verdict in verdicts {
+    if verdict is :unbounded(path) and paths.find(path) is some(i) { expect limits[i] is none }
+    if verdict is :unbounded_total(path) {
+      expect not totals.any(((limited, _)) => path.starts_with(limited))
+    }
+  }
+}
+
 test "total limits change no size, nor the input that a size's verdict names" (seed: u64) {
   var rng = random.new(seed)
   limits = random_limits(edit rng)
