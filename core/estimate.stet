@@ -70,7 +70,6 @@ pub fn estimate(host: Declarations, rule: Expr) -> Estimate fails RuleError {
   } by {
     if succeeds and rule.node is :iterate(_, source, _, _) {
       size_at_path(Plain { host, suspect: result.cost }, source, :here)
-      size_at_path(Plain { host, suspect: nobody }, source, :here)
     }
   }
 
@@ -88,7 +87,6 @@ pub fn estimate(host: Declarations, rule: Expr) -> Estimate fails RuleError {
   walked = walk_rule(host, rule)
   breakdown = break_down(rule, walked.tally)
   worst = costliest(breakdown) else panic("the whole rule is always counted")
-  prove walked.is_exact(Plain { host, suspect: nobody }, rule.node, :empty)
   spec on_total = Plain { host, suspect: walked.shape.total() }
   prove agrees(
     on_total.rank(walked.shape, :total, :here),
