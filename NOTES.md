@@ -9,26 +9,29 @@ None. The owner has settled these:
 - What never runs costs nothing, even a loop over an input with no limit.
 
 ## Rules that must always hold
-1. If my declarations are honest, no evaluation costs more than the bound, or gives a result with a larger size or total. No evaluation of a rule that fits goes over any part of my budget.
-2. A huge bound, on a cost, a size or a total, never wraps around into a small one.
-3. A loop over an input that has no limit is reported as unbounded, with that input's name. A verdict says whether its path needs a size limit or a total limit, and never asks for one that I've already declared.
-4. The limit that I'm offered passes, and no larger one does.
+1. If my declarations are honest, no evaluation costs more than the bound, or gives a result with a larger size or total, or with a number in it whose magnitude is over its bound. That goes for a cost, a size or a total that was worked out from a magnitude too. No evaluation of a rule that fits goes over any part of my budget.
+2. A huge bound, on a cost, a size, a total or a magnitude, never wraps around into a small one.
+3. A loop over an input that has no limit is reported as unbounded, with that input's name. A verdict says whether its path needs a size limit, a total limit or a magnitude limit, and never asks for one that I've already declared.
+4. The limit that I'm offered passes, and no larger one does, whichever kind I asked about.
 5. The breakdown adds up to the bound, and the part that it blames is one that costs most.
 6. A customer's rule can't crash or stall the estimate itself.
 7. No tree that `parse` gives me is more than 500 deep.
 
 ## Other rules
 - An unbounded verdict names one input, from the first counted part of the breakdown whose own cost is unbounded. Others may show only once that one has a limit. If a value may come from several inputs with no limit, or a `:min` compares two, the verdict names one of them.
-- A total limit never stands in for a size limit, so a loop over an input that has only a total limit is unbounded.
+- No kind of limit stands in for another. A loop over an input that has only a total or a magnitude limit is unbounded, and so is the magnitude of one whose size and total limits are 0.
+- Some of an argument's items are counted as a `:min` is. So if neither the argument nor the count has a limit, the verdict names one of the two, and if only the argument has none and the count is `:too_large`, so is the size.
 - If a promised list or a filter has no bound on its total, the verdict asks for what the list rule lacks: first a size limit on the list, and then a total limit on its items. A total limit on the whole list would do too.
-- A literal holds nothing, so an item or a field that a rule takes from one has a total of 0.
+- A literal holds nothing, so an item or a field that a rule takes from one has a total of 0. Its magnitude is 0 too, and so is that of a part of a `:scalar`, `:number` or `:text` output.
+- An error, or the null that stands for a missing field or item, isn't a number, and has magnitude 0.
 - A list that a rule builds counts toward the 64 levels even where a branch or an operation may give an input in its place. So no limit has a say in whether a rule is refused.
 - A name in a verdict that's been cut short ends in " …".
 - A bound that's `:too_large` stays so when it's divided, or its logarithm is taken. Only multiplying by 0, or a `:min` with a number, brings it back.
 - A name or an operation that isn't declared is refused even where it could never run. An undeclared field isn't refused, and has no limit.
 - `parse` also counts a pair of round brackets as a level while it's open, so 500 of them around a value are refused, though they add nothing to the tree.
 - A local hides an input or an outer local of the same name.
-- Declaring a path's size limit, its total limit, or an operation's name and arity, a second time replaces the first. A total limit can't be taken away, and nor can the promise of a list.
+- Declaring a path's size limit, its total limit, its magnitude limit, or an operation's name and arity, a second time replaces the first. A total or a magnitude limit can't be taken away, and nor can the promise of a list.
 - A quoted field in a path has the same escapes as a text in a rule. A verdict quotes a field only where it has to.
 - If costs tie, the first side of a branch is the one that's counted, and the first node is the one that's blamed.
-- `largest_limit` takes any path that starts with a declared input, and may answer with more than its present limit.
+- `largest_limit` takes any path that starts with a declared input, and may answer with more than its present limit. It varies a size limit unless it's told otherwise.
+- A total limit that `largest_limit` offers counts on the lists that declaring it would promise, and `:not_needed` only on those that are already promised. So if the promise alone makes a rule fit, the answer is the largest Int.
