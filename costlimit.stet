@@ -28,6 +28,7 @@ pub type Budget = estimates.Budget
 pub type Formula = operation.Formula
 pub type Output = operation.Output
 pub type Step = path.Step
+pub type Measure = bound.Measure
 pub type Count = bound.Count
 pub type Divisor = bound.Divisor
 
@@ -59,11 +60,17 @@ pub fn estimate(host: Declarations, rule: Expr) -> Estimate fails RuleError {
   estimates.estimate(host, rule)
 }
 
-// Finds the largest size limit on an input, such as "orders[].items", with which the rule fits the
+// Finds the largest limit on an input, such as "orders[].items", with which the rule fits the
 // budget, if the other declarations stay as they are. That may be above its present limit.
-pub fn largest_limit(host: Declarations, rule: Expr, input: Str, budget: Budget) -> Limit
-    fails BadPath | NoSuchInput | RuleError {
+// `measure` says which of the input's limits to vary.
+pub fn largest_limit(
+  host: Declarations,
+  rule: Expr,
+  input: Str,
+  budget: Budget,
+  measure: Measure = :size,
+) -> Limit fails BadPath | NoSuchInput | RuleError {
   claim terminates
 
-  limit.largest_limit(host, rule, input, budget)
+  limit.largest_limit(host, rule, input, budget, measure)
 }

@@ -12,7 +12,7 @@ pub type Bound =
   | unbounded_total(Text)  // This holds the path of one that needs a total limit.
 
 // A value's total is its size, plus the totals of its items and fields.
-internal type Measure = size | total
+pub type Measure = size | total
 
 internal fn Measure.unbounded(self, take input: Text) -> Bound {
   match self {

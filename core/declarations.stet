@@ -1,9 +1,7 @@
 // What the host promises about its inputs and its operations.
 
-import ./bound { Count }
-import ./inputs {
-  Inputs, has_new_total, is_changed, keeps_to_total, still_admitted, total_admitted,
-}
+import ./bound { Count, Measure }
+import ./inputs { Inputs, is_changed, keeps_to, still_admitted }
 import ./operation { Formula, Operation, Output }
 import ./path { BadPath, Step, parse_path }
 import ./value { Value }
@@ -34,76 +32,70 @@ pub fn Declarations.new() -> Declarations {
 // Declares the largest size of the values at a path, such as "orders" or "orders[].items". With no
 // limit, it only says that the input exists. It replaces any earlier size limit on that same path.
 pub fn Declarations.input(edit self, path: Str, limit: Count? = none) fails BadPath {
-  claim if parse_path(path) returns steps {
-    succeeds and every inputs: Value {
-      if (old self).admits(inputs) and keeps_to(inputs, steps, limit) { @admits(inputs) }
-    }
-  }
-
+  claim if parse_path(path) returns steps { succeeds and @declares(old self, :size, steps, limit) }
   claim identical(@operations, old @operations)
 
-  // That limit is the one in force from now on, and the others are left alone.
-  claim if parse_path(path) returns steps { @differs_only_at(old self, steps, limit) }
-
-  @set_limit(parse_path(path), limit)
-}
-
-internal spec fn keeps_to(inputs: Value, path: [Step], limit: Count?) -> Bool {
-  if limit is some(most) { inputs.largest(path) <= most } else { true }
-}
-
-// Whether these are the `earlier` declarations, with `limit` at `path`.
-internal spec fn Declarations.differs_only_at(
-  self,
-  earlier: Declarations,
-  path: [Step],
-  limit: Count?,
-) -> Bool {
-  identical(@operations, earlier.operations) and is_changed(earlier.inputs, @inputs, path, limit)
-}
-
-internal fn Declarations.set_limit(edit self, path: [Step], limit: Count?) {
-  claim @differs_only_at(old self, path, limit)
-  claim every inputs: Value {
-    if (old self).admits(inputs) and keeps_to(inputs, path, limit) { @admits(inputs) }
-  } by {
-    if (old self).admits(inputs) and keeps_to(inputs, path, limit) {
-      still_admitted(old @inputs, @inputs, [], path, limit, inputs)
-    }
-  }
-
-  @inputs.set_limit(path, limit)
-}
-
-internal fn Declarations.with_limit(self, path: [Step], limit: Count?) -> Declarations {
-  var changed = copy self
-  changed.set_limit(path, limit)
-  changed
+  @set_limit(:size, parse_path(path), limit)
 }
 
 // Declares the largest total of the values at a path: a value's size, plus the totals of its items
 // and fields. Wherever the path goes through "[]", this promises a list that has no fields. It says
 // that the input exists, and replaces any earlier total limit on that same path.
 pub fn Declarations.input_total(edit self, path: Str, limit: Count) fails BadPath {
-  claim if parse_path(path) returns steps {
-    succeeds and every inputs: Value {
-      if (old self).admits(inputs) and keeps_to_total(inputs, steps, limit) { @admits(inputs) }
+  claim if parse_path(path) returns steps { succeeds and @declares(old self, :total, steps, limit) }
+  claim identical(@operations, old @operations)
+
+  @set_limit(:total, parse_path(path), limit)
+}
+
+// That limit is the one in force from now on, and the others are left alone. The declarations are
+// still honest about any inputs that keep to it.
+spec fn Declarations.declares(
+  self,
+  earlier: Declarations,
+  measure: Measure,
+  path: [Step],
+  limit: Count?,
+) -> Bool {
+  @differs_only_at(earlier, measure, path, limit) and every inputs: Value {
+    if earlier.admits(inputs) and keeps_to(inputs, measure, path, limit) { @admits(inputs) }
+  }
+}
+
+// Whether these are the `earlier` declarations, with `limit` at `path`.
+internal spec fn Declarations.differs_only_at(
+  self,
+  earlier: Declarations,
+  measure: Measure,
+  path: [Step],
+  limit: Count?,
+) -> Bool {
+  identical(@operations, earlier.operations)
+    and is_changed(earlier.inputs, @inputs, measure, path, limit)
+}
+
+internal fn Declarations.set_limit(edit self, measure: Measure, path: [Step], limit: Count?) {
+  claim @differs_only_at(old self, measure, path, limit)
+  claim every inputs: Value {
+    if (old self).admits(inputs) and keeps_to(inputs, measure, path, limit) { @admits(inputs) }
+  } by {
+    if (old self).admits(inputs) and keeps_to(inputs, measure, path, limit) {
+      still_admitted(old @inputs, @inputs, measure, [], path, limit, inputs)
     }
   }
 
-  claim identical(@operations, old @operations)
+  @inputs.set_limit(measure, path, limit)
+}
 
-  // That limit is the one in force from now on. The other totals, and all the sizes, are left
-  // alone.
-  claim if parse_path(path) returns steps { has_new_total(old @inputs, @inputs, steps, limit) }
-
-  steps = parse_path(path)
-  @inputs.set_total(steps, limit)
-  prove every inputs: Value {
-    if (old self).admits(inputs) and keeps_to_total(inputs, steps, limit) { @admits(inputs) }
-  } by {
-    total_admitted(old @inputs, @inputs, [], steps, limit, inputs)
-  }
+internal fn Declarations.with_limit(
+  self,
+  measure: Measure,
+  path: [Step],
+  limit: Count?,
+) -> Declarations {
+  var changed = copy self
+  changed.set_limit(measure, path, limit)
+  changed
 }
 
 // Declares a function or an operator, and replaces any with the same name and arity. Its cost

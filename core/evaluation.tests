@@ -4,7 +4,8 @@
 
 import random
 import ../tests/model { Meter, Trace, declare, evaluate, paths }
-import ./declarations { Declarations, keeps_to }
+import ./declarations { Declarations }
+import ./inputs { keeps_to }
 import ./parse { parse }
 import ./path { parse_path }
 import ./value { Held }
@@ -35,7 +36,9 @@ spec fn as_run(trace: Trace) -> Run {
 // These two have no code. Each call tries their claims, since only a claim can use a spec function.
 fn check_inputs(host: Declarations, limits: [Int?], inputs: model.Value) {
   tested claim host.admits(as_value(inputs))
-  tested claim every i, path in paths { keeps_to(as_value(inputs), parse_path(path), limits[i]) }
+  tested claim every i, path in paths {
+    keeps_to(as_value(inputs), :size, parse_path(path), limits[i])
+  }
 }
 
 fn check_trace(host: Declarations, rule: Expr, inputs: model.Value, trace: Trace) {

@@ -13,7 +13,7 @@ fn find(inputs: Inputs, path: Str, measure: Measure = :size) -> Extent {
 
 fn with_totals(limits: [(Str, u8)]) -> Inputs {
   var inputs = Inputs.new()
-  for (path, limit) in limits { inputs.set_total(parse_path(path), limit) }
+  for (path, limit) in limits { inputs.set_limit(:total, parse_path(path), limit) }
   inputs
 }
 

@@ -3,7 +3,7 @@
 import ./bound { Bound, Count, Measure, list_total }
 import ./path { Step, extend_path, name_of }
 import ./path_limits { PathLimits, lesser, one_step_on }
-import ./rank { Route, agrees, covers, list_rule, nobody, rank, suspected, unlimited }
+import ./rank { Route, agrees, along, covers, list_rule, nobody, rank, suspected, unlimited }
 import ./value { Value, list_rule_holds }
 
 internal type Inputs { internal readonly sizes: PathLimits, internal readonly totals: PathLimits }
@@ -133,28 +133,49 @@ internal fn Inputs.new() -> Inputs {
   Inputs { sizes: PathLimits.new(), totals: PathLimits.new() }
 }
 
-internal fn Inputs.set_limit(edit self, path: [Step], limit: Count?) {
-  claim is_changed(old self, self, path, limit)
+internal fn Inputs.set_limit(edit self, measure: Measure, path: [Step], limit: Count?) {
+  claim is_changed(old self, self, measure, path, limit)
 
-  @sizes.set_limit(path, limit)
+  match measure {
+    :size => @sizes.set_limit(path, limit)
+    // An entry promises the lists on the way to it, so none is added just to say "no limit".
+    :total => if limit is not none or @totals.entries.has(path) { @totals.set_limit(path, limit) }
+  }
 }
 
-internal spec fn is_changed(before: Inputs, after: Inputs, path: [Step], limit: Count?) -> Bool {
-  after.sizes.differs_only_at(before.sizes, path, limit) and identical(after.totals, before.totals)
+// Whether `after` has `limit` at `path`, and every other limit is as it was. A total limit promises
+// the lists on the way to it. Having none neither makes a promise nor takes one back.
+internal spec fn is_changed(
+  before: Inputs,
+  after: Inputs,
+  measure: Measure,
+  path: [Step],
+  limit: Count?,
+) -> Bool {
+  (if measure is :size {
+    after.sizes.differs_only_at(before.sizes, path, limit)
+  } else {
+    identical(after.sizes, before.sizes)
+  })
+    and (if measure is :total and (limit is not none or before.totals.entries.has(path)) {
+      after.totals.differs_only_at(before.totals, path, limit)
+    } else {
+      identical(after.totals, before.totals)
+    })
 }
 
-internal fn Inputs.set_total(edit self, path: [Step], limit: Count) {
-  claim has_new_total(old self, self, path, limit)
-
-  @totals.set_limit(path, limit)
+// What a limit promises about the values along `path`.
+internal spec fn keeps_to(value: Value, measure: Measure, path: [Step], limit: Count?) -> Bool {
+  most = limit else return true
+  if measure is :total {
+    keeps_to_total(value, path, most)
+  } else {
+    value.most(measure, along(path, :here)) <= most
+  }
 }
 
-internal spec fn has_new_total(before: Inputs, after: Inputs, path: [Step], limit: Count) -> Bool {
-  after.totals.differs_only_at(before.totals, path, limit) and identical(after.sizes, before.sizes)
-}
-
-// What a total limit promises about the values along `path`, and the lists on the way to them.
-internal spec fn keeps_to_total(value: Value, path: [Step], limit: Count) -> Bool {
+// A total limit also promises the lists on the way to those values.
+spec fn keeps_to_total(value: Value, path: [Step], limit: Count) -> Bool {
   decreases path.size
 
   step = path.first() else return value.total() <= limit
@@ -353,44 +374,21 @@ proof fn unlimited_admits(inputs: Inputs, path: [Step], value: Value) {
 internal proof fn still_admitted(
   before: Inputs,
   after: Inputs,
+  measure: Measure,
   at: [Step],
   more: [Step],
   limit: Count?,
   value: Value,
 ) {
-  require is_changed(before, after, at + more, limit), before.admits(at, value)
-  require if limit is some(most) { value.largest(more) <= most } else { true }
+  require is_changed(before, after, measure, at + more, limit), before.admits(at, value)
+  require keeps_to(value, measure, more, limit)
   claim after.admits(at, value)
 
   decreases more.size
 
   prove every held in value.parts { after.admits(at + [held.step], held.value) } by {
     if more.size > 0 and held.step == more[0] {
-      still_admitted(before, after, at + [held.step], more[1..], limit, held.value)
-    } else {
-      elsewhere_admitted(before, after, at + more, at + [held.step], held.value)
-    }
-  }
-}
-
-// The same, for a new total limit.
-internal proof fn total_admitted(
-  before: Inputs,
-  after: Inputs,
-  at: [Step],
-  more: [Step],
-  limit: Count,
-  value: Value,
-) {
-  require has_new_total(before, after, at + more, limit), before.admits(at, value)
-  require keeps_to_total(value, more, limit)
-  claim after.admits(at, value)
-
-  decreases more.size
-
-  prove every held in value.parts { after.admits(at + [held.step], held.value) } by {
-    if more.size > 0 and held.step == more[0] {
-      total_admitted(before, after, at + [held.step], more[1..], limit, held.value)
+      still_admitted(before, after, measure, at + [held.step], more[1..], limit, held.value)
     } else {
       elsewhere_admitted(before, after, at + more, at + [held.step], held.value)
     }

@@ -24,7 +24,7 @@ fn counted_search(cost: u8) -> Limit {
 
   var host = Declarations.new()
   host.input("a")
-  search(host, parse("a.map(x => x)"), [:field("a")], Budget { cost })
+  search(host, parse("a.map(x => x)"), :size, [:field("a")], Budget { cost })
 }
 
 expect counted_search(2) == :up_to(0) and counted_search(202) == :up_to(100)

@@ -1,6 +1,6 @@
 fn inputs() -> Inputs {
   var declared = Inputs.new()
-  declared.set_limit([:field("events")], none)
+  declared.set_limit(:size, [:field("events")], none)
   declared
 }
 

@@ -7,7 +7,7 @@ import ./inputs { Inputs, is_changed }
 import ./operation { Formula, Output }
 import ./path { Step }
 import ./plain { Locals, Plain, formula_weight, output_weight, total_weight, weight }
-import ./rank { Route, along, list_rule_rises, multiply }
+import ./rank { Route, along, list_rule_rises, multiply, nobody }
 
 // Whether the second host's limits are all at least as high, and its operations are the same.
 internal spec fn is_below(low: Plain, high: Plain) -> Bool {
@@ -23,54 +23,67 @@ internal spec fn is_no_higher(low: Count?, high: Count?) -> Bool {
   if high is some(most) { low is some(count) and count <= most } else { true }
 }
 
+// Whether the first has limits that are all at least as low, and promises all the same lists.
+internal spec fn is_stricter(low: Inputs, high: Inputs) -> Bool {
+  every path: [Step] {
+    is_no_higher(low.sizes.limit(path), high.sizes.limit(path))
+      and is_no_higher(low.totals.limit(path), high.totals.limit(path))
+      and (low.totals.entries.has(path) or not high.totals.entries.has(path))
+  }
+}
+
 internal proof fn limit_rises(
   host: Inputs,
   low: Inputs,
   high: Inputs,
+  measure: Measure,
   path: [Step],
   less: Count?,
   more: Count?,
+) {
+  require is_changed(host, low, measure, path, less),
+    is_changed(host, high, measure, path, more),
+    is_no_higher(less, more)
+  claim is_stricter(low, high)
+}
+
+internal proof fn rank_rises(
+  low: Inputs,
+  high: Inputs,
   measure: Measure,
   at: [Step],
   route: Route,
-  suspect: Bound,
 ) {
-  require is_changed(host, low, path, less),
-    is_changed(host, high, path, more),
-    is_no_higher(less, more)
-  claim low.rank(measure, at, route, suspect) <= high.rank(measure, at, route, suspect)
+  require is_stricter(low, high)
+  claim low.rank(measure, at, route, nobody) <= high.rank(measure, at, route, nobody)
 
-  total_rises(host, low, high, path, less, more, at, suspect)
-  if route is :inside(step, rest) {
-    limit_rises(host, low, high, path, less, more, measure, at + [step], rest, suspect)
+  total_rises(low, high, at)
+  if route is :inside(step, rest) { rank_rises(low, high, measure, at + [step], rest) }
+}
+
+proof fn total_rises(low: Inputs, high: Inputs, at: [Step]) {
+  require is_stricter(low, high)
+  claim low.total_rank(at, nobody) <= high.total_rank(at, nobody)
+  decreases high.totals.entries_from(at)
+
+  ceiling_rises(low, high, at)
+  if high.is_list(at) {
+    total_rises(low, high, at + [:item])
+    list_rule_rises(
+      low.size_rank(at, nobody),
+      low.total_rank(at + [:item], nobody),
+      high.size_rank(at, nobody),
+      high.total_rank(at + [:item], nobody),
+    )
   }
 }
 
-proof fn total_rises(
-  host: Inputs,
-  low: Inputs,
-  high: Inputs,
-  path: [Step],
-  less: Count?,
-  more: Count?,
-  at: [Step],
-  suspect: Bound,
-) {
-  require is_changed(host, low, path, less),
-    is_changed(host, high, path, more),
-    is_no_higher(less, more)
-  claim low.total_rank(at, suspect) <= high.total_rank(at, suspect)
-  decreases host.totals.entries_from(at)
+proof fn ceiling_rises(low: Inputs, high: Inputs, at: [Step]) {
+  require is_stricter(low, high)
+  claim is_no_higher(low.totals.ceiling(at), high.totals.ceiling(at))
+  decreases at.size
 
-  if host.is_list(at) {
-    total_rises(host, low, high, path, less, more, at + [:item], suspect)
-    list_rule_rises(
-      low.size_rank(at, suspect),
-      low.total_rank(at + [:item], suspect),
-      high.size_rank(at, suspect),
-      high.total_rank(at + [:item], suspect),
-    )
-  }
+  if at.size > 0 { ceiling_rises(low, high, at[..at.size - 1]) }
 }
 
 internal proof fn cost_rises(low: Plain, high: Plain, node: Node, locals: Locals) {

@@ -2,7 +2,7 @@ import ./path { parse_path }
 
 pub fn declared(limits: [(Str, u8)]) -> Inputs {
   var inputs = Inputs.new()
-  for (path, limit) in limits { inputs.set_limit(parse_path(path), limit) }
+  for (path, limit) in limits { inputs.set_limit(:size, parse_path(path), limit) }
   inputs
 }
 

@@ -116,7 +116,7 @@ test "the largest limit keeps the total within budget" {
   expect total(notes_for_each, host) == :at_most(98_210)
 }
 
-test "the largest limit is a size limit, even for an input that has only a total limit" {
+test "the largest limit is a size limit by default, even for an input that has only a total limit" {
   var host = orders_and_events()
   host.input_total("tags[]", 9)
   budget = Budget { cost: 10, output_total: 105 }
@@ -124,6 +124,35 @@ test "the largest limit is a size limit, even for an input that has only a total
   expect largest_limit(host, parse("tags"), "tags", budget) == :up_to(10)
   host.input_total("tags", 105)
   expect largest_limit(host, parse("tags"), "tags", budget) == :not_needed
+}
+
+test "the search can vary a total limit, and leaves the other limits as they are" {
+  var host = orders_and_events()
+  budget = Budget { cost: 1_000, output_total: 100_000 }
+  expect largest_limit(host, parse("orders"), "orders[]", budget, :total) == :up_to(999)
+  expect largest_limit(host, parse("orders"), "orders", budget, :total) == :up_to(100_000)
+  host.input_total("orders", 60_000)
+  expect largest_limit(host, parse("orders"), "orders[]", budget, :total) == :not_needed
+  expect largest_limit(host, parse("events.all(e => true)"), "events", budget, :total)
+    == :impossible
+}
+
+test "a total limit that's already declared doesn't count toward not being needed" {
+  var host = orders_and_events()
+  host.input_total("orders[]", 5)
+  budget = Budget { cost: 1_000, output_total: 100_000 }
+  expect largest_limit(host, parse("orders"), "orders[]", budget, :total) == :up_to(999)
+}
+
+test "a total limit is needed if only its promise of a list makes the rule fit" {
+  var host = Declarations.new()
+  host.input("tags", 0)
+  rule = parse("tags")
+  budget = Budget { cost: 1, output_total: 0 }
+  expect not estimate(host, rule).fits(budget)
+  expect largest_limit(host, rule, "tags[]", budget, :total) == :up_to(Int.max_value())
+  host.input_total(each("tags[]", "tags[].name"), 7)
+  expect largest_limit(host, rule, "tags[]", budget, :total) == :not_needed
 }
 
 test "a formula may name an argument's total" {
