@@ -1,5 +1,8 @@
 // The tree of a rule. A host gets one from `parse`, or builds it from a syntax of its own.
 
+import ./bound { Bound }
+import ./rank { rank, too_large }
+
 // Says where a node is in the rule's text, in bytes. It's only passed on to the breakdown.
 pub data Span { start: Size = 0, end: Size = 0 }
 
@@ -23,6 +26,38 @@ internal fn Literal.size(self) -> Size {
     :text(text) => text.size
     :number(_) | :boolean(_) => 0
   }
+}
+
+// A number's distance from 0, rounded up. A tree that the host built may spell a number in a way
+// that only the host can read, and that one is too large.
+internal fn Literal.magnitude(self) -> Bound {
+  claim every suspect: Bound {
+    rank(result, suspect) == min(@exact_magnitude() else too_large(), too_large())
+  }
+
+  :number(written) = self else return :at_most(0)
+  (whole, after_point) = written.cut('.')
+  count = whole.bytes.parse_digits(10) else return :too_large
+  fraction = after_point else return :at_most(count)
+  if fraction.is_empty() or not fraction.bytes.all(byte => byte.is_digit()) { return :too_large }
+  Bound.at_most(count).plus(:at_most(if fraction.bytes.all(byte => byte == '0') { 0 } else { 1 }))
+}
+
+// What a literal means, with numbers of any size. It's none if only the host can tell.
+internal spec fn Literal.exact_magnitude(self) -> Int? {
+  claim if result is some(magnitude) { magnitude >= 0 }
+
+  :number(written) = self else return 0
+  if is_digits(written) { return value_of_digits(written, 10) }
+
+  point = try written.bytes.find('.')
+  (whole, fraction) = (written.bytes[..point], written.bytes[point + 1..])
+  if not (is_digits(whole) and is_digits(fraction)) { return none }
+  value_of_digits(whole, 10) + if any digit in fraction { digit != '0' } { 1 } else { 0 }
+}
+
+spec fn is_digits(bytes: [u8]) -> Bool {
+  bytes.size > 0 and every byte in bytes { '0' <= byte <= '9' }
 }
 
 pub type Loop = map | filter | any | all
