@@ -10,14 +10,17 @@ pub type Bound =
   | too_large  // Every input involved has a limit, but the arithmetic went past the largest Int.
   | unbounded(Text)  // This holds the path of an input that needs a size limit.
   | unbounded_total(Text)  // This holds the path of one that needs a total limit.
+  | unbounded_magnitude(Text)  // And this, of one that needs a magnitude limit.
 
-// A value's total is its size, plus the totals of its items and fields.
-pub type Measure = size | total
+// A value's total is its size, plus the totals of its items and fields. A number's magnitude is its
+// distance from 0, rounded up, and any other value's is 0.
+pub type Measure = size | total | magnitude
 
 internal fn Measure.unbounded(self, take input: Text) -> Bound {
   match self {
     :size => :unbounded(input)
     :total => :unbounded_total(input)
+    :magnitude => :unbounded_magnitude(input)
   }
 }
 
@@ -28,6 +31,7 @@ pub Bound is Shown {
       :too_large => "too large to count"
       :unbounded(input) => "unbounded ({input} has no limit)"
       :unbounded_total(input) => "unbounded ({input} has no total limit)"
+      :unbounded_magnitude(input) => "unbounded ({input} has no magnitude limit)"
     }
   }
 }
@@ -36,7 +40,7 @@ pub Bound is Shown {
 internal spec fn Bound.allows(self, count: Int) -> Bool {
   match self {
     :at_most(most) => count <= most
-    :too_large | :unbounded(_) | :unbounded_total(_) => true
+    :too_large | :unbounded(_) | :unbounded_total(_) | :unbounded_magnitude(_) => true
   }
 }
 
@@ -46,11 +50,11 @@ pub fn Bound.is_within(self, limit: Int) -> Bool {
   self is :at_most(count) and count <= limit
 }
 
-// Any number is less than :too_large, which is less than either kind of unbounded.
+// Any number is less than :too_large, which is less than any kind of unbounded.
 internal fn Bound.exceeds(self, other: Bound) -> Bool {
   match (self, other) {
-    (_, :unbounded(_) | :unbounded_total(_)) => false
-    (:unbounded(_) | :unbounded_total(_), _) => true
+    (_, :unbounded(_) | :unbounded_total(_) | :unbounded_magnitude(_)) => false
+    (:unbounded(_) | :unbounded_total(_) | :unbounded_magnitude(_), _) => true
     (_, :too_large) => false
     (:too_large, _) => true
     (:at_most(a), :at_most(b)) => a > b

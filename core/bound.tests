@@ -13,7 +13,11 @@ test "past the largest Int, a bound is too large and stays so" {
 }
 
 test "an unbounded input keeps its name, and the first one wins" {
-  events = each(Bound.unbounded("events"), Bound.unbounded_total("events"))
+  events = each(
+    Bound.unbounded("events"),
+    Bound.unbounded_total("events"),
+    Bound.unbounded_magnitude("events"),
+  )
   other = each(Bound.at_most(3), Bound.too_large)
   expect events.plus(other) == events and other.plus(events) == events
   expect events.times(other) == events and other.times(events) == events
@@ -29,3 +33,4 @@ expect "{Bound.at_most(12_500)}" == "12,500"
 expect "{Bound.too_large}" == "too large to count"
 expect "{Bound.unbounded("events")}" == "unbounded (events has no limit)"
 expect "{Bound.unbounded_total("events")}" == "unbounded (events has no total limit)"
+expect "{Bound.unbounded_magnitude("page")}" == "unbounded (page has no magnitude limit)"

@@ -48,6 +48,19 @@ pub fn Declarations.input_total(edit self, path: Str, limit: Count) fails BadPat
   @set_limit(:total, parse_path(path), limit)
 }
 
+// Declares the largest magnitude of the numbers at a path: their distance from 0, rounded up. It
+// covers nothing inside them, and promises no list. It says that the input exists, and replaces any
+// earlier magnitude limit on that same path.
+pub fn Declarations.input_magnitude(edit self, path: Str, limit: Count) fails BadPath {
+  claim if parse_path(path) returns steps {
+    succeeds and @declares(old self, :magnitude, steps, limit)
+  }
+
+  claim identical(@operations, old @operations)
+
+  @set_limit(:magnitude, parse_path(path), limit)
+}
+
 // That limit is the one in force from now on, and the others are left alone. The declarations are
 // still honest about any inputs that keep to it.
 spec fn Declarations.declares(

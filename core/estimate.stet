@@ -14,7 +14,7 @@ import ./walk { RuleError, walk_rule }
 
 pub type Estimate {
   pub readonly cost: Bound,
-  pub readonly output: OutputShape,    // The size of the result, and of the values inside it.
+  pub readonly output: OutputShape,    // The bounds on the result, and on the values inside it.
   pub readonly breakdown: List<Part>,  // Every node, each before the ones inside it.
   pub readonly costliest: Part,        // The counted node whose own cost is highest.
 }
@@ -52,13 +52,18 @@ pub fn estimate(host: Declarations, rule: Expr) -> Estimate fails RuleError {
       and Plain { host, suspect: result.cost }.cost(rule.node, :empty) == suspected()
   }
 
-  // Nor does a verdict on the result's size or total ask for a limit that's been declared.
+  // Nor does a verdict on the result's size, total or magnitude ask for a limit that's been
+  // declared.
   claim if succeeds and level(result.output.size) == unlimited() {
     host.inputs.is_unlimited(result.output.size)
   }
 
   claim if succeeds and level(result.output.total) == unlimited() {
     host.inputs.is_unlimited(result.output.total)
+  }
+
+  claim if succeeds and level(result.output.magnitude) == unlimited() {
+    host.inputs.is_unlimited(result.output.magnitude)
   }
 
   // A rule that loops over such an input asks for a size limit on it, whatever its body is.
@@ -91,6 +96,11 @@ pub fn estimate(host: Declarations, rule: Expr) -> Estimate fails RuleError {
   prove agrees(
     on_total.rank(walked.shape, :total, :here),
     on_total.size(:total, rule.node, :empty, :here),
+  )
+  spec on_magnitude = Plain { host, suspect: walked.shape.magnitude() }
+  prove agrees(
+    on_magnitude.rank(walked.shape, :magnitude, :here),
+    on_magnitude.size(:magnitude, rule.node, :empty, :here),
   )
   output = OutputShape.new(host.inputs, walked.shape)
   Estimate { cost: walked.tally.cost, output, breakdown, costliest: worst }

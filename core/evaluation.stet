@@ -19,8 +19,8 @@ internal spec fn Run.evaluates(self, expr: Expr, host: Operations, names: Names)
   decreases (@count(), 1)
 
   @is_skipped() or match expr.node {
-    :literal(literal) => @cost <= 1 and @value.is_text(bytes_in(literal))
-    :name(name) => @cost <= 1 and (@value.is_scalar() or names.gives(name, @value))
+    :literal(literal) => @cost <= 1 and is_written(@value, literal)
+    :name(name) => @cost <= 1 and (@value.is_blank() or names.gives(name, @value))
     :field(record, name) => @evaluates_field(record, name, host, names)
     :list(items) => @evaluates_list(items, host, names)
     :call(name, arguments) => @evaluates_call(name, arguments, host, names)
@@ -31,11 +31,12 @@ internal spec fn Run.evaluates(self, expr: Expr, host: Operations, names: Names)
   }
 }
 
-// A host may skip a node, as `&&` does, or as it does after an error. An error is a scalar.
-internal spec fn Run.is_skipped(self) -> Bool { @cost == 0 and @value.is_scalar() }
+// A host may skip a node, as `&&` does, or as it does after an error. An error isn't a number.
+internal spec fn Run.is_skipped(self) -> Bool { @cost == 0 and @value.is_blank() }
 
-spec fn bytes_in(literal: Literal) -> Int {
-  if literal is :text(text) { text.size } else { 0 }
+spec fn is_written(value: Value, literal: Literal) -> Bool {
+  if literal is :text(text) { return value.is_text(text.size) }
+  if literal.exact_magnitude() is some(most) { value.is_number(most) } else { value.is_scalar() }
 }
 
 internal spec fn Names.gives(self, name: Text, value: Value) -> Bool {
@@ -65,7 +66,7 @@ internal spec fn Run.evaluates_field(
   [whole] = @inner else return false
   whole.evaluates(record, host, names)
     and @cost <= 1 + whole.cost
-    and (@value.is_scalar() or holds(whole.value, :field(name), @value))
+    and (@value.is_blank() or holds(whole.value, :field(name), @value))
 }
 
 internal spec fn Run.evaluates_list(self, items: [Expr], host: Operations, names: Names) -> Bool {
@@ -99,7 +100,7 @@ internal spec fn Run.evaluates_call(
   @inner.size == arguments.size
     and (every i, argument in arguments { @inner[i].evaluates(argument, host, names) })
     and @cost <= 1 + @inner.sum(run => run.cost) + operation.cost.amount(values)
-    and (@value.is_scalar() or operation.output.describes(values, @value))
+    and (@value.is_blank() or operation.output.describes(values, @value))
 }
 
 internal spec fn Run.evaluates_branch(
@@ -161,7 +162,7 @@ internal spec fn Run.evaluates_loop(
     and match kind {
       :map => is_list_of(@value, passes)
       :filter => @value.is_list(passes.size) and @value.is_within(collection.value)
-      :any | :all => @value.is_scalar()
+      :any | :all => @value.is_blank()
     }
 }
 

@@ -12,14 +12,16 @@ import ./value { Held }
 
 spec fn as_value(value: model.Value) -> Value {
   match value {
-    :number(_) => Value { size: 0, parts: [] }
-    :text(text) => Value { size: text.size, parts: [] }
+    :number(_) => Value { size: 0, magnitude: 0, parts: [] }
+    :text(text) => Value { size: text.size, magnitude: 0, parts: [] }
     :list(items) => Value {
       size: items.size,
+      magnitude: 0,
       parts: items.map(item => Held { step: :item, value: as_value(item) }),
     }
     :record(fields) => Value {
       size: 0,
+      magnitude: 0,
       parts: fields.map(field => Held { step: :field(field.0), value: as_value(field.1) }),
     }
   }

@@ -21,13 +21,6 @@ pub type Node =
 // A number is kept as it was written, so the host decides its range and its precision.
 pub type Literal = number(Text) | text(Text) | boolean(Bool)
 
-internal fn Literal.size(self) -> Size {
-  match self {
-    :text(text) => text.size
-    :number(_) | :boolean(_) => 0
-  }
-}
-
 // A number's distance from 0, rounded up. A tree that the host built may spell a number in a way
 // that only the host can read, and that one is too large.
 internal fn Literal.magnitude(self) -> Bound {

@@ -1,4 +1,4 @@
-// Bounds a value, and every value inside it, by one measure: their sizes or their totals.
+// Bounds a value, and every value inside it, by one measure: their sizes, totals or magnitudes.
 //
 // An Extent refers to the host's declared records, and doesn't copy their fields. So choosing
 // between two inputs takes no longer if they have thousands of fields.

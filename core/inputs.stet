@@ -6,18 +6,25 @@ import ./path_limits { PathLimits, lesser, one_step_on }
 import ./rank { Route, agrees, along, covers, list_rule, nobody, rank, suspected, unlimited }
 import ./value { Value, list_rule_holds }
 
-internal type Inputs { internal readonly sizes: PathLimits, internal readonly totals: PathLimits }
+internal type Inputs {
+  internal readonly sizes: PathLimits,
+  internal readonly totals: PathLimits,
+  internal readonly magnitudes: PathLimits,
+}
 
 internal fn Inputs.limits(self, measure: Measure) -> read PathLimits {
   match measure {
     :size => @sizes
     :total => @totals
+    :magnitude => @magnitudes
   }
 }
 
-// A declaration of either kind says that an input exists.
+// A declaration of any kind says that an input exists.
 internal fn Inputs.has(self, name: Str) -> Bool {
-  @sizes.find(name) is not none or @totals.find(name) is not none
+  @sizes.find(name) is not none
+    or @totals.find(name) is not none
+    or @magnitudes.find(name) is not none
 }
 
 // A total limit on a path that goes through "[]" promises a list there.
@@ -27,17 +34,19 @@ internal spec fn Inputs.is_list(self, path: [Step]) -> Bool { @totals.entries.ha
 internal spec fn Inputs.admits(self, path: [Step], value: Value) -> Bool {
   (if @sizes.limit(path) is some(most) { value.size <= most } else { true })
     and (if @totals.limit(path) is some(most) { value.total() <= most } else { true })
-    and (value.is_list(value.size) or not @is_list(path))
+    and (if @magnitudes.limit(path) is some(most) { value.magnitude <= most } else { true })
+    and (value.holds_only_items() or not @is_list(path))
     and every held in value.parts { @admits(path + [held.step], held.value) }
 }
 
 spec data Steps { all: List<Step> }
 
-// Whether a path has no size limit, or no total limit on it or on a path that leads to it.
+// Whether a path has no limit of that kind. A total limit on a path that leads to it counts too.
 spec fn Inputs.lacks(self, measure: Measure, path: [Step]) -> Bool {
   match measure {
     :size => @sizes.limit(path) is none
     :total => @totals.ceiling(path) is none
+    :magnitude => @magnitudes.limit(path) is none
   }
 }
 
@@ -77,10 +86,23 @@ internal spec fn Inputs.total_rank(self, path: [Step], suspect: Bound) -> Int {
   if @totals.ceiling(path) is some(most) { min(most, otherwise) } else { otherwise }
 }
 
+spec fn Inputs.magnitude_rank(self, path: [Step], suspect: Bound) -> Int {
+  claim 0 <= result <= @highest_rank(suspect) by {
+    unlimited_at(self, :magnitude, Steps { all: path })
+  }
+
+  if @magnitudes.limit(path) is some(most) {
+    most
+  } else {
+    rank(:unbounded_magnitude(name_of(path)), suspect)
+  }
+}
+
 internal spec fn Inputs.own_rank(self, measure: Measure, path: [Step], suspect: Bound) -> Int {
   match measure {
     :size => @size_rank(path, suspect)
     :total => @total_rank(path, suspect)
+    :magnitude => @magnitude_rank(path, suspect)
   }
 }
 
@@ -130,7 +152,7 @@ internal fn Inputs.new() -> Inputs {
   claim every path: [Step] { result.sizes.limit(path) is none }
   claim every value: Value { result.admits([], value) } by { unlimited_admits(result, [], value) }
 
-  Inputs { sizes: PathLimits.new(), totals: PathLimits.new() }
+  Inputs { sizes: PathLimits.new(), totals: PathLimits.new(), magnitudes: PathLimits.new() }
 }
 
 internal fn Inputs.set_limit(edit self, measure: Measure, path: [Step], limit: Count?) {
@@ -140,6 +162,7 @@ internal fn Inputs.set_limit(edit self, measure: Measure, path: [Step], limit: C
     :size => @sizes.set_limit(path, limit)
     // An entry promises the lists on the way to it, so none is added just to say "no limit".
     :total => if limit is not none or @totals.entries.has(path) { @totals.set_limit(path, limit) }
+    :magnitude => @magnitudes.set_limit(path, limit)
   }
 }
 
@@ -162,6 +185,11 @@ internal spec fn is_changed(
     } else {
       identical(after.totals, before.totals)
     })
+    and (if measure is :magnitude {
+      after.magnitudes.differs_only_at(before.magnitudes, path, limit)
+    } else {
+      identical(after.magnitudes, before.magnitudes)
+    })
 }
 
 // What a limit promises about the values along `path`.
@@ -179,7 +207,7 @@ spec fn keeps_to_total(value: Value, path: [Step], limit: Count) -> Bool {
   decreases path.size
 
   step = path.first() else return value.total() <= limit
-  (step is not :item or value.is_list(value.size)) and every held in value.parts {
+  (step is not :item or value.holds_only_items()) and every held in value.parts {
     held.step != step or keeps_to_total(held.value, path[1..], limit)
   }
 }
@@ -191,7 +219,10 @@ internal fn Inputs.bound(self, measure: Measure, at: Int) -> Bound {
   }
 
   match measure {
-    :size => bound_of(measure, @sizes.entry(at).name.value, @sizes.entry(at).limit)
+    :size | :magnitude => {
+      entry = @limits(measure).entry(at)
+      bound_of(measure, entry.name.value, entry.limit)
+    }
     :total =>
       @total(at, @sizes.entries.position(@totals.entries.key_at(at)), @totals.ceiling_at(at))
   }
@@ -225,7 +256,7 @@ fn Inputs.total(self, at: Int, sized: Int?, ceiling: Count?) -> Bound {
   if ceiling is some(most) { by_items.smaller(:at_most(most)) } else { by_items }
 }
 
-// A limit on everything inside the values at a path. A size limit says nothing about those.
+// A limit on everything inside the values at a path. Only a total limit says anything about those.
 internal spec fn Inputs.ceiling(self, measure: Measure, path: [Step]) -> Count? {
   if measure is :total { @totals.ceiling(path) } else { none }
 }
@@ -360,6 +391,7 @@ proof fn unlimited_admits(inputs: Inputs, path: [Step], value: Value) {
   require every other: [Step] {
     inputs.sizes.limit(other) is none
       and inputs.totals.limit(other) is none
+      and inputs.magnitudes.limit(other) is none
       and not inputs.is_list(other)
   }
 
@@ -401,6 +433,7 @@ proof fn elsewhere_admitted(before: Inputs, after: Inputs, path: [Step], at: [St
     other.is_prefix_of(path)
       or (after.sizes.limit(other) == before.sizes.limit(other)
         and after.totals.limit(other) == before.totals.limit(other)
+        and after.magnitudes.limit(other) == before.magnitudes.limit(other)
         and after.totals.entries.has(other) == before.totals.entries.has(other))
   }
 

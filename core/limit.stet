@@ -94,6 +94,7 @@ fn fits_with(
   match (measure, limit) {
     (:size, _) => changed.input(input, limit)
     (:total, some(most)) => changed.input_total(input, most)
+    (:magnitude, some(most)) => changed.input_magnitude(input, most)
     // A host has no call that takes such a limit away. It would leave the declaration out.
     (_, none) => changed.set_limit(measure, parse_path(input), none)
   }

@@ -26,7 +26,7 @@ pub type Formula =
 
 // What an operation returns.
 pub type Output =
-  | scalar                  // A value with no size, such as a number or a boolean.
+  | scalar                  // A value with no size, such as a boolean or any number at all.
   | text(Formula)           // A text of at most so many bytes, which holds nothing.
   | at_most(Formula)        // A value that's no larger than this, and holds nothing larger.
   | list(Formula, Output)   // A list of at most so many items, and what each of them is.
@@ -91,7 +91,7 @@ internal spec fn Output.describes(self, values: [Value], value: Value) -> Bool {
     :list(size, item) => value.is_list(size.amount(values))
       and every held in value.parts { item.describes(values, held.value) }
     :part(argument, path) =>
-      value.is_scalar() or (argument < values.size and value.is_from(values[argument], path))
+      value.is_blank() or (argument < values.size and value.is_from(values[argument], path))
     :either(a, b) => a.describes(values, value) or b.describes(values, value)
   }
 }
@@ -142,7 +142,7 @@ internal fn Output.shape(self, inputs: Inputs, arguments: [Shape]) -> Shape {
   }
 
   match self {
-    :scalar => Shape.uniform(:at_most(0))
+    :scalar => Shape.scalar(:too_large)
     :text(size) => Shape.text(size.bound(inputs, arguments), part_size: :at_most(0))
     :at_most(size) => Shape.uniform(size.bound(inputs, arguments))
     :list(size, item) => {

@@ -9,7 +9,8 @@ import ./declarations { Declarations }
 import ./expr { Expr, Node }
 import ./operation { Formula, Output }
 import ./rank {
-  Route, add, agrees, along, divide, least, list_rule, logarithm, multiply, rank, total_if_at_most,
+  Route, add, agrees, along, divide, least, list_rule, logarithm, multiply, rank, too_large,
+  total_if_at_most,
 }
 import ./shape { Shape }
 
@@ -52,7 +53,7 @@ internal spec fn Plain.total_cost(self, exprs: [Expr], locals: Locals) -> Int {
   add(@total_cost(exprs[..exprs.size - 1], locals), @cost(last.node, locals))
 }
 
-// The largest size or total along a route inside a node's value.
+// The largest size, total or magnitude along a route inside a node's value.
 internal spec fn Plain.size(
   self,
   measure: Measure,
@@ -64,6 +65,11 @@ internal spec fn Plain.size(
   decreases (weight(node) + locals.weight(), 0)
 
   match node {
+    :literal(literal) if measure is :magnitude => if route is :here {
+      min(literal.exact_magnitude() else too_large(), too_large())
+    } else {
+      0
+    }
     :literal(literal) => if literal is :text(text) and (measure is :size or route is :here) {
       text.size
     } else {
@@ -72,6 +78,7 @@ internal spec fn Plain.size(
     :name(name) => @named_size(measure, name, locals, route)
     :field(record, name) => @size(measure, record.node, locals, :inside(:field(name), route))
     :list(items) => match route {
+      :here if measure is :magnitude => 0
       :here => if measure is :size { items.size } else { add(items.size, @totals(items, locals)) }
       :inside(:item, rest) => @largest_size(measure, items, locals, rest)
       :inside(:field(_), _) => 0
@@ -85,6 +92,7 @@ internal spec fn Plain.size(
     :let(name, value, body) => @size(measure, body.node, :value(name, value, locals), route)
     :iterate(kind, source, name, body) => match (kind, route) {
       (:any | :all, _) | (_, :inside(:field(_), _)) => 0
+      (_, :here) if measure is :magnitude => 0
       (:map, :here) if measure is :total => list_rule(
         @size(:size, source.node, locals, :here),
         @size(:total, body.node, :item(name, source, locals), :here),
@@ -191,11 +199,17 @@ internal spec fn Plain.output_size(
   decreases (total_weight(arguments) + locals.weight(), 2 + output_weight(output))
 
   match output {
-    :scalar => 0
-    :text(size) => if route is :here { @amount(size, arguments, locals) } else { 0 }
+    :scalar => if measure is :magnitude and route is :here { too_large() } else { 0 }
+    :text(size) => if route is :here and measure is not :magnitude {
+      @amount(size, arguments, locals)
+    } else {
+      0
+    }
+    :at_most(_) if measure is :magnitude => too_large()
     :at_most(size) if measure is :total => total_if_at_most(@amount(size, arguments, locals))
     :at_most(size) => @amount(size, arguments, locals)
     :list(size, item) => match route {
+      :here if measure is :magnitude => 0
       :here if measure is :total => list_rule(
         @amount(size, arguments, locals),
         @output_size(:total, item, arguments, locals, :here),

@@ -18,7 +18,11 @@ internal spec fn rank(bound: Bound, suspect: Bound) -> Int {
   match bound {
     :at_most(count) => count
     :too_large => too_large()
-    :unbounded(_) | :unbounded_total(_) => if bound == suspect { suspected() } else { unlimited() }
+    :unbounded(_) | :unbounded_total(_) | :unbounded_magnitude(_) => if bound == suspect {
+      suspected()
+    } else {
+      unlimited()
+    }
   }
 }
 

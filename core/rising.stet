@@ -28,6 +28,7 @@ internal spec fn is_stricter(low: Inputs, high: Inputs) -> Bool {
   every path: [Step] {
     is_no_higher(low.sizes.limit(path), high.sizes.limit(path))
       and is_no_higher(low.totals.limit(path), high.totals.limit(path))
+      and is_no_higher(low.magnitudes.limit(path), high.magnitudes.limit(path))
       and (low.totals.entries.has(path) or not high.totals.entries.has(path))
   }
 }

@@ -4,22 +4,25 @@ import ./bound { Bound, Measure, list_total }
 import ./extent { Extent }
 import ./inputs { Inputs, input_is_covered }
 import ./path { Step }
-import ./rank { Route, agrees, along, covers, nobody, rank, suspected, total_if_at_most }
+import ./rank { Route, agrees, along, covers, nobody, rank, suspected, too_large, total_if_at_most }
 import ./value { Value, list_rule_holds }
 
 internal type Shape {
   sizes: Extent,
   totals: Extent,
+  magnitudes: Extent,
   internal readonly nesting: Int = 0,  // How many levels of lists the rule has built.
 }
 
 internal fn Shape.size(self) -> Bound { @sizes.bound }
 internal fn Shape.total(self) -> Bound { @totals.bound }
+internal fn Shape.magnitude(self) -> Bound { @magnitudes.bound }
 
 // What a Shape means: whether a value, and everything inside it, is within its limits.
 internal spec fn Shape.admits(self, inputs: Inputs, value: Value) -> Bool {
   @size().allows(value.size)
     and @total().allows(value.total())
+    and @magnitude().allows(value.magnitude)
     and every measure: Measure, route: Route {
       covers(@rank(inputs, measure, route, nobody), value.most(measure, route))
     }
@@ -33,7 +36,7 @@ internal spec fn Shape.admits_items(self, inputs: Inputs, list: Value) -> Bool {
   list.is_list(list.size) and every held in list.parts { @admits(inputs, held.value) }
 }
 
-// The rank of the largest size or total that may be found along a route.
+// The rank of the largest size, total or magnitude that may be found along a route.
 internal spec fn Shape.rank(
   self,
   inputs: Inputs,
@@ -46,16 +49,21 @@ internal spec fn Shape.rank(
   match measure {
     :size => @sizes.rank(inputs, :size, route, suspect)
     :total => @totals.rank(inputs, :total, route, suspect)
+    :magnitude => @magnitudes.rank(inputs, :magnitude, route, suspect)
   }
 }
 
 const nothing: Bound = :at_most(0)
 
-// Nothing in the value, at any depth, is larger than `size`. It may nest to any depth.
+// Nothing in the value, at any depth, has a size over `size`. It may nest to any depth, and be or
+// hold any number.
 internal fn Shape.uniform(size: Bound) -> Shape {
   claim every inputs: Inputs, measure: Measure, route: Route, suspect: Bound {
-    result.rank(inputs, measure, route, suspect)
-      == if measure is :size { rank(size, suspect) } else { total_if_at_most(rank(size, suspect)) }
+    result.rank(inputs, measure, route, suspect) == match measure {
+      :size => rank(size, suspect)
+      :total => total_if_at_most(rank(size, suspect))
+      :magnitude => too_large()
+    }
   }
 
   claim every inputs: Inputs, value: Value, most: Int {
@@ -65,14 +73,38 @@ internal fn Shape.uniform(size: Bound) -> Shape {
   }
 
   total: Bound = if size is :at_most(0) { nothing } else { :too_large }
-  Shape { sizes: Extent.uniform(size), totals: Extent.uniform(total) }
+  Shape {
+    sizes: Extent.uniform(size),
+    totals: Extent.uniform(total),
+    magnitudes: Extent.uniform(:too_large),
+  }
+}
+
+// The value has no size, and holds nothing. If it's a number, it's within `magnitude`.
+internal fn Shape.scalar(magnitude: Bound) -> Shape {
+  claim every inputs: Inputs, measure: Measure, route: Route, suspect: Bound {
+    result.rank(inputs, measure, route, suspect)
+      == if measure is :magnitude and route is :here { rank(magnitude, suspect) } else { 0 }
+  }
+
+  claim every inputs: Inputs, value: Value {
+    if value.is_scalar() and magnitude.allows(value.magnitude) { result.admits(inputs, value) }
+  }
+
+  Shape {
+    sizes: Extent.uniform(nothing),
+    totals: Extent.uniform(nothing),
+    magnitudes: Extent.around(magnitude, nothing),
+  }
 }
 
 // The value holds nothing. A rule may still ask for a part of it, which is given `part_size`.
 internal fn Shape.text(size: Bound, part_size: Bound) -> Shape {
   claim every inputs: Inputs, measure: Measure, route: Route, suspect: Bound {
     result.rank(inputs, measure, route, suspect)
-      == if route is :here {
+      == if measure is :magnitude {
+        0
+      } else if route is :here {
         rank(size, suspect)
       } else if measure is :size {
         rank(part_size, suspect)
@@ -85,7 +117,11 @@ internal fn Shape.text(size: Bound, part_size: Bound) -> Shape {
     if size.allows(most) and value.is_text(most) { result.admits(inputs, value) }
   }
 
-  Shape { sizes: Extent.around(size, part_size), totals: Extent.around(size, nothing) }
+  Shape {
+    sizes: Extent.around(size, part_size),
+    totals: Extent.around(size, nothing),
+    magnitudes: Extent.uniform(nothing),
+  }
 }
 
 // Returns the Shape of the input called `name`, if there is one.
@@ -111,12 +147,17 @@ internal fn Shape.input(inputs: Inputs, name: Str) -> Shape? {
   }
 
   if not inputs.has(name) { return none }
-  Shape { sizes: Extent.named(inputs, :size, name), totals: Extent.named(inputs, :total, name) }
+  Shape {
+    sizes: Extent.named(inputs, :size, name),
+    totals: Extent.named(inputs, :total, name),
+    magnitudes: Extent.named(inputs, :magnitude, name),
+  }
 }
 
 internal fn Shape.list(size: Bound, total: Bound, take item: Shape) -> Shape {
   claim every inputs: Inputs, measure: Measure, route: Route, suspect: Bound {
     result.rank(inputs, measure, route, suspect) == match route {
+      :here if measure is :magnitude => 0
       :here => rank(if measure is :size { size } else { total }, suspect)
       :inside(:item, rest) => (old item).rank(inputs, measure, rest, suspect)
       :inside(:field(_), _) => 0
@@ -135,6 +176,7 @@ internal fn Shape.list(size: Bound, total: Bound, take item: Shape) -> Shape {
     nesting: item.nesting + 1,
     sizes: Extent.list(size, item.sizes),
     totals: Extent.list(total, item.totals),
+    magnitudes: Extent.list(nothing, item.magnitudes),
   }
 }
 
@@ -163,7 +205,12 @@ internal fn Shape.item(self) -> Shape {
     parts_are_admitted(inputs, self, result, whole, :item)
   }
 
-  Shape { sizes: @sizes.item(), totals: @totals.item(), nesting: max(@nesting - 1, 0) }
+  Shape {
+    sizes: @sizes.item(),
+    totals: @totals.item(),
+    magnitudes: @magnitudes.item(),
+    nesting: max(@nesting - 1, 0),
+  }
 }
 
 internal fn Shape.field(self, inputs: Inputs, name: Str) -> Shape {
@@ -180,7 +227,11 @@ internal fn Shape.field(self, inputs: Inputs, name: Str) -> Shape {
     parts_are_admitted(inputs, self, result, whole, :field(name))
   }
 
-  Shape { sizes: @sizes.field(inputs, :size, name), totals: @totals.field(inputs, :total, name) }
+  Shape {
+    sizes: @sizes.field(inputs, :size, name),
+    totals: @totals.field(inputs, :total, name),
+    magnitudes: @magnitudes.field(inputs, :magnitude, name),
+  }
 }
 
 // Returns the Shape of the values that are found along `path`.
@@ -202,6 +253,7 @@ internal fn Shape.at(self, inputs: Inputs, path: [Step]) -> Shape {
     if @admits(inputs, whole) {
       result.size().allows(whole.largest(path))
         and result.total().allows(whole.most(:total, along(path, :here)))
+        and result.magnitude().allows(whole.most(:magnitude, along(path, :here)))
     }
   }
 
@@ -239,6 +291,7 @@ internal fn Shape.either(take self, inputs: Inputs, other: Shape) -> Shape {
     nesting: max(@nesting, other.nesting),
     sizes: @sizes.either(inputs, :size, other.sizes),
     totals: @totals.either(inputs, :total, other.totals),
+    magnitudes: @magnitudes.either(inputs, :magnitude, other.magnitudes),
   }
 }
 
@@ -266,9 +319,9 @@ proof fn parts_are_admitted(inputs: Inputs, shape: Shape, part: Shape, whole: Va
   }
 }
 
-internal proof fn scalar_is_admitted(inputs: Inputs, shape: Shape, value: Value) {
-  about shape.admits(inputs, value), value.is_scalar()
-  claim if value.is_scalar() { shape.admits(inputs, value) }
+internal proof fn blank_is_admitted(inputs: Inputs, shape: Shape, value: Value) {
+  about shape.admits(inputs, value), value.is_blank()
+  claim if value.is_blank() { shape.admits(inputs, value) }
 }
 
 proof fn ranks_admit(inputs: Inputs, shape: Shape, value: Value) {

@@ -4,9 +4,9 @@ import ./bound { Measure }
 import ./path { Step }
 import ./rank { Route, along, covers, list_rule, too_large }
 
-// All that matters about a value is its size, and the items and fields that it holds. A size here
-// is a whole number with no upper limit.
-internal spec data Value { size: Int, parts: List<Held> }
+// All that matters about a value is its size, its magnitude, and the items and fields that it
+// holds. A size or a magnitude here is a whole number with no upper limit.
+internal spec data Value { size: Int, magnitude: Int, parts: List<Held> }
 internal spec data Held { step: Step, value: Value }
 
 // Its size, plus the totals of its items and fields. What's held twice counts twice.
@@ -19,14 +19,25 @@ internal spec fn Value.total(self) -> Int {
 // Such as a number, a boolean, a null or an error.
 internal spec fn Value.is_scalar(self) -> Bool { @size == 0 and @parts.size == 0 }
 
-// Whether it has a size of at most `most`, and holds only the items that its size counts.
-internal spec fn Value.is_list(self, most: Int) -> Bool {
-  @parts.size <= @size <= most and every held in @parts { held.step is :item }
+internal spec fn Value.is_number(self, most: Int) -> Bool { @is_scalar() and @magnitude <= most }
+
+// A scalar that has no magnitude either, such as a boolean, a null or an error.
+internal spec fn Value.is_blank(self) -> Bool { @is_number(0) }
+
+// Whether it holds only the items that its size counts.
+internal spec fn Value.holds_only_items(self) -> Bool {
+  @parts.size <= @size and every held in @parts { held.step is :item }
 }
 
-internal spec fn Value.is_text(self, most: Int) -> Bool { @size <= most and @parts.size == 0 }
+internal spec fn Value.is_list(self, most: Int) -> Bool {
+  @size <= most and @magnitude <= 0 and @holds_only_items()
+}
 
-// Whether nothing in it, at any depth, is larger than `most`.
+internal spec fn Value.is_text(self, most: Int) -> Bool {
+  @size <= most and @magnitude <= 0 and @parts.size == 0
+}
+
+// Whether nothing in it, at any depth, has a size over `most`.
 internal spec fn Value.is_at_most(self, most: Int) -> Bool {
   @size <= most and every held in @parts { held.value.is_at_most(most) }
 }
@@ -35,7 +46,9 @@ internal spec fn Value.is_at_most(self, most: Int) -> Bool {
 internal spec fn Value.is_within(self, other: Value) -> Bool {
   decreases (@count(), @parts.size + 1)
 
-  @size <= other.size and @first_are_within(@parts.size, other.parts)
+  @size <= other.size
+    and @magnitude <= other.magnitude
+    and @first_are_within(@parts.size, other.parts)
 }
 
 // Whether each of its first `n` parts is within a different one of `others`.
@@ -69,10 +82,11 @@ internal spec fn Value.measured(self, measure: Measure) -> Int {
   match measure {
     :size => max(@size, 0)
     :total => @total()
+    :magnitude => max(@magnitude, 0)
   }
 }
 
-// The largest size or total along a route, or 0 if there's none.
+// The largest size, total or magnitude along a route, or 0 if there's none.
 internal spec fn Value.most(self, measure: Measure, route: Route) -> Int {
   claim result >= 0
   claim if route is :inside(step, rest) {
@@ -97,14 +111,14 @@ internal spec fn Value.most(self, measure: Measure, route: Route) -> Int {
 
 internal spec fn Value.largest(self, path: [Step]) -> Int { @most(:size, along(path, :here)) }
 
-// Only a limit of 0 on every size says anything about totals.
+// Only a limit of 0 on every size says anything about totals, and none does about magnitudes.
 internal proof fn at_most_everywhere(value: Value, most: Int, measure: Measure, route: Route) {
   about value.is_at_most(most), value.most(measure, route)
-  claim if value.is_at_most(most) and (measure is :size or most <= 0) {
+  claim if value.is_at_most(most) and (measure is :size or (measure is :total and most <= 0)) {
     value.most(measure, route) <= max(most, 0)
   }
 
-  if value.is_at_most(most) and (measure is :size or most <= 0) {
+  if value.is_at_most(most) and (measure is :size or (measure is :total and most <= 0)) {
     rest = if route is :inside(_, inner) { inner } else { route }
     prove every held in value.parts { held.value.most(measure, rest) <= max(most, 0) } by {
       at_most_everywhere(held.value, most, measure, rest)
@@ -166,7 +180,7 @@ spec fn are_no_larger(parts: [Held], others: [Held], measure: Measure, route: Ro
 }
 
 internal proof fn list_rule_holds(list: Value, items: Int, item_total: Int) {
-  require items >= 0, item_total >= 0, list.is_list(list.size), covers(items, list.size)
+  require items >= 0, item_total >= 0, list.holds_only_items(), covers(items, list.size)
   require every held in list.parts { covers(item_total, held.value.total()) }
   claim covers(list_rule(items, item_total), list.total())
 

@@ -183,10 +183,11 @@ fn walk(host: Declarations, scope: Frozen<Scope>, expr: Expr) -> Walked {
   max_depth max_rule_depth
 
   node = match expr.node {
-    :literal(literal) => {
-      size: Bound = :at_most(literal.size())
+    :literal(:text(text)) => {
+      size: Bound = :at_most(text.size)
       walked(one_step, nothing, Shape.text(size, part_size: size), [])
     }
+    :literal(literal) => walked(one_step, nothing, Shape.scalar(literal.magnitude()), [])
     :name(name) => {
       shape = look_up(host, scope.value, name) else fail RuleError.unknown_name(name, expr.span)
       walked(one_step, nothing, shape, [])
@@ -269,7 +270,7 @@ fn walk_list(host: Declarations, scope: Frozen<Scope>, items: [Expr]) -> Walked 
 
   claim if succeeds { result.adds_up(:list(items)) }
 
-  var inner = nothing, totals = nothing, any_item = Shape.uniform(nothing), children = List<Tally>()
+  var inner = nothing, totals = nothing, any_item = Shape.scalar(nothing), children = List<Tally>()
   for i, item in items {
     invariant every names: Names, run: Run {
       if scope.value.admits(host, names) and run.evaluates_list(items, host.operations, names) {
@@ -529,7 +530,7 @@ fn loop_shape(kind: Loop, collection: Shape, pass: Shape) -> Shape {
     if collection.admits(inputs, source) and match kind {
       :map => value.size <= source.size and pass.admits_items(inputs, value)
       :filter => value.is_list(source.size) and value.is_within(source)
-      :any | :all => value.is_scalar()
+      :any | :all => value.is_blank()
     } {
       result.admits(inputs, value)
     }
@@ -547,7 +548,7 @@ fn loop_shape(kind: Loop, collection: Shape, pass: Shape) -> Shape {
     }
   }
 
-  if kind is :any | :all { return Shape.uniform(nothing) }
+  if kind is :any | :all { return Shape.scalar(nothing) }
 
   size = collection.size()
   item = if kind is :map { pass } else { collection.item() }

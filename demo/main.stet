@@ -49,7 +49,7 @@ fn cell(bound: Bound) -> Text {
   text = match bound {
     :at_most(count) => count.with_commas()
     :too_large => "too large"
-    :unbounded(_) | :unbounded_total(_) => "unbounded"
+    :unbounded(_) | :unbounded_total(_) | :unbounded_magnitude(_) => "unbounded"
   }
 
   " {text.pad_start(13)}"

@@ -80,6 +80,7 @@ test "each part's figures follow from its children's, on either side of a branch
     match estimate(host, rule).cost {
       :unbounded(input) => host.input(input, rng.below(5))
       :unbounded_total(input) => host.input_total(input, rng.below(5))
+      :unbounded_magnitude(input) => host.input_magnitude(input, rng.below(5))
       :at_most(_) | :too_large => break
     }
   }

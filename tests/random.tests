@@ -59,7 +59,9 @@ test "the counted parts add up to the bound, or lead to an input with no limit" 
       if paths.find(input) is some(i) { expect limits[i] is none }
       expect found.costliest.own_cost == found.cost
     }
-    :unbounded_total(_) => { expect found.costliest.own_cost == found.cost }
+    :unbounded_total(_) | :unbounded_magnitude(_) => {
+      expect found.costliest.own_cost == found.cost
+    }
     :too_large => {
       // These rules and limits are small, so only the total of an :at_most output can do that.
       expect ["same", "dashes"].all(name => found.breakdown.any(part => part.label == name))
