@@ -1,22 +1,24 @@
-// How an operation's cost and result depend on the sizes of its arguments.
+// How an operation's cost and result depend on its arguments.
 
 import ./bound { Bound, Count, Divisor, Measure, halvings }
 import ./inputs { Inputs }
 import ./expr { Expr }
 import ./path { Step }
 import ./plain { Locals, Plain }
-import ./rank { Route, agrees }
+import ./rank { Route, agrees, along }
 import ./shape { Shape }
 import ./value { Value }
 
 // An amount that's worked out from the arguments, which are numbered from 0. There's no
-// subtraction, so an amount never falls as a size grows. That's why it's enough to work it out at
-// the largest sizes.
+// subtraction, so an amount never falls as a size or a magnitude grows. That's why it's enough to
+// work it out at the largest ones.
 pub type Formula =
   | constant(Count)
-  | size(Size)                 // The size of an argument.
+  | size(Size)  // The size of an argument.
   | size_at(Size, List<Step>)  // The size of the largest value along a path inside an argument.
-  | total(Size)                // An argument's size, plus the totals of all that it holds.
+  | total(Size)  // An argument's size, plus the totals of all that it holds.
+  | magnitude(Size)  // An argument's distance from 0, rounded up, if it's a number. Or else 0.
+  | magnitude_at(Size, List<Step>)  // The largest magnitude along a path inside an argument.
   | sum(Formula, Formula)
   | product(Formula, Formula)
   | max(Formula, Formula)
@@ -27,6 +29,7 @@ pub type Formula =
 // What an operation returns.
 pub type Output =
   | scalar                  // A value with no size, such as a boolean or any number at all.
+  | number(Formula)         // A number whose magnitude is at most this.
   | text(Formula)           // A text of at most so many bytes, which holds nothing.
   | at_most(Formula)        // A value that's no larger than this, and holds nothing larger.
   | list(Formula, Output)   // A list of at most so many items, and what each of them is.
@@ -44,6 +47,7 @@ fn Formula.arguments_needed(self) -> Int {
   match self {
     :constant(_) => 0
     :size(argument) | :size_at(argument, _) | :total(argument) => argument + 1
+    :magnitude(argument) | :magnitude_at(argument, _) => argument + 1
     :sum(a, b) | :product(a, b) | :max(a, b) | :min(a, b) =>
       max(a.arguments_needed(), b.arguments_needed())
     :divided(a, _) | :log2(a) => a.arguments_needed()
@@ -53,7 +57,7 @@ fn Formula.arguments_needed(self) -> Int {
 fn Output.arguments_needed(self) -> Int {
   match self {
     :scalar => 0
-    :text(size) | :at_most(size) => size.arguments_needed()
+    :number(most) | :text(most) | :at_most(most) => most.arguments_needed()
     :list(size, item) => max(size.arguments_needed(), item.arguments_needed())
     :part(argument, _) => argument + 1
     :either(a, b) => max(a.arguments_needed(), b.arguments_needed())
@@ -73,6 +77,16 @@ internal spec fn Formula.amount(self, values: [Value]) -> Int {
       0
     }
     :total(argument) => if argument < values.size { values[argument].total() } else { 0 }
+    :magnitude(argument) => if argument < values.size {
+      values[argument].measured(:magnitude)
+    } else {
+      0
+    }
+    :magnitude_at(argument, path) => if argument < values.size {
+      values[argument].most(:magnitude, along(path, :here))
+    } else {
+      0
+    }
     :sum(a, b) => a.amount(values) + b.amount(values)
     :product(a, b) => a.amount(values) * b.amount(values)
     :max(a, b) => max(a.amount(values), b.amount(values))
@@ -86,6 +100,7 @@ internal spec fn Formula.amount(self, values: [Value]) -> Int {
 internal spec fn Output.describes(self, values: [Value], value: Value) -> Bool {
   match self {
     :scalar => value.is_scalar()
+    :number(magnitude) => value.is_number(magnitude.amount(values))
     :text(size) => value.is_text(size.amount(values))
     :at_most(size) => value.is_at_most(size.amount(values))
     :list(size, item) => value.is_list(size.amount(values))
@@ -116,6 +131,8 @@ internal fn Formula.bound(self, inputs: Inputs, arguments: [Shape]) -> Bound {
     :size(argument) => arguments[argument].size()
     :size_at(argument, path) => arguments[argument].at(inputs, path).size()
     :total(argument) => arguments[argument].total()
+    :magnitude(argument) => arguments[argument].magnitude()
+    :magnitude_at(argument, path) => arguments[argument].at(inputs, path).magnitude()
     :sum(a, b) => a.bound(inputs, arguments).plus(b.bound(inputs, arguments))
     :product(a, b) => a.bound(inputs, arguments).times(b.bound(inputs, arguments))
     :max(a, b) => a.bound(inputs, arguments).larger(b.bound(inputs, arguments))
@@ -143,6 +160,7 @@ internal fn Output.shape(self, inputs: Inputs, arguments: [Shape]) -> Shape {
 
   match self {
     :scalar => Shape.scalar(:too_large)
+    :number(magnitude) => Shape.scalar(magnitude.bound(inputs, arguments))
     :text(size) => Shape.text(size.bound(inputs, arguments), part_size: :at_most(0))
     :at_most(size) => Shape.uniform(size.bound(inputs, arguments))
     :list(size, item) => {

@@ -178,6 +178,8 @@ internal spec fn Plain.amount(self, formula: Formula, arguments: [Expr], locals:
     :size(at) => @argument_size(:size, arguments, at, locals, :here)
     :size_at(at, path) => @argument_size(:size, arguments, at, locals, along(path, :here))
     :total(at) => @argument_size(:total, arguments, at, locals, :here)
+    :magnitude(at) => @argument_size(:magnitude, arguments, at, locals, :here)
+    :magnitude_at(at, path) => @argument_size(:magnitude, arguments, at, locals, along(path, :here))
     :sum(a, b) => add(@amount(a, arguments, locals), @amount(b, arguments, locals))
     :product(a, b) => multiply(@amount(a, arguments, locals), @amount(b, arguments, locals))
     :max(a, b) => max(@amount(a, arguments, locals), @amount(b, arguments, locals))
@@ -200,6 +202,11 @@ internal spec fn Plain.output_size(
 
   match output {
     :scalar => if measure is :magnitude and route is :here { too_large() } else { 0 }
+    :number(magnitude) => if measure is :magnitude and route is :here {
+      @amount(magnitude, arguments, locals)
+    } else {
+      0
+    }
     :text(size) => if route is :here and measure is not :magnitude {
       @amount(size, arguments, locals)
     } else {
@@ -258,7 +265,7 @@ internal spec fn formula_weight(formula: Formula) -> Int {
   claim result > 0
 
   match formula {
-    :constant(_) | :size(_) | :size_at(_, _) | :total(_) => 1
+    :constant(_) | :size(_) | :size_at(_, _) | :total(_) | :magnitude(_) | :magnitude_at(_, _) => 1
     :sum(a, b) | :product(a, b) | :max(a, b) | :min(a, b) =>
       1 + formula_weight(a) + formula_weight(b)
     :divided(a, _) | :log2(a) => 1 + formula_weight(a)
@@ -270,7 +277,7 @@ internal spec fn output_weight(output: Output) -> Int {
 
   match output {
     :scalar | :part(_, _) => 1
-    :text(size) | :at_most(size) => 1 + formula_weight(size)
+    :number(most) | :text(most) | :at_most(most) => 1 + formula_weight(most)
     :list(size, item) => 1 + formula_weight(size) + output_weight(item)
     :either(a, b) => 1 + output_weight(a) + output_weight(b)
   }

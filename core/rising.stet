@@ -281,6 +281,14 @@ proof fn amount_rises(
     argument_size_rises(low, high, :size, arguments, at, locals, along(path, :here))
   }
 
+  if formula is :magnitude(at) {
+    argument_size_rises(low, high, :magnitude, arguments, at, locals, :here)
+  }
+
+  if formula is :magnitude_at(at, path) {
+    argument_size_rises(low, high, :magnitude, arguments, at, locals, along(path, :here))
+  }
+
   if formula is :sum(a, b) | :product(a, b) | :max(a, b) | :min(a, b) {
     amount_rises(low, high, a, arguments, locals)
     amount_rises(low, high, b, arguments, locals)
@@ -306,8 +314,8 @@ proof fn output_size_rises(
     <= high.output_size(measure, output, arguments, locals, route)
   decreases (total_weight(arguments) + locals.weight(), 2 + output_weight(output))
 
-  if output is :text(size) | :at_most(size) | :list(size, _) {
-    amount_rises(low, high, size, arguments, locals)
+  if output is :number(most) | :text(most) | :at_most(most) | :list(most, _) {
+    amount_rises(low, high, most, arguments, locals)
   }
 
   if output is :list(_, item) {

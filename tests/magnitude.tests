@@ -1,4 +1,7 @@
-import costlimit { BadPath, Bound, Declarations, Estimate, Expr, estimate, parse }
+import costlimit {
+  BadPath, Bound, Budget, Declarations, Estimate, Expr, NoSuchArgument, estimate, largest_limit,
+  parse,
+}
 
 fn shop() -> Declarations {
   var host = Declarations.new()
@@ -9,6 +12,14 @@ fn shop() -> Declarations {
   host.input("banned[]", 12)
   host.input("events")
   host.input("page")
+  host.operation("range", 1, :magnitude(0), :list(:magnitude(0), :number(:magnitude(0))))
+  host.operation("size", 1, :constant(1), :number(:size(0)))
+  for name in ["+", "-"] {
+    host.operation(name, 2, :constant(1), :number(:sum(:magnitude(0), :magnitude(1))))
+  }
+
+  host.operation("*", 2, :constant(1), :number(:product(:magnitude(0), :magnitude(1))))
+  host.operation("sum", 1, :size(0), :number(:product(:size(0), :magnitude_at(0, [:item]))))
   host.operation("contains", 2, :product(:size(0), :size(1)), :scalar)
   host.operation("random", 0, :constant(1), :scalar)
   host
@@ -100,4 +111,81 @@ test "an output has the magnitude that its declaration promises, if any" {
   expect magnitude(each("[3, 8][20]", "3 || 8", "twice(8)[0]"), host) == :at_most(8)
   expect magnitude(each("text(8)", "text(8)[0]", "twice(8)", "random().x"), host) == :at_most(0)
   expect magnitude(each("random()", `decode("")`, `decode("1")[0].x`), host) == :too_large
+}
+
+test "an operation may return a number, which has no size and holds nothing" {
+  output = estimated("2 - 5").output
+  expect output.magnitude == :at_most(7)
+  expect output.size == :at_most(0) and output.total == :at_most(0)
+  expect magnitude("(2 - 5).x") == :at_most(0)
+}
+
+test "a size that's turned into a number can be turned back into a size" {
+  var host = shop()
+  rule = "range(orders.size() * 2 + 1).map(i => range(i))"
+  found = estimated(rule)
+  expect found.cost == :at_most(41_216)
+  expect found.output.size == :at_most(201) and found.output.total == :at_most(40_602)
+  expect largest_limit(host, parse(rule), "orders", Budget { cost: 10_000 }) == :up_to(48)
+  host.input("orders", 48)
+  expect estimated(rule, host).cost == :at_most(9_808)
+}
+
+test "a cost and a size follow from the largest number that may reach them" {
+  found = estimated("let n = if true then 3 else 7 in [n, 5].filter(x => true).map(x => range(x))")
+  expect found.cost == :at_most(33) and found.output.total == :at_most(16)
+  expect found.output.size == :at_most(2) and found.output.part(:item).size == :at_most(7)
+}
+
+test "a formula may name the largest magnitude along a path" {
+  var host = shop()
+  rule = "orders.map(o => o.count).sum()"
+  expect estimated(rule, host).cost == :at_most(403)
+  expect magnitude(rule, host) == :unbounded_magnitude("orders[].count")
+  host.input_magnitude("orders[].count", 9)
+  expect estimated(rule, host).cost == :at_most(403) and magnitude(rule, host) == :at_most(900)
+}
+
+const for_each_page = "range(page.count).all(i => orders.all(o => true))"
+
+test "a cost that depends on a magnitude needs a magnitude limit, and no other will do" {
+  var host = shop()
+  expect estimated(for_each_page, host).cost == :unbounded_magnitude("page.count")
+  host.input("page.count", 0)
+  host.input_total("page.count", 0)
+  expect estimated(for_each_page, host).cost == :unbounded_magnitude("page.count")
+  host.input_magnitude("page.count", 50)
+  expect estimated(for_each_page, host).cost == :at_most(10_204)
+}
+
+test "the search can vary a magnitude limit, whether or not one is declared" {
+  var host = shop()
+  if each(true, false) { host.input_magnitude("page.count", each(5, 50)) }
+  rule = parse(for_each_page)
+  expect largest_limit(host, rule, "page.count", Budget { cost: 10_000 }, :magnitude) == :up_to(49)
+}
+
+test "a verdict follows a number back to the size that it came from" {
+  expect estimated("range(events.size())").cost == :unbounded("events")
+  expect magnitude("events.size() * 0") == :at_most(0)
+}
+
+test "a huge magnitude doesn't wrap around into a small cost or size" {
+  found = estimated(each("range(3037000500 * 3037000500)", "range(random())"))
+  expect found.cost == :too_large and found.output.size == :too_large
+  expect magnitude("3037000499 * 3037000499") == :at_most(3037000499 * 3037000499)
+}
+
+test "a magnitude has to be that of an argument" {
+  var host = shop()
+  expect host.operation(
+    "f",
+    1,
+    each(:magnitude(1), :magnitude_at(1, [])),
+    :scalar,
+  ) fails NoSuchArgument { argument: 1, .. }
+  expect host.operation("f", 1, :constant(0), :number(:size(1))) fails NoSuchArgument {
+    argument: 1,
+    ..,
+  }
 }
