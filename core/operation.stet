@@ -34,6 +34,7 @@ pub type Output =
   | at_most(Formula)        // A value that's no larger than this, and holds nothing larger.
   | list(Formula, Output)   // A list of at most so many items, and what each of them is.
   | part(Size, List<Step>)  // A value along a path inside an argument. [] is the argument itself.
+  | some_of(Size, Formula)  // A list of at most so many of an argument's items, none repeated.
   | either(Output, Output)
 
 internal data Operation { cost: Formula, output: Output }
@@ -60,6 +61,7 @@ fn Output.arguments_needed(self) -> Int {
     :number(most) | :text(most) | :at_most(most) => most.arguments_needed()
     :list(size, item) => max(size.arguments_needed(), item.arguments_needed())
     :part(argument, _) => argument + 1
+    :some_of(argument, most) => max(argument + 1, most.arguments_needed())
     :either(a, b) => max(a.arguments_needed(), b.arguments_needed())
   }
 }
@@ -107,6 +109,9 @@ internal spec fn Output.describes(self, values: [Value], value: Value) -> Bool {
       and every held in value.parts { item.describes(values, held.value) }
     :part(argument, path) =>
       value.is_blank() or (argument < values.size and value.is_from(values[argument], path))
+    :some_of(argument, most) => value.is_list(most.amount(values))
+      and argument < values.size
+      and value.is_within(values[argument])
     :either(a, b) => a.describes(values, value) or b.describes(values, value)
   }
 }
@@ -169,6 +174,10 @@ internal fn Output.shape(self, inputs: Inputs, arguments: [Shape]) -> Shape {
       Shape.list(items, any_item.total_of_list(items), any_item)
     }
     :part(argument, path) => arguments[argument].at(inputs, path)
+    :some_of(argument, most) => {
+      source = arguments[argument]
+      source.some_items(source.size().smaller(most.bound(inputs, arguments)))
+    }
     :either(a, b) => a.shape(inputs, arguments).either(inputs, b.shape(inputs, arguments))
   }
 }

@@ -226,6 +226,19 @@ internal spec fn Plain.output_size(
       :inside(:field(_), _) => 0
     }
     :part(at, path) => @argument_size(measure, arguments, at, locals, along(path, route))
+    :some_of(at, most) => {
+      items =
+        least(@argument_size(:size, arguments, at, locals, :here), @amount(most, arguments, locals))
+      match (route, measure) {
+        (:here, :size) => items
+        (:here, :total) => least(
+          list_rule(items, @argument_size(:total, arguments, at, locals, :inside(:item, :here))),
+          @argument_size(:total, arguments, at, locals, :here),
+        )
+        (:here, :magnitude) | (:inside(:field(_), _), _) => 0
+        (:inside(:item, _), _) => @argument_size(measure, arguments, at, locals, route)
+      }
+    }
     :either(a, b) => max(
       @output_size(measure, a, arguments, locals, route),
       @output_size(measure, b, arguments, locals, route),
@@ -277,7 +290,7 @@ internal spec fn output_weight(output: Output) -> Int {
 
   match output {
     :scalar | :part(_, _) => 1
-    :number(most) | :text(most) | :at_most(most) => 1 + formula_weight(most)
+    :number(most) | :text(most) | :at_most(most) | :some_of(_, most) => 1 + formula_weight(most)
     :list(size, item) => 1 + formula_weight(size) + output_weight(item)
     :either(a, b) => 1 + output_weight(a) + output_weight(b)
   }

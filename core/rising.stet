@@ -314,7 +314,7 @@ proof fn output_size_rises(
     <= high.output_size(measure, output, arguments, locals, route)
   decreases (total_weight(arguments) + locals.weight(), 2 + output_weight(output))
 
-  if output is :number(most) | :text(most) | :at_most(most) | :list(most, _) {
+  if output is :number(most) | :text(most) | :at_most(most) | :list(most, _) | :some_of(_, most) {
     amount_rises(low, high, most, arguments, locals)
   }
 
@@ -328,6 +328,12 @@ proof fn output_size_rises(
 
   if output is :part(at, path) {
     argument_size_rises(low, high, measure, arguments, at, locals, along(path, route))
+  }
+
+  if output is :some_of(at, _) {
+    argument_size_rises(low, high, measure, arguments, at, locals, route)
+    argument_size_rises(low, high, :size, arguments, at, locals, :here)
+    argument_size_rises(low, high, :total, arguments, at, locals, :inside(:item, :here))
   }
 
   if output is :either(a, b) {

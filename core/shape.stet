@@ -4,7 +4,10 @@ import ./bound { Bound, Measure, list_total }
 import ./extent { Extent }
 import ./inputs { Inputs, input_is_covered }
 import ./path { Step }
-import ./rank { Route, agrees, along, covers, nobody, rank, suspected, too_large, total_if_at_most }
+import ./rank {
+  Route, agrees, along, covers, least, list_rule, nobody, rank, suspected, too_large,
+  total_if_at_most,
+}
 import ./value { Value, list_rule_holds }
 
 internal type Shape {
@@ -191,6 +194,35 @@ internal fn Shape.total_of_list(self, size: Bound) -> Bound {
   }
 
   list_total(size, @total())
+}
+
+// Returns the Shape of a list of at most `size` of this value's items, none repeated.
+internal fn Shape.some_items(self, size: Bound) -> Shape {
+  claim every inputs: Inputs, measure: Measure, route: Route, suspect: Bound {
+    agrees(result.rank(inputs, measure, route, suspect), match (route, measure) {
+      (:here, :size) => rank(size, suspect)
+      (:here, :total) => least(
+        list_rule(rank(size, suspect), @rank(inputs, :total, :inside(:item, :here), suspect)),
+        @rank(inputs, :total, :here, suspect),
+      )
+      (:here, :magnitude) | (:inside(:field(_), _), _) => 0
+      (:inside(:item, _), _) => @rank(inputs, measure, route, suspect)
+    })
+  }
+
+  claim every inputs: Inputs, source: Value, value: Value {
+    if @admits(inputs, source)
+        and value.is_within(source)
+        and value.is_list(value.size)
+        and size.allows(value.size) {
+      result.admits(inputs, value)
+    }
+  } by {
+    within_is_admitted(inputs, self, value, source)
+  }
+
+  item = @item()
+  Shape.list(size, item.total_of_list(size).smaller(@total()), item)
 }
 
 internal fn Shape.item(self) -> Shape {

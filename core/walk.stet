@@ -10,7 +10,7 @@ import ./expr { Expr, Literal, Loop, Node, Span, max_rule_depth }
 import ./inputs { Inputs }
 import ./plain { Locals, Plain }
 import ./rank { Route, add, agrees, level, list_rule, multiply, too_large }
-import ./shape { Shape, within_is_admitted }
+import ./shape { Shape }
 import ./value { Value }
 
 // How deeply the lists that a rule builds may nest. Local names let a shallow rule build a very
@@ -534,8 +534,6 @@ fn loop_shape(kind: Loop, collection: Shape, pass: Shape) -> Shape {
     } {
       result.admits(inputs, value)
     }
-  } by {
-    within_is_admitted(inputs, collection, value, source)
   }
 
   claim every plain: Plain, source: Expr, name: Text, body: Expr, locals: Locals, measure: Measure, route: Route {
@@ -548,50 +546,12 @@ fn loop_shape(kind: Loop, collection: Shape, pass: Shape) -> Shape {
     }
   }
 
-  if kind is :any | :all { return Shape.scalar(nothing) }
-
   size = collection.size()
-  item = if kind is :map { pass } else { collection.item() }
-  by_items = item.total_of_list(size)
-  total = if kind is :map { by_items } else { by_items.smaller(collection.total()) }
-  prove every plain: Plain, source: Expr, name: Text, body: Expr, locals: Locals {
-    if plain.has_shape(collection, source.node, locals)
-        and plain.has_shape(pass, body.node, :item(name, source, locals)) {
-      plain.has_bound(size, plain.size(:size, source.node, locals, :here))
-        and plain.has_bound(
-          total,
-          plain.size(:total, :iterate(kind, source, name, body), locals, :here),
-        )
-    }
-  } by {
-    items = plain.size(:size, source.node, locals, :here)
-    item_total =
-      plain.size(:total, :iterate(kind, source, name, body), locals, :inside(:item, :here))
-    prove plain.has_bound(size, items)
-    prove agrees(plain.rank(item, :total, :here), item_total)
+  match kind {
+    :map => Shape.list(size, pass.total_of_list(size), pass)
+    :filter => collection.some_items(size)
+    :any | :all => Shape.scalar(nothing)
   }
-
-  shape = Shape.list(size, copy total, copy item)
-
-  // The values inside the result are those inside its items.
-  prove every plain: Plain, source: Expr, name: Text, body: Expr, locals: Locals, measure: Measure, route: Route {
-    if plain.has_shape(collection, source.node, locals)
-        and plain.has_shape(pass, body.node, :item(name, source, locals)) {
-      agrees(
-        plain.rank(shape, measure, route),
-        plain.size(measure, :iterate(kind, source, name, body), locals, route),
-      )
-    }
-  } by {
-    expected = plain.size(measure, :iterate(kind, source, name, body), locals, route)
-    if route is :inside(:item, rest) {
-      prove agrees(plain.rank(item, measure, rest), expected)
-    } else if route is :here and measure is :size {
-      prove plain.has_bound(size, expected)
-    }
-  }
-
-  shape
 }
 
 proof fn items_add_up(list: Value, runs: [Run]) {

@@ -1,6 +1,6 @@
 import costlimit {
-  BadPath, Bound, Budget, Declarations, Estimate, Expr, NoSuchArgument, estimate, largest_limit,
-  parse,
+  BadPath, Bound, Budget, Declarations, Estimate, Expr, Limit, NoSuchArgument, Output, estimate,
+  largest_limit, parse,
 }
 
 fn shop() -> Declarations {
@@ -12,6 +12,7 @@ fn shop() -> Declarations {
   host.input("banned[]", 12)
   host.input("events")
   host.input("page")
+  host.operation("take", 2, :min(:size(0), :magnitude(1)), :some_of(0, :magnitude(1)))
   host.operation("range", 1, :magnitude(0), :list(:magnitude(0), :number(:magnitude(0))))
   host.operation("size", 1, :constant(1), :number(:size(0)))
   for name in ["+", "-"] {
@@ -188,4 +189,68 @@ test "a magnitude has to be that of an argument" {
     argument: 1,
     ..,
   }
+}
+
+fn search_of(source: Str) -> Text {
+  "{source}.any(o => o.items.any(i => banned.any(w => i.name.contains(w))))"
+}
+
+test "taking three costs three, and taking more than there are costs what they all do" {
+  found = estimated(search_of("orders.take(3)"))
+  expect found.cost == :at_most(2_895_199)
+  expect found.costliest.label == "contains" and found.costliest.own_cost == :at_most(2_883_000)
+  expect estimated(search_of("orders.take(500)")).cost == :at_most(96_506_504)
+}
+
+test "a list that's only taken from may need no size limit" {
+  rule = parse(search_of("orders.take(3)"))
+  expect largest_limit(shop(), rule, "orders", Budget { cost: 3_000_000 }) == :not_needed
+  expect largest_limit(shop(), rule, "orders", Budget { cost: 2_000_000 }) == :up_to(2)
+  expect estimated("events.take(10).all(e => true)").cost == :at_most(34)
+}
+
+test "what's taken has the total that a filter's would have at that size" {
+  var host = shop()
+  nothing = estimated("events.take(0)", host).output
+  expect nothing.size == :at_most(0) and nothing.total == :at_most(0)
+  expect estimated("events.take(10)", host).output.total == :unbounded_total("events[]")
+  host.input_total("events", 4_000)
+  ten = estimated("events.take(10)", host).output
+  expect ten.size == :at_most(10) and ten.total == :at_most(4_000)
+  host.input_total("events[]", 50)
+  expect estimated("events.take(10)", host).output.total == :at_most(510)
+}
+
+test "what's taken is a list, and its items keep their bounds" {
+  output = estimated(`[8, "abc", 2].take(1)`).output
+  expect output.part(:item).magnitude == :at_most(8) and output.part(:item).size == :at_most(3)
+  expect magnitude(each("events.take(1)", "events.take(1).x")) == :at_most(0)
+}
+
+test "a count with no bound is harmless if the list has one" {
+  rule = "orders.take(page.count).all(o => true)"
+  expect estimated(rule).cost == :at_most(305)
+  for (cost, answer) in [(1_000, Limit.not_needed), (100, Limit.up_to(31)), (4, Limit.impossible)] {
+    expect largest_limit(shop(), parse(rule), "page.count", Budget { cost }, :magnitude) == answer
+  }
+
+  for (count, cost) in [("3037000500 * 3037000500", 106), ("random()", 104)] {
+    found = estimated("orders.take({count})")
+    expect found.cost == :at_most(cost) and found.output.size == :at_most(100)
+  }
+}
+
+test "if neither the list nor the count has a bound, a limit on either will do" {
+  var host = shop()
+  rule = "events.take(page.count)"
+  expect estimated(rule, host).output.size == :unbounded("events")
+  expect estimated("events.take(random())", host).output.size == :too_large
+  if each(true, false) { host.input("events", 6) } else { host.input_magnitude("page.count", 6) }
+  expect estimated(rule, host).output.size == :at_most(6)
+}
+
+test "what's taken from, and how many, have to be arguments" {
+  var host = shop()
+  output: Output = each(:some_of(1, :size(0)), :some_of(0, :size(1)))
+  expect host.operation("f", 1, :constant(0), output) fails NoSuchArgument { argument: 1, .. }
 }
