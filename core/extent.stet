@@ -390,9 +390,16 @@ fn Extent.or_uniform(take self, inputs: Inputs, measure: Measure, bound: Bound) 
 
 // Returns an Extent for a value that may have either this Extent or the other.
 internal fn Extent.either(take self, inputs: Inputs, measure: Measure, other: Extent) -> Extent {
+  var joined = self
+  joined.widen(inputs, measure, other)
+  joined
+}
+
+// The same, in place, which saves copying the bounds and names that a join leaves as they are.
+internal fn Extent.widen(edit self, inputs: Inputs, measure: Measure, other: Extent) {
   claim every route: Route, suspect: Bound {
     agrees(
-      result.rank(inputs, measure, route, suspect),
+      @rank(inputs, measure, route, suspect),
       max(
         (old self).rank(inputs, measure, route, suspect),
         other.rank(inputs, measure, route, suspect),
@@ -403,22 +410,20 @@ internal fn Extent.either(take self, inputs: Inputs, measure: Measure, other: Ex
   claim terminates
   decreases (@items.depth() + other.items.depth(), 1)
 
-  joined = Extent {
-    bound: @bound.larger(other.bound),
-    // allow(deep-input): an Extent is as deep as the host's paths and `max_list_nesting` allow.
-    items: @items.either(inputs, measure, other.items),
-    fields: @fields.either(other.fields),
-    records: @records.union(other.records),
-  }
+  if other.bound.exceeds(@bound) { @bound = other.bound }
 
-  if measure is :total { joined.without_covered_records(inputs) } else { joined }
+  // allow(deep-input): an Extent is as deep as the host's paths and `max_list_nesting` allow.
+  @items.widen(inputs, measure, other.items)
+  @fields.widen(other.fields)
+  @records.add_all(other.records)
+  if measure is :total { @drop_covered_records(inputs) }
 }
 
 // Leaves out each record that has a total limit within `fields`. Otherwise a rule could have the
 // same records listed at each level of a deep list.
-fn Extent.without_covered_records(take self, inputs: Inputs) -> Extent {
+fn Extent.drop_covered_records(edit self, inputs: Inputs) {
   claim every route: Route, suspect: Bound {
-    result.rank(inputs, :total, route, suspect) == (old self).rank(inputs, :total, route, suspect)
+    @rank(inputs, :total, route, suspect) == (old self).rank(inputs, :total, route, suspect)
   } by {
     prove every record in (old self).records {
       if inputs.totals.ceiling(inputs.totals.path(record)) is some(most) {
@@ -429,21 +434,18 @@ fn Extent.without_covered_records(take self, inputs: Inputs) -> Extent {
     }
   }
 
-  if @records.is_empty() { return self }
+  if @records.is_empty() { return }
 
   covered = if @fields is :all(:at_most(count)) { count } else { Int.max_value() }
-  var kept = self
-  kept.records.retain(
+  @records.retain(
     record => not (inputs.totals.ceiling_at(record) is some(limit) and limit <= covered)
   )
-  kept
 }
 
-// It takes `self`, so that joining a long list's items doesn't copy all that's joined so far.
-fn Items.either(take self, inputs: Inputs, measure: Measure, other: Items) -> Items {
+fn Items.widen(edit self, inputs: Inputs, measure: Measure, other: Items) {
   claim every route: Route, suspect: Bound {
     agrees(
-      result.rank(inputs, measure, route, suspect),
+      @rank(inputs, measure, route, suspect),
       max(
         (old self).rank(inputs, measure, route, suspect),
         other.rank(inputs, measure, route, suspect),
@@ -453,19 +455,19 @@ fn Items.either(take self, inputs: Inputs, measure: Measure, other: Items) -> It
 
   decreases (@depth() + other.depth(), 0)
 
-  match take self {
+  match edit self {
     :unlisted(a) => match (a, other) {
-      (_, :unlisted(b)) => :unlisted(a.either(b))
+      (_, :unlisted(b)) => a.widen(b)
       // Stopping here keeps an Extent from listing records at each level of a deep list.
-      (:undeclared(_, _), _) => :unlisted(a)
+      (:undeclared(_, _), _) => {}
       (:all(bound), :listed(b)) =>
-        :listed(Frozen.of(Extent.uniform(bound).either(inputs, measure, b.value)))
+        self = :listed(Frozen.of(Extent.uniform(bound).either(inputs, measure, b.value)))
     }
     :listed(a) => match other {
-      :unlisted(:undeclared(_, _)) => other
+      :unlisted(:undeclared(_, _)) => self = other
       :unlisted(:all(bound)) =>
-        :listed(Frozen.of(a.into_owned().either(inputs, measure, Extent.uniform(bound))))
-      :listed(b) => :listed(Frozen.of(a.into_owned().either(inputs, measure, b.value)))
+        a.edit_value((edit item) => item.widen(inputs, measure, Extent.uniform(bound)))
+      :listed(b) => a.edit_value((edit item) => item.widen(inputs, measure, b.value))
     }
   }
 }
@@ -476,10 +478,10 @@ spec fn Items.depth(self) -> Int {
   if self is :listed(item) { 1 + item.items.depth() } else { 0 }
 }
 
-fn Rest.either(self, other: Rest) -> Rest {
+fn Rest.widen(edit self, other: Rest) {
   match (self, other) {
-    (:all(a), :all(b)) => :all(a.larger(b))
-    (:undeclared(_, _), _) => self
-    (_, :undeclared(_, _)) => other
+    (:all(a), :all(b)) => if b.exceeds(a) { self = other }
+    (:undeclared(_, _), _) => {}
+    (_, :undeclared(_, _)) => self = other
   }
 }

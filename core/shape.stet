@@ -319,12 +319,12 @@ internal fn Shape.either(take self, inputs: Inputs, other: Shape) -> Shape {
     }
   }
 
-  Shape {
-    nesting: max(@nesting, other.nesting),
-    sizes: @sizes.either(inputs, :size, other.sizes),
-    totals: @totals.either(inputs, :total, other.totals),
-    magnitudes: @magnitudes.either(inputs, :magnitude, other.magnitudes),
-  }
+  var joined = self
+  joined.nesting = max(joined.nesting, other.nesting)
+  joined.sizes.widen(inputs, :size, other.sizes)
+  joined.totals.widen(inputs, :total, other.totals)
+  joined.magnitudes.widen(inputs, :magnitude, other.magnitudes)
+  joined
 }
 
 proof fn parts_are_admitted(inputs: Inputs, shape: Shape, part: Shape, whole: Value, step: Step) {
