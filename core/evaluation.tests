@@ -12,7 +12,7 @@ import ./value { Held }
 
 spec fn as_value(value: model.Value) -> Value {
   match value {
-    :number(_) => Value { size: 0, magnitude: 0, parts: [] }
+    :null | :boolean(_) | :number(_) => Value { size: 0, magnitude: value.magnitude(), parts: [] }
     :text(text) => Value { size: text.size, magnitude: 0, parts: [] }
     :list(items) => Value {
       size: items.size,
@@ -54,8 +54,9 @@ fn check(
   inputs: [(Text, model.Value)],
   error_at: Int? = none,
   totals: [(Text, Int)] = [],
+  magnitudes: [(Text, Int)] = [],
 ) -> Int {
-  host = model.with_totals(declare(limits), totals)
+  host = model.with_magnitudes(model.with_totals(declare(limits), totals), magnitudes)
   rule = parse(text)
   var meter = Meter { error_at }
   trace = evaluate(rule, inputs, edit meter)
@@ -78,6 +79,8 @@ test "the proof covers each kind of node and operation, with an error at any ste
     "[search(grid).all(tag => tag), search(grid).all(tag => 1)]",
     "[concat(rows, grid), longer(rows, grid), longer(grid, rows), pairs(search(grid), rows)]",
     "[half(flatten(grid)), search(flatten(grid)), dashes(rows, grid), shuffle(search(grid))]",
+    "[0.5, 3.000, minus(2, 5), times(2.5, minus(0, 2.5)), size(rows), sum([1, 2.5]), same(1, 1)]",
+    "[range(2.5), take(search(grid), 2), take(range(3), 7), take(rows, 0), take(1, 1)]",
   )
 
   steps = check(rule, limits, inputs)
@@ -89,9 +92,15 @@ test "the proof covers each kind of node and operation, with an error at any ste
 test "the proof covers what the interpreter does with a random rule" (seed: u64) {
   var rng = random.new(seed)
   limits = model.random_limits(edit rng)
-  rule = model.random_rule(edit rng)
+  rule = if each(true, false) {
+    model.random_rule(edit rng)
+  } else {
+    model.random_counting_rule(edit rng)
+  }
+
   inputs = model.random_inputs(edit rng, limits)
   totals = model.random_totals(edit rng, inputs)
-  steps = check(rule, limits, inputs, totals: totals)
+  magnitudes = model.random_magnitudes(edit rng, inputs)
+  steps = check(rule, limits, inputs, totals: totals, magnitudes: magnitudes)
   expect check(rule, limits, inputs, error_at: rng.below(steps)) <= steps
 }

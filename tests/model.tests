@@ -4,13 +4,20 @@
 import costlimit { Declarations, Expr }
 import random { Rng }
 
-pub type Value = number(Int) | text(Text) | list(List<Value>) | record(List<(Text, Value)>)
+// Random numbers are small multiples of a half, so arithmetic on them is exact.
+pub type Value =
+  | null
+  | boolean(Bool)
+  | number(F64)
+  | text(Text)
+  | list(List<Value>)
+  | record(List<(Text, Value)>)
 
 pub fn Value.size(self) -> Int {
   match self {
     :text(text) => text.size
     :list(items) => items.size
-    :number(_) | :record(_) => 0
+    :null | :boolean(_) | :number(_) | :record(_) => 0
   }
 }
 
@@ -18,25 +25,33 @@ pub fn Value.total(self) -> Int {
   @size() + match self {
     :list(items) => items.sum(item => item.total())
     :record(fields) => fields.sum(field => field.1.total())
-    :number(_) | :text(_) => 0
+    :null | :boolean(_) | :number(_) | :text(_) => 0
   }
+}
+
+pub fn Value.magnitude(self) -> Int {
+  @as_number().abs().ceil().to_int() else panic("random rules use small numbers")
 }
 
 // Every operation takes any value, so that random rules run to their end.
 pub fn Value.items(self) -> List<Value> {
   match self {
     :list(items) => items
-    :number(_) | :text(_) | :record(_) => []
+    :null | :boolean(_) | :number(_) | :text(_) | :record(_) => []
   }
 }
 
+fn Value.as_number(self) -> F64 {
+  if self is :number(n) { n } else { 0.0 }
+}
+
 pub fn Value.field(self, name: Str) -> Value {
-  :record(fields) = self else return :number(0)
-  fields.first_where(((key, _)) => key == name)?.1 else :number(0)
+  :record(fields) = self else return :null
+  fields.first_where(((key, _)) => key == name)?.1 else :null
 }
 
 fn Value.is_true(self) -> Bool {
-  if self is :number(n) { n != 0 } else { @size() % 2 == 1 }
+  if self is :boolean(value) { value } else { @magnitude() != 0 or @size() % 2 == 1 }
 }
 
 // One evaluation of a node: what it gave, its steps in all, and the evaluations inside it.
@@ -57,7 +72,7 @@ fn Meter.charge(edit self, expr: Expr, steps: Int) {
 
 fn Meter.has_failed(self) -> Bool { @error_at is some(most) and @total >= most }
 
-const error: Value = :number(-1)
+const error: Value = :null
 
 pub fn evaluate(expr: Expr, names: [(Text, Value)], edit meter: Meter) -> Trace {
   if meter.has_failed() { return Trace { value: error, steps: 0, inner: [] } }
@@ -83,9 +98,9 @@ fn value_of(
 ) -> Value {
   match expr.node {
     :literal(:number(digits)) =>
-      :number(digits.to_int() else panic("random rules use small numbers"))
+      :number(digits.to_float() else panic("random rules use small numbers"))
     :literal(:text(text)) => :text(text)
-    :literal(:boolean(value)) => :number(if value { 1 } else { 0 })
+    :literal(:boolean(value)) => :boolean(value)
     :name(name) => names.last_where(((key, _)) => key == name)?.1 else panic("it's in scope")
     :field(record, name) => child(record, names, edit meter, edit inner).field(name)
     :list(items) => {
@@ -116,15 +131,15 @@ fn value_of(
         match kind {
           :map => results.push(value)
           :filter => if value.is_true() { results.push(item) }
-          :any => if value.is_true() { return :number(1) }
-          :all => if not value.is_true() { return :number(0) }
+          :any => if value.is_true() { return :boolean(true) }
+          :all => if not value.is_true() { return :boolean(false) }
         }
       }
 
       match kind {
         :map | :filter => :list(results)
-        :any => :number(0)
-        :all => :number(1)
+        :any => :boolean(false)
+        :all => :boolean(true)
       }
     }
   }
@@ -154,14 +169,26 @@ fn apply(name: Str, arguments: [Value]) -> (Value, Int) {
         probes += 1
       }
 
-      (first.last() else :number(0), probes)
+      (first.last() else :null, probes)
     }
     "dashes" => (:text("-".repeat(max(first.size, second.size))), 0)
     "same" => (
-      :number(if arguments[0] == arguments[1] { 1 } else { 0 }),
+      :number(if arguments[0] == arguments[1] { 1.0 } else { 0.0 }),
       min(arguments[0].total(), arguments[1].total()),
     )
     "stars" => (:text("*".repeat(first.size)), 0)
+    "take" => {
+      taken = first.last_items(arguments[1].magnitude())
+      (:list(taken), taken.size)
+    }
+    "range" => {
+      count = arguments[0].magnitude()
+      (:list(List.filled_by(count, i => Value.number(F64(i + 1)))), count)
+    }
+    "size" => (:number(F64(arguments[0].size())), 1)
+    "minus" => (:number(arguments[0].as_number() - arguments[1].as_number()), 1)
+    "times" => (:number(arguments[0].as_number() * arguments[1].as_number()), 1)
+    "sum" => (:number(first.sum(item => item.as_number())), first.size)
     else => panic("random rules use no other operation")
   }
 }
@@ -174,6 +201,7 @@ pub const paths: List<Text> = [
 pub fn declare(limits: [Int?]) -> Declarations {
   var host = Declarations.new()
   for i, path in paths { host.input(path, limits[i]) }
+  host.input("count")
 
   host.operation(
     "concat",
@@ -203,6 +231,12 @@ pub fn declare(limits: [Int?]) -> Declarations {
   host.operation("dashes", 2, :constant(0), :at_most(:max(:size(0), :size(1))))
   host.operation("same", 2, :min(:total(0), :total(1)), :scalar)
   host.operation("stars", 1, :constant(0), :text(:size(0)))
+  host.operation("take", 2, :min(:size(0), :magnitude(1)), :some_of(0, :magnitude(1)))
+  host.operation("range", 1, :magnitude(0), :list(:magnitude(0), :number(:magnitude(0))))
+  host.operation("size", 1, :constant(1), :number(:size(0)))
+  host.operation("minus", 2, :constant(1), :number(:sum(:magnitude(0), :magnitude(1))))
+  host.operation("times", 2, :constant(1), :number(:product(:magnitude(0), :magnitude(1))))
+  host.operation("sum", 1, :size(0), :number(:product(:size(0), :magnitude_at(0, [:item]))))
   host
 }
 
@@ -225,32 +259,53 @@ fn random_texts(edit rng: Rng, count: Int?, length: Int?) -> Value {
   )
 }
 
+fn random_number(edit rng: Rng) -> Value { :number(F64(rng.below(13) - 6) / 2.0) }
+
 pub fn random_inputs(edit rng: Rng, limits: [Int?]) -> List<(Text, Value)> {
   rows = List.filled_by(random_size(edit rng, limits[0]), _ => Value.record([
     ("tags", random_texts(edit rng, limits[2], limits[3])),
+    ("count", random_number(edit rng)),
   ]))
   grid = List.filled_by(
     random_size(edit rng, limits[4]),
     _ => random_texts(edit rng, limits[5], limits[6]),
   )
-  [("rows", :list(rows)), ("grid", :list(grid))]
+  [("rows", :list(rows)), ("grid", :list(grid)), ("count", random_number(edit rng))]
+}
+
+fn values_at(inputs: [(Text, Value)], path: Str) -> List<Value> {
+  var values: List<Value> = [:record(inputs)]
+  for step in path.replace("[]", ".[]").split('.') {
+    values =
+      values.flat_map(value => if step == "[]" { value.items() } else { [value.field(step)] })
+  }
+
+  values
 }
 
 // Total limits on some of the paths, each as low as these inputs allow.
 pub fn random_totals(edit rng: Rng, inputs: [(Text, Value)]) -> List<(Text, Int)> {
   paths.filter(_ => rng.below(2) == 0).map(path => {
-    var values: List<Value> = [:record(inputs)]
-    for step in path.replace("[]", ".[]").split('.') {
-      values =
-        values.flat_map(value => if step == "[]" { value.items() } else { [value.field(step)] })
-    }
-
-    (path, values.map(value => value.total()).max() else 0)
+    (path, values_at(inputs, path).map(value => value.total()).max() else 0)
   })
 }
 
 pub fn with_totals(take host: Declarations, totals: [(Text, Int)]) -> Declarations {
   for (path, limit) in totals { host.input_total(path, limit) }
+  host
+}
+
+pub const number_paths: List<Text> = ["count", "rows[].count"]
+
+// The same for magnitude limits, on most of the paths.
+pub fn random_magnitudes(edit rng: Rng, inputs: [(Text, Value)]) -> List<(Text, Int)> {
+  (paths + number_paths).filter(_ => rng.below(4) > 0).map(path => {
+    (path, values_at(inputs, path).map(value => value.magnitude()).max() else 0)
+  })
+}
+
+pub fn with_magnitudes(take host: Declarations, magnitudes: [(Text, Int)]) -> Declarations {
+  for (path, limit) in magnitudes { host.input_magnitude(path, limit) }
   host
 }
 
@@ -273,6 +328,42 @@ pub fn random_rule(edit rng: Rng, depth: Int = 4, names: [Text] = ["rows", "grid
     5 => "(let {local} = {a} in {body})"
     6 | 7 => "({a}).map({local} => {body})"
     else => "({a}).{pick(edit rng, ["filter", "filter", "any", "all"])}({local} => {body})"
+  }
+}
+
+// A rule that works with numbers. It gives one if `is_number`, and otherwise a list.
+pub fn random_counting_rule(
+  edit rng: Rng,
+  is_number: Bool = false,
+  depth: Int = 4,
+  numbers: [Text] = ["count"],
+) -> Text {
+  if depth == 0 or rng.below(8) == 0 {
+    if not is_number {
+      return pick(edit rng, ["rows", "grid", "rows.map(r => r.count)"])
+    }
+
+    if rng.below(2) == 0 { return numbers[rng.below(numbers.size)] }
+    return pick(edit rng, ["0", "0.5", "2", "2.5", "search(rows).count"])
+  }
+
+  local = pick(edit rng, ["m", "n"])
+  number = random_counting_rule(edit rng, true, depth - 1, numbers)
+  list = random_counting_rule(edit rng, false, depth - 1, numbers)
+  alike = random_counting_rule(edit rng, is_number, depth - 1, numbers)
+  body = random_counting_rule(edit rng, rng.below(2) == 0, depth - 1, numbers + [local, local])
+  match (rng.below(10), is_number) {
+    (0, _) => "(if {number} then {alike} else {if is_number { number } else { list }})"
+    (1, _) => "(let {local} = {number} in {body})"
+    (2, _) => random_rule(edit rng, 1, ["({list})", "({number})"])
+    (3 | 4, true) => "minus({number}, {alike})"
+    (5, true) => "times({number}, {alike})"
+    (6, true) => "same({list}, {number})"
+    (_, true) => "{pick(edit rng, ["size", "sum", "search"])}({list})"
+    (3 | 4, false) => "take({list}, {number})"
+    (5 | 6, false) => "range({number})"
+    (7, false) => "({list}).filter({local} => {body})"
+    (_, false) => "({list}).map({local} => {body})"
   }
 }
 

@@ -1,8 +1,8 @@
-import costlimit { Bound, Budget, Shape, estimate, largest_limit, parse }
-import random
+import costlimit { Bound, Budget, Measure, Shape, estimate, largest_limit, parse }
+import random { Rng }
 import ./model {
-  Meter, Value, declare, evaluate, paths, random_inputs, random_limits, random_rule, random_totals,
-  with_totals,
+  Meter, Value, declare, evaluate, number_paths, paths, random_counting_rule, random_inputs,
+  random_limits, random_magnitudes, random_rule, random_totals, with_magnitudes, with_totals,
 }
 
 fn is_under(count: Int, bound: Bound) -> Bool {
@@ -12,18 +12,30 @@ fn is_under(count: Int, bound: Bound) -> Bool {
 fn has_shape(value: Value, shape: Shape) -> Bool {
   is_under(value.size(), shape.size)
     and is_under(value.total(), shape.total)
+    and is_under(value.magnitude(), shape.magnitude)
     and value.items().all(item => has_shape(item, shape.part(:item)))
-    and (value is not :record(_) or has_shape(value.field("tags"), shape.part(:field("tags"))))
+    and (value is not :record(_)
+      or ["tags", "count"].all(name => has_shape(value.field(name), shape.part(:field(name)))))
+}
+
+// A test that calls this runs once with each kind of rule.
+fn either_rule(edit rng: Rng) -> Text {
+  if each(true, false) {
+    random_rule(edit rng)
+  } else {
+    random_counting_rule(edit rng, rng.below(3) == 0)
+  }
 }
 
 test "no evaluation goes over the bound, for the whole rule or for any node" (seed: u64) {
   var rng = random.new(seed)
   limits = random_limits(edit rng)
-  rule = parse(random_rule(edit rng))
+  rule = parse(either_rule(edit rng))
 
   for _ in 0..3 {
     inputs = random_inputs(edit rng, limits)
-    found = estimate(with_totals(declare(limits), random_totals(edit rng, inputs)), rule)
+    host = with_totals(declare(limits), random_totals(edit rng, inputs))
+    found = estimate(with_magnitudes(host, random_magnitudes(edit rng, inputs)), rule)
     var meter = Meter {}
     value = evaluate(rule, inputs, edit meter).value
     expect is_under(meter.steps.values().sum(), found.cost)
@@ -115,11 +127,12 @@ test "no verdict anywhere in an estimate asks for a limit that's been declared" 
   limits = paths.map(_ => if rng.below(2) == 0 { none } else { some(Int(rng.below(5))) })
   inputs = random_inputs(edit rng, limits)
   totals = random_totals(edit rng, inputs)
-  var host = with_totals(declare(limits), totals)
+  magnitudes = random_magnitudes(edit rng, inputs)
+  var host = with_magnitudes(with_totals(declare(limits), totals), magnitudes)
 
   // With this, a size may need a total limit too.
   host.operation("stars", 1, :constant(0), :text(:total(0)))
-  found = estimate(host, parse(random_rule(edit rng)))
+  found = estimate(host, parse(either_rule(edit rng)))
 
   var verdicts = List<Bound>()
   for part in found.breakdown {
@@ -128,7 +141,7 @@ test "no verdict anywhere in an estimate asks for a limit that's been declared" 
 
   item = found.output.part(:item)
   for shape in [found.output, item, item.part(:item), item.part(:field("tags"))] {
-    verdicts.extend([shape.size, shape.total])
+    verdicts.extend([shape.size, shape.total, shape.magnitude])
   }
 
   for verdict in verdicts {
@@ -136,7 +149,39 @@ test "no verdict anywhere in an estimate asks for a limit that's been declared" 
     if verdict is :unbounded_total(path) {
       expect not totals.any(((limited, _)) => path.starts_with(limited))
     }
+
+    if verdict is :unbounded_magnitude(path) {
+      expect not magnitudes.any(((limited, _)) => path == limited)
+    }
   }
+}
+
+test "declaring each limit that a verdict asks for ends in a number or too large" (seed: u64) {
+  var rng = random.new(seed), host = declare(random_limits(edit rng)), asked = List<Bound>()
+  rule = parse(random_counting_rule(edit rng))
+  loop {
+    cost = estimate(host, rule).cost
+    expect not asked.has(cost)
+    match cost {
+      :unbounded(path) => host.input(path, 3)
+      :unbounded_total(path) => host.input_total(path, 9)
+      :unbounded_magnitude(path) => host.input_magnitude(path, 3)
+      :at_most(_) | :too_large => break
+    }
+
+    asked.push(cost)
+  }
+}
+
+test "magnitude limits change nothing else unless an operation names a magnitude" (seed: u64) {
+  var rng = random.new(seed)
+  limits = random_limits(edit rng)
+  inputs = random_inputs(edit rng, limits)
+  host = with_totals(declare(limits), random_totals(edit rng, inputs))
+  rule = parse(random_rule(edit rng))
+  before = estimate(host, rule)
+  after = estimate(with_magnitudes(host, random_magnitudes(edit rng, inputs)), rule)
+  expect after.breakdown == before.breakdown and after.output.total == before.output.total
 }
 
 test "total limits change no size, nor the input that a size's verdict names" (seed: u64) {
@@ -154,18 +199,26 @@ test "the largest limit is the one that trying each limit finds" (seed: u64) {
   limits = random_limits(edit rng)
   inputs = random_inputs(edit rng, limits)
   var host = with_totals(declare(limits), random_totals(edit rng, inputs))
-  rule = parse(random_rule(edit rng))
-  input = paths[rng.below(paths.size)]
+  host = with_magnitudes(host, random_magnitudes(edit rng, inputs))
+  rule = parse(either_rule(edit rng))
+  measure = each(Measure.all)
+  choices = if measure is :magnitude { number_paths } else { paths }
+  input = choices[rng.below(choices.size)]
   budget = Budget {
     cost: rng.below(300),
     output_size: if rng.below(3) == 0 { 8 } else { none },
     output_total: if rng.below(3) == 0 { 40 } else { none },
   }
 
-  answer = largest_limit(host, rule, input, budget)
+  answer = largest_limit(host, rule, input, budget, measure)
 
   for limit in List.filled_by(20, i => i) + [300, 1 << 32, Int.max_value()] {
-    host.input(input, limit)
+    match measure {
+      :size => host.input(input, limit)
+      :total => host.input_total(input, limit)
+      :magnitude => host.input_magnitude(input, limit)
+    }
+
     expect estimate(host, rule).fits(budget) == match answer {
       :up_to(most) => limit <= most
       :not_needed => true
