@@ -390,6 +390,19 @@ fn Extent.or_uniform(take self, inputs: Inputs, measure: Measure, bound: Bound) 
 
 // Returns an Extent for a value that may have either this Extent or the other.
 internal fn Extent.either(take self, inputs: Inputs, measure: Measure, other: Extent) -> Extent {
+  claim every route: Route, suspect: Bound {
+    agrees(
+      result.rank(inputs, measure, route, suspect),
+      max(
+        (old self).rank(inputs, measure, route, suspect),
+        other.rank(inputs, measure, route, suspect),
+      ),
+    )
+  }
+
+  claim terminates
+  decreases (@items.depth() + other.items.depth(), 2)
+
   var joined = self
   joined.widen(inputs, measure, other)
   joined

@@ -176,7 +176,43 @@ internal fn Output.shape(self, inputs: Inputs, arguments: [Shape]) -> Shape {
     :part(argument, path) => arguments[argument].at(inputs, path)
     :some_of(argument, most) => {
       source = arguments[argument]
-      source.some_items(source.size().smaller(most.bound(inputs, arguments)))
+      count = most.bound(inputs, arguments)
+      size = source.size().smaller(count)
+      prove every plain: Plain, exprs: [Expr], locals: Locals {
+        if identical(plain.host.inputs, inputs) and plain.has_shapes(arguments, exprs, locals) {
+          plain.has_bound(size, plain.output_size(:size, self, exprs, locals, :here))
+        }
+      }
+
+      shape = source.some_items(size)
+      prove every plain: Plain, exprs: [Expr], locals: Locals, measure: Measure, route: Route {
+        if identical(plain.host.inputs, inputs) and plain.has_shapes(arguments, exprs, locals) {
+          agrees(
+            plain.rank(shape, measure, route),
+            plain.output_size(measure, self, exprs, locals, route),
+          )
+        }
+      } by {
+        prove agrees(
+          plain.rank(source, :total, :here),
+          plain.argument_size(:total, exprs, argument, locals, :here),
+        )
+        prove agrees(
+          plain.rank(source, :total, :inside(:item, :here)),
+          plain.argument_size(:total, exprs, argument, locals, :inside(:item, :here)),
+        )
+        prove agrees(
+          plain.rank(source, measure, route),
+          plain.argument_size(measure, exprs, argument, locals, route),
+        )
+        prove plain.has_bound(size, plain.output_size(:size, self, exprs, locals, :here))
+        prove agrees(
+          plain.rank(shape, :total, :here),
+          plain.output_size(:total, self, exprs, locals, :here),
+        )
+      }
+
+      shape
     }
     :either(a, b) => a.shape(inputs, arguments).either(inputs, b.shape(inputs, arguments))
   }

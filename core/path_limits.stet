@@ -163,3 +163,10 @@ internal proof fn one_step_on(limits: PathLimits, path: [Step], step: Step) {
   claim limits.entries.position(path + [step])
     == if limits.entries.position(path) is some(at) { limits.entry(at).part(step) } else { none }
 }
+
+internal proof fn has_way_to(limits: PathLimits, path: [Step], outer: [Step]) {
+  claim if limits.entries.has(path) and outer.is_prefix_of(path) { limits.entries.has(outer) }
+  decreases path.size
+
+  if path.size > outer.size { has_way_to(limits, path[..path.size - 1], outer) }
+}
