@@ -10,6 +10,8 @@ const samples: List<Text> = [
   "orders.any(o => o.items.any(i => banned.any(word => i.name.contains(word))))",
   "events.all(e => e.amount > 0)",
   "orders.all(a => orders.all(b => a.address == b.address))",
+  "events.take(2 * 5).all(e => e.amount > 0)",
+  "range(page.count + 1).all(i => orders.all(o => o.total > i))",
 ]
 
 fn shop() -> Declarations {
@@ -21,16 +23,27 @@ fn shop() -> Declarations {
   host.input("banned[]", 12)
   host.input("events")
   host.input_total("orders[].address", 300)
+  host.input("page")
+  host.input_magnitude("page.size", 50)
 
   // These only take numbers and booleans, so they cost the same whatever they're given.
-  for name in ["<", ">", "+", "-", "*", "&&", "||"] {
-    host.operation(name, 2, :constant(1), :scalar)
+  for name in ["<", ">", "&&", "||"] { host.operation(name, 2, :constant(1), :scalar) }
+
+  // The shop's arithmetic is exact. Either number may be negative, so `-` is bounded as `+` is.
+  for name in ["+", "-"] {
+    host.operation(name, 2, :constant(1), :number(:sum(:magnitude(0), :magnitude(1))))
   }
+
+  host.operation("*", 2, :constant(1), :number(:product(:magnitude(0), :magnitude(1))))
+
+  // For these two, a count that's negative or isn't a number is an error.
+  host.operation("take", 2, :min(:size(0), :magnitude(1)), :some_of(0, :magnitude(1)))
+  host.operation("range", 1, :magnitude(0), :list(:magnitude(0), :number(:magnitude(0))))
 
   // This compares values all the way down, and stops when either runs out.
   host.operation("==", 2, :min(:total(0), :total(1)), :scalar)
 
-  host.operation("size", 1, :constant(1), :scalar)
+  host.operation("size", 1, :constant(1), :number(:size(0)))
   host.operation("contains", 2, :product(:size(0), :size(1)), :scalar)
   host.operation("sort", 1, :product(:size(0), :log2(:size(0))), :part(0, []))
   host
@@ -59,6 +72,12 @@ fn print_advice(host: Declarations, rule: Expr) {
   for input in ["orders", "orders[].items", "banned", "events"] {
     if largest_limit(host, rule, input, budget) is :up_to(most) {
       Console.print("  It would pass with {input} limited to {most.with_commas()}.")
+    }
+  }
+
+  for input in ["page.count", "page.size"] {
+    if largest_limit(host, rule, input, budget, :magnitude) is :up_to(most) {
+      Console.print("  It would pass with {input} within {most.with_commas()} of 0.")
     }
   }
 }

@@ -24,3 +24,14 @@ test "== costs the smaller of its arguments' totals" {
   expect printed("events == events")
     .has("Cost: unbounded (events has no total limit). Result size: 0.")
 }
+
+test "a take bounds a loop over an input with no limit" {
+  expect printed(samples[4]).has("Cost: 77. Result size: 0.")
+  expect printed("orders.take(page.size)").has("Cost: 54. Result size: 50.")
+}
+
+test "a range needs a magnitude limit, and the demo offers one" {
+  lines = printed(samples[5])
+  expect lines.has("Cost: unbounded (page.count has no magnitude limit). Result size: 0.")
+  expect lines.last() == "It would pass with page.count within 1,654 of 0."
+}
