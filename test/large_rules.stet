@@ -19,6 +19,11 @@ fn wide_host() -> Declarations {
     host.input_total("capped{i}.note", 5)
   }
 
+  for i in 0..100 { host.input_magnitude("counted{i}.n", i) }
+
+  host.operation("take", 2, :constant(0), :some_of(0, :magnitude(1)))
+  host.operation("range", 1, :magnitude(0), :list(:magnitude(0), :number(:magnitude(0))))
+  host.operation("*", 2, :constant(0), :number(:product(:magnitude(0), :magnitude(1))))
   host.operation("+", 2, :constant(0), :either(:part(0, []), :part(1, [])))
   host
 }
@@ -85,9 +90,31 @@ fn main() {
     :at_most(375_503),
   )
 
+  check("a million nines", "range({"9".repeat(1_000_000)})", :too_large)
+  zeros = "0".repeat(500_000)
+  check("a million zeros", "range({zeros}7.{zeros}1)", :at_most(10))
+  check(
+    "a number, squared often",
+    "let x = 2 in {"let x = x * x in ".repeat(490)}range(x)",
+    :too_large,
+  )
+  check("many takes", "[{"a.take(3),".repeat(100_000)}]", :at_most(300_001))
+  counted = List.filled_by(100, i => "counted{i}").join("+")
+  check(
+    "a number in many records, read often",
+    "let x = {counted} in [{"range(x.n),".repeat(90_000)}]",
+    :at_most(201 + 90_000 * 102),
+  )
+
   started = Clock.monotonic()
   rule = parse("a.map(x => [{"1,".repeat(50_000)}])")
   limit = largest_limit(wide_host(), rule, "a", Budget { cost: 200_000 })
   Console.print("the largest limit for a long rule: {Clock.monotonic() - started}")
   if limit != Limit.up_to(3) { fail WrongAnswer { rule: "the largest limit" } }
+
+  ranges = parse("[{"range(a.n),".repeat(90_000)}]")
+  if largest_limit(wide_host(), ranges, "a.n", Budget { cost: 1_000_000 }, :magnitude)
+      != Limit.up_to(8) {
+    fail WrongAnswer { rule: "the largest magnitude limit" }
+  }
 }
