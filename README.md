@@ -1,5 +1,5 @@
 # costlimit
-A Stet package that bounds the work and the result size of a user-written rule before it runs. You declare how large your inputs can be and what your operations cost. It follows those sizes through branches, local names and nested loops, and gives you an upper bound, a breakdown by node, and the part that costs most. For a rule that's over budget, it finds the largest limit on an input that would pass. It doesn't evaluate rules: your program does.
+A Stet package that bounds the work and the result size of a user-written rule before it runs. You declare how large your inputs can be and what your operations cost. It follows sizes and numbers through branches, local names and nested loops, and gives you an upper bound, a breakdown by node, and the part that costs most. For a rule that's over budget, it finds the largest limit on an input that would pass. It doesn't evaluate rules: your program does.
 
 Add it with `stet add DIR scope/costlimit`, where DIR is this folder.
 
@@ -39,25 +39,39 @@ That prints `200,502 steps, mostly in contains` and `it would pass with 24 order
 
 **Cost.** Evaluating a node costs one step. A loop costs one more for each pass, and a call adds what you declared. The bound takes the dearer side of each branch, and supposes that filters keep everything and that no loop stops early.
 
-**Size.** A list's size is its number of items, and a text's is its bytes. Numbers and booleans have size 0, so an operation such as `range(n)` has to enforce a cap of its own, and declare that. A field is only ever a value that a record holds, so make something like a list's first item an operation.
+**Size.** A list's size is its number of items, and a text's is its bytes. Numbers and booleans have size 0. A field is only ever a value that a record holds, so make something like a list's first item an operation.
 
 **Total.** A value's total is its size plus the totals of its items and fields, so `[[1, 2], "abc"]` has total 7. What's held twice counts twice, and a text holds nothing. "The list rule" is n + n × an item's total, for at most n items.
 
 | Value | The bound on its total |
 |-|-|
-| A literal, or a `:scalar` or `:text` output | Its size |
+| A literal, or a `:scalar`, `:number` or `:text` output | Its size |
 | A written list | Its length plus each item's total |
 | A map, or a `:list` output | The list rule |
-| A filter | The list rule, or its source's total if that's smaller |
+| A filter, or a `:some_of` output | The list rule, or its source's total if that's smaller |
 | An input, or a value inside one | The smallest total limit on its path or on one that leads to it. For a promised list, the list rule if that's smaller. Otherwise unbounded. |
 | One of several values | The largest |
 | A `:part` output | That part's total |
 | An `:at_most` output | `:too_large`, unless its size is 0 |
 
+**Magnitude.** A number's magnitude is its distance from 0, rounded up, so `2.5` has 3. Any other value's is 0, and that includes an error or a null. A number keeps its bound through locals, branches, lists, loops and outputs. Conditions narrow nothing, so `if n < 5 then range(n) else []` still needs a limit on `n`.
+
+| Value | The bound on its magnitude |
+|-|-|
+| A written number | Exactly that, or `:too_large` past 2^63 - 1. In a tree that you built, anything but digits with an optional point and more digits is `:too_large`. |
+| Any other literal, a written list, a loop, or a `:text`, `:list` or `:some_of` output | 0 |
+| An input, or a value inside one | Its path's magnitude limit. Otherwise unbounded. |
+| One of several values | The largest |
+| A `:number` output | Its formula |
+| A `:part` output | That part's magnitude |
+| A `:scalar` output, or an `:at_most` output and all inside it | `:too_large` |
+
 ## Declarations
 `host.input(path, limit)` limits the values along a path, such as `orders` or `orders[].items[].name`. Quote a field whose name has a dot, a bracket or a space, as in `labels["app.name"]`. `host.input("events")` declares an input with no limit. Any path that you haven't limited is unlimited, which is harmless until a rule's cost or result depends on its size. **You have to enforce these limits** on real inputs.
 
 `host.input_total(path, limit)` limits the total of the values along a path, and says that the input exists. It's separate from the size limit, and changes no size. Wherever its path goes through `[]`, you promise a list with no fields. With at most 100 orders, `host.input_total("orders[]", 2_000)` gives `orders` a total of 200,100.
+
+`host.input_magnitude(path, limit)` limits the magnitude of the numbers along a path, such as `orders[].count`, and says that the input exists. It covers that path alone, and promises no list. No kind of limit stands in for another. An unlimited magnitude is harmless until a cost or a size depends on it.
 
 `host.operation(name, arity, cost, output)` declares an operation. The declaration has to hold for any arguments that a rule could pass, so an `==` that compares whole values costs `:min(:total(0), :total(1))`, and not a constant. Arguments are numbered from 0, and a path inside one is a list of steps, such as `[:item, :field("name")]`.
 
@@ -66,26 +80,48 @@ That prints `200,502 steps, mostly in contains` and `it would pass with 24 order
 | `:constant(n)`, `:size(i)` | A number, or the size of argument i |
 | `:total(i)` | The total of argument i |
 | `:size_at(i, path)` | The size of the largest value along a path in argument i |
+| `:magnitude(i)`, `:magnitude_at(i, path)` | The magnitude of argument i, or the largest along a path in it |
 | `:sum(a, b)`, `:product(a, b)`, `:max(a, b)`, `:min(a, b)` | Two formulas, combined |
 | `:divided(a, n)`, `:log2(a)` | A quotient or a logarithm, rounded up |
 
 | An `Output` | Says that the result is |
 |-|-|
-| `:scalar` | A number, a boolean or anything else with no size |
+| `:scalar` | Any number, a boolean or anything else with no size |
+| `:number(formula)` | A number of at most that magnitude |
 | `:text(formula)` | A text of at most so many bytes, which holds nothing |
-| `:at_most(formula)` | Any value, with nothing in it larger than that |
+| `:at_most(formula)` | Any value, with no size in it larger than that |
 | `:list(formula, output)` | A list of at most so many items, each as the output says |
 | `:part(i, path)` | A value along a path in argument i, perhaps cut down or reordered, but with nothing repeated. `:part(0, [:item])` suits indexing, and `:part(0, [])` a sort. |
+| `:some_of(i, formula)` | A list of some of argument i's items, none repeated, and at most so many. Its size is the smaller of that and the argument's. |
 | `:either(a, b)` | One of two outputs |
+
+### Operations on numbers
+These are from the demo. With them, `events.take(10).all(e => true)` costs 34 though `events` has no limit, and `range(2 * 3 + 1)` has size 7.
+
+```stet
+host.operation("take", 2, :min(:size(0), :magnitude(1)), :some_of(0, :magnitude(1)))
+host.operation("range", 1, :magnitude(0), :list(:magnitude(0), :number(:magnitude(0))))
+host.operation("size", 1, :constant(1), :number(:size(0)))
+host.operation("+", 2, :constant(1), :number(:sum(:magnitude(0), :magnitude(1))))
+host.operation("-", 2, :constant(1), :number(:sum(:magnitude(0), :magnitude(1))))
+host.operation("*", 2, :constant(1), :number(:product(:magnitude(0), :magnitude(1))))
+```
+**Any of these would make such declarations dishonest,** and then no bound that follows from them holds.
+- **A negative count that means "all but".** If `xs.take(-1)` gives all but one item, it gives many for a magnitude of 1. Make that an error.
+- **A text read as a number.** `"1000"` has magnitude 0, so `range("1000")` and `"1000" + 1` have to be errors. So does counting `true` as 1. Declare a conversion as `:scalar`, or enforce a cap on it and declare that.
+- **Rounding upward.** A float may round a large sum, product or written number up past its exact bound, and rounding to the next ten does that to a small one. Use exact arithmetic, or allow for the rounding in your formulas.
+- **An infinity.** It's over every bound, so an overflow or a division by 0 has to be an error wherever you declare a `:number`, and an input with a magnitude limit can't be one.
+- **A minimum of two numbers.** It may have the larger magnitude, as the minimum of -9 and 2 does. Declare it with `:max(:magnitude(0), :magnitude(1))`, and not with `:min`.
+- **A number in place of an error.** If `xs[i]` gives -1 for a missing item, that isn't a `:part` of `xs`. Add it with `:either`.
 
 ## Answers
 `estimate` returns an `Estimate`, or fails with a `RuleError` if the rule uses a name or an operation that you haven't declared, or nests too deeply.
-- `cost` is a `Bound`: `:at_most(n)`, `:too_large` if the arithmetic passed 2^63 - 1, `:unbounded("events")`, which names an input that needs a size limit, or `:unbounded_total("events")`, which names one that needs a total limit. You can pass the first name to `host.input` or `largest_limit`, and the second to `host.input_total`, unless it was over 256 bytes and has been cut short, when they fail with `BadPath`.
-- `output.size` bounds the result's size, and `output.at([:item]).size` that of its items. `output.total` bounds its total.
+- `cost` is a `Bound`: `:at_most(n)`, `:too_large` if the arithmetic passed 2^63 - 1, `:unbounded("events")`, which names an input that needs a size limit, or `:unbounded_total("events")` or `:unbounded_magnitude("page.count")`, which name one that needs a limit of that kind. You can pass the name to `largest_limit`, or to `host.input`, `host.input_total` or `host.input_magnitude`, unless it was over 256 bytes and has been cut short, when they fail with `BadPath`.
+- `output.size` bounds the result's size, and `output.at([:item]).size` that of its items. `output.total` bounds its total, and `output.magnitude` its magnitude.
 - `breakdown` has a `Part` for each node, with its place in the text, how often it runs, its cost with and without the nodes inside it, and its size. `costliest` is the one whose own cost is highest, leaving out the cheaper side of each branch. All costs that are `:too_large` tie, and so do all that are `:unbounded`.
 - `fits(budget)` says whether the rule passes. A `Budget` has a `cost`, and may have an `output_size`, which limits `output.size` and nothing inside the result. So `[events]` has size 1, however long `events` is. To limit the whole result, give it an `output_total`.
 
-`largest_limit` varies a size limit, and returns `:up_to(n)`, `:not_needed` if the rule passes with no limit on that input, or `:impossible` if even 0 wouldn't pass.
+`largest_limit(host, rule, path, budget)` varies a size limit. To vary another kind, add `:total` or `:magnitude` as a last argument. The path's other limits stay as they are. It returns `:up_to(n)`, `:not_needed` if the rule passes without that limit, given the lists that you've already promised, or `:impossible` if even 0 wouldn't pass.
 
 A rule may nest 500 deep, where each operator in a chain is a level, and may build lists that nest 64 deep. `parse` refuses a rule that's over 500 deep. If you build a tree yourself, call `estimate` before any code of yours recurses over it.
 
@@ -100,11 +136,11 @@ A rule may nest 500 deep, where each operator in a chain is a level, and may bui
 
 ## What's proved
 These are about calls that return an answer. They start from a rule's tree and a path's steps, and not from their text.
-- **The bound holds.** If your declarations are honest, no evaluation costs more than the bound, or gives a result with a larger size or total at any depth. So a rule that `fits` a budget never goes over any part of it. core/evaluation.stet defines an evaluation, with the costs above. That real evaluations meet that definition is only tested.
+- **The bound holds.** If your declarations are honest, no evaluation costs more than the bound, or gives a result with a larger size, total or magnitude at any depth. So a rule that `fits` a budget never goes over any part of it. core/evaluation.stet defines an evaluation, with the costs above, and a written number is taken at its exact decimal value. That real evaluations meet that definition is only tested.
 - **A huge bound never wraps around.** The proof above counts with numbers of any size, and each sum or product of two numbers is exact or `:too_large`.
-- **The bound isn't padded.** The cost and the result's sizes and totals are exactly those of the plain definitions in core/plain.stet, which follow "Cost" above. A real evaluation may still cost much less.
-- **An unbounded verdict names the right input.** The cost is unbounded just when those definitions carry an unlimited size or total into it, as they do for any rule that's a loop over an input with no limit. The name is that of a path with no limit of the kind that's asked for, and is one of those carried in. Nor does the verdict on `output.size` or `output.total` ask for a limit that you've declared. Which of several is named, and how a path is spelled, are only tested.
-- **The offered limit passes, and no larger one does.** After `host.input(path, n)`, `estimate(host, rule).fits(budget)` is true for the n in `:up_to(n)`. With any other limit, if `estimate` answers, the rule fits when that limit is smaller, and doesn't when it's larger or there's none. Likewise it always fits after `:not_needed`, and never after `:impossible`. If you enforce n as well as your other limits, no evaluation goes over the budget.
+- **The bound isn't padded.** The cost and the result's sizes, totals and magnitudes are exactly those of the plain definitions in core/plain.stet, which follow "Cost" above. A real evaluation may still cost much less.
+- **An unbounded verdict names the right input.** The cost is unbounded just when those definitions carry an unlimited size, total or magnitude into it, as they do for any rule that's a loop over an input with no limit. The name is that of a path with no limit of the kind that's asked for, and is one of those carried in. Nor does the verdict on `output.size`, `output.total` or `output.magnitude` ask for a limit that you've declared. Which of several is named, and how a path is spelled, are only tested.
+- **The offered limit passes, and no larger one does.** That goes for all three kinds. After `host.input(path, n)`, or `input_total` or `input_magnitude` if you asked about those, `estimate(host, rule).fits(budget)` is true for the n in `:up_to(n)`. With any other limit, if `estimate` answers, the rule fits when that limit is smaller, and doesn't when it's larger or there's none. Likewise it always fits after `:not_needed`, and never after `:impossible`. If you enforce n as well as your other limits, no evaluation goes over the budget.
 - **The breakdown adds up.** The own costs of its counted parts add up to the bound, even one that's too large or unbounded. `costliest` is one of those parts, and none has a higher own cost.
 
 No tree that `parse` returns is over 500 deep. `parse`, `estimate` and `largest_limit` are also proved to end, though not to end soon, or without a panic.
@@ -114,8 +150,9 @@ Random rules are run by a plain interpreter that counts its steps, and there are
 - What that interpreter does is an evaluation as the proof defines one, for each kind of node, with loops that stop early, and with an error at any step.
 - Each part's own figures: its runs and own cost cover the real ones, and its total follows from its children's, on the cheaper side of a branch too. Sizes, labels and ties have examples.
 - No verdict in the breakdown, or on a value inside the result, asks for a limit that you've declared.
-- Limiting each input that a verdict names in full ends in a number or `:too_large`, and each of those limits was needed, unless a `:min` or a total limit let another do instead.
+- Limiting each input that a verdict names in full ends in a number or `:too_large`, whichever kinds it asks for. In rules that use no magnitudes, each of those limits was needed, unless a `:min` or a total limit let another do instead.
 - A total limit changes no part's size, nor the input that a size's verdict names, unless an operation's output is sized by a `:total`.
+- A magnitude limit changes no cost, size or total, unless an operation names a magnitude.
 - Which rules are refused, and that changing a limit doesn't get a rule refused.
 - Rules and paths are parsed correctly, with every pair of operators tried. A path's name reads back as that same path, unless it's been cut short.
 - Hostile rules don't crash the estimate, and its work grows as described above. Two scripts run rules of a megabyte, and compare the time for wide inputs and narrow ones. A test compares the memory that's allocated for few records and for many. The times above were measured by hand.
