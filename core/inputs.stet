@@ -418,13 +418,8 @@ internal proof fn still_admitted(
 
   decreases more.size
 
-  prove if after.sizes.limit(at) is some(most) { value.size <= most } else { true }
-  prove if after.totals.limit(at) is some(most) { value.total() <= most } else { true }
-  prove if after.magnitudes.limit(at) is some(most) { value.magnitude <= most } else { true }
-
   // Taking a total limit away promises no new list, since those on the way to it already were.
   has_way_to(before.totals, at + more, at + [:item])
-  prove value.holds_only_items() or not after.is_list(at)
   prove every held in value.parts { after.admits(at + [held.step], held.value) } by {
     if more.size > 0 and held.step == more[0] {
       still_admitted(before, after, measure, at + [held.step], more[1..], limit, held.value)

@@ -9,7 +9,7 @@ import ./inputs { keeps_to }
 import ./path { BadPath, Step, parse_path }
 import ./plain { Plain }
 import ./rank { Route, nobody }
-import ./rising { cost_rises, is_below, is_no_higher, limit_rises, rank_rises, size_rises }
+import ./rising { cost_rises, is_below, is_no_higher, rank_rises, size_rises }
 import ./value { Value }
 import ./walk { RuleError, walk_rule }
 
@@ -237,7 +237,6 @@ proof fn lower_limit_fits(
       low.inputs.rank(other, [:field(name)], route, nobody)
         <= high.inputs.rank(other, [:field(name)], route, nobody)
     } by {
-      limit_rises(host.inputs, low.inputs, high.inputs, measure, path, less, more)
       rank_rises(low.inputs, high.inputs, other, [:field(name)], route)
     }
 

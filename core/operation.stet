@@ -205,11 +205,6 @@ internal fn Output.shape(self, inputs: Inputs, arguments: [Shape]) -> Shape {
           plain.rank(source, measure, route),
           plain.argument_size(measure, exprs, argument, locals, route),
         )
-        prove plain.has_bound(size, plain.output_size(:size, self, exprs, locals, :here))
-        prove agrees(
-          plain.rank(shape, :total, :here),
-          plain.output_size(:total, self, exprs, locals, :here),
-        )
       }
 
       shape

@@ -3,7 +3,7 @@
 
 import ./bound { Bound, Count, Measure, halvings_never_fall }
 import ./expr { Expr, Node }
-import ./inputs { Inputs, is_changed }
+import ./inputs { Inputs }
 import ./operation { Formula, Output }
 import ./path { Step }
 import ./plain { Locals, Plain, formula_weight, output_weight, total_weight, weight }
@@ -33,21 +33,6 @@ internal spec fn is_stricter(low: Inputs, high: Inputs) -> Bool {
   }
 }
 
-internal proof fn limit_rises(
-  host: Inputs,
-  low: Inputs,
-  high: Inputs,
-  measure: Measure,
-  path: [Step],
-  less: Count?,
-  more: Count?,
-) {
-  require is_changed(host, low, measure, path, less),
-    is_changed(host, high, measure, path, more),
-    is_no_higher(less, more)
-  claim is_stricter(low, high)
-}
-
 internal proof fn rank_rises(
   low: Inputs,
   high: Inputs,
@@ -68,15 +53,7 @@ proof fn total_rises(low: Inputs, high: Inputs, at: [Step]) {
   decreases high.totals.entries_from(at)
 
   ceiling_rises(low, high, at)
-  if high.is_list(at) {
-    total_rises(low, high, at + [:item])
-    list_rule_rises(
-      low.size_rank(at, nobody),
-      low.total_rank(at + [:item], nobody),
-      high.size_rank(at, nobody),
-      high.total_rank(at + [:item], nobody),
-    )
-  }
+  if high.is_list(at) { total_rises(low, high, at + [:item]) }
 }
 
 proof fn ceiling_rises(low: Inputs, high: Inputs, at: [Step]) {
