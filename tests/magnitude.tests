@@ -254,3 +254,9 @@ test "what's taken from, and how many, have to be arguments" {
   output: Output = each(:some_of(1, :size(0)), :some_of(0, :size(1)))
   expect host.operation("f", 1, :constant(0), output) fails NoSuchArgument { argument: 1, .. }
 }
+
+test "a list's depth is counted through a take" {
+  deepen = "let x = [x].take(1) in "
+  expect estimated("let x = 1 in {deepen.repeat(64)}x") succeeds
+  expect estimated("let x = 1 in {deepen.repeat(65)}x") fails :lists_too_deep(_)
+}
