@@ -116,7 +116,7 @@ host.operation("*", 2, :constant(1), :number(:product(:magnitude(0), :magnitude(
 
 ## Answers
 `estimate` returns an `Estimate`, or fails with a `RuleError` if the rule uses a name or an operation that you haven't declared, or nests too deeply.
-- `cost` is a `Bound`: `:at_most(n)`, `:too_large` if the arithmetic passed 2^63 - 1, `:unbounded("events")`, which names an input that needs a size limit, or `:unbounded_total("events")` or `:unbounded_magnitude("page.count")`, which name one that needs a limit of that kind. You can pass the name to `largest_limit`, or to `host.input`, `host.input_total` or `host.input_magnitude`, unless it was over 256 bytes and has been cut short, when they fail with `BadPath`.
+- `cost` is a `Bound`: `:at_most(n)`, `:too_large` if the arithmetic passed 2^63 - 1 or an operation promised no bound, `:unbounded("events")`, which names an input that needs a size limit, or `:unbounded_total("events")` or `:unbounded_magnitude("page.count")`, which name one that needs a limit of that kind. You can pass the name to `largest_limit`, or to `host.input`, `host.input_total` or `host.input_magnitude`, unless it was over 256 bytes and has been cut short, when they fail with `BadPath`.
 - `output.size` bounds the result's size, and `output.at([:item]).size` that of its items. `output.total` bounds its total, and `output.magnitude` its magnitude.
 - `breakdown` has a `Part` for each node, with its place in the text, how often it runs, its cost with and without the nodes inside it, and its size. `costliest` is the one whose own cost is highest, leaving out the cheaper side of each branch. All costs that are `:too_large` tie, and so do all that are `:unbounded`.
 - `fits(budget)` says whether the rule passes. A `Budget` has a `cost`, and may have an `output_size`, which limits `output.size` and nothing inside the result. So `[events]` has size 1, however long `events` is. To limit the whole result, give it an `output_total`.

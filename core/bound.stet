@@ -7,7 +7,7 @@ pub type Divisor = Int where it >= 1
 
 pub type Bound =
   | at_most(Count)
-  | too_large  // Every input involved has a limit, but the arithmetic went past the largest Int.
+  | too_large  // The arithmetic went past the largest Int, or an operation promised no bound.
   | unbounded(Text)  // This holds the path of an input that needs a size limit.
   | unbounded_total(Text)  // This holds the path of one that needs a total limit.
   | unbounded_magnitude(Text)  // And this, of one that needs a magnitude limit.
