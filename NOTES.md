@@ -1,7 +1,9 @@
 # Notes
 
 ## Open questions about the spec
-None. The owner has settled these:
+- How much should a difference take off for a number that isn't written out? The ticket's cases only take off written numbers and constants. Taking off a limit would break rules 1 and 4, since `orders.drop(page.count)` drops nothing when the count is 0. So it takes off only what's certain: a constant, a written number or text, or a `let` name for one. An input, a branch, a loop's item and an operation's result take off nothing, so `range(2000 + 20, 2027)` still counts as 2,027 years. To do better there, a host would have to declare lower limits, and promise that no operation treats an error as 0.
+
+The owner has settled these:
 - One value may be any of very many declared records. That takes time for each, and README.md's advice to limit a rule's length is enough.
 - A name over 256 bytes is cut short, and the verdict stays unbounded.
 - The package has its own rule language.
@@ -16,6 +18,8 @@ None. The owner has settled these:
 5. The breakdown adds up to the bound, and the part that it blames is one that costs most.
 6. A customer's rule can't crash or stall the estimate itself.
 7. No tree that `parse` gives me is more than 500 deep.
+8. A difference is never below 0.
+9. A host that declares no difference gets the answers that it got before there were any, at about the same speed.
 
 ## Other rules
 - An unbounded verdict names one input, from the first counted part of the breakdown whose own cost is unbounded. Others may show only once that one has a limit. If a value may come from several inputs with no limit, or a `:min` compares two, the verdict names one of them.
@@ -26,7 +30,9 @@ None. The owner has settled these:
 - An error, or the null that stands for a missing field or item, isn't a number, and has magnitude 0.
 - A list that a rule builds counts toward the 64 levels even where a branch or an operation may give an input in its place. So no limit has a say in whether a rule is refused.
 - A name in a verdict that's been cut short ends in " …".
-- A bound that's `:too_large` stays so when it's divided, or its logarithm is taken. Only multiplying by 0, or a `:min` with a number, brings it back.
+- A bound that's `:too_large` stays so when it's divided, its logarithm is taken, or anything is taken from it. Only multiplying by 0, or a `:min` with a number, brings it back.
+- An unbounded amount keeps its verdict whatever is taken from it. No verdict asks for a limit on what's only taken off.
+- What's taken off counts as 2^63 - 1 once it passes that, so `orders.drop(9223372036854775808)` has size 0. A number that only the host can read takes off nothing.
 - A name or an operation that isn't declared is refused even where it could never run. An undeclared field isn't refused, and has no limit.
 - `parse` also counts a pair of round brackets as a level while it's open, so 500 of them around a value are refused, though they add nothing to the tree.
 - A local hides an input or an outer local of the same name.
