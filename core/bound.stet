@@ -1,6 +1,6 @@
 // Upper bounds on counts, with arithmetic that never wraps around.
 
-import ./rank { add, agrees, divide, list_rule, logarithm, multiply, rank }
+import ./rank { add, agrees, divide, list_rule, logarithm, multiply, rank, subtract }
 
 pub type Count = Int where it >= 0
 pub type Divisor = Int where it >= 1
@@ -87,6 +87,20 @@ internal fn Bound.plus(self, other: Bound) -> Bound {
   if a.checked_add(b) is some(sum) { :at_most(sum) } else { :too_large }
 }
 
+// Takes off an amount that's at least `floor`, and stops at 0. A bound that's too large stays so,
+// since nothing says how large it was.
+internal fn Bound.minus(self, floor: Count) -> Bound {
+  claim every a: Int, b: Int {
+    if @allows(a) and b >= floor { result.allows(max(a - b, 0)) }
+  }
+
+  claim every suspect: Bound {
+    rank(result, suspect) == subtract(rank(self, suspect), floor)
+  }
+
+  if self is :at_most(count) { :at_most(max(count - floor, 0)) } else { self }
+}
+
 // Zero times anything is zero, since work that's never done costs nothing.
 internal fn Bound.times(self, other: Bound) -> Bound {
   claim every a: Int, b: Int {
@@ -134,7 +148,12 @@ internal fn Bound.log2(self) -> Bound {
 
   claim every suspect: Bound { rank(result, suspect) == logarithm(rank(self, suspect)) }
 
-  :at_most(count) = self else return self
+  if self is :at_most(count) { :at_most(log2_of(count)) } else { self }
+}
+
+internal fn log2_of(count: Count) -> Count {
+  claim result == halvings(count)
+
   var left = Int(count), done = 0
   while left > 1 {
     invariant done >= 0 and done + halvings(left) == halvings(count)
@@ -143,7 +162,7 @@ internal fn Bound.log2(self) -> Bound {
     done += 1
   }
 
-  :at_most(done)
+  done
 }
 
 // The base-2 logarithm, rounded up, and 0 for 0.

@@ -1,6 +1,6 @@
 // How an operation's cost and result depend on its arguments.
 
-import ./bound { Bound, Count, Divisor, Measure, halvings }
+import ./bound { Bound, Count, Divisor, Measure, halvings, log2_of }
 import ./inputs { Inputs }
 import ./expr { Expr }
 import ./path { Step }
@@ -9,9 +9,9 @@ import ./rank { Route, agrees, along }
 import ./shape { Shape }
 import ./value { Value }
 
-// An amount that's worked out from the arguments, which are numbered from 0. There's no
-// subtraction, so an amount never falls as a size or a magnitude grows. That's why it's enough to
-// work it out at the largest ones.
+// An amount that's worked out from the arguments, which are numbered from 0. An amount falls
+// as what a difference takes off grows. So its bound is worked out with the most that can be added,
+// and the least that can be taken off.
 pub type Formula =
   | constant(Count)
   | size(Size)  // The size of an argument.
@@ -20,6 +20,7 @@ pub type Formula =
   | magnitude(Size)  // An argument's distance from 0, rounded up, if it's a number. Or else 0.
   | magnitude_at(Size, List<Step>)  // The largest magnitude along a path inside an argument.
   | sum(Formula, Formula)
+  | difference(Formula, Formula)  // The first less the second, or 0 if the second is larger.
   | product(Formula, Formula)
   | max(Formula, Formula)
   | min(Formula, Formula)
@@ -49,7 +50,7 @@ fn Formula.arguments_needed(self) -> Int {
     :constant(_) => 0
     :size(argument) | :size_at(argument, _) | :total(argument) => argument + 1
     :magnitude(argument) | :magnitude_at(argument, _) => argument + 1
-    :sum(a, b) | :product(a, b) | :max(a, b) | :min(a, b) =>
+    :sum(a, b) | :difference(a, b) | :product(a, b) | :max(a, b) | :min(a, b) =>
       max(a.arguments_needed(), b.arguments_needed())
     :divided(a, _) | :log2(a) => a.arguments_needed()
   }
@@ -90,6 +91,7 @@ internal spec fn Formula.amount(self, values: [Value]) -> Int {
       0
     }
     :sum(a, b) => a.amount(values) + b.amount(values)
+    :difference(a, b) => max(a.amount(values) - b.amount(values), 0)
     :product(a, b) => a.amount(values) * b.amount(values)
     :max(a, b) => max(a.amount(values), b.amount(values))
     :min(a, b) => min(a.amount(values), b.amount(values))
@@ -139,11 +141,40 @@ internal fn Formula.bound(self, inputs: Inputs, arguments: [Shape]) -> Bound {
     :magnitude(argument) => arguments[argument].magnitude()
     :magnitude_at(argument, path) => arguments[argument].at(inputs, path).magnitude()
     :sum(a, b) => a.bound(inputs, arguments).plus(b.bound(inputs, arguments))
+    :difference(a, b) => a.bound(inputs, arguments).minus(b.floor(inputs, arguments))
     :product(a, b) => a.bound(inputs, arguments).times(b.bound(inputs, arguments))
     :max(a, b) => a.bound(inputs, arguments).larger(b.bound(inputs, arguments))
     :min(a, b) => a.bound(inputs, arguments).smaller(b.bound(inputs, arguments))
     :divided(a, divisor) => a.bound(inputs, arguments).divided_by(divisor)
     :log2(a) => a.bound(inputs, arguments).log2()
+  }
+}
+
+// The least that the amount can be. An amount that's past the largest Int is at least that Int.
+fn Formula.floor(self, inputs: Inputs, arguments: [Shape]) -> Count {
+  claim every plain: Plain, exprs: [Expr], locals: Locals {
+    if identical(plain.host.inputs, inputs) and plain.has_shapes(arguments, exprs, locals) {
+      result == plain.floor(self, exprs, locals)
+    }
+  }
+
+  claim every values: [Value] {
+    if all_fit(inputs, values, arguments) { result <= @amount(values) }
+  }
+
+  match self {
+    :constant(count) => count
+    :size(_) | :size_at(_, _) | :total(_) | :magnitude(_) | :magnitude_at(_, _) => 0
+    :sum(a, b) => a.floor(inputs, arguments).saturating_add(b.floor(inputs, arguments))
+    :difference(a, b) => {
+      :at_most(most) = b.bound(inputs, arguments) else return 0
+      max(a.floor(inputs, arguments) - most, 0)
+    }
+    :product(a, b) => a.floor(inputs, arguments).saturating_mul(b.floor(inputs, arguments))
+    :max(a, b) => max(a.floor(inputs, arguments), b.floor(inputs, arguments))
+    :min(a, b) => min(a.floor(inputs, arguments), b.floor(inputs, arguments))
+    :divided(a, divisor) => a.floor(inputs, arguments).ceil_div(divisor)
+    :log2(a) => log2_of(a.floor(inputs, arguments))
   }
 }
 

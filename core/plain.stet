@@ -4,13 +4,13 @@
 // It has no Shapes. A local stands for the expression that it was given, and each size is found by
 // following a route back to a literal, a formula or a declared limit. Every amount is a rank.
 
-import ./bound { Bound, Measure }
+import ./bound { Bound, Measure, halvings }
 import ./declarations { Declarations }
 import ./expr { Expr, Node }
 import ./operation { Formula, Output }
 import ./rank {
-  Route, add, agrees, along, divide, least, list_rule, logarithm, multiply, rank, too_large,
-  total_if_at_most,
+  Route, add, agrees, along, divide, least, list_rule, logarithm, multiply, rank, subtract,
+  too_large, total_if_at_most,
 }
 import ./shape { Shape }
 
@@ -181,11 +181,31 @@ internal spec fn Plain.amount(self, formula: Formula, arguments: [Expr], locals:
     :magnitude(at) => @argument_size(:magnitude, arguments, at, locals, :here)
     :magnitude_at(at, path) => @argument_size(:magnitude, arguments, at, locals, along(path, :here))
     :sum(a, b) => add(@amount(a, arguments, locals), @amount(b, arguments, locals))
+    :difference(a, b) => subtract(@amount(a, arguments, locals), @floor(b, arguments, locals))
     :product(a, b) => multiply(@amount(a, arguments, locals), @amount(b, arguments, locals))
     :max(a, b) => max(@amount(a, arguments, locals), @amount(b, arguments, locals))
     :min(a, b) => least(@amount(a, arguments, locals), @amount(b, arguments, locals))
     :divided(a, divisor) => divide(@amount(a, arguments, locals), divisor)
     :log2(a) => logarithm(@amount(a, arguments, locals))
+  }
+}
+
+// The least that a formula's amount can be, up to the largest Int.
+internal spec fn Plain.floor(self, formula: Formula, arguments: [Expr], locals: Locals) -> Int {
+  claim 0 <= result < too_large()
+  decreases (total_weight(arguments) + locals.weight(), 2 + formula_weight(formula))
+
+  match formula {
+    :constant(count) => count
+    :size(_) | :size_at(_, _) | :total(_) | :magnitude(_) | :magnitude_at(_, _) => 0
+    :sum(a, b) => min(@floor(a, arguments, locals) + @floor(b, arguments, locals), Int.max_value())
+    :difference(a, b) => max(@floor(a, arguments, locals) - @amount(b, arguments, locals), 0)
+    :product(a, b) =>
+      min(@floor(a, arguments, locals) * @floor(b, arguments, locals), Int.max_value())
+    :max(a, b) => max(@floor(a, arguments, locals), @floor(b, arguments, locals))
+    :min(a, b) => min(@floor(a, arguments, locals), @floor(b, arguments, locals))
+    :divided(a, divisor) => @floor(a, arguments, locals).ceil_div(divisor)
+    :log2(a) => halvings(@floor(a, arguments, locals))
   }
 }
 
@@ -279,7 +299,7 @@ internal spec fn formula_weight(formula: Formula) -> Int {
 
   match formula {
     :constant(_) | :size(_) | :size_at(_, _) | :total(_) | :magnitude(_) | :magnitude_at(_, _) => 1
-    :sum(a, b) | :product(a, b) | :max(a, b) | :min(a, b) =>
+    :sum(a, b) | :difference(a, b) | :product(a, b) | :max(a, b) | :min(a, b) =>
       1 + formula_weight(a) + formula_weight(b)
     :divided(a, _) | :log2(a) => 1 + formula_weight(a)
   }

@@ -50,6 +50,10 @@ internal spec fn add(a: Int, b: Int) -> Int {
   if max(a, b) > too_large() { max(a, b) } else { min(a + b, too_large()) }
 }
 
+internal spec fn subtract(a: Int, floor: Int) -> Int {
+  if a >= too_large() { a } else { max(a - floor, 0) }
+}
+
 internal spec fn multiply(a: Int, b: Int) -> Int {
   claim if 0 <= a <= suspected() and 0 <= b <= suspected() {
     0 <= result <= max(max(a, b), too_large())
