@@ -5,7 +5,7 @@
 // items and a loop may stop early, whatever their conditions say.
 
 import ./declarations { Operations }
-import ./expr { Expr, Literal, Loop }
+import ./expr { Expr, Literal, Loop, Node }
 import ./path { Step }
 import ./value { Value }
 
@@ -37,6 +37,15 @@ internal spec fn Run.is_skipped(self) -> Bool { @cost == 0 and @value.is_blank()
 spec fn is_written(value: Value, literal: Literal) -> Bool {
   if literal is :text(text) { return value.is_text(text.size) }
   if literal.exact_magnitude() is some(most) { value.is_number(most) } else { value.is_scalar() }
+}
+
+// The value that a node stands for, which is what declarations are about. A written value is taken
+// exactly as it's written, even if the host skips it, rounds it or can't hold it.
+internal spec fn Run.meaning(self, node: Node) -> Value {
+  :literal(literal) = node else return @value
+  if literal is :text(text) { return Value { size: text.size, magnitude: 0, parts: [] } }
+  magnitude = literal.exact_magnitude() else return @value
+  Value { size: 0, magnitude, parts: [] }
 }
 
 internal spec fn Names.gives(self, name: Text, value: Value) -> Bool {
@@ -96,9 +105,10 @@ internal spec fn Run.evaluates_call(
   decreases (@count(), 0)
 
   operation = host.get((name, arguments.size)) else return false
-  values = @inner.map(run => run.value)
-  @inner.size == arguments.size
-    and (every i, argument in arguments { @inner[i].evaluates(argument, host, names) })
+  if @inner.size != arguments.size { return false }
+
+  values = range_list(0, arguments.size).map(i => @inner[i].meaning(arguments[i].node))
+  (every i, argument in arguments { @inner[i].evaluates(argument, host, names) })
     and @cost <= 1 + @inner.sum(run => run.cost) + operation.cost.amount(values)
     and (@value.is_blank() or operation.output.describes(values, @value))
 }

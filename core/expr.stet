@@ -1,6 +1,6 @@
 // The tree of a rule. A host gets one from `parse`, or builds it from a syntax of its own.
 
-import ./bound { Bound }
+import ./bound { Bound, Count }
 import ./rank { rank, too_large }
 
 // Says where a node is in the rule's text, in bytes. It's only passed on to the breakdown.
@@ -32,8 +32,22 @@ internal fn Literal.magnitude(self) -> Bound {
   (whole, after_point) = written.cut('.')
   count = whole.bytes.parse_digits(10) else return :too_large
   fraction = after_point else return :at_most(count)
-  if fraction.is_empty() or not fraction.bytes.all(byte => byte.is_digit()) { return :too_large }
+  if not has_only_digits(fraction) { return :too_large }
   Bound.at_most(count).plus(:at_most(if fraction.bytes.all(byte => byte == '0') { 0 } else { 1 }))
+}
+
+// The least that its magnitude can be. A number that only the host can read may be 0.
+internal fn Literal.least_magnitude(self) -> Count {
+  claim result == min(@exact_magnitude() else 0, Int.max_value())
+
+  if @magnitude() is :at_most(count) { return count }
+  :number(written) = self else return 0
+  (whole, fraction) = written.cut('.')
+  if has_only_digits(whole) and has_only_digits(fraction else "0") { Int.max_value() } else { 0 }
+}
+
+fn has_only_digits(text: Str) -> Bool {
+  not text.is_empty() and text.bytes.all(byte => byte.is_digit())
 }
 
 // What a literal means, with numbers of any size. It's none if only the host can tell.

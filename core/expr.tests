@@ -11,6 +11,7 @@ test "a magnitude is exact up to the largest Int, and too large past it" {
   expect magnitude(largest) == :at_most(Int.max_value())
   past = each("9223372036854775807.5", "9223372036854775808", "18446744073709551619")
   expect magnitude(past) == :too_large
+  expect Literal.number(past).least_magnitude() == Int.max_value()
 }
 
 test "a long number needn't be a large one" {
@@ -23,6 +24,7 @@ test "a number that isn't digits, with an optional point and more digits, is too
   written =
     each("1e9", "-5", "+5", "", ".", ".5", "5.", "1.2.3", "1.5e9", "1_000", "0x10", " 1", "٣")
   expect magnitude(written) == :too_large
+  expect Literal.number(written).least_magnitude() == 0
 }
 
 expect Literal.text("12").magnitude() == :at_most(0)

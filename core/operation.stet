@@ -3,6 +3,7 @@
 import ./bound { Bound, Count, Divisor, Measure, halvings, log2_of }
 import ./inputs { Inputs }
 import ./expr { Expr }
+import ./operand { Operand }
 import ./path { Step }
 import ./plain { Locals, Plain }
 import ./rank { Route, agrees, along }
@@ -118,13 +119,13 @@ internal spec fn Output.describes(self, values: [Value], value: Value) -> Bool {
   }
 }
 
-internal spec fn all_fit(inputs: Inputs, values: [Value], shapes: [Shape]) -> Bool {
-  values.size == shapes.size and every i, value in values { shapes[i].admits(inputs, value) }
+internal spec fn all_fit(inputs: Inputs, values: [Value], operands: [Operand]) -> Bool {
+  values.size == operands.size and every i, value in values { operands[i].admits(inputs, value) }
 }
 
-internal fn Formula.bound(self, inputs: Inputs, arguments: [Shape]) -> Bound {
+internal fn Formula.bound(self, inputs: Inputs, arguments: [Operand]) -> Bound {
   claim every plain: Plain, exprs: [Expr], locals: Locals {
-    if identical(plain.host.inputs, inputs) and plain.has_shapes(arguments, exprs, locals) {
+    if identical(plain.host.inputs, inputs) and plain.has_operands(arguments, exprs, locals) {
       plain.has_bound(result, plain.amount(self, exprs, locals))
     }
   }
@@ -135,11 +136,11 @@ internal fn Formula.bound(self, inputs: Inputs, arguments: [Shape]) -> Bound {
 
   match self {
     :constant(count) => :at_most(count)
-    :size(argument) => arguments[argument].size()
-    :size_at(argument, path) => arguments[argument].at(inputs, path).size()
-    :total(argument) => arguments[argument].total()
-    :magnitude(argument) => arguments[argument].magnitude()
-    :magnitude_at(argument, path) => arguments[argument].at(inputs, path).magnitude()
+    :size(argument) => arguments[argument].shape.size()
+    :size_at(argument, path) => arguments[argument].shape.at(inputs, path).size()
+    :total(argument) => arguments[argument].shape.total()
+    :magnitude(argument) => arguments[argument].shape.magnitude()
+    :magnitude_at(argument, path) => arguments[argument].shape.at(inputs, path).magnitude()
     :sum(a, b) => a.bound(inputs, arguments).plus(b.bound(inputs, arguments))
     :difference(a, b) => a.bound(inputs, arguments).minus(b.floor(inputs, arguments))
     :product(a, b) => a.bound(inputs, arguments).times(b.bound(inputs, arguments))
@@ -151,9 +152,9 @@ internal fn Formula.bound(self, inputs: Inputs, arguments: [Shape]) -> Bound {
 }
 
 // The least that the amount can be. An amount that's past the largest Int is at least that Int.
-fn Formula.floor(self, inputs: Inputs, arguments: [Shape]) -> Count {
+fn Formula.floor(self, inputs: Inputs, arguments: [Operand]) -> Count {
   claim every plain: Plain, exprs: [Expr], locals: Locals {
-    if identical(plain.host.inputs, inputs) and plain.has_shapes(arguments, exprs, locals) {
+    if identical(plain.host.inputs, inputs) and plain.has_operands(arguments, exprs, locals) {
       result == plain.floor(self, exprs, locals)
     }
   }
@@ -164,7 +165,9 @@ fn Formula.floor(self, inputs: Inputs, arguments: [Shape]) -> Count {
 
   match self {
     :constant(count) => count
-    :size(_) | :size_at(_, _) | :total(_) | :magnitude(_) | :magnitude_at(_, _) => 0
+    :size(argument) | :size_at(argument, []) | :total(argument) => arguments[argument].floor.size
+    :magnitude(argument) | :magnitude_at(argument, []) => arguments[argument].floor.magnitude
+    :size_at(_, _) | :magnitude_at(_, _) => 0
     :sum(a, b) => a.floor(inputs, arguments).saturating_add(b.floor(inputs, arguments))
     :difference(a, b) => {
       :at_most(most) = b.bound(inputs, arguments) else return 0
@@ -178,9 +181,9 @@ fn Formula.floor(self, inputs: Inputs, arguments: [Shape]) -> Count {
   }
 }
 
-internal fn Output.shape(self, inputs: Inputs, arguments: [Shape]) -> Shape {
+internal fn Output.shape(self, inputs: Inputs, arguments: [Operand]) -> Shape {
   claim every plain: Plain, exprs: [Expr], locals: Locals, measure: Measure, route: Route {
-    if identical(plain.host.inputs, inputs) and plain.has_shapes(arguments, exprs, locals) {
+    if identical(plain.host.inputs, inputs) and plain.has_operands(arguments, exprs, locals) {
       agrees(
         plain.rank(result, measure, route),
         plain.output_size(measure, self, exprs, locals, route),
@@ -204,20 +207,20 @@ internal fn Output.shape(self, inputs: Inputs, arguments: [Shape]) -> Shape {
       any_item = item.shape(inputs, arguments)
       Shape.list(items, any_item.total_of_list(items), any_item)
     }
-    :part(argument, path) => arguments[argument].at(inputs, path)
+    :part(argument, path) => arguments[argument].shape.at(inputs, path)
     :some_of(argument, most) => {
-      source = arguments[argument]
+      source = arguments[argument].shape
       count = most.bound(inputs, arguments)
       size = source.size().smaller(count)
       prove every plain: Plain, exprs: [Expr], locals: Locals {
-        if identical(plain.host.inputs, inputs) and plain.has_shapes(arguments, exprs, locals) {
+        if identical(plain.host.inputs, inputs) and plain.has_operands(arguments, exprs, locals) {
           plain.has_bound(size, plain.output_size(:size, self, exprs, locals, :here))
         }
       }
 
       shape = source.some_items(size)
       prove every plain: Plain, exprs: [Expr], locals: Locals, measure: Measure, route: Route {
-        if identical(plain.host.inputs, inputs) and plain.has_shapes(arguments, exprs, locals) {
+        if identical(plain.host.inputs, inputs) and plain.has_operands(arguments, exprs, locals) {
           agrees(
             plain.rank(shape, measure, route),
             plain.output_size(measure, self, exprs, locals, route),

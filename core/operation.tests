@@ -5,12 +5,12 @@ fn inputs() -> Inputs {
 }
 
 // Ten texts of 80 bytes, a text of 3 bytes, and an input with no limit.
-fn arguments() -> List<Shape> {
+fn arguments() -> List<Operand> {
   [
     Shape.list(:at_most(10), :at_most(810), Shape.uniform(:at_most(80))),
     Shape.uniform(:at_most(3)),
     Shape.input(inputs(), "events") else panic("it's declared"),
-  ]
+  ].map(shape => Operand { shape })
 }
 
 fn bound_of(formula: Formula) -> Bound { formula.bound(inputs(), arguments()) }
@@ -48,7 +48,7 @@ test "an output carries the sizes of its items" {
 test "an operation needs just the arguments that it says" (cost: Formula, output: Output) {
   needed = Operation { cost, output }.arguments_needed()
   if needed > 100 { return }
-  shapes = List.filled(needed, Shape.uniform(:at_most(2)))
-  expect cost.bound(inputs(), shapes) is not :unbounded(_)
-    and output.shape(inputs(), shapes).size() is not :unbounded(_)
+  operands = List.filled(needed, Operand { shape: Shape.uniform(:at_most(2)) })
+  expect cost.bound(inputs(), operands) is not :unbounded(_)
+    and output.shape(inputs(), operands).size() is not :unbounded(_)
 }

@@ -7,6 +7,7 @@
 import ./bound { Bound, Measure, halvings }
 import ./declarations { Declarations }
 import ./expr { Expr, Node }
+import ./operand { Floor, Operand }
 import ./operation { Formula, Output }
 import ./rank {
   Route, add, agrees, along, divide, least, list_rule, logarithm, multiply, rank, subtract,
@@ -197,6 +198,10 @@ internal spec fn Plain.floor(self, formula: Formula, arguments: [Expr], locals: 
 
   match formula {
     :constant(count) => count
+    :size(at) | :size_at(at, []) | :total(at) if at < arguments.size =>
+      written(:size, arguments[at].node)
+    :magnitude(at) | :magnitude_at(at, []) if at < arguments.size =>
+      written(:magnitude, arguments[at].node)
     :size(_) | :size_at(_, _) | :total(_) | :magnitude(_) | :magnitude_at(_, _) => 0
     :sum(a, b) => min(@floor(a, arguments, locals) + @floor(b, arguments, locals), Int.max_value())
     :difference(a, b) => max(@floor(a, arguments, locals) - @amount(b, arguments, locals), 0)
@@ -206,6 +211,17 @@ internal spec fn Plain.floor(self, formula: Formula, arguments: [Expr], locals: 
     :min(a, b) => min(@floor(a, arguments, locals), @floor(b, arguments, locals))
     :divided(a, divisor) => @floor(a, arguments, locals).ceil_div(divisor)
     :log2(a) => halvings(@floor(a, arguments, locals))
+  }
+}
+
+// The size or magnitude of a value that's written out, up to the largest Int. Any other may have 0.
+spec fn written(measure: Measure, node: Node) -> Int {
+  claim 0 <= result < too_large()
+
+  match (node, measure) {
+    (:literal(literal), :magnitude) => min(literal.exact_magnitude() else 0, Int.max_value())
+    (:literal(:text(text)), _) => text.size
+    else => 0
   }
 }
 
@@ -331,7 +347,17 @@ internal spec fn Plain.has_shape(self, shape: Shape, node: Node, locals: Locals)
   }
 }
 
-internal spec fn Plain.has_shapes(self, shapes: [Shape], exprs: [Expr], locals: Locals) -> Bool {
-  shapes.size == exprs.size
-    and every i, shape in shapes { @has_shape(shape, exprs[i].node, locals) }
+internal spec fn has_floor(floor: Floor, node: Node) -> Bool {
+  floor.size == written(:size, node) and floor.magnitude == written(:magnitude, node)
+}
+
+internal spec fn Plain.has_operands(
+  self,
+  operands: [Operand],
+  exprs: [Expr],
+  locals: Locals,
+) -> Bool {
+  operands.size == exprs.size and every i, operand in operands {
+    @has_shape(operand.shape, exprs[i].node, locals) and has_floor(operand.floor, exprs[i].node)
+  }
 }

@@ -8,7 +8,8 @@ import ./declarations { Declarations }
 import ./evaluation { Names, Run }
 import ./expr { Expr, Literal, Loop, Node, Span, max_rule_depth }
 import ./inputs { Inputs }
-import ./plain { Locals, Plain }
+import ./operand { Floor, Operand }
+import ./plain { Locals, Plain, has_floor }
 import ./rank { Route, add, agrees, level, list_rule, multiply, too_large }
 import ./shape { Shape }
 import ./value { Value }
@@ -112,7 +113,7 @@ internal spec fn total_level(tallies: [Tally]) -> Int {
   add(total_level(tallies[..tallies.size - 1]), level(last.cost))
 }
 
-internal data Walked { tally: Tally, shape: Shape }
+internal data Walked { tally: Tally, shape: Shape, floor: Floor }
 
 internal spec fn Walked.covers(self, host: Declarations, run: Run) -> Bool {
   @tally.cost.allows(run.cost) and @shape.admits(host.inputs, run.value)
@@ -121,6 +122,7 @@ internal spec fn Walked.covers(self, host: Declarations, run: Run) -> Bool {
 internal spec fn Walked.is_exact(self, plain: Plain, node: Node, locals: Locals) -> Bool {
   plain.has_bound(@tally.cost, plain.cost(node, locals))
     and plain.has_shape(@shape, node, locals)
+    and has_floor(@floor, node)
     and @blames_source(plain, node, locals)
 }
 
@@ -136,8 +138,14 @@ internal spec fn Walked.adds_up(self, node: Node) -> Bool {
 }
 
 // `inner` is what the children cost in all.
-fn walked(own: Bound, inner: Bound, take shape: Shape, take children: List<Tally>) -> Walked {
-  Walked { tally: Tally { own, cost: own.plus(inner), size: shape.size(), children }, shape }
+fn walked(
+  own: Bound,
+  inner: Bound,
+  take shape: Shape,
+  take children: List<Tally>,
+  floor: Floor = Floor {},
+) -> Walked {
+  Walked { tally: Tally { own, cost: own.plus(inner), size: shape.size(), children }, shape, floor }
 }
 
 const nothing: Bound = :at_most(0)
@@ -183,11 +191,7 @@ fn walk(host: Declarations, scope: Frozen<Scope>, expr: Expr) -> Walked {
   max_depth max_rule_depth
 
   node = match expr.node {
-    :literal(:text(text)) => {
-      size: Bound = :at_most(text.size)
-      walked(one_step, nothing, Shape.text(size, part_size: size), [])
-    }
-    :literal(literal) => walked(one_step, nothing, Shape.scalar(literal.magnitude()), [])
+    :literal(literal) => walked(one_step, nothing, literal_shape(literal), [], Floor.of(literal))
     :name(name) => {
       shape = look_up(host, scope.value, name) else fail RuleError.unknown_name(name, expr.span)
       walked(one_step, nothing, shape, [])
@@ -202,6 +206,12 @@ fn walk(host: Declarations, scope: Frozen<Scope>, expr: Expr) -> Walked {
 
   if node.shape.nesting > max_list_nesting { fail RuleError.lists_too_deep(expr.span) }
   node
+}
+
+fn literal_shape(literal: Literal) -> Shape {
+  :text(text) = literal else return Shape.scalar(literal.magnitude())
+  size: Bound = :at_most(text.size)
+  Shape.text(size, part_size: size)
 }
 
 fn look_up(host: Declarations, scope: Scope, name: Str) -> Shape? {
@@ -349,21 +359,22 @@ fn walk_call(
   operation = host.operations.get((name, arguments.size))
     else fail RuleError.unknown_operation(name, arguments.size, span)
 
-  var inner = nothing, shapes = List<Shape>(), children = List<Tally>()
+  var inner = nothing, operands = List<Operand>(), children = List<Tally>()
   for i, argument in arguments {
-    invariant shapes.size == i
+    invariant operands.size == i
     invariant every names: Names, run: Run {
       if scope.value.admits(host, names)
           and run.evaluates_call(name, arguments, host.operations, names) {
-        inner.allows(run.inner[..i].sum(done => done.cost))
-          and every j in 0..i { shapes[j].admits(host.inputs, run.inner[j].value) }
+        inner.allows(run.inner[..i].sum(done => done.cost)) and every j in 0..i {
+          operands[j].admits(host.inputs, run.inner[j].meaning(arguments[j].node))
+        }
       }
     }
 
     invariant every plain: Plain, locals: Locals {
       if scope.value.stands_for(host, plain, locals) {
         plain.has_bound(inner, plain.total_cost(arguments[..i], locals))
-          and plain.has_shapes(shapes, arguments[..i], locals)
+          and plain.has_operands(operands, arguments[..i], locals)
       }
     }
 
@@ -372,12 +383,12 @@ fn walk_call(
 
     child = walk(host, scope, argument)
     inner = inner.plus(child.tally.cost)
-    shapes.push(child.shape)
+    operands.push(Operand { shape: child.shape, floor: child.floor })
     children.push(child.tally)
   }
 
-  own = one_step.plus(operation.cost.bound(host.inputs, shapes))
-  walked(own, inner, operation.output.shape(host.inputs, shapes), children)
+  own = one_step.plus(operation.cost.bound(host.inputs, operands))
+  walked(own, inner, operation.output.shape(host.inputs, operands), children)
 }
 
 fn walk_branch(

@@ -1,6 +1,6 @@
 import costlimit {
-  Bound, Budget, Declarations, Estimate, Formula, NoSuchArgument, Output, estimate, largest_limit,
-  parse,
+  Bound, Budget, Declarations, Estimate, Expr, Formula, Limit, NoSuchArgument, Output, estimate,
+  largest_limit, parse,
 }
 
 fn shop() -> Declarations {
@@ -13,6 +13,10 @@ fn shop() -> Declarations {
   host.input("events")
   host.input("page")
 
+  span: Formula = :difference(:magnitude(1), :magnitude(0))
+  host.operation("drop", 2, :constant(1), :some_of(0, :difference(:size(0), :magnitude(1))))
+  host.operation("slice", 3, :constant(1), :some_of(0, :difference(:magnitude(2), :magnitude(1))))
+  host.operation("range", 2, span, :list(span, :number(:magnitude(1))))
   pairs: Formula = :divided(:product(:size(0), :difference(:size(0), :constant(1))), 2)
   host.operation("distinct", 1, pairs, :part(0, []))
   host.operation("contains", 2, :product(:size(0), :size(1)), :scalar)
@@ -33,6 +37,110 @@ fn taken_off(formula: Formula, argument: Str = "0") -> Int {
   :at_most(left) = bound_of(:difference(:constant(Int.max_value()), formula), argument)
     else panic("what's left of a number is a number")
   Int.max_value() - left
+}
+
+test "seven years cost seven" {
+  found = estimated("range(2020, 2027)")
+  expect found.cost == :at_most(10)
+  expect found.output.size == :at_most(7) and found.output.total == :at_most(7)
+  expect found.output.part(:item).magnitude == :at_most(2_027)
+  expect estimated("range(2020, 2027).all(y => orders.all(o => true))").cost == :at_most(1_432)
+}
+
+fn search_of(source: Str) -> Estimate {
+  estimated("{source}.any(o => o.items.any(i => banned.any(w => i.name.contains(w))))")
+}
+
+test "a slice or a drop costs only what's left" {
+  found = search_of("orders.slice(90, 93)")
+  expect found.cost == :at_most(2_895_198)
+  expect found.costliest.label == "contains" and found.costliest.own_cost == :at_most(2_883_000)
+  expect search_of("orders.drop(97)").cost == :at_most(2_895_197)
+  expect search_of("orders.drop(500)").cost == :at_most(5)
+}
+
+test "a range that's empty or backward costs nothing" {
+  found = estimated(each("range(7, 7)", "range(9, 2)"))
+  expect found.cost == :at_most(3) and found.output.size == :at_most(0)
+}
+
+test "what's left after a drop has the size and total of so many items" {
+  var host = shop()
+  expect estimated("orders.drop(0)", host).output.size == :at_most(100)
+  host.input_total("orders[]", 50)
+  output = estimated("orders.drop(97)", host).output
+  expect output.size == :at_most(3) and output.total == :at_most(153)
+}
+
+test "the largest limit allows for what's dropped" {
+  rule = "orders.drop(90).all(o => true)"
+  expect estimated(rule).cost == :at_most(25)
+  expect largest_limit(shop(), parse(rule), "orders", Budget { cost: 100 }) == :up_to(137)
+}
+
+test "a slice bounds a list with no limit, and a drop doesn't" {
+  expect estimated("events.slice(1000, 1010).all(e => true)").cost == :at_most(26)
+  expect estimated("events.drop(5).all(e => true)").cost == :unbounded("events")
+}
+
+test "the end of a range needs a magnitude limit" {
+  var host = shop()
+  rule = "range(10, page.last)"
+  expect estimated(rule, host).cost == :unbounded_magnitude("page.last")
+  host.input_magnitude("page.last", 50)
+  found = estimated(rule, host)
+  expect found.cost == :at_most(44) and found.output.size == :at_most(40)
+  expect largest_limit(host, parse(rule), "page.last", Budget { cost: 100 }, :magnitude)
+    == :up_to(106)
+}
+
+test "a range is exact up to the largest Int, and too large past it" {
+  near = estimated("range(9223372036854775800, 9223372036854775807)")
+  expect near.cost == :at_most(10) and near.output.size == :at_most(7)
+  past = estimated("range({each("5", "9223372036854775808")}, 9223372036854775808)")
+  expect past.cost == :too_large and past.output.size == :too_large
+}
+
+test "a huge number takes off everything, and one that only the host can read takes off nothing" {
+  expect estimated("orders.drop(9223372036854775808)").output.size == :at_most(0)
+  unread = Expr { node: :literal(:number(each("0e9", "-5"))) }
+  rule = Expr { node: :call("drop", [parse("orders"), unread]) }
+  expect estimate(shop(), rule).output.size == :at_most(100)
+}
+
+test "a written number takes off its magnitude, and a written text its size or total" {
+  magnitude: Formula = each(:magnitude(0), :magnitude_at(0, []))
+  expect taken_off(magnitude, "2.5") == 3 and taken_off(magnitude, each(`"12"`, "true")) == 0
+  size: Formula = each(:size(0), :size_at(0, []), :total(0))
+  expect taken_off(size, `"abc"`) == 3 and taken_off(size, "12") == 0
+  expect taken_off(:size_at(0, [:item]), `"abc"`) == 0
+  expect taken_off(:magnitude_at(0, [:item]), "12") == 0
+}
+
+test "nothing is taken off for a count that may be smaller than its bound, or an error" {
+  var host = shop()
+  host.input_magnitude("page.count", 97)
+  host.operation("-", 2, :constant(1), :number(:sum(:magnitude(0), :magnitude(1))))
+  host.operation("same", 1, :constant(1), :part(0, []))
+  count = each(
+    "page.count",
+    "page.unlimited",
+    "50 - 47",
+    "same(97)",
+    "(97).x",
+    "if true then 97 else 0",
+    "if page.missing then 97 else 98",
+    "let x = page.missing in 97",
+  )
+  expect estimated("orders.drop({count})", host).output.size == :at_most(100)
+}
+
+test "a limit on what's only taken off is never needed, and never helps" {
+  rule = parse("range(page.first, 50)")
+  expect estimate(shop(), rule).cost == :at_most(54)
+  for (cost, answer) in [(54, Limit.not_needed), (53, Limit.impossible)] {
+    expect largest_limit(shop(), rule, "page.first", Budget { cost }, :magnitude) == answer
+  }
 }
 
 test "comparing each pair of a list's items costs one for each pair" {
