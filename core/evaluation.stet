@@ -40,12 +40,20 @@ spec fn is_written(value: Value, literal: Literal) -> Bool {
 }
 
 // The value that a node stands for, which is what declarations are about. A written value is taken
-// exactly as it's written, even if the host skips it, rounds it or can't hold it.
-internal spec fn Run.meaning(self, node: Node) -> Value {
+// exactly as it's written, even if the host skips it, rounds it or can't hold it. And a local
+// stands for the value that it was given, even if the host skips it.
+internal spec fn Run.meaning(self, node: Node, names: Names) -> Value {
+  if node is :name(name) { return names.find(name) else @value }
+
   :literal(literal) = node else return @value
   if literal is :text(text) { return Value { size: text.size, magnitude: 0, parts: [] } }
   magnitude = literal.exact_magnitude() else return @value
   Value { size: 0, magnitude, parts: [] }
+}
+
+internal spec fn Names.find(self, name: Text) -> Value? {
+  :local(local, value, outer) = self else return none
+  if local == name { value } else { outer.find(name) }
 }
 
 internal spec fn Names.gives(self, name: Text, value: Value) -> Bool {
@@ -107,7 +115,7 @@ internal spec fn Run.evaluates_call(
   operation = host.get((name, arguments.size)) else return false
   if @inner.size != arguments.size { return false }
 
-  values = range_list(0, arguments.size).map(i => @inner[i].meaning(arguments[i].node))
+  values = range_list(0, arguments.size).map(i => @inner[i].meaning(arguments[i].node, names))
   (every i, argument in arguments { @inner[i].evaluates(argument, host, names) })
     and @cost <= 1 + @inner.sum(run => run.cost) + operation.cost.amount(values)
     and (@value.is_blank() or operation.output.describes(values, @value))
@@ -142,7 +150,7 @@ internal spec fn Run.evaluates_let(
 
   [named, rest] = @inner else return false
   named.evaluates(value, host, names)
-    and rest.evaluates(body, host, :local(name, named.value, names))
+    and rest.evaluates(body, host, :local(name, named.meaning(value.node, names), names))
     and @cost <= 1 + named.cost + rest.cost
     and @value == rest.value
 }

@@ -1,4 +1,5 @@
-// What's known about a value that's passed to an operation, from above and from below.
+// What's known about a value that's passed to an operation or given a name, from above and from
+// below.
 
 import ./bound { Count }
 import ./expr { Literal }
@@ -7,7 +8,8 @@ import ./shape { Shape }
 import ./value { Value }
 
 // The least that a value's size and magnitude can be, which is all that a difference may take off.
-// Only a written value has more than 0. Any other may be empty, cut down or an error.
+// Only a written value, or a name that `let` gives one, has more than 0. Any other may be empty,
+// cut down or an error.
 internal data Floor { size: Count = 0, magnitude: Count = 0 }
 
 internal fn Floor.of(literal: Literal) -> Floor {

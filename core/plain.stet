@@ -199,9 +199,9 @@ internal spec fn Plain.floor(self, formula: Formula, arguments: [Expr], locals: 
   match formula {
     :constant(count) => count
     :size(at) | :size_at(at, []) | :total(at) if at < arguments.size =>
-      written(:size, arguments[at].node)
+      written(:size, arguments[at].node, locals)
     :magnitude(at) | :magnitude_at(at, []) if at < arguments.size =>
-      written(:magnitude, arguments[at].node)
+      written(:magnitude, arguments[at].node, locals)
     :size(_) | :size_at(_, _) | :total(_) | :magnitude(_) | :magnitude_at(_, _) => 0
     :sum(a, b) => min(@floor(a, arguments, locals) + @floor(b, arguments, locals), Int.max_value())
     :difference(a, b) => max(@floor(a, arguments, locals) - @amount(b, arguments, locals), 0)
@@ -215,12 +215,19 @@ internal spec fn Plain.floor(self, formula: Formula, arguments: [Expr], locals: 
 }
 
 // The size or magnitude of a value that's written out, up to the largest Int. Any other may have 0.
-spec fn written(measure: Measure, node: Node) -> Int {
+spec fn written(measure: Measure, node: Node, locals: Locals) -> Int {
   claim 0 <= result < too_large()
+  decreases locals.weight()
 
   match (node, measure) {
     (:literal(literal), :magnitude) => min(literal.exact_magnitude() else 0, Int.max_value())
     (:literal(:text(text)), _) => text.size
+    (:name(name), _) => match locals {
+      :empty => 0
+      :value(local, value, outer) if local == name => written(measure, value.node, outer)
+      :item(local, _, _) if local == name => 0
+      :value(_, _, outer) | :item(_, _, outer) => written(measure, node, outer)
+    }
     else => 0
   }
 }
@@ -347,8 +354,13 @@ internal spec fn Plain.has_shape(self, shape: Shape, node: Node, locals: Locals)
   }
 }
 
-internal spec fn has_floor(floor: Floor, node: Node) -> Bool {
-  floor.size == written(:size, node) and floor.magnitude == written(:magnitude, node)
+internal spec fn has_floor(floor: Floor, node: Node, locals: Locals) -> Bool {
+  floor.size == written(:size, node, locals)
+    and floor.magnitude == written(:magnitude, node, locals)
+}
+
+internal spec fn Plain.has_operand(self, operand: Operand, node: Node, locals: Locals) -> Bool {
+  @has_shape(operand.shape, node, locals) and has_floor(operand.floor, node, locals)
 }
 
 internal spec fn Plain.has_operands(
@@ -357,7 +369,6 @@ internal spec fn Plain.has_operands(
   exprs: [Expr],
   locals: Locals,
 ) -> Bool {
-  operands.size == exprs.size and every i, operand in operands {
-    @has_shape(operand.shape, exprs[i].node, locals) and has_floor(operand.floor, exprs[i].node)
-  }
+  operands.size == exprs.size
+    and every i, operand in operands { @has_operand(operand, exprs[i].node, locals) }
 }

@@ -38,14 +38,14 @@ pub RuleError is Shown {
 }
 
 // The local names, innermost first.
-type Scope = empty | local(Text, Shape, Frozen<Scope>)
+type Scope = empty | local(Text, Operand, Frozen<Scope>)
 
 spec fn Scope.admits(self, host: Declarations, names: Names) -> Bool {
   match self {
     :empty => names is :inputs(inputs) and host.admits(inputs)
-    :local(name, shape, outer) => names is :local(its_name, value, outer_names)
+    :local(name, operand, outer) => names is :local(its_name, value, outer_names)
       and its_name == name
-      and shape.admits(host.inputs, value)
+      and operand.admits(host.inputs, value)
       and outer.value.admits(host, outer_names)
   }
 }
@@ -58,10 +58,10 @@ spec fn Scope.has_sizes(self, plain: Plain, locals: Locals) -> Bool {
   match (self, locals) {
     (:empty, :empty) => true
     (
-      :local(name, shape, outer),
+      :local(name, operand, outer),
       :value(its_name, _, outer_locals) | :item(its_name, _, outer_locals),
     ) => its_name == name
-      and plain.has_shape(shape, :name(name), locals)
+      and plain.has_operand(operand, :name(name), locals)
       and outer.value.has_sizes(plain, outer_locals)
     else => false
   }
@@ -122,7 +122,7 @@ internal spec fn Walked.covers(self, host: Declarations, run: Run) -> Bool {
 internal spec fn Walked.is_exact(self, plain: Plain, node: Node, locals: Locals) -> Bool {
   plain.has_bound(@tally.cost, plain.cost(node, locals))
     and plain.has_shape(@shape, node, locals)
-    and has_floor(@floor, node)
+    and has_floor(@floor, node, locals)
     and @blames_source(plain, node, locals)
 }
 
@@ -193,8 +193,8 @@ fn walk(host: Declarations, scope: Frozen<Scope>, expr: Expr) -> Walked {
   node = match expr.node {
     :literal(literal) => walked(one_step, nothing, literal_shape(literal), [], Floor.of(literal))
     :name(name) => {
-      shape = look_up(host, scope.value, name) else fail RuleError.unknown_name(name, expr.span)
-      walked(one_step, nothing, shape, [])
+      named = look_up(host, scope.value, name) else fail RuleError.unknown_name(name, expr.span)
+      walked(one_step, nothing, named.shape, [], named.floor)
     }
     :field(record, name) => walk_field(host, scope, record, name)
     :list(items) => walk_list(host, scope, items)
@@ -214,26 +214,28 @@ fn literal_shape(literal: Literal) -> Shape {
   Shape.text(size, part_size: size)
 }
 
-fn look_up(host: Declarations, scope: Scope, name: Str) -> Shape? {
-  claim if result is some(shape) {
+fn look_up(host: Declarations, scope: Scope, name: Str) -> Operand? {
+  claim if result is some(operand) {
     every names: Names, value: Value {
-      if scope.admits(host, names) and names.gives(name, value) { shape.admits(host.inputs, value) }
+      if scope.admits(host, names) and names.gives(name, value) {
+        operand.admits(host.inputs, value)
+      }
     }
   }
 
-  claim if result is some(shape) {
+  claim if result is some(operand) {
     every plain: Plain, locals: Locals {
-      if scope.stands_for(host, plain, locals) { plain.has_shape(shape, :name(name), locals) }
+      if scope.stands_for(host, plain, locals) { plain.has_operand(operand, :name(name), locals) }
     }
   }
 
   match scope {
-    :local(local, shape, outer) => if local == name {
-      shape
+    :local(local, operand, outer) => if local == name {
+      operand
     } else {
       look_up(host, outer.value, name)
     }
-    :empty => Shape.input(host.inputs, name)
+    :empty => Operand { shape: try Shape.input(host.inputs, name) }
   }
 }
 
@@ -366,7 +368,7 @@ fn walk_call(
       if scope.value.admits(host, names)
           and run.evaluates_call(name, arguments, host.operations, names) {
         inner.allows(run.inner[..i].sum(done => done.cost)) and every j in 0..i {
-          operands[j].admits(host.inputs, run.inner[j].meaning(arguments[j].node))
+          operands[j].admits(host.inputs, run.inner[j].meaning(arguments[j].node, names))
         }
       }
     }
@@ -455,7 +457,8 @@ fn walk_let(
   claim if succeeds { result.adds_up(:let(name, value, body)) }
 
   named = walk(host, scope, value)
-  rest = walk(host, Frozen.of(:local(name, named.shape, scope)), body)
+  local = Operand { shape: named.shape, floor: named.floor }
+  rest = walk(host, Frozen.of(:local(name, local, scope)), body)
   inner = named.tally.cost.plus(rest.tally.cost)
   walked(one_step, inner, rest.shape, [named.tally, rest.tally])
 }
@@ -490,7 +493,8 @@ fn walk_loop(
   collection = walk(host, scope, source)
   passes = collection.shape.size()
   spec item = collection.shape.item()
-  pass = walk(host, Frozen.of(:local(name, collection.shape.item(), scope)), body)
+  pass =
+    walk(host, Frozen.of(:local(name, Operand { shape: collection.shape.item() }, scope)), body)
 
   prove every names: Names, run: Run {
     if scope.value.admits(host, names)

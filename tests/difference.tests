@@ -117,6 +117,23 @@ test "a written number takes off its magnitude, and a written text its size or t
   expect taken_off(:magnitude_at(0, [:item]), "12") == 0
 }
 
+test "a name for a written value takes off as much as that value, until it's hidden" {
+  (rule, size) = each(
+    ("let n = 97 in orders.drop(n)", 3),
+    ("let m = 97 in let n = m in let m = 0 in orders.drop(n)", 3),
+    ("let page = 97 in if true then orders.drop(page) else []", 3),
+    ("let n = 97 in let n = page.count in orders.drop(n)", 100),
+    ("let n = if true then 97 else 0 in orders.drop(n)", 100),
+  )
+  expect estimated(rule).output.size == :at_most(size)
+}
+
+test "a loop's item takes off nothing, even if it hides a name for a written value" {
+  (count, size) = each(("m", 3), ("n", 100))
+  rule = "let m = 97 in let n = 97 in [97, 0].map(n => orders.drop({count}))"
+  expect estimated(rule).output.part(:item).size == :at_most(size)
+}
+
 test "nothing is taken off for a count that may be smaller than its bound, or an error" {
   var host = shop()
   host.input_magnitude("page.count", 97)
