@@ -81,6 +81,9 @@ test "the proof covers each kind of node and operation, with an error at any ste
     "[half(flatten(grid)), search(flatten(grid)), dashes(rows, grid), shuffle(search(grid))]",
     "[0.5, 3.000, minus(2, 5), times(2.5, minus(0, 2.5)), size(rows), sum([1, 2.5]), same(1, 1)]",
     "[range(2.5), take(search(grid), 2), take(range(3), 7), take(rows, 0), take(1, 1)]",
+    "[drop(rows, 1), drop(rows, 5), slice(search(grid), 1, 2.5), between(2, 4), between(4, 2)]",
+    `[spill(search(grid), rows), spill(rows, "abc"), padding("ab", 5), padding(rows, 1)]`,
+    "let m = 1 in let n = m in [drop(rows, n), [0, 2].map(n => between(n, 3)), drop(rows, rows.x)]",
   )
 
   steps = check(rule, limits, inputs)

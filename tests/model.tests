@@ -1,7 +1,7 @@
 // A plain interpreter that counts its steps as README.md describes, with random rules and inputs to
 // run it on. It shares only the tree with the package.
 
-import costlimit { Declarations, Expr }
+import costlimit { Declarations, Expr, Formula }
 import random { Rng }
 
 // Random numbers are small multiples of a half, so arithmetic on them is exact.
@@ -185,6 +185,37 @@ fn apply(name: Str, arguments: [Value]) -> (Value, Int) {
       count = arguments[0].magnitude()
       (:list(List.filled_by(count, i => Value.number(F64(i + 1)))), count)
     }
+    "drop" => {
+      left = first[min(arguments[1].magnitude(), first.size)..]
+      (:list(left), left.size)
+    }
+    "slice" => {
+      before_end = first.first_items(arguments[2].magnitude())
+      (:list(before_end[min(arguments[1].magnitude(), before_end.size)..]), 1)
+    }
+    "between" => {
+      var numbers = List<Value>(), next = arguments[0].magnitude()
+      while next < arguments[1].magnitude() {
+        next += 1
+        numbers.push(:number(F64(next)))
+      }
+
+      (:list(numbers), numbers.size)
+    }
+    "spill" => {
+      // The first list's items are put in a box of 4, after whatever the second value takes up.
+      var boxed = arguments[1].size(), spilled = List<Value>()
+      for item in first {
+        if boxed < 4 { boxed += 1 } else { spilled.push(item) }
+      }
+
+      (:list(spilled), spilled.size)
+    }
+    "padding" => {
+      var spaces = ""
+      while arguments[0].size() + spaces.size < arguments[1].magnitude() { spaces.push(' ') }
+      (:text(spaces), spaces.size)
+    }
     "size" => (:number(F64(arguments[0].size())), 1)
     "minus" => (:number(arguments[0].as_number() - arguments[1].as_number()), 1)
     "times" => (:number(arguments[0].as_number() * arguments[1].as_number()), 1)
@@ -237,6 +268,16 @@ pub fn declare(limits: [Int?]) -> Declarations {
   host.operation("minus", 2, :constant(1), :number(:sum(:magnitude(0), :magnitude(1))))
   host.operation("times", 2, :constant(1), :number(:product(:magnitude(0), :magnitude(1))))
   host.operation("sum", 1, :size(0), :number(:product(:size(0), :magnitude_at(0, [:item]))))
+
+  left: Formula = :difference(:size(0), :magnitude(1))
+  host.operation("drop", 2, left, :some_of(0, left))
+  host.operation("slice", 3, :constant(1), :some_of(0, :difference(:magnitude(2), :magnitude(1))))
+  span: Formula = :difference(:magnitude(1), :magnitude(0))
+  host.operation("between", 2, span, :list(span, :number(:magnitude(1))))
+  spilled: Formula = :difference(:size(0), :difference(:constant(4), :size(1)))
+  host.operation("spill", 2, spilled, :some_of(0, spilled))
+  spaces: Formula = :difference(:magnitude(1), :size(0))
+  host.operation("padding", 2, spaces, :text(spaces))
   host
 }
 
@@ -352,7 +393,10 @@ pub fn random_counting_rule(
   list = random_counting_rule(edit rng, false, depth - 1, numbers)
   alike = random_counting_rule(edit rng, is_number, depth - 1, numbers)
   body = random_counting_rule(edit rng, rng.below(2) == 0, depth - 1, numbers + [local, local])
-  match (rng.below(10), is_number) {
+
+  // It's often a written number or a local, since only those can be taken off.
+  near = random_counting_rule(edit rng, true, min(rng.below(2), depth - 1), numbers)
+  match (rng.below(if is_number { 10 } else { 15 }), is_number) {
     (0, _) => "(if {number} then {alike} else {if is_number { number } else { list }})"
     (1, _) => "(let {local} = {number} in {body})"
     (2, _) => random_rule(edit rng, 1, ["({list})", "({number})"])
@@ -363,6 +407,11 @@ pub fn random_counting_rule(
     (3 | 4, false) => "take({list}, {number})"
     (5 | 6, false) => "range({number})"
     (7, false) => "({list}).filter({local} => {body})"
+    (8, false) => "drop({list}, {near})"
+    (9, false) => "slice({list}, {near}, {number})"
+    (10, false) => "between({near}, {number})"
+    (11, false) => "spill({list}, {alike})"
+    (12, false) => "range(size(padding({pick(edit rng, [`"ab"`, near, list])}, {number})))"
     (_, false) => "({list}).map({local} => {body})"
   }
 }

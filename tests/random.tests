@@ -227,6 +227,21 @@ test "the largest limit is the one that trying each limit finds" (seed: u64) {
   }
 }
 
+test "whatever gives the number that's taken off, what's left is within the bound" (seed: u64) {
+  var rng = random.new(seed)
+  limits = random_limits(edit rng)
+  inputs = random_inputs(edit rng, limits)
+  number = random_counting_rule(edit rng, true, rng.below(4))
+  rule = parse(each("between({number}, 9)", "let n = {number} in between(n, 9)"))
+  var host = declare(limits)
+  for path in number_paths { host.input_magnitude(path, 3) }
+
+  found = estimate(host, rule)
+  var meter = Meter {}
+  expect has_shape(evaluate(rule, inputs, edit meter).value, found.output)
+  expect is_under(meter.total, found.cost)
+}
+
 test "the bound is met exactly when nothing is skipped and every input is full" {
   row = Value.record([("tags", :list(List.filled(2, Value.text("x"))))])
   inputs: List<(Text, Value)> = [("rows", :list(List.filled(3, row)))]
@@ -235,6 +250,8 @@ test "the bound is met exactly when nothing is skipped and every input is full" 
       "rows.map(r => r.tags.map(t => [t, r]))",
       "let tags = flatten(rows.map(r => r.tags)) in pairs(tags, concat(rows, rows)).map(p => half(p))",
       "if true then rows.filter(r => true).all(r => search(r.tags)) else 0",
+      "let first = 2020 in between(first, 2027).map(year => drop(rows, 1))",
+      `[spill(rows, rows), slice(rows, 1, 3).map(r => padding("ab", 5))]`,
     )
   )
 
