@@ -1,7 +1,9 @@
 // A shop that checks its customers' rules before it saves them. Pass rules of your own as
 // arguments, or none to see some samples.
 
-import costlimit { Bound, Budget, Declarations, Estimate, Expr, estimate, largest_limit, parse }
+import costlimit {
+  Bound, Budget, Declarations, Estimate, Expr, Formula, estimate, largest_limit, parse,
+}
 
 const budget = Budget { cost: 1_000_000 }
 
@@ -12,6 +14,7 @@ const samples: List<Text> = [
   "orders.all(a => orders.all(b => a.address == b.address))",
   "events.take(2 * 5).all(e => e.amount > 0)",
   "range(page.count + 1).all(i => orders.all(o => o.total > i))",
+  "range(2020, 2027).all(year => orders.drop(97).any(o => o.year > year))",
 ]
 
 fn shop() -> Declarations {
@@ -36,9 +39,13 @@ fn shop() -> Declarations {
 
   host.operation("*", 2, :constant(1), :number(:product(:magnitude(0), :magnitude(1))))
 
-  // For these two, a count that's negative or isn't a number is an error.
+  // For these, a count or a position that's negative or isn't a whole number is an error.
   host.operation("take", 2, :min(:size(0), :magnitude(1)), :some_of(0, :magnitude(1)))
   host.operation("range", 1, :magnitude(0), :list(:magnitude(0), :number(:magnitude(0))))
+  host.operation("drop", 2, :constant(1), :some_of(0, :difference(:size(0), :magnitude(1))))
+  host.operation("slice", 3, :constant(1), :some_of(0, :difference(:magnitude(2), :magnitude(1))))
+  span: Formula = :difference(:magnitude(1), :magnitude(0))
+  host.operation("range", 2, span, :list(span, :number(:magnitude(1))))
 
   // This compares values all the way down, and stops when either runs out.
   host.operation("==", 2, :min(:total(0), :total(1)), :scalar)

@@ -35,3 +35,11 @@ test "a range needs a magnitude limit, and the demo offers one" {
   expect lines.has("Cost: unbounded (page.count has no magnitude limit). Result size: 0.")
   expect lines.last() == "It would pass with page.count within 1,654 of 0."
 }
+
+test "a drop, a slice and a range between two numbers count only what's left" {
+  expect printed(samples[6]).has("Cost: 179. Result size: 0.")
+  expect printed("range(2020, 2027)").has("Cost: 10. Result size: 7.")
+  expect printed("orders.drop(97)").has("Cost: 4. Result size: 3.")
+  expect printed("events.slice(90, 93)").has("Cost: 5. Result size: 3.")
+  expect printed("orders.drop(page.size)").has("Cost: 5. Result size: 100.")
+}
