@@ -23,6 +23,7 @@ fn wide_host() -> Declarations {
 
   host.operation("take", 2, :constant(0), :some_of(0, :magnitude(1)))
   host.operation("range", 1, :magnitude(0), :list(:magnitude(0), :number(:magnitude(0))))
+  host.operation("drop", 2, :constant(0), :some_of(0, :difference(:size(0), :magnitude(1))))
   host.operation("*", 2, :constant(0), :number(:product(:magnitude(0), :magnitude(1))))
   host.operation("+", 2, :constant(0), :either(:part(0, []), :part(1, [])))
   host
@@ -105,6 +106,12 @@ fn main() {
     "let x = {counted} in [{"range(x.n),".repeat(90_000)}]",
     :at_most(201 + 90_000 * 102),
   )
+  check("many drops", "[{"a.drop(7).any(x => x),".repeat(45_000)}]", :at_most(1 + 45_000 * 10))
+  check(
+    "a long number, dropped often",
+    "let n = {"9".repeat(500_000)} in [{"a.drop(n).any(x => x),".repeat(22_000)}]",
+    :at_most(3 + 22_000 * 4),
+  )
 
   started = Clock.monotonic()
   rule = parse("a.map(x => [{"1,".repeat(50_000)}])")
@@ -116,5 +123,10 @@ fn main() {
   if largest_limit(wide_host(), ranges, "a.n", Budget { cost: 1_000_000 }, :magnitude)
       != Limit.up_to(8) {
     fail WrongAnswer { rule: "the largest magnitude limit" }
+  }
+
+  drops = parse("[{"a.drop(90).any(x => x),".repeat(45_000)}]")
+  if largest_limit(wide_host(), drops, "a", Budget { cost: 1_000_000 }) != Limit.up_to(99) {
+    fail WrongAnswer { rule: "the largest limit after a drop" }
   }
 }
