@@ -1,6 +1,6 @@
 // How an operation's cost and result depend on its arguments.
 
-import ./bound { Bound, Count, Divisor, Measure, halvings, log2_of }
+import ./bound { Bound, Count, Divisor, Measure, halvings, halvings_never_fall, log2_of }
 import ./inputs { Inputs }
 import ./expr { Expr }
 import ./operand { Operand }
@@ -177,7 +177,16 @@ fn Formula.floor(self, inputs: Inputs, arguments: [Operand]) -> Count {
     :max(a, b) => max(a.floor(inputs, arguments), b.floor(inputs, arguments))
     :min(a, b) => min(a.floor(inputs, arguments), b.floor(inputs, arguments))
     :divided(a, divisor) => a.floor(inputs, arguments).ceil_div(divisor)
-    :log2(a) => log2_of(a.floor(inputs, arguments))
+    :log2(a) => {
+      least = a.floor(inputs, arguments)
+      prove every values: [Value] {
+        if all_fit(inputs, values, arguments) { halvings(least) <= @amount(values) }
+      } by {
+        halvings_never_fall(least, a.amount(values))
+      }
+
+      log2_of(least)
+    }
   }
 }
 

@@ -271,9 +271,36 @@ proof fn amount_rises(
     amount_rises(low, high, b, arguments, locals)
   }
 
+  if formula is :difference(a, b) {
+    amount_rises(low, high, a, arguments, locals)
+    floor_falls(low, high, b, arguments, locals)
+  }
+
   if formula is :divided(a, _) | :log2(a) {
     amount_rises(low, high, a, arguments, locals)
     halvings_never_fall(low.amount(a, arguments, locals), high.amount(a, arguments, locals))
+  }
+}
+
+// A higher limit never lets a difference take off more.
+proof fn floor_falls(low: Plain, high: Plain, formula: Formula, arguments: [Expr], locals: Locals) {
+  require is_below(low, high)
+  claim high.floor(formula, arguments, locals) <= low.floor(formula, arguments, locals)
+  decreases (total_weight(arguments) + locals.weight(), 2 + formula_weight(formula))
+
+  if formula is :sum(a, b) | :product(a, b) | :max(a, b) | :min(a, b) {
+    floor_falls(low, high, a, arguments, locals)
+    floor_falls(low, high, b, arguments, locals)
+  }
+
+  if formula is :difference(a, b) {
+    floor_falls(low, high, a, arguments, locals)
+    amount_rises(low, high, b, arguments, locals)
+  }
+
+  if formula is :divided(a, _) | :log2(a) {
+    floor_falls(low, high, a, arguments, locals)
+    halvings_never_fall(high.floor(a, arguments, locals), low.floor(a, arguments, locals))
   }
 }
 

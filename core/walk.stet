@@ -176,6 +176,8 @@ fn walk(host: Declarations, scope: Frozen<Scope>, expr: Expr) -> Walked {
     every names: Names, run: Run {
       if scope.value.admits(host, names) and run.evaluates(expr, host.operations, names) {
         result.covers(host, run)
+          and result.shape.admits(host.inputs, run.meaning(expr.node, names))
+          and result.floor.is_under(run.meaning(expr.node, names))
       }
     }
   }
@@ -224,6 +226,18 @@ fn look_up(host: Declarations, scope: Scope, name: Str) -> Operand? {
   }
 
   claim if result is some(operand) {
+    every names: Names {
+      if scope.admits(host, names) {
+        if names.find(name) is some(value) {
+          operand.admits(host.inputs, value)
+        } else {
+          operand.floor == Floor {}
+        }
+      }
+    }
+  }
+
+  claim if result is some(operand) {
     every plain: Plain, locals: Locals {
       if scope.stands_for(host, plain, locals) { plain.has_operand(operand, :name(name), locals) }
     }
@@ -258,6 +272,7 @@ fn walk_field(host: Declarations, scope: Frozen<Scope>, record: Expr, name: Str)
   }
 
   claim if succeeds { result.adds_up(:field(record, name)) }
+  claim if succeeds { result.floor == Floor {} }
 
   whole = walk(host, scope, record)
   walked(one_step, whole.tally.cost, whole.shape.field(host.inputs, name), [whole.tally])
@@ -281,6 +296,7 @@ fn walk_list(host: Declarations, scope: Frozen<Scope>, items: [Expr]) -> Walked 
   }
 
   claim if succeeds { result.adds_up(:list(items)) }
+  claim if succeeds { result.floor == Floor {} }
 
   var inner = nothing, totals = nothing, any_item = Shape.scalar(nothing), children = List<Tally>()
   for i, item in items {
@@ -357,6 +373,7 @@ fn walk_call(
   }
 
   claim if succeeds { result.adds_up(:call(name, arguments)) }
+  claim if succeeds { result.floor == Floor {} }
 
   operation = host.operations.get((name, arguments.size))
     else fail RuleError.unknown_operation(name, arguments.size, span)
@@ -418,6 +435,7 @@ fn walk_branch(
   }
 
   claim if succeeds { result.adds_up(:branch(condition, if_true, if_false)) }
+  claim if succeeds { result.floor == Floor {} }
 
   test = walk(host, scope, condition)
   yes = walk(host, scope, if_true)
@@ -455,6 +473,7 @@ fn walk_let(
   }
 
   claim if succeeds { result.adds_up(:let(name, value, body)) }
+  claim if succeeds { result.floor == Floor {} }
 
   named = walk(host, scope, value)
   local = Operand { shape: named.shape, floor: named.floor }
@@ -489,6 +508,7 @@ fn walk_loop(
   }
 
   claim if succeeds { result.adds_up(:iterate(kind, source, name, body)) }
+  claim if succeeds { result.floor == Floor {} }
 
   collection = walk(host, scope, source)
   passes = collection.shape.size()
