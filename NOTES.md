@@ -32,7 +32,7 @@ The owner has settled these:
 - A name in a verdict that's been cut short ends in " …".
 - A bound that's `:too_large` stays so when it's divided, its logarithm is taken, or anything is taken from it. Only multiplying by 0, or a `:min` with a number, brings it back.
 - An unbounded amount keeps its verdict whatever is taken from it. No verdict asks for a limit on what's only taken off.
-- What's taken off counts as 2^63 - 1 once it passes that, so `orders.drop(9223372036854775808)` has size 0. A number that only the host can read takes off nothing.
+- In working out what's taken off, a sum or a product that passes 2^63 - 1 counts as that, and isn't `:too_large`.
 - A name or an operation that isn't declared is refused even where it could never run. An undeclared field isn't refused, and has no limit.
 - `parse` also counts a pair of round brackets as a level while it's open, so 500 of them around a value are refused, though they add nothing to the tree.
 - A local hides an input or an outer local of the same name.

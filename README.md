@@ -82,6 +82,7 @@ That prints `200,502 steps, mostly in contains` and `it would pass with 24 order
 | `:size_at(i, path)` | The size of the largest value along a path in argument i |
 | `:magnitude(i)`, `:magnitude_at(i, path)` | The magnitude of argument i, or the largest along a path in it |
 | `:sum(a, b)`, `:product(a, b)`, `:max(a, b)`, `:min(a, b)` | Two formulas, combined |
+| `:difference(a, b)` | The first formula less the second, or 0 if the second is larger |
 | `:divided(a, n)`, `:log2(a)` | A quotient or a logarithm, rounded up |
 
 | An `Output` | Says that the result is |
@@ -114,6 +115,31 @@ host.operation("*", 2, :constant(1), :number(:product(:magnitude(0), :magnitude(
 - **A minimum of two numbers.** It may have the larger magnitude, as the minimum of -9 and 2 does. Declare it with `:max(:magnitude(0), :magnitude(1))`, and not with `:min`.
 - **A number in place of an error.** If `xs[i]` gives -1 for a missing item, that isn't a `:part` of `xs`. Add it with `:either`.
 
+### Operations that subtract
+These are from the demo too, where a count or a position that's negative or isn't a whole number is an error. With them, `range(2020, 2027)` has size 7, and `orders.slice(90, 93)` and `orders.drop(97)` each have size 3 for 100 orders.
+
+```stet
+host.operation("drop", 2, :constant(1), :some_of(0, :difference(:size(0), :magnitude(1))))
+host.operation("slice", 3, :constant(1), :some_of(0, :difference(:magnitude(2), :magnitude(1))))
+span: Formula = :difference(:magnitude(1), :magnitude(0))
+host.operation("range", 2, span, :list(span, :number(:magnitude(1))))
+```
+The bound on a difference is the most that the first formula can be, less the **least** that the second can be. If the first is too large or unbounded, it stays so, with the same verdict. A limit only says how large a value can be, so `orders.drop(page.size)` still has size 100: the count may be 0.
+
+| Argument | The least that it can be |
+|-|-|
+| A written number | Its magnitude, up to 2^63 - 1. In a tree that you built, anything but digits with an optional point and more digits may be 0. |
+| A written text | Its size, which is also its total |
+| A name that `let` gives one of those, or gives such a name | The same |
+| Anything else, such as an input, a branch, a written list, a loop's item or an operation's result | 0, since it may be empty, smaller than its bound, or an error |
+
+The second formula is worked out from those, and from its constants. Where it has a difference of its own, what that takes off counts at its most.
+
+**These would make such declarations dishonest too.**
+- **A negative start.** `range(-5, 5)` would have ten numbers, though 5 less 5 is 0. Make it an error. For the same reason, don't declare the operator `-` with a difference, since `2 - 5` has magnitude 3.
+- **A fraction.** A magnitude is rounded up, so `orders.drop(2.5)` is taken to drop three. If it drops two, it leaves one too many. Make that an error.
+- **A written number that you round down or can't hold.** Your declaration has to hold for the number as it's written, even if you never evaluate it. A float can't tell 9007199254740993 from the number before it. Use exact numbers, or make the call an error, and don't carry on with 0.
+
 ## Answers
 `estimate` returns an `Estimate`, or fails with a `RuleError` if the rule uses a name or an operation that you haven't declared, or nests too deeply.
 - `cost` is a `Bound`: `:at_most(n)`, `:too_large` if the arithmetic passed 2^63 - 1 or an operation promised no bound, `:unbounded("events")`, which names an input that needs a size limit, or `:unbounded_total("events")` or `:unbounded_magnitude("page.count")`, which name one that needs a limit of that kind. You can pass the name to `largest_limit`, or to `host.input`, `host.input_total` or `host.input_magnitude`, unless it was over 256 bytes and has been cut short, when they fail with `BadPath`.
@@ -136,9 +162,10 @@ A rule may nest 500 deep, where each operator in a chain is a level, and may bui
 
 ## What's proved
 These are about calls that return an answer. They start from a rule's tree and a path's steps, and not from their text.
-- **The bound holds.** If your declarations are honest, no evaluation costs more than the bound, or gives a result with a larger size, total or magnitude at any depth. So a rule that `fits` a budget never goes over any part of it. core/evaluation.stet defines an evaluation, with the costs above, and a written number is taken at its exact decimal value. That real evaluations meet that definition is only tested.
+- **The bound holds.** If your declarations are honest, no evaluation costs more than the bound, or gives a result with a larger size, total or magnitude at any depth. So a rule that `fits` a budget never goes over any part of it. core/evaluation.stet defines an evaluation, with the costs above, and a written number is taken at its exact decimal value. An operation has to keep to its declaration for the values that its written arguments and locals stand for, even where it skips them. That real evaluations meet that definition is only tested.
 - **A huge bound never wraps around.** The proof above counts with numbers of any size, and each sum or product of two numbers is exact or `:too_large`.
-- **The bound isn't padded.** The cost and the result's sizes, totals and magnitudes are exactly those of the plain definitions in core/plain.stet, which follow "Cost" above. A real evaluation may still cost much less.
+- **A difference is never below 0,** for a call or in a bound. The other proofs here cover differences too, however they nest.
+- **The bound isn't padded.** The cost and the result's sizes, totals and magnitudes are exactly those of the plain definitions in core/plain.stet, which follow "Cost" and "Operations that subtract" above. A real evaluation may still cost much less.
 - **An unbounded verdict names the right input.** The cost is unbounded just when those definitions carry an unlimited size, total or magnitude into it, as they do for any rule that's a loop over an input with no limit. The name is that of a path with no limit of the kind that's asked for, and is one of those carried in. Nor does the verdict on `output.size`, `output.total` or `output.magnitude` ask for a limit that you've declared. Which of several is named, and how a path is spelled, are only tested.
 - **The offered limit passes, and no larger one does.** That goes for all three kinds. After `host.input(path, n)`, or `input_total` or `input_magnitude` if you asked about those, `estimate(host, rule).fits(budget)` is true for the n in `:up_to(n)`. With any other limit, if `estimate` answers, the rule fits when that limit is smaller, and doesn't when it's larger or there's none. Likewise it always fits after `:not_needed`, and never after `:impossible`. If you enforce n as well as your other limits, no evaluation goes over the budget.
 - **The breakdown adds up.** The own costs of its counted parts add up to the bound, even one that's too large or unbounded. `costliest` is one of those parts, and none has a higher own cost.
