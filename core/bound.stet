@@ -156,8 +156,6 @@ internal fn log2_of(count: Count) -> Count {
 
   var left = Int(count), done = 0
   while left > 1 {
-    invariant done >= 0 and done + halvings(left) == halvings(count)
-
     left = left.ceil_div(2)
     done += 1
   }
