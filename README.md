@@ -87,12 +87,12 @@ That prints `200,502 steps, mostly in contains` and `it would pass with 24 order
 
 | An `Output` | Says that the result is |
 |-|-|
-| `:scalar` | Any number, a boolean or anything else with no size |
+| `:scalar` | Any number, a boolean or a null. A record isn't one, since it holds values. |
 | `:number(formula)` | A number of at most that magnitude |
 | `:text(formula)` | A text of at most so many bytes, which holds nothing |
 | `:at_most(formula)` | Any value, with no size in it larger than that |
 | `:list(formula, output)` | A list of at most so many items, each as the output says |
-| `:part(i, path)` | A value along a path in argument i, perhaps cut down or reordered, but with nothing repeated. `:part(0, [:item])` suits indexing, and `:part(0, [])` a sort. |
+| `:part(i, path)` | A value along a path in argument i, perhaps cut down or reordered, but with nothing repeated. `:part(0, [:item])` suits indexing a list, and `:part(0, [])` a sort. |
 | `:some_of(i, formula)` | A list of some of argument i's items, none repeated, and at most so many. Its size is the smaller of that and the argument's. |
 | `:either(a, b)` | One of two outputs |
 
@@ -162,15 +162,21 @@ A rule may nest 500 deep, where each operator in a chain is a level, and may bui
 
 ## What's proved
 These are about calls that return an answer. They start from a rule's tree and a path's steps, and not from their text.
-- **The bound holds.** If your declarations are honest, no evaluation costs more than the bound, or gives a result with a larger size, total or magnitude at any depth. So a rule that `fits` a budget never goes over any part of it. core/evaluation.stet defines an evaluation, with the costs above, and a written number is taken at its exact decimal value. An operation has to keep to its declaration for the values that its written arguments and locals stand for, even where it skips them. That real evaluations meet that definition is only tested.
-- **A huge bound never wraps around.** The proof above counts with numbers of any size, and each sum or product of two numbers is exact or `:too_large`.
+- **The bound holds.** If your declarations are honest, no evaluation costs more than the bound, or gives a result with a larger size, total or magnitude at any depth. So a rule that `fits` a budget never goes over any part of it.
+- **A huge bound never wraps around.** The proof above counts with numbers of any size, and each sum or product of two bounds is exact or `:too_large`.
 - **A difference is never below 0,** for a call or in a bound. The other proofs here cover differences too, however they nest.
-- **The bound isn't padded.** The cost and the result's sizes, totals and magnitudes are exactly those of the plain definitions in core/plain.stet, which follow "Cost" and "Operations that subtract" above. A real evaluation may still cost much less.
-- **An unbounded verdict names the right input.** The cost is unbounded just when those definitions carry an unlimited size, total or magnitude into it, as they do for any rule that's a loop over an input with no limit. The name is that of a path with no limit of the kind that's asked for, and is one of those carried in. Nor does the verdict on `output.size`, `output.total` or `output.magnitude` ask for a limit that you've declared. Which of several is named, and how a path is spelled, are only tested.
-- **The offered limit passes, and no larger one does.** That goes for all three kinds. After `host.input(path, n)`, or `input_total` or `input_magnitude` if you asked about those, `estimate(host, rule).fits(budget)` is true for the n in `:up_to(n)`. With any other limit, if `estimate` answers, the rule fits when that limit is smaller, and doesn't when it's larger or there's none. Likewise it always fits after `:not_needed`, and never after `:impossible`. If you enforce n as well as your other limits, no evaluation goes over the budget.
+- **The bound is no higher than this page's rules make it.** The cost, and the result's sizes, totals and magnitudes, are exactly those of core/plain.stet, which writes those rules out plainly. A real evaluation may still cost much less.
+- **An unbounded verdict names the right input.** The cost is unbounded just when those rules work it out from an input with no limit, as when a rule is a loop over one. The verdict names such an input, and the kind of limit that it lacks. Nor does the verdict on `output.size`, `output.total` or `output.magnitude` ask for a limit that you've declared. Which of several inputs is named, and how its path is spelled, are only tested.
+- **The offered limit passes, and no larger one does,** whichever kind you asked about. After `:up_to(n)`, the rule fits if you declare n or less, and doesn't with more or with no limit. It fits with any limit after `:not_needed`, and never after `:impossible`. That a limit other than n doesn't get the rule refused is only tested. If you enforce n, any lists that it promises and your other limits, no evaluation goes over the budget.
 - **The breakdown adds up.** The own costs of its counted parts add up to the bound, even one that's too large or unbounded. `costliest` is one of those parts, and none has a higher own cost.
 
 No tree that `parse` returns is over 500 deep. `parse`, `estimate` and `largest_limit` are also proved to end, though not to end soon, or without a panic.
+
+**The bound holds only if your evaluator keeps to core/evaluation.stet,** which defines an evaluation, with the costs above. Nothing checks that yours does, and these are easy to miss.
+- **Only lists have items.** Make it an error to loop over a text or a record. The same goes for indexing one, if you declare that as `:part(0, [:item])`.
+- **A `:scalar` holds nothing.** If an operation that's declared so returns a record, a loop over one of its fields is counted as no passes. Declare it with `:at_most` or `:part`.
+- **A total doesn't count a record's fields,** only their totals. So a record of a million numbers has total 0. If an operation goes through fields, as `==` does, cap their number and allow for them in its cost. `output_total` doesn't limit them either.
+- **A written value is taken exactly as it's written.** An operation has to keep to its declaration for that value, or for the one that a local was given, even if you round it or never evaluate it.
 
 ## What's only tested
 Random rules are run by a plain interpreter that counts its steps, and there are examples, for these:
