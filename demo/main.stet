@@ -17,7 +17,7 @@ const samples: List<Text> = [
   "range(2020, 2027).all(year => orders.drop(97).any(o => o.year > year))",
 ]
 
-fn shop() -> Declarations {
+pub fn shop() -> Declarations {
   var host = Declarations.new()
   host.input("orders", 100)
   host.input("orders[].items", 20)
