@@ -1,7 +1,7 @@
 // A plain interpreter that counts its steps as README.md describes, with random rules and inputs to
 // run it on. It shares only the tree with the package.
 
-import costlimit { Declarations, Expr, Formula }
+import costlimit { Declarations, Expr, Formula, Measure }
 import random { Rng }
 
 // Random numbers are small multiples of a half, so arithmetic on them is exact.
@@ -279,6 +279,14 @@ pub fn declare(limits: [Int?]) -> Declarations {
   spaces: Formula = :difference(:magnitude(1), :size(0))
   host.operation("padding", 2, spaces, :text(spaces))
   host
+}
+
+pub fn set_limit(edit host: Declarations, measure: Measure, path: Str, limit: Int) {
+  match measure {
+    :size => host.input(path, limit)
+    :total => host.input_total(path, limit)
+    :magnitude => host.input_magnitude(path, limit)
+  }
 }
 
 pub fn random_limits(edit rng: Rng) -> List<Int?> {

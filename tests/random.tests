@@ -2,7 +2,8 @@ import costlimit { Bound, Budget, Measure, Shape, estimate, largest_limit, parse
 import random { Rng }
 import ./model {
   Meter, Value, declare, evaluate, number_paths, paths, random_counting_rule, random_inputs,
-  random_limits, random_magnitudes, random_rule, random_totals, with_magnitudes, with_totals,
+  random_limits, random_magnitudes, random_rule, random_totals, set_limit, with_magnitudes,
+  with_totals,
 }
 
 fn is_under(count: Int, bound: Bound) -> Bool {
@@ -213,12 +214,7 @@ test "the largest limit is the one that trying each limit finds" (seed: u64) {
   answer = largest_limit(host, rule, input, budget, measure)
 
   for limit in List.filled_by(20, i => i) + [300, 1 << 32, Int.max_value()] {
-    match measure {
-      :size => host.input(input, limit)
-      :total => host.input_total(input, limit)
-      :magnitude => host.input_magnitude(input, limit)
-    }
-
+    set_limit(edit host, measure, input, limit)
     expect estimate(host, rule).fits(budget) == match answer {
       :up_to(most) => limit <= most
       :not_needed => true

@@ -1,9 +1,9 @@
 // How an estimate's work grows. It's measured in bytes allocated, which don't vary as times do.
 
-import costlimit { Declarations, estimate, parse }
+import costlimit { Declarations, Measure, estimate, parse }
 import random
 import sim
-import ./model { declare, random_limits, random_rule }
+import ./model { declare, random_limits, random_rule, set_limit }
 
 // The work for a rule in which `rows` may be any of so many records. Each has limits at `paths`.
 fn work(take host: Declarations, records: Int, paths: [Text], body: Str) -> Int {
@@ -53,4 +53,23 @@ fn work_for_levels(levels: Size) -> Int {
 
 test "records with total limits aren't gone through again at each level of a list" {
   expect work_for_levels(60) <= 6 * work_for_levels(1)
+}
+
+// The work for a rule if two inputs each have a limit at the end of these steps.
+fn work_under(take host: Declarations, measure: Measure, steps: [Str], rule: Str) -> Int {
+  for input in ["left", "right"] { set_limit(edit host, measure, input + steps.join(""), 5) }
+
+  tree = parse(rule)
+  sim.bytes_allocated(() => { _ = estimate(host, tree) })
+}
+
+test "the levels of a declared path that a rule doesn't reach take no work" (seed: u64) {
+  var rng = random.new(seed)
+  host = declare(random_limits(edit rng))
+  measure = each(Measure.all)
+  steps = List.filled_by(120, _ => if rng.below(20) > 0 { "[]" } else { ".tags" })
+
+  // These rules are too small to reach 20 levels into an input.
+  rule = random_rule(edit rng, 3, ["left", "right", "rows"])
+  expect work_under(host, measure, steps, rule) == work_under(host, measure, steps[..20], rule)
 }
