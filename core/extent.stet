@@ -451,7 +451,7 @@ fn Extent.drop_covered_records(edit self, inputs: Inputs) {
 
   covered = if @fields is :all(:at_most(count)) { count } else { Int.max_value() }
   @records.retain(
-    record => not (inputs.totals.ceiling_at(record) is some(limit) and limit <= covered)
+    record => not (inputs.ceiling_at(:total, record) is some(limit) and limit <= covered)
   )
 }
 

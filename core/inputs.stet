@@ -4,13 +4,16 @@ import ./bound { Bound, Count, Measure, list_total }
 import ./path { Step, extend_path, name_of }
 import ./path_limits { PathLimits, has_way_to, lesser, one_step_on }
 import ./rank { Route, agrees, along, covers, list_rule, nobody, rank, suspected, unlimited }
+import ./totals { KnownTotals, capped }
 import ./value { Value, list_rule_holds }
 
 internal type Inputs {
   internal readonly sizes: PathLimits,
   internal readonly totals: PathLimits,
   internal readonly magnitudes: PathLimits,
+  known: Frozen<KnownTotals>,
 }
+  claim @known.value.is_current(@sizes, @totals)
 
 internal fn Inputs.limits(self, measure: Measure) -> read PathLimits {
   match measure {
@@ -152,7 +155,12 @@ internal fn Inputs.new() -> Inputs {
   claim every path: [Step] { result.sizes.limit(path) is none }
   claim every value: Value { result.admits([], value) } by { unlimited_admits(result, [], value) }
 
-  Inputs { sizes: PathLimits.new(), totals: PathLimits.new(), magnitudes: PathLimits.new() }
+  Inputs {
+    sizes: PathLimits.new(),
+    totals: PathLimits.new(),
+    magnitudes: PathLimits.new(),
+    known: Frozen.of(KnownTotals.new()),
+  }
 }
 
 internal fn Inputs.set_limit(edit self, measure: Measure, path: [Step], limit: Count?) {
@@ -162,8 +170,10 @@ internal fn Inputs.set_limit(edit self, measure: Measure, path: [Step], limit: C
     :size => @sizes.set_limit(path, limit)
     // An entry promises the lists on the way to it, so none is added just to say "no limit".
     :total => if limit is not none or @totals.entries.has(path) { @totals.set_limit(path, limit) }
-    :magnitude => @magnitudes.set_limit(path, limit)
+    :magnitude => return @magnitudes.set_limit(path, limit)
   }
+
+  @known.edit_value((edit known) => known.update(@sizes, @totals, path))
 }
 
 // Whether `after` has `limit` at `path`, and every other limit is as it was. A total limit promises
@@ -223,37 +233,12 @@ internal fn Inputs.bound(self, measure: Measure, at: Int) -> Bound {
       entry = @limits(measure).entry(at)
       bound_of(measure, entry.name.value, entry.limit)
     }
-    :total =>
-      @total(at, @sizes.entries.position(@totals.entries.key_at(at)), @totals.ceiling_at(at))
+    :total => {
+      proof known_total(self, @totals.path(at))
+      proof known_ceiling(self, @totals.path(at))
+      capped(@known.bounds[at], @known.ceilings[at])
+    }
   }
-}
-
-// `at` is a path's position in `totals`, and `sized` is its position in `sizes`.
-fn Inputs.total(self, at: Int, sized: Int?, ceiling: Count?) -> Bound {
-  proved require sized == @sizes.entries.position(@totals.path(at))
-  proved require ceiling == @totals.ceiling(@totals.path(at))
-  claim every suspect: Bound {
-    agrees(rank(result, suspect), @total_rank(@totals.path(at), suspect))
-  }
-
-  claim terminates
-  decreases max(@totals.entries.size - at, 0)
-
-  entry = @totals.entry(at)
-  item = entry.item else return bound_of(:total, entry.name.value, ceiling)
-  (limit, sized_item) = if sized is some(position) {
-    (@sizes.entry(position).limit, @sizes.entry(position).item)
-  } else {
-    (none, none)
-  }
-
-  prove @totals.path(item) == @totals.path(at) + [:item]
-  proof one_step_on(@sizes, @totals.path(at), :item)
-
-  // allow(deep-input): it goes as deep as the host's paths, whatever the rule is.
-  item_total = @total(item, sized_item, lesser(ceiling, @totals.entry(item).limit))
-  by_items = list_total(bound_of(:size, entry.name.value, limit), item_total)
-  if ceiling is some(most) { by_items.smaller(:at_most(most)) } else { by_items }
 }
 
 // A limit on everything inside the values at a path. Only a total limit says anything about those.
@@ -264,7 +249,34 @@ internal spec fn Inputs.ceiling(self, measure: Measure, path: [Step]) -> Count? 
 internal fn Inputs.ceiling_at(self, measure: Measure, at: Int) -> Count? {
   claim result == @ceiling(measure, @limits(measure).path(at))
 
-  if measure is :total { @totals.ceiling_at(at) } else { none }
+  proof known_ceiling(self, @totals.path(at))
+  if measure is :total { @known.ceilings[at] } else { none }
+}
+
+proof fn known_ceiling(inputs: Inputs, path: [Step]) {
+  claim if inputs.totals.entries.position(path) is some(at) {
+    inputs.known.ceilings[at] == inputs.totals.ceiling(path)
+  }
+
+  decreases path.size
+
+  if path.size > 0 { known_ceiling(inputs, path[..path.size - 1]) }
+}
+
+// A list's items can't pass its ceiling unless the list does, so the ceiling may be applied last.
+proof fn known_total(inputs: Inputs, path: [Step]) {
+  claim every suspect: Bound {
+    if inputs.totals.entries.position(path) is some(at) {
+      agrees(
+        min(rank(inputs.known.bounds[at], suspect), inputs.totals.ceiling(path) else suspected()),
+        inputs.total_rank(path, suspect),
+      )
+    }
+  }
+
+  decreases inputs.totals.entries_from(path)
+
+  if inputs.is_list(path) { known_total(inputs, path + [:item]) }
 }
 
 fn bound_of(measure: Measure, input: Str, limit: Count?) -> Bound {

@@ -30,7 +30,9 @@ spec fn is_linked(entries: Entries) -> Bool {
   entries.position([]) == 0
     and (every path, _ in entries { path.size == 0 or entries.has(path[..path.size - 1]) })
     and (every i in 0..entries.size {
-      if entries.entry_list()[i].value.item is some(item) { item > i } else { true }
+      every step: Step {
+        if entries.entry_list()[i].value.part(step) is some(part) { part > i } else { true }
+      }
     })
     and (every path, entry in entries {
       path.size == 0 or entries.position(path[..path.size - 1]) == entry.outer
@@ -77,20 +79,25 @@ internal fn PathLimits.find(self, name: Str) -> Int? {
   @entry(0).fields.get(name)
 }
 
+// Returns the positions of the entries that are one step inside an entry.
+internal fn PathLimits.parts(self, at: Int) -> List<Int> {
+  proved require 0 <= at < @entries.size
+  claim every part in result { at < part < @entries.size }
+  claim every step: Step {
+    if @entry(at).part(step) is some(part) { result.has(part) }
+  }
+
+  entry = @entry(at)
+  prove every name, part in entry.fields { entry.part(:field(name)) == part }
+  prove entry.part(:item) == entry.item
+  var parts = entry.fields.values()
+  if entry.item is some(item) { parts.push(item) }
+  parts
+}
+
 // The smallest limit on a path, or on one that leads to it.
 internal spec fn PathLimits.ceiling(self, path: [Step]) -> Count? {
   if path.size == 0 { none } else { lesser(@ceiling(path[..path.size - 1]), @limit(path)) }
-}
-
-internal fn PathLimits.ceiling_at(self, position: Int) -> Count? {
-  claim result == @ceiling(@path(position))
-  claim terminates
-  decreases @path(position).size
-
-  entry = @entry(position)
-
-  // allow(deep-input): it goes as deep as the host's paths, whatever the rule is.
-  if position == 0 { none } else { lesser(@ceiling_at(entry.outer), entry.limit) }
 }
 
 internal fn lesser(a: Count?, b: Count?) -> Count? {
@@ -100,6 +107,7 @@ internal fn lesser(a: Count?, b: Count?) -> Count? {
 // Sets the limit on the values along `path`, or removes it, and leaves all the others alone.
 internal fn PathLimits.set_limit(edit self, path: [Step], limit: Count?) {
   claim @differs_only_at(old self, path, limit)
+  claim keeps_positions(old @entries.value, @entries.value)
 
   @entries.edit_value((edit entries) => set_limit_in(edit entries, path, limit))
 }
@@ -116,9 +124,15 @@ internal spec fn PathLimits.differs_only_at(
   }
 }
 
+spec fn keeps_positions(before: Entries, after: Entries) -> Bool {
+  before.size <= after.size and every path: [Step] {
+    if before.has(path) { after.position(path) == before.position(path) }
+  }
+}
+
 fn set_limit_in(edit entries: Entries, path: [Step], limit: Count?) {
   proved require is_linked(entries)
-  claim is_linked(entries)
+  claim is_linked(entries) and keeps_positions(old entries, entries)
   claim every other: [Step] {
     limit_in(entries, other) == if other == path { limit } else { limit_in(old entries, other) }
   }
@@ -129,6 +143,7 @@ fn set_limit_in(edit entries: Entries, path: [Step], limit: Count?) {
 
   for i, step in path {
     invariant is_linked(entries) and entries.has(path[..i])
+    invariant keeps_positions(old entries, entries)
     invariant every other: [Step] { limit_in(entries, other) == limit_in(old entries, other) }
     invariant every other: [Step] {
       entries.has(other) == ((old entries).has(other) or other.is_prefix_of(path[..i]))
@@ -143,6 +158,7 @@ fn set_limit_in(edit entries: Entries, path: [Step], limit: Count?) {
 fn add_entry(edit entries: Entries, outer: [Step], step: Step) {
   proved require is_linked(entries) and entries.has(outer) and not entries.has(outer + [step])
   claim is_linked(entries) and entries.has(outer + [step])
+  claim keeps_positions(old entries, entries)
   claim every other: [Step] { limit_in(entries, other) == limit_in(old entries, other) }
   claim every other: [Step] {
     entries.has(other) == ((old entries).has(other) or other == outer + [step])
