@@ -16,7 +16,7 @@ The owner has settled these:
 3. A loop over an input that has no limit is reported as unbounded, with that input's name. A verdict says whether its path needs a size limit, a total limit or a magnitude limit, and never asks for one that I've already declared.
 4. The limit that I'm offered passes, and no larger one does, whichever kind I asked about.
 5. The breakdown adds up to the bound, and the part that it blames is one that costs most.
-6. A customer's rule can't crash or stall the estimate itself.
+6. A customer's rule can't crash or stall an estimate or a search, even through a name that its verdict gives me.
 7. No tree that `parse` gives me is more than 500 deep.
 8. A difference is never below 0.
 9. A host that declares no difference gets the answers that it got before there were any, at about the same speed.

@@ -155,8 +155,9 @@ A rule may nest 500 deep, where each operator in a chain is a level, and may bui
 
 | Rule | `estimate`, for 1 MB | `largest_limit`, for 10 KB and an answer near 200 |
 |-|-|-|
-| An ordinary one, or one that keeps choosing between two wide inputs | 0.2 to 0.3 s | 0.01 to 0.02 s |
-| It keeps choosing between lists that nest 60 deep | 2 s | 0.3 s |
+| An ordinary one, however deep your paths are, or one that keeps choosing between two wide inputs | 0.2 to 0.3 s | 0.01 to 0.02 s |
+| It keeps choosing between lists that nest 60 deep | 2 to 4 s | 0.3 s |
+| It keeps choosing among nine or more levels of a path that you've limited 120 lists deep, for each kind of limit there | 3 s | 0.5 s |
 | It keeps reading a list of records from what may be any of 100 records | 1.5 s | 0.2 s |
 | The same, with 1,000 records | 14 s | 1 s |
 
@@ -188,6 +189,6 @@ Random rules are run by a plain interpreter that counts its steps, and there are
 - A magnitude limit changes no cost, size or total, unless an operation names a magnitude.
 - Which rules are refused, and that changing a limit doesn't get a rule refused.
 - Rules and paths are parsed correctly, with every pair of operators tried. A path's name reads back as that same path, unless it's been cut short.
-- Hostile rules don't crash the estimate, and its work grows as described above. Two scripts run rules of a megabyte, and compare the time for wide inputs and narrow ones. A test compares the memory that's allocated for few records and for many. The times above were measured by hand.
+- Hostile rules don't crash the estimate, and its work grows as described above. Scripts run rules of a megabyte, and compare the time for wide inputs and narrow ones, and for deep paths and shallow ones. Tests compare the memory that's allocated for few records and for many, and for longer paths and shorter ones. The times above were measured by hand.
 
 Indexes and the depth of the stack are checked at run time, where a failure would be a panic and not a wrong bound.

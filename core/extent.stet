@@ -1,7 +1,8 @@
 // Bounds a value, and every value inside it, by one measure: their sizes, totals or magnitudes.
 //
 // An Extent refers to the host's declared records, and doesn't copy their fields. So choosing
-// between two inputs takes no longer if they have thousands of fields.
+// between two inputs takes no longer if they have thousands of fields. It refers to their declared
+// items too, so using an input takes no longer if a limit is declared a hundred lists inside it.
 
 import ./bound { Bound, Count, Measure }
 import ./inputs {
@@ -18,6 +19,11 @@ type Rest =
 type Items =
   | listed(Frozen<Extent>)  // It's shared, since each use of a name copies its Extent.
   | unlisted(Rest)
+  // They're those of the measure's entries at these positions, or have nothing over the count.
+  | declared(List<Int>, Count)
+
+// Each use of declared items goes through their positions, so more than this are joined and listed.
+const max_declared = 8
 
 internal type Extent {
   internal readonly bound: Bound,
@@ -53,6 +59,7 @@ spec fn Items.rank(self, inputs: Inputs, measure: Measure, route: Route, suspect
   match self {
     :listed(item) => item.rank(inputs, measure, route, suspect)
     :unlisted(rest) => rest.rank(:item, route, suspect)
+    :declared(positions, most) => max(most, inputs_rank(inputs, measure, positions, route, suspect))
   }
 }
 
@@ -138,42 +145,43 @@ spec fn inputs_rank(
   )
 }
 
-// The value is any of the inputs whose entries are at `positions`. They're joined a level at a
-// time, which is much quicker than making an Extent for each.
-fn Extent.input(inputs: Inputs, measure: Measure, positions: [Int]) -> Extent {
+// The value is any of the inputs whose entries are at `positions`, or has nothing in it that's over
+// `most`. They're joined a level at a time, which is much quicker than making an Extent for each.
+fn Extent.input(inputs: Inputs, measure: Measure, positions: [Int], most: Count = 0) -> Extent {
   claim every route: Route, suspect: Bound {
     agrees(
       result.rank(inputs, measure, route, suspect),
-      inputs_rank(inputs, measure, positions, route, suspect),
+      max(most, inputs_rank(inputs, measure, positions, route, suspect)),
     )
   }
 
+  claim result.items.depth(inputs, measure) <= entries_left(inputs, measure, positions)
   claim terminates
 
   decreases (entries_left(inputs, measure, positions), 1)
 
-  if positions.is_empty() { return Extent.uniform(:at_most(0)) }
+  if positions.is_empty() { return Extent.uniform(:at_most(most)) }
 
-  bound = largest_bound(inputs, measure, positions)
-  (fields, records) = input_fields(inputs, measure, positions)
-  extent = Extent { bound, items: Items.input(inputs, measure, positions), fields, records }
+  bound = largest_bound(inputs, measure, positions, most)
+  (fields, records) = input_fields(inputs, measure, positions, most)
+  extent = Extent { bound, items: Items.input(inputs, measure, positions, most), fields, records }
 
   // Each kind of route is covered by one of those three.
   prove every route: Route, suspect: Bound {
     agrees(
       extent.rank(inputs, measure, route, suspect),
-      inputs_rank(inputs, measure, positions, route, suspect),
+      max(most, inputs_rank(inputs, measure, positions, route, suspect)),
     )
   } by {
     if route is :inside(:field(field), rest) {
       prove agrees(
         extent.rank(inputs, measure, :inside(:field(field), rest), suspect),
-        inputs_rank(inputs, measure, positions, :inside(:field(field), rest), suspect),
+        max(most, inputs_rank(inputs, measure, positions, :inside(:field(field), rest), suspect)),
       )
     } else if route is :inside(:item, rest) {
       prove agrees(
         extent.items.rank(inputs, measure, rest, suspect),
-        inputs_rank(inputs, measure, positions, :inside(:item, rest), suspect),
+        max(most, inputs_rank(inputs, measure, positions, :inside(:item, rest), suspect)),
       )
     }
   }
@@ -190,40 +198,61 @@ spec fn entries_left(inputs: Inputs, measure: Measure, positions: [Int]) -> Int 
   }
 }
 
-fn largest_bound(inputs: Inputs, measure: Measure, positions: [Int]) -> Bound {
+fn largest_bound(inputs: Inputs, measure: Measure, positions: [Int], most: Count) -> Bound {
   claim every suspect: Bound {
-    agrees(rank(result, suspect), inputs_rank(inputs, measure, positions, :here, suspect))
+    agrees(
+      rank(result, suspect),
+      max(most, inputs_rank(inputs, measure, positions, :here, suspect)),
+    )
   }
 
-  var bound: Bound = :at_most(0)
+  var bound: Bound = :at_most(most)
   for i, at in positions {
     invariant every suspect: Bound {
-      agrees(rank(bound, suspect), inputs_rank(inputs, measure, positions[..i], :here, suspect))
+      agrees(
+        rank(bound, suspect),
+        max(most, inputs_rank(inputs, measure, positions[..i], :here, suspect)),
+      )
     }
 
-    bound = bound.larger(inputs.bound(measure, at))
+    next = inputs.bound(measure, at)
+
+    // Nothing is larger, and stopping saves copying the other inputs' names.
+    if next.exceeds(:too_large) { return next }
+    bound = bound.larger(next)
   }
 
   bound
 }
 
 // Returns what covers the fields of the inputs that declare none, and the positions of the others.
-fn input_fields(inputs: Inputs, measure: Measure, positions: [Int]) -> (Rest, Set<Int>) {
+fn input_fields(
+  inputs: Inputs,
+  measure: Measure,
+  positions: [Int],
+  at_least: Count,
+) -> (Rest, Set<Int>) {
   claim every field: Text, route: Route, suspect: Bound {
     agrees(
       max(
         result.0.rank(:field(field), route, suspect),
         records_rank(result.1, inputs, measure, :inside(:field(field), route), suspect),
       ),
-      inputs_rank(inputs, measure, positions, :inside(:field(field), route), suspect),
+      max(
+        at_least,
+        inputs_rank(inputs, measure, positions, :inside(:field(field), route), suspect),
+      ),
     )
   }
 
-  var most: Count = 0, records = List<Int>()
+  var most = at_least, records = List<Int>()
   for i, at in positions {
     invariant every field: Text, route: Route, suspect: Bound {
       max(most, inputs_rank(inputs, measure, records, :inside(:field(field), route), suspect))
-        == inputs_rank(inputs, measure, positions[..i], :inside(:field(field), route), suspect)
+        == max(
+          at_least,
+          inputs_rank(inputs, measure, positions[..i], :inside(:field(field), route), suspect),
+        )
     }
 
     entry = inputs.limits(measure).entry(at)
@@ -242,24 +271,27 @@ fn input_fields(inputs: Inputs, measure: Measure, positions: [Int]) -> (Rest, Se
   (:all(:at_most(most)), Set.of(records))
 }
 
-fn Items.input(inputs: Inputs, measure: Measure, positions: [Int]) -> Items {
+fn Items.input(inputs: Inputs, measure: Measure, positions: [Int], at_least: Count) -> Items {
   claim every route: Route, suspect: Bound {
     agrees(
       result.rank(inputs, measure, route, suspect),
-      inputs_rank(inputs, measure, positions, :inside(:item, route), suspect),
+      max(at_least, inputs_rank(inputs, measure, positions, :inside(:item, route), suspect)),
     )
   }
 
+  claim result.depth(inputs, measure) <= entries_left(inputs, measure, positions)
   claim terminates
   decreases (entries_left(inputs, measure, positions), 0)
 
-  var most: Count = 0, items = List<Int>()
+  var most = at_least, items = List<Int>()
   for i, at in positions {
     invariant items.is_empty()
       or entries_left(inputs, measure, items) < entries_left(inputs, measure, positions)
     invariant every route: Route, suspect: Bound {
-      max(most, inputs_rank(inputs, measure, items, route, suspect))
-        == inputs_rank(inputs, measure, positions[..i], :inside(:item, route), suspect)
+      max(most, inputs_rank(inputs, measure, items, route, suspect)) == max(
+        at_least,
+        inputs_rank(inputs, measure, positions[..i], :inside(:item, route), suspect),
+      )
     }
 
     entry = inputs.limits(measure).entry(at)
@@ -276,10 +308,31 @@ fn Items.input(inputs: Inputs, measure: Measure, positions: [Int]) -> Items {
 
   if items.is_empty() { return :unlisted(:all(:at_most(most))) }
 
+  Items.of_entries(inputs, measure, items, most)
+}
+
+// Each item is any of the inputs at `positions`, or has nothing in it that's over `most`.
+fn Items.of_entries(
+  inputs: Inputs,
+  measure: Measure,
+  take positions: List<Int>,
+  most: Count,
+) -> Items {
+  claim every route: Route, suspect: Bound {
+    agrees(
+      result.rank(inputs, measure, route, suspect),
+      max(most, inputs_rank(inputs, measure, old positions, route, suspect)),
+    )
+  }
+
+  claim result.depth(inputs, measure) <= 1 + entries_left(inputs, measure, old positions)
+  claim terminates
+  decreases (entries_left(inputs, measure, positions), 2)
+
+  if positions.size <= max_declared { return :declared(positions, most) }
+
   // allow(deep-input): it goes as deep as the host's paths, whatever the rule is.
-  :listed(
-    Frozen.of(Extent.input(inputs, measure, items).or_uniform(inputs, measure, :at_most(most)))
-  )
+  :listed(Frozen.of(Extent.input(inputs, measure, positions, most)))
 }
 
 // The value is the input called `name`.
@@ -318,16 +371,29 @@ fn Rest.extent(self, step: Step) -> Extent {
   }
 }
 
-internal fn Extent.item(self) -> Extent {
-  claim every inputs: Inputs, measure: Measure, route: Route, suspect: Bound {
-    result.rank(inputs, measure, route, suspect)
-      == @rank(inputs, measure, :inside(:item, route), suspect)
+fn Items.extent(self, inputs: Inputs, measure: Measure) -> Extent {
+  claim every route: Route, suspect: Bound {
+    agrees(result.rank(inputs, measure, route, suspect), @rank(inputs, measure, route, suspect))
   }
 
-  match @items {
+  claim result.items.depth(inputs, measure) <= max(@depth(inputs, measure) - 1, 0)
+
+  match self {
     :listed(extent) => extent.value
     :unlisted(rest) => rest.extent(:item)
+    :declared(positions, most) => Extent.input(inputs, measure, positions, most)
   }
+}
+
+internal fn Extent.item(self, inputs: Inputs, measure: Measure) -> Extent {
+  claim every route: Route, suspect: Bound {
+    agrees(
+      result.rank(inputs, measure, route, suspect),
+      @rank(inputs, measure, :inside(:item, route), suspect),
+    )
+  }
+
+  @items.extent(inputs, measure)
 }
 
 internal fn Extent.field(self, inputs: Inputs, measure: Measure, name: Str) -> Extent {
@@ -372,7 +438,7 @@ internal fn Extent.field(self, inputs: Inputs, measure: Measure, name: Str) -> E
       == records_rank(@records, inputs, measure, :inside(:field(name), route), suspect)
   }
 
-  Extent.input(inputs, measure, positions).or_uniform(inputs, measure, bound.larger(:at_most(most)))
+  Extent.input(inputs, measure, positions, most).or_uniform(inputs, measure, bound)
 }
 
 // The value may also be one with nothing in it that's over `bound`.
@@ -401,7 +467,7 @@ internal fn Extent.either(take self, inputs: Inputs, measure: Measure, other: Ex
   }
 
   claim terminates
-  decreases (@items.depth() + other.items.depth(), 2)
+  decreases (@items.depth(inputs, measure) + other.items.depth(inputs, measure), 2)
 
   var joined = self
   joined.widen(inputs, measure, other)
@@ -421,7 +487,7 @@ internal fn Extent.widen(edit self, inputs: Inputs, measure: Measure, other: Ext
   }
 
   claim terminates
-  decreases (@items.depth() + other.items.depth(), 1)
+  decreases (@items.depth(inputs, measure) + other.items.depth(inputs, measure), 1)
 
   if other.bound.exceeds(@bound) { @bound = other.bound }
 
@@ -466,29 +532,59 @@ fn Items.widen(edit self, inputs: Inputs, measure: Measure, other: Items) {
     )
   }
 
-  decreases (@depth() + other.depth(), 0)
+  decreases (@depth(inputs, measure) + other.depth(inputs, measure), 0)
 
-  match edit self {
-    :unlisted(a) => match (a, other) {
-      (_, :unlisted(b)) => a.widen(b)
-      // Stopping here keeps an Extent from listing records at each level of a deep list.
-      (:undeclared(_, _), _) => {}
-      (:all(bound), :listed(b)) =>
-        self = :listed(Frozen.of(Extent.uniform(bound).either(inputs, measure, b.value)))
+  match (edit self, other) {
+    (:unlisted(a), :unlisted(b)) => a.widen(b)
+    // Stopping here keeps an Extent from listing records at each level of a deep list.
+    (:unlisted(:undeclared(_, _)), _) => {}
+    (_, :unlisted(:undeclared(_, _))) => self = other
+    (:declared(_, most), :unlisted(:all(:at_most(count)))) => most = max(most, count)
+    (:unlisted(:all(:at_most(count))), :declared(positions, most)) =>
+      self = :declared(positions, max(most, count))
+    (:declared(positions, most), :declared(others, count)) => {
+      add_positions(edit positions, others)
+      most = max(most, count)
+      if positions.size > max_declared { self = Items.of_entries(inputs, measure, positions, most) }
     }
-    :listed(a) => match other {
-      :unlisted(:undeclared(_, _)) => self = other
-      :unlisted(:all(bound)) =>
-        a.edit_value((edit item) => item.widen(inputs, measure, Extent.uniform(bound)))
-      :listed(b) => a.edit_value((edit item) => item.widen(inputs, measure, b.value))
-    }
+    (:listed(a), :listed(b)) => a.edit_value((edit item) => item.widen(inputs, measure, b.value))
+    (:listed(a), _) =>
+      a.edit_value((edit item) => item.widen(inputs, measure, other.extent(inputs, measure)))
+    else => self = :listed(
+      Frozen.of(@extent(inputs, measure).either(inputs, measure, other.extent(inputs, measure)))
+    )
   }
 }
 
-spec fn Items.depth(self) -> Int {
+fn add_positions(edit positions: List<Int>, others: [Int]) {
+  claim every inputs: Inputs, measure: Measure, route: Route, suspect: Bound {
+    inputs_rank(inputs, measure, positions, route, suspect) == max(
+      inputs_rank(inputs, measure, old positions, route, suspect),
+      inputs_rank(inputs, measure, others, route, suspect),
+    )
+  }
+
+  for i, at in others {
+    invariant every inputs: Inputs, measure: Measure, route: Route, suspect: Bound {
+      inputs_rank(inputs, measure, positions, route, suspect) == max(
+        inputs_rank(inputs, measure, old positions, route, suspect),
+        inputs_rank(inputs, measure, others[..i], route, suspect),
+      )
+    }
+
+    positions.push_unique(at)
+  }
+}
+
+// This is only here to show that joins end.
+spec fn Items.depth(self, inputs: Inputs, measure: Measure) -> Int {
   claim result >= 0
 
-  if self is :listed(item) { 1 + item.items.depth() } else { 0 }
+  match self {
+    :listed(item) => 1 + item.items.depth(inputs, measure)
+    :unlisted(_) => 0
+    :declared(positions, _) => 1 + entries_left(inputs, measure, positions)
+  }
 }
 
 fn Rest.widen(edit self, other: Rest) {

@@ -5,7 +5,11 @@ import ./shape { declared }
 fn find(inputs: Inputs, path: Str, measure: Measure = :size) -> Extent {
   var extent = Extent.input(inputs, measure, [0])
   for step in parse_path(path) {
-    extent = if step is :field(name) { extent.field(inputs, measure, name) } else { extent.item() }
+    extent = if step is :field(name) {
+      extent.field(inputs, measure, name)
+    } else {
+      extent.item(inputs, measure)
+    }
   }
 
   extent
@@ -33,15 +37,19 @@ test "a part that one input declares may still be as large as another's limit al
     any = find(inputs, name, :total).either(inputs, :total, any)
   }
 
-  item = any.field(inputs, :total, "l").item()
+  item = any.field(inputs, :total, "l").item(inputs, :total)
   expect item.field(inputs, :total, "x").bound == :at_most(7)
   expect item.field(inputs, :total, "y").bound == :at_most(30)
   expect item.field(inputs, :total, "z").bound == :unbounded_total("a.l[].z")
 }
 
-// How many levels and records an Extent holds, which is what `either` takes time for.
+// How many levels, records and positions an Extent holds, which is what `either` takes time for.
 fn Extent.bulk(self) -> Int {
-  1 + @records.size + if @items is :listed(item) { item.bulk() } else { 0 }
+  1 + @records.size + match @items {
+    :listed(item) => item.bulk()
+    :declared(positions, _) => positions.size
+    :unlisted(_) => 0
+  }
 }
 
 test "an Extent doesn't grow by meeting the same records again, or a list that they swallow" {
@@ -58,4 +66,21 @@ test "an Extent doesn't grow by meeting the same records again, or a list that t
 test "an Extent doesn't list a value that has no declared fields" {
   inputs = declared([("a.x", 1), ("a.y", 2)])
   expect find(inputs, "a.x").either(inputs, :size, find(inputs, "a.y")).bulk() == 1
+}
+
+test "a few declared lists are kept by position, and more by level, with the same bounds" {
+  count = each(1, max_declared, max_declared + 1, 100)
+  var inputs = Inputs.new()
+  for i in 0..count {
+    inputs.set_limit(:size, parse_path("a{i}{"[]".repeat(20)}"), i)
+  }
+
+  var any = find(inputs, "a0")
+  for i in 0..2 * count {
+    any = any.either(inputs, :size, find(inputs, "a{i % count}"))
+  }
+
+  expect any.bulk() == if count <= max_declared { 1 + count } else { 21 }
+  for _ in 0..20 { any = any.item(inputs, :size) }
+  expect any.bound == :at_most(count - 1)
 }

@@ -227,7 +227,7 @@ internal fn Output.shape(self, inputs: Inputs, arguments: [Operand]) -> Shape {
         }
       }
 
-      shape = source.some_items(size)
+      shape = source.some_items(inputs, size)
       prove every plain: Plain, exprs: [Expr], locals: Locals, measure: Measure, route: Route {
         if identical(plain.host.inputs, inputs) and plain.has_operands(arguments, exprs, locals) {
           agrees(

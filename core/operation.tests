@@ -36,7 +36,7 @@ test "a bound that's too large isn't divided back into a small one" {
 test "an output carries the sizes of its items" {
   appended: Output = :list(:sum(:size(0), :constant(1)), :either(:part(0, [:item]), :part(1, [])))
   shape = appended.shape(inputs(), arguments())
-  expect shape.size() == :at_most(11) and shape.item().size() == :at_most(80)
+  expect shape.size() == :at_most(11) and shape.item(inputs()).size() == :at_most(80)
   expect Output.at_most(:size(1))
       .shape(inputs(), arguments())
       .at(inputs(), [:item, :field("x")])

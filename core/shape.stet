@@ -197,8 +197,8 @@ internal fn Shape.total_of_list(self, size: Bound) -> Bound {
 }
 
 // Returns the Shape of a list of at most `size` of this value's items, none repeated.
-internal fn Shape.some_items(self, size: Bound) -> Shape {
-  claim every inputs: Inputs, measure: Measure, route: Route, suspect: Bound {
+internal fn Shape.some_items(self, inputs: Inputs, size: Bound) -> Shape {
+  claim every measure: Measure, route: Route, suspect: Bound {
     agrees(result.rank(inputs, measure, route, suspect), match (route, measure) {
       (:here, :size) => rank(size, suspect)
       (:here, :total) => least(
@@ -210,7 +210,7 @@ internal fn Shape.some_items(self, size: Bound) -> Shape {
     })
   }
 
-  claim every inputs: Inputs, source: Value, value: Value {
+  claim every source: Value, value: Value {
     if @admits(inputs, source)
         and value.is_within(source)
         and value.is_list(value.size)
@@ -221,26 +221,28 @@ internal fn Shape.some_items(self, size: Bound) -> Shape {
     within_is_admitted(inputs, self, value, source)
   }
 
-  item = @item()
+  item = @item(inputs)
   Shape.list(size, item.total_of_list(size).smaller(@total()), item)
 }
 
-internal fn Shape.item(self) -> Shape {
-  claim every inputs: Inputs, measure: Measure, route: Route, suspect: Bound {
-    result.rank(inputs, measure, route, suspect)
-      == @rank(inputs, measure, :inside(:item, route), suspect)
+internal fn Shape.item(self, inputs: Inputs) -> Shape {
+  claim every measure: Measure, route: Route, suspect: Bound {
+    agrees(
+      result.rank(inputs, measure, route, suspect),
+      @rank(inputs, measure, :inside(:item, route), suspect),
+    )
   }
 
-  claim every inputs: Inputs, whole: Value {
+  claim every whole: Value {
     if @admits(inputs, whole) { result.admits_parts(inputs, whole, :item) }
   } by {
     parts_are_admitted(inputs, self, result, whole, :item)
   }
 
   Shape {
-    sizes: @sizes.item(),
-    totals: @totals.item(),
-    magnitudes: @magnitudes.item(),
+    sizes: @sizes.item(inputs, :size),
+    totals: @totals.item(inputs, :total),
+    magnitudes: @magnitudes.item(inputs, :magnitude),
     nesting: max(@nesting - 1, 0),
   }
 }
@@ -293,7 +295,7 @@ internal fn Shape.at(self, inputs: Inputs, path: [Step]) -> Shape {
 
   step = path.first() else return self
   part = match step {
-    :item => @item()
+    :item => @item(inputs)
     :field(name) => @field(inputs, name)
   }
 

@@ -40,6 +40,6 @@ test "either takes the larger limit along each path" {
 test "either of a list and a flat value keeps the larger size at each depth" {
   both = Shape.list(:at_most(2), :too_large, Shape.uniform(:at_most(9)))
     .either(declared([]), Shape.uniform(:at_most(5)))
-  expect both.size() == :at_most(5) and both.item().size() == :at_most(9)
+  expect both.size() == :at_most(5) and both.item(declared([])).size() == :at_most(9)
   expect both.field(declared([]), "other").size() == :at_most(5)
 }

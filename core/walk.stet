@@ -512,9 +512,12 @@ fn walk_loop(
 
   collection = walk(host, scope, source)
   passes = collection.shape.size()
-  spec item = collection.shape.item()
-  pass =
-    walk(host, Frozen.of(:local(name, Operand { shape: collection.shape.item() }, scope)), body)
+  spec item = collection.shape.item(host.inputs)
+  pass = walk(
+    host,
+    Frozen.of(:local(name, Operand { shape: collection.shape.item(host.inputs) }, scope)),
+    body,
+  )
 
   prove every names: Names, run: Run {
     if scope.value.admits(host, names)
@@ -546,7 +549,7 @@ fn walk_loop(
     }
   }
 
-  shape = loop_shape(kind, collection.shape, pass.shape)
+  shape = loop_shape(host.inputs, kind, collection.shape, pass.shape)
   prove every names: Names, run: Run {
     if scope.value.admits(host, names)
         and run.evaluates_loop(kind, source, name, body, host.operations, names) {
@@ -560,8 +563,8 @@ fn walk_loop(
 }
 
 // The Shape of a loop's result, where each pass gives a value that has the Shape `pass`.
-fn loop_shape(kind: Loop, collection: Shape, pass: Shape) -> Shape {
-  claim every inputs: Inputs, source: Value, value: Value {
+fn loop_shape(inputs: Inputs, kind: Loop, collection: Shape, pass: Shape) -> Shape {
+  claim every source: Value, value: Value {
     if collection.admits(inputs, source) and match kind {
       :map => value.size <= source.size and pass.admits_items(inputs, value)
       :filter => value.is_list(source.size) and value.is_within(source)
@@ -572,7 +575,8 @@ fn loop_shape(kind: Loop, collection: Shape, pass: Shape) -> Shape {
   }
 
   claim every plain: Plain, source: Expr, name: Text, body: Expr, locals: Locals, measure: Measure, route: Route {
-    if plain.has_shape(collection, source.node, locals)
+    if identical(plain.host.inputs, inputs)
+        and plain.has_shape(collection, source.node, locals)
         and plain.has_shape(pass, body.node, :item(name, source, locals)) {
       agrees(
         plain.rank(result, measure, route),
@@ -584,7 +588,7 @@ fn loop_shape(kind: Loop, collection: Shape, pass: Shape) -> Shape {
   size = collection.size()
   match kind {
     :map => Shape.list(size, pass.total_of_list(size), pass)
-    :filter => collection.some_items(size)
+    :filter => collection.some_items(inputs, size)
     :any | :all => Shape.scalar(nothing)
   }
 }

@@ -5,7 +5,8 @@ import costlimit { Bound, Budget, Declarations, Limit, estimate, largest_limit, 
 
 data WrongAnswer { rule: Text }
 
-// Two inputs, with a hundred limited fields each, and two sets of a hundred similar records.
+// Two inputs, with a hundred limited fields each, two sets of a hundred similar records, and
+// an input with a limit 120 lists inside it.
 fn wide_host() -> Declarations {
   var host = Declarations.new()
   for input in ["a", "b"] {
@@ -20,7 +21,9 @@ fn wide_host() -> Declarations {
   }
 
   for i in 0..100 { host.input_magnitude("counted{i}.n", i) }
+  host.input_total("deep{"[]".repeat(120)}", 5)
 
+  host.operation("item", 1, :constant(0), :part(0, [:item]))
   host.operation("take", 2, :constant(0), :some_of(0, :magnitude(1)))
   host.operation("range", 1, :magnitude(0), :list(:magnitude(0), :number(:magnitude(0))))
   host.operation("drop", 2, :constant(0), :some_of(0, :difference(:size(0), :magnitude(1))))
@@ -70,11 +73,17 @@ fn main() {
   )
   check("wide shapes, joined often", "[{"a,b,".repeat(250_000)}]", :at_most(500_001))
 
-  // These two are the slowest for their length.
+  // These three are the slowest for their length.
   check(
     "deep lists, joined often",
     "let x = {"[".repeat(63)}a{"]".repeat(63)} in [{"x,".repeat(500_000)}]",
     :at_most(500_066),
+  )
+  levels = List.filled_by(9, i => "deep{".item()".repeat(i)}")
+  check(
+    "many levels of a deep path, joined often",
+    "let x = {levels[1..].join("+")} in [{"x,deep,".repeat(140_000)}]",
+    :at_most(280_053),
   )
   any_record = List.filled_by(100, i => "record{i}").join("+")
   check(
