@@ -97,20 +97,23 @@ That prints `200,502 steps, mostly in contains` and `it would pass with 24 order
 | `:either(a, b)` | One of two outputs |
 
 ### Operations on numbers
-These are from the demo. With them, `events.take(10).all(e => true)` costs 34 though `events` has no limit, and `range(2 * 3 + 1)` has size 7.
+These are from the demo, where arithmetic is exact, and **a number with more than 38 digits, counting both sides of the point, is an error.** With them, `events.take(10).all(e => true)` costs 34 though `events` has no limit, and `range(2 * 3 + 1)` has size 7.
 
 ```stet
 host.operation("take", 2, :min(:size(0), :magnitude(1)), :some_of(0, :magnitude(1)))
 host.operation("range", 1, :magnitude(0), :list(:magnitude(0), :number(:magnitude(0))))
 host.operation("size", 1, :constant(1), :number(:size(0)))
+
+// These costs are constant only because a number with more than 38 digits is an error.
 host.operation("+", 2, :constant(1), :number(:sum(:magnitude(0), :magnitude(1))))
 host.operation("-", 2, :constant(1), :number(:sum(:magnitude(0), :magnitude(1))))
 host.operation("*", 2, :constant(1), :number(:product(:magnitude(0), :magnitude(1))))
 ```
 **Any of these would make such declarations dishonest,** and then no bound that follows from them holds.
+- **Exact numbers with no cap on their digits.** A constant cost is dishonest without such a cap, for a comparison as well as for arithmetic. A rule of 694 bytes that squares 3 forty times costs 203, though its exact result wouldn't fit in memory. No formula can count digits: starting from 0.3, they double at each step while the magnitude stays at 1. So your evaluator has to enforce the cap, on inputs, written numbers and every result.
 - **A negative count that means "all but".** If `xs.take(-1)` gives all but one item, it gives many for a magnitude of 1. Make that an error.
 - **A text read as a number.** `"1000"` has magnitude 0, so `range("1000")` and `"1000" + 1` have to be errors. So does counting `true` as 1. Declare a conversion as `:scalar`, or enforce a cap on it and declare that.
-- **Rounding upward.** A float may round a large sum, product or written number up past its exact bound, and rounding to the next ten does that to a small one. Use exact arithmetic, or allow for the rounding in your formulas.
+- **Rounding upward.** A float may round a large sum, product or written number up past its exact bound, and rounding to the next ten does that to a small one. Use exact arithmetic with a cap on its digits, or allow for the rounding in your formulas.
 - **An infinity.** It's over every bound, so an overflow or a division by 0 has to be an error wherever you declare a `:number`, and an input with a magnitude limit can't be one.
 - **A minimum of two numbers.** It may have the larger magnitude, as the minimum of -9 and 2 does. Declare it with `:max(:magnitude(0), :magnitude(1))`, and not with `:min`.
 - **A number in place of an error.** If `xs[i]` gives -1 for a missing item, that isn't a `:part` of `xs`. Add it with `:either`.
@@ -138,7 +141,7 @@ The second formula is worked out from those, and from its constants. Where it ha
 **These would make such declarations dishonest too.**
 - **A negative start.** `range(-5, 5)` would have ten numbers, though 5 less 5 is 0. Make it an error. For the same reason, don't declare the operator `-` with a difference, since `2 - 5` has magnitude 3.
 - **A fraction.** A magnitude is rounded up, so `orders.drop(2.5)` is taken to drop three. If it drops two, it leaves one too many. Make that an error.
-- **A written number that you round down or can't hold.** Your declaration has to hold for the number as it's written, even if you never evaluate it. A float can't tell 9007199254740993 from the number before it. Use exact numbers, or make the call an error, and don't carry on with 0.
+- **A written number that you round down or can't hold.** Your declaration has to hold for the number as it's written, even if you never evaluate it. A float can't tell 9007199254740993 from the number before it. Hold it exactly or make the call an error, as you would past your cap on digits, and don't carry on with 0.
 
 ## Answers
 `estimate` returns an `Estimate`, or fails with a `RuleError` if the rule uses a name or an operation that you haven't declared, or nests too deeply.

@@ -29,10 +29,13 @@ pub fn shop() -> Declarations {
   host.input("page")
   host.input_magnitude("page.size", 50)
 
-  // These only take numbers and booleans, so they cost the same whatever they're given.
+  // In this shop, a number with more than 38 digits, counting both sides of the point, is an error.
+  // These only take such numbers and booleans, so they cost the same whatever they're given.
   for name in ["<", ">", "&&", "||"] { host.operation(name, 2, :constant(1), :scalar) }
 
-  // The shop's arithmetic is exact. Either number may be negative, so `-` is bounded as `+` is.
+  // The shop's arithmetic is exact, so a constant cost is only honest because a result with more
+  // than 38 digits is an error too. Otherwise each `x * x` could double the digits, and no formula
+  // counts those. Either number may be negative, so `-` is bounded as `+` is.
   for name in ["+", "-"] {
     host.operation(name, 2, :constant(1), :number(:sum(:magnitude(0), :magnitude(1))))
   }

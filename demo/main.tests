@@ -43,3 +43,8 @@ test "a drop, a slice and a range between two numbers count only what's left" {
   expect printed("events.slice(90, 93)").has("Cost: 5. Result size: 3.")
   expect printed("orders.drop(page.size)").has("Cost: 5. Result size: 100.")
 }
+
+test "squaring costs the same each time, so only the shop's cap on digits can stop it" {
+  lines = printed("let x = {each("3", "0.3")} in {"let x = x * x in ".repeat(40)}x")
+  expect lines.has("Cost: 203. Result size: 0.") and lines.last() == "It's within budget."
+}
