@@ -48,3 +48,41 @@ test "squaring costs the same each time, so only the shop's cap on digits can st
   lines = printed("let x = {each("3", "0.3")} in {"let x = x * x in ".repeat(40)}x")
   expect lines.has("Cost: 203. Result size: 0.") and lines.last() == "It's within budget."
 }
+
+fn cost(host: Declarations, rule: Str) -> Bound { estimate(host, parse(rule)).cost }
+
+// What a call's failure says, if it fails.
+fn refusal<E: Shown>(call: fn() fails E) -> Text? {
+  call() catch e { return "{e}" }
+  none
+}
+
+fn is_both(path: Str) -> Text {
+  "{path} can't be both a promised list and a record with a declared field"
+}
+
+test "a total limit that a mistaken rule asks for can't make an order a list" {
+  var host = shop()
+  mistaken = "orders.all(o => o.take(1) == o.take(1))"
+  expect cost(host, mistaken) == :unbounded_total("orders[][]")
+  expect refusal(() => host.input_total("orders[][]", 0)) == is_both("orders[]")
+  expect refusal(() => {
+    _ = largest_limit(host, parse(mistaken), "orders[][]", budget, :total)
+  }) == is_both("orders[]")
+
+  expect cost(host, "orders == orders") == :unbounded_total("orders[]")
+
+  // This is what README.md says to do instead.
+  host.input_total("orders[]", 2_000)
+  expect cost(host, "orders == orders") == :at_most(200_103)
+  expect cost(host, mistaken) is :at_most(_)
+}
+
+test "a promised list can't be given a field, nor a record be promised to be a list" {
+  var host = shop()
+  expect refusal(() => host.input("orders.count", each(none, some(5)))) == is_both("orders")
+  expect refusal(() => host.input_total("orders.count", 5)) == is_both("orders")
+  expect refusal(() => host.input_magnitude("orders.count", 5)) == is_both("orders")
+  expect refusal(() => host.input_total("page[]", 5)) == is_both("page")
+  expect host.input("orders[][]", 5) succeeds
+}
