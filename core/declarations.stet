@@ -10,6 +10,8 @@ import ./value { Value }
 internal type Operations = Map<(Text, Size), Operation>
 
 pub type Declarations { internal readonly inputs: Inputs, internal readonly operations: Operations }
+  // A promised list has no fields, so its total would leave out any that the host has declared.
+  claim every path: [Step] { not (@inputs.is_list(path) and @inputs.is_record(path)) }
 
 // An operation's declaration mentions an argument that it doesn't have.
 pub data NoSuchArgument { operation: Text, argument: Int }

@@ -33,6 +33,11 @@ internal fn Inputs.has(self, name: Str) -> Bool {
 // A total limit on a path that goes through "[]" promises a list there.
 internal spec fn Inputs.is_list(self, path: [Step]) -> Bool { @totals.entries.has(path + [:item]) }
 
+// A declaration of any kind declares each field that it ends at or goes through.
+internal spec fn Inputs.is_record(self, path: [Step]) -> Bool {
+  any measure: Measure, name: Text { @limits(measure).entries.has(path + [:field(name)]) }
+}
+
 // What the limits mean: whether a value at `path`, and everything inside it, is within them.
 internal spec fn Inputs.admits(self, path: [Step], value: Value) -> Bool {
   (if @sizes.limit(path) is some(most) { value.size <= most } else { true })
