@@ -20,6 +20,8 @@ The owner has settled these:
 7. No tree that `parse` gives me is more than 500 deep.
 8. A difference is never below 0.
 9. A host that declares no difference gets the answers that it got before there were any, at about the same speed.
+10. No path is ever both a promised list and a record with a declared field.
+11. A declaration that's refused changes nothing.
 
 ## Other rules
 - An unbounded verdict names one input, from the first counted part of the breakdown whose own cost is unbounded. Others may show only once that one has a limit. If a value may come from several inputs with no limit, or a `:min` compares two, the verdict names one of them.
@@ -29,15 +31,16 @@ The owner has settled these:
 - A literal holds nothing, so an item or a field that a rule takes from one has a total of 0. Its magnitude is 0 too, and so is that of a part of a `:scalar`, `:number` or `:text` output.
 - An error, or the null that stands for a missing field or item, isn't a number, and has magnitude 0.
 - A list that a rule builds counts toward the 64 levels even where a branch or an operation may give an input in its place. So no limit has a say in whether a rule is refused.
-- A name in a verdict that's been cut short ends in " …".
+- A name in a verdict that's been cut short ends in " …". `ListWithFields` spells its path as a verdict would, and cuts it short in the same way.
+- A search for a limit that would be refused fails even if the rule doesn't need that limit, and before the rule is looked at.
 - A bound that's `:too_large` stays so when it's divided, its logarithm is taken, or anything is taken from it. Only multiplying by 0, or a `:min` with a number, brings it back.
 - An unbounded amount keeps its verdict whatever is taken from it. No verdict asks for a limit on what's only taken off.
 - In working out what's taken off, a sum or a product that passes 2^63 - 1 counts as that, and isn't `:too_large`.
 - A name or an operation that isn't declared is refused even where it could never run. An undeclared field isn't refused, and has no limit.
 - `parse` also counts a pair of round brackets as a level while it's open, so 500 of them around a value are refused, though they add nothing to the tree.
 - A local hides an input or an outer local of the same name.
-- Declaring a path's size limit, its total limit, its magnitude limit, or an operation's name and arity, a second time replaces the first. A total or a magnitude limit can't be taken away, and nor can the promise of a list.
+- Declaring a path's size limit, its total limit, its magnitude limit, or an operation's name and arity, a second time replaces the first. A total or a magnitude limit can't be taken away, and nor can the promise of a list or a declared field.
 - A quoted field in a path has the same escapes as a text in a rule. A verdict quotes a field only where it has to.
 - If costs tie, the first side of a branch is the one that's counted, and the first node is the one that's blamed.
-- `largest_limit` takes any path that starts with a declared input, and may answer with more than its present limit. It varies a size limit unless it's told otherwise.
+- `largest_limit` takes any path that starts with a declared input and could be given that limit, and may answer with more than its present limit. It varies a size limit unless it's told otherwise.
 - A total limit that `largest_limit` offers counts on the lists that declaring it would promise, and `:not_needed` only on those that are already promised. So if the promise alone makes a rule fit, the answer is the largest Int.

@@ -73,6 +73,8 @@ That prints `200,502 steps, mostly in contains` and `it would pass with 24 order
 
 `host.input_magnitude(path, limit)` limits the magnitude of the numbers along a path, such as `orders[].count`, and says that the input exists. It covers that path alone, and promises no list. No kind of limit stands in for another. An unlimited magnitude is harmless until a cost or a size depends on it.
 
+**No path can be both a promised list and a record with a declared field.** A field is declared once a declaration of any kind, even with no limit, ends at it or goes through it. Whichever comes second fails with `ListWithFields`, and changes nothing. That error names the path, or the shortest if there are several. So with `orders[].address` declared, a total limit on `orders[][]` is refused, and the error names `orders[]`.
+
 `host.operation(name, arity, cost, output)` declares an operation. The declaration has to hold for any arguments that a rule could pass, so an `==` that compares whole values costs `:min(:total(0), :total(1))`, and not a constant. Arguments are numbered from 0, and a path inside one is a list of steps, such as `[:item, :field("name")]`.
 
 | A `Formula` | Is |
@@ -145,12 +147,14 @@ The second formula is worked out from those, and from its constants. Where it ha
 
 ## Answers
 `estimate` returns an `Estimate`, or fails with a `RuleError` if the rule uses a name or an operation that you haven't declared, or nests too deeply.
-- `cost` is a `Bound`: `:at_most(n)`, `:too_large` if the arithmetic passed 2^63 - 1 or an operation promised no bound, `:unbounded("events")`, which names an input that needs a size limit, or `:unbounded_total("events")` or `:unbounded_magnitude("page.count")`, which name one that needs a limit of that kind. You can pass the name to `largest_limit`, or to `host.input`, `host.input_total` or `host.input_magnitude`, unless it was over 256 bytes and has been cut short, when they fail with `BadPath`.
+- `cost` is a `Bound`: `:at_most(n)`, `:too_large` if the arithmetic passed 2^63 - 1 or an operation promised no bound, `:unbounded("events")`, which names an input that needs a size limit, or `:unbounded_total("events")` or `:unbounded_magnitude("page.count")`, which name one that needs a limit of that kind. You can pass the name to `largest_limit`, or to `host.input`, `host.input_total` or `host.input_magnitude`, unless it was over 256 bytes and has been cut short, when they fail with `BadPath`. They may also fail with `ListWithFields`, as described below.
 - `output.size` bounds the result's size, and `output.at([:item]).size` that of its items. `output.total` bounds its total, and `output.magnitude` its magnitude.
 - `breakdown` has a `Part` for each node, with its place in the text, how often it runs, its cost with and without the nodes inside it, and its size. `costliest` is the one whose own cost is highest, leaving out the cheaper side of each branch. All costs that are `:too_large` tie, and so do all that are `:unbounded`.
 - `fits(budget)` says whether the rule passes. A `Budget` has a `cost`, and may have an `output_size`, which limits `output.size` and nothing inside the result. So `[events]` has size 1, however long `events` is. To limit the whole result, give it an `output_total`.
 
-`largest_limit(host, rule, path, budget)` varies a size limit. To vary another kind, add `:total` or `:magnitude` as a last argument. The path's other limits stay as they are. It returns `:up_to(n)`, `:not_needed` if the rule passes without that limit, given the lists that you've already promised, or `:impossible` if even 0 wouldn't pass.
+`largest_limit(host, rule, path, budget)` varies a size limit. To vary another kind, add `:total` or `:magnitude` as a last argument. The path's other limits stay as they are. It returns `:up_to(n)`, `:not_needed` if the rule passes without that limit, given the lists that you've already promised, or `:impossible` if even 0 wouldn't pass. It fails with `ListWithFields` if declaring that limit would.
+
+**A verdict may ask for a limit that's refused.** That's when a rule treats one of your records as a list, or reads a field of a promised list. Such a rule is probably mistaken, but `estimate` doesn't refuse it. It stays unbounded, so turn it down, and show its author the path in the error. If you want to allow it, and it needs a total limit, put one on the error's path, which covers everything inside. So where a verdict asks for one on `orders[][]`, limit the total of `orders[]`. Nothing can stand in for a size or a magnitude limit, so then the rule has to change.
 
 A rule may nest 500 deep, where each operator in a chain is a level, and may build lists that nest 64 deep. `parse` refuses a rule that's over 500 deep. If you build a tree yourself, call `estimate` before any code of yours recurses over it.
 
@@ -172,6 +176,7 @@ These are about calls that return an answer. They start from a rule's tree and a
 - **The bound is no higher than this page's rules make it.** The cost, and the result's sizes, totals and magnitudes, are exactly those of core/plain.stet, which writes those rules out plainly. A real evaluation may still cost much less.
 - **An unbounded verdict names the right input.** The cost is unbounded just when those rules work it out from an input with no limit, as when a rule is a loop over one. The verdict names such an input, and the kind of limit that it lacks. Nor does the verdict on `output.size`, `output.total` or `output.magnitude` ask for a limit that you've declared. Which of several inputs is named, and how its path is spelled, are only tested.
 - **The offered limit passes, and no larger one does,** whichever kind you asked about. After `:up_to(n)`, the rule fits if you declare n or less, and doesn't with more or with no limit. It fits with any limit after `:not_needed`, and never after `:impossible`. That a limit other than n doesn't get the rule refused is only tested. If you enforce n, any lists that it promises and your other limits, no evaluation goes over the budget.
+- **No path is both a promised list and a record with a declared field.** A declaration is refused for that just when it would make one so, and a refused declaration changes nothing. A search gives no answer for a limit that would be refused. Which path the error names, and that no other search is refused so, are only tested.
 - **The breakdown adds up.** The own costs of its counted parts add up to the bound, even one that's too large or unbounded. `costliest` is one of those parts, and none has a higher own cost.
 
 No tree that `parse` returns is over 500 deep. `parse`, `estimate` and `largest_limit` are also proved to end, though not to end soon, or without a panic.
@@ -187,7 +192,7 @@ Random rules are run by a plain interpreter that counts its steps, and there are
 - What that interpreter does is an evaluation as the proof defines one, for each kind of node, with loops that stop early, and with an error at any step.
 - Each part's own figures: its runs and own cost cover the real ones, and its total follows from its children's, on the cheaper side of a branch too. Sizes, labels and ties have examples.
 - No verdict in the breakdown, or on a value inside the result, asks for a limit that you've declared.
-- Limiting each input that a verdict names in full ends in a number or `:too_large`, whichever kinds it asks for. In rules that use no magnitudes, each of those limits was needed, unless a `:min` or a total limit let another do instead.
+- Limiting each input that a verdict names in full ends in a number or `:too_large`, whichever kinds it asks for, or in a refusal to limit the size or magnitude of a promised list's field. A total limit that's refused is put on the error's path instead. In rules that use no magnitudes, each of those limits was needed, unless a `:min` or a total limit let another do instead.
 - A total limit changes no part's size, nor the input that a size's verdict names, unless an operation's output is sized by a `:total`.
 - A magnitude limit changes no cost, size or total, unless an operation names a magnitude.
 - Which rules are refused, and that changing a limit doesn't get a rule refused.

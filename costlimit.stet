@@ -44,6 +44,7 @@ pub type ParseError = scan.ParseError
 pub type RuleError = walk.RuleError
 pub type BadPath = path.BadPath
 pub type NoSuchInput = limit.NoSuchInput
+pub type ListWithFields = declarations.ListWithFields
 pub type NoSuchArgument = declarations.NoSuchArgument
 
 // Reads a rule. The host should evaluate this same tree, since that's what gets bounded.
@@ -62,14 +63,15 @@ pub fn estimate(host: Declarations, rule: Expr) -> Estimate fails RuleError {
 
 // Finds the largest limit on an input, such as "orders[].items", with which the rule fits the
 // budget, if the other declarations stay as they are. That may be above its present limit.
-// `measure` says which of the input's limits to vary.
+// `measure` says which of the input's limits to vary. It's refused if declaring that limit would
+// be.
 pub fn largest_limit(
   host: Declarations,
   rule: Expr,
   input: Str,
   budget: Budget,
   measure: Measure = :size,
-) -> Limit fails BadPath | NoSuchInput | RuleError {
+) -> Limit fails BadPath | ListWithFields | NoSuchInput | RuleError {
   claim terminates
 
   limit.largest_limit(host, rule, input, budget, measure)

@@ -3,7 +3,7 @@
 import ./bound { Count, Measure }
 import ./inputs { Inputs, is_changed, keeps_to, still_admitted }
 import ./operation { Formula, Operation, Output }
-import ./path { BadPath, Step, parse_path }
+import ./path { BadPath, Step, parse_path, path_name }
 import ./value { Value }
 
 // The key is a name and an arity.
@@ -22,6 +22,15 @@ pub NoSuchArgument is Shown {
   }
 }
 
+// A declaration would make this path both a promised list and a record with a declared field.
+pub data ListWithFields { path: Text }
+
+pub ListWithFields is Shown {
+  fn text(self) -> Text {
+    "{@path} can't be both a promised list and a record with a declared field"
+  }
+}
+
 // Whether the declarations are honest about these inputs.
 internal spec fn Declarations.admits(self, inputs: Value) -> Bool { @inputs.admits([], inputs) }
 
@@ -33,8 +42,18 @@ pub fn Declarations.new() -> Declarations {
 
 // Declares the largest size of the values at a path, such as "orders" or "orders[].items". With no
 // limit, it only says that the input exists. It replaces any earlier size limit on that same path.
-pub fn Declarations.input(edit self, path: Str, limit: Count? = none) fails BadPath {
-  claim if parse_path(path) returns steps { succeeds and @declares(old self, :size, steps, limit) }
+// It's refused if the path goes through a field of a promised list.
+pub fn Declarations.input(edit self, path: Str, limit: Count? = none)
+    fails BadPath | ListWithFields {
+  claim if parse_path(path) returns steps {
+    if (old self).conflicts_with(:size, steps) {
+      fails
+    } else {
+      succeeds and @declares(old self, :size, steps, limit)
+    }
+  }
+
+  claim if fails { identical(self, old self) }
   claim identical(@operations, old @operations)
 
   @set_limit(:size, parse_path(path), limit)
@@ -42,9 +61,18 @@ pub fn Declarations.input(edit self, path: Str, limit: Count? = none) fails BadP
 
 // Declares the largest total of the values at a path: a value's size, plus the totals of its items
 // and fields. Wherever the path goes through "[]", this promises a list that has no fields. It says
-// that the input exists, and replaces any earlier total limit on that same path.
-pub fn Declarations.input_total(edit self, path: Str, limit: Count) fails BadPath {
-  claim if parse_path(path) returns steps { succeeds and @declares(old self, :total, steps, limit) }
+// that the input exists, and replaces any earlier total limit on that same path. It's refused if
+// the path goes through a field of a promised list, or the items of a record with a declared field.
+pub fn Declarations.input_total(edit self, path: Str, limit: Count) fails BadPath | ListWithFields {
+  claim if parse_path(path) returns steps {
+    if (old self).conflicts_with(:total, steps) {
+      fails
+    } else {
+      succeeds and @declares(old self, :total, steps, limit)
+    }
+  }
+
+  claim if fails { identical(self, old self) }
   claim identical(@operations, old @operations)
 
   @set_limit(:total, parse_path(path), limit)
@@ -52,12 +80,19 @@ pub fn Declarations.input_total(edit self, path: Str, limit: Count) fails BadPat
 
 // Declares the largest magnitude of the numbers at a path: their distance from 0, rounded up. It
 // covers nothing inside them, and promises no list. It says that the input exists, and replaces any
-// earlier magnitude limit on that same path.
-pub fn Declarations.input_magnitude(edit self, path: Str, limit: Count) fails BadPath {
+// earlier magnitude limit on that same path. It's refused if the path goes through a field of a
+// promised list.
+pub fn Declarations.input_magnitude(edit self, path: Str, limit: Count)
+    fails BadPath | ListWithFields {
   claim if parse_path(path) returns steps {
-    succeeds and @declares(old self, :magnitude, steps, limit)
+    if (old self).conflicts_with(:magnitude, steps) {
+      fails
+    } else {
+      succeeds and @declares(old self, :magnitude, steps, limit)
+    }
   }
 
+  claim if fails { identical(self, old self) }
   claim identical(@operations, old @operations)
 
   @set_limit(:magnitude, parse_path(path), limit)
@@ -77,6 +112,11 @@ spec fn Declarations.declares(
   }
 }
 
+// Whether a limit would make some path both a promised list and a record with a declared field.
+internal spec fn Declarations.conflicts_with(self, measure: Measure, path: [Step]) -> Bool {
+  any length in 0..path.size { @inputs.would_be_both(measure, path, path[..length]) }
+}
+
 // Whether these are the `earlier` declarations, with `limit` at `path`.
 internal spec fn Declarations.differs_only_at(
   self,
@@ -89,14 +129,27 @@ internal spec fn Declarations.differs_only_at(
     and is_changed(earlier.inputs, @inputs, measure, path, limit)
 }
 
-internal fn Declarations.set_limit(edit self, measure: Measure, path: [Step], limit: Count?) {
-  claim @differs_only_at(old self, measure, path, limit)
+// Having no total limit is refused wherever having one would be, so that a search is refused at its
+// first try.
+internal fn Declarations.set_limit(edit self, measure: Measure, path: [Step], limit: Count?)
+    fails ListWithFields {
+  claim fails == (old self).conflicts_with(measure, path)
+  claim if fails {
+    identical(self, old self)
+  } else {
+    @differs_only_at(old self, measure, path, limit)
+  }
+
   claim every inputs: Value {
     if (old self).admits(inputs) and keeps_to(inputs, measure, path, limit) { @admits(inputs) }
   } by {
-    if (old self).admits(inputs) and keeps_to(inputs, measure, path, limit) {
+    if succeeds and (old self).admits(inputs) and keeps_to(inputs, measure, path, limit) {
       still_admitted(old @inputs, @inputs, measure, [], path, limit, inputs)
     }
+  }
+
+  if @inputs.find_conflict(measure, path) is some(length) {
+    fail ListWithFields { path: path_name(path[..length]) }
   }
 
   @inputs.set_limit(measure, path, limit)

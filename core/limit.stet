@@ -1,7 +1,7 @@
 // Searches for the largest limit on an input that lets a rule pass.
 
 import ./bound { Count, Measure }
-import ./declarations { Declarations }
+import ./declarations { Declarations, ListWithFields }
 import ./estimate { Budget, estimate }
 import ./evaluation { Run }
 import ./expr { Expr }
@@ -40,7 +40,7 @@ pub fn largest_limit(
   input: Str,
   budget: Budget,
   measure: Measure,
-) -> Limit fails BadPath | NoSuchInput | RuleError {
+) -> Limit fails BadPath | ListWithFields | NoSuchInput | RuleError {
   // A host that enforces the limit that it's offered never runs over its budget.
   claim if succeeds and result is :up_to(most) and parse_path(input) returns path {
     is_safe(host, rule, measure, path, most, budget)
@@ -61,6 +61,9 @@ pub fn largest_limit(
       and fits_with(host, rule, measure, input, most, budget) returns fits {
     fits == some(true)
   }
+
+  // A host is never given an answer about a limit that it couldn't declare.
+  claim if succeeds and parse_path(input) returns path { not host.conflicts_with(measure, path) }
 
   path = parse_path(input)
   if not (path[0] is :field(name) and host.inputs.has(name)) { fail NoSuchInput { path: input } }
@@ -120,6 +123,8 @@ fn search(host: Declarations, rule: Expr, measure: Measure, path: [Step], budget
     }
   }
 
+  claim if succeeds { not host.conflicts_with(measure, path) }
+
   if passes(host, rule, measure, path, none, budget) { return :not_needed }
   if not passes(host, rule, measure, path, 0, budget) { return :impossible }
 
@@ -162,6 +167,7 @@ fn passes(
   claim if succeeds and result { is_safe(host, rule, measure, path, limit, budget) }
 
   claim if succeeds { is_accepted(host, rule, measure, path, limit) }
+  claim if succeeds { not host.conflicts_with(measure, path) }
 
   // If this limit passes then so does any lower one, and if it doesn't then nor does a higher one.
   claim if succeeds {
@@ -253,7 +259,7 @@ spec fn is_accepted(
   path: [Step],
   limit: Count?,
 ) -> Bool {
-  walk_rule(host.with_limit(measure, path, limit), rule) succeeds
+  host.with_limit(measure, path, limit) returns changed and walk_rule(changed, rule) succeeds
 }
 
 spec fn is_safe(

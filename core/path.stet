@@ -74,6 +74,13 @@ internal fn extend_path(path: Str, step: Step) -> Text {
   "{extended.first_bytes(longest_reported_path)}{cut_short}"
 }
 
+// Writes a path as a verdict would.
+internal fn path_name(path: [Step]) -> Text {
+  var name = ""
+  for step in path { name = extend_path(name, step) }
+  name
+}
+
 // How a verdict writes a path.
 internal spec fn name_of(path: [Step]) -> Text {
   last = path.last() else return ""

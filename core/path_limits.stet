@@ -79,6 +79,24 @@ internal fn PathLimits.find(self, name: Str) -> Int? {
   @entry(0).fields.get(name)
 }
 
+internal fn PathLimits.has_items(self, path: [Step]) -> Bool {
+  claim result == @entries.has(path + [:item])
+
+  proof one_step_on(self, path, :item)
+  @entries.get(path) is some(entry) and entry.item is not none
+}
+
+internal fn PathLimits.has_fields(self, path: [Step]) -> Bool {
+  claim result == any name: Text { @entries.has(path + [:field(name)]) }
+
+  entry = @entries.get(path) else return false
+  prove every name, part in entry.fields {
+    entry.part(:field(name)) == part and @entries.has(path + [:field(name)])
+  }
+
+  not entry.fields.is_empty()
+}
+
 // Returns the positions of the entries that are one step inside an entry.
 internal fn PathLimits.parts(self, at: Int) -> List<Int> {
   proved require 0 <= at < @entries.size

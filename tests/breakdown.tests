@@ -79,7 +79,9 @@ test "each part's figures follow from its children's, on either side of a branch
   for _ in 0..100 {
     match estimate(host, rule).cost {
       :unbounded(input) => host.input(input, rng.below(5))
-      :unbounded_total(input) => host.input_total(input, rng.below(5))
+      // A limit on the whole input covers that path, and promises no list, so none is refused.
+      :unbounded_total(path) =>
+        host.input_total(if path.starts_with("rows") { "rows" } else { "grid" }, rng.below(5))
       :unbounded_magnitude(input) => host.input_magnitude(input, rng.below(5))
       :at_most(_) | :too_large => break
     }

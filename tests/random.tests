@@ -1,4 +1,6 @@
-import costlimit { Bound, Budget, Measure, Shape, estimate, largest_limit, parse }
+import costlimit {
+  Bound, Budget, Declarations, ListWithFields, Measure, Shape, estimate, largest_limit, parse,
+}
 import random { Rng }
 import ./model {
   Meter, Value, declare, evaluate, number_paths, paths, random_counting_rule, random_inputs,
@@ -83,6 +85,29 @@ test "the counted parts add up to the bound, or lead to an input with no limit" 
   }
 }
 
+// Declares the total limit that a verdict asks for, or if that's refused, the one that README.md
+// says to. Returns the path that got it.
+fn limit_total(edit host: Declarations, path: Str) -> Text {
+  host.input_total(path, 9) catch ListWithFields(refusal) {
+    host.input_total(refusal.path, 9)
+    return refusal.path
+  }
+
+  path
+}
+
+// Declares a size or a magnitude limit, and returns false if that's refused, as it is for a field
+// of one of the lists that those total limits promise.
+fn try_limit(edit host: Declarations, measure: Measure, path: Str, totals: [Text]) -> Bool {
+  set_limit(edit host, measure, path, 3) catch ListWithFields(refusal) {
+    expect path.starts_with("{refusal.path}.")
+    expect totals.any(limited => limited.starts_with("{refusal.path}[]"))
+    return false
+  }
+
+  true
+}
+
 test "a verdict names an input that has no limit, and that the cost depends on" (seed: u64) {
   var rng = random.new(seed)
   limits = paths.map(_ => if rng.below(2) == 0 { none } else { some(Int(rng.below(5))) })
@@ -96,15 +121,14 @@ test "a verdict names an input that has no limit, and that the cost depends on" 
     cost = estimate(host, rule).cost
     if cost is :unbounded_total(path) {
       expect not totals.any(limited => path.starts_with(limited))
-      host.input_total(path, 9)
-      totals.push(path)
+      totals.push(limit_total(edit host, path))
       continue
     }
 
     :unbounded(input) = cost else break
     if paths.find(input) is some(i) { expect limits[i] is none }
     expect not named.has(input)
-    host.input(input, 3)
+    if not try_limit(edit host, :size, input, totals) { break }
     named.push(input)
   }
 
@@ -157,16 +181,19 @@ test "no verdict anywhere in an estimate asks for a limit that's been declared" 
   }
 }
 
-test "declaring each limit that a verdict asks for ends in a number or too large" (seed: u64) {
+test "declaring each limit that a verdict asks for ends, unless it's on a list's field" (
+  seed: u64,
+) {
   var rng = random.new(seed), host = declare(random_limits(edit rng)), asked = List<Bound>()
+  var totals = List<Text>()
   rule = parse(random_counting_rule(edit rng))
   loop {
     cost = estimate(host, rule).cost
     expect not asked.has(cost)
     match cost {
-      :unbounded(path) => host.input(path, 3)
-      :unbounded_total(path) => host.input_total(path, 9)
-      :unbounded_magnitude(path) => host.input_magnitude(path, 3)
+      :unbounded(path) => if not try_limit(edit host, :size, path, totals) { break }
+      :unbounded_total(path) => totals.push(limit_total(edit host, path))
+      :unbounded_magnitude(path) => if not try_limit(edit host, :magnitude, path, totals) { break }
       :at_most(_) | :too_large => break
     }
 
@@ -190,7 +217,12 @@ test "total limits change no size, nor the input that a size's verdict names" (s
   limits = random_limits(edit rng)
   inputs = random_inputs(edit rng, limits)
   rule = parse(random_rule(edit rng))
-  host = with_totals(declare(limits), random_totals(edit rng, inputs) + [("grid[].tags[]", 1)])
+  totals = random_totals(edit rng, inputs)
+
+  // One more is on a path that no size limit mentions. A promised list can't be given a field.
+  is_promised = totals.any(((path, _)) => path == "grid[][]")
+  extra = if is_promised { "rows[].notes[]" } else { "grid[].tags[]" }
+  host = with_totals(declare(limits), totals + [(extra, 1)])
   expect estimate(host, rule).breakdown.map(part => part.size)
     == estimate(declare(limits), rule).breakdown.map(part => part.size)
 }
