@@ -19,8 +19,8 @@ type Rest =
 type Items =
   | listed(Frozen<Extent>)  // It's shared, since each use of a name copies its Extent.
   | unlisted(Rest)
-  // They're those of the measure's entries at these positions, or have nothing over the count.
-  | declared(List<Int>, Count)
+  // They're those of the measure's entries at these positions, or have nothing over the bound.
+  | declared(List<Int>, Bound)
 
 // Each use of declared items goes through their positions, so more than this are joined and listed.
 const max_declared = 8
@@ -59,7 +59,8 @@ spec fn Items.rank(self, inputs: Inputs, measure: Measure, route: Route, suspect
   match self {
     :listed(item) => item.rank(inputs, measure, route, suspect)
     :unlisted(rest) => rest.rank(:item, route, suspect)
-    :declared(positions, most) => max(most, inputs_rank(inputs, measure, positions, route, suspect))
+    :declared(positions, most) =>
+      max(rank(most, suspect), inputs_rank(inputs, measure, positions, route, suspect))
   }
 }
 
@@ -147,11 +148,11 @@ spec fn inputs_rank(
 
 // The value is any of the inputs whose entries are at `positions`, or has nothing in it that's over
 // `most`. They're joined a level at a time, which is much quicker than making an Extent for each.
-fn Extent.input(inputs: Inputs, measure: Measure, positions: [Int], most: Count = 0) -> Extent {
+fn Extent.input(inputs: Inputs, measure: Measure, positions: [Int], most: Bound) -> Extent {
   claim every route: Route, suspect: Bound {
     agrees(
       result.rank(inputs, measure, route, suspect),
-      max(most, inputs_rank(inputs, measure, positions, route, suspect)),
+      max(rank(most, suspect), inputs_rank(inputs, measure, positions, route, suspect)),
     )
   }
 
@@ -160,7 +161,7 @@ fn Extent.input(inputs: Inputs, measure: Measure, positions: [Int], most: Count 
 
   decreases (entries_left(inputs, measure, positions), 1)
 
-  if positions.is_empty() { return Extent.uniform(:at_most(most)) }
+  if positions.is_empty() { return Extent.uniform(most) }
 
   bound = largest_bound(inputs, measure, positions, most)
   (fields, records) = input_fields(inputs, measure, positions, most)
@@ -170,18 +171,24 @@ fn Extent.input(inputs: Inputs, measure: Measure, positions: [Int], most: Count 
   prove every route: Route, suspect: Bound {
     agrees(
       extent.rank(inputs, measure, route, suspect),
-      max(most, inputs_rank(inputs, measure, positions, route, suspect)),
+      max(rank(most, suspect), inputs_rank(inputs, measure, positions, route, suspect)),
     )
   } by {
     if route is :inside(:field(field), rest) {
       prove agrees(
         extent.rank(inputs, measure, :inside(:field(field), rest), suspect),
-        max(most, inputs_rank(inputs, measure, positions, :inside(:field(field), rest), suspect)),
+        max(
+          rank(most, suspect),
+          inputs_rank(inputs, measure, positions, :inside(:field(field), rest), suspect),
+        ),
       )
     } else if route is :inside(:item, rest) {
       prove agrees(
         extent.items.rank(inputs, measure, rest, suspect),
-        max(most, inputs_rank(inputs, measure, positions, :inside(:item, rest), suspect)),
+        max(
+          rank(most, suspect),
+          inputs_rank(inputs, measure, positions, :inside(:item, rest), suspect),
+        ),
       )
     }
   }
@@ -198,28 +205,28 @@ spec fn entries_left(inputs: Inputs, measure: Measure, positions: [Int]) -> Int 
   }
 }
 
-fn largest_bound(inputs: Inputs, measure: Measure, positions: [Int], most: Count) -> Bound {
+fn largest_bound(inputs: Inputs, measure: Measure, positions: [Int], most: Bound) -> Bound {
   claim every suspect: Bound {
     agrees(
       rank(result, suspect),
-      max(most, inputs_rank(inputs, measure, positions, :here, suspect)),
+      max(rank(most, suspect), inputs_rank(inputs, measure, positions, :here, suspect)),
     )
   }
 
-  var bound: Bound = :at_most(most)
+  var bound = most
   for i, at in positions {
     invariant every suspect: Bound {
       agrees(
         rank(bound, suspect),
-        max(most, inputs_rank(inputs, measure, positions[..i], :here, suspect)),
+        max(rank(most, suspect), inputs_rank(inputs, measure, positions[..i], :here, suspect)),
       )
     }
 
-    next = inputs.bound(measure, at)
-
     // Nothing is larger, and stopping saves copying the other inputs' names.
-    if next.exceeds(:too_large) { return next }
-    bound = bound.larger(next)
+    if bound.exceeds(:too_large) { return bound }
+
+    next = inputs.bound(measure, at)
+    if next.exceeds(bound) { bound = next }
   }
 
   bound
@@ -230,7 +237,7 @@ fn input_fields(
   inputs: Inputs,
   measure: Measure,
   positions: [Int],
-  at_least: Count,
+  at_least: Bound,
 ) -> (Rest, Set<Int>) {
   claim every field: Text, route: Route, suspect: Bound {
     agrees(
@@ -239,7 +246,7 @@ fn input_fields(
         records_rank(result.1, inputs, measure, :inside(:field(field), route), suspect),
       ),
       max(
-        at_least,
+        rank(at_least, suspect),
         inputs_rank(inputs, measure, positions, :inside(:field(field), route), suspect),
       ),
     )
@@ -248,9 +255,12 @@ fn input_fields(
   var most = at_least, records = List<Int>()
   for i, at in positions {
     invariant every field: Text, route: Route, suspect: Bound {
-      max(most, inputs_rank(inputs, measure, records, :inside(:field(field), route), suspect))
+      max(
+        rank(most, suspect),
+        inputs_rank(inputs, measure, records, :inside(:field(field), route), suspect),
+      )
         == max(
-          at_least,
+          rank(at_least, suspect),
           inputs_rank(inputs, measure, positions[..i], :inside(:field(field), route), suspect),
         )
     }
@@ -265,17 +275,20 @@ fn input_fields(
 
     // A field that has no limit in one of the inputs has none, whatever the others say.
     ceiling = inputs.ceiling_at(measure, at) else return (:undeclared(measure, entry.name), Set())
-    most = max(most, ceiling)
+    most = most.larger(:at_most(ceiling))
   }
 
-  (:all(:at_most(most)), Set.of(records))
+  (:all(most), Set.of(records))
 }
 
-fn Items.input(inputs: Inputs, measure: Measure, positions: [Int], at_least: Count) -> Items {
+fn Items.input(inputs: Inputs, measure: Measure, positions: [Int], at_least: Bound) -> Items {
   claim every route: Route, suspect: Bound {
     agrees(
       result.rank(inputs, measure, route, suspect),
-      max(at_least, inputs_rank(inputs, measure, positions, :inside(:item, route), suspect)),
+      max(
+        rank(at_least, suspect),
+        inputs_rank(inputs, measure, positions, :inside(:item, route), suspect),
+      ),
     )
   }
 
@@ -288,8 +301,8 @@ fn Items.input(inputs: Inputs, measure: Measure, positions: [Int], at_least: Cou
     invariant items.is_empty()
       or entries_left(inputs, measure, items) < entries_left(inputs, measure, positions)
     invariant every route: Route, suspect: Bound {
-      max(most, inputs_rank(inputs, measure, items, route, suspect)) == max(
-        at_least,
+      max(rank(most, suspect), inputs_rank(inputs, measure, items, route, suspect)) == max(
+        rank(at_least, suspect),
         inputs_rank(inputs, measure, positions[..i], :inside(:item, route), suspect),
       )
     }
@@ -303,10 +316,10 @@ fn Items.input(inputs: Inputs, measure: Measure, positions: [Int], at_least: Cou
 
     proof undeclared_part(inputs, measure, at, :item)
     ceiling = inputs.ceiling_at(measure, at) else return :unlisted(:undeclared(measure, entry.name))
-    most = max(most, ceiling)
+    most = most.larger(:at_most(ceiling))
   }
 
-  if items.is_empty() { return :unlisted(:all(:at_most(most))) }
+  if items.is_empty() { return :unlisted(:all(most)) }
 
   Items.of_entries(inputs, measure, items, most)
 }
@@ -316,12 +329,12 @@ fn Items.of_entries(
   inputs: Inputs,
   measure: Measure,
   take positions: List<Int>,
-  most: Count,
+  most: Bound,
 ) -> Items {
   claim every route: Route, suspect: Bound {
     agrees(
       result.rank(inputs, measure, route, suspect),
-      max(most, inputs_rank(inputs, measure, old positions, route, suspect)),
+      max(rank(most, suspect), inputs_rank(inputs, measure, old positions, route, suspect)),
     )
   }
 
@@ -351,7 +364,7 @@ internal fn Extent.named(inputs: Inputs, measure: Measure, name: Str) -> Extent 
 
   // An array here would be on the stack, which makes looking a name up twice as slow.
   positions: List<Int> = [at]
-  Extent.input(inputs, measure, positions)
+  Extent.input(inputs, measure, positions, :at_most(0))
 }
 
 internal fn Extent.list(bound: Bound, take item: Extent) -> Extent {
@@ -438,20 +451,7 @@ internal fn Extent.field(self, inputs: Inputs, measure: Measure, name: Str) -> E
       == records_rank(@records, inputs, measure, :inside(:field(name), route), suspect)
   }
 
-  Extent.input(inputs, measure, positions, most).or_uniform(inputs, measure, bound)
-}
-
-// The value may also be one with nothing in it that's over `bound`.
-fn Extent.or_uniform(take self, inputs: Inputs, measure: Measure, bound: Bound) -> Extent {
-  claim every route: Route, suspect: Bound {
-    agrees(
-      result.rank(inputs, measure, route, suspect),
-      max(rank(bound, suspect), (old self).rank(inputs, measure, route, suspect)),
-    )
-  }
-
-  // That's nearly always 0, and then there's no need to copy the records.
-  if bound is :at_most(0) { self } else { Extent.uniform(bound).either(inputs, measure, self) }
+  Extent.input(inputs, measure, positions, bound.larger(:at_most(most)))
 }
 
 // Returns an Extent for a value that may have either this Extent or the other.
@@ -491,8 +491,14 @@ internal fn Extent.widen(edit self, inputs: Inputs, measure: Measure, other: Ext
 
   if other.bound.exceeds(@bound) { @bound = other.bound }
 
-  // allow(deep-input): an Extent is as deep as the host's paths and `max_list_nesting` allow.
-  @items.widen(inputs, measure, other.items)
+  // Each level of a deep list takes the first side, where a second call would double the time.
+  if edit @items is :listed(a) and other.items is :listed(b) {
+    // allow(deep-input): an Extent is as deep as the host's paths and `max_list_nesting` allow.
+    a.edit_value((edit item) => item.widen(inputs, measure, b.value))
+  } else {
+    @items.widen(inputs, measure, other.items)
+  }
+
   @fields.widen(other.fields)
   @records.add_all(other.records)
   if measure is :total { @drop_covered_records(inputs) }
@@ -539,15 +545,14 @@ fn Items.widen(edit self, inputs: Inputs, measure: Measure, other: Items) {
     // Stopping here keeps an Extent from listing records at each level of a deep list.
     (:unlisted(:undeclared(_, _)), _) => {}
     (_, :unlisted(:undeclared(_, _))) => self = other
-    (:declared(_, most), :unlisted(:all(:at_most(count)))) => most = max(most, count)
-    (:unlisted(:all(:at_most(count))), :declared(positions, most)) =>
-      self = :declared(positions, max(most, count))
-    (:declared(positions, most), :declared(others, count)) => {
+    (:declared(_, most), :unlisted(:all(bound))) => if bound.exceeds(most) { most = bound }
+    (:unlisted(:all(bound)), :declared(positions, most)) =>
+      self = :declared(positions, bound.larger(most))
+    (:declared(positions, most), :declared(others, bound)) => {
       add_positions(edit positions, others)
-      most = max(most, count)
+      if bound.exceeds(most) { most = bound }
       if positions.size > max_declared { self = Items.of_entries(inputs, measure, positions, most) }
     }
-    (:listed(a), :listed(b)) => a.edit_value((edit item) => item.widen(inputs, measure, b.value))
     (:listed(a), _) =>
       a.edit_value((edit item) => item.widen(inputs, measure, other.extent(inputs, measure)))
     else => self = :listed(

@@ -3,7 +3,7 @@ import ./shape { declared }
 
 // The Extent at a path that starts with an input's name.
 fn find(inputs: Inputs, path: Str, measure: Measure = :size) -> Extent {
-  var extent = Extent.input(inputs, measure, [0])
+  var extent = Extent.input(inputs, measure, [0], :at_most(0))
   for step in parse_path(path) {
     extent = if step is :field(name) {
       extent.field(inputs, measure, name)

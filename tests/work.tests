@@ -73,3 +73,12 @@ test "the levels of a declared path that a rule doesn't reach take no work" (see
   rule = random_rule(edit rng, 3, ["left", "right", "rows"])
   expect work_under(host, measure, steps, rule) == work_under(host, measure, steps[..20], rule)
 }
+
+test "nor do they when a rule chooses between that path and an output of any depth" {
+  host = declare(List.filled(7, some(3)))
+  measure = each(Measure.all)
+  steps = List.filled_by(120, _ => "[]")
+  output = each("dashes(rows, rows)", "dashes(right, right)")
+  rule = each("[left, {output}]", "[{output}, left]")
+  expect work_under(host, measure, steps, rule) == work_under(host, measure, steps[..20], rule)
+}
