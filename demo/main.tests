@@ -86,3 +86,23 @@ test "a promised list can't be given a field, nor a record be promised to be a l
   expect refusal(() => host.input_total("page[]", 5)) == is_both("page")
   expect host.input("orders[][]", 5) succeeds
 }
+
+fn shop_with_more_operations() -> Declarations {
+  var host = shop()
+  host.operation("/", 2, :constant(1), :scalar)
+  host.operation("[]", 2, :constant(1), :part(0, [:item]))
+  host
+}
+
+test "a written text in square brackets is a field, and any other index is the operation" {
+  host = shop_with_more_operations()
+  expect cost(host, `orders[0]["items"].all(i => true)`) == :at_most(46)
+  expect cost(host, "orders[0].items.all(i => true)") == :at_most(46)
+  expect cost(host, `let k = "items" in orders[0][k]`) == :at_most(9)
+}
+
+test "a rule reaches the limit on a quoted field, even if indexing isn't declared" {
+  var host = each(shop_with_more_operations(), shop())
+  host.input(`labels["app.name"]`, 30)
+  expect cost(host, `labels["app.name"].contains("x")`) == :at_most(34)
+}
