@@ -165,3 +165,20 @@ test "operations of the same name and different arities keep their own costs" {
   expect estimate(host, parse("-1")).cost == :at_most(2 + 10)
   expect estimate(host, parse("1 - 1")).cost == :at_most(3 + 20)
 }
+
+// Writes a text as a rule or a path would.
+fn quoted(text: Str) -> Text { "\"{text.replace("\\", "\\\\").replace("\"", "\\\"")}\"" }
+
+test "a rule can reach the limit on any path, whatever its fields are called" (seed: u64) {
+  var rng = random.new(seed), host = shop(), path = "labels", rule = "labels"
+  pieces: List<Text> = ["a", "map", "0", "é", ".", "[]", " ", "\"", "\\", "\n"]
+  for _ in 0..1 + rng.below(4) {
+    name = List.filled_by(rng.below(4), _ => pieces[rng.below(pieces.size)]).join("")
+    is_item = rng.below(3) == 0
+    path.add(if is_item { "[]" } else { "[{quoted(name)}]" })
+    rule.add(if is_item { "[0]" } else { "[{quoted(name)}]" })
+  }
+
+  host.input(path, 7)
+  expect estimate(host, parse(rule)).output.size == :at_most(7)
+}

@@ -1,5 +1,6 @@
 import costlimit {
-  Bound, Budget, Declarations, ListWithFields, Measure, Shape, estimate, largest_limit, parse,
+  Bound, Budget, Declarations, ListWithFields, Measure, Part, Shape, Span, estimate, largest_limit,
+  parse,
 }
 import random { Rng }
 import ./model {
@@ -210,6 +211,17 @@ test "magnitude limits change nothing else unless an operation names a magnitude
   before = estimate(host, rule)
   after = estimate(with_magnitudes(host, random_magnitudes(edit rng, inputs)), rule)
   expect after.breakdown == before.breakdown and after.output.total == before.output.total
+}
+
+test "a field has the same bounds in square brackets as after a dot" (seed: u64) {
+  var rng = random.new(seed)
+  host = declare(random_limits(edit rng))
+  text = either_rule(edit rng)
+  dotted = estimate(host, parse(text))
+  bracketed =
+    estimate(host, parse(text.replace(".tags", `["tags"]`).replace(".count", `["count"]`)))
+  expect bracketed.breakdown.map(part => Part { ..part, span: Span {} })
+    == dotted.breakdown.map(part => Part { ..part, span: Span {} })
 }
 
 test "total limits change no size, nor the input that a size's verdict names" (seed: u64) {
