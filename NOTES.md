@@ -37,7 +37,8 @@ The owner has settled these:
 - An unbounded amount keeps its verdict whatever is taken from it. No verdict asks for a limit on what's only taken off.
 - In working out what's taken off, a sum or a product that passes 2^63 - 1 counts as that, and isn't `:too_large`.
 - A name or an operation that isn't declared is refused even where it could never run. An undeclared field isn't refused, and has no limit.
-- `parse` also counts a pair of round brackets as a level while it's open, so 500 of them around a value are refused, though they add nothing to the tree.
+- `parse` also counts a pair of round brackets as a level while it's open, so 500 of them around a value are refused, though they add nothing to the tree. The square brackets around a field's name count in the same way.
+- A written text is a field even in round brackets, as in `order[("items")]`, and the breakdown labels it `.items`. Only `parse` reads it so: in a tree that a host built, a call of `"[]"` is always the operation.
 - A local hides an input or an outer local of the same name.
 - Declaring a path's size limit, its total limit, its magnitude limit, or an operation's name and arity, a second time replaces the first. A total or a magnitude limit can't be taken away, and nor can the promise of a list or a declared field.
 - A quoted field in a path has the same escapes as a text in a rule. A verdict quotes a field only where it has to.

@@ -32,6 +32,7 @@ That prints `200,502 steps, mostly in contains` and `it would pass with 24 order
 |-|-|
 | `12`, `0.5`, `"text"`, `true`, `[a, b]` | Values. A text can have `\"`, `\\`, `\n` and `\t`. |
 | `orders`, `order.items` | An input or a local name, and a field |
+| `order["items"]`, `labels["app.name"]` | A field too, just as after a dot, which needs no operation. Any index but a written text is the operation `"[]"`. |
 | `if c then a else b`, `let x = a in b` | A branch, and a local that's evaluated once |
 | `xs.map(x => e)`, `filter`, `any`, `all` | Loops |
 | `f(a, b)` or `a.f(b)` | One of your operations |
@@ -182,7 +183,7 @@ These are about calls that return an answer. They start from a rule's tree and a
 No tree that `parse` returns is over 500 deep. `parse`, `estimate` and `largest_limit` are also proved to end, though not to end soon, or without a panic.
 
 **The bound holds only if your evaluator keeps to core/evaluation.stet,** which defines an evaluation, with the costs above. Nothing checks that yours does, and these are easy to miss.
-- **Only lists have items.** Make it an error to loop over a text or a record. The same goes for indexing one, if you declare that as `:part(0, [:item])`.
+- **Only lists have items.** Make it an error to loop over a text or a record. The same goes for indexing one, if you declare that as `:part(0, [:item])`. So `let k = "items" in order[k]` has to be an error, since only a written text is read as a field.
 - **A `:scalar` holds nothing.** If an operation that's declared so returns a record, a loop over one of its fields is counted as no passes. Declare it with `:at_most` or `:part`.
 - **A total doesn't count a record's fields,** only their totals. So a record of a million numbers has total 0. If an operation goes through fields, as `==` does, cap their number and allow for them in its cost. `output_total` doesn't limit them either.
 - **A written value is taken exactly as it's written.** An operation has to keep to its declaration for that value, or for the one that a local was given, even if you round it or never evaluate it.

@@ -92,7 +92,11 @@ fn parse_operand(edit input: Scanner, edit deepest: Depth) -> Expr {
     } else if input.eat_token("[") {
       index = parse_expr(edit input, edit deepest)
       input.expect_token("]")
-      :call("[]", [operand, index])
+      if index.node is :literal(:text(name)) {
+        :field(operand, name)
+      } else {
+        :call("[]", [operand, index])
+      }
     } else {
       return operand
     }

@@ -20,6 +20,8 @@ expect tree("a || b && c <= 1 + 2.5 * d") == "(|| a (&& b (<= c (+ 1 (* 2.5 d)))
 expect tree("a - b - (c - d) / e % f") == "(- (- a b) (% (/ (- c d) e) f))"
 expect tree("!a.b != -c * --d") == "(!= (! (.b a)) (* (- c) (- (- d))))"
 expect tree("a.f(b, c)[0].in") == "(.in ([] (f a b c) 0))"
+expect tree(`a["b.c"][ "map" ][("d")]`) == "(.d (.map (.b.c a)))"
+expect tree(`a["b" + "c"]["d".e][["f"]]`) == "([] ([] ([] a (+ 'b' 'c')) (.e 'd')) ['f'])"
 expect tree("1.f(now())") == "(f 1 (now ))"
 expect tree("[true, false, [],\n iffy, ]") == "[true false [] iffy]"
 expect tree(`"a\"\\\n\té "`) == "'a\"\\\n\té '"
@@ -110,7 +112,13 @@ test "deep nesting is refused before it can overflow the stack" {
 const too_deep = "the rule is nested more than 500 deep"
 
 test "each link of a chain is a level" {
-  (first, link) = each(("1", " - 1"), ("orders", ".x"), ("orders", "[0]"), ("orders", ".size()"))
+  (first, link) = each(
+    ("1", " - 1"),
+    ("orders", ".x"),
+    ("orders", "[0]"),
+    ("orders", `["x"]`),
+    ("orders", ".size()"),
+  )
   expect parse(first + link.repeat(499)) succeeds
   expect parse(first + link.repeat(500)) fails ParseError { message: too_deep, .. }
 }

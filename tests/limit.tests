@@ -42,7 +42,7 @@ test "a verdict doesn't mistake a field with a dot in its name for a path that h
   var host = shop()
   host.input("labels.app.name", 5)
 
-  // A host with a syntax of its own might write this as labels["app.name"].any(x => x).
+  // This is the tree of labels["app.name"].any(x => x).
   label = Expr { node: :field(parse("labels"), "app.name") }
   rule = Expr { node: :iterate(:any, label, "x", parse("x")) }
   :unbounded(input) = estimate(host, rule).cost else panic("that label has no limit")
