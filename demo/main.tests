@@ -106,3 +106,22 @@ test "a rule reaches the limit on a quoted field, even if indexing isn't declare
   host.input(`labels["app.name"]`, 30)
   expect cost(host, `labels["app.name"].contains("x")`) == :at_most(34)
 }
+
+test "a count that's too large doesn't hide the list that needs a limit" {
+  var host = shop_with_more_operations()
+  rule = "events.take(page.size / 2).all(e => true)"
+  expect cost(host, rule) == :unbounded("events")
+  expect largest_limit(host, parse(rule), "events", Budget { cost: 1_000 }) == :up_to(330)
+
+  huge = estimate(host, parse("events.take(9223372036854775808)"))
+  expect huge.cost == :unbounded("events") and huge.output.size == :unbounded("events")
+  host.input("events", 330)
+  expect cost(host, rule) == :at_most(998)
+}
+
+test "a number still beats a count that's too large, and with neither that stays too large" {
+  host = shop_with_more_operations()
+  expect cost(host, "orders.take(page.size / 2).all(o => true)") == :at_most(308)
+  expect cost(host, "events.take(10).all(e => true)") == :at_most(34)
+  expect cost(host, "range(page.size / 2)") == :too_large
+}
