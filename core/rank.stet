@@ -73,9 +73,9 @@ internal spec fn total_if_at_most(size: Int) -> Int {
   if size == 0 { 0 } else { too_large() }
 }
 
-// The lesser of two inputs with no limit depends on both.
+// Unless one of two amounts is a number, the lesser depends on each input that has no limit.
 internal spec fn least(a: Int, b: Int) -> Int {
-  if min(a, b) > too_large() { max(a, b) } else { min(a, b) }
+  if min(a, b) >= too_large() { max(a, b) } else { min(a, b) }
 }
 
 internal spec fn divide(a: Int, divisor: Divisor) -> Int {

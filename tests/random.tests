@@ -202,6 +202,29 @@ test "declaring each limit that a verdict asks for ends, unless it's on a list's
   }
 }
 
+test "what's too large is still too large once every input has a limit" (seed: u64) {
+  var rng = random.new(seed)
+  limits = paths.map(_ => if rng.below(2) == 0 { none } else { some(Int(rng.below(5))) })
+  list = either_rule(edit rng)
+  rule = parse(
+    each(
+      "take({list}, same(0, 0))",
+      "pairs(range(same(0, 0)), {list})",
+      "dashes({list}, rows).filter(x => true)",
+    )
+  )
+
+  // A small limit could make a count 0, which would bring back anything that it multiplies.
+  var limited = declare(limits.map(limit => some(limit else 1_000)))
+  for path in number_paths { limited.input_magnitude(path, 1_000) }
+
+  before = estimate(declare(limits), rule)
+  after = estimate(limited, rule)
+  expect before.cost != :too_large or after.cost == :too_large
+  expect before.output.size != :too_large or after.output.size == :too_large
+  expect before.output.total != :too_large or after.output.total == :too_large
+}
+
 test "magnitude limits change nothing else unless an operation names a magnitude" (seed: u64) {
   var rng = random.new(seed)
   limits = random_limits(edit rng)
