@@ -1,7 +1,7 @@
 # Notes
 
 ## Open questions about the spec
-- How much should a difference take off for a number that isn't written out? The ticket's cases only take off written numbers and constants. Taking off a limit would break rules 1 and 4, since `orders.drop(page.count)` drops nothing when the count is 0. So it takes off only what's certain: a constant, a written number or text, or a `let` name for one. An input, a branch, a loop's item and an operation's result take off nothing, so `range(2000 + 20, 2027)` still counts as 2,027 years. To do better there, a host would have to declare lower limits, and promise that no operation treats an error as 0.
+None.
 
 The owner has settled these:
 - One value may be any of very many declared records. That takes time for each, and README.md's advice to limit a rule's length is enough.
@@ -9,6 +9,7 @@ The owner has settled these:
 - The package has its own rule language.
 - A node and a pass of a loop each cost a step.
 - What never runs costs nothing, even a loop over an input with no limit.
+- A difference takes off only constants, written values and `let` names for them. There are no lower limits.
 
 ## Rules that must always hold
 1. If my declarations are honest, no evaluation costs more than the bound, or gives a result with a larger size or total, or with a number in it whose magnitude is over its bound. That goes for a cost, a size or a total that was worked out from a magnitude too. No evaluation of a rule that fits goes over any part of my budget.
@@ -19,21 +20,21 @@ The owner has settled these:
 6. A customer's rule can't crash or stall an estimate or a search, even through a name that its verdict gives me.
 7. No tree that `parse` gives me is more than 500 deep.
 8. A difference is never below 0.
-9. A host that declares no difference gets the answers that it got before there were any, at about the same speed.
+9. Differences change no answer for a host that declares none, and leave its speed about the same.
 10. No path is ever both a promised list and a record with a declared field.
 11. A declaration that's refused changes nothing.
 
 ## Other rules
 - An unbounded verdict names one input, from the first counted part of the breakdown whose own cost is unbounded. Others may show only once that one has a limit. If a value may come from several inputs with no limit, or a `:min` compares two, the verdict names one of them.
 - No kind of limit stands in for another. A loop over an input that has only a total or a magnitude limit is unbounded, and so is the magnitude of one whose size and total limits are 0.
-- Some of an argument's items are counted as a `:min` is. So if neither the argument nor the count has a limit, the verdict names one of the two, and if only the argument has none and the count is `:too_large`, so is the size.
-- If a promised list or a filter has no bound on its total, the verdict asks for what the list rule lacks: first a size limit on the list, and then a total limit on its items. A total limit on the whole list would do too.
+- Some of an argument's items are counted as a `:min` is. So if neither the argument nor the count has a limit, the verdict names one of the two.
+- If a promised list or a filter has no bound on its total, the verdict asks for what the list rule lacks: first a size limit on the list, and then a total limit on its items. A total limit on the whole list would do too. If the list rule is only `:too_large` for a filter or some of an argument's items, the verdict is that on its source's total.
 - A literal holds nothing, so an item or a field that a rule takes from one has a total of 0. Its magnitude is 0 too, and so is that of a part of a `:scalar`, `:number` or `:text` output.
 - An error, or the null that stands for a missing field or item, isn't a number, and has magnitude 0.
 - A list that a rule builds counts toward the 64 levels even where a branch or an operation may give an input in its place. So no limit has a say in whether a rule is refused.
 - A name in a verdict that's been cut short ends in " …". `ListWithFields` spells its path as a verdict would, and cuts it short in the same way.
 - A search for a limit that would be refused fails even if the rule doesn't need that limit, and before the rule is looked at.
-- A bound that's `:too_large` stays so when it's divided, its logarithm is taken, or anything is taken from it. Only multiplying by 0, or a `:min` with a number, brings it back.
+- A bound that's `:too_large` stays so when it's divided, its logarithm is taken, or anything is taken from it. Only multiplying by 0, or a `:min` with a number, brings it back. So `:too_large` doesn't promise that no limit would help: a lower one may keep a product from passing 2^63 - 1.
 - An unbounded amount keeps its verdict whatever is taken from it. No verdict asks for a limit on what's only taken off.
 - In working out what's taken off, a sum or a product that passes 2^63 - 1 counts as that, and isn't `:too_large`.
 - A name or an operation that isn't declared is refused even where it could never run. An undeclared field isn't refused, and has no limit.

@@ -99,6 +99,8 @@ That prints `200,502 steps, mostly in contains` and `it would pass with 24 order
 | `:some_of(i, formula)` | A list of some of argument i's items, none repeated, and at most so many. Its size is the smaller of that and the argument's. |
 | `:either(a, b)` | One of two outputs |
 
+Wherever this page takes the smaller of two bounds, as `:min` and `:some_of` do, a number beats any verdict. If one is too large and the other is unbounded, you get the unbounded one, since the limit that it asks for may be all that the rule needs.
+
 ### Operations on numbers
 These are from the demo, where arithmetic is exact, and **a number with more than 38 digits, counting both sides of the point, is an error.** With them, `events.take(10).all(e => true)` costs 34 though `events` has no limit, and `range(2 * 3 + 1)` has size 7.
 
@@ -194,6 +196,7 @@ Random rules are run by a plain interpreter that counts its steps, and there are
 - Each part's own figures: its runs and own cost cover the real ones, and its total follows from its children's, on the cheaper side of a branch too. Sizes, labels and ties have examples.
 - No verdict in the breakdown, or on a value inside the result, asks for a limit that you've declared.
 - Limiting each input that a verdict names in full ends in a number or `:too_large`, whichever kinds it asks for, or in a refusal to limit the size or magnitude of a promised list's field. A total limit that's refused is put on the error's path instead. In rules that use no magnitudes, each of those limits was needed, unless a `:min` or a total limit let another do instead.
+- In rules with small numbers, what's `:too_large` is still so once the inputs have limits.
 - A total limit changes no part's size, nor the input that a size's verdict names, unless an operation's output is sized by a `:total`.
 - A magnitude limit changes no cost, size or total, unless an operation names a magnitude.
 - Which rules are refused, and that changing a limit doesn't get a rule refused.

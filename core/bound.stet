@@ -67,9 +67,12 @@ internal fn Bound.larger(self, other: Bound) -> Bound {
   if other.exceeds(self) { other } else { self }
 }
 
+// A number beats any other bound. Failing that, an unbounded verdict beats :too_large, since the
+// limit that it asks for could still make this a number.
 internal fn Bound.smaller(self, other: Bound) -> Bound {
   claim every n: Int { result.allows(n) == (@allows(n) and other.allows(n)) }
 
+  if self is not :at_most(_) and other is not :at_most(_) { return @larger(other) }
   if @exceeds(other) { other } else { self }
 }
 

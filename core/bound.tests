@@ -21,7 +21,9 @@ test "an unbounded input keeps its name, and the first one wins" {
   other = each(Bound.at_most(3), Bound.too_large)
   expect events.plus(other) == events and other.plus(events) == events
   expect events.times(other) == events and other.times(events) == events
-  expect events.smaller(other) == other
+  lesser = if other is :too_large { events } else { other }
+  expect events.smaller(other) == lesser and other.smaller(events) == lesser
+  expect events.smaller(each(Measure.all).unbounded("users")) == events
   expect events.plus(each(Measure.all).unbounded("users")) == events
 }
 

@@ -244,9 +244,18 @@ test "if neither the list nor the count has a bound, a limit on either will do" 
   var host = shop()
   rule = "events.take(page.count)"
   expect estimated(rule, host).output.size == :unbounded("events")
-  expect estimated("events.take(random())", host).output.size == :too_large
+  expect estimated("events.take(random())", host).output.size == :unbounded("events")
   if each(true, false) { host.input("events", 6) } else { host.input_magnitude("page.count", 6) }
   expect estimated(rule, host).output.size == :at_most(6)
+}
+
+test "a total that's too large one way asks for the limit that would bound it the other way" {
+  var host = shop()
+  rule = "events.take(4611686018427387904)"
+  host.input_total("events[]", 50)
+  expect estimated(rule, host).output.total == :unbounded("events")
+  host.input("events", 10)
+  expect estimated(rule, host).output.total == :at_most(510)
 }
 
 test "what's taken from, and how many, have to be arguments" {
