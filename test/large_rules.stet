@@ -61,6 +61,12 @@ fn main() {
     "let x = a.{"n".repeat(500_000)} in [{"x.y,".repeat(125_000)}]",
     :at_most(250_004),
   )
+  check("many fields in square brackets", "[{`a["b.c"],`.repeat(110_000)}]", :at_most(220_001))
+  check(
+    "a long name in square brackets, used often",
+    "let x = a[\"{". ".repeat(250_000)}\"] in [{`x["y"],`.repeat(70_000)}]",
+    :at_most(140_004),
+  )
   check(
     "spaces after a deep rule",
     "{"let x = 1 in ".repeat(490)}1{" ".repeat(1_000_000)}",
