@@ -1,8 +1,8 @@
 // The limits that the host has declared on its inputs, by path.
 
-import ./bound { Bound, Count, Measure, list_total }
+import ./bound { Bound, Count, Measure }
 import ./path { Step, extend_path, name_of }
-import ./path_limits { PathLimits, has_way_to, lesser, one_step_on }
+import ./path_limits { PathLimits, has_way_to, one_step_on }
 import ./rank { Route, agrees, along, covers, list_rule, nobody, rank, suspected, unlimited }
 import ./totals { KnownTotals, capped }
 import ./value { Value, list_rule_holds }
@@ -64,11 +64,6 @@ internal fn Inputs.find_conflict(self, measure: Measure, path: [Step]) -> Size? 
   }
 
   for length, step in path {
-    invariant every shorter in 0..length {
-      not @would_be_both(measure, path, path[..shorter])
-        or (@is_list(path[..shorter]) and @is_record(path[..shorter]))
-    }
-
     outer = path[..length]
     is_conflict = match step {
       :field(_) => @totals.has_items(outer)

@@ -82,7 +82,6 @@ internal fn PathLimits.find(self, name: Str) -> Int? {
 internal fn PathLimits.has_items(self, path: [Step]) -> Bool {
   claim result == @entries.has(path + [:item])
 
-  proof one_step_on(self, path, :item)
   @entries.get(path) is some(entry) and entry.item is not none
 }
 

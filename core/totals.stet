@@ -22,7 +22,7 @@ internal spec fn KnownTotals.is_current(self, sizes: PathLimits, totals: PathLim
 }
 
 // Whether a path's ceiling follows from that of the path that leads to it.
-internal spec fn has_ceiling(ceilings: [Count?], totals: PathLimits, path: [Step]) -> Bool {
+spec fn has_ceiling(ceilings: [Count?], totals: PathLimits, path: [Step]) -> Bool {
   at = totals.entries.position(path) else return true
   if at >= ceilings.size { return false }
   if path.size == 0 { return ceilings[at] is none }
@@ -31,12 +31,7 @@ internal spec fn has_ceiling(ceilings: [Count?], totals: PathLimits, path: [Step
 }
 
 // Whether a path's bound follows from that of its items.
-internal spec fn has_bound(
-  bounds: [Bound],
-  sizes: PathLimits,
-  totals: PathLimits,
-  path: [Step],
-) -> Bool {
+spec fn has_bound(bounds: [Bound], sizes: PathLimits, totals: PathLimits, path: [Step]) -> Bool {
   at = totals.entries.position(path) else return true
   item = totals.entries.position(path + [:item])
     else return bounds.get(at) == some(:unbounded_total(name_of(path)))
@@ -71,6 +66,7 @@ internal fn KnownTotals.update(edit self, sizes: PathLimits, totals: PathLimits,
 
   claim @is_current(sizes, totals)
 
+  // Any new entry is on the path, so the loop replaces what it starts with.
   @ceilings.grow_to(totals.entries.size, none)
   @bounds.grow_to(totals.entries.size, :too_large)
   for length in reverse 0..path.size + 1 {

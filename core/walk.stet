@@ -512,12 +512,19 @@ fn walk_loop(
 
   collection = walk(host, scope, source)
   passes = collection.shape.size()
-  spec item = collection.shape.item(host.inputs)
-  pass = walk(
-    host,
-    Frozen.of(:local(name, Operand { shape: collection.shape.item(host.inputs) }, scope)),
-    body,
-  )
+  local = Operand { shape: collection.shape.item(host.inputs) }
+  spec item = local.shape
+  prove every plain: Plain, locals: Locals {
+    if scope.value.stands_for(host, plain, locals) {
+      plain.has_shape(item, :name(name), :item(name, source, locals))
+    }
+  } by {
+    if scope.value.stands_for(host, plain, locals) {
+      item_is_exact(plain, collection.shape, item, name, source, locals)
+    }
+  }
+
+  pass = walk(host, Frozen.of(:local(name, local, scope)), body)
 
   prove every names: Names, run: Run {
     if scope.value.admits(host, names)
@@ -544,7 +551,6 @@ fn walk_loop(
   prove every plain: Plain, locals: Locals {
     if scope.value.stands_for(host, plain, locals) {
       plain.has_bound(passes, plain.size(:size, source.node, locals, :here))
-        and plain.has_shape(item, :name(name), :item(name, source, locals))
         and pass.is_exact(plain, body.node, :item(name, source, locals))
     }
   }
@@ -590,6 +596,34 @@ fn loop_shape(inputs: Inputs, kind: Loop, collection: Shape, pass: Shape) -> Sha
     :map => Shape.list(size, pass.total_of_list(size), pass)
     :filter => collection.some_items(inputs, size)
     :any | :all => Shape.scalar(nothing)
+  }
+}
+
+proof fn item_is_exact(
+  plain: Plain,
+  list: Shape,
+  item: Shape,
+  name: Text,
+  source: Expr,
+  locals: Locals,
+) {
+  require plain.has_shape(list, source.node, locals)
+  require every measure: Measure, route: Route {
+    agrees(plain.rank(item, measure, route), plain.rank(list, measure, :inside(:item, route)))
+  }
+
+  claim plain.has_shape(item, :name(name), :item(name, source, locals))
+
+  prove every measure: Measure, route: Route {
+    agrees(
+      plain.rank(item, measure, route),
+      plain.size(measure, :name(name), :item(name, source, locals), route),
+    )
+  } by {
+    prove agrees(
+      plain.rank(list, measure, :inside(:item, route)),
+      plain.size(measure, source.node, locals, :inside(:item, route)),
+    )
   }
 }
 
