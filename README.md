@@ -196,7 +196,7 @@ Random rules are run by a plain interpreter that counts its steps, and there are
 - Each part's own figures: its runs and own cost cover the real ones, and its total follows from its children's, on the cheaper side of a branch too. Sizes, labels and ties have examples.
 - No verdict in the breakdown, or on a value inside the result, asks for a limit that you've declared.
 - Limiting each input that a verdict names in full ends in a number or `:too_large`, whichever kinds it asks for, or in a refusal to limit the size or magnitude of a promised list's field. A total limit that's refused is put on the error's path instead. In rules that use no magnitudes, each of those limits was needed, unless a `:min` or a total limit let another do instead.
-- In rules with small numbers, what's `:too_large` is still so once the inputs have limits.
+- In rules with small numbers, what's `:too_large` is still so once the inputs have limits, unless those are low enough to make a count 0.
 - A total limit changes no part's size, nor the input that a size's verdict names, unless an operation's output is sized by a `:total`.
 - A magnitude limit changes no cost, size or total, unless an operation names a magnitude.
 - Which rules are refused, and that changing a limit doesn't get a rule refused.
