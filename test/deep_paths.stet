@@ -2,7 +2,7 @@
 // declaring one, leaves the demo's shop about as fast as a shallow name does.
 
 import costlimit { Budget, Declarations, Limit, Measure, estimate, largest_limit, parse }
-import ../demo/main { shop }
+import ../demo/shop { shop }
 
 data WrongAnswer { what: Text }
 data TooSlow { what: Text }

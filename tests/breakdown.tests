@@ -14,12 +14,12 @@ test "the breakdown gives each node's runs, costs and size" {
   })
 
   expect rows == [
-    "let w 1 1 1,704 50",
+    "let w 1 1 2,004 50",
     "  literal 1 1 1 3",
-    "  filter 1 51 1,702 50",
+    "  filter 1 51 2,002 50",
     "    banned 1 1 1 50",
-    "    contains 50 1,550 1,650 0",
-    "      b 50 50 50 10",
+    "    contains 50 1,850 1,950 0",
+    "      b 50 50 50 12",
     "      w 50 50 50 3",
   ]
 }
@@ -30,10 +30,10 @@ test "a cheap call that's made often is blamed before a dear one that's made onc
 }
 
 test "the cheaper side of a branch is listed, but isn't counted or blamed" {
-  rule = "if true then orders + orders else [orders + [], orders + banned]"
-  expect blamed(rule) == "orders + banned"
+  rule = "if true then orders.concat(orders) else [orders.concat([]), orders.concat(banned)]"
+  expect blamed(rule) == "orders.concat(banned)"
   left_out = estimated(rule).breakdown.filter(part => not part.is_counted)
-  expect left_out.map(part => part.label) == ["+", "orders", "orders"]
+  expect left_out.map(part => part.label) == ["concat", "orders", "orders"]
   expect left_out.map(part => "{part.runs} {part.own_cost} {part.total_cost} {part.size}")
     == ["1 201 203 200", "1 1 1 100", "1 1 1 100"]
 }
@@ -49,7 +49,7 @@ test "each kind of node has its label" {
 test "a tie goes to the first side of a branch, and to the first node" {
   expect estimated("if 1 then 2 else 3").breakdown.map(part => part.is_counted)
     == [true, true, true, false]
-  expect blamed("[orders + banned, banned + orders]") == "orders + banned"
+  expect blamed("[orders.concat(banned), banned.concat(orders)]") == "orders.concat(banned)"
 }
 
 test "the loop that makes a bound unbounded or too large is the one that's blamed" {

@@ -1,9 +1,6 @@
-import costlimit { BadPath, Bound, Expr, NoSuchArgument, ParseError, Span, estimate, parse }
+import costlimit { BadPath, Declarations, Expr, NoSuchArgument, ParseError, Span, estimate, parse }
 import random
-import ./shop { estimated, shop }
-
-fn cost(rule: Str) -> Bound { estimated(rule).cost }
-fn size(rule: Str) -> Bound { estimated(rule).output.size }
+import ./shop { cost, estimated, extended_shop, size }
 
 test "each node costs a step, and a call adds what it declares" {
   expect cost("1") == :at_most(1) and cost("orders.first") == :at_most(2)
@@ -12,23 +9,24 @@ test "each node costs a step, and a call adds what it declares" {
 }
 
 test "a branch costs as much as its dearer side, and may return either side" {
-  rule = each("if true then orders else banned + []", "if true then banned + [] else orders")
+  rule =
+    each("if true then orders else banned.concat([])", "if true then banned.concat([]) else orders")
   expect cost(rule) == :at_most(2 + 53) and size(rule) == :at_most(100)
 }
 
 test "a local is paid for once, and keeps its size" {
-  expect cost("let both = banned + banned in [both, both]") == :at_most(1 + 103 + 3)
-  expect size("let both = banned + banned in both + both") == :at_most(200)
+  expect cost("let both = banned.concat(banned) in [both, both]") == :at_most(1 + 103 + 3)
+  expect size("let both = banned.concat(banned) in both.concat(both)") == :at_most(200)
 }
 
 test "a local hides an input or an outer local, but only in its body" {
-  expect size("let orders = orders + [1] in orders") == :at_most(101)
-  expect size("(let orders = [] in orders) + orders") == :at_most(100)
+  expect size("let orders = orders.concat([1]) in orders") == :at_most(101)
+  expect size("(let orders = [] in orders).concat(orders)") == :at_most(100)
   expect size("orders.map(x => x.items.map(x => x.name))[0][0]") == :at_most(80)
 }
 
 test "sizes follow through nested loops" {
-  per_word = 1 + 4 + 80 * 10
+  per_word = 1 + 4 + 80 * 12
   per_item = 1 + 2 + 50 * per_word
   per_order = 1 + 3 + 20 * per_item
   rule = "orders.filter(o => o.items.any(i => banned.any(word => i.name.contains(word))))"
@@ -36,10 +34,10 @@ test "sizes follow through nested loops" {
 }
 
 test "a map's items are its body's results, and a filter's are its source's" {
-  mapped = estimated("orders.map(o => o.items + o.items)").output
+  mapped = estimated("orders.map(o => o.items.concat(o.items))").output
   expect mapped.size == :at_most(100) and mapped.part(:item).size == :at_most(40)
   expect mapped.at([:item, :item, :field("name")]).size == :at_most(80)
-  expect size("banned.filter(word => orders)[0]") == :at_most(10)
+  expect size("banned.filter(word => orders)[0]") == :at_most(12)
   expect size("banned.all(word => orders)") == :at_most(0)
 }
 
@@ -66,7 +64,7 @@ test "of two inputs that a value may come from, the verdict names the one with n
 }
 
 test "an input with no limit is harmless until its size matters" {
-  expect cost("events.size() > 3") == :at_most(4)
+  expect cost("events.size() > 3") == :at_most(4 + 2)
   expect cost("events") == :at_most(1) and size("events") == :unbounded("events")
   expect cost("[].map(x => events.map(e => e))") == :at_most(2)
 }
@@ -74,7 +72,7 @@ test "an input with no limit is harmless until its size matters" {
 test "a huge bound is too large, and doesn't wrap around" {
   expect cost("huge.map(a => a)") == :at_most(2 + (1 << 33))
   expect cost("huge.map(a => huge.map(b => 1))") == :too_large
-  expect size("let x = banned in {"let x = x + x in ".repeat(200)}x") == :too_large
+  expect size("let x = banned in {"let x = x.concat(x) in ".repeat(200)}x") == :too_large
 }
 
 test "what the host hasn't declared is refused, even where it would never run" {
@@ -84,12 +82,12 @@ test "what the host hasn't declared is refused, even where it would never run" {
 }
 
 test "a rule or a value that nests too deeply is refused" {
-  expect cost("1" + " > 1".repeat(499)) == :at_most(999)
+  expect cost("1" + " > 1".repeat(499)) == :at_most(999 + 499)
 
   // `parse` would refuse this tree, but a host may build it.
   var rule = parse("1")
   for _ in 0..each(500, 100_000) { rule = Expr { node: :call(">", [rule, parse("1")]) } }
-  expect estimate(shop(), rule) fails :rule_too_deep
+  expect estimate(extended_shop(), rule) fails :rule_too_deep
 
   expect size("let x = 1 in {"let x = [x] in ".repeat(64)}x") == :at_most(1)
   expect estimated("let x = 1 in {"let x = [x] in ".repeat(65)}x") fails :lists_too_deep(_)
@@ -137,8 +135,8 @@ test "a list's depth is counted through whatever may return it" {
     "if true then [x] else events",
     "if true then events else [x]",
     "(if true then orders else [[x]])[0]",
-    "[x] + []",
-    "[] + [x]",
+    "[x].concat([])",
+    "[].concat([x])",
     "[[x]][0]",
     "banned.map(word => x)",
     "[x].filter(item => true)",
@@ -148,7 +146,7 @@ test "a list's depth is counted through whatever may return it" {
 }
 
 test "a later declaration replaces an earlier one, and a bad one changes nothing" {
-  var host = shop()
+  var host = extended_shop()
   rule = parse("orders.map(o => size(o))")
   host.operation("size", 1, :constant(7), :scalar)
   expect host.operation("size", 1, :size(1), :scalar) fails NoSuchArgument { argument: 1, .. }
@@ -160,7 +158,7 @@ test "a later declaration replaces an earlier one, and a bad one changes nothing
 }
 
 test "operations of the same name and different arities keep their own costs" {
-  var host = shop()
+  var host = Declarations.new()
   for arity in each([1, 2], [2, 1]) { host.operation("-", arity, :constant(10 * arity), :scalar) }
   expect estimate(host, parse("-1")).cost == :at_most(2 + 10)
   expect estimate(host, parse("1 - 1")).cost == :at_most(3 + 20)
@@ -170,7 +168,7 @@ test "operations of the same name and different arities keep their own costs" {
 fn quoted(text: Str) -> Text { "\"{text.replace("\\", "\\\\").replace("\"", "\\\"")}\"" }
 
 test "a rule can reach the limit on any path, whatever its fields are called" (seed: u64) {
-  var rng = random.new(seed), host = shop(), path = "labels", rule = "labels"
+  var rng = random.new(seed), host = extended_shop(), path = "labels", rule = "labels"
   pieces: List<Text> = ["a", "map", "0", "é", ".", "[]", " ", "\"", "\\", "\n"]
   for _ in 0..1 + rng.below(4) {
     name = List.filled_by(rng.below(4), _ => pieces[rng.below(pieces.size)]).join("")

@@ -1,10 +1,10 @@
 import costlimit {
   BadPath, Budget, Count, Expr, Limit, NoSuchInput, estimate, largest_limit, parse,
 }
-import ./shop { estimated, shop }
+import ./shop { estimated, extended_shop }
 
 fn limit(rule: Str, input: Str, cost: Count) -> Limit {
-  largest_limit(shop(), parse(rule), input, Budget { cost })
+  largest_limit(extended_shop(), parse(rule), input, Budget { cost })
 }
 
 // This costs 2 + orders * (4 + 2 * items).
@@ -29,7 +29,7 @@ test "an input that's used twice shrinks in both places" {
 }
 
 test "the input that an unbounded verdict names can be given a limit that passes" {
-  var host = shop()
+  var host = extended_shop()
   rule = parse("orders.map(o => o.notes.map(n => n))")
   budget = Budget { cost: 2_000 }
   :unbounded(input) = estimate(host, rule).cost else panic("notes have no limit")
@@ -39,7 +39,7 @@ test "the input that an unbounded verdict names can be given a limit that passes
 }
 
 test "a verdict doesn't mistake a field with a dot in its name for a path that has a limit" {
-  var host = shop()
+  var host = extended_shop()
   host.input("labels.app.name", 5)
 
   // This is the tree of labels["app.name"].any(x => x).
@@ -52,7 +52,7 @@ test "a verdict doesn't mistake a field with a dot in its name for a path that h
 }
 
 test "a name that's cut short isn't taken for some other path" {
-  var host = shop()
+  var host = extended_shop()
   rule = parse("orders.{"n".repeat(300)}.any(x => x)")
   :unbounded(input) = estimate(host, rule).cost else panic("that field has no limit")
   expect largest_limit(host, rule, input, Budget { cost: 23 }) fails BadPath { .. }
@@ -74,12 +74,14 @@ test "an input's limit has no say in whether a rule's lists are too deep" {
 
 test "a budget can limit the result's size" {
   budget = Budget { cost: 1_000, output_size: 60 }
-  expect largest_limit(shop(), parse("orders + banned"), "orders", budget) == :up_to(10)
+  expect largest_limit(extended_shop(), parse("orders.concat(banned)"), "orders", budget)
+    == :up_to(10)
 }
 
 test "the search reaches the largest Int" {
   budget = Budget { cost: Int.max_value(), output_size: Int.max_value() }
-  expect largest_limit(shop(), parse("events"), "events", budget) == :up_to(Int.max_value())
+  expect largest_limit(extended_shop(), parse("events"), "events", budget)
+    == :up_to(Int.max_value())
   expect limit("events.map(e => e)", "events", Int.max_value()) == :up_to((1 << 62) - 2)
 }
 
