@@ -1,33 +1,11 @@
 import costlimit {
-  Bound, Budget, Declarations, Estimate, Expr, Formula, Limit, NoSuchArgument, Output, estimate,
-  largest_limit, parse,
+  Bound, Budget, Expr, Formula, Limit, NoSuchArgument, Output, estimate, largest_limit, parse,
 }
-
-fn shop() -> Declarations {
-  var host = Declarations.new()
-  host.input("orders", 100)
-  host.input("orders[].items", 20)
-  host.input("orders[].items[].name", 80)
-  host.input("banned", 50)
-  host.input("banned[]", 12)
-  host.input("events")
-  host.input("page")
-
-  span: Formula = :difference(:magnitude(1), :magnitude(0))
-  host.operation("drop", 2, :constant(1), :some_of(0, :difference(:size(0), :magnitude(1))))
-  host.operation("slice", 3, :constant(1), :some_of(0, :difference(:magnitude(2), :magnitude(1))))
-  host.operation("range", 2, span, :list(span, :number(:magnitude(1))))
-  pairs: Formula = :divided(:product(:size(0), :difference(:size(0), :constant(1))), 2)
-  host.operation("distinct", 1, pairs, :part(0, []))
-  host.operation("contains", 2, :product(:size(0), :size(1)), :scalar)
-  host
-}
-
-fn estimated(rule: Str, host: Declarations = shop()) -> Estimate { estimate(host, parse(rule)) }
+import ./shop { banned_word_search, estimated, extended_shop }
 
 // The bound on a formula, for a call with this one argument.
 fn bound_of(formula: Formula, argument: Str = "0") -> Bound {
-  var host = shop()
+  var host = extended_shop()
   host.operation("f", 1, :constant(0), :number(formula))
   estimated("f({argument})", host).output.magnitude
 }
@@ -47,16 +25,12 @@ test "seven years cost seven" {
   expect estimated("range(2020, 2027).all(y => orders.all(o => true))").cost == :at_most(1_432)
 }
 
-fn search_of(source: Str) -> Estimate {
-  estimated("{source}.any(o => o.items.any(i => banned.any(w => i.name.contains(w))))")
-}
-
 test "a slice or a drop costs only what's left" {
-  found = search_of("orders.slice(90, 93)")
+  found = estimated(banned_word_search("orders.slice(90, 93)"))
   expect found.cost == :at_most(2_895_198)
   expect found.costliest.label == "contains" and found.costliest.own_cost == :at_most(2_883_000)
-  expect search_of("orders.drop(97)").cost == :at_most(2_895_197)
-  expect search_of("orders.drop(500)").cost == :at_most(5)
+  expect estimated(banned_word_search("orders.drop(97)")).cost == :at_most(2_895_197)
+  expect estimated(banned_word_search("orders.drop(500)")).cost == :at_most(5)
 }
 
 test "a range that's empty or backward costs nothing" {
@@ -65,7 +39,7 @@ test "a range that's empty or backward costs nothing" {
 }
 
 test "what's left after a drop has the size and total of so many items" {
-  var host = shop()
+  var host = extended_shop()
   expect estimated("orders.drop(0)", host).output.size == :at_most(100)
   host.input_total("orders[]", 50)
   output = estimated("orders.drop(97)", host).output
@@ -75,7 +49,7 @@ test "what's left after a drop has the size and total of so many items" {
 test "the largest limit allows for what's dropped" {
   rule = "orders.drop(90).all(o => true)"
   expect estimated(rule).cost == :at_most(25)
-  expect largest_limit(shop(), parse(rule), "orders", Budget { cost: 100 }) == :up_to(137)
+  expect largest_limit(extended_shop(), parse(rule), "orders", Budget { cost: 100 }) == :up_to(137)
 }
 
 test "a slice bounds a list with no limit, and a drop doesn't" {
@@ -84,7 +58,7 @@ test "a slice bounds a list with no limit, and a drop doesn't" {
 }
 
 test "the end of a range needs a magnitude limit" {
-  var host = shop()
+  var host = extended_shop()
   rule = "range(10, page.last)"
   expect estimated(rule, host).cost == :unbounded_magnitude("page.last")
   host.input_magnitude("page.last", 50)
@@ -105,7 +79,7 @@ test "a huge number takes off everything, and one that only the host can read ta
   expect estimated("orders.drop(9223372036854775808)").output.size == :at_most(0)
   unread = Expr { node: :literal(:number(each("0e9", "-5"))) }
   rule = Expr { node: :call("drop", [parse("orders"), unread]) }
-  expect estimate(shop(), rule).output.size == :at_most(100)
+  expect estimate(extended_shop(), rule).output.size == :at_most(100)
 }
 
 test "a written number takes off its magnitude, and a written text its size or total" {
@@ -135,9 +109,8 @@ test "a loop's item takes off nothing, even if it hides a name for a written val
 }
 
 test "nothing is taken off for a count that may be smaller than its bound, or an error" {
-  var host = shop()
+  var host = extended_shop()
   host.input_magnitude("page.count", 97)
-  host.operation("-", 2, :constant(1), :number(:sum(:magnitude(0), :magnitude(1))))
   host.operation("same", 1, :constant(1), :part(0, []))
   count = each(
     "page.count",
@@ -154,14 +127,14 @@ test "nothing is taken off for a count that may be smaller than its bound, or an
 
 test "a limit on what's only taken off is never needed, and never helps" {
   rule = parse("range(page.first, 50)")
-  expect estimate(shop(), rule).cost == :at_most(54)
+  expect estimate(extended_shop(), rule).cost == :at_most(54)
   for (cost, answer) in [(54, Limit.not_needed), (53, Limit.impossible)] {
-    expect largest_limit(shop(), rule, "page.first", Budget { cost }, :magnitude) == answer
+    expect largest_limit(extended_shop(), rule, "page.first", Budget { cost }, :magnitude) == answer
   }
 }
 
 test "comparing each pair of a list's items costs one for each pair" {
-  var host = shop()
+  var host = extended_shop()
   rule = "orders.distinct()"
   expect estimated(rule, host).cost == :at_most(4_952)
   expect estimated("[].distinct()", host).cost == :at_most(2)
@@ -215,7 +188,7 @@ test "what's taken from what's taken off counts at its limit" {
 }
 
 test "a difference can stand in any output that has a formula" {
-  var host = shop()
+  var host = extended_shop()
   fewer: Formula = :difference(:size(0), :constant(1))
   output: Output = each(:text(fewer), :at_most(fewer), :list(fewer, :scalar), :some_of(0, fewer))
   host.operation("f", 1, :constant(0), :either(:scalar, output))
@@ -223,7 +196,7 @@ test "a difference can stand in any output that has a formula" {
 }
 
 test "both sides of a difference have to be about arguments that the operation has" {
-  var host = shop()
+  var host = extended_shop()
   formula: Formula = each(:difference(:size(1), :size(0)), :difference(:size(0), :magnitude(1)))
   expect host.operation("f", 1, formula, :scalar) fails NoSuchArgument { argument: 1, .. }
   expect host.operation("f", 1, :constant(0), :text(formula)) fails NoSuchArgument {

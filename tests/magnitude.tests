@@ -1,36 +1,8 @@
 import costlimit {
-  BadPath, Bound, Budget, Declarations, Estimate, Expr, Limit, NoSuchArgument, Output, estimate,
-  largest_limit, parse,
+  BadPath, Budget, Declarations, Expr, Limit, NoSuchArgument, Output, estimate, largest_limit,
+  parse,
 }
-
-fn shop() -> Declarations {
-  var host = Declarations.new()
-  host.input("orders", 100)
-  host.input("orders[].items", 20)
-  host.input("orders[].items[].name", 80)
-  host.input("banned", 50)
-  host.input("banned[]", 12)
-  host.input("events")
-  host.input("page")
-  host.operation("take", 2, :min(:size(0), :magnitude(1)), :some_of(0, :magnitude(1)))
-  host.operation("range", 1, :magnitude(0), :list(:magnitude(0), :number(:magnitude(0))))
-  host.operation("size", 1, :constant(1), :number(:size(0)))
-  for name in ["+", "-"] {
-    host.operation(name, 2, :constant(1), :number(:sum(:magnitude(0), :magnitude(1))))
-  }
-
-  host.operation("*", 2, :constant(1), :number(:product(:magnitude(0), :magnitude(1))))
-  host.operation("sum", 1, :size(0), :number(:product(:size(0), :magnitude_at(0, [:item]))))
-  host.operation("contains", 2, :product(:size(0), :size(1)), :scalar)
-  host.operation("random", 0, :constant(1), :scalar)
-  host
-}
-
-fn estimated(rule: Str, host: Declarations = shop()) -> Estimate { estimate(host, parse(rule)) }
-
-fn magnitude(rule: Str, host: Declarations = shop()) -> Bound {
-  estimated(rule, host).output.magnitude
-}
+import ./shop { banned_word_search, estimated, extended_shop, magnitude }
 
 test "a written number has its own magnitude, and no size or total" {
   (rule, expected) = each(
@@ -51,7 +23,7 @@ test "a number that's huge, or that only the host can read, is too large and sti
   )
   built = ["1e9", "-5"].map(text => Expr { node: :literal(:number(text)) })
   for rule in huge + built {
-    found = estimate(shop(), rule)
+    found = estimate(extended_shop(), rule)
     expect found.output.magnitude == :too_large and found.cost == :at_most(1)
   }
 }
@@ -62,7 +34,7 @@ test "any other literal, a written list and a loop have magnitude 0" {
 }
 
 test "a magnitude limit covers its own path alone, and a later one replaces it" {
-  var host = shop()
+  var host = extended_shop()
   expect magnitude("page.count", host) == :unbounded_magnitude("page.count")
   host.input_magnitude("page.count", 50)
   expect magnitude("page.count", host) == :at_most(50)
@@ -85,7 +57,7 @@ test "a magnitude limit says that an input exists, but promises no list and limi
 }
 
 test "a number keeps its bound through locals, branches, lists, maps and filters" {
-  var host = shop()
+  var host = extended_shop()
   host.input_magnitude("orders[].count", 9)
   host.input_magnitude("events[].count", 4)
   (rule, expected) = each(
@@ -103,13 +75,11 @@ test "a number keeps its bound through locals, branches, lists, maps and filters
 }
 
 test "an output has the magnitude that its declaration promises, if any" {
-  var host = shop()
-  host.operation("[]", 2, :constant(0), :part(0, [:item]))
-  host.operation("||", 2, :constant(0), :either(:part(0, []), :part(1, [])))
+  var host = extended_shop()
   host.operation("text", 1, :constant(0), :text(:constant(20)))
   host.operation("twice", 1, :constant(0), :list(:constant(2), :part(0, [])))
   host.operation("decode", 1, :constant(0), :at_most(:size(0)))
-  expect magnitude(each("[3, 8][20]", "3 || 8", "twice(8)[0]"), host) == :at_most(8)
+  expect magnitude(each("[3, 8][20]", "3.or_else(8)", "twice(8)[0]"), host) == :at_most(8)
   expect magnitude(each("text(8)", "text(8)[0]", "twice(8)", "random().x"), host) == :at_most(0)
   expect magnitude(each("random()", `decode("")`, `decode("1")[0].x`), host) == :too_large
 }
@@ -122,7 +92,7 @@ test "an operation may return a number, which has no size and holds nothing" {
 }
 
 test "a size that's turned into a number can be turned back into a size" {
-  var host = shop()
+  var host = extended_shop()
   rule = "range(orders.size() * 2 + 1).map(i => range(i))"
   found = estimated(rule)
   expect found.cost == :at_most(41_216)
@@ -139,7 +109,7 @@ test "a cost and a size follow from the largest number that may reach them" {
 }
 
 test "a formula may name the largest magnitude along a path" {
-  var host = shop()
+  var host = extended_shop()
   rule = "orders.map(o => o.count).sum()"
   expect estimated(rule, host).cost == :at_most(403)
   expect magnitude(rule, host) == :unbounded_magnitude("orders[].count")
@@ -150,7 +120,7 @@ test "a formula may name the largest magnitude along a path" {
 const for_each_page = "range(page.count).all(i => orders.all(o => true))"
 
 test "a cost that depends on a magnitude needs a magnitude limit, and no other will do" {
-  var host = shop()
+  var host = extended_shop()
   expect estimated(for_each_page, host).cost == :unbounded_magnitude("page.count")
   host.input("page.count", 0)
   host.input_total("page.count", 0)
@@ -160,7 +130,7 @@ test "a cost that depends on a magnitude needs a magnitude limit, and no other w
 }
 
 test "the search can vary a magnitude limit, whether or not one is declared" {
-  var host = shop()
+  var host = extended_shop()
   if each(true, false) { host.input_magnitude("page.count", each(5, 50)) }
   rule = parse(for_each_page)
   expect largest_limit(host, rule, "page.count", Budget { cost: 10_000 }, :magnitude) == :up_to(49)
@@ -178,7 +148,7 @@ test "a huge magnitude doesn't wrap around into a small cost or size" {
 }
 
 test "a magnitude has to be that of an argument" {
-  var host = shop()
+  var host = extended_shop()
   expect host.operation(
     "f",
     1,
@@ -191,26 +161,22 @@ test "a magnitude has to be that of an argument" {
   }
 }
 
-fn search_of(source: Str) -> Text {
-  "{source}.any(o => o.items.any(i => banned.any(w => i.name.contains(w))))"
-}
-
 test "taking three costs three, and taking more than there are costs what they all do" {
-  found = estimated(search_of("orders.take(3)"))
+  found = estimated(banned_word_search("orders.take(3)"))
   expect found.cost == :at_most(2_895_199)
   expect found.costliest.label == "contains" and found.costliest.own_cost == :at_most(2_883_000)
-  expect estimated(search_of("orders.take(500)")).cost == :at_most(96_506_504)
+  expect estimated(banned_word_search("orders.take(500)")).cost == :at_most(96_506_504)
 }
 
 test "a list that's only taken from may need no size limit" {
-  rule = parse(search_of("orders.take(3)"))
-  expect largest_limit(shop(), rule, "orders", Budget { cost: 3_000_000 }) == :not_needed
-  expect largest_limit(shop(), rule, "orders", Budget { cost: 2_000_000 }) == :up_to(2)
+  rule = parse(banned_word_search("orders.take(3)"))
+  expect largest_limit(extended_shop(), rule, "orders", Budget { cost: 3_000_000 }) == :not_needed
+  expect largest_limit(extended_shop(), rule, "orders", Budget { cost: 2_000_000 }) == :up_to(2)
   expect estimated("events.take(10).all(e => true)").cost == :at_most(34)
 }
 
 test "what's taken has the total that a filter's would have at that size" {
-  var host = shop()
+  var host = extended_shop()
   nothing = estimated("events.take(0)", host).output
   expect nothing.size == :at_most(0) and nothing.total == :at_most(0)
   expect estimated("events.take(10)", host).output.total == :unbounded_total("events[]")
@@ -231,7 +197,8 @@ test "a count with no bound is harmless if the list has one" {
   rule = "orders.take(page.count).all(o => true)"
   expect estimated(rule).cost == :at_most(305)
   for (cost, answer) in [(1_000, Limit.not_needed), (100, Limit.up_to(31)), (4, Limit.impossible)] {
-    expect largest_limit(shop(), parse(rule), "page.count", Budget { cost }, :magnitude) == answer
+    expect largest_limit(extended_shop(), parse(rule), "page.count", Budget { cost }, :magnitude)
+      == answer
   }
 
   for (count, cost) in [("3037000500 * 3037000500", 106), ("random()", 104)] {
@@ -241,7 +208,7 @@ test "a count with no bound is harmless if the list has one" {
 }
 
 test "if neither the list nor the count has a bound, a limit on either will do" {
-  var host = shop()
+  var host = extended_shop()
   rule = "events.take(page.count)"
   expect estimated(rule, host).output.size == :unbounded("events")
   expect estimated("events.take(random())", host).output.size == :unbounded("events")
@@ -250,7 +217,7 @@ test "if neither the list nor the count has a bound, a limit on either will do" 
 }
 
 test "a total that's too large one way asks for the limit that would bound it the other way" {
-  var host = shop()
+  var host = extended_shop()
   rule = "events.take(4611686018427387904)"
   host.input_total("events[]", 50)
   expect estimated(rule, host).output.total == :unbounded("events")
@@ -259,7 +226,7 @@ test "a total that's too large one way asks for the limit that would bound it th
 }
 
 test "what's taken from, and how many, have to be arguments" {
-  var host = shop()
+  var host = extended_shop()
   output: Output = each(:some_of(1, :size(0)), :some_of(0, :size(1)))
   expect host.operation("f", 1, :constant(0), output) fails NoSuchArgument { argument: 1, .. }
 }

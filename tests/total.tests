@@ -1,30 +1,11 @@
-import costlimit {
-  Bound, Budget, Declarations, Estimate, Formula, NoSuchArgument, estimate, largest_limit, parse,
-}
-
-fn orders_and_events() -> Declarations {
-  var host = Declarations.new()
-  host.input("orders", 100)
-  host.input("orders[].note", 500)
-  host.input_total("orders[].note", 500)
-  host.input("events")
-  host.operation("==", 2, :min(:total(0), :total(1)), :scalar)
-  host
-}
-
-fn estimated(rule: Str, host: Declarations = orders_and_events()) -> Estimate {
-  estimate(host, parse(rule))
-}
-
-fn total(rule: Str, host: Declarations = orders_and_events()) -> Bound {
-  estimated(rule, host).output.total
-}
+import costlimit { Budget, Declarations, Formula, NoSuchArgument, estimate, largest_limit, parse }
+import ./shop { estimated, extended_shop, total }
 
 fn doubled(times: Size, body: Str = "x") -> Text {
   "let x = 1 in {"let x = [x, x] in ".repeat(times)}{body}"
 }
 
-const notes_for_each = "let notes = orders.map(o => o.note) in orders.map(o => notes)"
+const addresses_for_each = "let all = orders.map(o => o.address) in orders.map(o => all)"
 
 test "a literal's total is its size, and a written list adds its items' to its length" {
   expect total(each("1", "true", "[]", "events.any(e => e)")) == :at_most(0)
@@ -52,15 +33,15 @@ test "what's held twice counts twice, and the total doesn't wrap around" {
 }
 
 test "a map follows the list rule" {
-  found = estimated(notes_for_each)
+  found = estimated(addresses_for_each)
   expect found.cost == :at_most(505) and found.output.size == :at_most(100)
-  expect found.output.total == :at_most(5_010_100)
-  expect found.output.at([:item]).total == :at_most(50_100)
+  expect found.output.total == :at_most(3_010_100)
+  expect found.output.at([:item]).total == :at_most(30_100)
   expect total("[].map(x => events)") == :at_most(0)
 }
 
 test "an input needs a total limit, whatever its size limit is" {
-  var host = orders_and_events()
+  var host = extended_shop()
   found = estimated("[events]", host)
   expect found.cost == :at_most(2) and found.output.size == :at_most(1)
   expect found.output.total == :unbounded_total("events")
@@ -75,11 +56,11 @@ test "an input needs a total limit, whatever its size limit is" {
 }
 
 test "a value inside an input has the smallest total limit on the way to it" {
-  var host = orders_and_events()
+  var host = extended_shop()
   host.input_total("orders[]", 2_000)
   expect total("orders", host) == :at_most(200_100)
   expect total("orders.map(o => o.status)", host) == :at_most(200_100)
-  expect total("orders.map(o => o.note)", host) == :at_most(50_100)
+  expect total("orders.map(o => o.address)", host) == :at_most(30_100)
   host.input_total("orders", 60_000)
   expect total("orders", host) == :at_most(60_000)
 }
@@ -92,7 +73,7 @@ test "a total limit says that an input exists, but doesn't stand in for a size l
 }
 
 test "of two inputs that a value may come from, the verdict names the one with no total limit" {
-  var host = orders_and_events()
+  var host = extended_shop()
   host.input_total("user", 40)
   value = each("if true then user else events", "if true then events else user")
   expect total("({value}).x", host) == :unbounded_total("events.x")
@@ -109,15 +90,15 @@ test "a budget may limit the total, and `output_size` still limits only the oute
 }
 
 test "the largest limit keeps the total within budget" {
-  var host = orders_and_events()
+  var host = extended_shop()
   budget = Budget { cost: 1_000_000, output_total: 100_000 }
-  expect largest_limit(host, parse(notes_for_each), "orders", budget) == :up_to(14)
-  host.input("orders", 14)
-  expect total(notes_for_each, host) == :at_most(98_210)
+  expect largest_limit(host, parse(addresses_for_each), "orders", budget) == :up_to(18)
+  host.input("orders", 18)
+  expect total(addresses_for_each, host) == :at_most(97_542)
 }
 
 test "the largest limit is a size limit by default, even for an input that has only a total limit" {
-  var host = orders_and_events()
+  var host = extended_shop()
   host.input_total("tags[]", 9)
   budget = Budget { cost: 10, output_total: 105 }
   expect largest_limit(host, parse("events"), "events", budget) == :impossible
@@ -127,7 +108,7 @@ test "the largest limit is a size limit by default, even for an input that has o
 }
 
 test "the search can vary a total limit, and leaves the other limits as they are" {
-  var host = orders_and_events()
+  var host = extended_shop()
   budget = Budget { cost: 1_000, output_total: 100_000 }
   expect largest_limit(host, parse("orders"), "orders[]", budget, :total) == :up_to(999)
   expect largest_limit(host, parse("orders"), "orders", budget, :total) == :up_to(100_000)
@@ -138,7 +119,7 @@ test "the search can vary a total limit, and leaves the other limits as they are
 }
 
 test "a total limit that's already declared doesn't count toward not being needed" {
-  var host = orders_and_events()
+  var host = extended_shop()
   host.input_total("orders[]", 5)
   budget = Budget { cost: 1_000, output_total: 100_000 }
   expect largest_limit(host, parse("orders"), "orders[]", budget, :total) == :up_to(999)
@@ -161,7 +142,7 @@ test "a formula may name an argument's total" {
   expect found.cost == :at_most((1 << 61) + 243) and found.costliest.label == "=="
   expect found.output.total == :at_most(0)
 
-  var host = orders_and_events()
+  var host = extended_shop()
   expect host.operation("f", 1, :total(1), :scalar) fails NoSuchArgument { argument: 1, .. }
 }
 
@@ -173,26 +154,25 @@ test "a cost's verdict says which kind of limit the first unbounded part needs" 
 }
 
 test "a text output's total is its size, but :at_most may nest to any depth" {
-  var host = orders_and_events()
+  var host = extended_shop()
   for is_text in [true, false] {
     both: Formula = :sum(:size(0), :size(1))
-    host.operation("+", 2, both, if is_text { :text(both) } else { :at_most(both) })
-    output = estimated(`["ab" + "cde"]`, host).output
+    host.operation("join", 2, both, if is_text { :text(both) } else { :at_most(both) })
+    output = estimated(`[join("ab", "cde")]`, host).output
     expect output.size == :at_most(1) and output.at([:item]).size == :at_most(5)
     expect output.total == if is_text { :at_most(6) } else { :too_large }
     expect output.at([:item, :item]).size == :at_most(if is_text { 0 } else { 5 })
     expect output.at([:item, :item]).total == if is_text { :at_most(0) } else { :too_large }
-    expect total(`"" + ""`, host) == :at_most(0)
-    expect total(`"" + events`, host) == if is_text { :unbounded("events") } else { :too_large }
+    expect total(`join("", "")`, host) == :at_most(0)
+    expect total(`join("", events)`, host)
+      == if is_text { :unbounded("events") } else { :too_large }
   }
 }
 
 test "a :list output follows the list rule, a :part has its own total, and :either the larger" {
-  var host = orders_and_events()
-  host.operation("[]", 2, :constant(0), :part(0, [:item]))
-  host.operation("||", 2, :constant(0), :either(:part(0, []), :part(1, [])))
+  var host = extended_shop()
   host.operation("thrice", 1, :constant(0), :list(:constant(3), :text(:total(0))))
   expect total(`[["abc"], "de"][0]`, host) == :at_most(4)
-  expect total(`"de" || ["abc"]`, host) == :at_most(4)
+  expect total(`"de".or_else(["abc"])`, host) == :at_most(4)
   expect total(`thrice(["abc"])`, host) == :at_most(3 + 3 * 4)
 }
