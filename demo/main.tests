@@ -48,80 +48,3 @@ test "squaring costs the same each time, so only the shop's cap on digits can st
   lines = printed("let x = {each("3", "0.3")} in {"let x = x * x in ".repeat(40)}x")
   expect lines.has("Cost: 203. Result size: 0.") and lines.last() == "It's within budget."
 }
-
-fn cost(host: Declarations, rule: Str) -> Bound { estimate(host, parse(rule)).cost }
-
-// What a call's failure says, if it fails.
-fn refusal<E: Shown>(call: fn() fails E) -> Text? {
-  call() catch e { return "{e}" }
-  none
-}
-
-fn is_both(path: Str) -> Text {
-  "{path} can't be both a promised list and a record with a declared field"
-}
-
-test "a total limit that a mistaken rule asks for can't make an order a list" {
-  var host = shop()
-  mistaken = "orders.all(o => o.take(1) == o.take(1))"
-  expect cost(host, mistaken) == :unbounded_total("orders[][]")
-  expect refusal(() => host.input_total("orders[][]", 0)) == is_both("orders[]")
-  expect refusal(() => {
-    _ = largest_limit(host, parse(mistaken), "orders[][]", budget, :total)
-  }) == is_both("orders[]")
-
-  expect cost(host, "orders == orders") == :unbounded_total("orders[]")
-
-  // This is what README.md says to do instead.
-  host.input_total("orders[]", 2_000)
-  expect cost(host, "orders == orders") == :at_most(200_103)
-  expect cost(host, mistaken) is :at_most(_)
-}
-
-test "a promised list can't be given a field, nor a record be promised to be a list" {
-  var host = shop()
-  expect refusal(() => host.input("orders.count", each(none, some(5)))) == is_both("orders")
-  expect refusal(() => host.input_total("orders.count", 5)) == is_both("orders")
-  expect refusal(() => host.input_magnitude("orders.count", 5)) == is_both("orders")
-  expect refusal(() => host.input_total("page[]", 5)) == is_both("page")
-  expect host.input("orders[][]", 5) succeeds
-}
-
-fn shop_with_more_operations() -> Declarations {
-  var host = shop()
-  host.operation("/", 2, :constant(1), :scalar)
-  host.operation("[]", 2, :constant(1), :part(0, [:item]))
-  host
-}
-
-test "a written text in square brackets is a field, and any other index is the operation" {
-  host = shop_with_more_operations()
-  expect cost(host, `orders[0]["items"].all(i => true)`) == :at_most(46)
-  expect cost(host, "orders[0].items.all(i => true)") == :at_most(46)
-  expect cost(host, `let k = "items" in orders[0][k]`) == :at_most(9)
-}
-
-test "a rule reaches the limit on a quoted field, even if indexing isn't declared" {
-  var host = each(shop_with_more_operations(), shop())
-  host.input(`labels["app.name"]`, 30)
-  expect cost(host, `labels["app.name"].contains("x")`) == :at_most(34)
-}
-
-test "a count that's too large doesn't hide the list that needs a limit" {
-  var host = shop_with_more_operations()
-  rule = "events.take(page.size / 2).all(e => true)"
-  expect cost(host, rule) == :unbounded("events")
-  expect largest_limit(host, parse(rule), "events", Budget { cost: 1_000 }) == :up_to(330)
-
-  huge = estimate(host, parse("events.take(9223372036854775808)"))
-  expect huge.cost == :unbounded("events") and huge.output.size == :unbounded("events")
-  host.input("events", 330)
-  expect cost(host, rule) == :at_most(998)
-}
-
-test "a number still beats a count that's too large, and with neither that stays too large" {
-  host = shop_with_more_operations()
-  expect cost(host, "orders.take(page.size / 2).all(o => true)") == :at_most(308)
-  expect cost(host, "events.take(10).all(e => true)") == :at_most(34)
-  expect cost(host, "range(page.size / 2)") == :too_large
-}

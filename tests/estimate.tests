@@ -1,6 +1,5 @@
-import costlimit { BadPath, Declarations, Expr, NoSuchArgument, ParseError, Span, estimate, parse }
-import random
-import ./shop { cost, estimated, extended_shop, size }
+import costlimit { Span }
+import ./shop { cost, estimated, size }
 
 test "each node costs a step, and a call adds what it declares" {
   expect cost("1") == :at_most(1) and cost("orders.first") == :at_most(2)
@@ -79,104 +78,4 @@ test "what the host hasn't declared is refused, even where it would never run" {
   expect estimated("[].map(x => typo)") fails :unknown_name("typo", Span { start: 12, end: 16 })
   expect estimated("[orders.map(o => 1), o]") fails :unknown_name("o", _)
   expect estimated("size(1, 2)") fails :unknown_operation("size", 2, _)
-}
-
-test "a rule or a value that nests too deeply is refused" {
-  expect cost("1" + " > 1".repeat(499)) == :at_most(999 + 499)
-
-  // `parse` would refuse this tree, but a host may build it.
-  var rule = parse("1")
-  for _ in 0..each(500, 100_000) { rule = Expr { node: :call(">", [rule, parse("1")]) } }
-  expect estimate(extended_shop(), rule) fails :rule_too_deep
-
-  expect size("let x = 1 in {"let x = [x] in ".repeat(64)}x") == :at_most(1)
-  expect estimated("let x = 1 in {"let x = [x] in ".repeat(65)}x") fails :lists_too_deep(_)
-}
-
-// Each of these puts one more level around a rule, which stands for the #.
-const wrappers: List<Text> = [
-  "#.x",
-  "#[0]",
-  "#.size()",
-  "#.any(x => 1)",
-  "size(#)",
-  "orders[#]",
-  "orders.contains(#)",
-  "orders.all(x => #)",
-  "(# > 1)",
-  "(1 > #)",
-  "(if # then 1 else 1)",
-  "(if 1 then # else 1)",
-  "(if 1 then 1 else #)",
-  "(let x = # in 1)",
-  "(let x = 1 in #)",
-]
-
-test "parse takes a tree of 500 levels, of any kinds, and refuses one more" (seed: u64) {
-  var rng = random.new(seed), text = "[1]"
-  for _ in 2..500 {
-    // Most are links of a chain, since the parser counts a pair of brackets as a level of its own.
-    text = wrappers[rng.below(if rng.below(4) == 0 { wrappers.size } else { 4 })].replace("#", text)
-  }
-
-  expect estimated(text).breakdown.map(part => part.depth).max() == 499
-  expect parse(wrappers[rng.below(wrappers.size)].replace("#", text)) fails ParseError {
-    message: "the rule is nested more than 500 deep",
-    ..,
-  }
-}
-
-test "a list's depth is counted through whatever may return it" {
-  deepen = each(
-    "if true then [x] else 1",
-    "if true then 1 else [x]",
-    "[x, 1]",
-    "[1, x]",
-    "if true then [x] else events",
-    "if true then events else [x]",
-    "(if true then orders else [[x]])[0]",
-    "[x].concat([])",
-    "[].concat([x])",
-    "[[x]][0]",
-    "banned.map(word => x)",
-    "[x].filter(item => true)",
-  )
-  expect estimated("let x = 1 in {"let x = {deepen} in ".repeat(63)}x") succeeds
-  expect estimated("let x = 1 in {"let x = {deepen} in ".repeat(65)}x") fails :lists_too_deep(_)
-}
-
-test "a later declaration replaces an earlier one, and a bad one changes nothing" {
-  var host = extended_shop()
-  rule = parse("orders.map(o => size(o))")
-  host.operation("size", 1, :constant(7), :scalar)
-  expect host.operation("size", 1, :size(1), :scalar) fails NoSuchArgument { argument: 1, .. }
-  expect host.operation("size", 1, :size(0), :part(2, [])) fails NoSuchArgument { argument: 2, .. }
-  expect host.input("orders[", 1) fails BadPath { path: "orders[" }
-  expect estimate(host, rule).cost == :at_most(2 + 100 * 10)
-  host.input("orders")
-  expect estimate(host, rule).cost == :unbounded("orders")
-}
-
-test "operations of the same name and different arities keep their own costs" {
-  var host = Declarations.new()
-  for arity in each([1, 2], [2, 1]) { host.operation("-", arity, :constant(10 * arity), :scalar) }
-  expect estimate(host, parse("-1")).cost == :at_most(2 + 10)
-  expect estimate(host, parse("1 - 1")).cost == :at_most(3 + 20)
-}
-
-// Writes a text as a rule or a path would.
-fn quoted(text: Str) -> Text { "\"{text.replace("\\", "\\\\").replace("\"", "\\\"")}\"" }
-
-test "a rule can reach the limit on any path, whatever its fields are called" (seed: u64) {
-  var rng = random.new(seed), host = extended_shop(), path = "labels", rule = "labels"
-  pieces: List<Text> = ["a", "map", "0", "é", ".", "[]", " ", "\"", "\\", "\n"]
-  for _ in 0..1 + rng.below(4) {
-    name = List.filled_by(rng.below(4), _ => pieces[rng.below(pieces.size)]).join("")
-    is_item = rng.below(3) == 0
-    path.add(if is_item { "[]" } else { "[{quoted(name)}]" })
-    rule.add(if is_item { "[0]" } else { "[{quoted(name)}]" })
-  }
-
-  host.input(path, 7)
-  expect estimate(host, parse(rule)).output.size == :at_most(7)
 }

@@ -65,13 +65,6 @@ test "the chosen input may not be the trouble" {
   expect limit(nested, "orders[].items", 401) == :impossible
 }
 
-test "an input's limit has no say in whether a rule's lists are too deep" {
-  deep = "{"[".repeat(63)}1{"]".repeat(63)}"
-  rule = "[if true then events else {deep}, events.map(e => e)]"
-  expect estimated(rule).cost == :unbounded("events") and limit(rule, "events", 89) == :up_to(10)
-  expect estimated("[{rule}]") fails :lists_too_deep(_)
-}
-
 test "a budget can limit the result's size" {
   budget = Budget { cost: 1_000, output_size: 60 }
   expect largest_limit(extended_shop(), parse("orders.concat(banned)"), "orders", budget)

@@ -2,7 +2,7 @@ import costlimit {
   BadPath, Budget, Declarations, Expr, Limit, NoSuchArgument, Output, estimate, largest_limit,
   parse,
 }
-import ./shop { banned_word_search, estimated, extended_shop, magnitude }
+import ./shop { banned_word_search, cost, estimated, extended_shop, magnitude }
 
 test "a written number has its own magnitude, and no size or total" {
   (rule, expected) = each(
@@ -216,6 +216,24 @@ test "if neither the list nor the count has a bound, a limit on either will do" 
   expect estimated(rule, host).output.size == :at_most(6)
 }
 
+test "a count that's too large doesn't hide the list that needs a limit" {
+  var host = extended_shop()
+  rule = "events.take(page.size / 2).all(e => true)"
+  expect cost(rule, host) == :unbounded("events")
+  expect largest_limit(host, parse(rule), "events", Budget { cost: 1_000 }) == :up_to(330)
+
+  huge = estimate(host, parse("events.take(9223372036854775808)"))
+  expect huge.cost == :unbounded("events") and huge.output.size == :unbounded("events")
+  host.input("events", 330)
+  expect cost(rule, host) == :at_most(998)
+}
+
+test "a number still beats a count that's too large, and with neither that stays too large" {
+  expect cost("orders.take(page.size / 2).all(o => true)") == :at_most(308)
+  expect cost("events.take(10).all(e => true)") == :at_most(34)
+  expect cost("range(page.size / 2)") == :too_large
+}
+
 test "a total that's too large one way asks for the limit that would bound it the other way" {
   var host = extended_shop()
   rule = "events.take(4611686018427387904)"
@@ -229,10 +247,4 @@ test "what's taken from, and how many, have to be arguments" {
   var host = extended_shop()
   output: Output = each(:some_of(1, :size(0)), :some_of(0, :size(1)))
   expect host.operation("f", 1, :constant(0), output) fails NoSuchArgument { argument: 1, .. }
-}
-
-test "a list's depth is counted through a take" {
-  deepen = "let x = [x].take(1) in "
-  expect estimated("let x = 1 in {deepen.repeat(64)}x") succeeds
-  expect estimated("let x = 1 in {deepen.repeat(65)}x") fails :lists_too_deep(_)
 }

@@ -8,6 +8,7 @@ pub fn extended_shop() -> Declarations {
   var host = shop()
   host.input("huge", 1 << 32)
   host.operation("[]", 2, :constant(1), :part(0, [:item]))
+  host.operation("/", 2, :constant(1), :scalar)
   host.operation("random", 0, :constant(1), :scalar)
   host.operation("sum", 1, :size(0), :number(:product(:size(0), :magnitude_at(0, [:item]))))
 
