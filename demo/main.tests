@@ -1,9 +1,13 @@
-import system { FakeStdout }
+import system { FakeEnv, FakeStdout }
+
+fn trimmed_lines(stdout: FakeStdout) -> List<Text> {
+  stdout.out.utf8_lossy().lines().map(line => "{line.trim()}")
+}
 
 fn printed(rule: Str) -> List<Text> {
   var stdout = FakeStdout.new()
   with Console = edit stdout { review(shop(), rule) }
-  stdout.out.utf8_lossy().lines().map(line => "{line.trim()}")
+  trimmed_lines(stdout)
 }
 
 test "the samples are within budget, over it, and unbounded" {
@@ -47,4 +51,16 @@ test "a drop, a slice and a range between two numbers count only what's left" {
 test "squaring costs the same each time, so only the shop's cap on digits can stop it" {
   lines = printed("let x = {each("3", "0.3")} in {"let x = x * x in ".repeat(40)}x")
   expect lines.has("Cost: 203. Result size: 0.") and lines.last() == "It's within budget."
+}
+
+test "a rule that's refused doesn't stop the next one" {
+  var stdout = FakeStdout.new()
+  with Console = edit stdout, Env = FakeEnv { arguments: ["orders.nope()", "orders.sort()"] } {
+    expect main() == 0
+  }
+
+  lines = trimmed_lines(stdout)
+  expect lines[..4]
+    == ["orders.nope()", "Refused: no operation nope takes 1 argument", "", "orders.sort()"]
+  expect lines.has("Cost: 702. Result size: 100.") and lines.has("It's within budget.")
 }

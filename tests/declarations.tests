@@ -4,7 +4,7 @@ import costlimit {
 }
 import random
 import ./model { set_limit }
-import ./shop { cost, extended_shop }
+import ./shop { cost, estimated, extended_shop }
 
 test "a later declaration replaces an earlier one, and a bad one changes nothing" {
   var host = extended_shop()
@@ -16,6 +16,14 @@ test "a later declaration replaces an earlier one, and a bad one changes nothing
   expect estimate(host, rule).cost == :at_most(2 + 100 * 10)
   host.input("orders")
   expect estimate(host, rule).cost == :unbounded("orders")
+}
+
+test "an estimate keeps the declarations that it was made with" {
+  var host = extended_shop()
+  first = estimated("orders", host)
+  host.input("orders[].items", 5)
+  expect first.output.at([:item, :field("items")]).size == :at_most(20)
+  expect estimated("orders", host).output.at([:item, :field("items")]).size == :at_most(5)
 }
 
 test "operations of the same name and different arities keep their own costs" {
@@ -99,6 +107,13 @@ test "of several paths that would be both, the error names the shortest, as a ve
   host.input(`a["b c"].x`)
   host.input_magnitude(`a["b c"][].y`, 1)
   expect host.input_total(`["a"]["b c"][][]`, 1) fails ListWithFields { path: `a["b c"]` }
+}
+
+test "the error cuts a long path short, as a verdict would" {
+  var host = extended_shop()
+  name = "n".repeat(300)
+  host.input("{name}.x")
+  expect refused_path(() => host.input_total("{name}[]", 1)) == "{"n".repeat(256)} …"
 }
 
 test "a refused declaration leaves no field or promise behind" {

@@ -1,5 +1,5 @@
 import costlimit { Span }
-import ./shop { cost, estimated, size }
+import ./shop { cost, estimated, extended_shop, size }
 
 test "each node costs a step, and a call adds what it declares" {
   expect cost("1") == :at_most(1) and cost("orders.first") == :at_most(2)
@@ -60,6 +60,18 @@ test "of two inputs that a value may come from, the verdict names the one with n
   value = each("if true then orders else banned", "if true then banned else orders")
   expect cost("({value})[0].map(x => x)") == :unbounded("orders[]")
   expect cost("({value})[0].items.map(x => x)") == :unbounded("banned[].items")
+}
+
+test "one of many declared lists has the largest of their limits, or the first's verdict" {
+  var host = extended_shop()
+  for i in 0..9 { host.input("l{i}[][]", i + 1) }
+
+  // These are on either side of the number of lists that core/extent.stet keeps apart.
+  (count, steps) = each((8, 18), (9, 19))
+  lists = "[{List.filled_by(count, i => "l{i}").join(", ")}]"
+  expect cost("{lists}[0][0][0]", host) == :at_most(steps)
+  expect size("{lists}[0][0][0]", host) == :at_most(count)
+  expect size("{lists}[0][0]", host) == :unbounded("l0[]")
 }
 
 test "an input with no limit is harmless until its size matters" {

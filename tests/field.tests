@@ -1,14 +1,25 @@
 // The ways in which a rule can spell a field.
 
-import costlimit { estimate, parse }
+import costlimit { Expr, estimate, parse }
 import random
 import ../demo/shop as demo
-import ./shop { cost, extended_shop }
+import ./shop { cost, estimated, extended_shop }
 
 test "a written text in square brackets is a field, and any other index is the operation" {
   expect cost(`orders[0]["items"].all(i => true)`) == :at_most(46)
   expect cost("orders[0].items.all(i => true)") == :at_most(46)
   expect cost(`let k = "items" in orders[0][k]`) == :at_most(9)
+}
+
+test "parse reads a written text as a field even in round brackets" {
+  found = estimated(each(`banned["x"]`, `banned[("x")]`))
+  expect found.cost == :at_most(2) and found.breakdown[0].label == ".x"
+  expect found.output.size == :unbounded("banned.x")
+}
+
+test "in a tree that the host built, indexing by a text is the operation" {
+  found = estimate(extended_shop(), Expr { node: :call("[]", [parse("banned"), parse(`"x"`)]) })
+  expect found.cost == :at_most(4) and found.output.size == :at_most(12)
 }
 
 test "a rule reaches the limit on a quoted field, even if indexing isn't declared" {

@@ -1,5 +1,5 @@
 import costlimit {
-  BadPath, Budget, Count, Expr, Limit, NoSuchInput, estimate, largest_limit, parse,
+  BadPath, Budget, Count, Expr, Limit, ListWithFields, NoSuchInput, estimate, largest_limit, parse,
 }
 import ./shop { estimated, extended_shop }
 
@@ -76,6 +76,16 @@ test "the search reaches the largest Int" {
   expect largest_limit(extended_shop(), parse("events"), "events", budget)
     == :up_to(Int.max_value())
   expect limit("events.map(e => e)", "events", Int.max_value()) == :up_to((1 << 62) - 2)
+}
+
+fn total_limit(rule: Str, input: Str) -> Limit {
+  largest_limit(extended_shop(), parse(rule), input, Budget { cost: 10 }, :total)
+}
+
+test "a search checks the input, then whether the limit could be declared, and then the rule" {
+  expect total_limit("typo", "nope[]") fails NoSuchInput { path: "nope[]" }
+  expect total_limit(each("typo", "1"), "orders[][]") fails ListWithFields { path: "orders[]" }
+  expect total_limit("typo", "orders[]") fails :unknown_name("typo", _)
 }
 
 expect limit(nested, "ordres", 10) fails NoSuchInput { path: "ordres" }

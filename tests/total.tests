@@ -1,5 +1,5 @@
 import costlimit { Budget, Declarations, Formula, NoSuchArgument, estimate, largest_limit, parse }
-import ./shop { estimated, extended_shop, total }
+import ./shop { cost, estimated, extended_shop, total }
 
 fn doubled(times: Size, body: Str = "x") -> Text {
   "let x = 1 in {"let x = [x, x] in ".repeat(times)}{body}"
@@ -63,6 +63,16 @@ test "a value inside an input has the smallest total limit on the way to it" {
   expect total("orders.map(o => o.address)", host) == :at_most(30_100)
   host.input_total("orders", 60_000)
   expect total("orders", host) == :at_most(60_000)
+}
+
+test "a promised list's total follows its size limit, as that's taken away and replaced" {
+  var host = extended_shop()
+  host.input_total("orders[]", 2_000)
+  expect cost("orders == orders", host) == :at_most(200_103)
+  host.input("orders")
+  expect cost("orders == orders", host) == :unbounded("orders")
+  host.input("orders", 10)
+  expect cost("orders == orders", host) == :at_most(20_013)
 }
 
 test "a total limit says that an input exists, but doesn't stand in for a size limit" {
