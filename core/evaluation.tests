@@ -3,14 +3,16 @@
 // interpreter did, and try the definition on it.
 
 import random
-import ../tests/model { Meter, Trace, declare, evaluate, paths }
+import ../tests/generators
+import ../tests/interpreter { Meter, Trace, evaluate }
+import ../tests/model_host { declare, paths }
 import ./declarations { Declarations }
 import ./inputs { keeps_to }
 import ./parse { parse }
 import ./path { parse_path }
 import ./value { Held }
 
-spec fn as_value(value: model.Value) -> Value {
+spec fn as_value(value: interpreter.Value) -> Value {
   match value {
     :null | :boolean(_) | :number(_) => Value { size: 0, magnitude: value.magnitude(), parts: [] }
     :text(text) => Value { size: text.size, magnitude: 0, parts: [] }
@@ -36,14 +38,14 @@ spec fn as_run(trace: Trace) -> Run {
 }
 
 // These two have no code. Each call tries their claims, since only a claim can use a spec function.
-fn check_inputs(host: Declarations, limits: [Int?], inputs: model.Value) {
+fn check_inputs(host: Declarations, limits: [Int?], inputs: interpreter.Value) {
   tested claim host.admits(as_value(inputs))
   tested claim every i, path in paths {
     keeps_to(as_value(inputs), :size, parse_path(path), limits[i])
   }
 }
 
-fn check_trace(host: Declarations, rule: Expr, inputs: model.Value, trace: Trace) {
+fn check_trace(host: Declarations, rule: Expr, inputs: interpreter.Value, trace: Trace) {
   tested claim as_run(trace).evaluates(rule, host.operations, :inputs(as_value(inputs)))
 }
 
@@ -51,12 +53,12 @@ fn check_trace(host: Declarations, rule: Expr, inputs: model.Value, trace: Trace
 fn check(
   text: Str,
   limits: [Int?],
-  inputs: [(Text, model.Value)],
+  inputs: [(Text, interpreter.Value)],
   error_at: Int? = none,
   totals: [(Text, Int)] = [],
   magnitudes: [(Text, Int)] = [],
 ) -> Int {
-  host = model.with_magnitudes(model.with_totals(declare(limits), totals), magnitudes)
+  host = model_host.with_magnitudes(model_host.with_totals(declare(limits), totals), magnitudes)
   rule = parse(text)
   var meter = Meter { error_at }
   trace = evaluate(rule, inputs, edit meter)
@@ -66,9 +68,9 @@ fn check(
 }
 
 test "the proof covers each kind of node and operation, with an error at any step or none" {
-  tags: model.Value = :list([:text("a"), :text("bc"), :text("def")])
-  row: model.Value = :record([("tags", tags), ("undeclared", tags)])
-  inputs: List<(Text, model.Value)> = [("rows", :list([row, row])), ("grid", :list([tags]))]
+  tags: interpreter.Value = :list([:text("a"), :text("bc"), :text("def")])
+  row: interpreter.Value = :record([("tags", tags), ("undeclared", tags)])
+  inputs: List<(Text, interpreter.Value)> = [("rows", :list([row, row])), ("grid", :list([tags]))]
   limits: List<Int?> = [2, 0, 3, 3, 1, 3, none]
   rule = each(
     `[1, "text", true, [], rows, search(rows).tags, rows.missing]`,
@@ -94,16 +96,16 @@ test "the proof covers each kind of node and operation, with an error at any ste
 
 test "the proof covers what the interpreter does with a random rule" (seed: u64) {
   var rng = random.new(seed)
-  limits = model.random_limits(edit rng)
+  limits = generators.random_limits(edit rng)
   rule = if each(true, false) {
-    model.random_rule(edit rng)
+    generators.random_rule(edit rng)
   } else {
-    model.random_counting_rule(edit rng)
+    generators.random_counting_rule(edit rng)
   }
 
-  inputs = model.random_inputs(edit rng, limits)
-  totals = model.random_totals(edit rng, inputs)
-  magnitudes = model.random_magnitudes(edit rng, inputs)
+  inputs = generators.random_inputs(edit rng, limits)
+  totals = generators.random_totals(edit rng, inputs)
+  magnitudes = generators.random_magnitudes(edit rng, inputs)
   steps = check(rule, limits, inputs, totals: totals, magnitudes: magnitudes)
   expect check(rule, limits, inputs, error_at: rng.below(steps)) <= steps
 }

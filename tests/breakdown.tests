@@ -1,6 +1,7 @@
 import costlimit { Bound, Part, estimate, parse }
 import random
-import ./model { declare, paths, random_rule }
+import ./generators { random_rule }
+import ./model_host { declare, paths }
 import ./shop { estimated }
 
 fn blamed(rule: Str) -> Text {

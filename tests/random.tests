@@ -3,11 +3,11 @@ import costlimit {
   parse,
 }
 import random { Rng }
-import ./model {
-  Meter, Value, declare, evaluate, number_paths, paths, random_counting_rule, random_inputs,
-  random_limits, random_magnitudes, random_rule, random_totals, set_limit, with_magnitudes,
-  with_totals,
+import ./generators {
+  random_counting_rule, random_inputs, random_limits, random_magnitudes, random_rule, random_totals,
 }
+import ./interpreter { Meter, Value, evaluate }
+import ./model_host { declare, number_paths, paths, set_limit, with_magnitudes, with_totals }
 
 fn is_under(count: Int, bound: Bound) -> Bool {
   if bound is :at_most(most) { count <= most } else { true }

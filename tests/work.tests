@@ -3,7 +3,8 @@
 import costlimit { Declarations, Measure, estimate, parse }
 import random
 import sim
-import ./model { declare, random_limits, random_rule, set_limit }
+import ./generators { random_limits, random_rule }
+import ./model_host { declare, set_limit }
 
 // The work for a rule in which `rows` may be any of so many records. Each has limits at `paths`.
 fn work(take host: Declarations, records: Int, paths: [Text], body: Str) -> Int {
