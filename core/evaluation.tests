@@ -5,7 +5,7 @@
 import random
 import ../tests/generators
 import ../tests/interpreter { Meter, Trace, evaluate }
-import ../tests/model_host { declare, paths }
+import ../tests/model_host { Limits, declare, paths }
 import ./declarations { Declarations }
 import ./inputs { keeps_to }
 import ./parse { parse }
@@ -38,10 +38,10 @@ spec fn as_run(trace: Trace) -> Run {
 }
 
 // These two have no code. Each call tries their claims, since only a claim can use a spec function.
-fn check_inputs(host: Declarations, limits: [Int?], inputs: interpreter.Value) {
+fn check_inputs(host: Declarations, limits: Limits, inputs: interpreter.Value) {
   tested claim host.admits(as_value(inputs))
-  tested claim every i, path in paths {
-    keeps_to(as_value(inputs), :size, parse_path(path), limits[i])
+  tested claim every path in paths {
+    keeps_to(as_value(inputs), :size, parse_path(path), limits.sizes.get(path))
   }
 }
 
@@ -52,13 +52,11 @@ fn check_trace(host: Declarations, rule: Expr, inputs: interpreter.Value, trace:
 // Evaluates a rule, and returns its steps.
 fn check(
   text: Str,
-  limits: [Int?],
+  limits: Limits,
   inputs: [(Text, interpreter.Value)],
   error_at: Int? = none,
-  totals: [(Text, Int)] = [],
-  magnitudes: [(Text, Int)] = [],
 ) -> Int {
-  host = model_host.with_magnitudes(model_host.with_totals(declare(limits), totals), magnitudes)
+  host = declare(limits)
   rule = parse(text)
   var meter = Meter { error_at }
   trace = evaluate(rule, inputs, edit meter)
@@ -71,7 +69,17 @@ test "the proof covers each kind of node and operation, with an error at any ste
   tags: interpreter.Value = :list([:text("a"), :text("bc"), :text("def")])
   row: interpreter.Value = :record([("tags", tags), ("undeclared", tags)])
   inputs: List<(Text, interpreter.Value)> = [("rows", :list([row, row])), ("grid", :list([tags]))]
-  limits: List<Int?> = [2, 0, 3, 3, 1, 3, none]
+  limits = Limits {
+    sizes: Map.of_pairs([
+      ("rows", 2),
+      ("rows[]", 0),
+      ("rows[].tags", 3),
+      ("rows[].tags[]", 3),
+      ("grid", 1),
+      ("grid[]", 3),
+    ]),
+  }
+
   rule = each(
     `[1, "text", true, [], rows, search(rows).tags, rows.missing]`,
     "[if true then rows else grid, if false then rows else grid]",
@@ -96,16 +104,14 @@ test "the proof covers each kind of node and operation, with an error at any ste
 
 test "the proof covers what the interpreter does with a random rule" (seed: u64) {
   var rng = random.new(seed)
-  limits = generators.random_limits(edit rng)
+  sizes = generators.random_sizes(edit rng)
   rule = if each(true, false) {
     generators.random_rule(edit rng)
   } else {
     generators.random_counting_rule(edit rng)
   }
 
-  inputs = generators.random_inputs(edit rng, limits)
-  totals = generators.random_totals(edit rng, inputs)
-  magnitudes = generators.random_magnitudes(edit rng, inputs)
-  steps = check(rule, limits, inputs, totals: totals, magnitudes: magnitudes)
-  expect check(rule, limits, inputs, error_at: rng.below(steps)) <= steps
+  sample = generators.random_sample(edit rng, sizes)
+  steps = check(rule, sample.limits, sample.inputs)
+  expect check(rule, sample.limits, sample.inputs, error_at: rng.below(steps)) <= steps
 }

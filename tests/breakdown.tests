@@ -1,7 +1,7 @@
 import costlimit { Bound, Part, estimate, parse }
 import random
 import ./generators { random_rule }
-import ./model_host { declare, paths }
+import ./model_host { Limits, declare, paths }
 import ./shop { estimated }
 
 fn blamed(rule: Str) -> Text {
@@ -72,7 +72,7 @@ fn children(parts: [Part], at: Int) -> List<Part> {
 
 test "each part's figures follow from its children's, on either side of a branch" (seed: u64) {
   var rng = random.new(seed)
-  var host = declare(paths.map(_ => some(Int(rng.below(5)))))
+  var host = declare(Limits { sizes: Map.of(paths, path => (path, Int(rng.below(5)))) })
 
   // This test adds figures up, so `same` needs a number for the total of what `dashes` returns.
   host.operation("dashes", 2, :constant(0), :text(:max(:size(0), :size(1))))

@@ -3,10 +3,41 @@
 
 import random { Rng }
 import ./interpreter { Value }
-import ./model_host { number_paths, paths }
+import ./model_host { Limits, number_paths, paths }
 
-pub fn random_limits(edit rng: Rng) -> List<Int?> {
-  paths.map(_ => if rng.below(12) == 0 { none } else { some(Int(rng.below(5))) })
+// Small size limits, on nearly all of the paths.
+pub fn random_sizes(edit rng: Rng, unlimited_one_in: Int = 12) -> Limits {
+  var sizes = Map<Text, Int>()
+  for path in paths {
+    if rng.below(unlimited_one_in) > 0 { sizes[path] = rng.below(5) }
+  }
+
+  Limits { sizes }
+}
+
+// For tests of verdicts, which need inputs with no limit.
+pub fn half_unlimited_sizes(edit rng: Rng) -> Limits { random_sizes(edit rng, unlimited_one_in: 2) }
+
+// Limits of all three kinds.
+pub fn random_limits(edit rng: Rng) -> Limits {
+  random_sample(edit rng, random_sizes(edit rng)).limits
+}
+
+pub data Sample { inputs: List<(Text, Value)>, limits: Limits }
+
+// Draws inputs that keep to these size limits. Then it adds total limits on some of the paths and
+// magnitude limits on most, each as low as those inputs allow.
+pub fn random_sample(edit rng: Rng, limits: Limits) -> Sample {
+  inputs = random_inputs(edit rng, limits)
+  totals = Map.of(paths.filter(_ => rng.below(2) == 0), path => {
+    (path, values_at(inputs, path).map(value => value.total()).max() else 0)
+  })
+
+  magnitudes = Map.of((paths + number_paths).filter(_ => rng.below(4) > 0), path => {
+    (path, values_at(inputs, path).map(value => value.magnitude()).max() else 0)
+  })
+
+  Sample { inputs, limits: Limits { ..limits, totals, magnitudes } }
 }
 
 // Most sizes are at their limits, where a bound that's too low would show.
@@ -26,14 +57,15 @@ fn random_texts(edit rng: Rng, count: Int?, length: Int?) -> Value {
 
 fn random_number(edit rng: Rng) -> Value { :number(F64(rng.below(13) - 6) / 2.0) }
 
-pub fn random_inputs(edit rng: Rng, limits: [Int?]) -> List<(Text, Value)> {
-  rows = List.filled_by(random_size(edit rng, limits[0]), _ => Value.record([
-    ("tags", random_texts(edit rng, limits[2], limits[3])),
+pub fn random_inputs(edit rng: Rng, limits: Limits) -> List<(Text, Value)> {
+  sizes = limits.sizes
+  rows = List.filled_by(random_size(edit rng, sizes.get("rows")), _ => Value.record([
+    ("tags", random_texts(edit rng, sizes.get("rows[].tags"), sizes.get("rows[].tags[]"))),
     ("count", random_number(edit rng)),
   ]))
   grid = List.filled_by(
-    random_size(edit rng, limits[4]),
-    _ => random_texts(edit rng, limits[5], limits[6]),
+    random_size(edit rng, sizes.get("grid")),
+    _ => random_texts(edit rng, sizes.get("grid[]"), sizes.get("grid[][]")),
   )
   [("rows", :list(rows)), ("grid", :list(grid)), ("count", random_number(edit rng))]
 }
@@ -46,20 +78,6 @@ fn values_at(inputs: [(Text, Value)], path: Str) -> List<Value> {
   }
 
   values
-}
-
-// Total limits on some of the paths, each as low as these inputs allow.
-pub fn random_totals(edit rng: Rng, inputs: [(Text, Value)]) -> List<(Text, Int)> {
-  paths.filter(_ => rng.below(2) == 0).map(path => {
-    (path, values_at(inputs, path).map(value => value.total()).max() else 0)
-  })
-}
-
-// The same for magnitude limits, on most of the paths.
-pub fn random_magnitudes(edit rng: Rng, inputs: [(Text, Value)]) -> List<(Text, Int)> {
-  (paths + number_paths).filter(_ => rng.below(4) > 0).map(path => {
-    (path, values_at(inputs, path).map(value => value.magnitude()).max() else 0)
-  })
 }
 
 pub fn random_rule(edit rng: Rng, depth: Int = 4, names: [Text] = ["rows", "grid"]) -> Text {

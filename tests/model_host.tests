@@ -8,12 +8,24 @@ pub const paths: List<Text> = [
 
 pub const number_paths: List<Text> = ["count", "rows[].count"]
 
-// `limits` has an entry for each of `paths`.
-pub fn declare(limits: [Int?]) -> Declarations {
-  var host = Declarations.new()
-  for i, path in paths { host.input(path, limits[i]) }
-  host.input("count")
+// Each is keyed by path, and a path that's left out has no limit of that kind.
+pub data Limits {
+  sizes: Map<Text, Int>,
+  totals: Map<Text, Int> = Map(),
+  magnitudes: Map<Text, Int> = Map(),
+}
 
+pub fn declare(limits: Limits) -> Declarations {
+  var host = Declarations.new()
+  for path in paths { host.input(path, limits.sizes.get(path)) }
+  host.input("count")
+  for path, limit in limits.totals { host.input_total(path, limit) }
+  for path, limit in limits.magnitudes { host.input_magnitude(path, limit) }
+  declare_operations(edit host)
+  host
+}
+
+fn declare_operations(edit host: Declarations) {
   host.operation(
     "concat",
     2,
@@ -58,7 +70,6 @@ pub fn declare(limits: [Int?]) -> Declarations {
   host.operation("spill", 2, spilled, :some_of(0, spilled))
   spaces: Formula = :difference(:magnitude(1), :size(0))
   host.operation("padding", 2, spaces, :text(spaces))
-  host
 }
 
 pub fn set_limit(edit host: Declarations, measure: Measure, path: Str, limit: Int) {
@@ -67,14 +78,4 @@ pub fn set_limit(edit host: Declarations, measure: Measure, path: Str, limit: In
     :total => host.input_total(path, limit)
     :magnitude => host.input_magnitude(path, limit)
   }
-}
-
-pub fn with_totals(take host: Declarations, totals: [(Text, Int)]) -> Declarations {
-  for (path, limit) in totals { host.input_total(path, limit) }
-  host
-}
-
-pub fn with_magnitudes(take host: Declarations, magnitudes: [(Text, Int)]) -> Declarations {
-  for (path, limit) in magnitudes { host.input_magnitude(path, limit) }
-  host
 }

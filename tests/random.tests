@@ -4,10 +4,11 @@ import costlimit {
 }
 import random { Rng }
 import ./generators {
-  random_counting_rule, random_inputs, random_limits, random_magnitudes, random_rule, random_totals,
+  half_unlimited_sizes, random_counting_rule, random_inputs, random_limits, random_rule,
+  random_sample, random_sizes,
 }
 import ./interpreter { Meter, Value, evaluate }
-import ./model_host { declare, number_paths, paths, set_limit, with_magnitudes, with_totals }
+import ./model_host { Limits, declare, number_paths, paths, set_limit }
 
 fn is_under(count: Int, bound: Bound) -> Bool {
   if bound is :at_most(most) { count <= most } else { true }
@@ -33,15 +34,14 @@ fn either_rule(edit rng: Rng) -> Text {
 
 test "no evaluation goes over the bound, for the whole rule or for any node" (seed: u64) {
   var rng = random.new(seed)
-  limits = random_limits(edit rng)
+  limits = random_sizes(edit rng)
   rule = parse(either_rule(edit rng))
 
   for _ in 0..3 {
-    inputs = random_inputs(edit rng, limits)
-    host = with_totals(declare(limits), random_totals(edit rng, inputs))
-    found = estimate(with_magnitudes(host, random_magnitudes(edit rng, inputs)), rule)
+    sample = random_sample(edit rng, limits)
+    found = estimate(declare(sample.limits), rule)
     var meter = Meter {}
-    value = evaluate(rule, inputs, edit meter).value
+    value = evaluate(rule, sample.inputs, edit meter).value
     expect is_under(meter.steps.values().sum(), found.cost)
     expect has_shape(value, found.output)
     for part in found.breakdown {
@@ -53,7 +53,7 @@ test "no evaluation goes over the bound, for the whole rule or for any node" (se
 
 test "the counted parts add up to the bound, or lead to an input with no limit" (seed: u64) {
   var rng = random.new(seed)
-  limits = random_limits(edit rng)
+  limits = random_sizes(edit rng)
   rule = random_rule(edit rng)
 
   // Few rules are too large by chance, so each is also compared with an :at_most output.
@@ -72,7 +72,7 @@ test "the counted parts add up to the bound, or lead to an input with no limit" 
     }
     :unbounded(input) => {
       expect input.starts_with("rows") or input.starts_with("grid")
-      if paths.find(input) is some(i) { expect limits[i] is none }
+      expect not limits.sizes.has(input)
       expect found.costliest.own_cost == found.cost
     }
     :unbounded_total(_) | :unbounded_magnitude(_) => {
@@ -111,7 +111,7 @@ fn try_limit(edit host: Declarations, measure: Measure, path: Str, totals: [Text
 
 test "a verdict names an input that has no limit, and that the cost depends on" (seed: u64) {
   var rng = random.new(seed)
-  limits = paths.map(_ => if rng.below(2) == 0 { none } else { some(Int(rng.below(5))) })
+  limits = half_unlimited_sizes(edit rng)
   var host = declare(limits)
   text = random_rule(edit rng)
   rule = parse(text)
@@ -127,7 +127,7 @@ test "a verdict names an input that has no limit, and that the cost depends on" 
     }
 
     :unbounded(input) = cost else break
-    if paths.find(input) is some(i) { expect limits[i] is none }
+    expect not limits.sizes.has(input)
     expect not named.has(input)
     if not try_limit(edit host, :size, input, totals) { break }
     named.push(input)
@@ -150,11 +150,8 @@ test "a verdict names an input that has no limit, and that the cost depends on" 
 
 test "no verdict anywhere in an estimate asks for a limit that's been declared" (seed: u64) {
   var rng = random.new(seed)
-  limits = paths.map(_ => if rng.below(2) == 0 { none } else { some(Int(rng.below(5))) })
-  inputs = random_inputs(edit rng, limits)
-  totals = random_totals(edit rng, inputs)
-  magnitudes = random_magnitudes(edit rng, inputs)
-  var host = with_magnitudes(with_totals(declare(limits), totals), magnitudes)
+  limits = random_sample(edit rng, half_unlimited_sizes(edit rng)).limits
+  var host = declare(limits)
 
   // With this, a size may need a total limit too.
   host.operation("stars", 1, :constant(0), :text(:total(0)))
@@ -171,21 +168,19 @@ test "no verdict anywhere in an estimate asks for a limit that's been declared" 
   }
 
   for verdict in verdicts {
-    if verdict is :unbounded(path) and paths.find(path) is some(i) { expect limits[i] is none }
+    if verdict is :unbounded(path) { expect not limits.sizes.has(path) }
     if verdict is :unbounded_total(path) {
-      expect not totals.any(((limited, _)) => path.starts_with(limited))
+      expect not limits.totals.any((limited, _) => path.starts_with(limited))
     }
 
-    if verdict is :unbounded_magnitude(path) {
-      expect not magnitudes.any(((limited, _)) => path == limited)
-    }
+    if verdict is :unbounded_magnitude(path) { expect not limits.magnitudes.has(path) }
   }
 }
 
 test "declaring each limit that a verdict asks for ends, unless it's on a list's field" (
   seed: u64,
 ) {
-  var rng = random.new(seed), host = declare(random_limits(edit rng)), asked = List<Bound>()
+  var rng = random.new(seed), host = declare(random_sizes(edit rng)), asked = List<Bound>()
   var totals = List<Text>()
   rule = parse(random_counting_rule(edit rng))
   loop {
@@ -204,7 +199,7 @@ test "declaring each limit that a verdict asks for ends, unless it's on a list's
 
 test "what's too large is still too large once every input has a limit" (seed: u64) {
   var rng = random.new(seed)
-  limits = paths.map(_ => if rng.below(2) == 0 { none } else { some(Int(rng.below(5))) })
+  limits = half_unlimited_sizes(edit rng)
   list = either_rule(edit rng)
   rule = parse(
     each(
@@ -215,7 +210,8 @@ test "what's too large is still too large once every input has a limit" (seed: u
   )
 
   // A small limit could make a count 0, which would bring back anything that it multiplies.
-  var limited = declare(limits.map(limit => some(limit else 1_000)))
+  var limited =
+    declare(Limits { sizes: Map.of(paths, path => (path, limits.sizes.get(path) else 1_000)) })
   for path in number_paths { limited.input_magnitude(path, 1_000) }
 
   before = estimate(declare(limits), rule)
@@ -228,17 +224,15 @@ test "what's too large is still too large once every input has a limit" (seed: u
 test "magnitude limits change nothing else unless an operation names a magnitude" (seed: u64) {
   var rng = random.new(seed)
   limits = random_limits(edit rng)
-  inputs = random_inputs(edit rng, limits)
-  host = with_totals(declare(limits), random_totals(edit rng, inputs))
   rule = parse(random_rule(edit rng))
-  before = estimate(host, rule)
-  after = estimate(with_magnitudes(host, random_magnitudes(edit rng, inputs)), rule)
+  before = estimate(declare(Limits { ..limits, magnitudes: Map() }), rule)
+  after = estimate(declare(limits), rule)
   expect after.breakdown == before.breakdown and after.output.total == before.output.total
 }
 
 test "a field has the same bounds in square brackets as after a dot" (seed: u64) {
   var rng = random.new(seed)
-  host = declare(random_limits(edit rng))
+  host = declare(random_sizes(edit rng))
   text = either_rule(edit rng)
   dotted = estimate(host, parse(text))
   bracketed =
@@ -250,24 +244,19 @@ test "a field has the same bounds in square brackets as after a dot" (seed: u64)
 test "total limits change no size, nor the input that a size's verdict names" (seed: u64) {
   var rng = random.new(seed)
   limits = random_limits(edit rng)
-  inputs = random_inputs(edit rng, limits)
   rule = parse(random_rule(edit rng))
-  totals = random_totals(edit rng, inputs)
 
   // One more is on a path that no size limit mentions. A promised list can't be given a field.
-  is_promised = totals.any(((path, _)) => path == "grid[][]")
-  extra = if is_promised { "rows[].notes[]" } else { "grid[].tags[]" }
-  host = with_totals(declare(limits), totals + [(extra, 1)])
+  extra = if limits.totals.has("grid[][]") { "rows[].notes[]" } else { "grid[].tags[]" }
+  var host = declare(Limits { ..limits, magnitudes: Map() })
+  host.input_total(extra, 1)
   expect estimate(host, rule).breakdown.map(part => part.size)
-    == estimate(declare(limits), rule).breakdown.map(part => part.size)
+    == estimate(declare(Limits { sizes: limits.sizes }), rule).breakdown.map(part => part.size)
 }
 
 test "the largest limit is the one that trying each limit finds" (seed: u64) {
   var rng = random.new(seed)
-  limits = random_limits(edit rng)
-  inputs = random_inputs(edit rng, limits)
-  var host = with_totals(declare(limits), random_totals(edit rng, inputs))
-  host = with_magnitudes(host, random_magnitudes(edit rng, inputs))
+  var host = declare(random_limits(edit rng))
   rule = parse(either_rule(edit rng))
   measure = each(Measure.all)
   choices = if measure is :magnitude { number_paths } else { paths }
@@ -292,7 +281,7 @@ test "the largest limit is the one that trying each limit finds" (seed: u64) {
 
 test "whatever gives the number that's taken off, what's left is within the bound" (seed: u64) {
   var rng = random.new(seed)
-  limits = random_limits(edit rng)
+  limits = random_sizes(edit rng)
   inputs = random_inputs(edit rng, limits)
   number = random_counting_rule(edit rng, true, rng.below(4))
   rule = parse(each("between({number}, 9)", "let n = {number} in between(n, 9)"))
@@ -318,7 +307,9 @@ test "the bound is met exactly when nothing is skipped and every input is full" 
     )
   )
 
+  sizes =
+    Map<Text, Int>.of_pairs([("rows", 3), ("rows[]", 0), ("rows[].tags", 2), ("rows[].tags[]", 1)])
   var meter = Meter {}
   _ = evaluate(rule, inputs, edit meter)
-  expect estimate(declare([3, 0, 2, 1, 0, 0, 0]), rule).cost == :at_most(meter.steps.values().sum())
+  expect estimate(declare(Limits { sizes }), rule).cost == :at_most(meter.steps.values().sum())
 }

@@ -3,8 +3,8 @@
 import costlimit { Declarations, Measure, estimate, parse }
 import random
 import sim
-import ./generators { random_limits, random_rule }
-import ./model_host { declare, set_limit }
+import ./generators { random_rule, random_sizes }
+import ./model_host { Limits, declare, set_limit }
 
 // The work for a rule in which `rows` may be any of so many records. Each has limits at `paths`.
 fn work(take host: Declarations, records: Int, paths: [Text], body: Str) -> Int {
@@ -29,7 +29,7 @@ test "whatever a rule does with any of many records, the work is in proportion t
   seed: u64,
 ) {
   var rng = random.new(seed)
-  host = declare(random_limits(edit rng))
+  host = declare(random_sizes(edit rng))
   paths = List.filled_by(4, _ => {
     List.filled_by(rng.below(5), _ => if rng.below(2) == 0 { "[]" } else { ".tags" }).join("")
   })
@@ -66,7 +66,7 @@ fn work_under(take host: Declarations, measure: Measure, steps: [Str], rule: Str
 
 test "the levels of a declared path that a rule doesn't reach take no work" (seed: u64) {
   var rng = random.new(seed)
-  host = declare(random_limits(edit rng))
+  host = declare(random_sizes(edit rng))
   measure = each(Measure.all)
   steps = List.filled_by(120, _ => if rng.below(20) > 0 { "[]" } else { ".tags" })
 
@@ -76,7 +76,7 @@ test "the levels of a declared path that a rule doesn't reach take no work" (see
 }
 
 test "nor do they when a rule chooses between that path and an output of any depth" {
-  host = declare(List.filled(7, some(3)))
+  host = declare(Limits { sizes: Map.of(model_host.paths, path => (path, 3)) })
   measure = each(Measure.all)
   steps = List.filled_by(120, _ => "[]")
   output = each("dashes(rows, rows)", "dashes(right, right)")
