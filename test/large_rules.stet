@@ -1,9 +1,8 @@
 // Runs hostile rules of about a megabyte through the package, and prints how long each took. If any
 // work were quadratic or exponential in a rule's length, this wouldn't finish.
 
-import costlimit { Bound, Budget, Declarations, Limit, estimate, largest_limit, parse }
-
-data WrongAnswer { rule: Text }
+import costlimit { Bound, Budget, Declarations, estimate, largest_limit, parse }
+import ./helpers { check_answer, time }
 
 // Two inputs, with a hundred limited fields each, two sets of a hundred similar records, and
 // an input with a limit 120 lists inside it.
@@ -33,10 +32,8 @@ fn wide_host() -> Declarations {
 }
 
 fn check(name: Str, text: Str, expected: Bound) {
-  started = Clock.monotonic()
-  found = estimate(wide_host(), parse(text))
-  Console.print("{name}: {text.size.with_commas()} bytes in {Clock.monotonic() - started}")
-  if found.cost != expected { fail WrongAnswer { rule: "{name}, which cost {found.cost}" } }
+  taken = time(() => check_answer(name, estimate(wide_host(), parse(text)).cost, expected))
+  Console.print("{name}: {text.size.with_commas()} bytes in {taken}")
 }
 
 fn main() {
@@ -132,16 +129,19 @@ fn main() {
   rule = parse("a.map(x => [{"1,".repeat(50_000)}])")
   limit = largest_limit(wide_host(), rule, "a", Budget { cost: 200_000 })
   Console.print("the largest limit for a long rule: {Clock.monotonic() - started}")
-  if limit != Limit.up_to(3) { fail WrongAnswer { rule: "the largest limit" } }
+  check_answer("the largest limit", limit, :up_to(3))
 
   ranges = parse("[{"range(a.n),".repeat(90_000)}]")
-  if largest_limit(wide_host(), ranges, "a.n", Budget { cost: 1_000_000 }, :magnitude)
-      != Limit.up_to(8) {
-    fail WrongAnswer { rule: "the largest magnitude limit" }
-  }
+  check_answer(
+    "the largest magnitude limit",
+    largest_limit(wide_host(), ranges, "a.n", Budget { cost: 1_000_000 }, :magnitude),
+    :up_to(8),
+  )
 
   drops = parse("[{"a.drop(90).any(x => x),".repeat(45_000)}]")
-  if largest_limit(wide_host(), drops, "a", Budget { cost: 1_000_000 }) != Limit.up_to(99) {
-    fail WrongAnswer { rule: "the largest limit after a drop" }
-  }
+  check_answer(
+    "the largest limit after a drop",
+    largest_limit(wide_host(), drops, "a", Budget { cost: 1_000_000 }),
+    :up_to(99),
+  )
 }

@@ -2,9 +2,7 @@
 // take about as long if those inputs have a thousand fields each as if they have one.
 
 import costlimit { Budget, Declarations, Limit, largest_limit, parse }
-
-data WrongAnswer { rule: Text }
-data TooSlow { rule: Text }
+import ./helpers { check_answer, compare_times }
 
 // `a` and `b` have the same fields, and `other` has different ones.
 fn host_with(fields: Int) -> Declarations {
@@ -20,28 +18,14 @@ fn host_with(fields: Int) -> Declarations {
   host
 }
 
-// Takes the best of three tries, since the machine may be busy.
-fn time(host: Declarations, text: Str, expected: Limit) -> Duration {
-  rule = parse(text)
-  var best = 1h
-  for _ in 0..3 {
-    started = Clock.monotonic()
-    limit = largest_limit(host, rule, "c", Budget { cost: 1_000_000 })
-    best = min(best, Clock.monotonic() - started)
-    if limit != expected { fail WrongAnswer { rule: text.first_bytes(30) } }
-  }
-
-  best
-}
-
 fn check(items: Str, expected: Limit) {
-  text = "c.map(x => [{items.repeat(10_000 / items.size)}])"
-  narrow = time(host_with(1), text, expected)
-  wide = time(host_with(1_000), text, expected)
-  Console.print("[{items}…]: {narrow} with one field, and {wide} with a thousand")
+  rule = parse("c.map(x => [{items.repeat(10_000 / items.size)}])")
+  what = "[{items}…], with one field and with a thousand"
 
   // If each choice went through the fields, it would take hundreds of times as long.
-  if wide > narrow * 20 { fail TooSlow { rule: items } }
+  compare_times(what, host_with(1), host_with(1_000), times: 20, work: host => {
+    check_answer(items, largest_limit(host, rule, "c", Budget { cost: 1_000_000 }), expected)
+  })
 }
 
 fn main() {

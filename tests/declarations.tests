@@ -3,7 +3,7 @@ import costlimit {
   estimate, largest_limit, parse,
 }
 import random
-import ./model_host { set_limit }
+import ../test/helpers { set_limit }
 import ./shop { cost, estimated, extended_shop }
 
 test "a later declaration replaces an earlier one, and a bad one changes nothing" {

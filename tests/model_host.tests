@@ -1,6 +1,6 @@
 // The host for the random tests. It declares each of the operations in interpreter.tests.
 
-import costlimit { Declarations, Formula, Measure }
+import costlimit { Declarations, Formula }
 
 pub const paths: List<Text> = [
   "rows", "rows[]", "rows[].tags", "rows[].tags[]", "grid", "grid[]", "grid[][]",
@@ -70,12 +70,4 @@ fn declare_operations(edit host: Declarations) {
   host.operation("spill", 2, spilled, :some_of(0, spilled))
   spaces: Formula = :difference(:magnitude(1), :size(0))
   host.operation("padding", 2, spaces, :text(spaces))
-}
-
-pub fn set_limit(edit host: Declarations, measure: Measure, path: Str, limit: Int) {
-  match measure {
-    :size => host.input(path, limit)
-    :total => host.input_total(path, limit)
-    :magnitude => host.input_magnitude(path, limit)
-  }
 }

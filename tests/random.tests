@@ -3,12 +3,13 @@ import costlimit {
   parse,
 }
 import random { Rng }
+import ../test/helpers { set_limit }
 import ./generators {
   half_unlimited_sizes, random_counting_rule, random_inputs, random_limits, random_rule,
   random_sample, random_sizes,
 }
 import ./interpreter { Meter, Value, evaluate }
-import ./model_host { Limits, declare, number_paths, paths, set_limit }
+import ./model_host { Limits, declare, number_paths, paths }
 
 fn is_under(count: Int, bound: Bound) -> Bool {
   if bound is :at_most(most) { count <= most } else { true }

@@ -3,8 +3,9 @@
 import costlimit { Declarations, Measure, estimate, parse }
 import random
 import sim
+import ../test/helpers { set_limit }
 import ./generators { random_rule, random_sizes }
-import ./model_host { Limits, declare, set_limit }
+import ./model_host { Limits, declare }
 
 // The work for a rule in which `rows` may be any of so many records. Each has limits at `paths`.
 fn work(take host: Declarations, records: Int, paths: [Text], body: Str) -> Int {
