@@ -1,7 +1,7 @@
 // Runs hostile rules of about a megabyte through the package, and prints how long each took. If any
 // work were quadratic or exponential in a rule's length, this wouldn't finish.
 
-import costlimit { Bound, Budget, Declarations, estimate, largest_limit, parse }
+import costlimit { Bound, Budget, Count, Declarations, Measure, estimate, largest_limit, parse }
 import ./helpers { check_answer, time }
 
 // Two inputs, with a hundred limited fields each, two sets of a hundred similar records, and
@@ -36,7 +36,19 @@ fn check(name: Str, text: Str, expected: Bound) {
   Console.print("{name}: {text.size.with_commas()} bytes in {taken}")
 }
 
-fn main() {
+fn check_limit(name: Str, text: Str, input: Str, measure: Measure, cost: Count, expected: Count) {
+  taken = time(() => {
+    limit = largest_limit(wide_host(), parse(text), input, Budget { cost }, measure)
+    check_answer(name, limit, :up_to(expected))
+  })
+
+  Console.print("{name}: {text.size.with_commas()} bytes in {taken}")
+}
+
+// An expression that may be any of the hundred inputs whose names start with `prefix`.
+fn any_of_hundred(prefix: Str) -> Text { List.filled_by(100, i => "{prefix}{i}").join("+") }
+
+fn check_long_and_deep_rules() {
   check("a long list", "[{"1,".repeat(500_000)}]", :at_most(500_001))
   check(
     "a long list, deep down",
@@ -54,6 +66,15 @@ fn main() {
     :at_most(500_460),
   )
   check(
+    "spaces after a deep rule",
+    "{"let x = 1 in ".repeat(490)}1{" ".repeat(1_000_000)}",
+    :at_most(981),
+  )
+  check("loops in loops", "{"a.any(x => ".repeat(490)}1{")".repeat(490)}", :too_large)
+}
+
+fn check_field_names() {
+  check(
     "a long name, used often",
     "let x = a.{"n".repeat(500_000)} in [{"x.y,".repeat(125_000)}]",
     :at_most(250_004),
@@ -64,11 +85,9 @@ fn main() {
     "let x = a[\"{". ".repeat(250_000)}\"] in [{`x["y"],`.repeat(70_000)}]",
     :at_most(140_004),
   )
-  check(
-    "spaces after a deep rule",
-    "{"let x = 1 in ".repeat(490)}1{" ".repeat(1_000_000)}",
-    :at_most(981),
-  )
+}
+
+fn check_joins() {
   check(
     "shapes that could double",
     "let x = a in {"let x = if 1 then [x, b] else [[x], [a]] in ".repeat(30)}1",
@@ -76,7 +95,7 @@ fn main() {
   )
   check("wide shapes, joined often", "[{"a,b,".repeat(250_000)}]", :at_most(500_001))
 
-  // These three are the slowest for their length.
+  // These two are the slowest for their length.
   check(
     "deep lists, joined often",
     "let x = {"[".repeat(63)}a{"]".repeat(63)} in [{"x,".repeat(500_000)}]",
@@ -88,21 +107,28 @@ fn main() {
     "let x = {levels[1..].join("+")} in [{"x,deep,".repeat(140_000)}]",
     :at_most(280_053),
   )
-  any_record = List.filled_by(100, i => "record{i}").join("+")
+}
+
+fn check_many_records() {
   check(
     "a field of many records, read often",
-    "let x = {any_record} in [{"x.inner,".repeat(125_000)}]",
+    "let x = {any_of_hundred("record")} in [{"x.inner,".repeat(125_000)}]",
     :at_most(250_201),
   )
-  check("loops in loops", "{"a.any(x => ".repeat(490)}1{")".repeat(490)}", :too_large)
-
-  capped = List.filled_by(100, i => "capped{i}").join("+")
+  deepen = "let x = [x] + r in ".repeat(60)
   check(
     "records with total limits, at each level of a list",
-    "let r = {capped} in let x = r in {"let x = [x] + r in ".repeat(60)}[{"[x, x], ".repeat(125_000)}]",
+    "let r = {any_of_hundred("capped")} in let x = r in {deepen}[{"[x, x], ".repeat(125_000)}]",
     :at_most(375_503),
   )
+  check(
+    "a number in many records, read often",
+    "let x = {any_of_hundred("counted")} in [{"range(x.n),".repeat(90_000)}]",
+    :at_most(201 + 90_000 * 102),
+  )
+}
 
+fn check_numbers() {
   check("a million nines", "range({"9".repeat(1_000_000)})", :too_large)
   zeros = "0".repeat(500_000)
   check("a million zeros", "range({zeros}7.{zeros}1)", :at_most(10))
@@ -112,36 +138,28 @@ fn main() {
     :too_large,
   )
   check("many takes", "[{"a.take(3),".repeat(100_000)}]", :at_most(300_001))
-  counted = List.filled_by(100, i => "counted{i}").join("+")
-  check(
-    "a number in many records, read often",
-    "let x = {counted} in [{"range(x.n),".repeat(90_000)}]",
-    :at_most(201 + 90_000 * 102),
-  )
   check("many drops", "[{"a.drop(7).any(x => x),".repeat(45_000)}]", :at_most(1 + 45_000 * 10))
   check(
     "a long number, dropped often",
     "let n = {"9".repeat(500_000)} in [{"a.drop(n).any(x => x),".repeat(22_000)}]",
     :at_most(3 + 22_000 * 4),
   )
+}
 
-  started = Clock.monotonic()
-  rule = parse("a.map(x => [{"1,".repeat(50_000)}])")
-  limit = largest_limit(wide_host(), rule, "a", Budget { cost: 200_000 })
-  Console.print("the largest limit for a long rule: {Clock.monotonic() - started}")
-  check_answer("the largest limit", limit, :up_to(3))
+fn check_searches() {
+  long = "a.map(x => [{"1,".repeat(50_000)}])"
+  check_limit("the largest limit for a long rule", long, "a", :size, cost: 200_000, expected: 3)
+  ranges = "[{"range(a.n),".repeat(90_000)}]"
+  check_limit("the largest magnitude", ranges, "a.n", :magnitude, cost: 1_000_000, expected: 8)
+  drops = "[{"a.drop(90).any(x => x),".repeat(45_000)}]"
+  check_limit("the largest limit after a drop", drops, "a", :size, cost: 1_000_000, expected: 99)
+}
 
-  ranges = parse("[{"range(a.n),".repeat(90_000)}]")
-  check_answer(
-    "the largest magnitude limit",
-    largest_limit(wide_host(), ranges, "a.n", Budget { cost: 1_000_000 }, :magnitude),
-    :up_to(8),
-  )
-
-  drops = parse("[{"a.drop(90).any(x => x),".repeat(45_000)}]")
-  check_answer(
-    "the largest limit after a drop",
-    largest_limit(wide_host(), drops, "a", Budget { cost: 1_000_000 }),
-    :up_to(99),
-  )
+fn main() {
+  check_long_and_deep_rules()
+  check_field_names()
+  check_joins()
+  check_many_records()
+  check_numbers()
+  check_searches()
 }
