@@ -18,22 +18,29 @@ type Rest =
   | all(Bound)
   | undeclared(Measure, Frozen<Text>)  // They belong to the input at this path, and have no limits.
 
+// Items and Fields each have a way to say "any of these declared entries", by their positions in
+// the measure's limits. They differ in whether those entries can be joined ahead of time.
+//
+// A list has one kind of item, so many lists can be joined into one listed Extent, which takes time
+// for each level of the deepest. A few are quicker to keep apart. So only `:declared` has a cap.
 type Items =
   | listed(Frozen<Extent>)  // It's shared, since each use of a name copies its Extent.
   | unlisted(Rest)
-  // They're those of the measure's entries at these positions, or have nothing over the bound.
-  | declared(List<Int>, Bound)
+  | declared(List<Int>, Bound)  // Any of those entries, or `Extent.uniform` of that bound.
 
-// Each use of declared items goes through their positions, so more than this are joined and listed.
+// Each join of declared items compares all their positions, pair by pair. Up to about this many,
+// that's as quick as joining a shallow listed Extent, and at 64 it takes three times as long. The
+// exact number changes no bound, but it can change which of two unlimited inputs a verdict names.
 const max_declared = 8
 
-internal type Extent {
-  internal readonly bound: Bound,
-  items: Items,
-  fields: Rest,
-  // Its fields may also be those of the measure's entries at these positions.
-  records: Set<Int> = Set(),
+// Joining records ahead of time would take time for each of their fields, though a rule may read
+// only one. So any number of them are kept apart, in a Set, until a rule names a field.
+type Fields {
+  records: Set<Int> = Set(),  // They may be the fields of any of these entries.
+  rest: Rest,                 // Otherwise this covers them.
 }
+
+internal type Extent { internal readonly bound: Bound, items: Items, fields: Fields }
 
 // The rank of the largest size that may be found along a route.
 internal spec fn Extent.rank(
@@ -48,10 +55,7 @@ internal spec fn Extent.rank(
   match route {
     :here => rank(@bound, suspect)
     :inside(:item, rest) => @items.rank(inputs, measure, rest, suspect)
-    :inside(step, rest) => max(
-      @fields.rank(step, rest, suspect),
-      records_rank(@records, inputs, measure, route, suspect),
-    )
+    :inside(:field(name), rest) => @fields.rank(inputs, measure, name, rest, suspect)
   }
 }
 
@@ -61,9 +65,23 @@ spec fn Items.rank(self, inputs: Inputs, measure: Measure, route: Route, suspect
   match self {
     :listed(item) => item.rank(inputs, measure, route, suspect)
     :unlisted(rest) => rest.rank(:item, route, suspect)
-    :declared(positions, most) =>
-      max(rank(most, suspect), inputs_rank(inputs, measure, positions, route, suspect))
+    :declared(positions, uniform) =>
+      max(rank(uniform, suspect), inputs_rank(inputs, measure, positions, route, suspect))
   }
+}
+
+spec fn Fields.rank(
+  self,
+  inputs: Inputs,
+  measure: Measure,
+  name: Text,
+  route: Route,
+  suspect: Bound,
+) -> Int {
+  max(
+    @rest.rank(:field(name), route, suspect),
+    records_rank(@records, inputs, measure, :inside(:field(name), route), suspect),
+  )
 }
 
 spec fn Rest.rank(self, step: Step, route: Route, suspect: Bound) -> Int {
@@ -130,7 +148,7 @@ internal fn Extent.around(bound: Bound, inside: Bound) -> Extent {
       == rank(if route is :here { bound } else { inside }, suspect)
   }
 
-  Extent { bound, items: :unlisted(:all(inside)), fields: :all(inside) }
+  Extent { bound, items: :unlisted(:all(inside)), fields: Fields { rest: :all(inside) } }
 }
 
 internal fn Extent.list(bound: Bound, take item: Extent) -> Extent {
@@ -140,7 +158,7 @@ internal fn Extent.list(bound: Bound, take item: Extent) -> Extent {
       == if step is :item { (old item).rank(inputs, measure, route, suspect) } else { 0 }
   }
 
-  Extent { bound, items: :listed(Frozen.of(item)), fields: :all(:at_most(0)) }
+  Extent { bound, items: :listed(Frozen.of(item)), fields: Fields { rest: :all(:at_most(0)) } }
 }
 
 fn Rest.extent(self, step: Step) -> Extent {
@@ -160,7 +178,7 @@ fn Items.extent(self, inputs: Inputs, measure: Measure) -> Extent {
   match self {
     :listed(extent) => extent.value
     :unlisted(rest) => rest.extent(:item)
-    :declared(positions, most) => Extent.input(inputs, measure, positions, most)
+    :declared(positions, uniform) => Extent.input(inputs, measure, positions, uniform)
   }
 }
 
@@ -183,39 +201,5 @@ internal fn Extent.field(self, inputs: Inputs, measure: Measure, name: Str) -> E
     )
   }
 
-  :all(bound) = @fields else return @fields.extent(:field(name))
-  var most: Count = 0, positions = List<Int>()
-  for record in @records {
-    invariant every route: Route, suspect: Bound {
-      every done in @records {
-        _rest.has(done)
-          or inputs.rank_at(measure, done, :inside(:field(name), route), suspect)
-            <= max(most, inputs_rank(inputs, measure, positions, route, suspect))
-      }
-    }
-
-    invariant every route: Route, suspect: Bound {
-      max(most, inputs_rank(inputs, measure, positions, route, suspect))
-        <= records_rank(@records, inputs, measure, :inside(:field(name), route), suspect)
-    }
-
-    entry = inputs.limits(measure).entry(record)
-    if entry.fields.get(name) is some(position) {
-      proof declared_part(inputs, measure, record, :field(name), position)
-      positions.push(position)
-      continue
-    }
-
-    proof undeclared_part(inputs, measure, record, :field(name))
-    ceiling = inputs.ceiling_at(measure, record)
-      else return Extent.undeclared(measure, extend_path(entry.name.value, :field(name)))
-    most = max(most, ceiling)
-  }
-
-  prove every route: Route, suspect: Bound {
-    max(most, inputs_rank(inputs, measure, positions, route, suspect))
-      == records_rank(@records, inputs, measure, :inside(:field(name), route), suspect)
-  }
-
-  Extent.input(inputs, measure, positions, bound.larger(:at_most(most)))
+  @fields.extent(inputs, measure, name)
 }

@@ -45,7 +45,7 @@ test "a part that one input declares may still be as large as another's limit al
 
 // How many levels, records and positions an Extent holds, which is what `either` takes time for.
 fn Extent.bulk(self) -> Int {
-  1 + @records.size + match @items {
+  1 + @fields.records.size + match @items {
     :listed(item) => item.bulk()
     :declared(positions, _) => positions.size
     :unlisted(_) => 0

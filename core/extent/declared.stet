@@ -32,17 +32,17 @@ fn Extent.undeclared(its_measure: Measure, take input: Text) -> Extent {
   Extent {
     bound: its_measure.unbounded(name.value),
     items: :unlisted(:undeclared(its_measure, name)),
-    fields: :undeclared(its_measure, name),
+    fields: Fields { rest: :undeclared(its_measure, name) },
   }
 }
 
 // The value is any of the inputs whose entries are at `positions`, or has nothing in it that's over
-// `most`. They're joined a level at a time, which is much quicker than making an Extent for each.
-fn Extent.input(inputs: Inputs, measure: Measure, positions: [Int], most: Bound) -> Extent {
+// `uniform`. Joining them a level at a time is much quicker than making an Extent for each.
+fn Extent.input(inputs: Inputs, measure: Measure, positions: [Int], uniform: Bound) -> Extent {
   claim every route: Route, suspect: Bound {
     agrees(
       result.rank(inputs, measure, route, suspect),
-      max(rank(most, suspect), inputs_rank(inputs, measure, positions, route, suspect)),
+      max(rank(uniform, suspect), inputs_rank(inputs, measure, positions, route, suspect)),
     )
   }
 
@@ -51,24 +51,24 @@ fn Extent.input(inputs: Inputs, measure: Measure, positions: [Int], most: Bound)
 
   decreases (entries_left(inputs, measure, positions), 1)
 
-  if positions.is_empty() { return Extent.uniform(most) }
+  if positions.is_empty() { return Extent.uniform(uniform) }
 
-  bound = largest_bound(inputs, measure, positions, most)
-  (fields, records) = input_fields(inputs, measure, positions, most)
-  extent = Extent { bound, items: Items.input(inputs, measure, positions, most), fields, records }
+  bound = largest_bound(inputs, measure, positions, uniform)
+  fields = Fields.input(inputs, measure, positions, uniform)
+  extent = Extent { bound, items: Items.input(inputs, measure, positions, uniform), fields }
 
   // Each kind of route is covered by one of those three.
   prove every route: Route, suspect: Bound {
     agrees(
       extent.rank(inputs, measure, route, suspect),
-      max(rank(most, suspect), inputs_rank(inputs, measure, positions, route, suspect)),
+      max(rank(uniform, suspect), inputs_rank(inputs, measure, positions, route, suspect)),
     )
   } by {
     if route is :inside(:field(field), rest) {
       prove agrees(
         extent.rank(inputs, measure, :inside(:field(field), rest), suspect),
         max(
-          rank(most, suspect),
+          rank(uniform, suspect),
           inputs_rank(inputs, measure, positions, :inside(:field(field), rest), suspect),
         ),
       )
@@ -76,7 +76,7 @@ fn Extent.input(inputs: Inputs, measure: Measure, positions: [Int], most: Bound)
       prove agrees(
         extent.items.rank(inputs, measure, rest, suspect),
         max(
-          rank(most, suspect),
+          rank(uniform, suspect),
           inputs_rank(inputs, measure, positions, :inside(:item, rest), suspect),
         ),
       )
@@ -86,20 +86,20 @@ fn Extent.input(inputs: Inputs, measure: Measure, positions: [Int], most: Bound)
   extent
 }
 
-fn largest_bound(inputs: Inputs, measure: Measure, positions: [Int], most: Bound) -> Bound {
+fn largest_bound(inputs: Inputs, measure: Measure, positions: [Int], uniform: Bound) -> Bound {
   claim every suspect: Bound {
     agrees(
       rank(result, suspect),
-      max(rank(most, suspect), inputs_rank(inputs, measure, positions, :here, suspect)),
+      max(rank(uniform, suspect), inputs_rank(inputs, measure, positions, :here, suspect)),
     )
   }
 
-  var bound = most
+  var bound = uniform
   for i, at in positions {
     invariant every suspect: Bound {
       agrees(
         rank(bound, suspect),
-        max(rank(most, suspect), inputs_rank(inputs, measure, positions[..i], :here, suspect)),
+        max(rank(uniform, suspect), inputs_rank(inputs, measure, positions[..i], :here, suspect)),
       )
     }
 
@@ -113,35 +113,27 @@ fn largest_bound(inputs: Inputs, measure: Measure, positions: [Int], most: Bound
   bound
 }
 
-// Returns what covers the fields of the inputs that declare none, and the positions of the others.
-fn input_fields(
-  inputs: Inputs,
-  measure: Measure,
-  positions: [Int],
-  at_least: Bound,
-) -> (Rest, Set<Int>) {
+// Only the inputs that declare a field are kept as records. One Rest covers all the others.
+fn Fields.input(inputs: Inputs, measure: Measure, positions: [Int], uniform: Bound) -> Fields {
   claim every field: Text, route: Route, suspect: Bound {
     agrees(
+      result.rank(inputs, measure, field, route, suspect),
       max(
-        result.0.rank(:field(field), route, suspect),
-        records_rank(result.1, inputs, measure, :inside(:field(field), route), suspect),
-      ),
-      max(
-        rank(at_least, suspect),
+        rank(uniform, suspect),
         inputs_rank(inputs, measure, positions, :inside(:field(field), route), suspect),
       ),
     )
   }
 
-  var most = at_least, records = List<Int>()
+  var widened = uniform, records = List<Int>()
   for i, at in positions {
     invariant every field: Text, route: Route, suspect: Bound {
       max(
-        rank(most, suspect),
+        rank(widened, suspect),
         inputs_rank(inputs, measure, records, :inside(:field(field), route), suspect),
       )
         == max(
-          rank(at_least, suspect),
+          rank(uniform, suspect),
           inputs_rank(inputs, measure, positions[..i], :inside(:field(field), route), suspect),
         )
     }
@@ -155,19 +147,20 @@ fn input_fields(
     proof no_fields(inputs, measure, at)
 
     // A field that has no limit in one of the inputs has none, whatever the others say.
-    ceiling = inputs.ceiling_at(measure, at) else return (:undeclared(measure, entry.name), Set())
-    most = most.larger(:at_most(ceiling))
+    ceiling = inputs.ceiling_at(measure, at)
+      else return Fields { rest: :undeclared(measure, entry.name) }
+    widened = widened.larger(:at_most(ceiling))
   }
 
-  (:all(most), Set.of(records))
+  Fields { records: Set.of(records), rest: :all(widened) }
 }
 
-fn Items.input(inputs: Inputs, measure: Measure, positions: [Int], at_least: Bound) -> Items {
+fn Items.input(inputs: Inputs, measure: Measure, positions: [Int], uniform: Bound) -> Items {
   claim every route: Route, suspect: Bound {
     agrees(
       result.rank(inputs, measure, route, suspect),
       max(
-        rank(at_least, suspect),
+        rank(uniform, suspect),
         inputs_rank(inputs, measure, positions, :inside(:item, route), suspect),
       ),
     )
@@ -177,13 +170,13 @@ fn Items.input(inputs: Inputs, measure: Measure, positions: [Int], at_least: Bou
   claim terminates
   decreases (entries_left(inputs, measure, positions), 0)
 
-  var most = at_least, items = List<Int>()
+  var widened = uniform, items = List<Int>()
   for i, at in positions {
     invariant items.is_empty()
       or entries_left(inputs, measure, items) < entries_left(inputs, measure, positions)
     invariant every route: Route, suspect: Bound {
-      max(rank(most, suspect), inputs_rank(inputs, measure, items, route, suspect)) == max(
-        rank(at_least, suspect),
+      max(rank(widened, suspect), inputs_rank(inputs, measure, items, route, suspect)) == max(
+        rank(uniform, suspect),
         inputs_rank(inputs, measure, positions[..i], :inside(:item, route), suspect),
       )
     }
@@ -197,25 +190,25 @@ fn Items.input(inputs: Inputs, measure: Measure, positions: [Int], at_least: Bou
 
     proof undeclared_part(inputs, measure, at, :item)
     ceiling = inputs.ceiling_at(measure, at) else return :unlisted(:undeclared(measure, entry.name))
-    most = most.larger(:at_most(ceiling))
+    widened = widened.larger(:at_most(ceiling))
   }
 
-  if items.is_empty() { return :unlisted(:all(most)) }
+  if items.is_empty() { return :unlisted(:all(widened)) }
 
-  Items.of_entries(inputs, measure, items, most)
+  Items.of_entries(inputs, measure, items, widened)
 }
 
-// Each item is any of the inputs at `positions`, or has nothing in it that's over `most`.
+// Each item is any of the inputs at `positions`, or has nothing in it that's over `uniform`.
 fn Items.of_entries(
   inputs: Inputs,
   measure: Measure,
   take positions: List<Int>,
-  most: Bound,
+  uniform: Bound,
 ) -> Items {
   claim every route: Route, suspect: Bound {
     agrees(
       result.rank(inputs, measure, route, suspect),
-      max(rank(most, suspect), inputs_rank(inputs, measure, old positions, route, suspect)),
+      max(rank(uniform, suspect), inputs_rank(inputs, measure, old positions, route, suspect)),
     )
   }
 
@@ -223,10 +216,56 @@ fn Items.of_entries(
   claim terminates
   decreases (entries_left(inputs, measure, positions), 2)
 
-  if positions.size <= max_declared { return :declared(positions, most) }
+  if positions.size <= max_declared { return :declared(positions, uniform) }
 
   // allow(deep-input): it goes as deep as the host's paths, whatever the rule is.
-  :listed(Frozen.of(Extent.input(inputs, measure, positions, most)))
+  :listed(Frozen.of(Extent.input(inputs, measure, positions, uniform)))
+}
+
+// The Extent of the field called `name`.
+fn Fields.extent(self, inputs: Inputs, measure: Measure, name: Str) -> Extent {
+  claim every route: Route, suspect: Bound {
+    agrees(
+      result.rank(inputs, measure, route, suspect),
+      @rank(inputs, measure, name, route, suspect),
+    )
+  }
+
+  :all(bound) = @rest else return @rest.extent(:field(name))
+  var most: Count = 0, positions = List<Int>()
+  for record in @records {
+    invariant every route: Route, suspect: Bound {
+      every done in @records {
+        _rest.has(done)
+          or inputs.rank_at(measure, done, :inside(:field(name), route), suspect)
+            <= max(most, inputs_rank(inputs, measure, positions, route, suspect))
+      }
+    }
+
+    invariant every route: Route, suspect: Bound {
+      max(most, inputs_rank(inputs, measure, positions, route, suspect))
+        <= records_rank(@records, inputs, measure, :inside(:field(name), route), suspect)
+    }
+
+    entry = inputs.limits(measure).entry(record)
+    if entry.fields.get(name) is some(position) {
+      proof declared_part(inputs, measure, record, :field(name), position)
+      positions.push(position)
+      continue
+    }
+
+    proof undeclared_part(inputs, measure, record, :field(name))
+    ceiling = inputs.ceiling_at(measure, record)
+      else return Extent.undeclared(measure, extend_path(entry.name.value, :field(name)))
+    most = max(most, ceiling)
+  }
+
+  prove every route: Route, suspect: Bound {
+    max(most, inputs_rank(inputs, measure, positions, route, suspect))
+      == records_rank(@records, inputs, measure, :inside(:field(name), route), suspect)
+  }
+
+  Extent.input(inputs, measure, positions, bound.larger(:at_most(most)))
 }
 
 // This falls at each level, since each entry comes after the one that leads to it.

@@ -47,29 +47,45 @@ internal fn Extent.widen(edit self, inputs: Inputs, measure: Measure, other: Ext
     @items.widen(inputs, measure, other.items)
   }
 
-  @fields.widen(other.fields)
-  @records.add_all(other.records)
-  if measure is :total { @drop_covered_records(inputs) }
+  @fields.widen(inputs, measure, other.fields)
 }
 
-// Leaves out each record that has a total limit within `fields`. Otherwise a rule could have the
-// same records listed at each level of a deep list.
-fn Extent.drop_covered_records(edit self, inputs: Inputs) {
-  claim every route: Route, suspect: Bound {
-    @rank(inputs, :total, route, suspect) == (old self).rank(inputs, :total, route, suspect)
+fn Fields.widen(edit self, inputs: Inputs, measure: Measure, other: Fields) {
+  claim every name: Text, route: Route, suspect: Bound {
+    agrees(
+      @rank(inputs, measure, name, route, suspect),
+      max(
+        (old self).rank(inputs, measure, name, route, suspect),
+        other.rank(inputs, measure, name, route, suspect),
+      ),
+    )
+  }
+
+  @rest.widen(other.rest)
+  @records.add_all(other.records)
+  @drop_covered_records(inputs, measure)
+}
+
+// Leaves out each record whose fields `rest` already covers. Otherwise a rule could have the same
+// records listed at each level of a deep list.
+fn Fields.drop_covered_records(edit self, inputs: Inputs, measure: Measure) {
+  claim every name: Text, route: Route, suspect: Bound {
+    @rank(inputs, measure, name, route, suspect)
+      == (old self).rank(inputs, measure, name, route, suspect)
   } by {
     prove every record in (old self).records {
       if inputs.totals.ceiling(inputs.totals.path(record)) is some(most) {
-        inputs.rank_at(:total, record, route, suspect) <= most
+        inputs.rank_at(:total, record, :inside(:field(name), route), suspect) <= most
       }
     } by {
-      under_ceiling(inputs, inputs.totals.path(record), route, suspect)
+      under_ceiling(inputs, inputs.totals.path(record), :inside(:field(name), route), suspect)
     }
   }
 
-  if @records.is_empty() { return }
+  // Only a total limit bounds all of a record's fields, so no other measure has any to drop.
+  if measure is not :total or @records.is_empty() { return }
 
-  covered = if @fields is :all(:at_most(count)) { count } else { Int.max_value() }
+  covered = if @rest is :all(:at_most(count)) { count } else { Int.max_value() }
   @records.retain(
     record => not (inputs.ceiling_at(:total, record) is some(limit) and limit <= covered)
   )
@@ -93,13 +109,15 @@ fn Items.widen(edit self, inputs: Inputs, measure: Measure, other: Items) {
     // Stopping here keeps an Extent from listing records at each level of a deep list.
     (:unlisted(:undeclared(_, _)), _) => {}
     (_, :unlisted(:undeclared(_, _))) => self = other
-    (:declared(_, most), :unlisted(:all(bound))) => if bound.exceeds(most) { most = bound }
-    (:unlisted(:all(bound)), :declared(positions, most)) =>
-      self = :declared(positions, bound.larger(most))
-    (:declared(positions, most), :declared(others, bound)) => {
+    (:declared(_, uniform), :unlisted(:all(bound))) => if bound.exceeds(uniform) { uniform = bound }
+    (:unlisted(:all(bound)), :declared(positions, uniform)) =>
+      self = :declared(positions, bound.larger(uniform))
+    (:declared(positions, uniform), :declared(others, bound)) => {
       add_positions(edit positions, others)
-      if bound.exceeds(most) { most = bound }
-      if positions.size > max_declared { self = Items.of_entries(inputs, measure, positions, most) }
+      if bound.exceeds(uniform) { uniform = bound }
+      if positions.size > max_declared {
+        self = Items.of_entries(inputs, measure, positions, uniform)
+      }
     }
     (:listed(a), _) =>
       a.edit_value((edit item) => item.widen(inputs, measure, other.extent(inputs, measure)))
