@@ -24,6 +24,11 @@ internal fn Measure.unbounded(self, take input: Text) -> Bound {
   }
 }
 
+// The bound that a limit of this kind, or the lack of one, gives the input at that path.
+internal fn Measure.bound(self, input: Str, limit: Count?) -> Bound {
+  if limit is some(most) { :at_most(most) } else { @unbounded(input) }
+}
+
 pub Bound is Shown {
   fn text(self) -> Text {
     match self {

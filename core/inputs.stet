@@ -51,10 +51,13 @@ internal fn Inputs.set_limit(edit self, measure: Measure, path: [Step], limit: C
     :size => @sizes.set_limit(path, limit)
     // An entry promises the lists on the way to it, so none is added just to say "no limit".
     :total => if limit is not none or @totals.entries.has(path) { @totals.set_limit(path, limit) }
-    :magnitude => return @magnitudes.set_limit(path, limit)
+    :magnitude => @magnitudes.set_limit(path, limit)
   }
 
-  @known.edit_value((edit known) => known.update(@sizes, @totals, path))
+  // The known totals come from the size and total limits, so a magnitude leaves them as they are.
+  if measure is not :magnitude {
+    @known.edit_value((edit known) => known.update(@sizes, @totals, path))
+  }
 }
 
 // Whether `after` has `limit` at `path`, and every other limit is as it was. A total limit promises
@@ -92,7 +95,7 @@ internal fn Inputs.bound(self, measure: Measure, at: Int) -> Bound {
   match measure {
     :size | :magnitude => {
       entry = @limits(measure).entry(at)
-      bound_of(measure, entry.name.value, entry.limit)
+      measure.bound(entry.name.value, entry.limit)
     }
     :total => {
       proof known_total(self, @totals.path(at))
@@ -107,8 +110,4 @@ internal fn Inputs.ceiling_at(self, measure: Measure, at: Int) -> Count? {
 
   proof known_ceiling(self, @totals.path(at))
   if measure is :total { @known.ceilings[at] } else { none }
-}
-
-fn bound_of(measure: Measure, input: Str, limit: Count?) -> Bound {
-  if limit is some(most) { :at_most(most) } else { measure.unbounded(input) }
 }

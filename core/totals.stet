@@ -3,7 +3,7 @@
 // That depends on a path's whole length, and a verdict can lead a host to declare a very long one.
 // So it's worked out when a limit is declared, and not each time that a rule uses the path.
 
-import ./bound { Bound, Count, list_total }
+import ./bound { Bound, Count, Measure, list_total }
 import ./path { Step, name_of }
 import ./path_limits { PathLimits, lesser }
 
@@ -45,7 +45,7 @@ spec fn has_bound(bounds: [Bound], sizes: PathLimits, totals: PathLimits, path: 
 
 // The total of the promised list called `name`, by the list rule.
 fn list_bound(name: Str, size: Count?, item_total: Bound) -> Bound {
-  list_total(if size is some(most) { :at_most(most) } else { :unbounded(name) }, item_total)
+  list_total(Measure.size.bound(name, size), item_total)
 }
 
 internal fn capped(bound: Bound, limit: Count?) -> Bound {

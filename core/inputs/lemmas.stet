@@ -43,11 +43,7 @@ internal proof fn nothing_inside(
 ) {
   claim if not inputs.limits(measure).entries.has(path) {
     inputs.rank(measure, path, route, suspect)
-      == if inputs.ceiling(measure, path) is some(most) {
-        most
-      } else {
-        undeclared_rank(measure, name_of(path), route, suspect)
-      }
+      == inputs.fallback_rank(measure, path, route, suspect)
   }
 
   one_step_on(inputs.limits(measure), path, :item)
@@ -69,17 +65,12 @@ internal proof fn undeclared_part(inputs: Inputs, measure: Measure, at: Int, ste
   require 0 <= at < inputs.limits(measure).entries.size
   require inputs.limits(measure).entry(at).part(step) is none
   claim every route: Route, suspect: Bound {
-    inputs.rank_at(measure, at, :inside(step, route), suspect)
-      == if inputs.ceiling(measure, inputs.limits(measure).path(at)) is some(most) {
-        most
-      } else {
-        undeclared_rank(
-          measure,
-          inputs.limits(measure).entry(at).name.value,
-          :inside(step, route),
-          suspect,
-        )
-      }
+    inputs.rank_at(measure, at, :inside(step, route), suspect) == inputs.fallback_rank(
+      measure,
+      inputs.limits(measure).path(at),
+      :inside(step, route),
+      suspect,
+    )
   } by {
     nothing_inside(inputs, measure, inputs.limits(measure).path(at) + [step], route, suspect)
   }
@@ -89,17 +80,12 @@ internal proof fn no_fields(inputs: Inputs, measure: Measure, at: Int) {
   require 0 <= at < inputs.limits(measure).entries.size
   require inputs.limits(measure).entry(at).fields.is_empty()
   claim every field: Text, route: Route, suspect: Bound {
-    inputs.rank_at(measure, at, :inside(:field(field), route), suspect)
-      == if inputs.ceiling(measure, inputs.limits(measure).path(at)) is some(most) {
-        most
-      } else {
-        undeclared_rank(
-          measure,
-          inputs.limits(measure).entry(at).name.value,
-          :inside(:field(field), route),
-          suspect,
-        )
-      }
+    inputs.rank_at(measure, at, :inside(:field(field), route), suspect) == inputs.fallback_rank(
+      measure,
+      inputs.limits(measure).path(at),
+      :inside(:field(field), route),
+      suspect,
+    )
   } by {
     undeclared_part(inputs, measure, at, :field(field))
   }

@@ -147,3 +147,19 @@ internal spec fn undeclared_rank(
     :inside(step, rest) => undeclared_rank(measure, extend_path(name, step), rest, suspect)
   }
 }
+
+// The rank along a route from `path`, if the route meets no declaration. Only a ceiling can bound
+// what's there.
+internal spec fn Inputs.fallback_rank(
+  self,
+  measure: Measure,
+  path: [Step],
+  route: Route,
+  suspect: Bound,
+) -> Int {
+  if @ceiling(measure, path) is some(most) {
+    most
+  } else {
+    undeclared_rank(measure, name_of(path), route, suspect)
+  }
+}
