@@ -23,7 +23,7 @@ internal spec fn Estimate.is_exact(self, plain: Plain, rule: Expr) -> Bool {
   plain.has_bound(@cost, plain.cost(rule.node, :empty)) and every measure: Measure, route: Route {
     agrees(
       @output.rank(measure, route, plain.suspect),
-      plain.size(measure, rule.node, :empty, route),
+      plain.most(measure, rule.node, :empty, route),
     )
   }
 }
@@ -95,12 +95,12 @@ pub fn estimate(host: Declarations, rule: Expr) -> Estimate fails RuleError {
   spec on_total = Plain { host, suspect: walked.shape.total() }
   prove agrees(
     on_total.rank(walked.shape, :total, :here),
-    on_total.size(:total, rule.node, :empty, :here),
+    on_total.most(:total, rule.node, :empty, :here),
   )
   spec on_magnitude = Plain { host, suspect: walked.shape.magnitude() }
   prove agrees(
     on_magnitude.rank(walked.shape, :magnitude, :here),
-    on_magnitude.size(:magnitude, rule.node, :empty, :here),
+    on_magnitude.most(:magnitude, rule.node, :empty, :here),
   )
   output = OutputShape.new(host.inputs, walked.shape)
   Estimate { cost: walked.tally.cost, output, breakdown, costliest: worst }
@@ -117,7 +117,7 @@ spec fn path_of(expr: Expr) -> [Step]? {
 
 proof fn size_at_path(plain: Plain, expr: Expr, route: Route) {
   claim if path_of(expr) is some(path) {
-    plain.size(:size, expr.node, :empty, route)
+    plain.most(:size, expr.node, :empty, route)
       == plain.host.inputs.rank(:size, path, route, plain.suspect)
   }
 

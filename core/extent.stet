@@ -42,7 +42,7 @@ type Fields {
 
 internal type Extent { internal readonly bound: Bound, items: Items, fields: Fields }
 
-// The rank of the largest size that may be found along a route.
+// The rank of the largest size, total or magnitude that may be found along a route.
 internal spec fn Extent.rank(
   self,
   inputs: Inputs,

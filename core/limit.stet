@@ -9,7 +9,7 @@ import ./inputs { keeps_to }
 import ./path { BadPath, Step, parse_path }
 import ./plain { Plain }
 import ./rank { Route, nobody }
-import ./rising { cost_rises, is_below, is_no_higher, rank_rises, size_rises }
+import ./rising { cost_rises, is_below, is_no_higher, rank_rises, most_rises }
 import ./value { Value }
 import ./walk { RuleError, walk_rule }
 
@@ -208,12 +208,12 @@ spec fn fits_plainly(host: Declarations, rule: Expr, budget: Budget) -> Bool {
   plain = Plain { host, suspect: nobody }
   plain.cost(rule.node, :empty) <= budget.cost
     and (if budget.output_size is some(most) {
-      plain.size(:size, rule.node, :empty, :here) <= most
+      plain.most(:size, rule.node, :empty, :here) <= most
     } else {
       true
     })
     and (if budget.output_total is some(most) {
-      plain.size(:total, rule.node, :empty, :here) <= most
+      plain.most(:total, rule.node, :empty, :here) <= most
     } else {
       true
     })
@@ -247,8 +247,8 @@ proof fn lower_limit_fits(
     }
 
     cost_rises(below, above, rule.node, :empty)
-    size_rises(below, above, :size, rule.node, :empty, :here)
-    size_rises(below, above, :total, rule.node, :empty, :here)
+    most_rises(below, above, :size, rule.node, :empty, :here)
+    most_rises(below, above, :total, rule.node, :empty, :here)
   }
 }
 

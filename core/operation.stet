@@ -30,7 +30,7 @@ pub type Formula =
 
 // What an operation returns.
 pub type Output =
-  | scalar                  // A value with no size, such as a boolean or any number at all.
+  | scalar                  // Any number, a boolean or a null. A record holds values, so isn't one.
   | number(Formula)         // A number whose magnitude is at most this.
   | text(Formula)           // A text of at most so many bytes, which holds nothing.
   | at_most(Formula)        // A value that's no larger than this, and holds nothing larger.
@@ -195,7 +195,7 @@ internal fn Output.shape(self, inputs: Inputs, arguments: [Operand]) -> Shape {
     if identical(plain.host.inputs, inputs) and plain.has_operands(arguments, exprs, locals) {
       agrees(
         plain.rank(result, measure, route),
-        plain.output_size(measure, self, exprs, locals, route),
+        plain.most_of_output(measure, self, exprs, locals, route),
       )
     }
   }
@@ -223,7 +223,7 @@ internal fn Output.shape(self, inputs: Inputs, arguments: [Operand]) -> Shape {
       size = source.size().smaller(count)
       prove every plain: Plain, exprs: [Expr], locals: Locals {
         if identical(plain.host.inputs, inputs) and plain.has_operands(arguments, exprs, locals) {
-          plain.has_bound(size, plain.output_size(:size, self, exprs, locals, :here))
+          plain.has_bound(size, plain.most_of_output(:size, self, exprs, locals, :here))
         }
       }
 
@@ -232,21 +232,21 @@ internal fn Output.shape(self, inputs: Inputs, arguments: [Operand]) -> Shape {
         if identical(plain.host.inputs, inputs) and plain.has_operands(arguments, exprs, locals) {
           agrees(
             plain.rank(shape, measure, route),
-            plain.output_size(measure, self, exprs, locals, route),
+            plain.most_of_output(measure, self, exprs, locals, route),
           )
         }
       } by {
         prove agrees(
           plain.rank(source, :total, :here),
-          plain.argument_size(:total, exprs, argument, locals, :here),
+          plain.most_of_argument(:total, exprs, argument, locals, :here),
         )
         prove agrees(
           plain.rank(source, :total, :inside(:item, :here)),
-          plain.argument_size(:total, exprs, argument, locals, :inside(:item, :here)),
+          plain.most_of_argument(:total, exprs, argument, locals, :inside(:item, :here)),
         )
         prove agrees(
           plain.rank(source, measure, route),
-          plain.argument_size(measure, exprs, argument, locals, route),
+          plain.most_of_argument(measure, exprs, argument, locals, route),
         )
       }
 

@@ -1,8 +1,8 @@
-// A rule's cost and sizes, worked out plainly from README.md's table of costs. The walk is proved
-// to give these same answers, and they're easier to reason about. None of this runs.
+// A rule's cost, sizes, totals and magnitudes, worked out plainly. The walk is proved to give these
+// same answers, and they're easier to reason about. None of this runs.
 //
-// It has no Shapes. A local stands for the expression that it was given, and each size is found by
-// following a route back to a literal, a formula or a declared limit. Every amount is a rank.
+// It has no Shapes. A local stands for the expression that it was given, and each measure is found
+// by following a route back to a literal, a formula or a declared limit. Every amount is a rank.
 
 import ./bound { Bound, Measure, halvings }
 import ./declarations { Declarations }
@@ -39,7 +39,7 @@ internal spec fn Plain.cost(self, node: Node, locals: Locals) -> Int {
     :let(name, value, body) =>
       add(1, add(@cost(value.node, locals), @cost(body.node, :value(name, value, locals))))
     :iterate(_, source, name, body) => {
-      passes = @size(:size, source.node, locals, :here)
+      passes = @most(:size, source.node, locals, :here)
       all_passes = multiply(passes, @cost(body.node, :item(name, source, locals)))
       add(add(1, passes), add(@cost(source.node, locals), all_passes))
     }
@@ -55,7 +55,7 @@ internal spec fn Plain.total_cost(self, exprs: [Expr], locals: Locals) -> Int {
 }
 
 // The largest size, total or magnitude along a route inside a node's value.
-internal spec fn Plain.size(
+internal spec fn Plain.most(
   self,
   measure: Measure,
   node: Node,
@@ -76,42 +76,42 @@ internal spec fn Plain.size(
     } else {
       0
     }
-    :name(name) => @named_size(measure, name, locals, route)
-    :field(record, name) => @size(measure, record.node, locals, :inside(:field(name), route))
+    :name(name) => @most_of_name(measure, name, locals, route)
+    :field(record, name) => @most(measure, record.node, locals, :inside(:field(name), route))
     :list(items) => match route {
       :here if measure is :magnitude => 0
       :here => if measure is :size { items.size } else { add(items.size, @totals(items, locals)) }
-      :inside(:item, rest) => @largest_size(measure, items, locals, rest)
+      :inside(:item, rest) => @most_of_any(measure, items, locals, rest)
       :inside(:field(_), _) => 0
     }
     :call(name, arguments) => {
       operation = @host.operations.get((name, arguments.size)) else return 0
-      @output_size(measure, operation.output, arguments, locals, route)
+      @most_of_output(measure, operation.output, arguments, locals, route)
     }
     :branch(_, if_true, if_false) =>
-      max(@size(measure, if_true.node, locals, route), @size(measure, if_false.node, locals, route))
-    :let(name, value, body) => @size(measure, body.node, :value(name, value, locals), route)
+      max(@most(measure, if_true.node, locals, route), @most(measure, if_false.node, locals, route))
+    :let(name, value, body) => @most(measure, body.node, :value(name, value, locals), route)
     :iterate(kind, source, name, body) => match (kind, route) {
       (:any | :all, _) | (_, :inside(:field(_), _)) => 0
       (_, :here) if measure is :magnitude => 0
       (:map, :here) if measure is :total => list_rule(
-        @size(:size, source.node, locals, :here),
-        @size(:total, body.node, :item(name, source, locals), :here),
+        @most(:size, source.node, locals, :here),
+        @most(:total, body.node, :item(name, source, locals), :here),
       )
       (:filter, :here) if measure is :total => least(
         list_rule(
-          @size(:size, source.node, locals, :here),
-          @size(:total, source.node, locals, :inside(:item, :here)),
+          @most(:size, source.node, locals, :here),
+          @most(:total, source.node, locals, :inside(:item, :here)),
         ),
-        @size(:total, source.node, locals, :here),
+        @most(:total, source.node, locals, :here),
       )
-      (:filter, _) | (:map, :here) => @size(measure, source.node, locals, route)
-      (:map, :inside(:item, rest)) => @size(measure, body.node, :item(name, source, locals), rest)
+      (:filter, _) | (:map, :here) => @most(measure, source.node, locals, route)
+      (:map, :inside(:item, rest)) => @most(measure, body.node, :item(name, source, locals), rest)
     }
   }
 }
 
-internal spec fn Plain.named_size(
+internal spec fn Plain.most_of_name(
   self,
   measure: Measure,
   name: Text,
@@ -123,14 +123,14 @@ internal spec fn Plain.named_size(
 
   match locals {
     :empty => @host.inputs.rank(measure, [:field(name)], route, @suspect)
-    :value(local, value, outer) if local == name => @size(measure, value.node, outer, route)
+    :value(local, value, outer) if local == name => @most(measure, value.node, outer, route)
     :item(local, source, outer) if local == name =>
-      @size(measure, source.node, outer, :inside(:item, route))
-    :value(_, _, outer) | :item(_, _, outer) => @named_size(measure, name, outer, route)
+      @most(measure, source.node, outer, :inside(:item, route))
+    :value(_, _, outer) | :item(_, _, outer) => @most_of_name(measure, name, outer, route)
   }
 }
 
-internal spec fn Plain.largest_size(
+internal spec fn Plain.most_of_any(
   self,
   measure: Measure,
   exprs: [Expr],
@@ -142,8 +142,8 @@ internal spec fn Plain.largest_size(
 
   last = exprs.last() else return 0
   max(
-    @largest_size(measure, exprs[..exprs.size - 1], locals, route),
-    @size(measure, last.node, locals, route),
+    @most_of_any(measure, exprs[..exprs.size - 1], locals, route),
+    @most(measure, last.node, locals, route),
   )
 }
 
@@ -153,10 +153,10 @@ internal spec fn Plain.totals(self, exprs: [Expr], locals: Locals) -> Int {
   decreases (total_weight(exprs) + locals.weight(), 1)
 
   last = exprs.last() else return 0
-  add(@totals(exprs[..exprs.size - 1], locals), @size(:total, last.node, locals, :here))
+  add(@totals(exprs[..exprs.size - 1], locals), @most(:total, last.node, locals, :here))
 }
 
-internal spec fn Plain.argument_size(
+internal spec fn Plain.most_of_argument(
   self,
   measure: Measure,
   arguments: [Expr],
@@ -167,7 +167,7 @@ internal spec fn Plain.argument_size(
   claim 0 <= result <= @host.inputs.highest_rank(@suspect)
   decreases (total_weight(arguments) + locals.weight(), 1)
 
-  if 0 <= at < arguments.size { @size(measure, arguments[at].node, locals, route) } else { 0 }
+  if 0 <= at < arguments.size { @most(measure, arguments[at].node, locals, route) } else { 0 }
 }
 
 internal spec fn Plain.amount(self, formula: Formula, arguments: [Expr], locals: Locals) -> Int {
@@ -176,11 +176,12 @@ internal spec fn Plain.amount(self, formula: Formula, arguments: [Expr], locals:
 
   match formula {
     :constant(count) => count
-    :size(at) => @argument_size(:size, arguments, at, locals, :here)
-    :size_at(at, path) => @argument_size(:size, arguments, at, locals, along(path, :here))
-    :total(at) => @argument_size(:total, arguments, at, locals, :here)
-    :magnitude(at) => @argument_size(:magnitude, arguments, at, locals, :here)
-    :magnitude_at(at, path) => @argument_size(:magnitude, arguments, at, locals, along(path, :here))
+    :size(at) => @most_of_argument(:size, arguments, at, locals, :here)
+    :size_at(at, path) => @most_of_argument(:size, arguments, at, locals, along(path, :here))
+    :total(at) => @most_of_argument(:total, arguments, at, locals, :here)
+    :magnitude(at) => @most_of_argument(:magnitude, arguments, at, locals, :here)
+    :magnitude_at(at, path) =>
+      @most_of_argument(:magnitude, arguments, at, locals, along(path, :here))
     :sum(a, b) => add(@amount(a, arguments, locals), @amount(b, arguments, locals))
     :difference(a, b) => subtract(@amount(a, arguments, locals), @floor(b, arguments, locals))
     :product(a, b) => multiply(@amount(a, arguments, locals), @amount(b, arguments, locals))
@@ -232,7 +233,7 @@ spec fn written(measure: Measure, node: Node, locals: Locals) -> Int {
   }
 }
 
-internal spec fn Plain.output_size(
+internal spec fn Plain.most_of_output(
   self,
   measure: Measure,
   output: Output,
@@ -262,29 +263,31 @@ internal spec fn Plain.output_size(
       :here if measure is :magnitude => 0
       :here if measure is :total => list_rule(
         @amount(size, arguments, locals),
-        @output_size(:total, item, arguments, locals, :here),
+        @most_of_output(:total, item, arguments, locals, :here),
       )
       :here => @amount(size, arguments, locals)
-      :inside(:item, rest) => @output_size(measure, item, arguments, locals, rest)
+      :inside(:item, rest) => @most_of_output(measure, item, arguments, locals, rest)
       :inside(:field(_), _) => 0
     }
-    :part(at, path) => @argument_size(measure, arguments, at, locals, along(path, route))
+    :part(at, path) => @most_of_argument(measure, arguments, at, locals, along(path, route))
     :some_of(at, most) => {
-      items =
-        least(@argument_size(:size, arguments, at, locals, :here), @amount(most, arguments, locals))
+      items = least(
+        @most_of_argument(:size, arguments, at, locals, :here),
+        @amount(most, arguments, locals),
+      )
       match (route, measure) {
         (:here, :size) => items
         (:here, :total) => least(
-          list_rule(items, @argument_size(:total, arguments, at, locals, :inside(:item, :here))),
-          @argument_size(:total, arguments, at, locals, :here),
+          list_rule(items, @most_of_argument(:total, arguments, at, locals, :inside(:item, :here))),
+          @most_of_argument(:total, arguments, at, locals, :here),
         )
         (:here, :magnitude) | (:inside(:field(_), _), _) => 0
-        (:inside(:item, _), _) => @argument_size(measure, arguments, at, locals, route)
+        (:inside(:item, _), _) => @most_of_argument(measure, arguments, at, locals, route)
       }
     }
     :either(a, b) => max(
-      @output_size(measure, a, arguments, locals, route),
-      @output_size(measure, b, arguments, locals, route),
+      @most_of_output(measure, a, arguments, locals, route),
+      @most_of_output(measure, b, arguments, locals, route),
     )
   }
 }
@@ -350,7 +353,7 @@ internal spec fn Plain.rank(self, shape: Shape, measure: Measure, route: Route) 
 
 internal spec fn Plain.has_shape(self, shape: Shape, node: Node, locals: Locals) -> Bool {
   every measure: Measure, route: Route {
-    agrees(@rank(shape, measure, route), @size(measure, node, locals, route))
+    agrees(@rank(shape, measure, route), @most(measure, node, locals, route))
   }
 }
 

@@ -90,13 +90,13 @@ internal proof fn cost_rises(low: Plain, high: Plain, node: Node, locals: Locals
 
   if node is :iterate(_, source, name, body) {
     inner = Locals.item(name, source, locals)
-    size_rises(low, high, :size, source.node, locals, :here)
+    most_rises(low, high, :size, source.node, locals, :here)
     cost_rises(low, high, source.node, locals)
     cost_rises(low, high, body.node, inner)
     product_rises(
-      low.size(:size, source.node, locals, :here),
+      low.most(:size, source.node, locals, :here),
       low.cost(body.node, inner),
-      high.size(:size, source.node, locals, :here),
+      high.most(:size, source.node, locals, :here),
       high.cost(body.node, inner),
     )
   }
@@ -113,7 +113,7 @@ proof fn total_cost_rises(low: Plain, high: Plain, exprs: [Expr], locals: Locals
   }
 }
 
-internal proof fn size_rises(
+internal proof fn most_rises(
   low: Plain,
   high: Plain,
   measure: Measure,
@@ -122,46 +122,46 @@ internal proof fn size_rises(
   route: Route,
 ) {
   require is_below(low, high)
-  claim low.size(measure, node, locals, route) <= high.size(measure, node, locals, route)
+  claim low.most(measure, node, locals, route) <= high.most(measure, node, locals, route)
   decreases (weight(node) + locals.weight(), 0)
 
-  if node is :name(name) { named_size_rises(low, high, measure, name, locals, route) }
+  if node is :name(name) { most_of_name_rises(low, high, measure, name, locals, route) }
   if node is :field(record, name) {
-    size_rises(low, high, measure, record.node, locals, :inside(:field(name), route))
+    most_rises(low, high, measure, record.node, locals, :inside(:field(name), route))
   }
 
   if node is :list(items) { totals_rise(low, high, items, locals) }
   if node is :list(items) and route is :inside(_, rest) {
-    largest_size_rises(low, high, measure, items, locals, rest)
+    most_of_any_rises(low, high, measure, items, locals, rest)
   }
 
   if node is :call(name, arguments)
       and low.host.operations.get((name, arguments.size)) is some(operation) {
-    output_size_rises(low, high, measure, operation.output, arguments, locals, route)
+    most_of_output_rises(low, high, measure, operation.output, arguments, locals, route)
   }
 
   if node is :branch(_, if_true, if_false) {
-    size_rises(low, high, measure, if_true.node, locals, route)
-    size_rises(low, high, measure, if_false.node, locals, route)
+    most_rises(low, high, measure, if_true.node, locals, route)
+    most_rises(low, high, measure, if_false.node, locals, route)
   }
 
   if node is :let(name, value, body) {
-    size_rises(low, high, measure, body.node, :value(name, value, locals), route)
+    most_rises(low, high, measure, body.node, :value(name, value, locals), route)
   }
 
   if node is :iterate(_, source, name, body) {
-    size_rises(low, high, measure, source.node, locals, route)
+    most_rises(low, high, measure, source.node, locals, route)
     if route is :inside(_, rest) {
-      size_rises(low, high, measure, body.node, :item(name, source, locals), rest)
+      most_rises(low, high, measure, body.node, :item(name, source, locals), rest)
     } else {
-      size_rises(low, high, :size, source.node, locals, :here)
-      size_rises(low, high, :total, source.node, locals, :inside(:item, :here))
-      size_rises(low, high, :total, body.node, :item(name, source, locals), :here)
+      most_rises(low, high, :size, source.node, locals, :here)
+      most_rises(low, high, :total, source.node, locals, :inside(:item, :here))
+      most_rises(low, high, :total, body.node, :item(name, source, locals), :here)
     }
   }
 }
 
-proof fn named_size_rises(
+proof fn most_of_name_rises(
   low: Plain,
   high: Plain,
   measure: Measure,
@@ -170,23 +170,23 @@ proof fn named_size_rises(
   route: Route,
 ) {
   require is_below(low, high)
-  claim low.named_size(measure, name, locals, route)
-    <= high.named_size(measure, name, locals, route)
+  claim low.most_of_name(measure, name, locals, route)
+    <= high.most_of_name(measure, name, locals, route)
   decreases (locals.weight(), 0)
 
   if locals is :value(_, value, outer) {
-    size_rises(low, high, measure, value.node, outer, route)
-    named_size_rises(low, high, measure, name, outer, route)
+    most_rises(low, high, measure, value.node, outer, route)
+    most_of_name_rises(low, high, measure, name, outer, route)
   }
 
   if locals is :item(_, source, outer) {
     // A loop's local is one step inside its source.
-    size_rises(low, high, measure, source.node, outer, :inside(:item, route))
-    named_size_rises(low, high, measure, name, outer, route)
+    most_rises(low, high, measure, source.node, outer, :inside(:item, route))
+    most_of_name_rises(low, high, measure, name, outer, route)
   }
 }
 
-proof fn largest_size_rises(
+proof fn most_of_any_rises(
   low: Plain,
   high: Plain,
   measure: Measure,
@@ -195,13 +195,13 @@ proof fn largest_size_rises(
   route: Route,
 ) {
   require is_below(low, high)
-  claim low.largest_size(measure, exprs, locals, route)
-    <= high.largest_size(measure, exprs, locals, route)
+  claim low.most_of_any(measure, exprs, locals, route)
+    <= high.most_of_any(measure, exprs, locals, route)
   decreases (total_weight(exprs) + locals.weight(), 1)
 
   if exprs.last() is some(last) {
-    largest_size_rises(low, high, measure, exprs[..exprs.size - 1], locals, route)
-    size_rises(low, high, measure, last.node, locals, route)
+    most_of_any_rises(low, high, measure, exprs[..exprs.size - 1], locals, route)
+    most_rises(low, high, measure, last.node, locals, route)
   }
 }
 
@@ -212,11 +212,11 @@ proof fn totals_rise(low: Plain, high: Plain, exprs: [Expr], locals: Locals) {
 
   if exprs.last() is some(last) {
     totals_rise(low, high, exprs[..exprs.size - 1], locals)
-    size_rises(low, high, :total, last.node, locals, :here)
+    most_rises(low, high, :total, last.node, locals, :here)
   }
 }
 
-proof fn argument_size_rises(
+proof fn most_of_argument_rises(
   low: Plain,
   high: Plain,
   measure: Measure,
@@ -226,12 +226,12 @@ proof fn argument_size_rises(
   route: Route,
 ) {
   require is_below(low, high)
-  claim low.argument_size(measure, arguments, at, locals, route)
-    <= high.argument_size(measure, arguments, at, locals, route)
+  claim low.most_of_argument(measure, arguments, at, locals, route)
+    <= high.most_of_argument(measure, arguments, at, locals, route)
   decreases (total_weight(arguments) + locals.weight(), 1)
 
   if 0 <= at < arguments.size {
-    size_rises(low, high, measure, arguments[at].node, locals, route)
+    most_rises(low, high, measure, arguments[at].node, locals, route)
   }
 }
 
@@ -247,23 +247,23 @@ proof fn amount_rises(
   decreases (total_weight(arguments) + locals.weight(), 2 + formula_weight(formula))
 
   if formula is :size(at) {
-    argument_size_rises(low, high, :size, arguments, at, locals, :here)
+    most_of_argument_rises(low, high, :size, arguments, at, locals, :here)
   }
 
   if formula is :total(at) {
-    argument_size_rises(low, high, :total, arguments, at, locals, :here)
+    most_of_argument_rises(low, high, :total, arguments, at, locals, :here)
   }
 
   if formula is :size_at(at, path) {
-    argument_size_rises(low, high, :size, arguments, at, locals, along(path, :here))
+    most_of_argument_rises(low, high, :size, arguments, at, locals, along(path, :here))
   }
 
   if formula is :magnitude(at) {
-    argument_size_rises(low, high, :magnitude, arguments, at, locals, :here)
+    most_of_argument_rises(low, high, :magnitude, arguments, at, locals, :here)
   }
 
   if formula is :magnitude_at(at, path) {
-    argument_size_rises(low, high, :magnitude, arguments, at, locals, along(path, :here))
+    most_of_argument_rises(low, high, :magnitude, arguments, at, locals, along(path, :here))
   }
 
   if formula is :sum(a, b) | :product(a, b) | :max(a, b) | :min(a, b) {
@@ -304,7 +304,7 @@ proof fn floor_falls(low: Plain, high: Plain, formula: Formula, arguments: [Expr
   }
 }
 
-proof fn output_size_rises(
+proof fn most_of_output_rises(
   low: Plain,
   high: Plain,
   measure: Measure,
@@ -314,8 +314,8 @@ proof fn output_size_rises(
   route: Route,
 ) {
   require is_below(low, high)
-  claim low.output_size(measure, output, arguments, locals, route)
-    <= high.output_size(measure, output, arguments, locals, route)
+  claim low.most_of_output(measure, output, arguments, locals, route)
+    <= high.most_of_output(measure, output, arguments, locals, route)
   decreases (total_weight(arguments) + locals.weight(), 2 + output_weight(output))
 
   if output is :number(most) | :text(most) | :at_most(most) | :list(most, _) | :some_of(_, most) {
@@ -323,26 +323,26 @@ proof fn output_size_rises(
   }
 
   if output is :list(_, item) {
-    output_size_rises(low, high, :total, item, arguments, locals, :here)
+    most_of_output_rises(low, high, :total, item, arguments, locals, :here)
   }
 
   if output is :list(_, item) and route is :inside(_, rest) {
-    output_size_rises(low, high, measure, item, arguments, locals, rest)
+    most_of_output_rises(low, high, measure, item, arguments, locals, rest)
   }
 
   if output is :part(at, path) {
-    argument_size_rises(low, high, measure, arguments, at, locals, along(path, route))
+    most_of_argument_rises(low, high, measure, arguments, at, locals, along(path, route))
   }
 
   if output is :some_of(at, _) {
-    argument_size_rises(low, high, measure, arguments, at, locals, route)
-    argument_size_rises(low, high, :size, arguments, at, locals, :here)
-    argument_size_rises(low, high, :total, arguments, at, locals, :inside(:item, :here))
+    most_of_argument_rises(low, high, measure, arguments, at, locals, route)
+    most_of_argument_rises(low, high, :size, arguments, at, locals, :here)
+    most_of_argument_rises(low, high, :total, arguments, at, locals, :inside(:item, :here))
   }
 
   if output is :either(a, b) {
-    output_size_rises(low, high, measure, a, arguments, locals, route)
-    output_size_rises(low, high, measure, b, arguments, locals, route)
+    most_of_output_rises(low, high, measure, a, arguments, locals, route)
+    most_of_output_rises(low, high, measure, b, arguments, locals, route)
   }
 }
 

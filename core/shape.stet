@@ -102,6 +102,10 @@ internal fn Shape.scalar(magnitude: Bound) -> Shape {
 }
 
 // The value holds nothing. A rule may still ask for a part of it, which is given `part_size`.
+//
+// There's no such part, so any size is a true bound. A `:text` output gives 0. A written text gives
+// its own size, so `"abc".x` has size 3. That's looser than it needs to be, but hosts' estimates
+// and offered limits depend on it.
 internal fn Shape.text(size: Bound, part_size: Bound) -> Shape {
   claim every inputs: Inputs, measure: Measure, route: Route, suspect: Bound {
     result.rank(inputs, measure, route, suspect)

@@ -51,10 +51,10 @@ spec fn Scope.admits(self, host: Declarations, names: Names) -> Bool {
 }
 
 spec fn Scope.stands_for(self, host: Declarations, plain: Plain, locals: Locals) -> Bool {
-  identical(plain.host, host) and @has_sizes(plain, locals)
+  identical(plain.host, host) and @has_operands(plain, locals)
 }
 
-spec fn Scope.has_sizes(self, plain: Plain, locals: Locals) -> Bool {
+spec fn Scope.has_operands(self, plain: Plain, locals: Locals) -> Bool {
   match (self, locals) {
     (:empty, :empty) => true
     (
@@ -62,7 +62,7 @@ spec fn Scope.has_sizes(self, plain: Plain, locals: Locals) -> Bool {
       :value(its_name, _, outer_locals) | :item(its_name, _, outer_locals),
     ) => its_name == name
       and plain.has_operand(operand, :name(name), locals)
-      and outer.value.has_sizes(plain, outer_locals)
+      and outer.value.has_operands(plain, outer_locals)
     else => false
   }
 }
@@ -129,7 +129,7 @@ internal spec fn Walked.is_exact(self, plain: Plain, node: Node, locals: Locals)
 // Whether a loop over an unbounded source has that source's verdict, and not its body's.
 spec fn Walked.blames_source(self, plain: Plain, node: Node, locals: Locals) -> Bool {
   :iterate(_, source, _, _) = node else return true
-  passes = plain.size(:size, source.node, locals, :here)
+  passes = plain.most(:size, source.node, locals, :here)
   passes <= too_large() or plain.has_bound(@tally.cost, passes)
 }
 
@@ -312,7 +312,7 @@ fn walk_list(host: Declarations, scope: Frozen<Scope>, items: [Expr]) -> Walked 
       if scope.value.stands_for(host, plain, locals) {
         agrees(
           plain.rank(any_item, measure, route),
-          plain.largest_size(measure, items[..i], locals, route),
+          plain.most_of_any(measure, items[..i], locals, route),
         )
       }
     }
@@ -550,7 +550,7 @@ fn walk_loop(
 
   prove every plain: Plain, locals: Locals {
     if scope.value.stands_for(host, plain, locals) {
-      plain.has_bound(passes, plain.size(:size, source.node, locals, :here))
+      plain.has_bound(passes, plain.most(:size, source.node, locals, :here))
         and pass.is_exact(plain, body.node, :item(name, source, locals))
     }
   }
@@ -586,7 +586,7 @@ fn loop_shape(inputs: Inputs, kind: Loop, collection: Shape, pass: Shape) -> Sha
         and plain.has_shape(pass, body.node, :item(name, source, locals)) {
       agrees(
         plain.rank(result, measure, route),
-        plain.size(measure, :iterate(kind, source, name, body), locals, route),
+        plain.most(measure, :iterate(kind, source, name, body), locals, route),
       )
     }
   }
@@ -617,12 +617,12 @@ proof fn item_is_exact(
   prove every measure: Measure, route: Route {
     agrees(
       plain.rank(item, measure, route),
-      plain.size(measure, :name(name), :item(name, source, locals), route),
+      plain.most(measure, :name(name), :item(name, source, locals), route),
     )
   } by {
     prove agrees(
       plain.rank(list, measure, :inside(:item, route)),
-      plain.size(measure, source.node, locals, :inside(:item, route)),
+      plain.most(measure, source.node, locals, :inside(:item, route)),
     )
   }
 }
