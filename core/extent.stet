@@ -8,7 +8,8 @@ part extent/declared, extent/join
 
 import ./bound { Bound, Count, Measure }
 import ./inputs {
-  Inputs, declared_part, no_fields, nothing_inside, undeclared_part, undeclared_rank, under_ceiling,
+  Inputs, declared_part, no_fields, nothing_inside, undeclared_part, undeclared_rank,
+  under_enclosing_limit,
 }
 import ./path { Step, extend_path }
 import ./rank { Route, agrees, rank, suspected, unlimited }

@@ -99,15 +99,15 @@ internal fn Inputs.bound(self, measure: Measure, at: Int) -> Bound {
     }
     :total => {
       proof known_total(self, @totals.path(at))
-      proof known_ceiling(self, @totals.path(at))
-      capped(@known.bounds[at], @known.ceilings[at])
+      proof known_enclosing_limit(self, @totals.path(at))
+      capped(@known.bounds[at], @known.enclosing_limits[at])
     }
   }
 }
 
-internal fn Inputs.ceiling_at(self, measure: Measure, at: Int) -> Count? {
-  claim result == @ceiling(measure, @limits(measure).path(at))
+internal fn Inputs.enclosing_limit_at(self, measure: Measure, at: Int) -> Count? {
+  claim result == @enclosing_limit(measure, @limits(measure).path(at))
 
-  proof known_ceiling(self, @totals.path(at))
-  if measure is :total { @known.ceilings[at] } else { none }
+  proof known_enclosing_limit(self, @totals.path(at))
+  if measure is :total { @known.enclosing_limits[at] } else { none }
 }

@@ -113,8 +113,12 @@ internal fn PathLimits.parts(self, at: Int) -> List<Int> {
 }
 
 // The smallest limit on a path, or on one that leads to it.
-internal spec fn PathLimits.ceiling(self, path: [Step]) -> Count? {
-  if path.size == 0 { none } else { lesser(@ceiling(path[..path.size - 1]), @limit(path)) }
+internal spec fn PathLimits.enclosing_limit(self, path: [Step]) -> Count? {
+  if path.size == 0 {
+    none
+  } else {
+    lesser(@enclosing_limit(path[..path.size - 1]), @limit(path))
+  }
 }
 
 internal fn lesser(a: Count?, b: Count?) -> Count? {

@@ -52,16 +52,16 @@ proof fn total_rises(low: Inputs, high: Inputs, at: [Step]) {
   claim low.total_rank(at, nobody) <= high.total_rank(at, nobody)
   decreases high.totals.entries_from(at)
 
-  ceiling_rises(low, high, at)
+  enclosing_limit_rises(low, high, at)
   if high.is_list(at) { total_rises(low, high, at + [:item]) }
 }
 
-proof fn ceiling_rises(low: Inputs, high: Inputs, at: [Step]) {
+proof fn enclosing_limit_rises(low: Inputs, high: Inputs, at: [Step]) {
   require is_stricter(low, high)
-  claim is_no_higher(low.totals.ceiling(at), high.totals.ceiling(at))
+  claim is_no_higher(low.totals.enclosing_limit(at), high.totals.enclosing_limit(at))
   decreases at.size
 
-  if at.size > 0 { ceiling_rises(low, high, at[..at.size - 1]) }
+  if at.size > 0 { enclosing_limit_rises(low, high, at[..at.size - 1]) }
 }
 
 internal proof fn cost_rises(low: Plain, high: Plain, node: Node, locals: Locals) {

@@ -9,25 +9,28 @@ import ./path_limits { PathLimits, lesser }
 
 // Each list has an item for each entry of the total limits, in the same order.
 internal data KnownTotals {
-  ceilings: List<Count?>,  // The smallest total limit on the path, or on one that leads to it.
-  bounds: List<Bound>,     // Its total if it had no ceiling.
+  // The smallest total limit on the path, or on one that leads to it.
+  enclosing_limits: List<Count?>,
+  bounds: List<Bound>,  // Its total if it had no enclosing limit.
 }
 
 internal spec fn KnownTotals.is_current(self, sizes: PathLimits, totals: PathLimits) -> Bool {
-  @ceilings.size == totals.entries.size
+  @enclosing_limits.size == totals.entries.size
     and @bounds.size == totals.entries.size
     and every path: [Step] {
-      has_ceiling(@ceilings, totals, path) and has_bound(@bounds, sizes, totals, path)
+      has_enclosing_limit(@enclosing_limits, totals, path)
+        and has_bound(@bounds, sizes, totals, path)
     }
 }
 
-// Whether a path's ceiling follows from that of the path that leads to it.
-spec fn has_ceiling(ceilings: [Count?], totals: PathLimits, path: [Step]) -> Bool {
+// Whether a path's enclosing limit follows from that of the path that leads to it.
+spec fn has_enclosing_limit(enclosing_limits: [Count?], totals: PathLimits, path: [Step]) -> Bool {
   at = totals.entries.position(path) else return true
-  if at >= ceilings.size { return false }
-  if path.size == 0 { return ceilings[at] is none }
+  if at >= enclosing_limits.size { return false }
+  if path.size == 0 { return enclosing_limits[at] is none }
   outer = totals.entries.position(path[..path.size - 1]) else return false
-  outer < ceilings.size and ceilings[at] == lesser(ceilings[outer], totals.limit(path))
+  outer < enclosing_limits.size
+    and enclosing_limits[at] == lesser(enclosing_limits[outer], totals.limit(path))
 }
 
 // Whether a path's bound follows from that of its items.
@@ -53,27 +56,30 @@ internal fn capped(bound: Bound, limit: Count?) -> Bound {
 }
 
 internal fn KnownTotals.new() -> KnownTotals {
-  KnownTotals { ceilings: [none], bounds: [:unbounded_total("")] }
+  KnownTotals { enclosing_limits: [none], bounds: [:unbounded_total("")] }
 }
 
 // Catches up with a change to the size limit or the total limit at `path`.
 internal fn KnownTotals.update(edit self, sizes: PathLimits, totals: PathLimits, path: [Step]) {
-  proved require @ceilings.size <= totals.entries.size and @bounds.size <= totals.entries.size
+  proved require @enclosing_limits.size <= totals.entries.size
+    and @bounds.size <= totals.entries.size
   proved require every other: [Step] {
     other.is_prefix_of(path)
-      or (has_ceiling(@ceilings, totals, other) and has_bound(@bounds, sizes, totals, other))
+      or (has_enclosing_limit(@enclosing_limits, totals, other)
+        and has_bound(@bounds, sizes, totals, other))
   }
 
   claim @is_current(sizes, totals)
 
   // Any new entry is on the path, so the loop replaces what it starts with.
-  @ceilings.grow_to(totals.entries.size, none)
+  @enclosing_limits.grow_to(totals.entries.size, none)
   @bounds.grow_to(totals.entries.size, :too_large)
   for length in reverse 0..path.size + 1 {
-    invariant @ceilings.size == totals.entries.size and @bounds.size == totals.entries.size
+    invariant @enclosing_limits.size == totals.entries.size and @bounds.size == totals.entries.size
     invariant every other: [Step] {
       (other.is_prefix_of(path) and other.size < length)
-        or (has_ceiling(@ceilings, totals, other) and has_bound(@bounds, sizes, totals, other))
+        or (has_enclosing_limit(@enclosing_limits, totals, other)
+          and has_bound(@bounds, sizes, totals, other))
     }
 
     at = totals.entries.position(path[..length]) else continue
@@ -85,17 +91,17 @@ internal fn KnownTotals.update(edit self, sizes: PathLimits, totals: PathLimits,
       :unbounded_total(entry.name.value)
     }
 
-    update_ceiling(edit @ceilings, totals, at)
+    update_enclosing_limit(edit @enclosing_limits, totals, at)
   }
 }
 
-// Updates an entry's ceiling, and if that changes it, those of the entries inside it.
-fn update_ceiling(edit ceilings: List<Count?>, totals: PathLimits, at: Int) {
-  proved require 0 <= at < ceilings.size == totals.entries.size
-  claim ceilings.size == old ceilings.size
+// Updates an entry's enclosing limit, and if that changes it, those of the entries inside it.
+fn update_enclosing_limit(edit enclosing_limits: List<Count?>, totals: PathLimits, at: Int) {
+  proved require 0 <= at < enclosing_limits.size == totals.entries.size
+  claim enclosing_limits.size == old enclosing_limits.size
   claim every path: [Step] {
-    if path == totals.path(at) or has_ceiling(old ceilings, totals, path) {
-      has_ceiling(ceilings, totals, path)
+    if path == totals.path(at) or has_enclosing_limit(old enclosing_limits, totals, path) {
+      has_enclosing_limit(enclosing_limits, totals, path)
     }
   }
 
@@ -103,22 +109,22 @@ fn update_ceiling(edit ceilings: List<Count?>, totals: PathLimits, at: Int) {
   decreases totals.entries.size - at
 
   entry = totals.entry(at)
-  ceiling = if at == 0 { none } else { lesser(ceilings[entry.outer], entry.limit) }
-  if ceilings[at] == ceiling { return }
+  limit = if at == 0 { none } else { lesser(enclosing_limits[entry.outer], entry.limit) }
+  if enclosing_limits[at] == limit { return }
 
-  ceilings[at] = ceiling
+  enclosing_limits[at] = limit
 
   parts = totals.parts(at)
   for i, part in parts {
-    invariant ceilings.size == old ceilings.size
+    invariant enclosing_limits.size == old enclosing_limits.size
     invariant every path: [Step] {
-      if path == totals.path(at) or has_ceiling(old ceilings, totals, path) {
-        has_ceiling(ceilings, totals, path)
+      if path == totals.path(at) or has_enclosing_limit(old enclosing_limits, totals, path) {
+        has_enclosing_limit(enclosing_limits, totals, path)
           or (totals.entries.position(path) is some(left) and parts[i..].has(left))
       }
     }
 
     // allow(deep-input): it goes as deep as the paths that the host has declared.
-    update_ceiling(edit ceilings, totals, part)
+    update_enclosing_limit(edit enclosing_limits, totals, part)
   }
 }

@@ -147,9 +147,9 @@ fn Fields.input(inputs: Inputs, measure: Measure, positions: [Int], uniform: Bou
     proof no_fields(inputs, measure, at)
 
     // A field that has no limit in one of the inputs has none, whatever the others say.
-    ceiling = inputs.ceiling_at(measure, at)
+    limit = inputs.enclosing_limit_at(measure, at)
       else return Fields { rest: :undeclared(measure, entry.name) }
-    widened = widened.larger(:at_most(ceiling))
+    widened = widened.larger(:at_most(limit))
   }
 
   Fields { records: Set.of(records), rest: :all(widened) }
@@ -189,8 +189,9 @@ fn Items.input(inputs: Inputs, measure: Measure, positions: [Int], uniform: Boun
     }
 
     proof undeclared_part(inputs, measure, at, :item)
-    ceiling = inputs.ceiling_at(measure, at) else return :unlisted(:undeclared(measure, entry.name))
-    widened = widened.larger(:at_most(ceiling))
+    limit =
+      inputs.enclosing_limit_at(measure, at) else return :unlisted(:undeclared(measure, entry.name))
+    widened = widened.larger(:at_most(limit))
   }
 
   if items.is_empty() { return :unlisted(:all(widened)) }
@@ -255,9 +256,9 @@ fn Fields.extent(self, inputs: Inputs, measure: Measure, name: Str) -> Extent {
     }
 
     proof undeclared_part(inputs, measure, record, :field(name))
-    ceiling = inputs.ceiling_at(measure, record)
+    limit = inputs.enclosing_limit_at(measure, record)
       else return Extent.undeclared(measure, extend_path(entry.name.value, :field(name)))
-    most = max(most, ceiling)
+    most = max(most, limit)
   }
 
   prove every route: Route, suspect: Bound {

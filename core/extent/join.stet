@@ -74,11 +74,16 @@ fn Fields.drop_covered_records(edit self, inputs: Inputs, measure: Measure) {
       == (old self).rank(inputs, measure, name, route, suspect)
   } by {
     prove every record in (old self).records {
-      if inputs.totals.ceiling(inputs.totals.path(record)) is some(most) {
+      if inputs.totals.enclosing_limit(inputs.totals.path(record)) is some(most) {
         inputs.rank_at(:total, record, :inside(:field(name), route), suspect) <= most
       }
     } by {
-      under_ceiling(inputs, inputs.totals.path(record), :inside(:field(name), route), suspect)
+      under_enclosing_limit(
+        inputs,
+        inputs.totals.path(record),
+        :inside(:field(name), route),
+        suspect,
+      )
     }
   }
 
@@ -87,7 +92,7 @@ fn Fields.drop_covered_records(edit self, inputs: Inputs, measure: Measure) {
 
   covered = if @rest is :all(:at_most(count)) { count } else { Int.max_value() }
   @records.retain(
-    record => not (inputs.ceiling_at(:total, record) is some(limit) and limit <= covered)
+    record => not (inputs.enclosing_limit_at(:total, record) is some(limit) and limit <= covered)
   )
 }
 

@@ -8,22 +8,25 @@ proof fn unlimited_at(inputs: Inputs, measure: Measure, path: Steps) {
   }
 }
 
-proof fn known_ceiling(inputs: Inputs, path: [Step]) {
+proof fn known_enclosing_limit(inputs: Inputs, path: [Step]) {
   claim if inputs.totals.entries.position(path) is some(at) {
-    inputs.known.ceilings[at] == inputs.totals.ceiling(path)
+    inputs.known.enclosing_limits[at] == inputs.totals.enclosing_limit(path)
   }
 
   decreases path.size
 
-  if path.size > 0 { known_ceiling(inputs, path[..path.size - 1]) }
+  if path.size > 0 { known_enclosing_limit(inputs, path[..path.size - 1]) }
 }
 
-// A list's items can't pass its ceiling unless the list does, so the ceiling may be applied last.
+// A list's items can't pass its enclosing limit unless the list does, so it may be applied last.
 proof fn known_total(inputs: Inputs, path: [Step]) {
   claim every suspect: Bound {
     if inputs.totals.entries.position(path) is some(at) {
       agrees(
-        min(rank(inputs.known.bounds[at], suspect), inputs.totals.ceiling(path) else suspected()),
+        min(
+          rank(inputs.known.bounds[at], suspect),
+          inputs.totals.enclosing_limit(path) else suspected(),
+        ),
         inputs.total_rank(path, suspect),
       )
     }
@@ -52,12 +55,17 @@ internal proof fn nothing_inside(
   }
 }
 
-internal proof fn under_ceiling(inputs: Inputs, path: [Step], route: Route, suspect: Bound) {
-  claim if inputs.totals.ceiling(path) is some(most) {
+internal proof fn under_enclosing_limit(
+  inputs: Inputs,
+  path: [Step],
+  route: Route,
+  suspect: Bound,
+) {
+  claim if inputs.totals.enclosing_limit(path) is some(most) {
     inputs.rank(:total, path, route, suspect) <= most
   }
 
-  if route is :inside(step, rest) { under_ceiling(inputs, path + [step], rest, suspect) }
+  if route is :inside(step, rest) { under_enclosing_limit(inputs, path + [step], rest, suspect) }
 }
 
 // What's found along a step that an entry doesn't declare.

@@ -17,7 +17,7 @@ internal spec fn Inputs.admits(self, path: [Step], value: Value) -> Bool {
 // Whether a value keeps to its own limits, and to the total limits on the paths that lead to it.
 spec fn Inputs.admits_at(self, path: [Step], value: Value) -> Bool {
   @admits(path, value)
-    and if @totals.ceiling(path) is some(most) { value.total() <= most } else { true }
+    and if @totals.enclosing_limit(path) is some(most) { value.total() <= most } else { true }
 }
 
 // What a limit promises about the values along `path`.
@@ -41,8 +41,8 @@ spec fn keeps_to_total(value: Value, path: [Step], limit: Count) -> Bool {
 }
 
 // A limit on everything inside the values at a path. Only a total limit says anything about those.
-internal spec fn Inputs.ceiling(self, measure: Measure, path: [Step]) -> Count? {
-  if measure is :total { @totals.ceiling(path) } else { none }
+internal spec fn Inputs.enclosing_limit(self, measure: Measure, path: [Step]) -> Count? {
+  if measure is :total { @totals.enclosing_limit(path) } else { none }
 }
 
 spec data Steps { all: List<Step> }
@@ -51,7 +51,7 @@ spec data Steps { all: List<Step> }
 spec fn Inputs.lacks(self, measure: Measure, path: [Step]) -> Bool {
   match measure {
     :size => @sizes.limit(path) is none
-    :total => @totals.ceiling(path) is none
+    :total => @totals.enclosing_limit(path) is none
     :magnitude => @magnitudes.limit(path) is none
   }
 }
@@ -83,7 +83,7 @@ internal spec fn Inputs.total_rank(self, path: [Step], suspect: Bound) -> Int {
     rank(:unbounded_total(name_of(path)), suspect)
   }
 
-  if @totals.ceiling(path) is some(most) { min(most, otherwise) } else { otherwise }
+  if @totals.enclosing_limit(path) is some(most) { min(most, otherwise) } else { otherwise }
 }
 
 spec fn Inputs.magnitude_rank(self, path: [Step], suspect: Bound) -> Int {
@@ -148,8 +148,8 @@ internal spec fn undeclared_rank(
   }
 }
 
-// The rank along a route from `path`, if the route meets no declaration. Only a ceiling can bound
-// what's there.
+// The rank along a route from `path`, if the route meets no declaration. Only an enclosing limit
+// can bound what's there.
 internal spec fn Inputs.fallback_rank(
   self,
   measure: Measure,
@@ -157,7 +157,7 @@ internal spec fn Inputs.fallback_rank(
   route: Route,
   suspect: Bound,
 ) -> Int {
-  if @ceiling(measure, path) is some(most) {
+  if @enclosing_limit(measure, path) is some(most) {
     most
   } else {
     undeclared_rank(measure, name_of(path), route, suspect)
