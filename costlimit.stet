@@ -10,9 +10,9 @@ import ./core/estimate as estimates
 import ./core/expr
 import ./core/limit
 import ./core/operation
-import ./core/output_shape
 import ./core/parse as parser
 import ./core/path
+import ./core/shape
 import ./core/walk
 
 // A rule.
@@ -36,7 +36,7 @@ pub type Divisor = bound.Divisor
 pub type Estimate = estimates.Estimate
 pub type Part = breakdown.Part
 pub type Bound = bound.Bound
-pub type Shape = output_shape.OutputShape
+pub type Shape = shape.Shape
 pub type Limit = limit.Limit
 
 // What can go wrong.

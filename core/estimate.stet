@@ -5,16 +5,16 @@ import ./breakdown { Part, break_down, costliest, counted_cost }
 import ./declarations { Declarations }
 import ./evaluation { Run }
 import ./expr { Expr }
-import ./output_shape { OutputShape }
 import ./path { Step, name_of }
 import ./plain { Plain }
 import ./rank { Route, agrees, level, nobody, suspected, unlimited }
+import ./shape { Shape }
 import ./value { Value }
 import ./walk { RuleError, walk_rule }
 
 pub type Estimate {
   pub readonly cost: Bound,
-  pub readonly output: OutputShape,    // The bounds on the result, and on the values inside it.
+  pub readonly output: Shape,          // The bounds on the result, and on the values inside it.
   pub readonly breakdown: List<Part>,  // Every node, each before the ones inside it.
   pub readonly costliest: Part,        // The counted node whose own cost is highest.
 }
@@ -92,17 +92,17 @@ pub fn estimate(host: Declarations, rule: Expr) -> Estimate fails RuleError {
   walked = walk_rule(host, rule)
   breakdown = break_down(rule, walked.tally)
   worst = costliest(breakdown) else panic("the whole rule is always counted")
-  spec on_total = Plain { host, suspect: walked.shape.total() }
+  spec on_total = Plain { host, suspect: walked.envelope.total() }
   prove agrees(
-    on_total.rank(walked.shape, :total, :here),
+    on_total.rank(walked.envelope, :total, :here),
     on_total.most(:total, rule.node, :empty, :here),
   )
-  spec on_magnitude = Plain { host, suspect: walked.shape.magnitude() }
+  spec on_magnitude = Plain { host, suspect: walked.envelope.magnitude() }
   prove agrees(
-    on_magnitude.rank(walked.shape, :magnitude, :here),
+    on_magnitude.rank(walked.envelope, :magnitude, :here),
     on_magnitude.most(:magnitude, rule.node, :empty, :here),
   )
-  output = OutputShape.new(host.inputs, walked.shape)
+  output = Shape.new(host.inputs, walked.envelope)
   Estimate { cost: walked.tally.cost, output, breakdown, costliest: worst }
 }
 

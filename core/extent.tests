@@ -1,5 +1,5 @@
+import ./envelope { declared }
 import ./path { parse_path }
-import ./shape { declared }
 
 // The Extent at a path that starts with an input's name.
 fn find(inputs: Inputs, path: Str, measure: Measure = :size) -> Extent {

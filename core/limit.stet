@@ -200,7 +200,7 @@ fn passes(
     lower_limit_fits(host, changed, other, rule, measure, path, limit, its_limit, budget)
   }
 
-  budget.covers(walked.tally.cost, walked.shape.size(), walked.shape.total())
+  budget.covers(walked.tally.cost, walked.envelope.size(), walked.envelope.total())
 }
 
 // A budget doesn't care which input a verdict names, so any suspect will do.

@@ -2,9 +2,9 @@
 // below.
 
 import ./bound { Count }
+import ./envelope { Envelope }
 import ./expr { Literal }
 import ./inputs { Inputs }
-import ./shape { Shape }
 import ./value { Value }
 
 // The least that a value's size and magnitude can be, which is all that a difference may take off.
@@ -24,9 +24,9 @@ internal spec fn Floor.is_under(self, value: Value) -> Bool {
   @size <= value.measured(:size) and @magnitude <= value.measured(:magnitude)
 }
 
-// The Floor is kept out of the Shape, which also covers anything that's cut down from the value.
-internal data Operand { shape: Shape, floor: Floor = Floor {} }
+// The Floor is kept out of the Envelope, which also covers anything that's cut down from the value.
+internal data Operand { envelope: Envelope, floor: Floor = Floor {} }
 
 internal spec fn Operand.admits(self, inputs: Inputs, value: Value) -> Bool {
-  @shape.admits(inputs, value) and @floor.is_under(value)
+  @envelope.admits(inputs, value) and @floor.is_under(value)
 }

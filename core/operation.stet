@@ -1,13 +1,13 @@
 // How an operation's cost and result depend on its arguments.
 
 import ./bound { Bound, Count, Divisor, Measure, halvings, halvings_never_fall, log2_of }
+import ./envelope { Envelope }
 import ./inputs { Inputs }
 import ./expr { Expr }
 import ./operand { Operand }
 import ./path { Step }
 import ./plain { Locals, Plain }
 import ./rank { Route, agrees, along }
-import ./shape { Shape }
 import ./value { Value }
 
 // An amount that's worked out from the arguments, which are numbered from 0. An amount falls
@@ -136,11 +136,11 @@ internal fn Formula.bound(self, inputs: Inputs, arguments: [Operand]) -> Bound {
 
   match self {
     :constant(count) => :at_most(count)
-    :size(argument) => arguments[argument].shape.size()
-    :size_at(argument, path) => arguments[argument].shape.at(inputs, path).size()
-    :total(argument) => arguments[argument].shape.total()
-    :magnitude(argument) => arguments[argument].shape.magnitude()
-    :magnitude_at(argument, path) => arguments[argument].shape.at(inputs, path).magnitude()
+    :size(argument) => arguments[argument].envelope.size()
+    :size_at(argument, path) => arguments[argument].envelope.at(inputs, path).size()
+    :total(argument) => arguments[argument].envelope.total()
+    :magnitude(argument) => arguments[argument].envelope.magnitude()
+    :magnitude_at(argument, path) => arguments[argument].envelope.at(inputs, path).magnitude()
     :sum(a, b) => a.bound(inputs, arguments).plus(b.bound(inputs, arguments))
     :difference(a, b) => a.bound(inputs, arguments).minus(b.floor(inputs, arguments))
     :product(a, b) => a.bound(inputs, arguments).times(b.bound(inputs, arguments))
@@ -190,7 +190,7 @@ fn Formula.floor(self, inputs: Inputs, arguments: [Operand]) -> Count {
   }
 }
 
-internal fn Output.shape(self, inputs: Inputs, arguments: [Operand]) -> Shape {
+internal fn Output.envelope(self, inputs: Inputs, arguments: [Operand]) -> Envelope {
   claim every plain: Plain, exprs: [Expr], locals: Locals, measure: Measure, route: Route {
     if identical(plain.host.inputs, inputs) and plain.has_operands(arguments, exprs, locals) {
       agrees(
@@ -207,18 +207,18 @@ internal fn Output.shape(self, inputs: Inputs, arguments: [Operand]) -> Shape {
   }
 
   match self {
-    :scalar => Shape.scalar(:too_large)
-    :number(magnitude) => Shape.scalar(magnitude.bound(inputs, arguments))
-    :text(size) => Shape.text(size.bound(inputs, arguments), part_size: :at_most(0))
-    :at_most(size) => Shape.uniform(size.bound(inputs, arguments))
+    :scalar => Envelope.scalar(:too_large)
+    :number(magnitude) => Envelope.scalar(magnitude.bound(inputs, arguments))
+    :text(size) => Envelope.text(size.bound(inputs, arguments), part_size: :at_most(0))
+    :at_most(size) => Envelope.uniform(size.bound(inputs, arguments))
     :list(size, item) => {
       items = size.bound(inputs, arguments)
-      any_item = item.shape(inputs, arguments)
-      Shape.list(items, any_item.total_of_list(items), any_item)
+      any_item = item.envelope(inputs, arguments)
+      Envelope.list(items, any_item.total_of_list(items), any_item)
     }
-    :part(argument, path) => arguments[argument].shape.at(inputs, path)
+    :part(argument, path) => arguments[argument].envelope.at(inputs, path)
     :some_of(argument, most) => {
-      source = arguments[argument].shape
+      source = arguments[argument].envelope
       count = most.bound(inputs, arguments)
       size = source.size().smaller(count)
       prove every plain: Plain, exprs: [Expr], locals: Locals {
@@ -227,11 +227,11 @@ internal fn Output.shape(self, inputs: Inputs, arguments: [Operand]) -> Shape {
         }
       }
 
-      shape = source.some_items(inputs, size)
+      envelope = source.some_items(inputs, size)
       prove every plain: Plain, exprs: [Expr], locals: Locals, measure: Measure, route: Route {
         if identical(plain.host.inputs, inputs) and plain.has_operands(arguments, exprs, locals) {
           agrees(
-            plain.rank(shape, measure, route),
+            plain.rank(envelope, measure, route),
             plain.most_of_output(measure, self, exprs, locals, route),
           )
         }
@@ -250,8 +250,8 @@ internal fn Output.shape(self, inputs: Inputs, arguments: [Operand]) -> Shape {
         )
       }
 
-      shape
+      envelope
     }
-    :either(a, b) => a.shape(inputs, arguments).either(inputs, b.shape(inputs, arguments))
+    :either(a, b) => a.envelope(inputs, arguments).either(inputs, b.envelope(inputs, arguments))
   }
 }

@@ -7,10 +7,10 @@ fn inputs() -> Inputs {
 // Ten texts of 80 bytes, a text of 3 bytes, and an input with no limit.
 fn arguments() -> List<Operand> {
   [
-    Shape.list(:at_most(10), :at_most(810), Shape.uniform(:at_most(80))),
-    Shape.uniform(:at_most(3)),
-    Shape.input(inputs(), "events") else panic("it's declared"),
-  ].map(shape => Operand { shape })
+    Envelope.list(:at_most(10), :at_most(810), Envelope.uniform(:at_most(80))),
+    Envelope.uniform(:at_most(3)),
+    Envelope.input(inputs(), "events") else panic("it's declared"),
+  ].map(envelope => Operand { envelope })
 }
 
 fn bound_of(formula: Formula) -> Bound { formula.bound(inputs(), arguments()) }
@@ -35,20 +35,20 @@ test "a bound that's too large isn't divided back into a small one" {
 
 test "an output carries the sizes of its items" {
   appended: Output = :list(:sum(:size(0), :constant(1)), :either(:part(0, [:item]), :part(1, [])))
-  shape = appended.shape(inputs(), arguments())
-  expect shape.size() == :at_most(11) and shape.item(inputs()).size() == :at_most(80)
+  envelope = appended.envelope(inputs(), arguments())
+  expect envelope.size() == :at_most(11) and envelope.item(inputs()).size() == :at_most(80)
   expect Output.at_most(:size(1))
-      .shape(inputs(), arguments())
+      .envelope(inputs(), arguments())
       .at(inputs(), [:item, :field("x")])
       .size()
     == :at_most(3)
-  expect Output.scalar.shape(inputs(), arguments()).size() == :at_most(0)
+  expect Output.scalar.envelope(inputs(), arguments()).size() == :at_most(0)
 }
 
 test "an operation needs just the arguments that it says" (cost: Formula, output: Output) {
   needed = Operation { cost, output }.arguments_needed()
   if needed > 100 { return }
-  operands = List.filled(needed, Operand { shape: Shape.uniform(:at_most(2)) })
+  operands = List.filled(needed, Operand { envelope: Envelope.uniform(:at_most(2)) })
   expect cost.bound(inputs(), operands) is not :unbounded(_)
-    and output.shape(inputs(), operands).size() is not :unbounded(_)
+    and output.envelope(inputs(), operands).size() is not :unbounded(_)
 }

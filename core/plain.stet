@@ -1,11 +1,13 @@
 // A rule's cost, sizes, totals and magnitudes, worked out plainly. The walk is proved to give these
 // same answers, and they're easier to reason about. None of this runs.
 //
-// It has no Shapes. A local stands for the expression that it was given, and each measure is found
-// by following a route back to a literal, a formula or a declared limit. Every amount is a rank.
+// It has no Envelopes. A local stands for the expression that it was given, and each measure is
+// found by following a route back to a literal, a formula or a declared limit. Every amount is a
+// rank.
 
 import ./bound { Bound, Measure, halvings }
 import ./declarations { Declarations }
+import ./envelope { Envelope }
 import ./expr { Expr, Node }
 import ./operand { Floor, Operand }
 import ./operation { Formula, Output }
@@ -13,7 +15,6 @@ import ./rank {
   Route, add, agrees, along, divide, least, list_rule, logarithm, multiply, rank, subtract,
   too_large, total_if_at_most,
 }
-import ./shape { Shape }
 
 // The names in scope, innermost first. Each stands for an expression's value, or for its items.
 internal spec type Locals = empty | value(Text, Expr, Locals) | item(Text, Expr, Locals)
@@ -347,13 +348,13 @@ internal spec fn Plain.has_bound(self, bound: Bound, expected: Int) -> Bool {
   agrees(rank(bound, @suspect), expected)
 }
 
-internal spec fn Plain.rank(self, shape: Shape, measure: Measure, route: Route) -> Int {
-  shape.rank(@host.inputs, measure, route, @suspect)
+internal spec fn Plain.rank(self, envelope: Envelope, measure: Measure, route: Route) -> Int {
+  envelope.rank(@host.inputs, measure, route, @suspect)
 }
 
-internal spec fn Plain.has_shape(self, shape: Shape, node: Node, locals: Locals) -> Bool {
+internal spec fn Plain.has_envelope(self, envelope: Envelope, node: Node, locals: Locals) -> Bool {
   every measure: Measure, route: Route {
-    agrees(@rank(shape, measure, route), @most(measure, node, locals, route))
+    agrees(@rank(envelope, measure, route), @most(measure, node, locals, route))
   }
 }
 
@@ -363,7 +364,7 @@ internal spec fn has_floor(floor: Floor, node: Node, locals: Locals) -> Bool {
 }
 
 internal spec fn Plain.has_operand(self, operand: Operand, node: Node, locals: Locals) -> Bool {
-  @has_shape(operand.shape, node, locals) and has_floor(operand.floor, node, locals)
+  @has_envelope(operand.envelope, node, locals) and has_floor(operand.floor, node, locals)
 }
 
 internal spec fn Plain.has_operands(

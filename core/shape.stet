@@ -1,379 +1,58 @@
-// What's known about a value that a rule works on.
+// The bounds on a rule's result, as a host sees them: its Envelope, together with the declarations
+// that the Envelope refers to.
 
-import ./bound { Bound, Measure, list_total }
-import ./extent { Extent }
-import ./inputs { Inputs, input_is_covered }
+import ./bound { Bound, Measure }
+import ./envelope { Envelope }
+import ./inputs { Inputs }
 import ./path { Step }
-import ./rank {
-  Route, agrees, along, covers, least, list_rule, nobody, rank, suspected, too_large,
-  total_if_at_most,
-}
-import ./value { Value, list_rule_holds }
+import ./rank { Route, agrees, along, rank }
+import ./value { Value }
 
-internal type Shape {
-  sizes: Extent,
-  totals: Extent,
-  magnitudes: Extent,
-  internal readonly nesting: Int = 0,  // How many levels of lists the rule has built.
-}
-
-internal fn Shape.size(self) -> Bound { @sizes.bound }
-internal fn Shape.total(self) -> Bound { @totals.bound }
-internal fn Shape.magnitude(self) -> Bound { @magnitudes.bound }
-
-// What a Shape means: whether a value, and everything inside it, is within its limits.
-internal spec fn Shape.admits(self, inputs: Inputs, value: Value) -> Bool {
-  @size().allows(value.size)
-    and @total().allows(value.total())
-    and @magnitude().allows(value.magnitude)
-    and every measure: Measure, route: Route {
-      covers(@rank(inputs, measure, route, nobody), value.most(measure, route))
-    }
-}
-
-internal spec fn Shape.admits_parts(self, inputs: Inputs, whole: Value, step: Step) -> Bool {
-  every held in whole.parts { held.step != step or @admits(inputs, held.value) }
-}
-
-internal spec fn Shape.admits_items(self, inputs: Inputs, list: Value) -> Bool {
-  list.is_list(list.size) and every held in list.parts { @admits(inputs, held.value) }
-}
-
-// The rank of the largest size, total or magnitude that may be found along a route.
-internal spec fn Shape.rank(
-  self,
+pub type Shape {
+  pub readonly size: Bound,
+  pub readonly total: Bound,
+  pub readonly magnitude: Bound,
+  envelope: Envelope,
   inputs: Inputs,
-  measure: Measure,
-  route: Route,
-  suspect: Bound,
-) -> Int {
-  claim 0 <= result <= suspected()
+}
+  claim @size == @envelope.size()
+    and @total == @envelope.total()
+    and @magnitude == @envelope.magnitude()
 
-  match measure {
-    :size => @sizes.rank(inputs, :size, route, suspect)
-    :total => @totals.rank(inputs, :total, route, suspect)
-    :magnitude => @magnitudes.rank(inputs, :magnitude, route, suspect)
-  }
+internal spec fn Shape.admits(self, value: Value) -> Bool { @envelope.admits(@inputs, value) }
+
+internal spec fn Shape.rank(self, measure: Measure, route: Route, suspect: Bound) -> Int {
+  @envelope.rank(@inputs, measure, route, suspect)
 }
 
-const nothing: Bound = :at_most(0)
-
-// Nothing in the value, at any depth, has a size over `size`. It may nest to any depth, and be or
-// hold any number.
-internal fn Shape.uniform(size: Bound) -> Shape {
-  claim every inputs: Inputs, measure: Measure, route: Route, suspect: Bound {
-    result.rank(inputs, measure, route, suspect) == match measure {
-      :size => rank(size, suspect)
-      :total => total_if_at_most(rank(size, suspect))
-      :magnitude => too_large()
-    }
-  }
-
-  claim every inputs: Inputs, value: Value, most: Int {
-    if size.allows(most) and value.is_at_most(most) { result.admits(inputs, value) }
-  } by {
-    if size.allows(most) and value.is_at_most(most) { ranks_admit(inputs, result, value) }
-  }
-
-  total: Bound = if size is :at_most(0) { nothing } else { :too_large }
+internal fn Shape.new(take inputs: Inputs, take envelope: Envelope) -> Shape {
   Shape {
-    sizes: Extent.uniform(size),
-    totals: Extent.uniform(total),
-    magnitudes: Extent.uniform(:too_large),
+    size: envelope.size(),
+    total: envelope.total(),
+    magnitude: envelope.magnitude(),
+    envelope,
+    inputs,
   }
 }
 
-// The value has no size, and holds nothing. If it's a number, it's within `magnitude`.
-internal fn Shape.scalar(magnitude: Bound) -> Shape {
-  claim every inputs: Inputs, measure: Measure, route: Route, suspect: Bound {
-    result.rank(inputs, measure, route, suspect)
-      == if measure is :magnitude and route is :here { rank(magnitude, suspect) } else { 0 }
-  }
+// Returns the shape of the value's items, or of one of its fields.
+pub fn Shape.part(self, step: Step) -> Shape { @at([step]) }
 
-  claim every inputs: Inputs, value: Value {
-    if value.is_scalar() and magnitude.allows(value.magnitude) { result.admits(inputs, value) }
-  }
-
-  Shape {
-    sizes: Extent.uniform(nothing),
-    totals: Extent.uniform(nothing),
-    magnitudes: Extent.around(magnitude, nothing),
-  }
-}
-
-// The value holds nothing. A rule may still ask for a part of it, which is given `part_size`.
-//
-// There's no such part, so any size is a true bound. A `:text` output gives 0. A written text gives
-// its own size, so `"abc".x` has size 3. That's looser than it needs to be, but hosts' estimates
-// and offered limits depend on it.
-internal fn Shape.text(size: Bound, part_size: Bound) -> Shape {
-  claim every inputs: Inputs, measure: Measure, route: Route, suspect: Bound {
-    result.rank(inputs, measure, route, suspect)
-      == if measure is :magnitude {
-        0
-      } else if route is :here {
-        rank(size, suspect)
-      } else if measure is :size {
-        rank(part_size, suspect)
-      } else {
-        0
-      }
-  }
-
-  claim every inputs: Inputs, value: Value, most: Int {
-    if size.allows(most) and value.is_text(most) { result.admits(inputs, value) }
-  }
-
-  Shape {
-    sizes: Extent.around(size, part_size),
-    totals: Extent.around(size, nothing),
-    magnitudes: Extent.uniform(nothing),
-  }
-}
-
-// Returns the Shape of the input called `name`, if there is one.
-internal fn Shape.input(inputs: Inputs, name: Str) -> Shape? {
-  claim if result is some(shape) {
-    every measure: Measure, route: Route, suspect: Bound {
-      agrees(
-        shape.rank(inputs, measure, route, suspect),
-        inputs.rank(measure, [:field(name)], route, suspect),
-      )
-    }
-  }
-
-  claim every value: Value {
-    if result is some(shape) and inputs.admits([:field(name)], value) {
-      shape.admits(inputs, value)
-    }
-  } by {
-    if result is some(shape) and inputs.admits([:field(name)], value) {
-      input_is_covered(inputs, name, value)
-      ranks_admit(inputs, shape, value)
-    }
-  }
-
-  if not inputs.has(name) { return none }
-  Shape {
-    sizes: Extent.named(inputs, :size, name),
-    totals: Extent.named(inputs, :total, name),
-    magnitudes: Extent.named(inputs, :magnitude, name),
-  }
-}
-
-internal fn Shape.list(size: Bound, total: Bound, take item: Shape) -> Shape {
-  claim every inputs: Inputs, measure: Measure, route: Route, suspect: Bound {
-    result.rank(inputs, measure, route, suspect) == match route {
-      :here if measure is :magnitude => 0
-      :here => rank(if measure is :size { size } else { total }, suspect)
-      :inside(:item, rest) => (old item).rank(inputs, measure, rest, suspect)
-      :inside(:field(_), _) => 0
-    }
-  }
-
-  claim every inputs: Inputs, value: Value {
-    if size.allows(value.size)
-        and total.allows(value.total())
-        and (old item).admits_items(inputs, value) {
-      result.admits(inputs, value)
-    }
-  }
-
-  Shape {
-    nesting: item.nesting + 1,
-    sizes: Extent.list(size, item.sizes),
-    totals: Extent.list(total, item.totals),
-    magnitudes: Extent.list(nothing, item.magnitudes),
-  }
-}
-
-// Bounds the total of a list whose items have this Shape, by the list rule.
-internal fn Shape.total_of_list(self, size: Bound) -> Bound {
-  claim every inputs: Inputs, value: Value {
-    if size.allows(value.size) and @admits_items(inputs, value) { result.allows(value.total()) }
-  } by {
-    if size.allows(value.size) and @admits_items(inputs, value) {
-      list_rule_holds(value, rank(size, nobody), rank(@total(), nobody))
-    }
-  }
-
-  list_total(size, @total())
-}
-
-// Returns the Shape of a list of at most `size` of this value's items, none repeated.
-internal fn Shape.some_items(self, inputs: Inputs, size: Bound) -> Shape {
-  claim every measure: Measure, route: Route, suspect: Bound {
-    agrees(result.rank(inputs, measure, route, suspect), match (route, measure) {
-      (:here, :size) => rank(size, suspect)
-      (:here, :total) => least(
-        list_rule(rank(size, suspect), @rank(inputs, :total, :inside(:item, :here), suspect)),
-        @rank(inputs, :total, :here, suspect),
-      )
-      (:here, :magnitude) | (:inside(:field(_), _), _) => 0
-      (:inside(:item, _), _) => @rank(inputs, measure, route, suspect)
-    })
-  }
-
-  claim every source: Value, value: Value {
-    if @admits(inputs, source)
-        and value.is_within(source)
-        and value.is_list(value.size)
-        and size.allows(value.size) {
-      result.admits(inputs, value)
-    }
-  } by {
-    within_is_admitted(inputs, self, value, source)
-  }
-
-  item = @item(inputs)
-  Shape.list(size, item.total_of_list(size).smaller(@total()), item)
-}
-
-internal fn Shape.item(self, inputs: Inputs) -> Shape {
-  claim every measure: Measure, route: Route, suspect: Bound {
-    agrees(
-      result.rank(inputs, measure, route, suspect),
-      @rank(inputs, measure, :inside(:item, route), suspect),
-    )
-  }
-
+// Returns the shape of the values that are found along `path`.
+pub fn Shape.at(self, path: [Step]) -> Shape {
   claim every whole: Value {
-    if @admits(inputs, whole) { result.admits_parts(inputs, whole, :item) }
-  } by {
-    parts_are_admitted(inputs, self, result, whole, :item)
-  }
-
-  Shape {
-    sizes: @sizes.item(inputs, :size),
-    totals: @totals.item(inputs, :total),
-    magnitudes: @magnitudes.item(inputs, :magnitude),
-    nesting: max(@nesting - 1, 0),
-  }
-}
-
-internal fn Shape.field(self, inputs: Inputs, name: Str) -> Shape {
-  claim every measure: Measure, route: Route, suspect: Bound {
-    agrees(
-      result.rank(inputs, measure, route, suspect),
-      @rank(inputs, measure, :inside(:field(name), route), suspect),
-    )
-  }
-
-  claim every whole: Value {
-    if @admits(inputs, whole) { result.admits_parts(inputs, whole, :field(name)) }
-  } by {
-    parts_are_admitted(inputs, self, result, whole, :field(name))
-  }
-
-  Shape {
-    sizes: @sizes.field(inputs, :size, name),
-    totals: @totals.field(inputs, :total, name),
-    magnitudes: @magnitudes.field(inputs, :magnitude, name),
-  }
-}
-
-// Returns the Shape of the values that are found along `path`.
-internal fn Shape.at(self, inputs: Inputs, path: [Step]) -> Shape {
-  claim every measure: Measure, route: Route, suspect: Bound {
-    agrees(
-      result.rank(inputs, measure, route, suspect),
-      @rank(inputs, measure, along(path, route), suspect),
-    )
-  }
-
-  claim every whole: Value, value: Value {
-    if @admits(inputs, whole) and value.is_from(whole, path) { result.admits(inputs, value) }
-  } by {
-    within_is_admitted(inputs, self, value, whole)
-  }
-
-  claim every whole: Value {
-    if @admits(inputs, whole) {
-      result.size().allows(whole.largest(path))
-        and result.total().allows(whole.most(:total, along(path, :here)))
-        and result.magnitude().allows(whole.most(:magnitude, along(path, :here)))
+    if @admits(whole) {
+      result.size.allows(whole.largest(path))
+        and result.total.allows(whole.most(:total, along(path, :here)))
+        and result.magnitude.allows(whole.most(:magnitude, along(path, :here)))
     }
   }
 
-  decreases path.size
-
-  step = path.first() else return self
-  part = match step {
-    :item => @item(inputs)
-    :field(name) => @field(inputs, name)
+  claim every suspect: Bound {
+    agrees(rank(result.size, suspect), @rank(:size, along(path, :here), suspect))
+      and agrees(rank(result.total, suspect), @rank(:total, along(path, :here), suspect))
+      and agrees(rank(result.magnitude, suspect), @rank(:magnitude, along(path, :here), suspect))
   }
 
-  // allow(deep-input): the path comes from the host, and not from a rule.
-  part.at(inputs, path[1..])
-}
-
-// Returns a Shape for a value that may have either this Shape or the other.
-internal fn Shape.either(take self, inputs: Inputs, other: Shape) -> Shape {
-  claim every measure: Measure, route: Route, suspect: Bound {
-    agrees(
-      result.rank(inputs, measure, route, suspect),
-      max(
-        (old self).rank(inputs, measure, route, suspect),
-        other.rank(inputs, measure, route, suspect),
-      ),
-    )
-  }
-
-  claim every value: Value {
-    if (old self).admits(inputs, value) or other.admits(inputs, value) {
-      result.admits(inputs, value)
-    }
-  }
-
-  var joined = self
-  joined.nesting = max(joined.nesting, other.nesting)
-  joined.sizes.widen(inputs, :size, other.sizes)
-  joined.totals.widen(inputs, :total, other.totals)
-  joined.magnitudes.widen(inputs, :magnitude, other.magnitudes)
-  joined
-}
-
-proof fn parts_are_admitted(inputs: Inputs, shape: Shape, part: Shape, whole: Value, step: Step) {
-  require shape.admits(inputs, whole)
-  require every measure: Measure, route: Route {
-    agrees(
-      part.rank(inputs, measure, route, nobody),
-      shape.rank(inputs, measure, :inside(step, route), nobody),
-    )
-  }
-
-  claim part.admits_parts(inputs, whole, step)
-
-  prove every held in whole.parts {
-    if held.step == step { part.admits(inputs, held.value) }
-  } by {
-    prove every measure: Measure, route: Route {
-      covers(part.rank(inputs, measure, route, nobody), held.value.most(measure, route))
-    } by {
-      prove held.value.most(measure, route) <= whole.most(measure, :inside(step, route))
-    }
-
-    ranks_admit(inputs, part, held.value)
-  }
-}
-
-internal proof fn blank_is_admitted(inputs: Inputs, shape: Shape, value: Value) {
-  about shape.admits(inputs, value), value.is_blank()
-  claim if value.is_blank() { shape.admits(inputs, value) }
-}
-
-proof fn ranks_admit(inputs: Inputs, shape: Shape, value: Value) {
-  require every measure: Measure, route: Route {
-    covers(shape.rank(inputs, measure, route, nobody), value.most(measure, route))
-  }
-
-  claim shape.admits(inputs, value)
-
-  prove covers(shape.rank(inputs, :size, :here, nobody), value.most(:size, :here))
-}
-
-internal proof fn within_is_admitted(inputs: Inputs, shape: Shape, value: Value, other: Value) {
-  claim if value.is_within(other) and shape.admits(inputs, other) { shape.admits(inputs, value) }
-
-  if value.is_within(other) and shape.admits(inputs, other) { ranks_admit(inputs, shape, value) }
+  Shape.new(@inputs, @envelope.at(@inputs, path))
 }

@@ -5,13 +5,13 @@
 
 import ./bound { Bound, Measure }
 import ./declarations { Declarations }
+import ./envelope { Envelope }
 import ./evaluation { Names, Run }
 import ./expr { Expr, Literal, Loop, Node, Span, max_rule_depth }
 import ./inputs { Inputs }
 import ./operand { Floor, Operand }
 import ./plain { Locals, Plain, has_floor }
 import ./rank { Route, add, agrees, level, list_rule, multiply, too_large }
-import ./shape { Shape }
 import ./value { Value }
 
 // How deeply the lists that a rule builds may nest. Local names let a shallow rule build a very
@@ -113,15 +113,15 @@ internal spec fn total_level(tallies: [Tally]) -> Int {
   add(total_level(tallies[..tallies.size - 1]), level(last.cost))
 }
 
-internal data Walked { tally: Tally, shape: Shape, floor: Floor }
+internal data Walked { tally: Tally, envelope: Envelope, floor: Floor }
 
 internal spec fn Walked.covers(self, host: Declarations, run: Run) -> Bool {
-  @tally.cost.allows(run.cost) and @shape.admits(host.inputs, run.value)
+  @tally.cost.allows(run.cost) and @envelope.admits(host.inputs, run.value)
 }
 
 internal spec fn Walked.is_exact(self, plain: Plain, node: Node, locals: Locals) -> Bool {
   plain.has_bound(@tally.cost, plain.cost(node, locals))
-    and plain.has_shape(@shape, node, locals)
+    and plain.has_envelope(@envelope, node, locals)
     and has_floor(@floor, node, locals)
     and @blames_source(plain, node, locals)
 }
@@ -134,18 +134,22 @@ spec fn Walked.blames_source(self, plain: Plain, node: Node, locals: Locals) -> 
 }
 
 internal spec fn Walked.adds_up(self, node: Node) -> Bool {
-  @tally.adds_up(node) and @tally.size == @shape.size()
+  @tally.adds_up(node) and @tally.size == @envelope.size()
 }
 
 // `inner` is what the children cost in all.
 fn walked(
   own: Bound,
   inner: Bound,
-  take shape: Shape,
+  take envelope: Envelope,
   take children: List<Tally>,
   floor: Floor = Floor {},
 ) -> Walked {
-  Walked { tally: Tally { own, cost: own.plus(inner), size: shape.size(), children }, shape, floor }
+  Walked {
+    tally: Tally { own, cost: own.plus(inner), size: envelope.size(), children },
+    envelope,
+    floor,
+  }
 }
 
 const nothing: Bound = :at_most(0)
@@ -176,7 +180,7 @@ fn walk(host: Declarations, scope: Frozen<Scope>, expr: Expr) -> Walked {
     every names: Names, run: Run {
       if scope.value.admits(host, names) and run.evaluates(expr, host.operations, names) {
         result.covers(host, run)
-          and result.shape.admits(host.inputs, run.meaning(expr.node, names))
+          and result.envelope.admits(host.inputs, run.meaning(expr.node, names))
           and result.floor.is_under(run.meaning(expr.node, names))
       }
     }
@@ -193,10 +197,10 @@ fn walk(host: Declarations, scope: Frozen<Scope>, expr: Expr) -> Walked {
   max_depth max_rule_depth
 
   node = match expr.node {
-    :literal(literal) => walked(one_step, nothing, literal_shape(literal), [], Floor.of(literal))
+    :literal(literal) => walked(one_step, nothing, literal_envelope(literal), [], Floor.of(literal))
     :name(name) => {
       named = look_up(host, scope.value, name) else fail RuleError.unknown_name(name, expr.span)
-      walked(one_step, nothing, named.shape, [], named.floor)
+      walked(one_step, nothing, named.envelope, [], named.floor)
     }
     :field(record, name) => walk_field(host, scope, record, name)
     :list(items) => walk_list(host, scope, items)
@@ -206,14 +210,14 @@ fn walk(host: Declarations, scope: Frozen<Scope>, expr: Expr) -> Walked {
     :iterate(kind, source, item, body) => walk_loop(host, scope, kind, source, item, body)
   }
 
-  if node.shape.nesting > max_list_nesting { fail RuleError.lists_too_deep(expr.span) }
+  if node.envelope.nesting > max_list_nesting { fail RuleError.lists_too_deep(expr.span) }
   node
 }
 
-fn literal_shape(literal: Literal) -> Shape {
-  :text(text) = literal else return Shape.scalar(literal.magnitude())
+fn literal_envelope(literal: Literal) -> Envelope {
+  :text(text) = literal else return Envelope.scalar(literal.magnitude())
   size: Bound = :at_most(text.size)
-  Shape.text(size, part_size: size)
+  Envelope.text(size, part_size: size)
 }
 
 fn look_up(host: Declarations, scope: Scope, name: Str) -> Operand? {
@@ -249,7 +253,7 @@ fn look_up(host: Declarations, scope: Scope, name: Str) -> Operand? {
     } else {
       look_up(host, outer.value, name)
     }
-    :empty => Operand { shape: try Shape.input(host.inputs, name) }
+    :empty => Operand { envelope: try Envelope.input(host.inputs, name) }
   }
 }
 
@@ -275,7 +279,7 @@ fn walk_field(host: Declarations, scope: Frozen<Scope>, record: Expr, name: Str)
   claim if succeeds { result.floor == Floor {} }
 
   whole = walk(host, scope, record)
-  walked(one_step, whole.tally.cost, whole.shape.field(host.inputs, name), [whole.tally])
+  walked(one_step, whole.tally.cost, whole.envelope.field(host.inputs, name), [whole.tally])
 }
 
 fn walk_list(host: Declarations, scope: Frozen<Scope>, items: [Expr]) -> Walked {
@@ -298,7 +302,10 @@ fn walk_list(host: Declarations, scope: Frozen<Scope>, items: [Expr]) -> Walked 
   claim if succeeds { result.adds_up(:list(items)) }
   claim if succeeds { result.floor == Floor {} }
 
-  var inner = nothing, totals = nothing, any_item = Shape.scalar(nothing), children = List<Tally>()
+  var inner = nothing
+  var totals = nothing
+  var any_item = Envelope.scalar(nothing)
+  var children = List<Tally>()
   for i, item in items {
     invariant every names: Names, run: Run {
       if scope.value.admits(host, names) and run.evaluates_list(items, host.operations, names) {
@@ -329,8 +336,8 @@ fn walk_list(host: Declarations, scope: Frozen<Scope>, items: [Expr]) -> Walked 
 
     child = walk(host, scope, item)
     inner = inner.plus(child.tally.cost)
-    totals = totals.plus(child.shape.total())
-    any_item = any_item.either(host.inputs, child.shape)
+    totals = totals.plus(child.envelope.total())
+    any_item = any_item.either(host.inputs, child.envelope)
     children.push(child.tally)
   }
 
@@ -345,7 +352,7 @@ fn walk_list(host: Declarations, scope: Frozen<Scope>, items: [Expr]) -> Walked 
     prove total.allows(items.size + run.inner.sum(done => done.value.total()))
   }
 
-  walked(one_step, inner, Shape.list(size, total, any_item), children)
+  walked(one_step, inner, Envelope.list(size, total, any_item), children)
 }
 
 fn walk_call(
@@ -402,12 +409,12 @@ fn walk_call(
 
     child = walk(host, scope, argument)
     inner = inner.plus(child.tally.cost)
-    operands.push(Operand { shape: child.shape, floor: child.floor })
+    operands.push(Operand { envelope: child.envelope, floor: child.floor })
     children.push(child.tally)
   }
 
   own = one_step.plus(operation.cost.bound(host.inputs, operands))
-  walked(own, inner, operation.output.shape(host.inputs, operands), children)
+  walked(own, inner, operation.output.envelope(host.inputs, operands), children)
 }
 
 fn walk_branch(
@@ -441,7 +448,7 @@ fn walk_branch(
   yes = walk(host, scope, if_true)
   no = walk(host, scope, if_false)
   inner = test.tally.cost.plus(yes.tally.cost.larger(no.tally.cost))
-  walked(one_step, inner, yes.shape.either(host.inputs, no.shape), [
+  walked(one_step, inner, yes.envelope.either(host.inputs, no.envelope), [
     test.tally,
     yes.tally,
     no.tally,
@@ -476,10 +483,10 @@ fn walk_let(
   claim if succeeds { result.floor == Floor {} }
 
   named = walk(host, scope, value)
-  local = Operand { shape: named.shape, floor: named.floor }
+  local = Operand { envelope: named.envelope, floor: named.floor }
   rest = walk(host, Frozen.of(:local(name, local, scope)), body)
   inner = named.tally.cost.plus(rest.tally.cost)
-  walked(one_step, inner, rest.shape, [named.tally, rest.tally])
+  walked(one_step, inner, rest.envelope, [named.tally, rest.tally])
 }
 
 fn walk_loop(
@@ -511,16 +518,16 @@ fn walk_loop(
   claim if succeeds { result.floor == Floor {} }
 
   collection = walk(host, scope, source)
-  passes = collection.shape.size()
-  local = Operand { shape: collection.shape.item(host.inputs) }
-  spec item = local.shape
+  passes = collection.envelope.size()
+  local = Operand { envelope: collection.envelope.item(host.inputs) }
+  spec item = local.envelope
   prove every plain: Plain, locals: Locals {
     if scope.value.stands_for(host, plain, locals) {
-      plain.has_shape(item, :name(name), :item(name, source, locals))
+      plain.has_envelope(item, :name(name), :item(name, source, locals))
     }
   } by {
     if scope.value.stands_for(host, plain, locals) {
-      item_is_exact(plain, collection.shape, item, name, source, locals)
+      item_is_exact(plain, collection.envelope, item, name, source, locals)
     }
   }
 
@@ -555,21 +562,21 @@ fn walk_loop(
     }
   }
 
-  shape = loop_shape(host.inputs, kind, collection.shape, pass.shape)
+  envelope = loop_envelope(host.inputs, kind, collection.envelope, pass.envelope)
   prove every names: Names, run: Run {
     if scope.value.admits(host, names)
         and run.evaluates_loop(kind, source, name, body, host.operations, names) {
-      shape.admits(host.inputs, run.value)
+      envelope.admits(host.inputs, run.value)
     }
   }
 
   prove level(all_passes) == multiply(level(collection.tally.size), level(pass.tally.cost))
   inner = collection.tally.cost.plus(all_passes)
-  walked(one_step.plus(passes), inner, shape, [collection.tally, pass.tally])
+  walked(one_step.plus(passes), inner, envelope, [collection.tally, pass.tally])
 }
 
-// The Shape of a loop's result, where each pass gives a value that has the Shape `pass`.
-fn loop_shape(inputs: Inputs, kind: Loop, collection: Shape, pass: Shape) -> Shape {
+// The Envelope of a loop's result, where each pass gives a value that has the Envelope `pass`.
+fn loop_envelope(inputs: Inputs, kind: Loop, collection: Envelope, pass: Envelope) -> Envelope {
   claim every source: Value, value: Value {
     if collection.admits(inputs, source) and match kind {
       :map => value.size <= source.size and pass.admits_items(inputs, value)
@@ -582,8 +589,8 @@ fn loop_shape(inputs: Inputs, kind: Loop, collection: Shape, pass: Shape) -> Sha
 
   claim every plain: Plain, source: Expr, name: Text, body: Expr, locals: Locals, measure: Measure, route: Route {
     if identical(plain.host.inputs, inputs)
-        and plain.has_shape(collection, source.node, locals)
-        and plain.has_shape(pass, body.node, :item(name, source, locals)) {
+        and plain.has_envelope(collection, source.node, locals)
+        and plain.has_envelope(pass, body.node, :item(name, source, locals)) {
       agrees(
         plain.rank(result, measure, route),
         plain.most(measure, :iterate(kind, source, name, body), locals, route),
@@ -593,26 +600,26 @@ fn loop_shape(inputs: Inputs, kind: Loop, collection: Shape, pass: Shape) -> Sha
 
   size = collection.size()
   match kind {
-    :map => Shape.list(size, pass.total_of_list(size), pass)
+    :map => Envelope.list(size, pass.total_of_list(size), pass)
     :filter => collection.some_items(inputs, size)
-    :any | :all => Shape.scalar(nothing)
+    :any | :all => Envelope.scalar(nothing)
   }
 }
 
 proof fn item_is_exact(
   plain: Plain,
-  list: Shape,
-  item: Shape,
+  list: Envelope,
+  item: Envelope,
   name: Text,
   source: Expr,
   locals: Locals,
 ) {
-  require plain.has_shape(list, source.node, locals)
+  require plain.has_envelope(list, source.node, locals)
   require every measure: Measure, route: Route {
     agrees(plain.rank(item, measure, route), plain.rank(list, measure, :inside(:item, route)))
   }
 
-  claim plain.has_shape(item, :name(name), :item(name, source, locals))
+  claim plain.has_envelope(item, :name(name), :item(name, source, locals))
 
   prove every measure: Measure, route: Route {
     agrees(

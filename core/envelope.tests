@@ -6,11 +6,11 @@ pub fn declared(limits: [(Str, u8)]) -> Inputs {
   inputs
 }
 
-// The Shape at a path that starts with an input's name.
-fn find(inputs: Inputs, path: Str) -> Shape {
+// The Envelope at a path that starts with an input's name.
+fn find(inputs: Inputs, path: Str) -> Envelope {
   steps = parse_path(path)
   :field(name) = steps[0] else panic("a path starts with a name")
-  input = Shape.input(inputs, name) else panic("it's declared")
+  input = Envelope.input(inputs, name) else panic("it's declared")
   input.at(inputs, steps[1..])
 }
 
@@ -38,8 +38,8 @@ test "either takes the larger limit along each path" {
 }
 
 test "either of a list and a flat value keeps the larger size at each depth" {
-  both = Shape.list(:at_most(2), :too_large, Shape.uniform(:at_most(9)))
-    .either(declared([]), Shape.uniform(:at_most(5)))
+  both = Envelope.list(:at_most(2), :too_large, Envelope.uniform(:at_most(9)))
+    .either(declared([]), Envelope.uniform(:at_most(5)))
   expect both.size() == :at_most(5) and both.item(declared([])).size() == :at_most(9)
   expect both.field(declared([]), "other").size() == :at_most(5)
 }
