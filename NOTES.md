@@ -14,6 +14,8 @@ None.
 8. A declaration that's refused changes nothing.
 
 ## Other rules
+These are the ones that neither README.md nor its reference page, REFERENCE.md, gives.
+
 ### Reading a rule
 - A local hides an input or an outer local of the same name.
 - A written text in square brackets is a field even inside round ones, as in `order[("items")]`, and the breakdown labels it `.items`. Only `parse` reads it so: in a tree that a host built, a call of `"[]"` is always the operation.

@@ -1,15 +1,21 @@
 # costlimit
-A Stet package that bounds the work and the result size of a user-written rule before it runs. You declare how large your inputs can be and what your operations cost. It follows sizes and numbers through branches, local names and nested loops, and gives you an upper bound, a breakdown by node, and the part that costs most. For a rule that's over budget, it finds the largest limit on an input that would pass. It doesn't evaluate rules: your program does.
+This Stet package tells you how expensive a user-written rule could be, before you run it. It's for a program, called the *host*, that lets its customers write rules such as `orders.filter(o => o.note.contains("gift"))`.
 
-Add it with `stet add DIR scope/costlimit`, where DIR is this folder.
+You declare how large your inputs can be and what your operations cost. The package gives you an upper bound on the rule's work and on its result, and names the part that costs most. For a rule that's over budget, it finds the largest limit on an input that would pass. It doesn't evaluate rules: your program does.
+
+## Checking a rule
+Add the package with `stet add DIR scope/costlimit`, where DIR is this folder. This program then checks one rule against a budget.
 
 ```stet
 import scope/costlimit { Budget, Declarations, estimate, largest_limit, parse }
 
 fn main() {
+  // There are at most 100 orders, and each one's note has at most 500 bytes.
   var host = Declarations.new()
   host.input("orders", 100)
   host.input("orders[].note", 500)
+
+  // `contains` takes two arguments, costs their sizes multiplied, and returns a boolean.
   host.operation("contains", 2, cost: :product(:size(0), :size(1)), output: :scalar)
 
   rule = parse(`orders.filter(o => o.note.contains("gift"))`)
@@ -23,184 +29,73 @@ fn main() {
   }
 }
 ```
-That prints `200,502 steps, mostly in contains` and `it would pass with 24 orders`. For a longer example that prints breakdowns, run `stet run demo/main.stet`, or add `-- 'orders.sort()'` to try a rule of your own.
-
-## Rules
-`parse` reads this language. If you have your own, build an `Expr` (core/expr.stet) from it. Either way, evaluate the same tree that you estimated.
-
-| Write | For |
-|-|-|
-| `12`, `0.5`, `"text"`, `true`, `[a, b]` | Values. A text can have `\"`, `\\`, `\n` and `\t`. |
-| `orders`, `order.items` | An input or a local name, and a field |
-| `order["items"]`, `labels["app.name"]` | A field too, just as after a dot, which needs no operation. Any index but a written text is the operation `"[]"`. |
-| `if c then a else b`, `let x = a in b` | A branch, and a local that's evaluated once |
-| `xs.map(x => e)`, `filter`, `any`, `all` | Loops |
-| `f(a, b)` or `a.f(b)` | One of your operations |
-| `\|\|`, then `&&`, then `== != < <= > >=`, then `+ -`, then `* / %`, then `!a` and `-a`, then `xs[i]` | Operators, loosest first. Each is an operation that you declare by its symbol, and indexing is `"[]"`. |
-
-**Cost.** Evaluating a node costs one step. A loop costs one more for each pass, and a call adds what you declared. The bound takes the dearer side of each branch, and supposes that filters keep everything and that no loop stops early.
-
-**Size.** A list's size is its number of items, and a text's is its bytes. Numbers and booleans have size 0. A field is only ever a value that a record holds, so make something like a list's first item an operation.
-
-**Total.** A value's total is its size plus the totals of its items and fields, so `[[1, 2], "abc"]` has total 7. What's held twice counts twice, and a text holds nothing. "The list rule" is n + n × an item's total, for at most n items.
-
-| Value | The bound on its total |
-|-|-|
-| A literal, or a `:scalar`, `:number` or `:text` output | Its size |
-| A written list | Its length plus each item's total |
-| A map, or a `:list` output | The list rule |
-| A filter, or a `:some_of` output | The list rule, or its source's total if that's smaller |
-| An input, or a value inside one | The smallest total limit on its path or on one that leads to it. For a promised list, the list rule if that's smaller. Otherwise unbounded. |
-| One of several values | The largest |
-| A `:part` output | That part's total |
-| An `:at_most` output | `:too_large`, unless its size is 0 |
-
-**Magnitude.** A number's magnitude is its distance from 0, rounded up, so `2.5` has 3. Any other value's is 0, and that includes an error or a null. A number keeps its bound through locals, branches, lists, loops and outputs. Conditions narrow nothing, so `if n < 5 then range(n) else []` still needs a limit on `n`.
-
-| Value | The bound on its magnitude |
-|-|-|
-| A written number | Exactly that, or `:too_large` past 2^63 - 1. In a tree that you built, anything but digits with an optional point and more digits is `:too_large`. |
-| Any other literal, a written list, a loop, or a `:text`, `:list` or `:some_of` output | 0 |
-| An input, or a value inside one | Its path's magnitude limit. Otherwise unbounded. |
-| One of several values | The largest |
-| A `:number` output | Its formula |
-| A `:part` output | That part's magnitude |
-| A `:scalar` output, or an `:at_most` output and all inside it | `:too_large` |
-
-## Declarations
-`host.input(path, limit)` limits the values along a path, such as `orders` or `orders[].items[].name`. Quote a field whose name has a dot, a bracket or a space, as in `labels["app.name"]`. `host.input("events")` declares an input with no limit. Any path that you haven't limited is unlimited, which is harmless until a rule's cost or result depends on its size. **You have to enforce these limits** on real inputs.
-
-`host.input_total(path, limit)` limits the total of the values along a path, and says that the input exists. It's separate from the size limit, and changes no size. Wherever its path goes through `[]`, you promise a list with no fields. With at most 100 orders, `host.input_total("orders[]", 2_000)` gives `orders` a total of 200,100.
-
-`host.input_magnitude(path, limit)` limits the magnitude of the numbers along a path, such as `orders[].count`, and says that the input exists. It covers that path alone, and promises no list. No kind of limit stands in for another. An unlimited magnitude is harmless until a cost or a size depends on it.
-
-**No path can be both a promised list and a record with a declared field.** A field is declared once a declaration of any kind, even with no limit, ends at it or goes through it. Whichever comes second fails with `ListWithFields`, and changes nothing. That error names the path, or the shortest if there are several. So with `orders[].address` declared, a total limit on `orders[][]` is refused, and the error names `orders[]`.
-
-`host.operation(name, arity, cost, output)` declares an operation. The declaration has to hold for any arguments that a rule could pass, so an `==` that compares whole values costs `:min(:total(0), :total(1))`, and not a constant. Arguments are numbered from 0, and a path inside one is a list of steps, such as `[:item, :field("name")]`.
-
-| A `Formula` | Is |
-|-|-|
-| `:constant(n)`, `:size(i)` | A number, or the size of argument i |
-| `:total(i)` | The total of argument i |
-| `:size_at(i, path)` | The size of the largest value along a path in argument i |
-| `:magnitude(i)`, `:magnitude_at(i, path)` | The magnitude of argument i, or the largest along a path in it |
-| `:sum(a, b)`, `:product(a, b)`, `:max(a, b)`, `:min(a, b)` | Two formulas, combined |
-| `:difference(a, b)` | The first formula less the second, or 0 if the second is larger |
-| `:divided(a, n)`, `:log2(a)` | A quotient or a logarithm, rounded up |
-
-| An `Output` | Says that the result is |
-|-|-|
-| `:scalar` | Any number, a boolean or a null. A record isn't one, since it holds values. |
-| `:number(formula)` | A number of at most that magnitude |
-| `:text(formula)` | A text of at most so many bytes, which holds nothing |
-| `:at_most(formula)` | Any value, with no size in it larger than that |
-| `:list(formula, output)` | A list of at most so many items, each as the output says |
-| `:part(i, path)` | A value along a path in argument i, perhaps cut down or reordered, but with nothing repeated. `:part(0, [:item])` suits indexing a list, and `:part(0, [])` a sort. |
-| `:some_of(i, formula)` | A list of some of argument i's items, none repeated, and at most so many. Its size is the smaller of that and the argument's. |
-| `:either(a, b)` | One of two outputs |
-
-Wherever this page takes the smaller of two bounds, as `:min` and `:some_of` do, a number beats any verdict. If one is too large and the other is unbounded, you get the unbounded one, since the limit that it asks for may be all that the rule needs.
-
-### Operations on numbers
-These are from the demo, where arithmetic is exact, and **a number with more than 38 digits, counting both sides of the point, is an error.** With them, `events.take(10).all(e => true)` costs 34 though `events` has no limit, and `range(2 * 3 + 1)` has size 7.
-
-```stet
-host.operation("take", 2, :min(:size(0), :magnitude(1)), :some_of(0, :magnitude(1)))
-host.operation("range", 1, :magnitude(0), :list(:magnitude(0), :number(:magnitude(0))))
-host.operation("size", 1, :constant(1), :number(:size(0)))
-
-// These costs are constant only because a number with more than 38 digits is an error.
-host.operation("+", 2, :constant(1), :number(:sum(:magnitude(0), :magnitude(1))))
-host.operation("-", 2, :constant(1), :number(:sum(:magnitude(0), :magnitude(1))))
-host.operation("*", 2, :constant(1), :number(:product(:magnitude(0), :magnitude(1))))
+It prints:
 ```
-**Any of these would make such declarations dishonest,** and then no bound that follows from them holds.
-- **Exact numbers with no cap on their digits.** A constant cost is dishonest without such a cap, for a comparison as well as for arithmetic. A rule of 694 bytes that squares 3 forty times costs 203, though its exact result wouldn't fit in memory. No formula can count digits: starting from 0.3, they double at each step while the magnitude stays at 1. So your evaluator has to enforce the cap, on inputs, written numbers and every result.
-- **A negative count that means "all but".** If `xs.take(-1)` gives all but one item, it gives many for a magnitude of 1. Make that an error.
-- **A text read as a number.** `"1000"` has magnitude 0, so `range("1000")` and `"1000" + 1` have to be errors. So does counting `true` as 1. Declare a conversion as `:scalar`, or enforce a cap on it and declare that.
-- **Rounding upward.** A float may round a large sum, product or written number up past its exact bound, and rounding to the next ten does that to a small one. Use exact arithmetic with a cap on its digits, or allow for the rounding in your formulas.
-- **An infinity.** It's over every bound, so an overflow or a division by 0 has to be an error wherever you declare a `:number`, and an input with a magnitude limit can't be one.
-- **A minimum of two numbers.** It may have the larger magnitude, as the minimum of -9 and 2 does. Declare it with `:max(:magnitude(0), :magnitude(1))`, and not with `:min`.
-- **A number in place of an error.** If `xs[i]` gives -1 for a missing item, that isn't a `:part` of `xs`. Add it with `:either`.
-
-### Operations that subtract
-These are from the demo too, where a count or a position that's negative or isn't a whole number is an error. With them, `range(2020, 2027)` has size 7, and `orders.slice(90, 93)` and `orders.drop(97)` each have size 3 for 100 orders.
-
-```stet
-host.operation("drop", 2, :constant(1), :some_of(0, :difference(:size(0), :magnitude(1))))
-host.operation("slice", 3, :constant(1), :some_of(0, :difference(:magnitude(2), :magnitude(1))))
-span: Formula = :difference(:magnitude(1), :magnitude(0))
-host.operation("range", 2, span, :list(span, :number(:magnitude(1))))
+200,502 steps, mostly in contains
+it would pass with 24 orders
 ```
-The bound on a difference is the most that the first formula can be, less the **least** that the second can be. If the first is too large or unbounded, it stays so, with the same verdict. A limit only says how large a value can be, so `orders.drop(page.size)` still has size 100: the count may be 0.
+Each node of the rule costs one step, as does each pass of a loop, and a call adds what you declared. The bound supposes the worst: that a branch takes its dearer side, a filter keeps everything and no loop stops early.
 
-| Argument | The least that it can be |
-|-|-|
-| A written number | Its magnitude, up to 2^63 - 1. In a tree that you built, anything but digits with an optional point and more digits may be 0. |
-| A written text | Its size, which is also its total |
-| A name that `let` gives one of those, or gives such a name | The same |
-| Anything else, such as an input, a branch, a written list, a loop's item or an operation's result | 0, since it may be empty, smaller than its bound, or an error |
+You can limit three things about an input.
+- Its **size** is a list's number of items, or a text's bytes. `host.input` limits that.
+- Its **total** is its size plus the totals of all that it holds, which is what a deep `==` goes through. `host.input_total` limits that.
+- Its **magnitude** is a number's distance from 0, rounded up, which is what `range(n)` depends on. `host.input_magnitude` limits that.
 
-The second formula is worked out from those, and from its constants. Where it has a difference of its own, what that takes off counts at its most.
+You only need the limits that a rule depends on. If one is missing, you get a *verdict* in place of a number, such as `:unbounded("events")`, which names the input to limit. If the arithmetic passes 2^63 - 1, or an operation promises no bound, you get `:too_large`. A cost of either kind fits no budget.
 
-**These would make such declarations dishonest too.**
-- **A negative start.** `range(-5, 5)` would have ten numbers, though 5 less 5 is 0. Make it an error. For the same reason, don't declare the operator `-` with a difference, since `2 - 5` has magnitude 3.
-- **A fraction.** A magnitude is rounded up, so `orders.drop(2.5)` is taken to drop three. If it drops two, it leaves one too many. Make that an error.
-- **A written number that you round down or can't hold.** Your declaration has to hold for the number as it's written, even if you never evaluate it. A float can't tell 9007199254740993 from the number before it. Hold it exactly or make the call an error, as you would past your cap on digits, and don't carry on with 0.
+[REFERENCE.md](REFERENCE.md) has the rule language, each kind of declaration, answer and error, and how long an estimate takes. For a longer example that prints breakdowns, run `stet run demo/main.stet`, or add `-- 'orders.sort()'` to try a rule of your own. Its declarations are in demo/shop.stet.
 
-## Answers
-`estimate` returns an `Estimate`, or fails with a `RuleError` if the rule uses a name or an operation that you haven't declared, or nests too deeply.
-- `cost` is a `Bound`: `:at_most(n)`, `:too_large` if the arithmetic passed 2^63 - 1 or an operation promised no bound, `:unbounded("events")`, which names an input that needs a size limit, or `:unbounded_total("events")` or `:unbounded_magnitude("page.count")`, which name one that needs a limit of that kind. You can pass the name to `largest_limit`, or to `host.input`, `host.input_total` or `host.input_magnitude`, unless it was over 256 bytes and has been cut short, when they fail with `BadPath`. They may also fail with `ListWithFields`, as described below.
-- `output.size` bounds the result's size, and `output.at([:item]).size` that of its items. `output.total` bounds its total, and `output.magnitude` its magnitude.
-- `breakdown` has a `Part` for each node, with its place in the text, how often it runs, its cost with and without the nodes inside it, and its size. `costliest` is the one whose own cost is highest, leaving out the cheaper side of each branch. All costs that are `:too_large` tie, and so do all that are `:unbounded`.
-- `fits(budget)` says whether the rule passes. A `Budget` has a `cost`, and may have an `output_size`, which limits `output.size` and nothing inside the result. So `[events]` has size 1, however long `events` is. To limit the whole result, give it an `output_total`.
+## What your program has to do
+The bounds hold only if your declarations are honest and your evaluator works as the package expects. **Nothing checks either,** so a slip can make a bound too low with no warning.
 
-`largest_limit(host, rule, path, budget)` varies a size limit. To vary another kind, add `:total` or `:magnitude` as a last argument. The path's other limits stay as they are. It returns `:up_to(n)`, `:not_needed` if the rule passes without that limit, given the lists that you've already promised, or `:impossible` if even 0 wouldn't pass. It fails with `ListWithFields` if declaring that limit would.
+### Enforce your limits
+- Refuse real inputs that break a limit. An infinity is over every magnitude limit.
+- A total limit on a path that goes through `[]` also promises a list with no fields there, so enforce that too.
+- Limit a rule's length where rules come in, since an estimate's time grows with it. A hostile rule can take around 1,000 times its length in memory.
 
-**A verdict may ask for a limit that's refused.** That's when a rule treats one of your records as a list, or reads a field of a promised list. Such a rule is probably mistaken, but `estimate` doesn't refuse it. It stays unbounded, so turn it down, and show its author the path in the error. If you want to allow it, and it needs a total limit, put one on the error's path, which covers everything inside. So where a verdict asks for one on `orders[][]`, limit the total of `orders[]`. Nothing can stand in for a size or a magnitude limit, so then the rule has to change.
+### Evaluate a rule as it was estimated
+Evaluate the same tree that you estimated, and keep to core/evaluation.stet, which defines an evaluation and its costs. These are easy to miss.
+- **Only lists have items.** Make it an error to loop over a text or a record. The same goes for indexing one, if you declare that as `:part(0, [:item])`. So `let k = "items" in order[k]` has to be an error, since only a written text is read as a field.
+- **Only records have fields.** Make something like a list's first item an operation.
+- **A tree that you built may be of any depth.** Call `estimate`, which refuses one that's over 500 deep, before any code of yours recurses over it.
 
-A rule may nest 500 deep, where each operator in a chain is a level, and may build lists that nest 64 deep. `parse` refuses a rule that's over 500 deep. If you build a tree yourself, call `estimate` before any code of yours recurses over it.
+### Declare each operation for the worst that a rule could pass it
+- **A cost has to cover any arguments.** An `==` that compares whole values costs `:min(:total(0), :total(1))`, and not a constant.
+- **A total doesn't count a record's fields,** only their totals. So a record of a million numbers has total 0. If an operation goes through fields, as `==` does, cap their number and allow for them in its cost. A budget's `output_total` doesn't limit them either.
+- **A `:scalar` holds nothing.** If an operation that's declared so returns a record, a loop over one of its fields is counted as no passes. Declare it with `:at_most` or `:part`.
+- **A number in place of an error needs declaring.** If `xs[i]` gives -1 for a missing item, that isn't a `:part` of `xs`. Add it with `:either`.
 
-**Limit a rule's length where rules come in.** An estimate's time is in proportion to that length, times the number of declared records that one value may be, as `x` may be three in `[a, b, c].map(x => …)`. A hostile rule can take around 1,000 times its length in memory. `largest_limit` walks the rule about 8 times plus once for each bit of its answer, and 70 times at most. It copies your declarations each time, which adds 0.5 s for 140,000 paths.
-
-| Rule | `estimate`, for 1 MB | `largest_limit`, for 10 KB and an answer near 200 |
-|-|-|-|
-| An ordinary one, however deep your paths are, or one that keeps choosing between two wide inputs | 0.2 to 0.3 s | 0.01 to 0.02 s |
-| It keeps choosing between lists that nest 60 deep | 2 to 4 s | 0.3 s |
-| It keeps choosing among nine or more levels of a path that you've limited 120 lists deep, for each kind of limit there | 3 s | 0.5 s |
-| It keeps reading a list of records from what may be any of 100 records | 1.5 s | 0.2 s |
-| The same, with 1,000 records | 14 s | 1 s |
+### Take care with numbers
+- **Cap the digits of exact numbers,** in inputs, written numbers and every result. The demo's shop makes more than 38 an error. Without a cap, a constant cost is dishonest for a comparison as well as for arithmetic. A rule of 694 bytes that squares 3 forty times costs 203, though its exact result wouldn't fit in memory. No formula can count digits: starting from 0.3, they double at each step while the magnitude stays at 1.
+- **Don't round upward.** A float may round a large sum, product or written number up past its exact bound, and rounding to the next ten does that to a small one. Use exact arithmetic with a cap on its digits, or allow for the rounding in your formulas.
+- **Take a written value exactly as it's written.** An operation has to keep to its declaration for that value, or for the one that a local was given, even if you round it or never evaluate it. A float can't tell 9007199254740993 from the number before it. Hold it exactly or make the call an error, as you would past your cap on digits, and don't carry on with 0.
+- **Never return an infinity.** Wherever you declare a `:number`, an overflow or a division by 0 has to be an error.
+- **Don't read a text or a boolean as a number.** Both have magnitude 0, so `range("1000")`, `"1000" + 1` and counting `true` as 1 have to be errors. Declare a conversion as `:scalar`, or enforce a cap on it and declare that.
+- **Make a negative count or start an error.** If `xs.take(-1)` gives all but one item, it gives many for a magnitude of 1. And `range(-5, 5)` would have ten numbers, though 5 less 5 is 0.
+- **Make a fraction an error where it's taken off.** A magnitude is rounded up, so `orders.drop(2.5)` is taken to drop three. If it drops two, it leaves one too many.
+- **Allow for negative numbers in a formula.** `2 - 5` has magnitude 3, so declare the operator `-` with a sum, and not a difference. The minimum of -9 and 2 has the larger magnitude, so declare it with `:max(:magnitude(0), :magnitude(1))`, and not with `:min`.
 
 ## What's proved
 These are about calls that return an answer. They start from a rule's tree and a path's steps, and not from their text.
-- **The bound holds.** If your declarations are honest, no evaluation costs more than the bound, or gives a result with a larger size, total or magnitude at any depth. So a rule that `fits` a budget never goes over any part of it.
+- **The bound holds.** If your declarations are honest and your evaluator keeps to core/evaluation.stet, no evaluation costs more than the bound, or gives a result with a larger size, total or magnitude at any depth. So a rule that `fits` a budget never goes over any part of it.
 - **A huge bound never wraps around.** The proof above counts with numbers of any size, and each sum or product of two bounds is exact or `:too_large`.
 - **A difference is never below 0,** for a call or in a bound. The other proofs here cover differences too, however they nest.
-- **The bound is no higher than this page's rules make it.** The cost, and the result's sizes, totals and magnitudes, are exactly those of core/plain.stet, which writes those rules out plainly. A real evaluation may still cost much less.
-- **An unbounded verdict names the right input.** The cost is unbounded just when those rules work it out from an input with no limit, as when a rule is a loop over one. The verdict names such an input, and the kind of limit that it lacks. Nor does the verdict on `output.size`, `output.total` or `output.magnitude` ask for a limit that you've declared. Which of several inputs is named, and how its path is spelled, are only tested.
+- **The bound is no higher than REFERENCE.md's rules make it.** The cost, and the result's sizes, totals and magnitudes, are exactly those of core/plain.stet, which writes those rules out plainly. A real evaluation may still cost much less.
+- **An unbounded verdict names the right input.** The cost is unbounded just when those rules work it out from an input with no limit, as when a rule is a loop over one. The verdict names such an input, and the kind of limit that it lacks. Nor does the verdict on the result's size, total or magnitude ask for a limit that you've declared. Which of several inputs is named, and how its path is spelled, are only tested.
 - **The offered limit passes, and no larger one does,** whichever kind you asked about. After `:up_to(n)`, the rule fits if you declare n or less, and doesn't with more or with no limit. It fits with any limit after `:not_needed`, and never after `:impossible`. That a limit other than n doesn't get the rule refused is only tested. If you enforce n, any lists that it promises and your other limits, no evaluation goes over the budget.
-- **No path is both a promised list and a record with a declared field.** A declaration is refused for that just when it would make one so, and a refused declaration changes nothing. A search gives no answer for a limit that would be refused. Which path the error names, and that no other search is refused so, are only tested.
+- **No path is both a promised list and a record with a declared field.** A declaration is refused for that just when it would make one so, and a refused declaration changes nothing. A search gives no answer for a limit that would be refused.
 - **The breakdown adds up.** The own costs of its counted parts add up to the bound, even one that's too large or unbounded. `costliest` is one of those parts, and none has a higher own cost.
 
-No tree that `parse` returns is over 500 deep. `parse`, `estimate` and `largest_limit` are also proved to end, though not to end soon, or without a panic.
-
-**The bound holds only if your evaluator keeps to core/evaluation.stet,** which defines an evaluation, with the costs above. Nothing checks that yours does, and these are easy to miss.
-- **Only lists have items.** Make it an error to loop over a text or a record. The same goes for indexing one, if you declare that as `:part(0, [:item])`. So `let k = "items" in order[k]` has to be an error, since only a written text is read as a field.
-- **A `:scalar` holds nothing.** If an operation that's declared so returns a record, a loop over one of its fields is counted as no passes. Declare it with `:at_most` or `:part`.
-- **A total doesn't count a record's fields,** only their totals. So a record of a million numbers has total 0. If an operation goes through fields, as `==` does, cap their number and allow for them in its cost. `output_total` doesn't limit them either.
-- **A written value is taken exactly as it's written.** An operation has to keep to its declaration for that value, or for the one that a local was given, even if you round it or never evaluate it.
+No tree that `parse` returns is over 500 deep. `parse`, `estimate` and `largest_limit` are also proved to end, though not to end soon, or without a panic. Indexes and the depth of the stack are checked at run time, where a failure would be a panic and not a wrong bound.
 
 ## What's only tested
-Random rules are run by a plain interpreter that counts its steps, and there are examples, for these:
-- What that interpreter does is an evaluation as the proof defines one, for each kind of node, with loops that stop early, and with an error at any step.
-- Each part's own figures: its runs and own cost cover the real ones, and its total follows from its children's, on the cheaper side of a branch too. Sizes, labels and ties have examples.
-- No verdict in the breakdown, or on a value inside the result, asks for a limit that you've declared.
-- Limiting each input that a verdict names in full ends in a number or `:too_large`, whichever kinds it asks for, or in a refusal to limit the size or magnitude of a promised list's field. A total limit that's refused is put on the error's path instead. In rules that use no magnitudes, each of those limits was needed, unless a `:min` or a total limit let another do instead.
-- In rules with small numbers, what's `:too_large` is still so once the inputs have limits, unless those are low enough to make a count 0.
-- A total limit changes no part's size, nor the input that a size's verdict names, unless an operation's output is sized by a `:total`.
-- A magnitude limit changes no cost, size or total, unless an operation names a magnitude.
-- Which rules are refused, and that changing a limit doesn't get a rule refused.
-- Rules and paths are parsed correctly, with every pair of operators tried. A path's name reads back as that same path, unless it's been cut short.
-- Hostile rules don't crash the estimate, and its work grows as described above. Scripts run rules of a megabyte, and compare the time for wide inputs and narrow ones, and for deep paths and shallow ones. Tests compare the memory that's allocated for few records and for many, and for longer paths and shorter ones. The times above were measured by hand.
-
-Indexes and the depth of the stack are checked at run time, where a failure would be a panic and not a wrong bound.
+These are checked by examples and by random rules, some of which are run by a plain interpreter that counts its steps.
+- **The proof's idea of an evaluation fits a real one.** It covers what that interpreter does for each kind of node, with loops that stop early, and with an error at any step.
+- **Rules and paths are read correctly,** with every pair of operators tried. The name in a verdict reads back as the same path, unless it's been cut short.
+- **Each line of the breakdown is right.** Its runs and own cost cover the real ones, and its total follows from its children's, on the cheaper side of a branch too. Sizes, labels and ties have examples.
+- **Verdicts lead to an answer.** If you keep declaring the limit that the verdict asks for, you end with a number or `:too_large`, unless a name is cut short or a limit is refused. REFERENCE.md says what to do about a refusal, and the tests follow that advice.
+- **Verdicts don't ask for more than a rule needs.** None in the breakdown, or on a value inside the result, asks for a limit that you've declared. In rules that use no magnitudes, each limit that's asked for is needed, unless a `:min` or a total limit lets another do instead.
+- **`:too_large` doesn't hide a missing limit.** In rules with small numbers, what's too large is still so once the inputs have limits, unless those are low enough to make a count 0.
+- **One kind of limit doesn't disturb another.** A total limit changes no size, nor the input that a size's verdict names, unless an operation's output is sized by a `:total`. A magnitude limit changes no cost, size or total, unless an operation names a magnitude.
+- **The right things are refused.** That covers which rules are refused, that changing a limit doesn't get one refused, which path `ListWithFields` names, and that a search only fails with it when declaring the limit would.
+- **Hostile rules don't crash or stall an estimate.** Scripts run rules of a megabyte, and compare the time for wide inputs and narrow ones, and for deep paths and shallow ones. Tests compare the memory that's allocated for few records and for many, and for longer paths and shorter ones. The times in REFERENCE.md were measured by hand.

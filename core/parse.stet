@@ -1,4 +1,4 @@
-// Reads a rule's text. README.md shows the syntax.
+// Reads a rule's text. REFERENCE.md shows the syntax.
 
 import scan { ParseError, Scanner }
 import ./expr { Expr, Loop, Node, Span, highest, max_rule_depth }

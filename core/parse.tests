@@ -30,7 +30,7 @@ expect tree("let a = 1 in if a then b else c + 1") == "(let a 1 (if a b (+ c 1))
 expect tree("xs.filter(x => x.any(y => y)).map(x => 1).all(x => x)")
   == "(all (map (filter xs x (any x y y)) x 1) x x)"
 
-// The levels as README.md gives them, loosest first.
+// The levels as REFERENCE.md gives them, loosest first.
 const levels: List<Text> = ["||", "&&", "== != < <= > >=", "+ -", "* / %"]
 
 // Each operator between two values, with its level.

@@ -1,5 +1,5 @@
-// A rule's cost, sizes, totals and magnitudes, worked out plainly. The walk is proved to give these
-// same answers, and they're easier to reason about. None of this runs.
+// A rule's cost, sizes, totals and magnitudes, worked out plainly by REFERENCE.md's rules. The walk
+// is proved to give these same answers, and they're easier to reason about. None of this runs.
 //
 // It has no Envelopes. A local stands for the expression that it was given, and each measure is
 // found by following a route back to a literal, a formula or a declared limit. Every amount is a

@@ -45,7 +45,7 @@ test "a total limit that a mistaken rule asks for can't make an order a list" {
 
   expect cost("orders == orders", host) == :unbounded_total("orders[]")
 
-  // This is what README.md says to do instead.
+  // This is what REFERENCE.md says to do instead.
   host.input_total("orders[]", 2_000)
   expect cost("orders == orders", host) == :at_most(200_103)
   expect cost(mistaken, host) is :at_most(_)

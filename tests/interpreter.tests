@@ -1,4 +1,4 @@
-// A plain interpreter that counts its steps as README.md describes. It shares only the tree with
+// A plain interpreter that counts its steps as REFERENCE.md describes. It shares only the tree with
 // the package.
 
 import costlimit { Expr }

@@ -87,7 +87,7 @@ test "the counted parts add up to the bound, or lead to an input with no limit" 
   }
 }
 
-// Declares the total limit that a verdict asks for, or if that's refused, the one that README.md
+// Declares the total limit that a verdict asks for, or if that's refused, the one that REFERENCE.md
 // says to. Returns the path that got it.
 fn limit_total(edit host: Declarations, path: Str) -> Text {
   host.input_total(path, 9) catch ListWithFields(refusal) {
