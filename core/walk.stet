@@ -621,6 +621,7 @@ proof fn item_is_exact(
 
   claim plain.has_envelope(item, :name(name), :item(name, source, locals))
 
+  // A route from a loop's local is the same route from its source, one step inside.
   prove every measure: Measure, route: Route {
     agrees(
       plain.rank(item, measure, route),
